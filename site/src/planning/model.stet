@@ -1,0 +1,63 @@
+// What the planner knows about a feature: the concrete values that each input can take, and the
+// combinations that can't occur. The words that the claims are written in are defined here.
+import json { Json }
+
+// One concrete thing to enter, such as "Express" or "49.99".
+pub data Value {
+  // Its position among all of the model's values.
+  index: Size,
+  // Its input's position in the model.
+  input: Size,
+  // The id of the option or the range that it stands for. Rules refer to these.
+  part: Int,
+  text: Text,
+  // What the feature is said to do with it, if anything was said.
+  behavior: Text = "",
+  is_valid: Bool = true,
+  risk: Int = 1,
+}
+
+// A combination that can't occur. Each condition lists some parts of one input, and a case breaks
+// the rule if it has a value from every condition.
+pub data Rule { key id: Int, conditions: List<List<Int>>, reason: Text = "" }
+pub Rule is Json
+
+pub data Factor { id: Int, name: Text, values: List<Value> }
+
+pub data Model { factors: List<Factor>, rules: List<Rule> }
+
+// Something that a case ought to try. It's a pair of values, or one value if both are the same.
+pub data Target { first: Value, second: Value }
+
+pub fn meets(row: [Value], condition: [Int]) -> Bool { row.any(value => condition.has(value.part)) }
+
+pub fn breaks(row: [Value], rule: Rule) -> Bool {
+  rule.conditions.all(condition => meets(row, condition))
+}
+
+pub fn obeys(row: [Value], rules: [Rule]) -> Bool { rules.all(rule => not breaks(row, rule)) }
+
+// Whether the row has exactly one of the model's values for each input, in order.
+pub fn Model.is_row(self, row: [Value]) -> Bool {
+  claim result
+    == (row.size == @factors.size and every at in 0..row.size { @factors[at].values.has(row[at]) })
+
+  if row.size != @factors.size { return false }
+  for at, value in row {
+    if not @factors[at].values.has(value) { return false }
+  }
+
+  true
+}
+
+pub fn Model.values(self) -> List<Value> { @factors.flat_map(factor => factor.values) }
+
+pub fn Target.is_pair(self) -> Bool { @first != @second }
+
+// A row doesn't try a target if some other value in it is invalid, since the feature may turn the
+// row down before it looks at the target.
+pub fn tries(row: [Value], target: Target) -> Bool {
+  row.get(target.first.input) == target.first
+    and row.get(target.second.input) == target.second
+    and row.all(value => value.is_valid or value == target.first)
+}
