@@ -5,9 +5,9 @@ import json { Json }
 // One concrete thing to enter, such as "Express" or "49.99".
 pub data Value {
   // Its position among all of the model's values.
-  index: Size,
+  index: Size = 0,
   // Its input's position in the model.
-  input: Size,
+  input: Size = 0,
   // The id of the option or the range that it stands for. Rules refer to these.
   part: Int,
   text: Text,
@@ -24,7 +24,27 @@ pub Rule is Json
 
 pub data Factor { id: Int, name: Text, values: List<Value> }
 
-pub data Model { factors: List<Factor>, rules: List<Rule> }
+pub type Model { pub readonly factors: List<Factor>, pub readonly rules: List<Rule> }
+  claim every at, factor in @factors {
+    every value in factor.values { value.input == at }
+  }
+
+// Fills in each value's `index` and `input`.
+pub fn Model.new(factors: [Factor], rules: [Rule]) -> Model {
+  claim result.rules == rules and result.factors.size == factors.size
+
+  var numbered = List<Factor>(), start = 0
+  for input, factor in factors {
+    values = List.filled_by(factor.values.size, at => {
+      Value { ..factor.values[at], index: start + at, input }
+    })
+
+    start += values.size
+    numbered.push(Factor { ..factor, values })
+  }
+
+  Model { factors: numbered, rules }
+}
 
 // Something that a case ought to try. It's a pair of values, or one value if both are the same.
 pub data Target { first: Value, second: Value }
@@ -51,6 +71,50 @@ pub fn Model.is_row(self, row: [Value]) -> Bool {
 }
 
 pub fn Model.values(self) -> List<Value> { @factors.flat_map(factor => factor.values) }
+
+// Every value by itself, and every pair of valid values from different inputs.
+pub fn Model.targets(self) -> List<Target> {
+  claim is_complete(result, self)
+
+  var targets = @values().map(value => Target { first: value, second: value })
+  for later in 0..@factors.size {
+    for earlier in 0..later { targets.append(pairs_of(@factors[earlier], @factors[later])) }
+  }
+
+  targets
+}
+
+pub spec fn is_complete(targets: [Target], model: Model) -> Bool {
+  (every factor in model.factors {
+    every value in factor.values { targets.has(Target { first: value, second: value }) }
+  })
+    and every later in 0..model.factors.size {
+      every earlier in 0..later {
+        has_pairs(targets, model.factors[earlier], model.factors[later])
+      }
+    }
+}
+
+spec fn has_pairs(targets: [Target], one: Factor, other: Factor) -> Bool {
+  every first in one.values {
+    every second in other.values {
+      if first.is_valid and second.is_valid { targets.has(Target { first, second }) }
+    }
+  }
+}
+
+fn pairs_of(one: Factor, other: Factor) -> List<Target> {
+  claim has_pairs(result, one, other)
+
+  var pairs = List<Target>()
+  for first in one.values {
+    for second in other.values {
+      if first.is_valid and second.is_valid { pairs.push(Target { first, second }) }
+    }
+  }
+
+  pairs
+}
 
 pub fn Target.is_pair(self) -> Bool { @first != @second }
 

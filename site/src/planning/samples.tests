@@ -7,11 +7,11 @@ pub data InputSketch { extra_valid: Few, invalid: Few, risk: Few }
 pub data RuleSketch { conditions: List<(u8, u8)> }
 
 // Value number `n` of input `i` belongs to the part `10 * i + n`.
-pub fn model_of(valid_counts: [Int], rules: [List<List<Int>>] = []) -> Model {
-  Model {
-    factors: factors_of(valid_counts.map(count => (count, 0, 1))),
-    rules: List.filled_by(rules.size, id => Rule { id, conditions: rules[id] }),
-  }
+pub fn model_of(valid_counts: [Int], rules: [List<List<Int>>] = [], invalid: Int = 0) -> Model {
+  Model(
+    factors_of(valid_counts.map(count => (count, invalid, 1))),
+    List.filled_by(rules.size, id => Rule { id, conditions: rules[id] }),
+  )
 }
 
 // Any sketches give a model with one to five inputs, which is few enough to list every row.
@@ -19,28 +19,24 @@ pub fn sketched(first: InputSketch, others: [InputSketch], rules: [RuleSketch]) 
   inputs = [first] + others[..min(others.size, 4)]
   shapes = inputs.map(input => (input.extra_valid + 1, input.invalid / 2, input.risk + 1))
   factors = factors_of(shapes)
-  Model {
-    factors,
-    rules: List.filled_by(min(rules.size, 8), id => {
-      drawn = rules[id].conditions
-      conditions = drawn[..min(drawn.size, 3)].map(((input, mask)) => {
-        values = factors[input % factors.size].values
-        values.filter(value => (Int(mask) >> (value.part % 10)) & 1 == 1).map(value => value.part)
-      })
+  Model(factors, List.filled_by(min(rules.size, 8), id => {
+    drawn = rules[id].conditions
+    conditions = drawn[..min(drawn.size, 3)].map(((input, mask)) => {
+      values = factors[input % factors.size].values
+      values.filter(value => (Int(mask) >> (value.part % 10)) & 1 == 1).map(value => value.part)
+    })
 
-      Rule { id, conditions: if conditions.is_empty() { [[0], [10]] } else { conditions } }
-    }),
-  }
+    Rule { id, conditions: if conditions.is_empty() { [[0], [10]] } else { conditions } }
+  }))
 }
 
 fn factors_of(shapes: [(Int, Int, Int)]) -> List<Factor> {
-  var factors = List<Factor>(), index = 0
+  var factors = List<Factor>()
   for input, (valid, invalid, risk) in shapes {
     var values = List<Value>()
     for n in 0..valid + invalid {
       part = 10 * input + n
-      values.push(Value { index, input, part, text: "{part}", is_valid: n < valid, risk })
-      index += 1
+      values.push(Value { part, text: "{part}", is_valid: n < valid, risk })
     }
 
     factors.push(Factor { id: input, name: "Input {input}", values })

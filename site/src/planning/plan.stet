@@ -1,0 +1,138 @@
+// A list of cases, and an account of every pair. The rules of SPEC.md are claims on these types.
+// Whatever proposes the cases needs no proof, since a row only gets in here if it's sound.
+import ./model { Model, Rule, Target, Value, is_complete, obeys, tries }
+import ./search { find_row, is_impossible }
+
+// An ordinary case has no invalid value, and an error case has one.
+pub type Case { pub readonly values: List<Value> }
+  claim @values.count(value => not value.is_valid) <= 1
+
+// The invalid value, if this is an error case.
+pub fn Case.fault(self) -> Value? {
+  claim match result {
+    none => every value in @values { value.is_valid }
+    some(fault) =>
+      @values.has(fault) and not fault.is_valid and @values.count(value => not value.is_valid) == 1
+  }
+
+  @values.first_where(value => not value.is_valid)
+}
+
+pub type Status =
+  | covered(first_case: Size)
+  | impossible(because: List<Rule>)
+  // No case tries it, and it wasn't shown to be impossible.
+  | uncovered
+
+pub data Entry { target: Target, status: Status }
+
+pub type Plan {
+  pub readonly model: Model,
+  pub readonly cases: List<Case>,
+  pub readonly entries: List<Entry>,
+}
+  // No case breaks a rule. That goes for the error cases too.
+  claim every case in @cases {
+    @model.is_row(case.values) and obeys(case.values, @model.rules)
+  }
+  // Every value and every pair has an entry, and what the entry says is true.
+  claim is_complete(@entries.map(entry => entry.target), @model)
+  claim every entry in @entries { is_true(entry.status, entry.target, @model, @cases) }
+
+spec fn is_true(status: Status, target: Target, model: Model, cases: [Case]) -> Bool {
+  match status {
+    :covered(at) => at < cases.size
+      and tries(cases[at].values, target)
+      and every before in 0..at { not tries(cases[before].values, target) }
+    :impossible(because) => are_enough(because, model, target)
+    :uncovered => every case in cases { not tries(case.values, target) }
+  }
+}
+
+// These rules were all stated, and they're enough to rule the target out.
+spec fn are_enough(rules: [Rule], model: Model, target: Target) -> Bool {
+  (every rule in rules { model.rules.has(rule) }) and is_impossible(model, target, rules)
+}
+
+pub fn Plan.new(take model: Model, proposed: [List<Value>], patience: Int) -> Plan {
+  claim result.model == old model
+  claim every row in proposed {
+    if is_sound(row, old model) {
+      any case in result.cases { case.values == row }
+    }
+  }
+
+  var cases = List<Case>()
+  for row in proposed {
+    if is_sound(row, model) { cases.push(Case { values: row }) }
+  }
+
+  entries = model.targets().map(target => {
+    Entry { target, status: status_of(target, model, cases, patience) }
+  })
+
+  Plan { model, cases, entries }
+}
+
+pub fn is_sound(row: [Value], model: Model) -> Bool {
+  model.is_row(row) and obeys(row, model.rules) and row.count(value => not value.is_valid) <= 1
+}
+
+fn status_of(target: Target, model: Model, cases: [Case], patience: Int) -> Status {
+  claim is_true(result, target, model, cases)
+
+  if cases.find_where(case => tries(case.values, target)) is some(at) { return :covered(at) }
+  if find_row(model, target, model.rules, patience) is not :impossible { return :uncovered }
+  :impossible(rules_to_blame(target, model, patience))
+}
+
+// Narrows the rules down to a few that a person can check.
+fn rules_to_blame(target: Target, model: Model, patience: Int) -> List<Rule> {
+  proved require is_impossible(model, target, model.rules)
+  claim are_enough(result, model, target)
+
+  for rule in model.rules {
+    if find_row(model, target, [rule], patience) is :impossible { return [rule] }
+  }
+
+  var blamed = model.rules
+  for rule in model.rules {
+    invariant are_enough(blamed, model, target)
+
+    fewer = blamed.filter(other => other.id != rule.id)
+    if find_row(model, target, fewer, patience) is :impossible { blamed = fewer }
+  }
+
+  blamed
+}
+
+// The first rule of SPEC.md, in its own words: any two valid values of different inputs meet in an
+// ordinary case, or meet in no row that obeys the rules, or are listed as uncovered.
+pub proof fn every_pair_is_accounted_for(plan: Plan, first: Value, second: Value) {
+  require first.is_valid and second.is_valid
+  require first.input < second.input < plan.model.factors.size
+  require plan.model.factors[first.input].values.has(first)
+  require plan.model.factors[second.input].values.has(second)
+  claim (any case in plan.cases { is_ordinary_with(case.values, first, second) })
+    or (every row: List<Value> {
+      if plan.model.is_row(row) and is_ordinary_with(row, first, second) {
+        not obeys(row, plan.model.rules)
+      }
+    })
+    or plan.entries.has(Entry { target: Target { first, second }, status: :uncovered })
+
+  target = Target { first, second }
+  prove plan.entries.map(entry => entry.target).has(target)
+  prove every row: List<Value> {
+    if plan.model.is_row(row) { tries(row, target) == is_ordinary_with(row, first, second) }
+  }
+
+  prove any entry in plan.entries { entry.target == target }
+  if plan.entries.first_where(entry => entry.target == target) is some(entry) {
+    prove is_true(entry.status, target, plan.model, plan.cases)
+  }
+}
+
+spec fn is_ordinary_with(row: [Value], first: Value, second: Value) -> Bool {
+  row.has(first) and row.has(second) and every value in row { value.is_valid }
+}

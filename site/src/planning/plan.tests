@@ -1,0 +1,46 @@
+import ./samples { model_of, target_of }
+import ./search { usual_patience }
+
+fn row_of(model: Model, parts: [Int]) -> List<Value> {
+  parts.map(part => target_of(model, part, part).first)
+}
+
+fn status_in(plan: Plan, first: Int, second: Int) -> Status? {
+  plan.entries.first_where(entry => entry.target == target_of(plan.model, first, second))?.status
+}
+
+test "each pair is covered, impossible or uncovered" {
+  model = model_of([2, 2], [[[1], [11]]])
+  plan = Plan(model, [row_of(model, [0, 10]), row_of(model, [0, 11])], usual_patience)
+  expect plan.entries.count(entry => entry.target.is_pair()) == 4
+  expect status_in(plan, 0, 10) == some(:covered(0))
+  expect status_in(plan, 0, 11) == some(:covered(1))
+  expect status_in(plan, 1, 10) == some(:uncovered)
+  expect status_in(plan, 1, 11) == some(:impossible(model.rules))
+}
+
+test "a row that breaks a rule, lacks a value or has two invalid values is left out" {
+  model = model_of([1, 1, 2], [[[0], [20]]], invalid: 1)
+  proposed = [
+    row_of(model, [0, 10, 20]),
+    row_of(model, [0, 10]),
+    row_of(model, [1, 11, 21]),
+    row_of(model, [1, 10, 21]),
+  ]
+  plan = Plan(model, proposed, usual_patience)
+  expect plan.cases.map(case => case.fault()?.part) == [some(1)]
+
+  // The error case has 10 and 21 in it, but may be turned down before they matter.
+  expect status_in(plan, 10, 21) == some(:uncovered)
+}
+
+test "an impossible pair names only the rules that it takes" {
+  model = model_of([2, 2, 2], [[[0], [20]], [[1], [11]], [[10], [21]]])
+  plan = Plan(model, [], usual_patience)
+  expect status_in(plan, 0, 10) == some(:impossible([model.rules[0], model.rules[2]]))
+}
+
+test "a pair that the search gives up on is listed as uncovered" {
+  model = model_of([2, 2, 2], [[[0], [20]], [[10], [21]]])
+  expect status_in(Plan(model, [], 1), 0, 10) == some(:uncovered)
+}
