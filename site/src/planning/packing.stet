@@ -1,0 +1,85 @@
+// Proposes the rows. Nothing here is proved, and `Plan.new` checks each row before it's listed.
+import random
+import ./model { Model, Target, Value, obeys }
+import ./search { choices_for, find_row, search, usual_patience }
+import ./tally { Tally }
+
+const tries_per_row = 8
+
+// Returns ordinary rows that hold every possible pair which the `kept` rows don't.
+pub fn ordinary_rows(model: Model, kept: [List<Value>]) -> List<List<Value>> {
+  // The seed is fixed, so that the same answers always give the same checklist.
+  var rng = random.new(1)
+  var tally = Tally(model, kept), rows = List<List<Value>>()
+  for target in hardest_first(model) {
+    if not tally.lacks(target) { continue }
+    :found(start) = find_row(model, target, model.rules, usual_patience) else continue
+
+    var best = copy start
+    for _ in 0..tries_per_row {
+      row = improved(start, target, model, tally, edit rng)
+      if new_pairs(row, tally) > new_pairs(best, tally) { best = row }
+    }
+
+    tally.add(best, 1)
+    rows.push(best)
+  }
+
+  rows
+}
+
+// The inputs with the most values decide how long the list is, so their pairs are placed first.
+fn hardest_first(model: Model) -> List<Target> {
+  sizes: List<Int> = model.factors.map(factor => factor.values.count(value => value.is_valid))
+  model.targets().filter(target => target.first.is_valid).sorted_by(target => {
+    if target.is_pair() { -sizes[target.first.input] * sizes[target.second.input] } else { 0 }
+  })
+}
+
+// Keeps the target's values, and gives each other input the value that adds the most new pairs.
+fn improved(
+  start: [Value],
+  target: Target,
+  model: Model,
+  tally: Tally,
+  edit rng: random.Rng,
+) -> List<Value> {
+  var row: List<Value> = start
+  var free = row.map(value => value.input)
+  free.retain(input => input != target.first.input and input != target.second.input)
+  for _ in 0..2 {
+    rng.shuffle(edit free)
+    for input in free {
+      var values = model.factors[input].values.filter(value => value.is_valid)
+      rng.shuffle(edit values)
+      values.sort_by(value => -Int(tally.pairs_held(row, value, 0)))
+
+      // The value that the row has now is among these, so one of them obeys the rules.
+      for value in values {
+        row[input] = value
+        if obeys(row, model.rules) { break }
+      }
+    }
+  }
+
+  row
+}
+
+fn new_pairs(row: [Value], tally: Tally) -> Int {
+  row.sum(value => tally.pairs_held(row, value, 0))
+}
+
+// Returns a row for each invalid value that no `kept` row has. The rest of the row is made of the
+// least risky values, so that if it's turned down, the invalid value is the likely reason.
+pub fn error_rows(model: Model, kept: [List<Value>]) -> List<List<Value>> {
+  var rows = List<List<Value>>()
+  for fault in model.values() {
+    if fault.is_valid or kept.any(row => row.has(fault)) { continue }
+    choices = choices_for(model, Target { first: fault, second: fault })
+    plain_first = choices.map(values => values.sorted_by(value => value.risk))
+    var steps_left = usual_patience
+    if search(plain_first, model.rules, edit steps_left) is :found(row) { rows.push(row) }
+  }
+
+  rows
+}

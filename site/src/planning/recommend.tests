@@ -1,0 +1,62 @@
+import ./model { Target }
+import ./risk { risk_of }
+import ./samples { InputSketch, RuleSketch, allowed_rows, has_cleanly, model_of, sketched }
+
+test "whatever can be tried is, and the rest is called impossible" (
+  first: InputSketch,
+  others: List<InputSketch>,
+  rules: List<RuleSketch>,
+) {
+  set_time_limit(2m)
+  model = sketched(first, others, rules)
+  rows = allowed_rows(model, model.rules)
+  plan = recommend(model)
+  expect plan.cases.all(case => rows.has(case.values))
+  for entry in plan.entries {
+    is_possible = rows.any(row => has_cleanly(row, entry.target))
+    expect if is_possible { entry.status is :covered(_) } else { entry.status is :impossible(_) }
+  }
+}
+
+test "each case tries something new, and no less risk than any case after it would" (
+  first: InputSketch,
+  others: List<InputSketch>,
+  rules: List<RuleSketch>,
+) {
+  set_time_limit(2m)
+  model = sketched(first, others, rules)
+  plan = recommend(model)
+  var untried: List<Target> = model.targets()
+  for at, case in plan.cases {
+    gains = plan.cases[at..].map(later => {
+      untried.filter(target => has_cleanly(later.values, target)).sum(it => risk_of(it, model))
+    })
+
+    expect gains[0] > 0 and gains.max() == gains[0]
+    untried.retain(target => not has_cleanly(case.values, target))
+  }
+}
+
+test "each invalid value gets one error case" {
+  plan = recommend(model_of([2, 3], invalid: 2))
+  expect plan.cases.filter_map(case => case.fault()?.part).sorted() == [2, 3, 13, 14]
+  expect plan.cases.size == 6 + 4
+}
+
+test "a single input gets a case for each value, and no inputs get none" {
+  expect recommend(model_of([3])).cases.size == 3
+  expect recommend(model_of([])).cases.is_empty()
+}
+
+test "rules that forbid everything leave no cases" {
+  plan = recommend(model_of([2, 2], [[[0, 1], [10, 11]]]))
+  expect plan.cases.is_empty() and plan.entries.all(entry => entry.status is :impossible(_))
+}
+
+test "cases that were run stay on top, unless a new rule forbids them" {
+  run = recommend(model_of([3, 3, 3])).cases[4..7].map(case => case.values)
+  forbidden = run[1].map(value => List.filled(1, value.part))
+  plan = recommend(model_of([3, 3, 3], [forbidden]), run)
+  expect plan.cases[..2].map(case => case.values) == [run[0], run[2]]
+  expect plan.entries.all(entry => entry.status is :covered(_))
+}

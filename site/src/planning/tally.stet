@@ -1,0 +1,30 @@
+// Counts how many rows hold each pair of values. A value paired with itself stands for that value.
+import ./model { Model, Target, Value }
+
+pub type Tally { width: Int, counts: List<Int> }
+
+pub fn Tally.new(model: Model, rows: [List<Value>]) -> Tally {
+  width: Int = model.values().size
+  var tally = Tally { width, counts: List.filled(width * width, 0) }
+  for row in rows { tally.add(row, 1) }
+
+  tally
+}
+
+pub fn Tally.count(self, one: Value, other: Value) -> Int {
+  @counts[one.index * @width + other.index]
+}
+
+pub fn Tally.lacks(self, target: Target) -> Bool { @count(target.first, target.second) == 0 }
+
+// An `amount` of -1 takes a row out again.
+pub fn Tally.add(edit self, row: [Value], amount: Int) {
+  for one in row {
+    for other in row { @counts[one.index * @width + other.index] += amount }
+  }
+}
+
+// Counts the pairs that `value` makes with the row's other inputs, and that just `times` rows hold.
+pub fn Tally.pairs_held(self, row: [Value], value: Value, times: Int) -> Int {
+  row.count(other => other.input != value.input and @count(value, other) == times)
+}
