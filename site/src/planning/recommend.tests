@@ -60,3 +60,16 @@ test "cases that were run stay on top, unless a new rule forbids them" {
   expect plan.cases[..2].map(case => case.values) == [run[0], run[2]]
   expect plan.entries.all(entry => entry.status is :covered(_))
 }
+
+test "the list is as short as the best that are known for these shapes" {
+  expect recommend(model_of([3, 3, 3, 3])).cases.size == 9
+  expect recommend(model_of(List.filled(10, 2))).cases.size == 6
+  expect recommend(model_of(List.filled(13, 3))).cases.size == 15
+  expect recommend(model_of([6, 4, 3, 3, 2, 2])).cases.size == 24
+}
+
+test "a large model has every pair covered" {
+  set_time_limit(2m)
+  plan = recommend(model_of(List.filled(15, 8)))
+  expect plan.entries.all(entry => entry.status is :covered(_))
+}

@@ -19,12 +19,30 @@ pub fn Tally.lacks(self, target: Target) -> Bool { @count(target.first, target.s
 
 // An `amount` of -1 takes a row out again.
 pub fn Tally.add(edit self, row: [Value], amount: Int) {
-  for one in row {
-    for other in row { @counts[one.index * @width + other.index] += amount }
+  for at, one in row {
+    for other in row[..at + 1] { @add_pair(one, other, amount) }
   }
 }
 
 // Counts the pairs that `value` makes with the row's other inputs, and that just `times` rows hold.
 pub fn Tally.pairs_held(self, row: [Value], value: Value, times: Int) -> Int {
   row.count(other => other.input != value.input and @count(value, other) == times)
+}
+
+// Counts `row` as having had one of its values changed to `value`.
+pub fn Tally.replace(edit self, row: [Value], value: Value) {
+  gone = row[value.input]
+  for other in row {
+    if other.input == value.input { continue }
+    @add_pair(gone, other, -1)
+    @add_pair(value, other, 1)
+  }
+
+  @add_pair(gone, gone, -1)
+  @add_pair(value, value, 1)
+}
+
+fn Tally.add_pair(edit self, one: Value, other: Value, amount: Int) {
+  @counts[one.index * @width + other.index] += amount
+  if one.index != other.index { @counts[other.index * @width + one.index] += amount }
 }
