@@ -1,0 +1,29 @@
+const cents = Scale { places: 2, unit: "$" }
+
+test "numbers are read exactly, as people write them" {
+  expect cents.read("49.99") == 4999 and cents.read(" 50 ") == 5000 and cents.read(".5") == 50
+  expect cents.read("-0.01") == -1 and cents.read("1,000.10") == 100_010
+  expect Scale {}.read("7.00") == 7
+}
+
+test "text that isn't plainly one number is refused" {
+  typed = each("", "-", ".", "abc", "1,5", "1.2.3", "--1", "1e3", "1 2", "+-1", ",100")
+  expect cents.read(typed) fails Misread.not_a_number
+}
+
+test "a number is refused and not rounded" {
+  expect cents.read("0.005") fails Misread.too_fine
+  expect cents.read("1000000000000") fails Misread.too_long
+  expect cents.read("99999999999999999999999") fails Misread.too_long
+}
+
+test "a number reads back as it's written" (amount: i32, places: Places) {
+  scale = Scale { places }
+  expect scale.read(scale.digits(amount)) == amount
+}
+
+test "units go where people put them" {
+  expect cents.show(-5) == "-$0.05"
+  expect Scale { unit: "%" }.show(20) == "20%" and Scale { unit: "kg" }.show(3) == "3 kg"
+  expect Scale { unit: "characters" }.show(1) == "1 character"
+}
