@@ -1,0 +1,157 @@
+// All that has been said about one feature.
+import json { Json }
+import unicode
+import ../planning/model { Factor, Model, Rule }
+import ./amounts { Scale, endless }
+import ./input { Input }
+import ./part { Part, Verdict }
+import ./ranges { Range, Span }
+
+pub table Kind | label: Str         | hint: Str {
+  choice       | "A choice"         | "such as a plan, a browser or a role"
+  switch       | "Yes or no"        | "such as a setting or a checkbox"
+  number       | "A number"         | "such as a price, an age or a quantity"
+  length       | "A length of text" | "such as a password or a comment"
+}
+
+// A question that stays open until the person says that there's nothing more to add.
+pub type Topic = values(input: Int) | rejects(input: Int) | inputs | rules | risks
+pub Topic is Json
+
+// Inputs, parts and rules all take their ids from `next_id`, so an id is never used twice.
+pub data Feature {
+  name: Text,
+  inputs: List<Input> = [],
+  rules: List<Rule> = [],
+  settled: List<Topic> = [],
+  next_id: Int = 1,
+}
+
+pub Feature is Json
+
+pub fn Feature.new_id(edit self) -> Int {
+  @next_id += 1
+  @next_id - 1
+}
+
+pub fn Feature.input(self, id: Int) -> edit Input? { @inputs.first_where(input => input.id == id) }
+
+pub fn Feature.is_name_taken(self, name: Str, except: Int? = none) -> Bool {
+  key = unicode.name_key(name)
+  @inputs.any(input => some(input.id) != except and unicode.name_key(input.name) == key)
+}
+
+pub fn Feature.settle(edit self, topic: Topic) {
+  if not @settled.has(topic) { @settled.push(topic) }
+}
+
+// A new input may bring new rules and risks, so those questions are asked again.
+pub fn Feature.add_input(edit self, name: Str, kind: Kind) -> Int {
+  id = @new_id()
+  scale: Scale? = match kind {
+    :choice | :switch => none
+    :number => Scale {}
+    :length => Scale { unit: "characters" }
+  }
+
+  @inputs.push(Input { id, name, scale })
+  @settled.retain(topic => topic is :values(_) | :rejects(_))
+  if kind == :switch {
+    @add_options(id, ["Yes", "No"], :accepted)
+    @settled.extend([:values(id), :rejects(id)])
+  } else if kind == :length {
+    @put_range(id, none, Span { low: -endless, high: -1 }, "", :unreachable) catch _ {
+      panic("it's the only range")
+    }
+  }
+
+  id
+}
+
+// Names that the input already has are skipped.
+pub fn Feature.add_options(edit self, input_id: Int, names: [Text], verdict: Verdict) {
+  for name in names {
+    id = @new_id()
+    edit input = @input(input_id) else return
+    if not input.has_option(name) { input.options.push(Part { id, name, verdict }) }
+  }
+}
+
+// Changes the range that has this id, or adds one if there's no id.
+pub fn Feature.put_range(
+  edit self,
+  input_id: Int,
+  id: Int?,
+  span: Span,
+  name: Str,
+  verdict: Verdict,
+) {
+  part_id = id else @new_id()
+  edit input = @input(input_id) else return
+  is_worry = input.ranges.all.any(range => range.part.id == part_id and range.part.is_worry)
+  input.ranges.put(Range { span, part: Part { id: part_id, name, verdict, is_worry } })
+  @trim_rules()
+}
+
+pub fn Feature.remove_part(edit self, id: Int) {
+  for edit input in @inputs {
+    input.ranges.remove(id)
+    input.options.retain(option => option.id != id)
+  }
+
+  @trim_rules()
+}
+
+pub fn Feature.remove_input(edit self, id: Int) {
+  @inputs.retain(input => input.id != id)
+  @settled.retain(topic => topic != :values(id) and topic != :rejects(id))
+  @trim_rules()
+}
+
+// Takes out of the rules the parts that are no longer tested. A rule that loses a whole condition
+// goes too, since without that condition it would forbid more than was ever said.
+fn Feature.trim_rules(edit self) {
+  ids = @inputs.flat_map(input => input.testable_parts().map(it => it.part.id))
+  for edit rule in @rules {
+    for edit condition in rule.conditions { condition.retain(id => ids.has(id)) }
+  }
+
+  @rules.retain(rule => rule.conditions.all(condition => not condition.is_empty()))
+}
+
+// Groups the chosen parts by their input, as a rule's conditions are.
+pub fn Feature.conditions_of(self, chosen: [Int]) -> List<List<Int>> {
+  by_input = @inputs.map(input => {
+    input.testable_parts().map(it => it.part.id).filter(id => chosen.has(id))
+  })
+
+  by_input.filter(condition => not condition.is_empty())
+}
+
+pub fn Feature.add_rule(edit self, chosen: [Int], reason: Str) {
+  conditions = @conditions_of(chosen)
+  if conditions.is_empty() { return }
+  id = @new_id()
+  @rules.push(Rule { id, conditions, reason })
+}
+
+// As in "Shipping is Pickup and Country is Canada or Germany".
+pub fn Feature.describe(self, conditions: [List<Int>]) -> Text {
+  clauses = conditions.filter_map(condition => {
+    input = try @inputs.first_where(input => condition.any(id => input.has_part(id)))
+    labels = input.parts().filter(it => condition.has(it.part.id)).map(it => it.label)
+    some("{input.name} is {labels.join(" or ")}")
+  })
+
+  clauses.join(" and ")
+}
+
+pub fn Feature.model(self) -> Model {
+  claim result.rules == @rules
+
+  ready = @inputs.filter(input => input.is_ready())
+  Model(
+    ready.map(input => Factor { id: input.id, name: input.name, values: input.values() }),
+    @rules,
+  )
+}

@@ -1,0 +1,58 @@
+import ../planning/recommend { recommend }
+import ./example { checkout, part_id }
+
+fn rules_of(feature: Feature) -> List<Text> {
+  feature.rules.map(rule => feature.describe(rule.conditions))
+}
+
+test "a number is tested at both ends of each range that has a known outcome" {
+  values = checkout().model().factors[0].values
+  expect values.map(value => "{value.text}{if value.is_valid { "" } else { "!" }}")
+    == ["$0.00!", "$0.01", "$49.99", "$50.00", "$2000.00", "$5000.00!"]
+}
+
+test "risk comes from the input's stakes, and is tripled for a worry" {
+  factors = checkout().model().factors
+  expect factors[3..].map(factor => factor.values.map(value => value.risk))
+    == [[4, 4, 4, 4], [2, 6, 2], [1, 1]]
+}
+
+test "no case in the example does what its rules forbid" {
+  for case in recommend(checkout().model()).cases {
+    [_, country, delivery, payment, coupon, customer] =
+      case.values.map(value => value.text) else panic("there are six inputs")
+    expect delivery != "Pickup" or country == "US"
+    expect payment != "Cash" or delivery == "Pickup"
+    expect customer != "Guest" or coupon == "None"
+  }
+}
+
+test "removing a part narrows a rule, and never widens it" {
+  var feature = checkout()
+  feature.remove_part(part_id(feature, "Express"))
+  feature.remove_part(part_id(feature, "Guest"))
+  expect rules_of(feature) == [
+    "Country is Canada or Germany or Antarctica and Delivery is Pickup",
+    "Delivery is Standard and Payment is Cash",
+  ]
+
+  feature.remove_input(feature.inputs[2].id)
+  expect feature.rules.is_empty()
+}
+
+test "a range that's changed keeps its rules" {
+  var feature = checkout()
+  small = part_id(feature, "$0.01 to $49.99")
+  feature.add_rule([part_id(feature, "PayPal"), small], "")
+  feature.put_range(feature.inputs[0].id, small, Span { low: 1, high: 999 }, "", :accepted)
+  expect rules_of(feature).last() == "Cart total is $0.01 to $9.99 and Payment is PayPal"
+}
+
+test "an option isn't added twice, and an input with nothing accepted is left out" {
+  var feature = Feature { name: "Sign in" }
+  id = feature.add_input("Role", :choice)
+  feature.add_options(id, ["Banned", "banned"], :rejected)
+  expect feature.model().factors.is_empty()
+  feature.add_options(id, ["Admin", "BANNED"], :accepted)
+  expect feature.model().values().map(value => value.text) == ["Banned", "Admin"]
+}

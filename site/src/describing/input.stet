@@ -1,0 +1,81 @@
+// One thing that can vary, and the values that are worth trying for it.
+import json { Json }
+import unicode
+import ../planning/model { Value }
+import ./amounts { Scale }
+import ./part { Part }
+import ./ranges { Range, Ranges, Span }
+
+pub table Stakes | label: Str | risk: Int {
+  low            | "Low"      | 1
+  medium         | "Medium"   | 2
+  high           | "High"     | 4
+}
+
+pub Stakes is Json
+
+const worry_factor = 3
+
+// A number has a scale and ranges, and a choice has neither. Both can have options, which for a
+// number are entries such as "blank".
+pub data Input {
+  key id: Int,
+  name: Text,
+  stakes: Stakes = :medium,
+  scale: Scale? = none,
+  ranges: Ranges = Ranges(),
+  options: List<Part> = [],
+}
+
+pub Input is Json
+
+// A part as it's offered in a list, where a range goes by its numbers.
+pub data Labeled { part: Part, label: Text }
+
+pub fn Input.describe(self, span: Span) -> Text { span.describe(@scale else Scale {}) }
+
+pub fn Input.parts(self) -> List<Labeled> {
+  @ranges.all.map(range => Labeled { part: range.part, label: @describe(range.span) })
+    + @options.map(part => Labeled { part, label: part.name })
+}
+
+pub fn Input.testable_parts(self) -> List<Labeled> { @parts().filter(it => it.part.is_testable()) }
+
+pub fn Input.has_part(self, id: Int) -> Bool { @parts().any(it => it.part.id == id) }
+
+// An input can't be in an ordinary case until something is known to work for it.
+pub fn Input.is_ready(self) -> Bool { @parts().any(it => it.part.verdict == :accepted) }
+
+pub fn Input.gaps(self) -> List<Span> {
+  if @scale is none { [] } else { @ranges.gaps() }
+}
+
+pub fn Input.has_option(self, name: Str) -> Bool {
+  @options.any(option => unicode.name_key(option.name) == unicode.name_key(name))
+}
+
+pub fn Input.toggle_worry(edit self, id: Int) {
+  @ranges.toggle_worry(id)
+  for edit option in @options {
+    if option.id == id { option.is_worry = not option.is_worry }
+  }
+}
+
+// Both ends of each range, and then each option.
+pub fn Input.values(self) -> List<Value> {
+  scale = @scale else Scale {}
+  var values = List<Value>()
+  for range in @ranges.all {
+    if not range.part.is_testable() { continue }
+    for amount in range.span.boundaries() {
+      values.push(@value_of(range.part, scale.show(amount), range.part.name))
+    }
+  }
+
+  values + @options.map(option => @value_of(option, option.name, ""))
+}
+
+fn Input.value_of(self, part: Part, text: Str, behavior: Str) -> Value {
+  risk = @stakes.risk * if part.is_worry { worry_factor } else { 1 }
+  Value { part: part.id, text, behavior, is_valid: part.verdict == :accepted, risk }
+}
