@@ -1,0 +1,88 @@
+// Decides what to ask next. The questions follow from the answers, so a range that's changed or
+// removed at any time brings up the gap that it leaves.
+import ./feature { Feature, Topic }
+import ./input { Input }
+import ./ranges { Range, Span }
+
+pub type Question = about(Topic) | gap(input: Int, span: Span)
+
+// Each input is gone into before the next, and the questions about all of them come last.
+pub fn open_questions(feature: Feature) -> List<Question> {
+  claim every input in feature.inputs {
+    every span in input.gaps() { result.has(:gap(input.id, span)) }
+  }
+
+  feature.inputs.flat_map(input => questions_about(input, feature.settled))
+    + closing_questions(feature)
+}
+
+fn questions_about(input: Input, settled: [Topic]) -> List<Question> {
+  claim every span in input.gaps() { result.has(:gap(input.id, span)) }
+
+  var open = List<Question>()
+  if not settled.has(:values(input.id)) or not input.is_ready() {
+    open.push(:about(:values(input.id)))
+  }
+
+  open.append(input.gaps().map(span => Question.gap(input.id, span)))
+  if not settled.has(:rejects(input.id)) { open.push(:about(:rejects(input.id))) }
+  open
+}
+
+fn closing_questions(feature: Feature) -> List<Question> {
+  if feature.inputs.is_empty() { return [:about(:inputs)] }
+  topics: List<Topic> = if feature.inputs.size == 1 {
+    [:inputs, :risks]
+  } else {
+    [:inputs, :rules, :risks]
+  }
+
+  topics.filter(topic => not feature.settled.has(topic)).map(topic => Question.about(topic))
+}
+
+// A question that the person went back to comes first, for as long as it still makes sense.
+pub fn next_question(feature: Feature, revisited: Question?) -> Question? {
+  if revisited is some(question) and can_ask(question, feature) { return question }
+  open_questions(feature).first()
+}
+
+fn can_ask(question: Question, feature: Feature) -> Bool {
+  match question {
+    :gap(id, span) => feature.input(id) is some(input) and input.gaps().has(span)
+    :about(:values(id)) | :about(:rejects(id)) => feature.input(id) is not none
+    :about(:inputs) => true
+    :about(:rules) => feature.inputs.size >= 2
+    :about(:risks) => feature.inputs.size >= 1
+  }
+}
+
+// The ranges that a gap touches, which it may turn out to be more of.
+pub fn neighbors(input: Input, gap: Span) -> List<Range> {
+  [Int(gap.low) - 1, Int(gap.high) + 1].filter_map(amount => input.ranges.at(amount))
+}
+
+// The range, stretched to take in a gap that it touches.
+pub fn stretched(range: Range, gap: Span) -> Span {
+  Span { low: min(range.span.low, gap.low), high: max(range.span.high, gap.high) }
+}
+
+// Something about an input that no case can test, because nobody has said what should happen.
+pub data LooseEnd { input: Int, text: Text }
+
+pub fn loose_ends(feature: Feature) -> List<LooseEnd> {
+  feature.inputs.flat_map(input => {
+    loose_ends_of(input).map(text => LooseEnd { input: input.id, text })
+  })
+}
+
+fn loose_ends_of(input: Input) -> List<Text> {
+  if not input.is_ready() {
+    return ["{input.name} has no accepted value yet, so no case sets it."]
+  }
+
+  unknown =
+    input.ranges.all.filter(range => range.part.verdict == :unknown).map(range => range.span)
+  (unknown + input.gaps())
+    .sorted_by(span => span.low)
+    .map(span => { "What happens when {input.name} is {input.describe(span)}?" })
+}

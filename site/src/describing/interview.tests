@@ -1,0 +1,47 @@
+import ./amounts { endless }
+import ./example { checkout, part_id }
+
+test "an input is gone into before the next is asked for" {
+  var feature = Feature { name: "Order" }
+  expect open_questions(feature) == [:about(:inputs)]
+  id = feature.add_input("Quantity", :number)
+  feature.put_range(id, none, Span { low: 1, high: 9 }, "", :accepted)
+  feature.put_range(id, none, Span { low: 20, high: endless }, "", :accepted)
+  expect open_questions(feature) == [
+    :about(:values(id)),
+    :gap(id, Span { low: -endless, high: 0 }),
+    :gap(id, Span { low: 10, high: 19 }),
+    :about(:rejects(id)),
+    :about(:inputs),
+    :about(:risks),
+  ]
+}
+
+test "a finished interview reopens when a range is removed, or an input is added" {
+  var feature = checkout()
+  expect next_question(feature, none) is none
+  feature.remove_part(part_id(feature, "$0.01 to $49.99"))
+  gap = Question.gap(feature.inputs[0].id, Span { low: 1, high: 4999 })
+  expect open_questions(feature) == [gap]
+  _ = feature.add_input("Gift wrap", :switch)
+  expect open_questions(feature) == [gap, :about(:inputs), :about(:rules), :about(:risks)]
+}
+
+test "a question about an input that's gone isn't asked" {
+  var feature = checkout()
+  id = feature.inputs[1].id
+  expect next_question(feature, :about(:values(id))) == some(:about(:values(id)))
+  feature.remove_input(id)
+  expect next_question(feature, :about(:values(id))) is none
+}
+
+test "gaps, unknown ranges and empty inputs are all loose ends" {
+  var feature = checkout()
+  feature.remove_part(part_id(feature, "$0.00"))
+  _ = feature.add_input("Browser", :choice)
+  expect loose_ends(feature).map(end => end.text) == [
+    "What happens when Cart total is $0.00?",
+    "What happens when Cart total is $2000.01 to $4999.99?",
+    "Browser has no accepted value yet, so no case sets it.",
+  ]
+}
