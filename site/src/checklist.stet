@@ -1,0 +1,68 @@
+// The plan as the person sees it, with her results and her time laid over it.
+import ./planning/model { Model, Target, Value }
+import ./planning/plan { Case, Entry, Plan }
+import ./planning/progress { Gain, gains, is_wanted, percent_tried, untested }
+import ./project { Project, Result, settings_of }
+
+pub data Item { number: Int, case: Case, gain: Gain, result: Result }
+
+pub fn Item.is_run(self) -> Bool { @result.outcome != :not_run }
+
+pub fn items_of(plan: Plan, project: Project) -> List<Item> {
+  gained = gains(plan)
+  List.filled_by(plan.cases.size, at => {
+    case = plan.cases[at]
+    result = project.result_of(settings_of(case.values, plan.model))
+    Item { number: at + 1, case, gain: gained[at], result }
+  })
+}
+
+// Results for cases that a change to the answers has taken off the list.
+pub fn earlier_results(items: [Item], project: Project) -> List<Result> {
+  project.results.filter(result => not items.any(item => item.result.settings == result.settings))
+}
+
+// Where things stand if she stops after a given case. One further down counts if it's been run.
+pub data Forecast { stop_after: Int, left: List<Entry>, percent: Int, possible_pairs: Int }
+
+pub fn forecast(plan: Plan, items: [Item], budget: Int) -> Forecast {
+  counted = items.filter(item => item.number <= budget or item.is_run())
+  left = untested(plan, counted.map(item => item.case))
+  Forecast {
+    stop_after: min(budget, items.size),
+    percent: percent_tried(plan, left),
+    possible_pairs: plan.entries.count(entry => entry.target.is_pair() and is_wanted(entry)),
+    left,
+  }
+}
+
+pub fn Forecast.pairs_left(self) -> Int { @left.count(entry => entry.target.is_pair()) }
+
+pub fn Forecast.values_left(self, are_valid: Bool) -> Int {
+  @left.count(entry => not entry.target.is_pair() and entry.target.first.is_valid == are_valid)
+}
+
+pub fn value_text(value: Value, model: Model) -> Text {
+  "{model.factors[value.input].name}: {value.text}"
+}
+
+pub fn target_text(target: Target, model: Model) -> Text {
+  first = value_text(target.first, model)
+  if target.is_pair() { "{first} + {value_text(target.second, model)}" } else { first }
+}
+
+// What should happen, as far as the interview found out.
+pub fn expectation(case: Case, model: Model) -> Text {
+  if case.fault() is some(fault) {
+    reason = if fault.behavior.is_empty() { "" } else { " ({fault.behavior})" }
+    return "It's rejected because {model.factors[fault.input].name} is {fault.text}{reason}."
+  }
+
+  behaviors = case.values.map(value => value.behavior).filter(text => not text.is_empty())
+  if behaviors.is_empty() { "It works." } else { "It works: {behaviors.join("; ")}." }
+}
+
+pub fn duration_text(minutes: Int) -> Text {
+  if minutes < 60 { return "{minutes} min" }
+  if minutes % 60 == 0 { "{minutes / 60} h" } else { "{minutes / 60} h {minutes % 60} min" }
+}

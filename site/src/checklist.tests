@@ -1,0 +1,63 @@
+import ./describing/example { checkout, part_id }
+import ./planning/recommend { recommend }
+
+fn plan_of(project: Project) -> Plan { recommend(project.feature.model(), project.kept_rows()) }
+
+fn texts_of(item: Item) -> List<Text> { item.case.values.map(value => value.text) }
+
+fn pass(edit project: Project, item: Item) {
+  project.record(Result { ..item.result, outcome: :passed })
+}
+
+test "a tick doesn't change the list, and follows its case when the answers change" {
+  var project = Project { feature: checkout() }
+  plan = plan_of(project)
+  ticked = items_of(plan, project)[6]
+  pass(edit project, ticked)
+  project.keep_results(plan.model)
+  expect plan_of(project).cases == plan.cases
+
+  project.feature.add_options(project.feature.inputs[1].id, ["Japan"], :accepted)
+  project.keep_results(plan.model)
+  items = items_of(plan_of(project), project)
+  expect items.filter(item => item.is_run()).map(item => (item.number, texts_of(item)))
+    == [(1, texts_of(ticked))]
+}
+
+test "a result whose case is gone is kept aside, and ticks nothing" {
+  var project = Project { feature: checkout() }
+  plan = plan_of(project)
+  first = items_of(plan, project)[0]
+  pass(edit project, first)
+  project.feature.remove_part(part_id(project.feature, texts_of(first)[3]))
+  project.keep_results(plan.model)
+  items = items_of(plan_of(project), project)
+  expect not items.any(item => item.is_run())
+  expect earlier_results(items, project).map(result => result.settings) == [first.result.settings]
+}
+
+test "a forecast counts the cases above the line, and any below it that were run" {
+  var project = Project { feature: checkout() }
+  plan = plan_of(project)
+  expect forecast(plan, items_of(plan, project), 0).percent == 0
+  expect forecast(plan, items_of(plan, project), 1000).left.is_empty()
+
+  // Six inputs make fifteen pairs.
+  last = items_of(plan, project).last_where(item => item.case.fault() is none) else panic("no case")
+  pass(edit project, last)
+  now = forecast(plan, items_of(plan, project), 0)
+  expect now.possible_pairs - now.pairs_left() == 15
+  expect now.values_left(true) == 17 - 6 and now.values_left(false) == 5
+}
+
+test "clearing a tick leaves nothing behind, unless there's a note" {
+  var project = Project { feature: checkout() }
+  result = items_of(plan_of(project), project)[0].result
+  project.record(Result { ..result, outcome: :failed })
+  project.record(Result { ..result, note: "flaky" })
+  expect project.results == [Result { ..result, note: "flaky" }]
+  project.record(result)
+  expect project.results.is_empty()
+}
+
+expect [0, 59, 60, 135].map(duration_text) == ["0 min", "59 min", "1 h", "2 h 15 min"]
