@@ -77,6 +77,22 @@ pub fn Feature.add_options(edit self, input_id: Int, names: [Text], verdict: Ver
   }
 }
 
+// Makes these the input's options with this verdict. If one name has taken the place of another,
+// that's a correction, so the option keeps its rules.
+pub fn Feature.set_options(edit self, input_id: Int, names: [Text], verdict: Verdict) {
+  input = copy (@input(input_id) else return)
+  listed = input.options.filter(option => option.verdict == verdict)
+  gone = listed.filter(option => not names.has(option.name))
+  added = names.filter(name => not listed.any(option => option.name == name))
+  if gone is [corrected] and added is [name] and not input.has_option(name, except: corrected.id) {
+    if edit @input(input_id) is some(changed) { changed.rename_option(corrected.id, name) }
+    return
+  }
+
+  for option in gone { @remove_part(option.id) }
+  @add_options(input_id, added, verdict)
+}
+
 // Changes the range that has this id, or adds one if there's no id.
 pub fn Feature.put_range(
   edit self,

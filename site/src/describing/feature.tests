@@ -56,3 +56,11 @@ test "an option isn't added twice, and an input with nothing accepted is left ou
   feature.add_options(id, ["Admin", "BANNED"], :accepted)
   expect feature.model().values().map(value => value.text) == ["Banned", "Admin"]
 }
+
+test "an option whose name is corrected keeps its rules" {
+  var feature = checkout()
+  feature.set_options(feature.inputs[3].id, ["Card", "PayPal", "Coins"], :accepted)
+  expect rules_of(feature)[1] == "Delivery is Standard or Express and Payment is Coins"
+  feature.set_options(feature.inputs[3].id, ["Card", "PayPal"], :accepted)
+  expect feature.rules.size == 2 and feature.inputs[3].options.size == 3
+}

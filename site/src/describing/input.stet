@@ -50,8 +50,13 @@ pub fn Input.gaps(self) -> List<Span> {
   if @scale is none { [] } else { @ranges.gaps() }
 }
 
-pub fn Input.has_option(self, name: Str) -> Bool {
-  @options.any(option => unicode.name_key(option.name) == unicode.name_key(name))
+pub fn Input.has_option(self, name: Str, except: Int? = none) -> Bool {
+  key = unicode.name_key(name)
+  @options.any(option => some(option.id) != except and unicode.name_key(option.name) == key)
+}
+
+pub fn Input.rename_option(edit self, id: Int, name: Str) {
+  if edit @options.first_where(option => option.id == id) is some(option) { option.name = name }
 }
 
 pub fn Input.toggle_worry(edit self, id: Int) {

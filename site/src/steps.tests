@@ -1,0 +1,29 @@
+// Steps that the page tests share.
+import test_tabs { BrowserTab, css, open_tab }
+
+pub fn start(name: Str) -> BrowserTab {
+  tab = open_tab("/")
+  tab.type("What are you testing?", name)
+  tab.click("Start the interview")
+  tab
+}
+
+pub fn question(tab: BrowserTab) -> Text { tab.texts(css("#question-title")).join("") }
+
+pub fn add_input(tab: BrowserTab, name: Str, kind: Str) {
+  tab.type("Its name", name)
+  tab.click(kind)
+  tab.click("Add this input")
+}
+
+pub fn enter(tab: BrowserTab, field: Str, text: Str) {
+  tab.type(field, text)
+  tab.press_in(field, "enter")
+}
+
+pub fn add_choice(tab: BrowserTab, name: Str, options: Str) {
+  add_input(tab, name, "A choice")
+  enter(tab, "Options that work", options)
+  tab.click("That's all of them")
+  tab.click("Nothing to reject")
+}

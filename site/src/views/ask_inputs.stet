@@ -1,0 +1,65 @@
+// "What can vary?"
+import icons { Icon }
+import unicode
+import ../conversation
+import ../describing/feature { Feature, Kind }
+import ../workspace
+import ./question_card { Problem, QuestionCard, Settle }
+
+pub view AskInputs(feature: Feature) {
+  title = if feature.inputs.is_empty() {
+    "What can vary in {feature.name}?"
+  } else {
+    "What else can vary?"
+  }
+
+  hint = if feature.inputs.is_empty() {
+    "Name one thing that differs from one use to the next. We'll go through them one at a time."
+  } else {
+    "Think past the fields on the screen: who's signed in, their device, their language, what they did before."
+  }
+
+  <QuestionCard eyebrow="Inputs" title={title} hint={hint}>
+    <InputForm key={feature.inputs.size} feature={feature}/>
+    if not feature.inputs.is_empty() { <Settle topic={:inputs} label="Nothing else varies"/> }
+  </QuestionCard>
+}
+
+view InputForm(feature: Feature) {
+  var name = ""
+  var kind = Kind.choice
+  var problem: Text? = none
+
+  fn add() {
+    (typed, chosen) = (unicode.trim(@name), @kind)
+    if typed.is_empty() {
+      @problem = "Give it a name first."
+    } else if feature.is_name_taken(typed) {
+      @problem = "There's already an input called {typed}."
+    } else {
+      workspace.revise(it => _ = it.add_input(typed, chosen))
+      conversation.move_on()
+    }
+  }
+
+  <form on.submit={add()}>
+    <label>"Its name" <input autofocus placeholder="Payment method" value={edit @name}/></label>
+    <fieldset class="kinds">
+      <legend>"What kind of thing is it?"</legend>
+      for option in Kind.all {
+        <label class="kind">
+          <input
+            type="radio"
+            name="kind"
+            aria-label={option.label}
+            checked={@kind == option}
+            on.change={@kind = option}
+          />
+          <span><strong>{option.label}</strong> <small>{option.hint}</small></span>
+        </label>
+      }
+    </fieldset>
+    <Problem message={@problem}/>
+    <div><button><Icon name={icons.plus}/>"Add this input"</button></div>
+  </form>
+}

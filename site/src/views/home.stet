@@ -1,0 +1,85 @@
+// The first screen, which starts an interview or reopens one.
+import icons { Icon }
+import unicode
+import widgets/dialog
+import ../describing/example { checkout }
+import ../describing/feature { Feature }
+import ../project { Project }
+import ../workspace
+
+pub view Home() {
+  <title>"What Should We Test"</title>
+  <main class="home">
+    <section class="pitch">
+      <p class="eyebrow">"What Should We Test"</p>
+      <h1>"One afternoon. No spec. " <em>"Start with the cases that matter."</em></h1>
+      <p class="lead">
+        "Answer a few questions about a feature. You'll get a short checklist in which every possible pair of values meets, with the riskiest cases first."
+      </p>
+      <StartForm/>
+    </section>
+    if not workspace.projects.is_empty() { <SavedProjects/> }
+  </main>
+}
+
+view StartForm() {
+  var name = ""
+
+  fn start() {
+    if @name.is_blank() { return }
+    workspace.add(Project { feature: Feature { name: unicode.trim(@name) } })
+  }
+
+  <form class="start" on.submit={start()}>
+    <label>
+      "What are you testing?"
+      <input required autofocus placeholder="The sign-up form" value={edit @name}/>
+    </label>
+    <button class="primary">"Start the interview" <Icon name={icons.arrow_right}/></button>
+  </form>
+  <p class="row">
+    <button class="link" on.click={workspace.add(Project { feature: checkout() })}>
+      "See a finished example"
+    </button>
+  </p>
+}
+
+view SavedProjects() {
+  <section class="saved">
+    <h2>"Saved in this browser"</h2>
+    <ul class="list" tabindex="-1">
+      for id, project in workspace.projects {
+        name = project.feature.name
+        <li>
+          <div>
+            <a href="?feature={id}">{name}</a>
+            <small>{summary(project)}</small>
+          </div>
+          <button class="ghost icon" aria-label="Delete {name}" on.click={delete(id, name)}>
+            <Icon name={icons.trash_2}/>
+          </button>
+        </li>
+      }
+    </ul>
+  </section>
+}
+
+fn summary(project: Project) -> Text {
+  inputs = project.feature.inputs.size.with_noun("input", "inputs")
+  run = project.results.count(result => result.outcome != :not_run)
+  "{inputs}, {run.with_noun("case", "cases")} run"
+}
+
+action delete(id: Int, name: Text) {
+  skip if running
+
+  detail = "Its answers and results will be gone for good."
+  if await dialog.confirm(
+    "Delete “{name}”?",
+    detail: detail,
+    accept: "Delete",
+    is_destructive: true,
+  ) {
+    workspace.remove(id)
+  }
+}

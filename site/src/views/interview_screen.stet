@@ -1,0 +1,25 @@
+// The current question, with the notes so far beside it.
+import ../conversation
+import ../describing/feature { Feature }
+import ../describing/interview { Question }
+import ./ask_inputs { AskInputs }
+import ./ask_options { AskOptions, AskRejects }
+
+pub view InterviewScreen(feature: Feature) {
+  <div class="two-columns">
+    <div id="question">
+      if conversation.question is some(question) {
+        <Ask key={question} feature={feature} question={question}/>
+      }
+    </div>
+  </div>
+}
+
+view Ask(feature: Feature, question: Question) {
+  match question {
+    :about(:inputs) => <AskInputs feature={feature}/>
+    :about(:values(id)) => if feature.input(id) is some(input) { <AskOptions input={input}/> }
+    :about(:rejects(id)) => if feature.input(id) is some(input) { <AskRejects input={input}/> }
+    else => {}
+  }
+}

@@ -1,0 +1,86 @@
+// The saved projects, and the one that the address has open. Every change goes through here.
+import json { Json }
+import router
+import storage
+import extra/undo
+import widgets/toasts
+import ./describing/feature { Feature }
+import ./project { Project }
+
+pub table Screen | label: Str {
+  interview      | "Interview"
+}
+
+data Saved { projects: Map<Int, Project> = Map(), next_id: Int = 1 }
+Saved is Json
+
+live store = storage.slot("projects", Saved {}, on.outside_change: @history.clear())
+var history = undo.History<Project>.new(max_steps: 200)
+
+pub live projects = @store.value.projects
+pub live open_id = router.query("feature")?.to_int() else 0
+pub live project: Project? = @projects.get(@open_id)
+pub live screen = Screen.from_name(router.query("show") else "") else :interview
+pub live can_undo = @history.can_undo()
+pub live can_redo = @history.can_redo()
+
+task forget_history {
+  restart on @open_id
+
+  @history.clear()
+}
+
+pub fn show(screen: Screen) { router.push("?feature={@open_id}&show={screen.name}") }
+
+pub fn add(project: Project, first_screen: Screen = :interview) {
+  id = @store.change(saved => {
+    saved.projects[saved.next_id] = copy project
+    saved.next_id += 1
+    saved.next_id - 1
+  })
+
+  router.push("?feature={id}&show={first_screen.name}")
+}
+
+pub fn remove(id: Int) {
+  @store.change(saved => saved.projects.retain((other, _) => other != id))
+}
+
+// Changes the open project, as one step to undo. If the change fails, nothing is saved.
+pub fn change<E>(make_change: fn(edit Project) fails E) fails E {
+  before = copy (@project else return)
+  var after = copy before
+  make_change(edit after)
+  if after == before { return }
+
+  after.keep_results(before.feature.model())
+  save(after)
+  @history.record(before)
+}
+
+// Changes an answer, and says so if that took a rule with it.
+pub fn revise<E>(make_change: fn(edit Feature) fails E) fails E {
+  rules_before = rule_count()
+  change(project => make_change(edit project.feature))
+  if rule_count() < rules_before {
+    lost = (rules_before - rule_count()).with_noun("rule", "rules")
+    toasts.show("Removed {lost} that depended on it. Undo brings everything back.", kind: :warning)
+  }
+}
+
+fn rule_count() -> Int { @project?.feature.rules.size else 0 }
+
+pub fn undo_step() {
+  var restored = copy (@project else return)
+  if @history.undo(edit restored) { save(restored) }
+}
+
+pub fn redo_step() {
+  var restored = copy (@project else return)
+  if @history.redo(edit restored) { save(restored) }
+}
+
+fn save(project: Project) {
+  id = @open_id
+  @store.change(saved => saved.projects[id] = copy project)
+}
