@@ -53,3 +53,13 @@ h1, h2 { font-weight: 600; letter-spacing: -0.01em; }
 @media print {
   body { background: none; }
 }
+
+.tag {
+  padding: 0.1rem 0.5rem;
+  border-radius: 5px;
+  background: var(--tint);
+  color: var(--tone);
+  font-size: 0.85rem;
+  font-weight: 500;
+  overflow-wrap: anywhere;
+}

@@ -24,7 +24,7 @@ test "an option that's still in the field counts, and a choice can't be left wit
   tab = start("Sign-up")
   add_input(tab, "Plan", "A choice")
   tab.click("That's all of them")
-  expect question(tab) == "What can Plan be?"
+  expect tab.is_visible("Give at least one option that works.")
   tab.type("Options that work", "Free")
   tab.click("That's all of them")
   expect question(tab) == "Is there any Plan that should be rejected?"
@@ -37,6 +37,8 @@ test "an input needs a name of its own" {
   expect tab.is_visible("Give it a name first.")
   add_input(tab, "plan ", "Yes or no")
   expect tab.is_visible("There's already an input called plan.")
+  tab.click("Nothing else varies")
+  expect tab.is_visible("plan isn't added yet. Add it, or clear its name.")
 }
 
 test "an answer can be undone and redone, and outlasts a reload" {

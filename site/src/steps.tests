@@ -27,3 +27,10 @@ pub fn add_choice(tab: BrowserTab, name: Str, options: Str) {
   tab.click("That's all of them")
   tab.click("Nothing to reject")
 }
+
+pub fn add_range(tab: BrowserTab, from: Str, to: Str, behavior: Str = "") {
+  tab.type("From", from)
+  tab.type("Up to and including", to)
+  tab.type("What happens there", behavior)
+  tab.click("Add this range")
+}

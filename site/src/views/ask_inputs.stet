@@ -4,7 +4,7 @@ import unicode
 import ../conversation
 import ../describing/feature { Feature, Kind }
 import ../workspace
-import ./question_card { Problem, QuestionCard, Settle }
+import ./question_card { MoveOn, Problem, QuestionCard }
 
 pub view AskInputs(feature: Feature) {
   title = if feature.inputs.is_empty() {
@@ -21,7 +21,6 @@ pub view AskInputs(feature: Feature) {
 
   <QuestionCard eyebrow="Inputs" title={title} hint={hint}>
     <InputForm key={feature.inputs.size} feature={feature}/>
-    if not feature.inputs.is_empty() { <Settle topic={:inputs} label="Nothing else varies"/> }
   </QuestionCard>
 }
 
@@ -40,6 +39,11 @@ view InputForm(feature: Feature) {
       workspace.revise(it => _ = it.add_input(typed, chosen))
       conversation.move_on()
     }
+  }
+
+  fn finish() {
+    if @name.is_blank() { return conversation.settle(:inputs) }
+    @problem = "{unicode.trim(@name)} isn't added yet. Add it, or clear its name."
   }
 
   <form on.submit={add()}>
@@ -62,4 +66,5 @@ view InputForm(feature: Feature) {
     <Problem message={@problem}/>
     <div><button><Icon name={icons.plus}/>"Add this input"</button></div>
   </form>
+  if not feature.inputs.is_empty() { <MoveOn label="Nothing else varies" on.click={finish()}/> }
 }

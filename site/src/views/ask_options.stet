@@ -2,19 +2,29 @@
 import icons { Icon }
 import unicode
 import widgets/combobox
+import ../conversation
 import ../describing/input { Input }
 import ../describing/part { Verdict }
 import ../workspace
-import ./question_card { Problem, QuestionCard, Settle }
+import ./question_card { MoveOn, Problem, QuestionCard }
 
 pub view AskOptions(input: Input) {
+  var was_stopped = false
+
+  fn finish() {
+    if input.is_ready() { conversation.settle(:values(input.id)) } else { @was_stopped = true }
+  }
+
   <QuestionCard
     eyebrow={input.name}
     title="What can {input.name} be?"
     hint="List the options that should work. Where several are handled by the same code, one can stand for them all."
   >
     <OptionsField input={input} verdict={:accepted} label="Options that work"/>
-    <Settle topic={:values(input.id)} label="That's all of them"/>
+    if @was_stopped and not input.is_ready() {
+      <Problem message="Give at least one option that works."/>
+    }
+    <MoveOn label="That's all of them" on.click={finish()}/>
   </QuestionCard>
 }
 
@@ -33,8 +43,8 @@ pub view AskRejects(input: Input) {
   >
     <OptionsField input={input} verdict={:rejected} label="Values to reject"/>
     <Suggestions input={input}/>
-    <Settle
-      topic={:rejects(input.id)}
+    <MoveOn
+      on.click={conversation.settle(:rejects(input.id))}
       label={if has_some { "That's all of them" } else { "Nothing to reject" }}
     />
   </QuestionCard>

@@ -2,6 +2,8 @@
 import ../conversation
 import ../describing/feature { Feature }
 import ../describing/interview { Question }
+import ./ask_gap { AskGap }
+import ./ask_ranges { AskRanges }
 import ./ask_inputs { AskInputs }
 import ./ask_options { AskOptions, AskRejects }
 
@@ -18,7 +20,14 @@ pub view InterviewScreen(feature: Feature) {
 view Ask(feature: Feature, question: Question) {
   match question {
     :about(:inputs) => <AskInputs feature={feature}/>
-    :about(:values(id)) => if feature.input(id) is some(input) { <AskOptions input={input}/> }
+    :about(:values(id)) => if feature.input(id) is some(input) {
+      if input.scale is some(scale) {
+        <AskRanges input={input} scale={scale}/>
+      } else {
+        <AskOptions input={input}/>
+      }
+    }
+    :gap(id, span) => if feature.input(id) is some(input) { <AskGap input={input} gap={span}/> }
     :about(:rejects(id)) => if feature.input(id) is some(input) { <AskRejects input={input}/> }
     else => {}
   }

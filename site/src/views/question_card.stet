@@ -1,7 +1,5 @@
 // The parts that every question is made of.
 import icons { Icon }
-import ../conversation
-import ../describing/feature { Topic }
 
 pub view QuestionCard(eyebrow: Str, title: Str, hint: Str, children: view()) {
   <section class="question card" aria-labelledby="question-title">
@@ -15,9 +13,9 @@ pub view QuestionCard(eyebrow: Str, title: Str, hint: Str, children: view()) {
 }
 
 // The button that says there's nothing more to add.
-pub view Settle(topic: Topic, label: Str, disabled: Bool = false) {
+pub view MoveOn(label: Str, on.click) {
   <footer>
-    <button type="button" class="primary" disabled={disabled} on.click={conversation.settle(topic)}>
+    <button type="button" class="primary" on.click={on.click()}>
       {label}
       <Icon name={icons.arrow_right}/>
     </button>

@@ -1,0 +1,155 @@
+// "Where does its behavior change?"
+import icons { Icon }
+import unicode
+import ../conversation
+import ../describing/amounts { Places, Scale }
+import ../describing/input { Input }
+import ../describing/part { Verdict }
+import ../describing/range_draft { RangeDraft, draft_of, overlap_message }
+import ../describing/ranges { Range }
+import ../workspace
+import ./number_line { NumberLine }
+import ./question_card { MoveOn, Problem, QuestionCard }
+
+pub view AskRanges(input: Input, scale: Scale) {
+  var draft = RangeDraft {}
+  var problem: Text? = none
+
+  fn start_on(next: RangeDraft) {
+    (@draft, @problem) = (next, none)
+    Window.focus("from")
+  }
+
+  fn save_draft() {
+    @problem = put_range(input.id, @draft, scale)
+    if @problem is none { start_on(RangeDraft {}) }
+  }
+
+  // A range that's been typed and not added yet still counts.
+  fn finish() {
+    if not @draft.is_blank() { save_draft() }
+    if not @draft.is_blank() { return }
+    if workspace.project?.feature.input(input.id)?.is_ready() else false {
+      conversation.settle(:values(input.id))
+    } else {
+      @problem = "Give at least one range that's accepted."
+    }
+  }
+
+  <QuestionCard
+    eyebrow={input.name}
+    title="Where does the behavior change with {input.name}?"
+    hint="Describe each range that's treated differently. Both ends of each will be tested, and I'll ask about any gaps."
+  >
+    <ScaleFields input={input} scale={scale}/>
+    <NumberLine input={input}/>
+    if not input.ranges.all.is_empty() {
+      <ul class="list" tabindex="-1">
+        for range in input.ranges.all key range.part.id {
+          <RangeRow range={range} scale={scale} on.revise={start_on(draft_of(range, scale))}/>
+        }
+      </ul>
+    }
+    <RangeForm draft={edit @draft} on.save={save_draft()} on.cancel={start_on(RangeDraft {})}/>
+    <Problem message={@problem}/>
+    <MoveOn label="That's all I know" on.click={finish()}/>
+  </QuestionCard>
+}
+
+// Returns what's wrong with the draft, if it couldn't be saved.
+fn put_range(input_id: Int, draft: RangeDraft, scale: Scale) -> Text? {
+  span = draft.span(scale) catch objection { return objection.message }
+  workspace.revise(feature => {
+    feature.put_range(input_id, draft.id, span, unicode.trim(draft.name), draft.verdict)
+  }) catch overlap {
+    return overlap_message(span, overlap.other, scale)
+  }
+
+  none
+}
+
+view ScaleFields(input: Input, scale: Scale) {
+  var problem: Text? = none
+
+  fn rescale(next: Scale) {
+    @problem = none
+    workspace.revise(feature => {
+      edit changed = feature.input(input.id) else return
+      changed.ranges = changed.ranges.rescaled(scale, next)
+      changed.scale = next
+    }) catch _ {
+      @problem = "Some of the ranges can't be written in steps of {next.digits(1)}."
+    }
+  }
+
+  <div class="row scale">
+    <label>
+      "Smallest step"
+      <select
+        value={Int(scale.places)}
+        on.change={rescale(Scale { ..scale, places: Places.of(value) else return })}
+      >
+        for places in 0..=3 {
+          <option value={places}>{Scale { places }.digits(1)}</option>
+        }
+      </select>
+    </label>
+    <label>
+      "Unit"
+      <input
+        placeholder="$, kg, days"
+        value={scale.unit}
+        on.change={rescale(Scale { ..scale, unit: unicode.trim(value) })}
+      />
+    </label>
+  </div>
+  <Problem message={@problem}/>
+}
+
+view RangeRow(range: Range, scale: Scale, on.revise) {
+  label = range.span.describe(scale)
+
+  <li class="range">
+    <span class="tag" data-verdict={range.part.verdict.name}>{range.part.verdict.label}</span>
+    <div><strong>{label}</strong> " " <span class="muted">{range.part.name}</span></div>
+    <button class="ghost icon small" aria-label="Change {label}" on.click={on.revise()}>
+      <Icon name={icons.pencil}/>
+    </button>
+    <button
+      class="ghost icon small"
+      aria-label="Remove {label}"
+      on.click={workspace.revise(feature => feature.remove_part(range.part.id))}
+    >
+      <Icon name={icons.x}/>
+    </button>
+  </li>
+}
+
+view RangeForm(edit draft: RangeDraft, on.save, on.cancel) {
+  <form class="range-form" on.submit={on.save()}>
+    <label>
+      "From" <input id="from" autofocus placeholder="no start" value={edit @draft.from}/>
+    </label>
+    <label>"Up to and including" <input placeholder="no end" value={edit @draft.to}/></label>
+    <label>
+      "It's"
+      <select value={edit @draft.verdict}>
+        for verdict in Verdict.all {
+          <option value={verdict.name}>{verdict.label}</option>
+        }
+      </select>
+    </label>
+    <label class="behavior">
+      "What happens there"
+      <input placeholder="shipping is free" value={edit @draft.name}/>
+    </label>
+    <div class="row">
+      if @draft.id is none {
+        <button><Icon name={icons.plus}/>"Add this range"</button>
+      } else {
+        <button>"Save"</button>
+        <button type="button" class="ghost" on.click={on.cancel()}>"Cancel"</button>
+      }
+    </div>
+  </form>
+}

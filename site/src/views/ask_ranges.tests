@@ -1,0 +1,96 @@
+import test_tabs { BrowserTab, css }
+import ../steps { add_input, add_range, enter, question, start }
+
+with test_tabs
+
+fn asking_about_quantity() -> BrowserTab {
+  tab = start("Order")
+  add_input(tab, "Quantity", "A number")
+  tab
+}
+
+fn bands(tab: BrowserTab) -> List<Text> { tab.texts(css(".band strong")) }
+
+fn problem(tab: BrowserTab) -> Text { tab.texts(css("p.alert")).join("") }
+
+test "each gap is asked about in turn, and each answer moves the pins" {
+  tab = asking_about_quantity()
+  add_range(tab, "20", "99", "bulk price")
+  add_range(tab, "1", "9")
+  expect tab.texts(css(".pin")) == ["1", "9", "20", "99"]
+  tab.click("That's all I know")
+  expect question(tab) == "What happens when Quantity is 0 or less?"
+  tab.click("It's rejected")
+  expect question(tab) == "What happens when Quantity is 10 to 19?"
+  expect tab.texts(css(".asked strong")) == ["10 to 19"]
+  tab.click("The same as 20 to 99")
+  expect bands(tab) == ["0 or less", "1 to 9", "10 to 99", "100 or more"]
+  expect tab.texts(css(".band small")) == ["Rejected", "Accepted", "bulk price", "Not described"]
+  expect tab.texts(css(".pin")) == ["0", "1", "9", "10", "99"]
+  tab.click("I don't know")
+  expect question(tab) == "What else might someone enter for Quantity?"
+  enter(tab, "Values to reject", "500")
+  expect problem(tab) == "500 is a number, so it belongs in one of the ranges."
+}
+
+test "a range that makes no sense is refused with a reason, and stays in the form" {
+  tab = asking_about_quantity()
+  add_range(tab, "", "")
+  expect problem(tab) == "Say where the range starts, or where it ends."
+  add_range(tab, "9", "1")
+  expect problem(tab) == "The range ends before it starts."
+  add_range(tab, "ten", "")
+  expect problem(tab).starts_with("“ten” isn't a number.")
+  add_range(tab, "1", "2.5")
+  expect problem(tab).starts_with("2.5 falls between steps of 1.")
+  add_range(tab, "1", "10")
+  expect problem(tab) == ""
+  add_range(tab, "10", "20")
+  expect problem(tab).starts_with("Which is it for 10? That's already in the range 1 to 10,")
+  expect tab.value("From") == "10" and bands(tab) == ["0 or less", "1 to 10", "11 or more"]
+}
+
+test "a range that's typed and not added still counts, and one must be accepted" {
+  tab = asking_about_quantity()
+  tab.click("That's all I know")
+  expect problem(tab) == "Give at least one range that's accepted."
+  tab.type("From", "x")
+  tab.click("That's all I know")
+  expect problem(tab).starts_with("“x” isn't a number.")
+  tab.type("From", "5")
+  tab.click("That's all I know")
+  expect question(tab) == "What happens when Quantity is 4 or less?"
+}
+
+test "a range can be changed or removed" {
+  tab = asking_about_quantity()
+  add_range(tab, "1", "9")
+  add_range(tab, "10", "")
+  tab.click("Change 1 to 9")
+  tab.type("Up to and including", "5")
+  tab.click("Save")
+  expect bands(tab) == ["0 or less", "1 to 5", "6 to 9", "10 or more"]
+  tab.click("Remove 10 or more")
+  expect bands(tab) == ["0 or less", "1 to 5", "6 or more"]
+}
+
+test "a smaller step shows the gap between two ranges that seemed to touch" {
+  tab = asking_about_quantity()
+  add_range(tab, "", "9")
+  add_range(tab, "10", "")
+  enter(tab, "Unit", "$")
+  tab.type("Smallest step", "0.01")
+  expect bands(tab) == ["$9.00 or less", "$9.01 to $9.99", "$10.00 or more"]
+  add_range(tab, "9.01", "9.50")
+  tab.type("Smallest step", "1")
+  expect problem(tab) == "Some of the ranges can't be written in steps of 1."
+  expect tab.value("Smallest step") == "2"
+}
+
+test "a double click answers one gap, and not the next too" {
+  tab = asking_about_quantity()
+  add_range(tab, "1", "9")
+  tab.click("That's all I know")
+  tab.double_click("It's rejected")
+  expect question(tab) == "What happens when Quantity is 10 or more?"
+}
