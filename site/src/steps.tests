@@ -1,5 +1,5 @@
 // Steps that the page tests share.
-import test_tabs { BrowserTab, css, open_tab }
+import test_tabs { BrowserTab, becomes_true, css, open_tab, wait }
 
 pub fn start(name: Str) -> BrowserTab {
   tab = open_tab("/")
@@ -33,4 +33,26 @@ pub fn add_range(tab: BrowserTab, from: Str, to: Str, behavior: Str = "") {
   tab.type("Up to and including", to)
   tab.type("What happens there", behavior)
   tab.click("Add this range")
+}
+
+// Lets the worker finish planning.
+pub fn wait_for_plan(tab: BrowserTab) {
+  wait(50ms)
+  expect becomes_true(20s, () => tab.count(css("[aria-busy=true]")) == 0)
+}
+
+// Three choices of two options each, with the question about rules on the screen.
+pub fn asking_about_rules() -> BrowserTab {
+  tab = start("Export")
+  add_choice(tab, "Format", "PDF, CSV")
+  add_choice(tab, "Plan", "Free, Team")
+  add_choice(tab, "Device", "Phone, Laptop")
+  tab.click("Nothing else varies")
+  tab
+}
+
+pub fn rule_out(tab: BrowserTab, values: [Str]) {
+  for value in values { tab.click(value) }
+  tab.click("Rule it out")
+  wait_for_plan(tab)
 }

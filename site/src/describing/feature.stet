@@ -146,7 +146,7 @@ pub fn Feature.conditions_of(self, chosen: [Int]) -> List<List<Int>> {
 
 pub fn Feature.add_rule(edit self, chosen: [Int], reason: Str) {
   conditions = @conditions_of(chosen)
-  if conditions.is_empty() { return }
+  if conditions.is_empty() or @rules.any(rule => rule.conditions == conditions) { return }
   id = @new_id()
   @rules.push(Rule { id, conditions, reason })
 }

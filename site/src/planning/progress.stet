@@ -1,5 +1,5 @@
 // What has and hasn't been tried when only some of the cases are run.
-import ./model { Target, tries }
+import ./model { Target, Value, tries }
 import ./plan { Case, Entry, Plan }
 import ./risk { risk_of }
 
@@ -74,4 +74,20 @@ pub fn suspects(failed: Case, passed: [Case]) -> List<Target> {
 
   alone = found.filter(target => not target.is_pair())
   if alone.is_empty() { found } else { alone }
+}
+
+// The values that the rules leave no way to try.
+pub fn unusable_values(plan: Plan) -> List<Value> {
+  plan.entries
+    .filter(entry => not entry.target.is_pair() and not is_wanted(entry))
+    .map(entry => entry.target.first)
+}
+
+// The pairs of usable values that it takes more than one rule to forbid.
+pub fn implied_pairs(plan: Plan) -> List<Target> {
+  unusable = unusable_values(plan)
+  plan.entries
+    .filter(entry => entry.status is :impossible(because) and because.size > 1)
+    .map(entry => entry.target)
+    .filter(target => not unusable.has(target.first) and not unusable.has(target.second))
 }

@@ -4,6 +4,8 @@ import ../describing/feature { Feature }
 import ../describing/interview { Question }
 import ./ask_gap { AskGap }
 import ./ask_ranges { AskRanges }
+import ./ask_risks { AskRisks }
+import ./ask_rules { AskRules }
 import ./ask_inputs { AskInputs }
 import ./ask_options { AskOptions, AskRejects }
 
@@ -29,6 +31,7 @@ view Ask(feature: Feature, question: Question) {
     }
     :gap(id, span) => if feature.input(id) is some(input) { <AskGap input={input} gap={span}/> }
     :about(:rejects(id)) => if feature.input(id) is some(input) { <AskRejects input={input}/> }
-    else => {}
+    :about(:rules) => <AskRules feature={feature}/>
+    :about(:risks) => <AskRisks feature={feature}/>
   }
 }

@@ -1,0 +1,40 @@
+// Keeps a plan up to date with the open project. Planning runs in a worker, since a large feature
+// can take seconds.
+import worker
+import ./checklist { Item, items_of }
+import ./planning/model { Model, Value }
+import ./planning/plan { Plan }
+import ./planning/recommend { recommend }
+import ./workspace
+
+data Request { project_id: Int, model: Model, kept: List<List<Value>> }
+
+var answered: Request? = none
+var latest: Plan? = none
+
+live request: Request? = workspace.project.map(project => {
+  Request {
+    project_id: workspace.open_id,
+    model: project.feature.model(),
+    kept: project.kept_rows(),
+  }
+})
+
+// While a new plan is being made, this is the one before, unless that was for another project.
+pub live plan: Plan? = if @answered?.project_id == workspace.open_id { @latest } else { none }
+pub live is_busy = @answered != @request
+
+pub live items: List<Item> = if @plan is some(plan) and workspace.project is some(project) {
+  items_of(plan, project)
+} else {
+  []
+}
+
+task replan {
+  restart on @request
+
+  asked = copy (@request else return)
+  made = await worker.run(() => recommend(asked.model, asked.kept))
+  @latest = made else recommend(asked.model, asked.kept)
+  @answered = asked
+}

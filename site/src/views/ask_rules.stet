@@ -1,0 +1,125 @@
+// "Which combinations can't occur?"
+import icons { Icon }
+import unicode
+import ../checklist { target_text, value_text }
+import ../conversation
+import ../describing/feature { Feature }
+import ../planner
+import ../planning/plan { Plan }
+import ../planning/progress { implied_pairs, unusable_values }
+import ../workspace
+import ./part_toggles { PartToggles }
+import ./question_card { MoveOn, Problem, QuestionCard }
+
+const most_shown = 6
+
+pub view AskRules(feature: Feature) {
+  var chosen = List<Int>()
+  var reason = ""
+  var problem: Text? = none
+  live conditions = feature.conditions_of(@chosen)
+
+  fn toggle(id: Int) {
+    if @chosen.has(id) { @chosen.retain(other => other != id) } else { @chosen.push(id) }
+    @problem = none
+  }
+
+  fn add() {
+    if @conditions.size < 2 {
+      @problem = "A combination needs values from at least two inputs."
+      return
+    }
+
+    (parts, why) = (copy @chosen, copy unicode.trim(@reason))
+    workspace.revise(it => it.add_rule(parts, why))
+    (@chosen, @reason, @problem) = ([], "", none)
+  }
+
+  // A combination that's been picked and not added yet is added, and then she can see what follows.
+  fn finish() {
+    if @conditions.is_empty() { conversation.settle(:rules) } else { add() }
+  }
+
+  <QuestionCard
+    eyebrow="Impossible combinations"
+    title="Which combinations can't occur?"
+    hint="Pick values that can never be used together, such as a field that's hidden for some people. No case will ask you to try them."
+  >
+    <form class="builder" on.submit={add()}>
+      for input in feature.inputs {
+        <div class="input-row">
+          <strong>{input.name}</strong>
+          <PartToggles input={input} pressed={@chosen} on.toggle={toggle(value)}/>
+        </div>
+      }
+      <p class="sentence" role="status">
+        "It never happens that "
+        if not @conditions.is_empty() { <strong>{feature.describe(@conditions)}</strong> }
+        {match @conditions.size {
+          0 => "…"
+          1 => " and …"
+          else => "."
+        }}
+      </p>
+      <div class="reason">
+        <label>"Why not, if you know" <input value={edit @reason}/></label>
+        <button><Icon name={icons.ban}/>"Rule it out"</button>
+      </div>
+      <Problem message={@problem}/>
+    </form>
+    if not feature.rules.is_empty() { <RuleList feature={feature}/> }
+    if planner.plan is some(plan) { <Consequences plan={plan}/> }
+    <MoveOn label="Everything else can occur" on.click={finish()}/>
+  </QuestionCard>
+}
+
+view RuleList(feature: Feature) {
+  <ul class="list rules" tabindex="-1">
+    for rule in feature.rules {
+      sentence = feature.describe(rule.conditions)
+      <li>
+        <div><span>"Never: {sentence}"</span> <small>{rule.reason}</small></div>
+        <button
+          class="ghost icon small"
+          aria-label="Allow: {sentence}"
+          on.click={remove_rule(rule.id)}
+        >
+          <Icon name={icons.x}/>
+        </button>
+      </li>
+    }
+  </ul>
+}
+
+fn remove_rule(id: Int) {
+  workspace.change(project => project.feature.rules.retain(rule => rule.id != id))
+}
+
+// What the rules forbid between them that none of them says, which is how a wrong rule shows.
+view Consequences(plan: Plan) {
+  live unusable = unusable_values(plan).map(value => value_text(value, plan.model))
+  live implied = implied_pairs(plan).map(pair => target_text(pair, plan.model))
+
+  <Consequence
+    class="unusable"
+    lead="Is this right? Your rules leave no way at all to test:"
+    texts={@unusable}
+  />
+  <Consequence
+    class="implied"
+    lead="Is this right? Taken together, your rules also rule out:"
+    texts={@implied}
+  />
+}
+
+view Consequence(lead: Str, texts: [Text], ...aside) {
+  if not texts.is_empty() {
+    <aside data-verdict="unknown" ...>
+      <strong>{lead}</strong>
+      <ul>
+        for at, text in texts[..min(texts.size, most_shown)] key at { <li>{text}</li> }
+        if texts.size > most_shown { <li>"and {texts.size - most_shown} more"</li> }
+      </ul>
+    </aside>
+  }
+}
