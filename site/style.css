@@ -18,11 +18,12 @@
   --unreachable: light-dark(#66615a, #aaa49b);
   --unreachable-tint: light-dark(#ece9e3, #2a2825);
 
-  scroll-padding-top: 5rem;
+  scroll-padding-top: 6rem;
 }
 
-body { background: var(--paper); }
-h1, h2 { font-weight: 600; letter-spacing: -0.01em; }
+:root, body { background: var(--paper); }
+h1, h2, h3, p, form { margin: 0; }
+h1, h2 { font-family: var(--font-heading); font-weight: 600; letter-spacing: -0.01em; }
 [tabindex="-1"], [role="tabpanel"] { outline: none; }
 
 [data-verdict="accepted"] { --tone: var(--accepted); --tint: var(--accepted-tint); }
@@ -51,7 +52,7 @@ h1, h2 { font-weight: 600; letter-spacing: -0.01em; }
 }
 
 @media print {
-  body { background: none; }
+  :root, body { background: none; }
 }
 
 .tag {

@@ -18,10 +18,18 @@ task forget_question {
   @revisited = none
 }
 
+// A long question may have been scrolled through, and the next one should be read from its top.
+task show_new_question {
+  run while workspace.screen == :interview and workspace.project is not none
+  restart on @question
+
+  Window.scroll_to("question")
+}
+
 pub fn revisit(question: Question) {
   @revisited = question
   if workspace.screen != :interview { workspace.show(:interview) }
-  Window.scroll_into_view("question")
+  Window.scroll_to("question")
 }
 
 pub fn move_on() { @revisited = none }

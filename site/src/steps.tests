@@ -56,3 +56,10 @@ pub fn rule_out(tab: BrowserTab, values: [Str]) {
   tab.click("Rule it out")
   wait_for_plan(tab)
 }
+
+pub fn open_example() -> BrowserTab {
+  tab = open_tab("/")
+  tab.click("See a finished example")
+  wait_for_plan(tab)
+  tab
+}

@@ -36,9 +36,12 @@ pub fn Feature.new_id(edit self) -> Int {
 
 pub fn Feature.input(self, id: Int) -> edit Input? { @inputs.first_where(input => input.id == id) }
 
-pub fn Feature.is_name_taken(self, name: Str, except: Int? = none) -> Bool {
+// Says why an input can't have this name, if it can't. `except` is the input that's being renamed.
+pub fn Feature.objection_to_name(self, name: Str, except: Int? = none) -> Text? {
+  if name.is_empty() { return "Give it a name first." }
   key = unicode.name_key(name)
-  @inputs.any(input => some(input.id) != except and unicode.name_key(input.name) == key)
+  is_taken = @inputs.any(input => some(input.id) != except and unicode.name_key(input.name) == key)
+  if is_taken { "There's already an input called {name}." } else { none }
 }
 
 pub fn Feature.settle(edit self, topic: Topic) {
@@ -151,7 +154,7 @@ pub fn Feature.add_rule(edit self, chosen: [Int], reason: Str) {
   @rules.push(Rule { id, conditions, reason })
 }
 
-// As in "Shipping is Pickup and Country is Canada or Germany".
+// As in "Country is Canada or Germany, and Delivery is Pickup".
 pub fn Feature.describe(self, conditions: [List<Int>]) -> Text {
   clauses = conditions.filter_map(condition => {
     input = try @inputs.first_where(input => condition.any(id => input.has_part(id)))
@@ -159,7 +162,7 @@ pub fn Feature.describe(self, conditions: [List<Int>]) -> Text {
     some("{input.name} is {labels.join(" or ")}")
   })
 
-  clauses.join(" and ")
+  clauses.join(if conditions.any(condition => condition.size > 1) { ", and " } else { " and " })
 }
 
 pub fn Feature.model(self) -> Model {

@@ -32,7 +32,7 @@ test "removing a part narrows a rule, and never widens it" {
   feature.remove_part(part_id(feature, "Express"))
   feature.remove_part(part_id(feature, "Guest"))
   expect rules_of(feature) == [
-    "Country is Canada or Germany or Antarctica and Delivery is Pickup",
+    "Country is Canada or Germany or Antarctica, and Delivery is Pickup",
     "Delivery is Standard and Payment is Cash",
   ]
 
@@ -60,7 +60,7 @@ test "an option isn't added twice, and an input with nothing accepted is left ou
 test "an option whose name is corrected keeps its rules" {
   var feature = checkout()
   feature.set_options(feature.inputs[3].id, ["Card", "PayPal", "Coins"], :accepted)
-  expect rules_of(feature)[1] == "Delivery is Standard or Express and Payment is Coins"
+  expect rules_of(feature)[1] == "Delivery is Standard or Express, and Payment is Coins"
   feature.set_options(feature.inputs[3].id, ["Card", "PayPal"], :accepted)
   expect feature.rules.size == 2 and feature.inputs[3].options.size == 3
 }

@@ -33,7 +33,7 @@ pub view AskGap(input: Input, gap: Span) {
     <NumberLine input={input} asked={gap}/>
     <label>
       "What happens there, if you know"
-      <input autofocus placeholder="it shows an error" value={edit @behavior}/>
+      <input autofocus placeholder="e.g. it shows an error" value={edit @behavior}/>
     </label>
     <div class="answers">
       <Answer

@@ -31,14 +31,10 @@ view InputForm(feature: Feature) {
 
   fn add() {
     (typed, chosen) = (unicode.trim(@name), @kind)
-    if typed.is_empty() {
-      @problem = "Give it a name first."
-    } else if feature.is_name_taken(typed) {
-      @problem = "There's already an input called {typed}."
-    } else {
-      workspace.revise(it => _ = it.add_input(typed, chosen))
-      conversation.move_on()
-    }
+    @problem = feature.objection_to_name(typed)
+    if @problem is not none { return }
+    workspace.revise(it => _ = it.add_input(typed, chosen))
+    conversation.move_on()
   }
 
   fn finish() {
@@ -47,7 +43,9 @@ view InputForm(feature: Feature) {
   }
 
   <form on.submit={add()}>
-    <label>"Its name" <input autofocus placeholder="Payment method" value={edit @name}/></label>
+    <label>
+      "Its name" <input autofocus placeholder="e.g. Payment method" value={edit @name}/>
+    </label>
     <fieldset class="kinds">
       <legend>"What kind of thing is it?"</legend>
       for option in Kind.all {

@@ -27,8 +27,12 @@ pub view AskRanges(input: Input, scale: Scale) {
 
   // A range that's been typed and not added yet still counts.
   fn finish() {
-    if not @draft.is_blank() { save_draft() }
-    if not @draft.is_blank() { return }
+    if not @draft.is_blank() {
+      @problem = put_range(input.id, @draft, scale)
+      if @problem is not none { return }
+      @draft = RangeDraft {}
+    }
+
     if workspace.project?.feature.input(input.id)?.is_ready() else false {
       conversation.settle(:values(input.id))
     } else {
@@ -141,7 +145,7 @@ view RangeForm(edit draft: RangeDraft, on.save, on.cancel) {
     </label>
     <label class="behavior">
       "What happens there"
-      <input placeholder="shipping is free" value={edit @draft.name}/>
+      <input placeholder="e.g. shipping is free" value={edit @draft.name}/>
     </label>
     <div class="row">
       if @draft.id is none {

@@ -33,7 +33,7 @@ view StartForm() {
   <form class="start" on.submit={start()}>
     <label>
       "What are you testing?"
-      <input required autofocus placeholder="The sign-up form" value={edit @name}/>
+      <input required autofocus placeholder="e.g. The sign-up form" value={edit @name}/>
     </label>
     <button class="primary">"Start the interview" <Icon name={icons.arrow_right}/></button>
   </form>

@@ -6,6 +6,7 @@ import ./ask_gap { AskGap }
 import ./ask_ranges { AskRanges }
 import ./ask_risks { AskRisks }
 import ./ask_rules { AskRules }
+import ./notebook { Notebook }
 import ./ask_inputs { AskInputs }
 import ./ask_options { AskOptions, AskRejects }
 
@@ -16,6 +17,7 @@ pub view InterviewScreen(feature: Feature) {
         <Ask key={question} feature={feature} question={question}/>
       }
     </div>
+    <Notebook feature={feature}/>
   </div>
 }
 

@@ -24,7 +24,7 @@ li { display: grid; flex: 1 1 0; grid-template-rows: 1fr 2.1rem; min-width: 5.5r
 
 .asked .band { outline: 2px solid var(--tone); }
 
-.pins { display: flex; justify-content: center; gap: 0.4rem; font-size: 0.8rem; font-weight: 700; font-variant-numeric: tabular-nums; }
+.pins { display: flex; justify-content: center; padding: 0 3px; gap: 0.4rem; font-size: 0.8rem; font-weight: 700; font-variant-numeric: tabular-nums; }
 .pin { position: relative; padding-top: 0.6rem; }
 .pin.low { margin-right: auto; }
 .pin.high { margin-left: auto; }

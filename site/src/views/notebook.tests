@@ -1,0 +1,43 @@
+import test_tabs { css }
+import ../steps { add_input, add_range, asking_about_rules, enter, question, rule_out, start }
+
+with test_tabs
+
+test "the notes show a gap, which leads to its question" {
+  tab = start("Order")
+  add_input(tab, "Quantity", "A number")
+  add_range(tab, "1", "9")
+  expect tab.texts(css(".tags .tag")) == ["1 to 9", "0 or less?", "10 or more?"]
+  tab.click("10 or more?")
+  expect question(tab) == "What happens when Quantity is 10 or more?"
+  tab.click("It's rejected")
+  expect question(tab) == "Where does the behavior change with Quantity?"
+}
+
+test "going back to a question returns to where she was" {
+  tab = asking_about_rules()
+  tab.click("Change Plan")
+  tab.click("Change its values")
+  enter(tab, "Options that work", "Enterprise")
+  expect question(tab) == "What can Plan be?"
+  tab.click("That's all of them")
+  expect question(tab) == "Which combinations can't occur?"
+  expect tab.is_visible("Plan: Enterprise")
+}
+
+test "a renamed input keeps its rules, and a removed one says that it took them" {
+  tab = asking_about_rules()
+  rule_out(tab, ["Format: PDF", "Plan: Free"])
+  tab.click("Change Plan")
+  tab.click("Rename")
+  enter(tab, "New name", "device")
+  expect tab.is_visible("There's already an input called device.")
+  enter(tab, "New name", "Tier")
+  expect tab.texts(css(".rule")) == ["Format is PDF and Tier is Free"]
+  tab.click("Change Tier")
+  tab.click("Remove")
+  expect tab.is_visible("Removed 1 rule that depended on it. Undo brings everything back.")
+  expect tab.is_visible("Nothing is ruled out.")
+  tab.click("Undo")
+  expect tab.texts(css(".rule")) == ["Format is PDF and Tier is Free"]
+}
