@@ -63,3 +63,13 @@ pub fn open_example() -> BrowserTab {
   wait_for_plan(tab)
   tab
 }
+
+pub fn go_to(tab: BrowserTab, screen: Str) {
+  tab.click(css("[role=tab]", showing: screen))
+  wait_for_plan(tab)
+}
+
+// The values of each case on the checklist.
+pub fn cases(tab: BrowserTab) -> List<List<Text>> {
+  List.filled_by(tab.count(css(".case")), at => tab.texts(css("[aria-label='Case {at + 1}'] dd")))
+}

@@ -9,6 +9,7 @@ import ./project { Project }
 
 pub table Screen | label: Str {
   interview      | "Interview"
+  checklist      | "Checklist"
 }
 
 data Saved { projects: Map<Int, Project> = Map(), next_id: Int = 1 }

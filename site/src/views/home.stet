@@ -38,7 +38,10 @@ view StartForm() {
     <button class="primary">"Start the interview" <Icon name={icons.arrow_right}/></button>
   </form>
   <p class="row">
-    <button class="link" on.click={workspace.add(Project { feature: checkout() })}>
+    <button
+      class="link"
+      on.click={workspace.add(Project { feature: checkout() }, first_screen: :checklist)}
+    >
       "See a finished example"
     </button>
   </p>

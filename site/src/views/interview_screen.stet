@@ -7,6 +7,7 @@ import ./ask_ranges { AskRanges }
 import ./ask_risks { AskRisks }
 import ./ask_rules { AskRules }
 import ./notebook { Notebook }
+import ./wrap_up { WrapUp }
 import ./ask_inputs { AskInputs }
 import ./ask_options { AskOptions, AskRejects }
 
@@ -15,6 +16,8 @@ pub view InterviewScreen(feature: Feature) {
     <div id="question">
       if conversation.question is some(question) {
         <Ask key={question} feature={feature} question={question}/>
+      } else {
+        <WrapUp feature={feature}/>
       }
     </div>
     <Notebook feature={feature}/>

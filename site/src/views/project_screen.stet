@@ -4,9 +4,12 @@ import router
 import unicode
 import widgets/shortcuts
 import widgets/tabs
+import ../planner
 import ../project { Project }
 import ../workspace { Screen }
+import ./checklist_screen { ChecklistScreen }
 import ./interview_screen { InterviewScreen }
+import ./with_plan { WithPlan }
 
 type Step = undo | redo
 
@@ -31,6 +34,9 @@ pub view ProjectScreen(project: Project) {
       <tabs.Panel id="screens">
         match workspace.screen {
           :interview => <InterviewScreen feature={project.feature}/>
+          :checklist => <WithPlan>
+            view body(plan) { <ChecklistScreen project={project} plan={plan}/> }
+          </WithPlan>
         }
       </tabs.Panel>
     </main>
@@ -53,7 +59,12 @@ view Bar(project: Project) {
       selected={workspace.screen}
       on.select={workspace.show(value)}
     >
-      view label(screen) { {screen.label} }
+      view label(screen) {
+        {screen.label}
+        if screen == :checklist and not planner.items.is_empty() {
+          <span class="badge" aria-hidden="true">{planner.items.size}</span>
+        }
+      }
     </tabs.Tabs>
     <div class="tools">
       <button

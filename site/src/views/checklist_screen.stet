@@ -1,0 +1,101 @@
+// The cases to run, in order.
+import ../checklist { Item, earlier_results }
+import ../conversation
+import ../describing/interview { loose_ends, open_questions }
+import ../planner
+import ../planning/plan { Plan }
+import ../project { Project, Result }
+import ../workspace
+import ./case_card { CaseCard }
+
+pub view ChecklistScreen(project: Project, plan: Plan) {
+  live passed = planner.items.filter(item => item.result.outcome == :passed).map(item => item.case)
+  live earlier = earlier_results(planner.items, project)
+
+  <div class="two-columns">
+    <div class="main-column">
+      <Heading project={project} plan={plan}/>
+      <ol class="cases">
+        for item in planner.items key item.case.values {
+          <CaseCard item={item} model={plan.model} passed={@passed}/>
+        }
+      </ol>
+      <LooseEnds project={project}/>
+      if not @earlier.is_empty() { <EarlierResults results={@earlier}/> }
+    </div>
+  </div>
+}
+
+view Heading(project: Project, plan: Plan) {
+  errors = plan.cases.count(case => case.fault() is not none)
+  questions = open_questions(project.feature).size
+
+  <header>
+    <h1>"{plan.cases.size.with_noun("case", "cases")} for {project.feature.name}"</h1>
+    <p class="muted" id="makeup">
+      "{(plan.cases.size - errors).with_noun("ordinary case", "ordinary cases")} and {errors.with_noun("error case", "error cases")}. "
+      if project.kept_rows().is_empty() {
+        "The ones that try the most risk come first."
+      } else {
+        "Those that you'd begun before your answers changed come first, and the rest follow by risk."
+      }
+    </p>
+    <p class="tally" id="tally">{tally(planner.items)}</p>
+  </header>
+  if questions > 0 {
+    <p class="unfinished" data-verdict="unknown">
+      "The interview has {questions.with_noun("question", "questions")} left, so this list may change. "
+      <button class="link" on.click={workspace.show(:interview)}>"Go on with it"</button>
+    </p>
+  }
+}
+
+fn tally(items: [Item]) -> Text {
+  passed = items.count(item => item.result.outcome == :passed)
+  failed = items.count(item => item.result.outcome == :failed)
+  "{passed} passed · {failed} failed · {items.size - passed - failed} to go"
+}
+
+view LooseEnds(project: Project) {
+  live ends = loose_ends(project.feature)
+
+  if not @ends.is_empty() {
+    <section class="loose-ends">
+      <h2>"Open questions"</h2>
+      <p class="muted">"No case covers these, since nobody has said what should happen."</p>
+      <ul class="list">
+        for at, end in @ends key at {
+          <li>
+            <span>{end.text}</span>
+            <button
+              class="small"
+              aria-label="Answer: {end.text}"
+              on.click={conversation.revisit(:about(:values(end.input)))}
+            >
+              "Answer"
+            </button>
+          </li>
+        }
+      </ul>
+    </section>
+  }
+}
+
+view EarlierResults(results: [Result]) {
+  <section class="earlier">
+    <h2>"Earlier results"</h2>
+    <p class="muted">
+      "Your answers have changed since these, so they no longer count toward coverage."
+    </p>
+    <ul class="list">
+      for result in results key result.settings {
+        <li>
+          <div>
+            <span>"{result.outcome.label}: {result.settings.map(it => it.text).join(", ")}"</span>
+            <small>{result.note}</small>
+          </div>
+        </li>
+      }
+    </ul>
+  </section>
+}

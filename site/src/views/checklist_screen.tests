@@ -1,0 +1,109 @@
+import test_tabs { BrowserTab, css }
+import ../steps {
+  add_choice, add_input, add_range, asking_about_rules, cases, enter, go_to, open_example, question,
+  rule_out, start, wait_for_plan,
+}
+
+with test_tabs
+
+fn text_of(tab: BrowserTab, selector: Str) -> Text { tab.texts(css(selector)).join("|") }
+
+test "a whole interview ends in a checklist with each boundary and each pair" {
+  tab = start("Sign-up")
+  add_input(tab, "Password", "A length of text")
+  add_range(tab, "8", "64", "the account is made")
+  tab.click("That's all I know")
+  tab.type("What happens there, if you know", "too short")
+  tab.click("It's rejected")
+  tab.click("I don't know")
+  tab.click("Nothing to reject")
+  add_input(tab, "Invited", "Yes or no")
+  tab.click("Nothing else varies")
+  rule_out(tab, ["Password: 0 to 7 characters", "Invited: Yes"])
+  tab.click("Everything else can occur")
+  tab.click("That's about right")
+  wait_for_plan(tab)
+  expect tab.texts(css(".stats dd")) == ["4", "4", "6"]
+
+  tab.click("See the checklist")
+  expect text_of(tab, "h1") == "6 cases for Sign-up"
+  expect text_of(tab, "#makeup").starts_with("4 ordinary cases and 2 error cases.")
+  expect cases(tab).map(case => case.join("/")).sorted() == [
+    "0 characters/No", "64 characters/No", "64 characters/Yes", "7 characters/No",
+    "8 characters/No", "8 characters/Yes",
+  ]
+  expect tab.texts(css(".invalid dd")).sorted() == ["0 characters", "7 characters"]
+  expect tab.texts(css(".expected")).count(text => text == "It works: the account is made.") == 4
+  expect tab.is_visible("It's rejected because Password is 7 characters (too short).")
+  expect tab.texts(css(".gain"))
+    == ["Adds 2 values and 1 pair.", "Adds 2 values and 1 pair.", "Adds 1 pair.", "Adds 1 pair."]
+  expect text_of(tab, ".loose-ends li span")
+    == "What happens when Password is 65 characters or more?"
+  tab.click("Answer: What happens when Password is 65 characters or more?")
+  expect question(tab) == "Where does the behavior change with Password?"
+}
+
+test "a worry moves its value to the top" {
+  tab = start("Search")
+  add_choice(tab, "Browser", "Chrome, Firefox, Safari")
+  add_choice(tab, "Theme", "Light, Dark")
+  tab.click("Change the risks")
+  tab.click("Browser: Safari")
+  go_to(tab, "Checklist")
+  expect cases(tab)[0][0] == "Safari"
+  expect text_of(tab, ".unfinished").starts_with("The interview has 3 questions left")
+}
+
+test "marks and notes are counted, can be taken off, and outlast a reload" {
+  tab = open_example()
+  before = cases(tab)
+  tab.click("Case 1 passed")
+  tab.click("Case 2 passed")
+  tab.click("Case 3 failed")
+  tab.type("Note on case 3", "Total is NaN")
+  tab.click("Case 2 passed")
+  tab.reload()
+  wait_for_plan(tab)
+  expect cases(tab) == before
+  expect text_of(tab, "#tally") == "1 passed · 1 failed · {before.size - 2} to go"
+  expect tab.value("Note on case 3") == "Total is NaN"
+}
+
+test "a case that was run stays ticked after a new rule, unless the rule forbids it" {
+  tab = asking_about_rules()
+  go_to(tab, "Checklist")
+  [_, forbidden, allowed, ..] = cases(tab) else panic("there are four cases")
+  tab.click("Case 2 failed")
+  enter(tab, "Note on case 2", "No such button")
+  tab.click("Case 3 passed")
+  go_to(tab, "Interview")
+  rule_out(tab, ["Format: {forbidden[0]}", "Plan: {forbidden[1]}"])
+  go_to(tab, "Checklist")
+  expect cases(tab)[0] == allowed and not cases(tab).has(forbidden)
+  expect tab.texts(css("[data-outcome=passed] dd")) == allowed
+  expect text_of(tab, ".earlier li span") == "Failed: {forbidden.join(", ")}"
+  expect tab.is_visible("No such button")
+}
+
+test "a failure is narrowed down by the cases that pass" {
+  tab = start("Search")
+  add_choice(tab, "Browser", "Chrome, Safari")
+  add_choice(tab, "Theme", "Light, Dark")
+  go_to(tab, "Checklist")
+  [browser, theme] = cases(tab)[0] else panic("there are two inputs")
+  tab.click("Case 1 failed")
+  expect text_of(tab, ".suspects strong") == "Browser: {browser}; Theme: {theme}"
+  for number in 2..=4 { tab.click("Case {number} passed") }
+
+  expect text_of(tab, ".suspects strong") == "Browser: {browser} + Theme: {theme}"
+}
+
+test "a feature with no answers has nothing to test, and never shows another's cases" {
+  tab = open_example()
+  tab.click("All features")
+  enter(tab, "What are you testing?", "Blank")
+  tab.click(css("[role=tab]", showing: "Checklist"))
+  expect cases(tab).is_empty()
+  wait_for_plan(tab)
+  expect tab.is_visible("Nothing to test yet")
+}
