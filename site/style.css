@@ -18,6 +18,9 @@
   --unreachable: light-dark(#66615a, #aaa49b);
   --unreachable-tint: light-dark(#ece9e3, #2a2825);
 
+  /* A case or a pair that isn't run yet, and that there's time for. */
+  --planned: light-dark(#9fd2c9, #2f6b64);
+
   scroll-padding-top: 6rem;
 }
 

@@ -55,11 +55,11 @@ pub fn target_text(target: Target, model: Model) -> Text {
 pub fn expectation(case: Case, model: Model) -> Text {
   if case.fault() is some(fault) {
     reason = if fault.behavior.is_empty() { "" } else { " ({fault.behavior})" }
-    return "It's rejected because {model.factors[fault.input].name} is {fault.text}{reason}."
+    return "Should be rejected because {model.factors[fault.input].name} is {fault.text}{reason}."
   }
 
   behaviors = case.values.map(value => value.behavior).filter(text => not text.is_empty())
-  if behaviors.is_empty() { "It works." } else { "It works: {behaviors.join("; ")}." }
+  if behaviors.is_empty() { "Should work." } else { "Should work: {behaviors.join("; ")}." }
 }
 
 pub fn duration_text(minutes: Int) -> Text {

@@ -5,7 +5,7 @@ import storage
 import extra/undo
 import widgets/toasts
 import ./describing/feature { Feature }
-import ./project { Project }
+import ./project { Minutes, Pace, Project }
 
 pub table Screen | label: Str {
   interview      | "Interview"
@@ -73,12 +73,22 @@ fn rule_count() -> Int { @project?.feature.rules.size else 0 }
 
 pub fn undo_step() {
   var restored = copy (@project else return)
-  if @history.undo(edit restored) { save(restored) }
+  if @history.undo(edit restored) { restore(restored) }
 }
 
 pub fn redo_step() {
   var restored = copy (@project else return)
-  if @history.redo(edit restored) { save(restored) }
+  if @history.redo(edit restored) { restore(restored) }
+}
+
+// The time is for trying out what-ifs, so a change to it isn't a step to undo.
+pub fn set_time(minutes: Minutes, minutes_per_case: Pace) {
+  if @project is some(project) { save(Project { ..project, minutes, minutes_per_case }) }
+}
+
+fn restore(version: Project) {
+  now = copy (@project else return)
+  save(Project { ..version, minutes: now.minutes, minutes_per_case: now.minutes_per_case })
 }
 
 fn save(project: Project) {

@@ -1,5 +1,5 @@
 // The cases to run, in order.
-import ../checklist { Item, earlier_results }
+import ../checklist { Item, earlier_results, forecast }
 import ../conversation
 import ../describing/interview { loose_ends, open_questions }
 import ../planner
@@ -7,9 +7,14 @@ import ../planning/plan { Plan }
 import ../project { Project, Result }
 import ../workspace
 import ./case_card { CaseCard }
+import ./stop_early { StopEarly }
 
 pub view ChecklistScreen(project: Project, plan: Plan) {
   live passed = planner.items.filter(item => item.result.outcome == :passed).map(item => item.case)
+  var is_stopping_now = false
+  live first_not_run = planner.items.find_where(item => not item.is_run()) else planner.items.size
+  live budget = if @is_stopping_now { @first_not_run } else { project.case_budget() }
+  live outlook = forecast(plan, planner.items, @budget)
   live earlier = earlier_results(planner.items, project)
 
   <div class="two-columns">
@@ -17,12 +22,24 @@ pub view ChecklistScreen(project: Project, plan: Plan) {
       <Heading project={project} plan={plan}/>
       <ol class="cases">
         for item in planner.items key item.case.values {
+          if item.number == @outlook.stop_after + 1 {
+            <li class="stop-line">
+              "Stopping here leaves {@outlook.left.size.with_noun("value or pair", "values and pairs")} untested"
+            </li>
+          }
           <CaseCard item={item} model={plan.model} passed={@passed}/>
         }
       </ol>
       <LooseEnds project={project}/>
       if not @earlier.is_empty() { <EarlierResults results={@earlier}/> }
     </div>
+    <StopEarly
+      project={project}
+      model={plan.model}
+      items={planner.items}
+      forecast={@outlook}
+      is_stopping_now={edit @is_stopping_now}
+    />
   </div>
 }
 

@@ -33,8 +33,8 @@ test "a whole interview ends in a checklist with each boundary and each pair" {
     "8 characters/No", "8 characters/Yes",
   ]
   expect tab.texts(css(".invalid dd")).sorted() == ["0 characters", "7 characters"]
-  expect tab.texts(css(".expected")).count(text => text == "It works: the account is made.") == 4
-  expect tab.is_visible("It's rejected because Password is 7 characters (too short).")
+  expect tab.texts(css(".expected")).count(text => text == "Should work: the account is made.") == 4
+  expect tab.is_visible("Should be rejected because Password is 7 characters (too short).")
   expect tab.texts(css(".gain"))
     == ["Adds 2 values and 1 pair.", "Adds 2 values and 1 pair.", "Adds 1 pair.", "Adds 1 pair."]
   expect text_of(tab, ".loose-ends li span")

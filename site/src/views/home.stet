@@ -40,7 +40,10 @@ view StartForm() {
   <p class="row">
     <button
       class="link"
-      on.click={workspace.add(Project { feature: checkout() }, first_screen: :checklist)}
+      on.click={workspace.add(
+        Project { feature: checkout(), minutes: 120 },
+        first_screen: :checklist,
+      )}
     >
       "See a finished example"
     </button>

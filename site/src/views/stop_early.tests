@@ -1,0 +1,85 @@
+import test_tabs { BrowserTab, css }
+import ../steps { add_choice, add_input, cases, enter, go_to, open_example, start }
+
+with test_tabs
+
+// Each of the five values weighs 12, and each of the four pairs weighs 4, which makes 76. The first
+// two cases try 28 each, the error case tries 12, and the last two try 4 each.
+fn small_checklist() -> BrowserTab {
+  tab = start("Search")
+  add_choice(tab, "Browser", "Chrome, Safari")
+  add_input(tab, "Query", "A choice")
+  enter(tab, "Options that work", "One word, A phrase")
+  tab.click("That's all of them")
+  enter(tab, "Values to reject", "Empty")
+  tab.click("That's all of them")
+  go_to(tab, "Checklist")
+  tab
+}
+
+fn percent(tab: BrowserTab) -> List<Text> { tab.texts(css(".headline strong")) }
+
+fn pair_in(case: [Text]) -> Text { "Browser: {case[0]} + Query: {case[1]}" }
+
+test "the chart climbs by the risk that each case adds" {
+  tab = small_checklist()
+  for at, height in [36, 73, 89, 94, 100] {
+    column = css(".column:nth-child({at + 1})")
+    expect tab.attribute(column, "title") == "Up to case {at + 1}: {height}%"
+    expect (tab.attribute(column, "style") else "").contains("{height}%")
+  }
+
+  expect percent(tab) == ["100%"] and tab.count(css(".stop-line, .untested")) == 0
+}
+
+test "less time moves the line, and lists what falls below it" {
+  tab = small_checklist()
+  listed = cases(tab)
+  enter(tab, "Minutes in all", "29")
+  expect tab.texts(css("#stop-time")) == ["2 of 5 cases, 20 min"] and percent(tab) == ["73%"]
+  expect tab.texts(css(".left dd")) == ["2 of 4", "0", "1"]
+  expect tab.texts(css(".untested span"))[0] == "Query: Empty"
+  expect tab.texts(css(".untested span"))[1..].sorted()
+    == listed[3..].map(case => pair_in(case)).sorted()
+  expect tab.texts(css(".untested small")).sorted() == ["case 3", "case 4", "case 5"]
+  expect tab.texts(css(".stop-line + .case .number")) == ["3"]
+  expect tab.is_visible("Stopping here leaves 3 values and pairs untested")
+  expect tab.count(css(".column.counted")) == 2
+
+  enter(tab, "Minutes per case", "20")
+  expect tab.texts(css(".left dd")) == ["3 of 4", "2", "1"]
+  enter(tab, "Minutes per case", "0")
+  expect percent(tab) == ["36%"]
+  tab.type("Stop after case", "4")
+  expect tab.value("Minutes in all") == "80" and percent(tab) == ["94%"]
+}
+
+test "stopping now counts just the cases that were run, in whatever order" {
+  tab = small_checklist()
+  tab.click("Case 1 passed")
+  tab.click("Case 3 failed")
+  tab.click("If I stop now")
+  expect percent(tab) == ["52%"] and tab.texts(css(".left dd")) == ["3 of 4", "2", "0"]
+  tab.click("If I stop now")
+  expect percent(tab) == ["100%"]
+
+  // Undo takes back the last mark, and leaves the time alone.
+  enter(tab, "Minutes in all", "10")
+  tab.click("Undo")
+  expect percent(tab) == ["36%"] and tab.value("Minutes in all") == "10"
+}
+
+test "the example's untested pairs are the possible ones that aren't above the line" {
+  tab = open_example()
+  tab.type("Stop after case", "7")
+  var met = Set<(Int, Text, Int, Text)>()
+  for number, case in cases(tab)[..7] {
+    if tab.count(css("[aria-label='Case {number + 1}'] .invalid")) > 0 { continue }
+    for later in 0..6 {
+      for earlier in 0..later { _ = met.add((earlier, case[earlier], later, case[later])) }
+    }
+  }
+
+  // Inputs of 4, 3, 3, 3, 2 and 2 values make 119 pairs. The rules forbid five, and imply two more.
+  expect tab.texts(css(".left dd"))[0] == "{112 - met.size} of 112"
+}
