@@ -6,12 +6,17 @@ import ./tally { Tally }
 
 const tries_per_row = 8
 
-// Returns ordinary rows that hold every possible pair which the `kept` rows don't.
+// Nobody runs more than this by hand. Whatever doesn't fit is listed as uncovered.
+pub const most_rows = 300
+
+// Returns ordinary rows that hold every possible pair which the `kept` rows don't, up to
+// `most_rows` of them.
 pub fn ordinary_rows(model: Model, kept: [List<Value>]) -> List<List<Value>> {
   // The seed is fixed, so that the same answers always give the same checklist.
   var rng = random.new(1)
   var tally = Tally(model, kept), rows = List<List<Value>>()
   for target in hardest_first(model) {
+    if rows.size == most_rows { break }
     if not tally.lacks(target) { continue }
     :found(start) = find_row(model, target, model.rules, usual_patience) else continue
 
@@ -29,10 +34,13 @@ pub fn ordinary_rows(model: Model, kept: [List<Value>]) -> List<List<Value>> {
 }
 
 // The inputs with the most values decide how long the list is, so their pairs are placed first.
+// They go in rounds that each use every value, in case the list is cut short.
 fn hardest_first(model: Model) -> List<Target> {
   sizes: List<Int> = model.factors.map(factor => factor.values.count(value => value.is_valid))
   model.targets().filter(target => target.first.is_valid).sorted_by(target => {
-    if target.is_pair() { -sizes[target.first.input] * sizes[target.second.input] } else { 0 }
+    if not target.is_pair() { return (0, 0) }
+    (one, other) = (sizes[target.first.input], sizes[target.second.input])
+    (-one * other, (Int(target.second.index) - target.first.index) % min(one, other))
   })
 }
 

@@ -73,3 +73,10 @@ test "a large model has every pair covered" {
   plan = recommend(model_of(List.filled(15, 8)))
   expect plan.entries.all(entry => entry.status is :covered(_))
 }
+
+test "pairs that don't fit in the longest list are listed as uncovered" {
+  plan = recommend(model_of([20, 20]))
+  expect plan.cases.size == 300
+  expect plan.entries.count(entry => entry.target.is_pair() and entry.status is :uncovered) == 100
+  expect plan.entries.all(entry => entry.target.is_pair() or entry.status is :covered(_))
+}

@@ -5,6 +5,7 @@ import ./model { Model, Target, Value, obeys }
 import ./tally { Tally }
 
 const moves_per_row = 600
+const most_failures = 8
 
 // Counted in values looked at, which keeps a large model from taking much longer than a small one.
 const total_effort = 6_000_000
@@ -23,21 +24,28 @@ pub fn shrunk(rows: [List<Value>], kept: [List<Value>], model: Model) -> List<Li
   var best: List<List<Value>> = rows
   if model.factors.size < 3 { return best }
 
-  var draft = Draft { rows, tally: Tally(model, kept + rows) }
-  var rng = random.new(1), effort_left = total_effort
-  while draft.rows.size > 1 {
-    draft.drop_weakest_row()
-    if not draft.regain(model, edit rng, edit effort_left) { break }
-    best = copy draft.rows
+  var rng = random.new(1), effort_left = total_effort, failures = 0
+
+  // The rules can make a row that looks weak hard to replace, so a failure moves on to the next.
+  while failures < min(best.size, most_failures) and effort_left > 0 {
+    var draft = Draft { rows: best, tally: Tally(model, kept + best) }
+    effort_left -= best.size * model.factors.size * model.factors.size
+    draft.drop_row(failures)
+    if draft.regain(model, edit rng, edit effort_left) {
+      (best, failures) = (draft.rows, 0)
+    } else {
+      failures += 1
+    }
   }
 
   best
 }
 
-fn Draft.drop_weakest_row(edit self) {
+// Rank 0 is the row that has the fewest pairs which no other row has.
+fn Draft.drop_row(edit self, rank: Int) {
   worths = @rows.map(row => row.sum(value => @tally.pairs_held(row, value, 1)))
-  weakest = worths.find(worths.min() else return) else return
-  row = @rows.remove(weakest)
+  weakest_first = List.filled_by(@rows.size, at => at).sorted_by(at => worths[at])
+  row = @rows.remove(weakest_first[rank])
   @tally.add(row, -1)
   for at, value in row { @note_losses(row[..at], value) }
 }
