@@ -34,6 +34,12 @@ h1, h2 { font-family: var(--font-heading); font-weight: 600; letter-spacing: -0.
 [data-verdict="unknown"], [data-verdict="gap"] { --tone: var(--unknown); --tint: var(--unknown-tint); }
 [data-verdict="unreachable"] { --tone: var(--unreachable); --tint: var(--unreachable-tint); }
 
+[data-standing="run"] { --fill: var(--accepted); --ink: var(--card); }
+[data-standing="planned"] { --fill: var(--planned); --ink: var(--foreground); }
+[data-standing="out_of_time"] { --fill: var(--unknown-tint); --ink: var(--unknown); --edge: var(--unknown); }
+[data-standing="impossible"] { --fill: var(--unreachable-tint); --ink: var(--unreachable); }
+[data-standing="uncovered"] { --fill: var(--rejected); --ink: var(--card); }
+
 .eyebrow {
   color: var(--primary-text);
   font-size: 0.78rem;

@@ -10,6 +10,7 @@ import ./project { Minutes, Pace, Project }
 pub table Screen | label: Str {
   interview      | "Interview"
   checklist      | "Checklist"
+  pairs          | "Pairs"
 }
 
 data Saved { projects: Map<Int, Project> = Map(), next_id: Int = 1 }

@@ -9,6 +9,7 @@ import ../project { Project }
 import ../workspace { Screen }
 import ./checklist_screen { ChecklistScreen }
 import ./interview_screen { InterviewScreen }
+import ./pairs_screen { PairsScreen }
 import ./with_plan { WithPlan }
 
 type Step = undo | redo
@@ -36,6 +37,9 @@ pub view ProjectScreen(project: Project) {
           :interview => <InterviewScreen feature={project.feature}/>
           :checklist => <WithPlan>
             view body(plan) { <ChecklistScreen project={project} plan={plan}/> }
+          </WithPlan>
+          :pairs => <WithPlan>
+            view body(plan) { <PairsScreen project={project} plan={plan}/> }
           </WithPlan>
         }
       </tabs.Panel>

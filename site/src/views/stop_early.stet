@@ -104,6 +104,11 @@ view Untested(forecast: Forecast, model: Model) {
         </li>
       }
     </ol>
+    if forecast.left.size > most_listed {
+      <p>
+        <button class="link" on.click={workspace.show(:pairs)}>"See every value and pair"</button>
+      </p>
+    }
   }
 }
 
