@@ -19,6 +19,10 @@ pub Setting is Json
 pub data Result { settings: List<Setting>, outcome: Outcome = :not_run, note: Text = "" }
 pub Result is Json
 
+pub fn Result.summary(self) -> Text {
+  "{@outcome.label}: {@settings.map(setting => setting.text).join(", ")}"
+}
+
 pub type Minutes = Int where 0 <= it <= 1_000_000, "Give a whole number of minutes."
 pub type Pace = Int where 1 <= it <= 1000, "Give a whole number of minutes, from 1 to 1000."
 

@@ -28,11 +28,12 @@ pub fn shrunk(rows: [List<Value>], kept: [List<Value>], model: Model) -> List<Li
 
   // The rules can make a row that looks weak hard to replace, so a failure moves on to the next.
   while failures < min(best.size, most_failures) and effort_left > 0 {
-    var draft = Draft { rows: best, tally: Tally(model, kept + best) }
+    var draft = Draft { rows: copy best, tally: Tally(model, kept + best) }
     effort_left -= best.size * model.factors.size * model.factors.size
     draft.drop_row(failures)
     if draft.regain(model, edit rng, edit effort_left) {
-      (best, failures) = (draft.rows, 0)
+      best = copy draft.rows
+      failures = 0
     } else {
       failures += 1
     }

@@ -108,7 +108,7 @@ view EarlierResults(results: [Result]) {
       for result in results key result.settings {
         <li>
           <div>
-            <span>"{result.outcome.label}: {result.settings.map(it => it.text).join(", ")}"</span>
+            <span>{result.summary()}</span>
             <small>{result.note}</small>
           </div>
         </li>

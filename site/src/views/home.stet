@@ -1,7 +1,11 @@
 // The first screen, which starts an interview or reopens one.
+import browser
 import icons { Icon }
 import unicode
+import uploads
 import widgets/dialog
+import widgets/toasts
+import ../project_file { read_project }
 import ../describing/example { checkout }
 import ../describing/feature { Feature }
 import ../project { Project }
@@ -47,7 +51,24 @@ view StartForm() {
     >
       "See a finished example"
     </button>
+    <uploads.FileButton
+      class="link"
+      accept=".json"
+      on.files={for file in value { open_file(file) }}
+    >
+      "Open a saved file"
+    </uploads.FileButton>
   </p>
+}
+
+action open_file(file: File) {
+  queue if running
+
+  if read_project(await Files.read_text(file) else "") is some(project) {
+    workspace.add(project, first_screen: :checklist)
+  } else {
+    toasts.show("That isn't a file that this page saved, or it's been damaged.", kind: :error)
+  }
 }
 
 view SavedProjects() {

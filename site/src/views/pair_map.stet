@@ -38,7 +38,7 @@ fn bands_of(factors: [Factor], margin: Int) -> List<Band> {
 
 fn Band.length(self) -> Int { cell * @values.size }
 
-fn extent(bands: [Band]) -> Int { bands.last().map(band => band.start + band.length()) else 0 }
+fn extent(bands: [Band]) -> Int { bands.map(band => band.start + band.length()).max() else 0 }
 
 // Where each value lies along one side, by its index.
 fn places(bands: [Band]) -> Map<Int, Int> {

@@ -8,6 +8,7 @@ import ../planner
 import ../project { Project }
 import ../workspace { Screen }
 import ./checklist_screen { ChecklistScreen }
+import ./export_menu { ExportMenu }
 import ./interview_screen { InterviewScreen }
 import ./pairs_screen { PairsScreen }
 import ./with_plan { WithPlan }
@@ -87,6 +88,7 @@ view Bar(project: Project) {
       >
         <Icon name={icons.redo_2}/>
       </button>
+      <ExportMenu project={project}/>
     </div>
   </header>
 }

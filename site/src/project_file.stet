@@ -1,0 +1,35 @@
+// Reads a project from a file that was saved earlier.
+import json
+import ./describing/feature { Feature }
+import ./project { Project }
+
+// A file may have been edited by hand, so it's held to what the interview would have produced.
+pub fn read_project(text: Str) -> Project? {
+  project = try json.try_decode<Project>(text)
+  are_distinct_results = are_distinct(project.results.map(result => json.encode(result.settings)))
+    and are_distinct(project.kept.map(settings => json.encode(settings)))
+  if are_distinct_results and is_well_formed(project.feature) { project } else { none }
+}
+
+fn is_well_formed(feature: Feature) -> Bool {
+  ids = feature.inputs.flat_map(input => input.parts().map(it => it.part.id) + [input.id])
+    + feature.rules.map(rule => rule.id)
+
+  not feature.name.is_blank()
+    and feature.next_id < 1_000_000_000
+    and ids.all(id => id < feature.next_id)
+    and Set.of(ids).size == ids.size
+    and feature.inputs.all(input => input.scale is not none or input.ranges.all.is_empty())
+    and feature.inputs.all(input => input.options.all(option => option.is_testable()))
+    and feature.inputs.all(input => are_distinct(input.options.map(option => option.name)))
+    and feature.rules.all(rule => {
+      regrouped = feature.conditions_of(rule.conditions.flat_map(condition => condition))
+      rule.conditions.size >= 2 and in_order(regrouped) == in_order(rule.conditions)
+    })
+}
+
+fn are_distinct(texts: [Text]) -> Bool { Set.of(texts).size == texts.size }
+
+fn in_order(conditions: [List<Int>]) -> List<List<Int>> {
+  conditions.map(condition => condition.sorted()).sorted()
+}

@@ -1,0 +1,63 @@
+// The checklist as text to hand to someone else.
+import csv
+import ./checklist { Item, earlier_results, expectation, value_text }
+import ./describing/interview { loose_ends }
+import ./ledger { lines_of }
+import ./planning/plan { Plan }
+import ./project { Project }
+
+// For a ticket or a pull request. Like the page, it says what isn't tested as well as what is.
+pub fn markdown(project: Project, plan: Plan, items: [Item]) -> Text {
+  lines =
+    lines_of(plan, items, project.case_budget(), project.feature).sorted_by(line => -line.risk)
+  late = lines.filter(line => line.standing == :out_of_time)
+  uncovered = lines.filter(line => line.standing == :uncovered)
+  impossible = lines.filter(line => line.standing == :impossible)
+  earlier = earlier_results(items, project)
+
+  "# Testing {project.feature.name}\n"
+    + section("Cases", items.map(item => case_line(item, plan)))
+    + section("Untested if we stop after case {project.case_budget()}", late.map(line => line.what))
+    + section("Uncovered", uncovered.map(line => line.what))
+    + section("Impossible", impossible.map(line => "{line.what}. {line.reason}"))
+    + section("Open questions", loose_ends(project.feature).map(end => end.text))
+    + section("Earlier results", earlier.map(result => "{result.summary()}. {result.note}"))
+}
+
+fn section(title: Str, lines: [Text]) -> Text {
+  if lines.is_empty() { return "" }
+  "\n## {title}\n\n" + lines.map(line => "- {escaped(line.trim())}\n").join("")
+}
+
+// Testers list values such as "<script>" and "a*b", which have to show as they're written.
+fn escaped(line: Str) -> Text {
+  var text: Text = line
+  for mark in ["\\", "`", "*", "_", "<", "~", "$", "&"] { text = text.replace(mark, "\\{mark}") }
+
+  text.replace("](", "]\\(")
+}
+
+fn case_line(item: Item, plan: Plan) -> Text {
+  box = if item.is_run() { "[x]" } else { "[ ]" }
+  values = item.case.values.map(value => value_text(value, plan.model)).join(", ")
+  outcome = if item.is_run() { " {item.result.outcome.label}." } else { "" }
+  "{box} Case {item.number}. {values}. {expectation(item.case, plan.model)}{outcome} {item.result.note}"
+}
+
+pub fn spreadsheet(plan: Plan, items: [Item]) -> Text {
+  var writer = csv.Writer.for_people(',')
+  names = plan.model.factors.map(factor => factor.name)
+  writer.write_row(["Case"] + names + ["Expected", "Result", "Note"])
+  for item in items {
+    writer.write_cell("{item.number}")
+    for value in item.case.values { writer.write_cell(value.text) }
+
+    writer.write_cell(expectation(item.case, plan.model))
+    writer.write_cell(item.result.outcome.label)
+    writer.write_cell(item.result.note)
+    writer.end_row()
+  }
+
+  // Excel only reads a file as UTF-8 if it starts with this mark.
+  "\u{feff}{writer.take_text()}"
+}
