@@ -1,5 +1,5 @@
-import test_tabs { css, open_tab, role }
-import ./steps { add_choice, add_input, enter, question, start }
+import test_tabs { css, open_tab, role, wait }
+import ./steps { add_choice, add_input, enter, go_to, open_example, question, start }
 
 with test_tabs
 
@@ -75,4 +75,38 @@ test "a feature can be renamed, reopened and deleted" {
   expect tab.is_visible("Saved in this browser")
   tab.click("Delete")
   expect not tab.is_visible("Saved in this browser")
+}
+
+test "the first screen's figures are those of the example" {
+  expect open_tab("/").is_visible("In the example, 432 combinations become 16 cases.")
+  tab = open_example()
+  expect tab.has_text(css("#makeup"), "16 ordinary cases and 5 error cases.")
+  go_to(tab, "Interview")
+  expect tab.texts(css(".stats dd")) == ["432", "112", "21"]
+}
+
+test "every screen fits a phone" {
+  set_time_limit(2m)
+  tab = open_example()
+  tab.resize(360, 740)
+  for screen in ["Checklist", "Pairs", "Interview"] {
+    go_to(tab, screen)
+    expect not tab.overflows_horizontally(css("html"))
+  }
+
+  for step in [
+    "Change the rules", "Change the risks", "Change Cart total", "Change its values",
+    "All features",
+  ] {
+    tab.click(step)
+    wait(1s)
+    expect not tab.overflows_horizontally(css("html"))
+  }
+}
+
+test "nothing that's done at random makes the page panic" {
+  set_time_limit(3m)
+  tab = open_example()
+  go_to(tab, each("Interview", "Checklist", "Pairs"))
+  tab.run_random_steps(120)
 }

@@ -10,6 +10,7 @@ import ../describing/example { checkout }
 import ../describing/feature { Feature }
 import ../project { Project }
 import ../workspace
+import ./preview { Preview }
 
 pub view Home() {
   <title>"What Should We Test"</title>
@@ -22,6 +23,7 @@ pub view Home() {
       </p>
       <StartForm/>
     </section>
+    <Preview/>
     if not workspace.projects.is_empty() { <SavedProjects/> }
   </main>
 }

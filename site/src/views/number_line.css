@@ -1,5 +1,5 @@
-.line { display: flex; gap: 3px; margin: 0; padding: 3px; overflow-x: auto; list-style: none; }
-li { display: grid; flex: 1 1 0; grid-template-rows: 1fr 2.1rem; min-width: 5.5rem; margin: 0; color: var(--tone); }
+.line { display: flex; flex-wrap: wrap; gap: 3px; margin: 0; padding: 0; list-style: none; }
+li { display: grid; flex: 1 1 4.2rem; grid-template-rows: 1fr 2.1rem; margin: 0; color: var(--tone); }
 
 .band {
   display: grid;
@@ -12,10 +12,9 @@ li { display: grid; flex: 1 1 0; grid-template-rows: 1fr 2.1rem; min-width: 5.5r
   text-align: center;
   font-size: 0.87rem;
   line-height: 1.25;
-  overflow-wrap: anywhere;
 }
 
-.band small { color: inherit; }
+.band small { color: inherit; overflow-wrap: anywhere; }
 
 [data-verdict="gap"] .band {
   border-bottom-style: dashed;

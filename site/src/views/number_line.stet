@@ -17,7 +17,7 @@ fn stretches(input: Input) -> List<Stretch> {
 pub view NumberLine(input: Input, asked: Span? = none) {
   scale = input.scale else Scale {}
 
-  <ol class="line" aria-label="The ranges of {input.name}" tabindex="0">
+  <ol class="line" aria-label="The ranges of {input.name}">
     for stretch in stretches(input) key stretch.span.low {
       <li data-verdict={stretch.part?.verdict.name else "gap"} class.asked={asked == stretch.span}>
         <div class="band">
