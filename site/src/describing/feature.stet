@@ -71,12 +71,21 @@ pub fn Feature.add_input(edit self, name: Str, kind: Kind) -> Int {
   id
 }
 
+// A rule that lists some of an input's parts may need to list a new one too.
+fn Feature.reopen_rules_about(edit self, input_id: Int) {
+  input = copy (@input(input_id) else return)
+  mentioned = @rules.flat_map(rule => rule.conditions.flat_map(condition => condition))
+  if mentioned.any(id => input.has_part(id)) { @settled.retain(topic => topic != :rules) }
+}
+
 // Names that the input already has are skipped.
 pub fn Feature.add_options(edit self, input_id: Int, names: [Text], verdict: Verdict) {
   for name in names {
     id = @new_id()
     edit input = @input(input_id) else return
-    if not input.has_option(name) { input.options.push(Part { id, name, verdict }) }
+    if input.has_option(name) { continue }
+    input.options.push(Part { id, name, verdict })
+    @reopen_rules_about(input_id)
   }
 }
 
@@ -96,7 +105,8 @@ pub fn Feature.set_options(edit self, input_id: Int, names: [Text], verdict: Ver
   @add_options(input_id, added, verdict)
 }
 
-// Changes the range that has this id, or adds one if there's no id.
+// Changes the range that has this id, or adds one if there's none. The id of a range that's gone
+// isn't reused, since an undo may have handed it back to `next_id`.
 pub fn Feature.put_range(
   edit self,
   input_id: Int,
@@ -105,10 +115,17 @@ pub fn Feature.put_range(
   name: Str,
   verdict: Verdict,
 ) {
-  part_id = id else @new_id()
+  before = copy @input(input_id)?.ranges.all.first_where(range => id == range.part.id)?.part
+  part = Part {
+    id: before?.id else @new_id(),
+    name,
+    verdict,
+    is_worry: before?.is_worry else false,
+  }
+
   edit input = @input(input_id) else return
-  is_worry = input.ranges.all.any(range => range.part.id == part_id and range.part.is_worry)
-  input.ranges.put(Range { span, part: Part { id: part_id, name, verdict, is_worry } })
+  input.ranges.put(Range { span, part })
+  if part.is_testable() and not (before?.is_testable() else false) { @reopen_rules_about(input_id) }
   @trim_rules()
 }
 

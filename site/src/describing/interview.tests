@@ -45,3 +45,11 @@ test "gaps, unknown ranges and empty inputs are all loose ends" {
     "Browser has no accepted value yet, so no case sets it.",
   ]
 }
+
+test "a new option reopens the rules if one of them is about its input" {
+  var feature = checkout()
+  feature.add_options(feature.inputs[0].id, ["blank"], :rejected)
+  expect open_questions(feature).is_empty()
+  feature.add_options(feature.inputs[1].id, ["Japan"], :accepted)
+  expect open_questions(feature) == [:about(:rules)]
+}

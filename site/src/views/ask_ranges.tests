@@ -94,3 +94,13 @@ test "a double click answers one gap, and not the next too" {
   tab.double_click("It's rejected")
   expect question(tab) == "What happens when Quantity is 10 or more?"
 }
+
+test "saving a range that was undone meanwhile doesn't let the next range take its place" {
+  tab = asking_about_quantity()
+  add_range(tab, "1", "9")
+  tab.click("Change 1 to 9")
+  tab.click("Undo")
+  tab.click("Save")
+  add_range(tab, "10", "")
+  expect bands(tab) == ["0 or less", "1 to 9", "10 or more"]
+}

@@ -9,6 +9,7 @@ import ./question_card { MoveOn, QuestionCard }
 pub view AskRisks(feature: Feature) {
   <QuestionCard
     eyebrow="Risk"
+    takes_focus={true}
     title="Where would a bug hurt most?"
     hint="Say how much is at stake with each input, and press any value that worries you because it's new or has broken before. This sets the order of the checklist."
   >

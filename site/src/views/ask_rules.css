@@ -13,10 +13,6 @@
 .reason label { flex: 1 1 14rem; }
 .rules li > div { display: grid; flex: 1; }
 
-aside { padding: 0.9rem 1rem; border-radius: var(--radius); background: var(--tint); }
-aside strong { color: var(--tone); }
-aside ul { margin: 0.4rem 0 0; }
-
 @media (max-width: 600px) {
   .input-row { grid-template-columns: minmax(0, 1fr); }
 }

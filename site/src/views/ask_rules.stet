@@ -1,17 +1,13 @@
 // "Which combinations can't occur?"
 import icons { Icon }
 import unicode
-import ../checklist { target_text, value_text }
 import ../conversation
 import ../describing/feature { Feature }
 import ../planner
-import ../planning/plan { Plan }
-import ../planning/progress { implied_pairs, unusable_values }
 import ../workspace
+import ./consequences { ImpliedPairs, UnusableValues }
 import ./part_toggles { PartToggles }
 import ./question_card { MoveOn, Problem, QuestionCard }
-
-const most_shown = 6
 
 pub view AskRules(feature: Feature) {
   var chosen = List<Int>()
@@ -42,6 +38,7 @@ pub view AskRules(feature: Feature) {
 
   <QuestionCard
     eyebrow="Impossible combinations"
+    takes_focus={true}
     title="Which combinations can't occur?"
     hint="Pick values that can never be used together, such as a field that's hidden for some people. No case will ask you to try them."
   >
@@ -68,7 +65,10 @@ pub view AskRules(feature: Feature) {
       <Problem message={@problem}/>
     </form>
     if not feature.rules.is_empty() { <RuleList feature={feature}/> }
-    if planner.plan is some(plan) { <Consequences plan={plan}/> }
+    if planner.plan is some(plan) {
+      <UnusableValues plan={plan}/>
+      <ImpliedPairs plan={plan}/>
+    }
     <MoveOn label="Everything else can occur" on.click={finish()}/>
   </QuestionCard>
 }
@@ -93,33 +93,4 @@ view RuleList(feature: Feature) {
 
 fn remove_rule(id: Int) {
   workspace.change(project => project.feature.rules.retain(rule => rule.id != id))
-}
-
-// What the rules forbid between them that none of them says, which is how a wrong rule shows.
-view Consequences(plan: Plan) {
-  live unusable = unusable_values(plan).map(value => value_text(value, plan.model))
-  live implied = implied_pairs(plan).map(pair => target_text(pair, plan.model))
-
-  <Consequence
-    class="unusable"
-    lead="Is this right? Your rules leave no way at all to test:"
-    texts={@unusable}
-  />
-  <Consequence
-    class="implied"
-    lead="Is this right? Taken together, your rules also rule out:"
-    texts={@implied}
-  />
-}
-
-view Consequence(lead: Str, texts: [Text], ...aside) {
-  if not texts.is_empty() {
-    <aside data-verdict="unknown" ...>
-      <strong>{lead}</strong>
-      <ul>
-        for at, text in texts[..min(texts.size, most_shown)] key at { <li>{text}</li> }
-        if texts.size > most_shown { <li>"and {texts.size - most_shown} more"</li> }
-      </ul>
-    </aside>
-  }
 }

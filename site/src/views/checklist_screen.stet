@@ -7,6 +7,7 @@ import ../planning/plan { Plan }
 import ../project { Project, Result }
 import ../workspace
 import ./case_card { CaseCard }
+import ./consequences { UnusableValues }
 import ./stop_early { StopEarly }
 
 pub view ChecklistScreen(project: Project, plan: Plan) {
@@ -20,6 +21,7 @@ pub view ChecklistScreen(project: Project, plan: Plan) {
   <div class="two-columns">
     <div class="main-column">
       <Heading project={project} plan={plan}/>
+      <UnusableValues plan={plan}/>
       <ol class="cases">
         for item in planner.items key item.case.values {
           if item.number == @outlook.stop_after + 1 {
@@ -33,13 +35,15 @@ pub view ChecklistScreen(project: Project, plan: Plan) {
       <LooseEnds project={project}/>
       if not @earlier.is_empty() { <EarlierResults results={@earlier}/> }
     </div>
-    <StopEarly
-      project={project}
-      model={plan.model}
-      items={planner.items}
-      forecast={@outlook}
-      is_stopping_now={edit @is_stopping_now}
-    />
+    if not plan.cases.is_empty() {
+      <StopEarly
+        project={project}
+        model={plan.model}
+        items={planner.items}
+        forecast={@outlook}
+        is_stopping_now={edit @is_stopping_now}
+      />
+    }
   </div>
 }
 

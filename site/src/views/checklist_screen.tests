@@ -107,3 +107,10 @@ test "a feature with no answers has nothing to test, and never shows another's c
   wait_for_plan(tab)
   expect tab.is_visible("Nothing to test yet")
 }
+
+test "the checklist says so when the rules forbid everything" {
+  tab = asking_about_rules()
+  rule_out(tab, ["Format: PDF", "Format: CSV", "Plan: Free", "Plan: Team"])
+  go_to(tab, "Checklist")
+  expect text_of(tab, "h1") == "0 cases for Export" and tab.count(css(".unusable li")) == 6
+}

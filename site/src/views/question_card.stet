@@ -1,11 +1,18 @@
 // The parts that every question is made of.
 import icons { Icon }
 
-pub view QuestionCard(eyebrow: Str, title: Str, hint: Str, children: view()) {
+// A question that has no field to start in gives the focus to its title, so that it's read out.
+pub view QuestionCard(
+  eyebrow: Str,
+  title: Str,
+  hint: Str,
+  takes_focus: Bool = false,
+  children: view(),
+) {
   <section class="question card" aria-labelledby="question-title">
-    <header aria-live="polite">
+    <header>
       <p class="eyebrow">{eyebrow}</p>
-      <h1 id="question-title">{title}</h1>
+      <h1 id="question-title" tabindex="-1" autofocus={takes_focus}>{title}</h1>
       <p class="hint">{hint}</p>
     </header>
     children()

@@ -11,6 +11,7 @@ const most_counted = 1_000_000_000_000
 pub view WrapUp(feature: Feature) {
   <QuestionCard
     eyebrow="No more questions"
+    takes_focus={true}
     title="That's enough to test {feature.name}."
     hint="If you learn something new while testing, change it in the notes. The cases that you've run will be kept wherever they still make sense."
   >
