@@ -19,6 +19,10 @@ type Draft {
   lost: List<Target> = [],
 }
 
+fn Draft.new(rows: [List<Value>], kept: [List<Value>], model: Model) -> Draft {
+  Draft { rows, tally: Tally(model, kept + rows) }
+}
+
 // Returns no more rows than it's given. Together with `kept`, they hold every pair that those did.
 pub fn shrunk(rows: [List<Value>], kept: [List<Value>], model: Model) -> List<List<Value>> {
   var best: List<List<Value>> = rows
@@ -28,7 +32,7 @@ pub fn shrunk(rows: [List<Value>], kept: [List<Value>], model: Model) -> List<Li
 
   // The rules can make a row that looks weak hard to replace, so a failure moves on to the next.
   while failures < min(best.size, most_failures) and effort_left > 0 {
-    var draft = Draft { rows: copy best, tally: Tally(model, kept + best) }
+    var draft = Draft(best, kept, model)
     effort_left -= best.size * model.factors.size * model.factors.size
     draft.drop_row(failures)
     if draft.regain(model, edit rng, edit effort_left) {

@@ -8,6 +8,7 @@
   border-radius: var(--radius);
   background: var(--card);
   break-inside: avoid;
+  print-color-adjust: exact;
   overflow-wrap: anywhere;
 }
 

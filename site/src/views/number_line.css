@@ -5,7 +5,7 @@ li { display: grid; flex: 1 1 4.2rem; grid-template-rows: 1fr 2.1rem; margin: 0;
   display: grid;
   align-content: center;
   min-height: 4rem;
-  padding: 0.5rem 0.4rem;
+  padding: 0.5rem 0.25rem;
   border-bottom: 3px solid var(--tone);
   border-radius: 6px 6px 0 0;
   background: var(--tint);
@@ -14,7 +14,7 @@ li { display: grid; flex: 1 1 4.2rem; grid-template-rows: 1fr 2.1rem; margin: 0;
   line-height: 1.25;
 }
 
-.band small { color: inherit; overflow-wrap: anywhere; }
+.band small { max-width: 12rem; margin: 0 auto; color: inherit; overflow-wrap: break-word; }
 
 [data-verdict="gap"] .band {
   border-bottom-style: dashed;

@@ -1,6 +1,7 @@
 .pairs { display: grid; grid-template-columns: minmax(0, 1fr); gap: 1.25rem; }
 h1 { margin-bottom: 0.35rem; font-size: 2rem; }
-h2 { margin-bottom: 0.9rem; font-size: 1.35rem; }
+h2 { font-size: 1.35rem; }
+.about-risk { max-width: 48rem; margin: 0.3rem 0 1rem; }
 header p { max-width: 48rem; }
 .overview { display: grid; grid-template-columns: minmax(0, 1fr) 19rem; gap: 2rem; align-items: center; }
 

@@ -25,6 +25,9 @@ pub view PairsScreen(project: Project, plan: Plan) {
     }
     <section class="card">
       <h2>"Every value and pair"</h2>
+      <p class="muted about-risk">
+        "Risk only ranks these against each other. It grows with the stakes and the worries that you gave, and trying a value at all counts for more than any one of its pairs."
+      </p>
       <Ledger lines={@lines}/>
     </section>
   </div>
