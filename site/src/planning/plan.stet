@@ -136,3 +136,21 @@ pub proof fn every_pair_is_accounted_for(plan: Plan, first: Value, second: Value
 spec fn is_ordinary_with(row: [Value], first: Value, second: Value) -> Bool {
   row.has(first) and row.has(second) and every value in row { value.is_valid }
 }
+
+// The second rule, without the planner's own words: for every case and every rule, there's a
+// condition of the rule that none of the case's values is in.
+pub proof fn no_case_asks_for_the_impossible(plan: Plan) {
+  claim every case in plan.cases {
+    every rule in plan.model.rules {
+      any condition in rule.conditions {
+        every value in case.values { not condition.has(value.part) }
+      }
+    }
+  }
+}
+
+// The third rule, as its harm: no case has two invalid values, so neither can hide the other.
+pub proof fn no_failure_is_hidden(case: Case, one: Size, other: Size) {
+  require one < other < case.values.size
+  claim case.values[one].is_valid or case.values[other].is_valid
+}
