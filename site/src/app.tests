@@ -1,5 +1,5 @@
 import test_tabs { css, open_tab, role, wait }
-import ./steps { add_choice, add_input, enter, go_to, open_example, question, start }
+import ./steps { add_choice, add_input, enter, go_to, open_example, wait_for_plan, question, start }
 
 with test_tabs
 
@@ -109,4 +109,31 @@ test "nothing that's done at random makes the page panic" {
   tab = open_example()
   go_to(tab, each("Interview", "Checklist", "Pairs"))
   tab.run_random_steps(120)
+}
+
+test "two tabs can tick the same checklist, and deleting it in one closes it in the other" {
+  tab = open_example()
+  other = open_tab(tab.address())
+  wait_for_plan(other)
+  for number in 1..=3 {
+    tab.click("Case {number} passed")
+    other.click("Case {number + 3} failed")
+  }
+
+  for each_tab in [tab, other] {
+    expect each_tab.texts(css("#tally")) == ["3 passed · 3 failed · 15 to go"]
+  }
+
+  other.click("All features")
+  expect other.is_visible("6 inputs, 6 cases run")
+  other.click("Delete Checkout")
+  other.click("Delete")
+  expect tab.is_visible("What are you testing?")
+}
+
+test "she's told if the browser can't save" {
+  tab = open_example()
+  tab.set_storage_full(true)
+  tab.click("Case 1 passed")
+  expect tab.has_text(role(:alert), "Your changes couldn't be saved on this device.")
 }

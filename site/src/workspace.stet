@@ -50,6 +50,8 @@ pub fn remove(id: Int) {
 
 // Changes the open project, as one step to undo. If the change fails, nothing is saved.
 pub fn change<E>(make_change: fn(edit Project) fails E) fails E {
+  // A tab that was asleep may not have heard of another's changes yet.
+  @store.read_again()
   before = copy (@project else return)
   var after = copy before
   make_change(edit after)
