@@ -137,3 +137,12 @@ test "she's told if the browser can't save" {
   tab.click("Case 1 passed")
   expect tab.has_text(role(:alert), "Your changes couldn't be saved on this device.")
 }
+
+test "the keys undo and redo a mark" {
+  tab = open_example()
+  tab.click("Case 1 passed")
+  tab.press("ctrl+z")
+  expect tab.count(css(".case[data-outcome=passed]")) == 0
+  tab.press("ctrl+shift+z")
+  expect tab.count(css(".case[data-outcome=passed]")) == 1
+}

@@ -61,3 +61,16 @@ test "clearing a tick leaves nothing behind, unless there's a note" {
 }
 
 expect [0, 59, 60, 135].map(duration_text) == ["0 min", "59 min", "1 h", "2 h 15 min"]
+
+test "a value that has become invalid doesn't keep its case at the top" {
+  var project = Project { feature: checkout() }
+  plan = plan_of(project)
+  first = items_of(plan, project)[0]
+  pass(edit project, first)
+  for edit option in project.feature.inputs[1].options {
+    if option.name == texts_of(first)[1] { option.verdict = :rejected }
+  }
+
+  project.keep_results(plan.model)
+  expect project.kept.size == 1 and project.kept_rows().is_empty()
+}

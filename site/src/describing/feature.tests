@@ -64,3 +64,16 @@ test "an option whose name is corrected keeps its rules" {
   feature.set_options(feature.inputs[3].id, ["Card", "PayPal"], :accepted)
   expect feature.rules.size == 2 and feature.inputs[3].options.size == 3
 }
+
+test "a range that's changed is still a worry" {
+  var feature = checkout()
+  small = part_id(feature, "$0.01 to $49.99")
+  feature.inputs[0].toggle_worry(small)
+  feature.put_range(feature.inputs[0].id, small, Span { low: 1, high: 999 }, "", :accepted)
+  expect feature.model().factors[0].values.map(value => value.risk) == [4, 12, 12, 4, 4, 4]
+}
+
+test "an error case keeps clear of the values that are a worry" {
+  errors = recommend(checkout().model()).cases.filter(case => case.fault() is not none)
+  expect errors.size == 5 and errors.all(case => case.values[4].text != "10% off")
+}

@@ -104,3 +104,16 @@ test "saving a range that was undone meanwhile doesn't let the next range take i
   add_range(tab, "10", "")
   expect bands(tab) == ["0 or less", "1 to 9", "10 or more"]
 }
+
+test "a gap that works gets a pin, and one that can't be entered doesn't" {
+  tab = asking_about_quantity()
+  add_range(tab, "1", "9")
+  tab.click("That's all I know")
+  tab.click("It can't be entered")
+  expect tab.texts(css(".band small")) == ["Can't be entered", "Accepted", "Not described"]
+  tab.click("It works, in its own way")
+  tab.click("Change Quantity")
+  tab.click("Change its values")
+  expect tab.texts(css("[data-verdict=accepted] .pin")) == ["1", "9", "10"]
+  expect tab.count(css(".pin")) == 3
+}

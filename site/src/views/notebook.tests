@@ -41,3 +41,14 @@ test "a renamed input keeps its rules, and a removed one says that it took them"
   tab.click("Undo")
   expect tab.texts(css(".rule")) == ["Format is PDF and Tier is Free"]
 }
+
+test "the notes have a rule's reason, and an input's stakes" {
+  tab = asking_about_rules()
+  tab.type("Why not, if you know", "It's a paid format.")
+  rule_out(tab, ["Format: PDF", "Plan: Free"])
+  expect tab.texts(css(".rule small")) == ["It's a paid format."]
+  tab.click("Everything else can occur")
+  tab.click("High stakes for Plan")
+  tab.click("Low stakes for Device")
+  expect tab.texts(css(".note h3")) == ["Format", "Plan high stakes", "Device low stakes"]
+}
