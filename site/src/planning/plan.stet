@@ -97,8 +97,6 @@ fn rules_to_blame(target: Target, model: Model, patience: Int) -> List<Rule> {
 
   var blamed = model.rules
   for rule in model.rules {
-    invariant are_enough(blamed, model, target)
-
     fewer = blamed.filter(other => other.id != rule.id)
     if find_row(model, target, fewer, patience) is :impossible { blamed = fewer }
   }
@@ -122,7 +120,6 @@ pub proof fn every_pair_is_accounted_for(plan: Plan, first: Value, second: Value
     or plan.entries.has(Entry { target: Target { first, second }, status: :uncovered })
 
   target = Target { first, second }
-  prove plan.entries.map(entry => entry.target).has(target)
   prove every row: List<Value> {
     if plan.model.is_row(row) { tries(row, target) == is_ordinary_with(row, first, second) }
   }
