@@ -74,6 +74,10 @@ test "a range that's changed is still a worry" {
 }
 
 test "an error case keeps clear of the values that are a worry" {
-  errors = recommend(checkout().model()).cases.filter(case => case.fault() is not none)
+  var feature = checkout()
+  card = part_id(feature, "Card")
+  feature.inputs[3].toggle_worry(card)
+  errors = recommend(feature.model()).cases.filter(case => case.fault() is not none)
   expect errors.size == 5 and errors.all(case => case.values[4].text != "10% off")
+  expect errors.all(case => case.values[3].text != "Card")
 }
