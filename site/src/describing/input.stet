@@ -2,7 +2,7 @@
 import json { Json }
 import unicode
 import ../planning/model { Value }
-import ./amounts { Scale }
+import ./amounts { Scale, endless }
 import ./part { Part }
 import ./ranges { Range, Ranges, Span }
 
@@ -46,8 +46,19 @@ pub fn Input.has_part(self, id: Int) -> Bool { @parts().any(it => it.part.id == 
 // An input can't be in an ordinary case until something is known to work for it.
 pub fn Input.is_ready(self) -> Bool { @parts().any(it => it.part.verdict == :accepted) }
 
+// The numbers that nobody has described. A choice has none.
 pub fn Input.gaps(self) -> List<Span> {
+  claim every amount in -endless..=endless {
+    (any gap in result { gap.low <= amount <= gap.high }) == @leaves_out(amount)
+  }
+
   if @scale is none { [] } else { @ranges.gaps() }
+}
+
+// The input is a number, and this amount is in none of its ranges.
+pub spec fn Input.leaves_out(self, amount: Int) -> Bool {
+  @scale is not none
+    and every range in @ranges.all { amount < range.span.low or range.span.high < amount }
 }
 
 pub fn Input.has_option(self, name: Str, except: Int? = none) -> Bool {

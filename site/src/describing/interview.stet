@@ -1,5 +1,6 @@
 // Decides what to ask next. The questions follow from the answers, so a range that's changed or
 // removed at any time brings up the gap that it leaves.
+import ./amounts { endless }
 import ./feature { Feature, Topic }
 import ./input { Input }
 import ./ranges { Range, Span }
@@ -12,8 +13,21 @@ pub fn open_questions(feature: Feature) -> List<Question> {
     every span in input.gaps() { result.has(:gap(input.id, span)) }
   }
 
+  // Every number that's in none of an input's ranges is in a gap that's asked about.
+  claim every input in feature.inputs {
+    every amount in -endless..=endless {
+      if input.leaves_out(amount) {
+        any question in result { asks_about(question, input, amount) }
+      }
+    }
+  }
+
   feature.inputs.flat_map(input => questions_about(input, feature.settled))
     + closing_questions(feature)
+}
+
+spec fn asks_about(question: Question, input: Input, amount: Int) -> Bool {
+  question is :gap(id, span) and id == input.id and span.low <= amount <= span.high
 }
 
 fn questions_about(input: Input, settled: [Topic]) -> List<Question> {
@@ -42,6 +56,13 @@ fn closing_questions(feature: Feature) -> List<Question> {
 
 // A question that the person went back to comes first, for as long as it still makes sense.
 pub fn next_question(feature: Feature, revisited: Question?) -> Question? {
+  // The interview never ends while some number hasn't been described.
+  claim if result is none {
+    every input in feature.inputs {
+      every amount in -endless..=endless { not input.leaves_out(amount) }
+    }
+  }
+
   if revisited is some(question) and can_ask(question, feature) { return question }
   open_questions(feature).first()
 }

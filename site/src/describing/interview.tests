@@ -1,4 +1,3 @@
-import ./amounts { endless }
 import ./example { checkout, part_id }
 
 test "an input is gone into before the next is asked for" {

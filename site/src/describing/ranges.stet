@@ -15,9 +15,9 @@ pub fn Span.overlaps(self, other: Span) -> Bool { @low <= other.high and other.l
 // The values to test, which are the span's ends. The values just outside it are the ends of its
 // neighbors. A span that has no ends is tested at zero.
 pub fn Span.boundaries(self) -> List<Amount> {
-  claim if @has_floor() { result.has(@low) }
-  claim if @has_ceiling() { result.has(@high) }
-  claim 1 <= result.size <= 2 and every amount in result { @has(amount) }
+  claim if @low != -endless { result.has(@low) }
+  claim if @high != endless { result.has(@high) }
+  claim 1 <= result.size <= 2 and every amount in result { @low <= amount <= @high }
 
   if not @has_floor() {
     return [if @has_ceiling() { @high } else { 0 }]
@@ -56,10 +56,17 @@ pub fn Ranges.new() -> Ranges { Ranges { all: [] } }
 // Adds the range, in place of any that has the same id.
 pub fn Ranges.put(edit self, range: Range) {
   claim fails == any other in old @all {
-    other.part.id != range.part.id and other.span.overlaps(range.span)
+    other.part.id != range.part.id
+      and max(other.span.low, range.span.low) <= min(other.span.high, range.span.high)
   }
 
   claim if fails { identical(self, old self) } else { @all.has(range) }
+  claim every other in old @all { other.part.id == range.part.id or @all.has(other) }
+  claim if succeeds {
+    every other in @all {
+      other == range or (other.part.id != range.part.id and old @all.has(other))
+    }
+  }
 
   var others = @all.filter(other => other.part.id != range.part.id)
   if others.first_where(other => other.span.overlaps(range.span)) is some(other) {
