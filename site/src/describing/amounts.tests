@@ -17,9 +17,16 @@ test "a number is refused and not rounded" {
   expect cents.read("99999999999999999999999") fails Misread.too_long
 }
 
-test "a number reads back as it's written" (amount: i32, places: Places) {
+type Typable = Int where -99_999_999_999_999 <= it <= 99_999_999_999_999
+
+test "a number reads back as it's written" (amount: Typable, places: Places) {
   scale = Scale { places }
   expect scale.read(scale.digits(amount)) == amount
+}
+
+test "a unit changes nothing about the number that's shown" (amount: Typable, places: Places) {
+  scale = Scale { places, unit: each("", "$", "€", "%", "kg") }
+  expect scale.read(scale.show(amount).replace(scale.unit, "")) == amount
 }
 
 test "units go where people put them" {

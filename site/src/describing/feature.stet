@@ -1,7 +1,7 @@
 // All that has been said about one feature.
 import json { Json }
 import unicode
-import ../planning/model { Factor, Model, Rule }
+import ../planning/model { Factor, Model, Rule, is_renumbered }
 import ./amounts { Scale, endless }
 import ./input { Input }
 import ./part { Part, Verdict }
@@ -182,12 +182,44 @@ pub fn Feature.describe(self, conditions: [List<Int>]) -> Text {
   clauses.join(if conditions.any(condition => condition.size > 1) { ", and " } else { " and " })
 }
 
+// The planner gets each input that has an accepted value, and all of the rules.
 pub fn Feature.model(self) -> Model {
   claim result.rules == @rules
+  claim are_factors_of(result.factors, @inputs.filter(input => accepts_something(input)))
 
   ready = @inputs.filter(input => input.is_ready())
-  Model(
-    ready.map(input => Factor { id: input.id, name: input.name, values: input.values() }),
-    @rules,
-  )
+  factors = ready.map(input => Factor { id: input.id, name: input.name, values: input.values() })
+  model = Model(factors, @rules)
+  prove every at in 0..ready.size { is_factor_of(model.factors[at], ready[at]) } by {
+    numbering_changes_nothing(ready[at], factors[at], model.factors[at])
+  }
+
+  model
+}
+
+pub spec fn accepts_something(input: Input) -> Bool {
+  (any range in input.ranges.all { range.part.verdict == :accepted })
+    or any option in input.options { option.verdict == :accepted }
+}
+
+spec fn are_factors_of(factors: [Factor], inputs: [Input]) -> Bool {
+  factors.size == inputs.size and every at, input in inputs { is_factor_of(factors[at], input) }
+}
+
+pub spec fn is_factor_of(factor: Factor, input: Input) -> Bool {
+  factor.id == input.id
+    and factor.name == input.name
+    and input.is_covered_by(factor.values)
+    and every value in factor.values { input.accounts_for(value) }
+}
+
+proof fn numbering_changes_nothing(input: Input, given: Factor, numbered: Factor) {
+  require is_factor_of(given, input) and is_renumbered(numbered, given)
+  claim is_factor_of(numbered, input)
+
+  prove every at, value in given.values {
+    numbered.values[at].part == value.part
+      and numbered.values[at].text == value.text
+      and numbered.values[at].is_valid == value.is_valid
+  }
 }

@@ -81,3 +81,10 @@ test "an error case keeps clear of the values that are a worry" {
   expect errors.size == 5 and errors.all(case => case.values[4].text != "10% off")
   expect errors.all(case => case.values[3].text != "Card")
 }
+
+test "an option that has no known outcome gets no value, as a range doesn't" {
+  var feature = Feature { name: "Sign in" }
+  id = feature.add_input("Role", :switch)
+  feature.add_options(id, ["Maybe"], each(:unknown, :unreachable))
+  expect feature.model().values().map(value => value.text) == ["Yes", "No"]
+}

@@ -2,7 +2,7 @@
 import json { Json }
 import unicode
 import ../planning/model { Value }
-import ./amounts { Scale, endless }
+import ./amounts { Amount, Scale, endless }
 import ./part { Part }
 import ./ranges { Range, Ranges, Span }
 
@@ -44,7 +44,10 @@ pub fn Input.testable_parts(self) -> List<Labeled> { @parts().filter(it => it.pa
 pub fn Input.has_part(self, id: Int) -> Bool { @parts().any(it => it.part.id == id) }
 
 // An input can't be in an ordinary case until something is known to work for it.
-pub fn Input.is_ready(self) -> Bool { @parts().any(it => it.part.verdict == :accepted) }
+pub fn Input.is_ready(self) -> Bool {
+  @ranges.all.any(range => range.part.verdict == :accepted)
+    or @options.any(option => option.verdict == :accepted)
+}
 
 // The numbers that nobody has described. A choice has none.
 pub fn Input.gaps(self) -> List<Span> {
@@ -79,6 +82,9 @@ pub fn Input.toggle_worry(edit self, id: Int) {
 
 // Both ends of each range, and then each option.
 pub fn Input.values(self) -> List<Value> {
+  claim @is_covered_by(result)
+  claim every value in result { @accounts_for(value) }
+
   scale = @scale else Scale {}
   var values = List<Value>()
   for range in @ranges.all {
@@ -88,10 +94,54 @@ pub fn Input.values(self) -> List<Value> {
     }
   }
 
-  values + @options.map(option => @value_of(option, option.name, ""))
+  for option in @options {
+    if option.is_testable() { values.push(@value_of(option, option.name, "")) }
+  }
+
+  values
 }
 
 fn Input.value_of(self, part: Part, text: Str, behavior: Str) -> Value {
   risk = @stakes.risk * if part.is_worry { worry_factor } else { 1 }
   Value { part: part.id, text, behavior, is_valid: part.verdict == :accepted, risk }
+}
+
+// Nothing that was said is missed. Whatever is accepted or rejected has a value, and if it's a
+// range, it has one for each of its ends.
+pub spec fn Input.is_covered_by(self, values: [Value]) -> Bool {
+  (every range in @ranges.all {
+    if range.part.verdict is :accepted | :rejected {
+      (any value in values { stands_for(value, range.part) })
+        and (range.span.low == -endless or @has_end(values, range.part, range.span.low))
+        and (range.span.high == endless or @has_end(values, range.part, range.span.high))
+    }
+  })
+    and every option in @options {
+      if option.verdict is :accepted | :rejected {
+        any value in values { stands_for(value, option) and value.text == option.name }
+      }
+    }
+}
+
+spec fn Input.has_end(self, values: [Value], part: Part, end: Amount) -> Bool {
+  any value in values { stands_for(value, part) and @writes(end, value.text) }
+}
+
+// Nothing is made up. The value is one of the options, or a number in one of the ranges.
+pub spec fn Input.accounts_for(self, value: Value) -> Bool {
+  (any option in @options { stands_for(value, option) and value.text == option.name })
+    or any range in @ranges.all {
+      stands_for(value, range.part)
+        and any amount in range.span.low..=range.span.high { @writes(amount, value.text) }
+    }
+}
+
+// The value is valid if its part was said to be accepted, and invalid if that was rejected. No
+// value stands for a part that's neither.
+spec fn stands_for(value: Value, part: Part) -> Bool {
+  value.part == part.id and part.verdict == if value.is_valid { :accepted } else { :rejected }
+}
+
+spec fn Input.writes(self, amount: Amount, text: Str) -> Bool {
+  (@scale else Scale {}).show(amount) == text
 }

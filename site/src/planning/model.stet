@@ -32,6 +32,7 @@ pub type Model { pub readonly factors: List<Factor>, pub readonly rules: List<Ru
 // Fills in each value's `index` and `input`.
 pub fn Model.new(factors: [Factor], rules: [Rule]) -> Model {
   claim result.rules == rules and result.factors.size == factors.size
+  claim every input, factor in factors { is_renumbered(result.factors[input], factor) }
 
   var numbered = List<Factor>(), start = 0
   for input, factor in factors {
@@ -44,6 +45,15 @@ pub fn Model.new(factors: [Factor], rules: [Rule]) -> Model {
   }
 
   Model { factors: numbered, rules }
+}
+
+pub spec fn is_renumbered(numbered: Factor, given: Factor) -> Bool {
+  numbered.id == given.id
+    and numbered.name == given.name
+    and numbered.values.size == given.values.size
+    and every at, value in numbered.values {
+      value == Value { ..given.values[at], index: value.index, input: value.input }
+    }
 }
 
 // Something that a case ought to try. It's a pair of values, or one value if both are the same.
