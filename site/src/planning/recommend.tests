@@ -1,16 +1,24 @@
 import ./model { Target }
 import ./risk { risk_of }
-import ./samples { InputSketch, RuleSketch, allowed_rows, has_cleanly, model_of, sketched }
+import ./samples {
+  InputSketch, RuleSketch, allowed_rows, has_cleanly, model_of, picked_rows, sketched,
+}
+
+// The rows that are still cases of the model.
+fn still_fitting(run: [List<Value>], allowed: [List<Value>]) -> List<List<Value>> {
+  run.filter(row => allowed.has(row) and row.count(value => not value.is_valid) <= 1)
+}
 
 test "whatever can be tried is, and the rest is called impossible" (
   first: InputSketch,
   others: List<InputSketch>,
   rules: List<RuleSketch>,
+  picks: List<(u8, u8)>,
 ) {
   set_time_limit(2m)
   model = sketched(first, others, rules)
   rows = allowed_rows(model, model.rules)
-  plan = recommend(model)
+  plan = recommend(model, if each(false, true) { picked_rows(model, picks) } else { [] })
   expect plan.cases.all(case => rows.has(case.values))
   for entry in plan.entries {
     is_possible = rows.any(row => has_cleanly(row, entry.target))
@@ -18,23 +26,36 @@ test "whatever can be tried is, and the rest is called impossible" (
   }
 }
 
-test "each case tries something new, and no less risk than any case after it would" (
+test "after the cases that were run, each tries something new, and no less risk than any after it" (
   first: InputSketch,
   others: List<InputSketch>,
   rules: List<RuleSketch>,
+  picks: List<(u8, u8)>,
 ) {
   set_time_limit(2m)
   model = sketched(first, others, rules)
-  plan = recommend(model)
+  run = if each(false, true) { picked_rows(model, picks) } else { [] }
+  kept = still_fitting(run, allowed_rows(model, model.rules))
+  rows = recommend(model, run).cases.map(case => case.values)
+  expect rows[..kept.size] == kept
+
   var untried: List<Target> = model.targets()
-  for at, case in plan.cases {
-    gains = plan.cases[at..].map(later => {
-      untried.filter(target => has_cleanly(later.values, target)).sum(it => risk_of(it, model))
+  for at, row in rows {
+    gains = rows[at..].map(later => {
+      untried.filter(target => has_cleanly(later, target)).sum(it => risk_of(it, model))
     })
 
-    expect gains[0] > 0 and gains.max() == gains[0]
-    untried.retain(target => not has_cleanly(case.values, target))
+    expect at < kept.size or (gains[0] > 0 and gains.max() == gains[0])
+    untried.retain(target => not has_cleanly(row, target))
   }
+}
+
+test "a rule about a range holds at both of its ends" {
+  sketch = InputSketch { extra_valid: 2, invalid: 3, risk: 0, joined: 0b1001, worries: 0 }
+  model = sketched(sketch, [sketch], [RuleSketch { conditions: [(0, 0b1001), (1, 0b1)] }])
+  expect model.factors[0].values.map(value => value.part) == [0, 0, 2, 3, 3]
+  cases = recommend(model).cases.map(case => case.values.map(value => value.text).join("+"))
+  expect cases.sorted() == ["0+12", "0+13", "0+14", "1+12", "2+10", "2+11", "2+12", "3+12", "4+12"]
 }
 
 test "each invalid value gets one error case" {
