@@ -85,6 +85,7 @@ pub fn Model.values(self) -> List<Value> { @factors.flat_map(factor => factor.va
 // Every value by itself, and every pair of valid values from different inputs.
 pub fn Model.targets(self) -> List<Target> {
   claim is_complete(result, self)
+  claim every target in result { @has_target(target) }
 
   var targets = @values().map(value => Target { first: value, second: value })
   for later in 0..@factors.size {
@@ -92,6 +93,19 @@ pub fn Model.targets(self) -> List<Target> {
   }
 
   targets
+}
+
+pub spec fn Model.has_target(self, target: Target) -> Bool {
+  @has_value(target.first)
+    and @has_value(target.second)
+    and (target.first == target.second
+      or (target.first.input < target.second.input
+        and target.first.is_valid
+        and target.second.is_valid))
+}
+
+pub spec fn Model.has_value(self, value: Value) -> Bool {
+  value.input < @factors.size and @factors[value.input].values.has(value)
 }
 
 pub spec fn is_complete(targets: [Target], model: Model) -> Bool {
@@ -115,6 +129,12 @@ spec fn has_pairs(targets: [Target], one: Factor, other: Factor) -> Bool {
 
 fn pairs_of(one: Factor, other: Factor) -> List<Target> {
   claim has_pairs(result, one, other)
+  claim every pair in result {
+    one.values.has(pair.first)
+      and other.values.has(pair.second)
+      and pair.first.is_valid
+      and pair.second.is_valid
+  }
 
   var pairs = List<Target>()
   for first in one.values {

@@ -6,17 +6,14 @@ import ./tally { Tally }
 
 const tries_per_row = 8
 
-// Nobody runs more than this by hand. Whatever doesn't fit is listed as uncovered.
-pub const most_rows = 300
-
-// Returns ordinary rows that hold every possible pair which the `kept` rows don't, up to
-// `most_rows` of them.
-pub fn ordinary_rows(model: Model, kept: [List<Value>]) -> List<List<Value>> {
+// Returns ordinary rows that hold every possible pair which the `kept` rows don't, or as many rows
+// as there's `room` for.
+pub fn ordinary_rows(model: Model, kept: [List<Value>], room: Int) -> List<List<Value>> {
   // The seed is fixed, so that the same answers always give the same checklist.
   var rng = random.new(1)
   var tally = Tally(model, kept), rows = List<List<Value>>()
   for target in hardest_first(model) {
-    if rows.size == most_rows { break }
+    if rows.size >= room { break }
     if not tally.lacks(target) { continue }
     :found(start) = find_row(model, target, model.rules, usual_patience) else continue
 

@@ -37,6 +37,7 @@ pub type Plan {
   }
   // Every value and every pair has an entry, and what the entry says is true.
   claim is_complete(@entries.map(entry => entry.target), @model)
+  claim every entry in @entries { @model.has_target(entry.target) }
   claim every entry in @entries { is_true(entry.status, entry.target, @model, @cases) }
 
 spec fn is_true(status: Status, target: Target, model: Model, cases: [Case]) -> Bool {
@@ -56,9 +57,10 @@ spec fn are_enough(rules: [Rule], model: Model, target: Target) -> Bool {
 
 pub fn Plan.new(take model: Model, proposed: [List<Value>], patience: Int) -> Plan {
   claim result.model == old model
-  claim every row in proposed {
-    if is_sound(row, old model) {
-      any case in result.cases { case.values == row }
+  claim result.cases.map(case => case.values) == proposed.filter(row => is_sound(row, old model))
+  claim every entry in result.entries {
+    if entry.status is :uncovered {
+      find_row(result.model, entry.target, result.model.rules, patience) is not :impossible
     }
   }
 
@@ -80,6 +82,9 @@ pub fn is_sound(row: [Value], model: Model) -> Bool {
 
 fn status_of(target: Target, model: Model, cases: [Case], patience: Int) -> Status {
   claim is_true(result, target, model, cases)
+  claim if result is :uncovered {
+    find_row(model, target, model.rules, patience) is not :impossible
+  }
 
   if cases.find_where(case => tries(case.values, target)) is some(at) { return :covered(at) }
   if find_row(model, target, model.rules, patience) is not :impossible { return :uncovered }

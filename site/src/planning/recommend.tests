@@ -1,8 +1,9 @@
-import ./model { Target }
 import ./risk { risk_of }
 import ./samples {
   InputSketch, RuleSketch, allowed_rows, has_cleanly, model_of, picked_rows, sketched,
 }
+
+fn text_of(row: List<Value>) -> Text { row.map(value => value.text).join("+") }
 
 // The rows that are still cases of the model.
 fn still_fitting(run: [List<Value>], allowed: [List<Value>]) -> List<List<Value>> {
@@ -18,8 +19,13 @@ test "whatever can be tried is, and the rest is called impossible" (
   set_time_limit(2m)
   model = sketched(first, others, rules)
   rows = allowed_rows(model, model.rules)
-  plan = recommend(model, if each(false, true) { picked_rows(model, picks) } else { [] })
+  run = if each(false, true) { picked_rows(model, picks) } else { [] }
+  plan = recommend(model, run)
   expect plan.cases.all(case => rows.has(case.values))
+
+  // The packer did it alone. A mistake of its own would otherwise only make the list longer.
+  kept = still_fitting(run, rows)
+  expect plan.cases.map(case => case.values) == kept + proposed_rows(model, kept)
   for entry in plan.entries {
     is_possible = rows.any(row => has_cleanly(row, entry.target))
     expect if is_possible { entry.status is :covered(_) } else { entry.status is :impossible(_) }
@@ -54,7 +60,7 @@ test "a rule about a range holds at both of its ends" {
   sketch = InputSketch { extra_valid: 2, invalid: 3, risk: 0, joined: 0b1001, worries: 0 }
   model = sketched(sketch, [sketch], [RuleSketch { conditions: [(0, 0b1001), (1, 0b1)] }])
   expect model.factors[0].values.map(value => value.part) == [0, 0, 2, 3, 3]
-  cases = recommend(model).cases.map(case => case.values.map(value => value.text).join("+"))
+  cases = recommend(model).cases.map(case => text_of(case.values))
   expect cases.sorted() == ["0+12", "0+13", "0+14", "1+12", "2+10", "2+11", "2+12", "3+12", "4+12"]
 }
 
@@ -100,4 +106,25 @@ test "pairs that don't fit in the longest list are listed as uncovered" {
   expect plan.cases.size == 300
   expect plan.entries.count(entry => entry.target.is_pair() and entry.status is :uncovered) == 100
   expect plan.entries.all(entry => entry.target.is_pair() or entry.status is :covered(_))
+}
+
+test "room that's made by shortening a full list is used" {
+  set_time_limit(2m)
+  model = model_of([17, 17, 17, 17])
+  plan = recommend(model)
+  expect plan.cases.size == 300 and plan.entries.any(entry => entry.status is :uncovered)
+  expect plan.cases.map(case => case.values) == proposed_rows(model, [])
+}
+
+test "a full list still has its error cases, and the cases that were run take none of its room" {
+  model = model_of([20, 20], invalid: 1)
+  run = allowed_rows(model, [])[..5]
+  plan = recommend(model, run)
+  expect plan.cases.count(case => case.fault() is none) == 305 and plan.cases.size == 307
+}
+
+test "what the packer misses is added, while there's room" {
+  model = model_of([2, 2], [[[1], [11]]], invalid: 1)
+  expect completed([], model, 3).map(text_of) == ["0+10", "1+10", "2+10", "0+11", "0+12"]
+  expect completed([], model, 2).map(text_of) == ["0+10", "1+10", "2+10", "0+12"]
 }

@@ -27,6 +27,7 @@ pub spec fn is_impossible(model: Model, target: Target, rules: [Rule]) -> Bool {
 pub fn find_row(model: Model, target: Target, rules: [Rule], patience: Int) -> Outcome {
   claim if result is :impossible { is_impossible(model, target, rules) }
   claim if result is :found(row) { model.is_row(row) and obeys(row, rules) }
+  claim if result is :found(row) and model.has_target(target) { tries(row, target) }
 
   var steps_left = patience
   search(choices_for(model, target), rules, edit steps_left)
