@@ -3,7 +3,7 @@ import ./model { Model, Target, Value, tries }
 import ./packing { error_rows, ordinary_rows }
 import ./plan { Plan, is_sound }
 import ./risk { is_ordinary, riskiest_first }
-import ./search { find_row, usual_patience }
+import ./search { are_few, find_row, usual_patience }
 import ./shrinking { shrunk }
 
 // Nobody runs more than this by hand. Whatever doesn't fit is listed as uncovered.
@@ -15,11 +15,12 @@ pub fn recommend(model: Model, already_run: [List<Value>] = []) -> Plan {
   claim result.model == model
   claim already_run.filter(row => is_sound(row, model)).is_prefix_of(rows_of(result))
 
-  // Nothing is left uncovered without a reason. An invalid value doesn't wait for room.
+  // Nothing is left uncovered unless the list is full, or the rules are too many to search. An
+  // invalid value doesn't wait for room.
   claim every entry in result.entries {
     if entry.status is :uncovered {
-      gives_up_on(entry.target, model)
-        or (entry.target.first.is_valid and is_full(result, already_run))
+      (entry.target.first.is_valid and is_full(result, already_run))
+        or (not are_few(model.rules) and gives_up_on(entry.target, model))
     }
   }
 
@@ -29,11 +30,11 @@ pub fn recommend(model: Model, already_run: [List<Value>] = []) -> Plan {
   rows = completed(kept + fresh, model, limit)
   plan = Plan(model, rows, usual_patience)
   prove rows_of(plan) == rows
-  prove every entry in plan.entries { is_dealt_with(entry.target, rows, model, limit) }
   prove every entry in plan.entries {
-    if entry.status is :uncovered {
-      every row in rows { not tries(row, entry.target) }
-    }
+    if entry.status is :uncovered { is_excused(entry.target, rows, model, limit) }
+  } by {
+    prove every row in rows { not tries(row, entry.target) }
+    untried_is_excused(entry.target, rows, model, limit)
   }
 
   prove (ordinary_count(rows) >= limit) == is_full(plan, already_run)
@@ -105,4 +106,16 @@ spec fn is_dealt_with(target: Target, rows: [List<Value>], model: Model, limit: 
   (any row in rows { tries(row, target) })
     or (target.first.is_valid and ordinary_count(rows) >= limit)
     or find_row(model, target, model.rules, usual_patience) is not :found(_)
+}
+
+spec fn is_excused(target: Target, rows: [List<Value>], model: Model, limit: Int) -> Bool {
+  (target.first.is_valid and ordinary_count(rows) >= limit)
+    or (not are_few(model.rules) and gives_up_on(target, model))
+}
+
+proof fn untried_is_excused(target: Target, rows: [List<Value>], model: Model, limit: Int) {
+  require is_dealt_with(target, rows, model, limit)
+  require every row in rows { not tries(row, target) }
+  require find_row(model, target, model.rules, usual_patience) is not :impossible
+  claim is_excused(target, rows, model, limit)
 }

@@ -24,11 +24,20 @@ pub spec fn is_impossible(model: Model, target: Target, rules: [Rule]) -> Bool {
   }
 }
 
+// No more than seven rules, of no more than three inputs each.
+pub spec fn are_few(rules: [Rule]) -> Bool { rules.size <= 7 and are_narrow(rules) }
+
+spec fn are_narrow(rules: [Rule]) -> Bool {
+  every rule in rules { rule.conditions.size <= 3 }
+}
+
 pub fn find_row(model: Model, target: Target, rules: [Rule], patience: Int) -> Outcome {
   claim if result is :impossible { is_impossible(model, target, rules) }
   claim if result is :found(row) { model.is_row(row) and obeys(row, rules) }
   claim if result is :found(row) and model.has_target(target) { tries(row, target) }
+  claim if are_few(rules) and patience >= 2000 { result is not :gave_up }
 
+  proof few_rules_take_few_steps(in_play(choices_for(model, target), rules))
   var steps_left = patience
   search(choices_for(model, target), rules, edit steps_left)
 }
@@ -54,12 +63,23 @@ pub fn search(choices: Choices, rules: [Rule], edit steps_left: Int) -> Outcome 
     every row: List<Value> { not (is_among(row, choices) and obeys(row, rules)) }
   }
 
+  // It only gives up when its steps are spent, and each rule at most triples those that it needs.
+  claim if are_narrow(rules) {
+    spent = old steps_left - steps_left
+    spent + Int(result is :gave_up) <= most_steps(in_play(choices, rules))
+  }
+
+  claim if result is :gave_up { steps_left <= 0 }
+
   if choices.any(values => values.is_empty()) { return :impossible }
   row = choices.map(values => values[0])
   broken = rules.filter(rule => breaks(row, rule))
 
   // Taking the rule with the fewest ways out first finds a dead end before the search branches.
   rule = broken.min_by(rule => ways_out(choices, rule)) else return :found(row)
+  prove can_break(choices, rule) and rules.has(rule)
+  prove in_play(choices, rules) >= 1
+  spec each_way = most_steps(in_play(choices, rules) - 1)
   if steps_left <= 0 { return :gave_up }
   steps_left -= 1
 
@@ -71,6 +91,13 @@ pub fn search(choices: Choices, rules: [Rule], edit steps_left: Int) -> Outcome 
       }
     }
 
+    invariant if are_narrow(rules) { old steps_left - steps_left <= 1 + at * each_way }
+
+    proof striking_out_settles(choices, without(choices, condition), condition, rule, rules)
+    proof fewer_rules_take_fewer_steps(
+      in_play(without(choices, condition), rules),
+      in_play(choices, rules) - 1,
+    )
     outcome = search(without(choices, condition), rules, edit steps_left)
     if outcome is not :impossible { return outcome }
   }
@@ -83,6 +110,8 @@ fn without(choices: Choices, condition: [Int]) -> Choices {
     is_among(row, result) == (is_among(row, choices) and not meets(row, condition))
   }
 
+  claim is_struck_out(result, choices, condition)
+
   choices.map(values => values.filter(value => not condition.has(value.part)))
 }
 
@@ -91,4 +120,60 @@ fn ways_out(choices: Choices, rule: Rule) -> Int {
   rule.conditions.count(condition => {
     choices.all(values => values.any(value => not condition.has(value.part)))
   })
+}
+
+// The rest of this file bounds the search. Striking out one of a rule's conditions takes that rule
+// out of play, so the search goes no deeper than there are rules.
+
+// The number of rules that some row of these choices might still break.
+spec fn in_play(choices: Choices, rules: [Rule]) -> Int {
+  rules.count(rule => can_break(choices, rule))
+}
+
+spec fn can_break(choices: Choices, rule: Rule) -> Bool {
+  every condition in rule.conditions {
+    any values in choices { meets(values, condition) }
+  }
+}
+
+spec fn is_struck_out(fewer: Choices, choices: Choices, condition: [Int]) -> Bool {
+  fewer.size == choices.size and every at, values in fewer {
+    every value in values { choices[at].has(value) and not condition.has(value.part) }
+  }
+}
+
+spec fn most_steps(rule_count: Int) -> Int {
+  claim result >= 0
+
+  if rule_count <= 0 { 0 } else { 1 + 3 * most_steps(rule_count - 1) }
+}
+
+proof fn striking_out_settles(
+  choices: Choices,
+  fewer: Choices,
+  condition: List<Int>,
+  rule: Rule,
+  rules: [Rule],
+) {
+  require is_struck_out(fewer, choices, condition)
+  require rules.has(rule) and rule.conditions.has(condition) and can_break(choices, rule)
+  claim in_play(fewer, rules) < in_play(choices, rules)
+
+  prove not can_break(fewer, rule)
+  prove every other in rules {
+    if can_break(fewer, other) { can_break(choices, other) }
+  }
+}
+
+proof fn fewer_rules_take_fewer_steps(fewer: Int, more: Int) {
+  require fewer <= more
+  claim most_steps(fewer) <= most_steps(more)
+
+  if fewer > 0 { fewer_rules_take_fewer_steps(fewer - 1, more - 1) }
+}
+
+proof fn few_rules_take_few_steps(rule_count: Int) {
+  claim if rule_count <= 7 { most_steps(rule_count) <= 1093 }
+
+  if rule_count <= 7 { fewer_rules_take_fewer_steps(rule_count, 7) }
 }
