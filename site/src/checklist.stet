@@ -1,5 +1,5 @@
 // The plan as the person sees it, with her results and her time laid over it.
-import ./planning/model { Model, Target, Value }
+import ./planning/model { Model, Target, Value, tries }
 import ./planning/plan { Case, Entry, Plan }
 import ./planning/progress { Gain, gains, is_wanted, percent_tried, untested }
 import ./project { Project, Result, settings_of }
@@ -9,12 +9,20 @@ pub data Item { number: Int, case: Case, gain: Gain, result: Result }
 pub fn Item.is_run(self) -> Bool { @result.outcome != :not_run }
 
 pub fn items_of(plan: Plan, project: Project) -> List<Item> {
+  claim are_items_of(result, plan)
+
   gained = gains(plan)
   List.filled_by(plan.cases.size, at => {
     case = plan.cases[at]
     result = project.result_of(settings_of(case.values, plan.model))
     Item { number: at + 1, case, gain: gained[at], result }
   })
+}
+
+// They're the plan's cases in order, numbered from 1.
+pub spec fn are_items_of(items: [Item], plan: Plan) -> Bool {
+  items.size == plan.cases.size
+    and every at, item in items { item.case == plan.cases[at] and item.number == at + 1 }
 }
 
 // Results for cases that a change to the answers has taken off the list.
@@ -26,6 +34,15 @@ pub fn earlier_results(items: [Item], project: Project) -> List<Result> {
 pub data Forecast { stop_after: Int, left: List<Entry>, percent: Int, possible_pairs: Int }
 
 pub fn forecast(plan: Plan, items: [Item], budget: Int) -> Forecast {
+  claim every entry in plan.entries {
+    result.left.has(entry)
+      == (entry.status is not :impossible(_)
+        and not was_tried(entry.target, items)
+        and not is_in_time(entry.target, items, budget))
+  }
+
+  claim every entry in result.left { plan.entries.has(entry) }
+
   counted = items.filter(item => item.number <= budget or item.is_run())
   left = untested(plan, counted.map(item => item.case))
   Forecast {
@@ -34,6 +51,26 @@ pub fn forecast(plan: Plan, items: [Item], budget: Int) -> Forecast {
     possible_pairs: plan.entries.count(entry => entry.target.is_pair() and is_wanted(entry)),
     left,
   }
+}
+
+// A case that tries it has passed or failed. A note alone doesn't count.
+pub spec fn was_tried(target: Target, items: [Item]) -> Bool {
+  any item in items {
+    item.result.outcome is :passed | :failed and tries(item.case.values, target)
+  }
+}
+
+pub spec fn is_in_time(target: Target, items: [Item], budget: Int) -> Bool {
+  any item in items { item.number <= budget and tries(item.case.values, target) }
+}
+
+// The budget for "If I stop now", under which only the cases that were run count.
+pub fn budget_so_far(items: [Item]) -> Int {
+  claim 0 <= result <= items.size
+  claim every at in 0..result { items[at].result.outcome is :passed | :failed }
+  claim result == items.size or items[result].result.outcome == :not_run
+
+  items.find_where(item => not item.is_run()) else items.size
 }
 
 pub fn Forecast.pairs_left(self) -> Int { @left.count(entry => entry.target.is_pair()) }

@@ -1,6 +1,6 @@
 // Where each value and each pair stands, in words, given the results and the time that's left.
 import fields
-import ./checklist { Item, target_text }
+import ./checklist { Item, are_items_of, forecast, is_in_time, target_text, was_tried }
 import ./describing/feature { Feature }
 import ./planning/model { tries }
 import ./planning/plan { Entry, Plan }
@@ -33,9 +33,18 @@ pub Line is fields.Fields
 pub fn Line.is_pair(self) -> Bool { @first != @second }
 
 pub fn lines_of(plan: Plan, items: [Item], budget: Int, feature: Feature) -> List<Line> {
+  claim result.size == plan.entries.size
+  claim every at, entry in plan.entries { result[at].what == target_text(entry.target, plan.model) }
+  claim if are_items_of(items, plan) {
+    every at, entry in plan.entries {
+      is_true(result[at].standing, result[at].case_number, entry, items, budget)
+    }
+  }
+
   run = items.filter(item => item.is_run())
   plan.entries.map(entry => {
     (standing, case_number) = standing_of(entry, run, budget)
+    proof standing_is_true(plan, items, budget, entry, standing, case_number)
     Line {
       first: entry.target.first.index,
       second: entry.target.second.index,
@@ -46,6 +55,26 @@ pub fn lines_of(plan: Plan, items: [Item], budget: Int, feature: Feature) -> Lis
       risk: risk_of(entry.target, plan.model),
     }
   })
+}
+
+// The standing means what the legend under Pairs says, and the case that's named tries the target.
+spec fn is_true(
+  standing: Standing,
+  number: Int?,
+  entry: Entry,
+  items: [Item],
+  budget: Int,
+) -> Bool {
+  named = items.filter(item => number == item.number and tries(item.case.values, entry.target))
+  match standing {
+    :run => was_tried(entry.target, named)
+    :planned => is_in_time(entry.target, named, budget) and not was_tried(entry.target, items)
+    :out_of_time => not named.is_empty()
+      and not was_tried(entry.target, items)
+      and not is_in_time(entry.target, items, budget)
+    :uncovered => number is none and entry.status is :uncovered
+    :impossible => number is none and entry.status is :impossible(_)
+  }
 }
 
 fn standing_of(entry: Entry, run: [Item], budget: Int) -> (Standing, Int?) {
@@ -67,4 +96,29 @@ fn reason_for(entry: Entry, case_number: Int?, feature: Feature) -> Text {
     else return "No case has this. The list is full, or the rules were too tangled to find one."
   rules = because.map(rule => "Never: {feature.describe(rule.conditions)}.").join(" ")
   if because.size == 1 { rules } else { "It follows from {because.size} rules. {rules}" }
+}
+
+proof fn standing_is_true(
+  plan: Plan,
+  items: [Item],
+  budget: Int,
+  entry: Entry,
+  standing: Standing,
+  number: Int?,
+) {
+  require plan.entries.has(entry)
+  require standing_of(entry, items.filter(item => item.is_run()), budget) == (standing, number)
+  claim if are_items_of(items, plan) { is_true(standing, number, entry, items, budget) }
+}
+
+// Pairs and the checklist agree: a line is out of time or uncovered exactly if the forecast has it.
+pub proof fn lines_agree_with_forecast(plan: Plan, items: [Item], budget: Int, feature: Feature) {
+  require are_items_of(items, plan)
+  claim if lines_of(plan, items, budget, feature) returns lines {
+    if forecast(plan, items, budget) returns outlook {
+      every at, entry in plan.entries {
+        (lines[at].standing is :out_of_time | :uncovered) == outlook.left.has(entry)
+      }
+    }
+  }
 }

@@ -83,4 +83,8 @@ pub fn Project.record(edit self, latest: Result) {
 }
 
 // How many cases there's time for.
-pub fn Project.case_budget(self) -> Int { @minutes / @minutes_per_case }
+pub fn Project.case_budget(self) -> Int {
+  claim result * @minutes_per_case <= @minutes < (result + 1) * @minutes_per_case
+
+  @minutes / @minutes_per_case
+}

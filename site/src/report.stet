@@ -2,17 +2,14 @@
 import csv
 import ./checklist { Item, earlier_results, expectation, value_text }
 import ./describing/interview { loose_ends }
-import ./ledger { lines_of }
+import ./ledger { Line, Standing, lines_of }
 import ./planning/plan { Plan }
 import ./project { Project }
 
 // For a ticket or a pull request. Like the page, it says what isn't tested as well as what is.
 pub fn markdown(project: Project, plan: Plan, items: [Item]) -> Text {
-  lines =
-    lines_of(plan, items, project.case_budget(), project.feature).sorted_by(line => -line.risk)
-  late = lines.filter(line => line.standing == :out_of_time)
-  uncovered = lines.filter(line => line.standing == :uncovered)
-  impossible = lines.filter(line => line.standing == :impossible)
+  lines = lines_of(plan, items, project.case_budget(), project.feature)
+  Omissions { late, uncovered, impossible } = omissions(lines)
   earlier = earlier_results(items, project)
 
   "# Testing {project.feature.name}\n"
@@ -22,6 +19,25 @@ pub fn markdown(project: Project, plan: Plan, items: [Item]) -> Text {
     + section("Impossible", impossible.map(line => "{line.what}. {line.reason}"))
     + section("Open questions", loose_ends(project.feature).map(end => end.text))
     + section("Earlier results", earlier.map(result => "{result.summary()}. {result.note}"))
+}
+
+// What the report lists as not tested, with the riskiest first.
+data Omissions { late: List<Line>, uncovered: List<Line>, impossible: List<Line> }
+
+fn omissions(lines: [Line]) -> Omissions {
+  claim is_permutation(result.late, lines.filter(line => line.standing == :out_of_time))
+  claim is_permutation(result.uncovered, lines.filter(line => line.standing == :uncovered))
+  claim is_permutation(result.impossible, lines.filter(line => line.standing == :impossible))
+
+  Omissions {
+    late: riskiest_with(:out_of_time, lines),
+    uncovered: riskiest_with(:uncovered, lines),
+    impossible: riskiest_with(:impossible, lines),
+  }
+}
+
+fn riskiest_with(standing: Standing, lines: [Line]) -> List<Line> {
+  lines.filter(line => line.standing == standing).sorted_by(line => -line.risk)
 }
 
 fn section(title: Str, lines: [Text]) -> Text {

@@ -1,8 +1,12 @@
-import ./checklist { items_of }
+import ./checklist { forecast, items_of }
 import ./describing/example { part_id }
 import ./describing/feature { Feature }
+import ./planning/model { Target, Value }
 import ./planning/recommend { recommend }
-import ./project { Result }
+import ./planning/samples {
+  InputSketch, RuleSketch, allowed_rows, has_cleanly, picked_rows, sketched,
+}
+import ./project { Outcome, Result }
 
 // The rule leaves two cases, and the worry puts the one with "=1+1" first.
 fn small_project() -> Project {
@@ -56,4 +60,69 @@ test "the spreadsheet has a column for each input, and no cell that would run as
     "1|'=1+1|Guest|Should work.|Not run|",
     "2|<b>|Guest|Should work.|Not run|",
   ]
+}
+
+// What's listed under the heading that starts like this, up to any reason.
+fn listed_under(heading: Str, text: Str) -> List<Text> {
+  part = text.split_text("\n## ").list().first_where(it => it.starts_with(heading)) else return []
+  part.lines()[2..].map(line => Text(line[2..].cut('.').0)).sorted()
+}
+
+fn names_of(targets: [Target]) -> List<Text> {
+  names = targets.map(target => {
+    (first, second) = (target.first, target.second)
+    "Input {first.input}: {first.text}"
+      + if first == second { "" } else { " + Input {second.input}: {second.text}" }
+  })
+
+  names.sorted()
+}
+
+// The cases are picked at random, so that plenty is uncovered. Every marked case has a note too.
+test "the report and the forecast leave out just what no case that counts would try" (
+  first: InputSketch,
+  others: List<InputSketch>,
+  rules: List<RuleSketch>,
+  picks: List<(u8, u8)>,
+  marks: List<(u8, Outcome)>,
+  time: u8,
+) {
+  set_time_limit(2m)
+  model = sketched(first, others, rules)
+  plan = Plan(model, picked_rows(model, picks), 2000)
+  rows = plan.cases.map(case => case.values)
+  var project = Project {
+    feature: Feature { name: "Any" },
+    minutes: time % 64,
+    minutes_per_case: 5,
+  }
+
+  var outcomes = Map<List<Value>, Outcome>()
+  for (pick, outcome) in marks {
+    if rows.is_empty() { break }
+    at = pick % rows.size
+    project.record(Result { ..items_of(plan, project)[at].result, outcome, note: "seen" })
+    outcomes[rows[at]] = outcome
+  }
+
+  budget = time % 64 / 5
+  counted = rows[..min(budget, rows.size)]
+    + rows.filter(row => (outcomes.get(row) else :not_run) != :not_run)
+  allowed = allowed_rows(model, model.rules)
+  possible = model.targets().filter(target => allowed.any(row => has_cleanly(row, target)))
+  left = possible.filter(target => not counted.any(row => has_cleanly(row, target)))
+  late = left.filter(target => rows.any(row => has_cleanly(row, target)))
+
+  text = markdown(project, plan, items_of(plan, project))
+  expect listed_under("Untested if we stop after case {budget}\n", text) == names_of(late)
+  expect listed_under("Uncovered", text) == names_of(left.filter(target => not late.has(target)))
+  expect listed_under("Impossible", text)
+    == names_of(model.targets().filter(target => not possible.has(target)))
+
+  outlook = forecast(plan, items_of(plan, project), project.case_budget())
+  alone = left.filter(target => target.first == target.second)
+  expect outlook.pairs_left() == left.size - alone.size
+  expect outlook.possible_pairs == possible.count(target => target.first != target.second)
+  expect outlook.values_left(false) == alone.count(target => not target.first.is_valid)
+  expect (outlook.percent == 100) == (left.is_empty() and not possible.is_empty())
 }

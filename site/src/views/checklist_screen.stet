@@ -1,5 +1,5 @@
 // The cases to run, in order.
-import ../checklist { Item, earlier_results, forecast }
+import ../checklist { Item, budget_so_far, earlier_results, forecast }
 import ../conversation
 import ../describing/interview { loose_ends, open_questions }
 import ../planner
@@ -13,8 +13,7 @@ import ./stop_early { StopEarly }
 pub view ChecklistScreen(project: Project, plan: Plan) {
   live passed = planner.items.filter(item => item.result.outcome == :passed).map(item => item.case)
   var is_stopping_now = false
-  live first_not_run = planner.items.find_where(item => not item.is_run()) else planner.items.size
-  live budget = if @is_stopping_now { @first_not_run } else { project.case_budget() }
+  live budget = if @is_stopping_now { budget_so_far(planner.items) } else { project.case_budget() }
   live outlook = forecast(plan, planner.items, @budget)
   live earlier = earlier_results(planner.items, project)
 
