@@ -67,10 +67,9 @@ test "a value that has become invalid doesn't keep its case at the top" {
   plan = plan_of(project)
   first = items_of(plan, project)[0]
   pass(edit project, first)
-  for edit option in project.feature.inputs[1].options {
-    if option.name == texts_of(first)[1] { option.verdict = :rejected }
-  }
-
+  country = texts_of(first)[1]
+  project.feature.remove_part(part_id(project.feature, country))
+  project.feature.add_options(project.feature.inputs[1].id, [country], :rejected)
   project.keep_results(plan.model)
   expect project.kept.size == 1 and project.kept_rows().is_empty()
 }

@@ -1,12 +1,27 @@
+import json { Json }
 import ./describing/example { checkout }
+import ./describing/input { Input }
+import ./planning/model { Rule }
 
 test "a saved project reads back" {
   project = Project { feature: checkout(), minutes: 45 }
   expect read_project(json.encode(project)) == project
 }
 
+// A feature's fields, free to be changed as they could be in a text editor.
+data Loose { name: Text, inputs: List<Input>, rules: List<Rule>, next_id: Int }
+Loose is Json
+
+fn loose_checkout() -> Loose {
+  json.try_decode<Loose>(json.encode(checkout())) else panic("unread")
+}
+
+fn file_of(feature: Loose) -> Text { "\{\"feature\":{json.encode(feature)}}" }
+
+expect read_project(file_of(loose_checkout()))?.feature.inputs == checkout().inputs
+
 test "a file with a reused id, or a rule that couldn't have been stated, is refused" {
-  var feature = checkout()
+  var feature = loose_checkout()
   match each(0..5) {
     0 => feature.inputs[1].options[0].id = feature.inputs[2].options[0].id
     1 => feature.next_id = 3
@@ -15,5 +30,5 @@ test "a file with a reused id, or a rule that couldn't have been stated, is refu
     else => feature.rules[0].conditions[0].push(feature.inputs[5].options[0].id)
   }
 
-  expect read_project(json.encode(Project { feature })) is none
+  expect read_project(file_of(feature)) is none
 }

@@ -10,7 +10,7 @@ import ./project { Outcome, Result }
 
 // The rule leaves two cases, and the worry puts the one with "=1+1" first.
 fn small_project() -> Project {
-  var feature = Feature { name: "Search" }
+  var feature = Feature("Search")
   query = feature.add_input("Query", :choice)
   feature.add_options(query, ["=1+1", "<b>"], :accepted)
   role = feature.add_input("Role", :choice)
@@ -18,7 +18,7 @@ fn small_project() -> Project {
   feature.add_options(role, ["Banned"], :rejected)
   feature.add_rule(["=1+1", "<b>", "Banned"].map(label => part_id(feature, label)), "")
   worry = part_id(feature, "=1+1")
-  feature.inputs[0].toggle_worry(worry)
+  feature.toggle_worry(worry)
   _ = feature.add_input("Page", :number)
   Project { feature, minutes: 10 }
 }
@@ -91,11 +91,7 @@ test "the report and the forecast leave out just what no case that counts would 
   model = sketched(first, others, rules)
   plan = Plan(model, picked_rows(model, picks), 2000)
   rows = plan.cases.map(case => case.values)
-  var project = Project {
-    feature: Feature { name: "Any" },
-    minutes: time % 64,
-    minutes_per_case: 5,
-  }
+  var project = Project { feature: Feature("Any"), minutes: time % 64, minutes_per_case: 5 }
 
   var outcomes = Map<List<Value>, Outcome>()
   for (pick, outcome) in marks {

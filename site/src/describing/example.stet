@@ -6,7 +6,7 @@ import ./part { Verdict }
 import ./ranges { Span }
 
 pub fn checkout() -> Feature {
-  var feature = Feature { name: "Checkout" }
+  var feature = Feature("Checkout")
   add_total(edit feature)
   add_choice(edit feature, "Country", :medium, ["US", "Canada", "Germany"], ["Antarctica"])
   add_choice(edit feature, "Delivery", :medium, ["Standard", "Express", "Pickup"], [])
@@ -18,18 +18,15 @@ pub fn checkout() -> Feature {
   forbid(edit feature, ["Standard", "Express", "Cash"], "Couriers don't take cash.")
   forbid(edit feature, ["10% off", "Already used", "Guest"], "Guests don't see the coupon field.")
 
-  worry = part_id(feature, "10% off")
-  for edit input in feature.inputs { input.toggle_worry(worry) }
+  feature.toggle_worry(part_id(feature, "10% off"))
   feature.settled.extend([:inputs, :rules, :risks])
   feature
 }
 
 fn add_total(edit feature: Feature) {
   id = feature.add_input("Cart total", :number)
-  if edit feature.input(id) is some(input) {
-    input.scale = Scale { places: 2, unit: "$" }
-    input.stakes = :high
-  }
+  feature.rescale(id, Scale { places: 2, unit: "$" }) catch _ { panic("it has no ranges yet") }
+  feature.set_stakes(id, :high)
 
   ranges: List<(Amount, Amount, Text, Verdict)> = [
     (-endless, -1, "", :unreachable),
@@ -56,7 +53,7 @@ fn add_choice(
   rejected: [Text],
 ) {
   id = feature.add_input(name, :choice)
-  if edit feature.input(id) is some(input) { input.stakes = stakes }
+  feature.set_stakes(id, stakes)
   feature.add_options(id, accepted, :accepted)
   feature.add_options(id, rejected, :rejected)
   feature.settled.extend([:values(id), :rejects(id)])

@@ -3,7 +3,7 @@ import json { Json }
 import unicode
 import ../planning/model { Factor, Model, Rule, is_renumbered }
 import ./amounts { Scale, endless }
-import ./input { Input }
+import ./input { Input, Stakes }
 import ./part { Part, Verdict }
 import ./ranges { Range, Span }
 
@@ -19,22 +19,28 @@ pub type Topic = values(input: Int) | rejects(input: Int) | inputs | rules | ris
 pub Topic is Json
 
 // Inputs, parts and rules all take their ids from `next_id`, so an id is never used twice.
-pub data Feature {
-  name: Text,
-  inputs: List<Input> = [],
-  rules: List<Rule> = [],
-  settled: List<Topic> = [],
-  next_id: Int = 1,
+pub type Feature {
+  pub name: Text,
+  pub readonly inputs: List<Input> = [],
+  pub readonly rules: List<Rule> = [],
+  pub settled: List<Topic> = [],
+  pub readonly next_id: Int = 1,
 }
 
 pub Feature is Json
 
-pub fn Feature.new_id(edit self) -> Int {
+pub fn Feature.new(name: Str) -> Feature { Feature { name } }
+
+fn Feature.new_id(edit self) -> Int {
   @next_id += 1
   @next_id - 1
 }
 
-pub fn Feature.input(self, id: Int) -> edit Input? { @inputs.first_where(input => input.id == id) }
+pub fn Feature.input(self, id: Int) -> read Input? { @inputs.first_where(input => input.id == id) }
+
+fn Feature.position_of(self, input_id: Int) -> Size? {
+  @inputs.find_where(input => input.id == input_id)
+}
 
 // Says why an input can't have this name, if it can't. `except` is the input that's being renamed.
 pub fn Feature.objection_to_name(self, name: Str, except: Int? = none) -> Text? {
@@ -71,6 +77,28 @@ pub fn Feature.add_input(edit self, name: Str, kind: Kind) -> Int {
   id
 }
 
+pub fn Feature.rename_input(edit self, input_id: Int, name: Str) {
+  at = @position_of(input_id) else return
+  @inputs[at].name = name
+}
+
+pub fn Feature.set_stakes(edit self, input_id: Int, stakes: Stakes) {
+  at = @position_of(input_id) else return
+  @inputs[at].stakes = stakes
+}
+
+pub fn Feature.toggle_worry(edit self, part_id: Int) {
+  at = @inputs.find_where(input => input.has_part(part_id)) else return
+  @inputs[at].toggle_worry(part_id)
+}
+
+// This fails if one of the input's ranges can't be written in the new steps.
+pub fn Feature.rescale(edit self, input_id: Int, scale: Scale) {
+  at = @position_of(input_id) else return
+  ranges = @inputs[at].ranges.rescaled(@inputs[at].scale else return, scale)
+  @inputs[at] = Input { ..@inputs[at], ranges, scale }
+}
+
 // A rule that lists some of an input's parts may need to list a new one too.
 fn Feature.reopen_rules_about(edit self, input_id: Int) {
   input = copy (@input(input_id) else return)
@@ -82,9 +110,9 @@ fn Feature.reopen_rules_about(edit self, input_id: Int) {
 pub fn Feature.add_options(edit self, input_id: Int, names: [Text], verdict: Verdict) {
   for name in names {
     id = @new_id()
-    edit input = @input(input_id) else return
-    if input.has_option(name) { continue }
-    input.options.push(Part { id, name, verdict })
+    at = @position_of(input_id) else return
+    if @inputs[at].has_option(name) { continue }
+    @inputs[at].options.push(Part { id, name, verdict })
     @reopen_rules_about(input_id)
   }
 }
@@ -92,12 +120,13 @@ pub fn Feature.add_options(edit self, input_id: Int, names: [Text], verdict: Ver
 // Makes these the input's options with this verdict. If one name has taken the place of another,
 // that's a correction, so the option keeps its rules.
 pub fn Feature.set_options(edit self, input_id: Int, names: [Text], verdict: Verdict) {
-  input = copy (@input(input_id) else return)
+  at = @position_of(input_id) else return
+  input = copy @inputs[at]
   listed = input.options.filter(option => option.verdict == verdict)
   gone = listed.filter(option => not names.has(option.name))
   added = names.filter(name => not listed.any(option => option.name == name))
   if gone is [corrected] and added is [name] and not input.has_option(name, except: corrected.id) {
-    if edit @input(input_id) is some(changed) { changed.rename_option(corrected.id, name) }
+    @inputs[at].rename_option(corrected.id, name)
     return
   }
 
@@ -115,7 +144,8 @@ pub fn Feature.put_range(
   name: Str,
   verdict: Verdict,
 ) {
-  before = copy @input(input_id)?.ranges.all.first_where(range => id == range.part.id)?.part
+  at = @position_of(input_id) else return
+  before = copy @inputs[at].ranges.all.first_where(range => id == range.part.id)?.part
   part = Part {
     id: before?.id else @new_id(),
     name,
@@ -123,8 +153,7 @@ pub fn Feature.put_range(
     is_worry: before?.is_worry else false,
   }
 
-  edit input = @input(input_id) else return
-  input.ranges.put(Range { span, part })
+  @inputs[at].ranges.put(Range { span, part })
   if part.is_testable() and not (before?.is_testable() else false) { @reopen_rules_about(input_id) }
   @trim_rules()
 }
@@ -170,6 +199,8 @@ pub fn Feature.add_rule(edit self, chosen: [Int], reason: Str) {
   id = @new_id()
   @rules.push(Rule { id, conditions, reason })
 }
+
+pub fn Feature.remove_rule(edit self, id: Int) { @rules.retain(rule => rule.id != id) }
 
 // As in "Country is Canada or Germany, and Delivery is Pickup".
 pub fn Feature.describe(self, conditions: [List<Int>]) -> Text {

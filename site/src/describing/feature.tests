@@ -49,7 +49,7 @@ test "a range that's changed keeps its rules" {
 }
 
 test "an option isn't added twice, and an input with nothing accepted is left out" {
-  var feature = Feature { name: "Sign in" }
+  var feature = Feature("Sign in")
   id = feature.add_input("Role", :choice)
   feature.add_options(id, ["Banned", "banned"], :rejected)
   expect feature.model().factors.is_empty()
@@ -68,7 +68,7 @@ test "an option whose name is corrected keeps its rules" {
 test "a range that's changed is still a worry" {
   var feature = checkout()
   small = part_id(feature, "$0.01 to $49.99")
-  feature.inputs[0].toggle_worry(small)
+  feature.toggle_worry(small)
   feature.put_range(feature.inputs[0].id, small, Span { low: 1, high: 999 }, "", :accepted)
   expect feature.model().factors[0].values.map(value => value.risk) == [4, 12, 12, 4, 4, 4]
 }
@@ -76,14 +76,14 @@ test "a range that's changed is still a worry" {
 test "an error case keeps clear of the values that are a worry" {
   var feature = checkout()
   card = part_id(feature, "Card")
-  feature.inputs[3].toggle_worry(card)
+  feature.toggle_worry(card)
   errors = recommend(feature.model()).cases.filter(case => case.fault() is not none)
   expect errors.size == 5 and errors.all(case => case.values[4].text != "10% off")
   expect errors.all(case => case.values[3].text != "Card")
 }
 
 test "an option that has no known outcome gets no value, as a range doesn't" {
-  var feature = Feature { name: "Sign in" }
+  var feature = Feature("Sign in")
   id = feature.add_input("Role", :switch)
   feature.add_options(id, ["Maybe"], each(:unknown, :unreachable))
   expect feature.model().values().map(value => value.text) == ["Yes", "No"]

@@ -1,7 +1,7 @@
 import ./example { checkout, part_id }
 
 test "an input is gone into before the next is asked for" {
-  var feature = Feature { name: "Order" }
+  var feature = Feature("Order")
   expect open_questions(feature) == [:about(:inputs)]
   id = feature.add_input("Quantity", :number)
   feature.put_range(id, none, Span { low: 1, high: 9 }, "", :accepted)

@@ -77,11 +77,7 @@ view ScaleFields(input: Input, scale: Scale) {
 
   fn rescale(next: Scale) {
     @problem = none
-    workspace.revise(feature => {
-      edit changed = feature.input(input.id) else return
-      changed.ranges = changed.ranges.rescaled(scale, next)
-      changed.scale = next
-    }) catch _ {
+    workspace.revise(feature => feature.rescale(input.id, next)) catch _ {
       @problem = "Some of the ranges can't be written in steps of {next.digits(1)}."
     }
   }

@@ -22,16 +22,10 @@ view RiskRow(input: Input) {
   live worries = input.parts().filter(it => it.part.is_worry).map(it => it.part.id)
 
   fn set_stakes(stakes: Stakes) {
-    workspace.revise(feature => {
-      if edit feature.input(input.id) is some(changed) { changed.stakes = stakes }
-    })
+    workspace.revise(feature => feature.set_stakes(input.id, stakes))
   }
 
-  fn toggle_worry(id: Int) {
-    workspace.revise(feature => {
-      if edit feature.input(input.id) is some(changed) { changed.toggle_worry(id) }
-    })
-  }
+  fn toggle_worry(id: Int) { workspace.revise(feature => feature.toggle_worry(id)) }
 
   <div class="risk">
     <strong>{input.name}</strong>

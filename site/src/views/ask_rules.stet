@@ -91,6 +91,4 @@ view RuleList(feature: Feature) {
   </ul>
 }
 
-fn remove_rule(id: Int) {
-  workspace.change(project => project.feature.rules.retain(rule => rule.id != id))
-}
+fn remove_rule(id: Int) { workspace.change(project => project.feature.remove_rule(id)) }

@@ -33,7 +33,7 @@ view StartForm() {
 
   fn start() {
     if @name.is_blank() { return }
-    workspace.add(Project { feature: Feature { name: unicode.trim(@name) } })
+    workspace.add(Project { feature: Feature(unicode.trim(@name)) })
   }
 
   <form class="start" on.submit={start()}>

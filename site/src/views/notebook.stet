@@ -100,10 +100,7 @@ view RenameDialog(feature: Feature, input: Input, on.close) {
     typed = copy unicode.trim(@name)
     @problem = feature.objection_to_name(typed, except: input.id)
     if @problem is not none { return }
-    workspace.revise(it => {
-      if edit it.input(input.id) is some(changed) { changed.name = typed }
-    })
-
+    workspace.revise(it => it.rename_input(input.id, typed))
     on.close()
   }
 

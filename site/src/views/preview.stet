@@ -9,7 +9,7 @@ import ./number_line { NumberLine }
 const gap = Span { low: 10, high: 19 }
 
 fn quantity() -> Input {
-  var feature = Feature { name: "Order" }
+  var feature = Feature("Order")
   id = feature.add_input("Quantity", :number)
   ranges: List<(Span, Text, Verdict)> = [
     (Span { low: -endless, high: 0 }, "", :rejected),
