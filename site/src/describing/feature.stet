@@ -26,10 +26,35 @@ pub type Feature {
   pub settled: List<Topic> = [],
   pub readonly next_id: Int = 1,
 }
+  claim every input in @inputs { input.has_distinct_ids() and input.has_ids_below(@next_id) }
+  // allow(slow-guard): These are typed in by hand, so there are few.
+  claim every later in 0..@inputs.size {
+    every earlier in 0..later { @inputs[earlier].shares_no_id_with(@inputs[later]) }
+  }
+  // allow(slow-guard): These are typed in by hand, so there are few.
+  claim every rule in @rules {
+    rule.id < @next_id and every input in @inputs { not input.uses_id(rule.id) }
+  }
+  // allow(slow-guard): These are typed in by hand, so there are few.
+  claim every later in 0..@rules.size {
+    every earlier in 0..later { @rules[earlier].id != @rules[later].id }
+  }
+  // Nor does an id come back once it's been removed, since a result may still refer to it.
+  claim every method {
+    @next_id >= old @next_id and every id: Int {
+      if is_used(id, @inputs, @rules) and not is_used(id, old @inputs, old @rules) {
+        id >= old @next_id
+      }
+    }
+  }
 
 pub Feature is Json
 
 pub fn Feature.new(name: Str) -> Feature { Feature { name } }
+
+spec fn is_used(id: Int, inputs: [Input], rules: [Rule]) -> Bool {
+  (any input in inputs { input.uses_id(id) }) or any rule in rules { rule.id == id }
+}
 
 fn Feature.new_id(edit self) -> Int {
   @next_id += 1
@@ -96,7 +121,7 @@ pub fn Feature.toggle_worry(edit self, part_id: Int) {
 pub fn Feature.rescale(edit self, input_id: Int, scale: Scale) {
   at = @position_of(input_id) else return
   ranges = @inputs[at].ranges.rescaled(@inputs[at].scale else return, scale)
-  @inputs[at] = Input { ..@inputs[at], ranges, scale }
+  (@inputs[at].ranges, @inputs[at].scale) = (ranges, scale)
 }
 
 // A rule that lists some of an input's parts may need to list a new one too.

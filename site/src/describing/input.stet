@@ -41,7 +41,32 @@ pub fn Input.parts(self) -> List<Labeled> {
 
 pub fn Input.testable_parts(self) -> List<Labeled> { @parts().filter(it => it.part.is_testable()) }
 
-pub fn Input.has_part(self, id: Int) -> Bool { @parts().any(it => it.part.id == id) }
+pub fn Input.has_part(self, id: Int) -> Bool {
+  @ranges.all.any(range => range.part.id == id) or @options.any(option => option.id == id)
+}
+
+pub fn Input.uses_id(self, id: Int) -> Bool { @id == id or @has_part(id) }
+
+pub fn Input.has_distinct_ids(self) -> Bool {
+  not @has_part(@id)
+    and @ranges.has_distinct_ids()
+    and (every later in 0..@options.size {
+      every earlier in 0..later { @options[earlier].id != @options[later].id }
+    })
+    and @ranges.all.all(range => @options.all(option => option.id != range.part.id))
+}
+
+pub fn Input.has_ids_below(self, limit: Int) -> Bool {
+  @id < limit
+    and @ranges.all.all(range => range.part.id < limit)
+    and @options.all(option => option.id < limit)
+}
+
+pub fn Input.shares_no_id_with(self, other: Input) -> Bool {
+  not other.uses_id(@id)
+    and @ranges.all.all(range => not other.uses_id(range.part.id))
+    and @options.all(option => not other.uses_id(option.id))
+}
 
 // An input can't be in an ordinary case until something is known to work for it.
 pub fn Input.is_ready(self) -> Bool {

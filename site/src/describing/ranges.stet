@@ -53,6 +53,12 @@ pub Ranges is Json
 
 pub fn Ranges.new() -> Ranges { Ranges { all: [] } }
 
+pub fn Ranges.has_distinct_ids(self) -> Bool {
+  every later in 0..@all.size {
+    every earlier in 0..later { @all[earlier].part.id != @all[later].part.id }
+  }
+}
+
 // Adds the range, in place of any that has the same id.
 pub fn Ranges.put(edit self, range: Range) {
   claim fails == any other in old @all {
@@ -67,6 +73,8 @@ pub fn Ranges.put(edit self, range: Range) {
       other == range or (other.part.id != range.part.id and old @all.has(other))
     }
   }
+
+  claim if (old self).has_distinct_ids() { @has_distinct_ids() }
 
   var others = @all.filter(other => other.part.id != range.part.id)
   if others.first_where(other => other.span.overlaps(range.span)) is some(other) {
@@ -111,8 +119,19 @@ pub fn Ranges.gaps(self) -> List<Span> {
 
 // The same ranges in other steps. This fails if an end can't be written in those.
 pub fn Ranges.rescaled(self, from: Scale, to: Scale) -> Ranges {
+  claim if succeeds {
+    result.has_distinct_ids() and every range in result.all {
+      any before in @all { before.part == range.part }
+    }
+  }
+
   var rescaled = Ranges()
   for range in @all {
+    invariant rescaled.has_distinct_ids()
+    invariant every done in rescaled.all {
+      any before in @all { before.part == done.part }
+    }
+
     span = Span {
       low: converted(range.span.low, from, to),
       high: converted(range.span.high, from, to),
