@@ -1,7 +1,7 @@
 // All that has been said about one feature.
 import json { Json }
 import unicode
-import ../planning/model { Factor, Model, Rule, is_renumbered }
+import ../planning/model { Factor, Model, Rule, Value, breaks, is_renumbered, obeys }
 import ./amounts { Scale, endless }
 import ./input { Input, Stakes }
 import ./part { Part, Verdict }
@@ -47,6 +47,20 @@ pub type Feature {
       }
     }
   }
+  // Only a new rule forbids anything new, whatever is removed or changed.
+  claim every method except [add_rule] {
+    every row: List<Value> {
+      if obeys(row, old @rules) { obeys(row, @rules) }
+    }
+  }
+  // What was ruled out stays ruled out for as long as its values are tested.
+  claim every method except [remove_rule] {
+    every row: List<Value> {
+      if is_tested(row, old @inputs) and is_tested(row, @inputs) and obeys(row, @rules) {
+        obeys(row, old @rules)
+      }
+    }
+  }
 
 pub Feature is Json
 
@@ -54,6 +68,14 @@ pub fn Feature.new(name: Str) -> Feature { Feature { name } }
 
 spec fn is_used(id: Int, inputs: [Input], rules: [Rule]) -> Bool {
   (any input in inputs { input.uses_id(id) }) or any rule in rules { rule.id == id }
+}
+
+spec fn is_tested(row: [Value], inputs: [Input]) -> Bool {
+  every value in row { has_tested(inputs, value.part) }
+}
+
+spec fn has_tested(inputs: [Input], id: Int) -> Bool {
+  any input in inputs { input.tests(id) }
 }
 
 fn Feature.new_id(edit self) -> Int {
@@ -133,6 +155,11 @@ fn Feature.reopen_rules_about(edit self, input_id: Int) {
 
 // Names that the input already has are skipped.
 pub fn Feature.add_options(edit self, input_id: Int, names: [Text], verdict: Verdict) {
+  claim @rules == old @rules
+  claim every id: Int {
+    if id < old @next_id and has_tested(@inputs, id) { has_tested(old @inputs, id) }
+  }
+
   for name in names {
     id = @new_id()
     at = @position_of(input_id) else return
@@ -155,7 +182,14 @@ pub fn Feature.set_options(edit self, input_id: Int, names: [Text], verdict: Ver
     return
   }
 
-  for option in gone { @remove_part(option.id) }
+  for option in gone {
+    invariant every row: List<Value> {
+      if is_tested(row, @inputs) and obeys(row, @rules) { obeys(row, old @rules) }
+    }
+
+    @remove_part(option.id)
+  }
+
   @add_options(input_id, added, verdict)
 }
 
@@ -184,11 +218,12 @@ pub fn Feature.put_range(
 }
 
 pub fn Feature.remove_part(edit self, id: Int) {
-  for edit input in @inputs {
-    input.ranges.remove(id)
-    input.options.retain(option => option.id != id)
+  claim every other: Int {
+    has_tested(@inputs, other) == (other != id and has_tested(old @inputs, other))
   }
 
+  at = @inputs.find_where(input => input.has_part(id)) else return
+  @inputs[at].remove_part(id)
   @trim_rules()
 }
 
@@ -201,12 +236,28 @@ pub fn Feature.remove_input(edit self, id: Int) {
 // Takes out of the rules the parts that are no longer tested. A rule that loses a whole condition
 // goes too, since without that condition it would forbid more than was ever said.
 fn Feature.trim_rules(edit self) {
-  ids = @inputs.flat_map(input => input.testable_parts().map(it => it.part.id))
-  for edit rule in @rules {
-    for edit condition in rule.conditions { condition.retain(id => ids.has(id)) }
+  claim identical(self, Feature { ..old self, rules: @rules })
+
+  @rules = @rules
+    .map(rule => narrowed(rule, @inputs))
+    .filter(rule => rule.conditions.all(condition => not condition.is_empty()))
+}
+
+fn narrowed(rule: Rule, inputs: [Input]) -> Rule {
+  claim result.id == rule.id
+  claim every row: List<Value> {
+    if breaks(row, result) { breaks(row, rule) }
   }
 
-  @rules.retain(rule => rule.conditions.all(condition => not condition.is_empty()))
+  claim every row: List<Value> {
+    if is_tested(row, inputs) and breaks(row, rule) { breaks(row, result) }
+  }
+
+  conditions = rule.conditions.map(condition => {
+    condition.filter(id => inputs.any(input => input.tests(id)))
+  })
+
+  Rule { ..rule, conditions }
 }
 
 // Groups the chosen parts by their input, as a rule's conditions are.
@@ -225,7 +276,11 @@ pub fn Feature.add_rule(edit self, chosen: [Int], reason: Str) {
   @rules.push(Rule { id, conditions, reason })
 }
 
-pub fn Feature.remove_rule(edit self, id: Int) { @rules.retain(rule => rule.id != id) }
+pub fn Feature.remove_rule(edit self, id: Int) {
+  claim @rules == (old @rules).filter(rule => rule.id != id)
+
+  @rules.retain(rule => rule.id != id)
+}
 
 // As in "Country is Canada or Germany, and Delivery is Pickup".
 pub fn Feature.describe(self, conditions: [List<Int>]) -> Text {

@@ -45,6 +45,17 @@ pub fn Input.has_part(self, id: Int) -> Bool {
   @ranges.all.any(range => range.part.id == id) or @options.any(option => option.id == id)
 }
 
+// Whether it has a part with this id that gets a value.
+pub fn Input.tests(self, id: Int) -> Bool {
+  claim result
+    == ((any range in @ranges.all {
+      range.part.id == id and range.part.verdict is :accepted | :rejected
+    }) or any option in @options { option.id == id and option.verdict is :accepted | :rejected })
+
+  @ranges.all.any(range => range.part.id == id and range.part.is_testable())
+    or @options.any(option => option.id == id and option.is_testable())
+}
+
 pub fn Input.uses_id(self, id: Int) -> Bool { @id == id or @has_part(id) }
 
 pub fn Input.has_distinct_ids(self) -> Bool {
@@ -96,6 +107,17 @@ pub fn Input.has_option(self, name: Str, except: Int? = none) -> Bool {
 
 pub fn Input.rename_option(edit self, id: Int, name: Str) {
   if edit @options.first_where(option => option.id == id) is some(option) { option.name = name }
+}
+
+pub fn Input.remove_part(edit self, id: Int) {
+  claim @id == old @id
+  claim if (old self).has_distinct_ids() { @has_distinct_ids() }
+  claim every range in @ranges.all { old @ranges.all.has(range) }
+  claim every option in @options { old @options.has(option) }
+  claim every other: Int { @tests(other) == (other != id and (old self).tests(other)) }
+
+  @ranges.remove(id)
+  @options.retain(option => option.id != id)
 }
 
 pub fn Input.toggle_worry(edit self, id: Int) {
