@@ -1,5 +1,7 @@
 import test_tabs { css, open_tab, role, wait }
-import ./steps { add_choice, add_input, enter, go_to, open_example, wait_for_plan, question, start }
+import ./steps {
+  add_choice, add_input, enter, go_to, open_example, wait_for_plan, question, start, while_asleep,
+}
 
 with test_tabs
 
@@ -145,4 +147,22 @@ test "the keys undo and redo a mark" {
   expect tab.count(css(".case[data-outcome=passed]")) == 0
   tab.press("ctrl+shift+z")
   expect tab.count(css(".case[data-outcome=passed]")) == 1
+}
+
+test "a tab that was asleep doesn't save over another's result" {
+  tab = open_example()
+  tab.click("Case 1 passed")
+  tab.click("Case 2 passed")
+  tab.click("Undo")
+  while_asleep(tab, other => other.click("Case 3 failed"))
+  match each("mark", "time", "undo", "redo") {
+    "mark" => tab.click("Case 4 passed")
+    "time" => enter(tab, "Minutes in all", "30")
+    "undo" => tab.click("Undo")
+    else => tab.click("Redo")
+  }
+
+  tab.reload()
+  wait_for_plan(tab)
+  expect tab.texts(css(".case[data-outcome=failed] .number")) == ["3"]
 }

@@ -1,5 +1,5 @@
 // Steps that the page tests share.
-import test_tabs { BrowserTab, becomes_true, css, open_tab, wait }
+import test_tabs { BrowserTab, becomes_true, css, open_blank_tab, open_tab, wait }
 
 pub fn start(name: Str) -> BrowserTab {
   tab = open_tab("/")
@@ -72,4 +72,15 @@ pub fn go_to(tab: BrowserTab, screen: Str) {
 // The values of each case on the checklist.
 pub fn cases(tab: BrowserTab) -> List<List<Text>> {
   List.filled_by(tab.count(css(".case")), at => tab.texts(css("[aria-label='Case {at + 1}'] dd")))
+}
+
+// Takes the steps in another tab, as if this one were asleep and didn't hear of them.
+pub fn while_asleep(tab: BrowserTab, steps: fn(BrowserTab)) {
+  other = open_blank_tab(browser: "elsewhere")
+  other.visit("/")
+  other.store(:local, "projects", tab.stored(:local, "projects"))
+  other.visit(tab.address())
+  wait_for_plan(other)
+  steps(other)
+  tab.store(:local, "projects", other.stored(:local, "projects"), is_heard: false)
 }

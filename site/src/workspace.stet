@@ -62,8 +62,19 @@ pub fn change<E>(make_change: fn(edit Project) fails E) fails E {
   @history.record(before)
 }
 
+// An answer only makes sense beside those that were on the screen. If another tab has changed them,
+// this brings the screen up to date, says so and returns true.
+pub fn was_out_of_date() -> Bool {
+  shown = copy @project?.feature
+  @store.read_again()
+  if @project?.feature == shown { return false }
+  toasts.show("Another tab had changed the answers. Check them, and try again.", kind: :warning)
+  true
+}
+
 // Changes an answer, and says so if that took a rule with it.
 pub fn revise<E>(make_change: fn(edit Feature) fails E) fails E {
+  if was_out_of_date() { return }
   rules_before = rule_count()
   change(project => make_change(edit project.feature))
   if rule_count() < rules_before {
@@ -75,17 +86,20 @@ pub fn revise<E>(make_change: fn(edit Feature) fails E) fails E {
 fn rule_count() -> Int { @project?.feature.rules.size else 0 }
 
 pub fn undo_step() {
+  @store.read_again()
   var restored = copy (@project else return)
   if @history.undo(edit restored) { restore(restored) }
 }
 
 pub fn redo_step() {
+  @store.read_again()
   var restored = copy (@project else return)
   if @history.redo(edit restored) { restore(restored) }
 }
 
 // The time is for trying out what-ifs, so a change to it isn't a step to undo.
 pub fn set_time(minutes: Minutes, minutes_per_case: Pace) {
+  @store.read_again()
   if @project is some(project) { save(Project { ..project, minutes, minutes_per_case }) }
 }
 

@@ -21,12 +21,14 @@ pub view AskRanges(input: Input, scale: Scale) {
   }
 
   fn save_draft() {
+    if workspace.was_out_of_date() { return }
     @problem = put_range(input.id, @draft, scale)
     if @problem is none { start_on(RangeDraft {}) }
   }
 
   // A range that's been typed and not added yet still counts.
   fn finish() {
+    if workspace.was_out_of_date() { return }
     if not @draft.is_blank() {
       @problem = put_range(input.id, @draft, scale)
       if @problem is not none { return }

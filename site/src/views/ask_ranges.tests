@@ -1,5 +1,5 @@
 import test_tabs { BrowserTab, css }
-import ../steps { add_input, add_range, enter, question, start }
+import ../steps { add_input, add_range, enter, question, start, while_asleep }
 
 with test_tabs
 
@@ -116,4 +116,16 @@ test "a gap that works gets a pin, and one that can't be entered doesn't" {
   tab.click("Change its values")
   expect tab.texts(css("[data-verdict=accepted] .pin")) == ["1", "9", "10"]
   expect tab.count(css(".pin")) == 3
+}
+
+test "a range isn't saved in steps that another tab has just changed" {
+  tab = asking_about_quantity()
+  add_range(tab, "1", "9")
+  while_asleep(tab, other => other.type("Smallest step", "0.1"))
+  add_range(tab, "100", "200")
+  expect bands(tab) == ["0.9 or less", "1.0 to 9.0", "9.1 or more"]
+
+  // What she typed is still there.
+  tab.click("Add this range")
+  expect bands(tab)[3] == "100.0 to 200.0"
 }

@@ -21,6 +21,7 @@ pub view AskRules(feature: Feature) {
   }
 
   fn add() {
+    if workspace.was_out_of_date() { return }
     if @conditions.size < 2 {
       @problem = "A combination needs values from at least two inputs."
       return
@@ -91,4 +92,7 @@ view RuleList(feature: Feature) {
   </ul>
 }
 
-fn remove_rule(id: Int) { workspace.change(project => project.feature.remove_rule(id)) }
+fn remove_rule(id: Int) {
+  if workspace.was_out_of_date() { return }
+  workspace.change(project => project.feature.remove_rule(id))
+}

@@ -1,5 +1,5 @@
 import test_tabs { css }
-import ../steps { asking_about_rules, question, rule_out, wait_for_plan }
+import ../steps { asking_about_rules, question, rule_out, wait_for_plan, while_asleep }
 
 with test_tabs
 
@@ -38,4 +38,22 @@ test "a rule that's picked and not added isn't lost by moving on" {
   expect tab.texts(css(".rules span")) == ["Never: Format is PDF and Plan is Free"]
   tab.click("Everything else can occur")
   expect question(tab) == "Where would a bug hurt most?"
+}
+
+test "a rule isn't added without a value that another tab has just removed" {
+  tab = asking_about_rules()
+  for value in ["Format: PDF", "Plan: Free", "Device: Phone"] { tab.click(value) }
+  while_asleep(tab, other => {
+    other.click("Change Device")
+    other.click("Remove")
+  })
+
+  tab.click("Rule it out")
+  expect tab.texts(css(".rules span")).is_empty()
+  expect tab.is_visible("Another tab had changed the answers. Check them, and try again.")
+
+  // Now she can see what's left of it, and add that if she means to.
+  expect tab.texts(css(".sentence")) == ["It never happens that Format is PDF and Plan is Free."]
+  tab.click("Rule it out")
+  expect tab.texts(css(".rules span")) == ["Never: Format is PDF and Plan is Free"]
 }

@@ -1,5 +1,7 @@
 import test_tabs { css }
-import ../steps { add_input, add_range, asking_about_rules, enter, question, rule_out, start }
+import ../steps {
+  add_input, add_range, asking_about_rules, enter, question, rule_out, start, while_asleep,
+}
 
 with test_tabs
 
@@ -51,4 +53,20 @@ test "the notes have a rule's reason, and an input's stakes" {
   tab.click("High stakes for Plan")
   tab.click("Low stakes for Device")
   expect tab.texts(css(".note h3")) == ["Format", "Plan high stakes", "Device low stakes"]
+}
+
+test "an option isn't taken for a correction of one that another tab has just added" {
+  tab = asking_about_rules()
+  tab.click("Change Plan")
+  tab.click("Change its values")
+  while_asleep(tab, other => {
+    other.click("Change Plan")
+    other.click("Change its values")
+    enter(other, "Options that work", "Enterprise")
+  })
+
+  enter(tab, "Options that work", "Trial")
+  expect tab.is_visible("Another tab had changed the answers. Check them, and try again.")
+  enter(tab, "Options that work", "Trial")
+  expect tab.texts(css(".note:nth-of-type(2) .tag")) == ["Free", "Team", "Enterprise", "Trial"]
 }
