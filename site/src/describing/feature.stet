@@ -1,7 +1,7 @@
 // All that has been said about one feature.
 import json { Json }
 import unicode
-import ../planning/model { Factor, Model, Rule, Value, breaks, is_renumbered, obeys }
+import ../planning/model { Factor, Model, Rule, Value, breaks, is_renumbered, meets, obeys }
 import ./amounts { Scale, endless }
 import ./input { Input, Stakes }
 import ./part { Part, Verdict }
@@ -262,16 +262,40 @@ fn narrowed(rule: Rule, inputs: [Input]) -> Rule {
 
 // Groups the chosen parts by their input, as a rule's conditions are.
 pub fn Feature.conditions_of(self, chosen: [Int]) -> List<List<Int>> {
-  by_input = @inputs.map(input => {
-    input.testable_parts().map(it => it.part.id).filter(id => chosen.has(id))
-  })
+  claim result.size == @inputs.count(input => is_picked_from(input, chosen))
+  claim every row: List<Value> {
+    (every condition in result { meets(row, condition) }) == has_combination(row, chosen, @inputs)
+  }
 
-  by_input.filter(condition => not condition.is_empty())
+  @inputs
+    .filter(input => chosen.any(id => input.tests(id)))
+    .map(input => input.tested_among(chosen))
 }
 
+spec fn is_picked_from(input: Input, chosen: [Int]) -> Bool {
+  any id in chosen { input.tests(id) }
+}
+
+// For each input that something was chosen from, the row has one of the chosen parts.
+spec fn has_combination(row: [Value], chosen: [Int], inputs: [Input]) -> Bool {
+  every input in inputs {
+    if is_picked_from(input, chosen) {
+      any value in row { chosen.has(value.part) and input.tests(value.part) }
+    }
+  }
+}
+
+// A combination takes two inputs or more. It's then ruled out, and nothing else is.
 pub fn Feature.add_rule(edit self, chosen: [Int], reason: Str) {
+  spec is_combination = (old @inputs).count(input => is_picked_from(input, chosen)) >= 2
+  claim @inputs == old @inputs
+  claim every row: List<Value> {
+    obeys(row, @rules)
+      == (obeys(row, old @rules) and not (is_combination and has_combination(row, chosen, @inputs)))
+  }
+
   conditions = @conditions_of(chosen)
-  if conditions.is_empty() or @rules.any(rule => rule.conditions == conditions) { return }
+  if conditions.size < 2 or @rules.any(rule => rule.conditions == conditions) { return }
   id = @new_id()
   @rules.push(Rule { id, conditions, reason })
 }

@@ -88,3 +88,9 @@ test "an option that has no known outcome gets no value, as a range doesn't" {
   feature.add_options(id, ["Maybe"], each(:unknown, :unreachable))
   expect feature.model().values().map(value => value.text) == ["Yes", "No"]
 }
+
+test "values of one input aren't a combination" {
+  var feature = checkout()
+  feature.add_rule([part_id(feature, "US"), part_id(feature, "Canada"), 999], "")
+  expect feature == checkout()
+}

@@ -56,6 +56,14 @@ pub fn Input.tests(self, id: Int) -> Bool {
     or @options.any(option => option.id == id and option.is_testable())
 }
 
+// Those of the ids that it tests, in the order of its parts.
+pub fn Input.tested_among(self, ids: [Int]) -> List<Int> {
+  claim every id: Int { result.has(id) == (ids.has(id) and @tests(id)) }
+
+  own = @ranges.all.map(range => range.part.id) + @options.map(option => option.id)
+  own.filter(id => ids.has(id) and @tests(id))
+}
+
 pub fn Input.uses_id(self, id: Int) -> Bool { @id == id or @has_part(id) }
 
 pub fn Input.has_distinct_ids(self) -> Bool {
