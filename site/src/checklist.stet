@@ -2,7 +2,7 @@
 import ./planning/model { Model, Target, Value, tries }
 import ./planning/plan { Case, Entry, Plan }
 import ./planning/progress { Gain, gains, is_wanted, percent_tried, untested }
-import ./project { Project, Result, settings_of }
+import ./project { Project, Result, are_settings_of, settings_of }
 
 pub data Item { number: Int, case: Case, gain: Gain, result: Result }
 
@@ -10,6 +10,22 @@ pub fn Item.is_run(self) -> Bool { @result.outcome != :not_run }
 
 pub fn items_of(plan: Plan, project: Project) -> List<Item> {
   claim are_items_of(result, plan)
+
+  // A case only shows a mark or a note that was recorded for the very values that it has.
+  claim every item in result {
+    are_settings_of(item.result.settings, item.case.values, plan.model)
+      and (project.results.has(item.result)
+        or (item.result.outcome == :not_run and item.result.note == ""))
+  }
+
+  // If anything was recorded for those values, it shows that.
+  claim every item in result {
+    every recorded in project.results {
+      if are_settings_of(recorded.settings, item.case.values, plan.model) {
+        project.results.has(item.result)
+      }
+    }
+  }
 
   gained = gains(plan)
   List.filled_by(plan.cases.size, at => {
@@ -27,6 +43,10 @@ pub spec fn are_items_of(items: [Item], plan: Plan) -> Bool {
 
 // Results for cases that a change to the answers has taken off the list.
 pub fn earlier_results(items: [Item], project: Project) -> List<Result> {
+  claim every recorded in project.results {
+    result.has(recorded) != any item in items { item.result.settings == recorded.settings }
+  }
+
   project.results.filter(result => not items.any(item => item.result.settings == result.settings))
 }
 

@@ -38,7 +38,19 @@ pub data Project {
 
 pub Project is Json
 
+// The settings are of just this row: the same inputs, with the same thing entered for each, and
+// the same word on whether that's valid.
+pub spec fn are_settings_of(settings: [Setting], row: [Value], model: Model) -> Bool {
+  settings.size == row.size == model.factors.size and every at, setting in settings {
+    setting.input == model.factors[at].id
+      and setting.text == row[at].text
+      and setting.is_valid == row[at].is_valid
+  }
+}
+
 pub fn settings_of(row: [Value], model: Model) -> List<Setting> {
+  claim if model.is_row(row) { are_settings_of(result, row, model) }
+
   row.map(value => {
     Setting { input: model.factors[value.input].id, text: value.text, is_valid: value.is_valid }
   })
@@ -46,6 +58,10 @@ pub fn settings_of(row: [Value], model: Model) -> List<Setting> {
 
 // Call this after any change to the feature, with the model that it had before.
 pub fn Project.keep_results(edit self, before: Model) {
+  claim identical(self, Project { ..old self, kept: @kept })
+  claim @kept
+    == if @feature.model() == before { old @kept } else { @results.map(it => it.settings) }
+
   if @feature.model() != before { @kept = @results.map(result => result.settings) }
 }
 
@@ -56,6 +72,13 @@ pub fn Project.kept_rows(self) -> List<List<Value>> {
 }
 
 fn row_of(settings: [Setting], model: Model) -> List<Value>? {
+  claim if result is some(row) { model.is_row(row) and are_settings_of(settings, row, model) }
+  claim if result is none {
+    every row: List<Value> {
+      not (model.is_row(row) and are_settings_of(settings, row, model))
+    }
+  }
+
   if settings.size != model.factors.size { return none }
   var row = List<Value>()
   for at, setting in settings {
@@ -71,14 +94,25 @@ fn row_of(settings: [Setting], model: Model) -> List<Value>? {
 
 pub fn Project.result_of(self, settings: [Setting]) -> Result {
   claim result.settings == settings
+  claim @results.has(result)
+    or (result == Result { settings, outcome: :not_run, note: "" }
+      and every it in @results { it.settings != settings })
 
   @results.first_where(it => it.settings == settings) else Result { settings }
 }
 
 // A result that says nothing isn't kept.
 pub fn Project.record(edit self, latest: Result) {
+  claim identical(self, Project { ..old self, results: @results })
+  claim every other: Result {
+    if other.settings != latest.settings { @results.has(other) == (old @results).has(other) }
+  }
+
+  claim every it in @results { it.settings != latest.settings or it == latest }
+  claim @results.has(latest) == (latest.outcome != :not_run or not latest.note.is_blank())
+
   at = @results.find_where(it => it.settings == latest.settings) else @results.size
-  if at < @results.size { _ = @results.remove(at) }
+  @results.retain(it => it.settings != latest.settings)
   if latest.outcome != :not_run or not latest.note.is_blank() { @results.insert(at, latest) }
 }
 
