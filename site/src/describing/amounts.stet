@@ -33,6 +33,24 @@ pub fn Scale.read(self, typed: Str) -> Amount {
   if text.starts_with("-") { -steps } else { steps }
 }
 
+// Whether it's a number in these steps, with or without the unit.
+pub fn Scale.is_number(self, typed: Str) -> Bool {
+  bare: Text = if @is_currency() {
+    typed.replace(@unit, "")
+  } else if @unit == "characters" and typed == "1 character" {
+    "1"
+  } else {
+    typed.strip_suffix(@unit) else typed
+  }
+
+  @can_read(bare) or @can_read(typed)
+}
+
+fn Scale.can_read(self, typed: Str) -> Bool {
+  _ = @read(typed) catch _ { return false }
+  true
+}
+
 fn without_commas(whole: Str) -> Text? {
   groups = whole.split(',').list()
   is_grouped = 1 <= groups[0].size <= 3 and groups[1..].all(group => group.size == 3)

@@ -34,3 +34,10 @@ test "units go where people put them" {
   expect Scale { unit: "%" }.show(20) == "20%" and Scale { unit: "kg" }.show(3) == "3 kg"
   expect Scale { unit: "characters" }.show(1) == "1 character"
 }
+
+test "whatever is shown is known for a number" (amount: Typable, places: Places, unit: Text) {
+  scale = Scale { places, unit: each(unit, "", "$", "%", "characters", "0") }
+  expect scale.is_number(scale.show(amount)) and scale.is_number(scale.digits(amount))
+}
+
+expect ["blank", "$", "$0.005", "5 kg"].all(typed => not cents.is_number(typed))

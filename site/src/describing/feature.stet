@@ -139,9 +139,15 @@ pub fn Feature.toggle_worry(edit self, part_id: Int) {
   @inputs[at].toggle_worry(part_id)
 }
 
-// This fails if one of the input's ranges can't be written in the new steps.
+pub data NumberAmongOptions { name: Text }
+
+// This fails if one of the input's ranges can't be written in the new steps, or if an option could.
 pub fn Feature.rescale(edit self, input_id: Int, scale: Scale) {
   at = @position_of(input_id) else return
+  if @inputs[at].options.first_where(option => scale.is_number(option.name)) is some(option) {
+    fail NumberAmongOptions { name: option.name }
+  }
+
   ranges = @inputs[at].ranges.rescaled(@inputs[at].scale else return, scale)
   (@inputs[at].ranges, @inputs[at].scale) = (ranges, scale)
 }
@@ -153,7 +159,7 @@ fn Feature.reopen_rules_about(edit self, input_id: Int) {
   if mentioned.any(id => input.has_part(id)) { @settled.retain(topic => topic != :rules) }
 }
 
-// Names that the input already has are skipped.
+// Names that the input already has are skipped, and so are numbers that its ranges could hold.
 pub fn Feature.add_options(edit self, input_id: Int, names: [Text], verdict: Verdict) {
   claim @rules == old @rules
   claim every id: Int {
@@ -163,7 +169,7 @@ pub fn Feature.add_options(edit self, input_id: Int, names: [Text], verdict: Ver
   for name in names {
     id = @new_id()
     at = @position_of(input_id) else return
-    if @inputs[at].has_option(name) { continue }
+    if not @inputs[at].can_take_option(name) { continue }
     @inputs[at].options.push(Part { id, name, verdict })
     @reopen_rules_about(input_id)
   }
@@ -177,7 +183,7 @@ pub fn Feature.set_options(edit self, input_id: Int, names: [Text], verdict: Ver
   listed = input.options.filter(option => option.verdict == verdict)
   gone = listed.filter(option => not names.has(option.name))
   added = names.filter(name => not listed.any(option => option.name == name))
-  if gone is [corrected] and added is [name] and not input.has_option(name, except: corrected.id) {
+  if gone is [corrected] and added is [name] and input.can_take_option(name, except: corrected.id) {
     @inputs[at].rename_option(corrected.id, name)
     return
   }

@@ -113,6 +113,12 @@ pub fn Input.has_option(self, name: Str, except: Int? = none) -> Bool {
   @options.any(option => some(option.id) != except and unicode.name_key(option.name) == key)
 }
 
+// A number belongs in a range. As an option too, it could be both valid and invalid, or have two
+// cases that share one result.
+pub fn Input.can_take_option(self, name: Str, except: Int? = none) -> Bool {
+  not @has_option(name, except: except) and not (@scale is some(scale) and scale.is_number(name))
+}
+
 pub fn Input.rename_option(edit self, id: Int, name: Str) {
   if edit @options.first_where(option => option.id == id) is some(option) { option.name = name }
 }

@@ -80,7 +80,9 @@ view OptionsField(input: Input, verdict: Verdict, label: Str) {
 fn objection(input: Input, name: Str, verdict: Verdict) -> Text? {
   opposite = Input { ..input, options: input.options.filter(option => option.verdict != verdict) }
   if opposite.has_option(name) { return "{name} can't be both accepted and rejected." }
-  _ = (try input.scale).read(name) catch _ { return none }
+
+  // One that's listed already has to stay, or a new name would be taken for its correction.
+  if input.has_option(name) or input.can_take_option(name) { return none }
   "{name} is a number, so it belongs in one of the ranges."
 }
 

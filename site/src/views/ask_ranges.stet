@@ -2,7 +2,8 @@
 import icons { Icon }
 import unicode
 import ../conversation
-import ../describing/amounts { Places, Scale }
+import ../describing/amounts { Misread, Places, Scale }
+import ../describing/feature { NumberAmongOptions }
 import ../describing/input { Input }
 import ../describing/part { Verdict }
 import ../describing/range_draft { RangeDraft, draft_of, overlap_message }
@@ -79,8 +80,11 @@ view ScaleFields(input: Input, scale: Scale) {
 
   fn rescale(next: Scale) {
     @problem = none
-    workspace.revise(feature => feature.rescale(input.id, next)) catch _ {
-      @problem = "Some of the ranges can't be written in steps of {next.digits(1)}."
+    workspace.revise(feature => feature.rescale(input.id, next)) catch refusal {
+      @problem = match refusal {
+        Misread(_) => "Some of the ranges can't be written in steps of {next.digits(1)}."
+        NumberAmongOptions(option) => "{option.name} would then belong in one of the ranges. Remove it from the values to reject first."
+      }
     }
   }
 

@@ -1,4 +1,4 @@
-import test_tabs { BrowserTab, css }
+import test_tabs { BrowserTab, css, wait }
 import ../steps { add_input, add_range, enter, question, start, while_asleep }
 
 with test_tabs
@@ -128,4 +128,37 @@ test "a range isn't saved in steps that another tab has just changed" {
   // What she typed is still there.
   tab.click("Add this range")
   expect bands(tab)[3] == "100.0 to 200.0"
+}
+
+// From 1 to 9 is accepted, the rest is rejected, and the question is what else someone might enter.
+fn asking_about_rejects(unit: Str) -> BrowserTab {
+  tab = asking_about_quantity()
+  enter(tab, "Unit", unit)
+  add_range(tab, "1", "9")
+  tab.click("That's all I know")
+  for _ in 0..2 {
+    tab.click("It's rejected")
+    wait(1s)
+  }
+
+  tab
+}
+
+test "a number can't be listed as a value to reject by writing its unit" {
+  (unit, typed) = each(("$", "$10"), ("$", "$9"), ("kg", "10 kg"), ("characters", "1 character"))
+  tab = asking_about_rejects(unit)
+  enter(tab, "Values to reject", typed)
+  expect problem(tab) == "{typed} is a number, so it belongs in one of the ranges."
+  expect tab.count(css(".chip")) == 0
+}
+
+test "a value to reject can't become an accepted number by a change of step" {
+  tab = asking_about_rejects("")
+  enter(tab, "Values to reject", "1.5")
+  tab.click("Change Quantity")
+  tab.click("Change its values")
+  tab.type("Smallest step", "0.1")
+  expect problem(tab)
+    == "1.5 would then belong in one of the ranges. Remove it from the values to reject first."
+  expect tab.value("Smallest step") == "0"
 }
