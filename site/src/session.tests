@@ -1,0 +1,202 @@
+// Any series of answers and marks, beside a plain record of what the person said and did.
+import json
+import ./checklist { earlier_results, items_of }
+import ./describing/amounts { Scale, endless }
+import ./describing/feature { Feature, Kind }
+import ./describing/part { Verdict }
+import ./describing/ranges { Span }
+import ./planning/model { Rule, Value }
+import ./planning/plan { Plan }
+import ./planning/recommend { recommend }
+import ./planning/samples { allowed_rows, has_cleanly }
+import ./project { Outcome, Project, Result }
+import ./project_file { read_project }
+
+// With so few of each, one step often meets what another made. Two of the words can be numbers.
+table Word | text: Str {
+  red      | "red"
+  blue     | "blue"
+  dollar   | "$1"
+  half     | "0.5"
+}
+
+type End = Int where -1 <= it <= 5
+
+// Each u8 picks one of whatever there is at the time.
+type Answer =
+  | add_input(Kind)
+  | remove_input(u8)
+  | set_options(input: u8, words: (Word, Word), are_accepted: Bool)
+  | put_range(input: u8, range: u8, ends: (End, End), verdict: Verdict)
+  | rescale(input: u8, has_tenths: Bool, has_unit: Bool)
+  | remove_part(u8)
+  | toggle_worry(u8)
+  | add_rule(u8, u8, u8)
+  | remove_rule(u8)
+
+// The marks come first in each round, so that every answer has some results to disturb.
+data Round { marks: (u8, u8), outcome: Outcome, answer: Answer }
+type Rounds = List<Round> where it.size <= 12
+
+// What's entered for each input, by its id, and whether that's valid.
+type Entered = List<(Int, Text, Bool)>
+
+data Record {
+  // The rules as they were first stated, whatever has become of their values.
+  rules: List<Rule> = [],
+  marks: Map<Entered, Outcome> = Map(),
+}
+
+fn pick<T>(items: [T], number: u8) -> read T? {
+  if items.is_empty() { none } else { items[number % items.size] }
+}
+
+fn first_feature() -> Feature {
+  var feature = Feature("Any")
+  number = feature.add_input("Total", :number)
+  feature.put_range(number, none, Span { low: -endless, high: 0 }, "", :rejected)
+  feature.put_range(number, none, Span { low: 1, high: 3 }, "", :accepted)
+  for name in ["Gift", "Member"] { _ = feature.add_input(name, :switch) }
+  feature
+}
+
+fn span_of(ends: (End, End)) -> Span {
+  (low, high) = (min(ends.0, ends.1), max(ends.0, ends.1))
+  Span {
+    low: if low == -1 and high > low { -endless } else { low },
+    high: if high == 5 and high > low { endless } else { high },
+  }
+}
+
+fn give(answer: Answer, edit feature: Feature, edit record: Record) {
+  inputs = copy feature.inputs
+  numbers = inputs.filter(input => input.scale is not none)
+  parts = inputs.flat_map(input => input.parts().map(it => it.part))
+  match answer {
+    :add_input(kind) => if inputs.size < 4 { _ = feature.add_input("In {feature.next_id}", kind) }
+    :remove_input(at) => feature.remove_input(pick(inputs, at)?.id else return)
+    :set_options(at, (one, other), are_accepted) => {
+      input = pick(inputs, at) else return
+      verdict: Verdict = if are_accepted and input.scale is none { :accepted } else { :rejected }
+      feature.set_options(input.id, [one.text, other.text], verdict)
+    }
+    :put_range(at, range, ends, verdict) => {
+      input = pick(numbers, at) else return
+      id = input.ranges.all.get(range % 4)?.part.id
+      feature.put_range(input.id, id, span_of(ends), "", verdict)
+    }
+    :rescale(at, has_tenths, has_unit) => {
+      scale = Scale {
+        places: if has_tenths { 1 } else { 0 },
+        unit: if has_unit { "$" } else { "" },
+      }
+
+      feature.rescale(pick(numbers, at)?.id else return, scale)
+    }
+    :remove_part(at) => feature.remove_part(pick(parts, at)?.id else return)
+    :toggle_worry(at) => feature.toggle_worry(pick(parts, at)?.id else return)
+    :add_rule(a, b, c) => {
+      tested = parts.filter(part => part.verdict is :accepted | :rejected)
+      chosen = [a, b, c].filter_map(at => pick(tested, at)?.id)
+      state_rule(chosen, edit feature, edit record)
+    }
+    :remove_rule(at) => {
+      id = pick(feature.rules, at)?.id else return
+      feature.remove_rule(id)
+      record.rules.retain(rule => rule.id != id)
+    }
+  }
+
+  // A range that stops being tested leaves its rules, and isn't put back in them if it returns.
+  untested = feature.inputs
+    .flat_map(input => input.ranges.all.map(range => range.part))
+    .filter(part => part.verdict is :unknown | :unreachable)
+  for edit rule in record.rules {
+    for edit condition in rule.conditions {
+      condition.retain(id => not untested.any(part => part.id == id))
+    }
+  }
+}
+
+fn state_rule(chosen: [Int], edit feature: Feature, edit record: Record) {
+  by_input = feature.inputs.map(input => {
+    input.parts().map(it => it.part.id).filter(id => chosen.has(id))
+  })
+
+  conditions = by_input.filter(ids => not ids.is_empty())
+  is_new = not feature.rules.any(rule => rule.conditions == conditions)
+  if conditions.size >= 2 and is_new { record.rules.push(Rule { id: feature.next_id, conditions }) }
+  feature.add_rule(chosen, "")
+}
+
+fn entered(row: [Value], plan: Plan) -> Entered {
+  List.filled_by(row.size, at => (plan.model.factors[at].id, row[at].text, row[at].is_valid))
+}
+
+fn plan_of(project: Project) -> Plan { recommend(project.feature.model(), project.kept_rows()) }
+
+// As `workspace.change` does it.
+fn save(edit project: Project, take changed: Project) {
+  changed.keep_results(project.feature.model())
+  project = changed
+}
+
+fn mark(number: u8, outcome: Outcome, plan: Plan, edit project: Project, edit record: Record) {
+  items = items_of(plan, project)
+  item = pick(items, number) else return
+  var changed = copy project
+  changed.record(Result { ..item.result, outcome })
+  save(edit project, changed)
+  record.marks[entered(item.case.values, plan)] = outcome
+  record.marks.retain((_, it) => it != :not_run)
+
+  // No other case gets the mark, and the list stays as it was.
+  after = items_of(plan_of(project), project)
+  expect after.map(it => it.case) == items.map(it => it.case)
+  expect after.map(it => it.result.outcome)
+    == items.map(it => if it.number == item.number { outcome } else { it.result.outcome })
+}
+
+fn expect_true_to(record: Record, project: Project, plan: Plan) {
+  allowed = allowed_rows(plan.model, record.rules)
+  expect plan.cases.all(case => allowed.has(case.values))
+  for entry in plan.entries {
+    is_possible = allowed.any(row => has_cleanly(row, entry.target))
+    expect if is_possible { entry.status is :covered(_) } else { entry.status is :impossible(_) }
+  }
+
+  for factor in plan.model.factors {
+    expect Set.of(factor.values.map(value => value.text)).size == factor.values.size
+  }
+
+  items = items_of(plan, project)
+  for item in items {
+    expect item.result.outcome == (record.marks.get(entered(item.case.values, plan)) else :not_run)
+  }
+
+  // Each mark whose case is still possible is on the list, and each of the others is set aside.
+  cases = allowed.filter(row => row.count(value => not value.is_valid) <= 1)
+  still_possible = cases.count(row => record.marks.has(entered(row, plan)))
+  expect items.count(item => item.is_run()) == still_possible
+  expect earlier_results(items, project).size == record.marks.size - still_possible
+  expect read_project(json.encode(project)) == project
+}
+
+test "the checklist stays true to what was said and run, however the answers change" (
+  rule: (u8, u8, u8),
+  rounds: Rounds,
+) {
+  set_time_limit(3m)
+  var project = Project { feature: first_feature() }, record = Record {}
+  give(:add_rule(rule.0, rule.1, rule.2), edit project.feature, edit record)
+  for round in rounds {
+    plan = plan_of(project)
+    mark(round.marks.0, :passed, plan, edit project, edit record)
+    mark(round.marks.1, round.outcome, plan, edit project, edit record)
+
+    var changed = copy project
+    give(round.answer, edit changed.feature, edit record) catch _ { continue }
+    save(edit project, changed)
+    expect_true_to(record, project, plan_of(project))
+  }
+}
