@@ -3,6 +3,7 @@ import json
 import ./checklist { earlier_results, items_of }
 import ./describing/amounts { Scale, endless }
 import ./describing/feature { Feature, Kind }
+import ./describing/input { Input }
 import ./describing/part { Verdict }
 import ./describing/ranges { Span }
 import ./planning/model { Rule, Value }
@@ -79,6 +80,7 @@ fn give(answer: Answer, edit feature: Feature, edit record: Record) {
       input = pick(inputs, at) else return
       verdict: Verdict = if are_accepted and input.scale is none { :accepted } else { :rejected }
       feature.set_options(input.id, [one.text, other.text], verdict)
+      expect_options([one, other], verdict, input, feature)
     }
     :put_range(at, range, ends, verdict) => {
       input = pick(numbers, at) else return
@@ -116,6 +118,25 @@ fn give(answer: Answer, edit feature: Feature, edit record: Record) {
       condition.retain(id => not untested.any(part => part.id == id))
     }
   }
+}
+
+// The input has the words that it could take, and still has its options of the other verdict.
+fn expect_options(words: [Word], verdict: Verdict, before: Input, feature: Feature) {
+  others = before.options.filter(option => option.verdict != verdict)
+  taken = words.filter(word => {
+    is_number = match word {
+      :dollar => before.scale?.unit == "$"
+      :half => before.scale?.places == 1
+      else => false
+    }
+
+    not is_number and not others.any(option => option.name == word.text)
+  })
+
+  now = feature.input(before.id)?.options else panic("the input has gone")
+  expect now.filter(option => option.verdict != verdict) == others
+  expect now.filter(option => option.verdict == verdict).map(option => option.name).sorted()
+    == Word.all.filter(word => taken.has(word)).map(word => Text(word.text)).sorted()
 }
 
 fn state_rule(chosen: [Int], edit feature: Feature, edit record: Record) {

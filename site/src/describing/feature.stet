@@ -209,6 +209,21 @@ pub fn Feature.put_range(
   name: Str,
   verdict: Verdict,
 ) {
+  claim @inputs.size == (old @inputs).size
+  claim every at, was in old @inputs {
+    if was.id != input_id {
+      @inputs[at] == was
+    } else if succeeds {
+      @inputs[at].options == was.options
+        and (any range in @inputs[at].ranges.all {
+          range.span == span and range.part.verdict == verdict
+        })
+        and every other in was.ranges.all {
+          id == other.part.id or @inputs[at].ranges.all.has(other)
+        }
+    }
+  }
+
   at = @position_of(input_id) else return
   before = copy @inputs[at].ranges.all.first_where(range => id == range.part.id)?.part
   part = Part {

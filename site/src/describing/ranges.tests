@@ -40,3 +40,18 @@ test "saved ranges that overlap aren't read" {
   expect json.try_decode<Ranges>("\{\"all\":{text}}") is none
   expect json.try_decode<Ranges>("\{\"all\":{text.replace("\"low\":5", "\"low\":6")}}") is not none
 }
+
+test "finer steps keep every range where it was, and can be taken back" (ends: List<(i16, u8)>) {
+  (tenths, thousandths) = (Scale { places: 1 }, Scale { places: 3 })
+  var ranges = Ranges()
+  for id, (low, width) in ends {
+    ranges.put(range(id, if width == 255 { -endless } else { low }, Int(low) + width)) catch _ {
+      continue
+    }
+  }
+
+  finer = ranges.rescaled(tenths, thousandths)
+  expect finer.all.map(it => (it.part, Int(it.span.high)))
+    == ranges.all.map(it => (it.part, it.span.high * 100))
+  expect finer.rescaled(thousandths, tenths) == ranges
+}
