@@ -12,7 +12,7 @@ pub fn markdown(project: Project, plan: Plan, items: [Item]) -> Text {
   Omissions { late, uncovered, impossible } = omissions(lines)
   earlier = earlier_results(items, project)
 
-  "# Testing {project.feature.name}\n"
+  "# Testing {escaped(project.feature.name)}\n"
     + section("Cases", items.map(item => case_line(item, plan)))
     + section("Untested if we stop after case {project.case_budget()}", late.map(line => line.what))
     + section("Uncovered", uncovered.map(line => line.what))

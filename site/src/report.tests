@@ -50,6 +50,14 @@ test "the report has the cases, the results and all that isn't tested" {
   ]
 }
 
+test "the feature's name is escaped as its values are" {
+  var project = small_project()
+  project.feature.name = "The <select> and *.csv"
+  plan = recommend(project.feature.model())
+  expect markdown(project, plan, items_of(plan, project)).lines()[0]
+    == `# Testing The \<select> and \*.csv`
+}
+
 test "the spreadsheet has a column for each input, and no cell that would run as a formula" {
   project = small_project()
   plan = recommend(project.feature.model())
