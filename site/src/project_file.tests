@@ -2,6 +2,7 @@ import json { Json }
 import ./describing/example { checkout }
 import ./describing/input { Input }
 import ./planning/model { Rule }
+import ./project { Result, Setting }
 
 test "a saved project reads back" {
   project = Project { feature: checkout(), minutes: 45 }
@@ -20,15 +21,32 @@ fn file_of(feature: Loose) -> Text { "\{\"feature\":{json.encode(feature)}}" }
 
 expect read_project(file_of(loose_checkout()))?.feature.inputs == checkout().inputs
 
-test "a file with a reused id, or a rule that couldn't have been stated, is refused" {
+test "a file with a reused id, or anything that couldn't have been stated, is refused" {
   var feature = loose_checkout()
-  match each(0..5) {
+  match each(0..9) {
     0 => feature.inputs[1].options[0].id = feature.inputs[2].options[0].id
     1 => feature.next_id = 3
     2 => feature.rules[0].conditions = []
     3 => feature.rules[0].conditions[0].push(999)
+    4 => feature.rules[0].conditions.truncate(1)
+    5 => feature.inputs[0].scale = none
+    6 => feature.inputs[3].options[1].verdict = :unknown
+    7 => feature.inputs[3].options[1].name = "Card"
     else => feature.rules[0].conditions[0].push(feature.inputs[5].options[0].id)
   }
 
   expect read_project(file_of(feature)) is none
+}
+
+test "a file that has one case twice is refused" {
+  settings: List<Setting> = [Setting { input: 1, text: "$0.01", is_valid: true }]
+  results: List<Result> = [
+    Result { settings, outcome: :passed },
+    Result { settings, outcome: :failed },
+  ]
+  feature = checkout()
+  expect read_project(json.encode(Project { feature, results: results[..1], kept: [settings] }))
+    is not none
+  expect read_project(json.encode(Project { feature, results })) is none
+  expect read_project(json.encode(Project { feature, kept: [settings, settings] })) is none
 }

@@ -1,5 +1,5 @@
 import test_tabs { BrowserTab, css, wait }
-import ../steps { add_input, add_range, enter, question, start, while_asleep }
+import ../steps { add_input, add_range, cases, enter, go_to, question, start, while_asleep }
 
 with test_tabs
 
@@ -161,4 +161,28 @@ test "a value to reject can't become an accepted number by a change of step" {
   expect problem(tab)
     == "1.5 would then belong in one of the ranges. Remove it from the values to reject first."
   expect tab.value("Smallest step") == "0"
+}
+
+test "a range has the verdict that's chosen for it, and keeps that when it's changed" {
+  verdict = each("Rejected", "Can't be entered", "Nobody knows")
+  tab = asking_about_quantity()
+  tab.type("It's", verdict)
+  add_range(tab, "1", "9")
+  expect tab.texts(css(".range .tag")) == [verdict]
+  tab.click("Change 1 to 9")
+  tab.type("From", "2")
+  tab.click("Save")
+  expect tab.texts(css(".range strong")) == ["2 to 9"]
+    and tab.texts(css(".range .tag")) == [verdict]
+}
+
+test "a gap that's the same as a rejected range is rejected, up to its far end" {
+  tab = asking_about_quantity()
+  tab.type("It's", "Rejected")
+  add_range(tab, "", "0")
+  add_range(tab, "10", "")
+  tab.click("That's all I know")
+  tab.click("The same as 0 or less")
+  go_to(tab, "Checklist")
+  expect cases(tab).sorted() == [["10"], ["9"]] and tab.texts(css(".case .invalid dd")) == ["9"]
 }

@@ -57,3 +57,16 @@ test "a rule isn't added without a value that another tab has just removed" {
   tab.click("Rule it out")
   expect tab.texts(css(".rules span")) == ["Never: Format is PDF and Plan is Free"]
 }
+
+test "a rule isn't allowed in place of one that another tab has undone" {
+  tab = asking_about_rules()
+  rule_out(tab, ["Format: PDF", "Plan: Free"])
+
+  // An undo hands the rule's id back, so the next rule gets it.
+  saved = tab.stored(:local, "projects")
+  tab.click("Undo")
+  rule_out(tab, ["Format: CSV", "Plan: Team"])
+  tab.store(:local, "projects", saved, is_heard: false)
+  tab.click("Allow: Format is CSV and Plan is Team")
+  expect tab.texts(css(".rules span")) == ["Never: Format is PDF and Plan is Free"]
+}

@@ -114,3 +114,20 @@ test "the checklist says so when the rules forbid everything" {
   go_to(tab, "Checklist")
   expect text_of(tab, "h1") == "0 cases for Export" and tab.count(css(".unusable li")) == 6
 }
+
+test "a list that's out of date can't be ticked or exported" {
+  tab = open_example()
+  go_to(tab, "Interview")
+  tab.click("Change Customer")
+  tab.click("Remove")
+  go_to(tab, "Checklist")
+
+  // The undo brings back the sixth input, which the cases on the screen don't have yet.
+  tab.click("Export")
+  expect tab.is_enabled("Copy as Markdown") and tab.count(css("[inert] .cases")) == 0
+  tab.press("ctrl+z")
+  expect cases(tab)[0].size == 5
+  expect tab.is_disabled("Copy as Markdown") and tab.count(css("[inert] .cases")) == 1
+  wait_for_plan(tab)
+  expect cases(tab)[0].size == 6 and tab.count(css("[inert] .cases")) == 0
+}
