@@ -372,10 +372,4 @@ pub spec fn is_factor_of(factor: Factor, input: Input) -> Bool {
 proof fn numbering_changes_nothing(input: Input, given: Factor, numbered: Factor) {
   require is_factor_of(given, input) and is_renumbered(numbered, given)
   claim is_factor_of(numbered, input)
-
-  prove every at, value in given.values {
-    numbered.values[at].part == value.part
-      and numbered.values[at].text == value.text
-      and numbered.values[at].is_valid == value.is_valid
-  }
 }

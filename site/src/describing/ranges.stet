@@ -127,11 +127,6 @@ pub fn Ranges.rescaled(self, from: Scale, to: Scale) -> Ranges {
 
   var rescaled = Ranges()
   for range in @all {
-    invariant rescaled.has_distinct_ids()
-    invariant every done in rescaled.all {
-      any before in @all { before.part == done.part }
-    }
-
     span = Span {
       low: converted(range.span.low, from, to),
       high: converted(range.span.high, from, to),

@@ -78,7 +78,6 @@ pub fn search(choices: Choices, rules: [Rule], edit steps_left: Int) -> Outcome 
   // Taking the rule with the fewest ways out first finds a dead end before the search branches.
   rule = broken.min_by(rule => ways_out(choices, rule)) else return :found(row)
   prove can_break(choices, rule) and rules.has(rule)
-  prove in_play(choices, rules) >= 1
   spec each_way = most_steps(in_play(choices, rules) - 1)
   if steps_left <= 0 { return :gave_up }
   steps_left -= 1
@@ -159,6 +158,7 @@ proof fn striking_out_settles(
   require rules.has(rule) and rule.conditions.has(condition) and can_break(choices, rule)
   claim in_play(fewer, rules) < in_play(choices, rules)
 
+  // This rule leaves play, and no other comes back into it.
   prove not can_break(fewer, rule)
   prove every other in rules {
     if can_break(fewer, other) { can_break(choices, other) }
@@ -174,6 +174,4 @@ proof fn fewer_rules_take_fewer_steps(fewer: Int, more: Int) {
 
 proof fn few_rules_take_few_steps(rule_count: Int) {
   claim if rule_count <= 7 { most_steps(rule_count) <= 1093 }
-
-  if rule_count <= 7 { fewer_rules_take_fewer_steps(rule_count, 7) }
 }
