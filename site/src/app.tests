@@ -1,6 +1,7 @@
 import test_tabs { css, open_tab, role, wait }
 import ./steps {
-  add_choice, add_input, enter, go_to, open_example, wait_for_plan, question, start, while_asleep,
+  add_choice, add_input, cases, enter, go_to, open_example, wait_for_plan, question, start,
+  while_asleep,
 }
 
 with test_tabs
@@ -165,4 +166,20 @@ test "a tab that was asleep doesn't save over another's result" {
   tab.reload()
   wait_for_plan(tab)
   expect tab.texts(css(".case[data-outcome=failed] .number")) == ["3"]
+}
+
+test "a case that's ticked in a tab that was asleep still counts" {
+  tab = open_example()
+  ticked = cases(tab)[0]
+  while_asleep(tab, other => {
+    go_to(other, "Interview")
+    other.click("Change Country")
+    other.click("Change its values")
+    enter(other, "Options that work", "Japan")
+  })
+
+  tab.click("Case 1 failed")
+  wait_for_plan(tab)
+  expect tab.texts(css(".case[data-outcome=failed] dd")) == ticked
+  expect tab.count(css(".earlier")) == 0
 }
