@@ -1,0 +1,70 @@
+import json
+import test_tabs { css, open_tab }
+import ./describing/example { part_id }
+import ./describing/feature { Feature }
+import ./planning/samples { allowed_rows }
+import ./project { Project, Result, settings_of }
+import ./steps { cases, wait_for_plan }
+
+with test_tabs
+
+// Its 18 combinations are far more than its list needs, and some can't be cases.
+fn export_feature() -> Feature {
+  var feature = Feature("Export")
+  options: List<(Text, List<Text>, List<Text>)> = [
+    ("Format", ["PDF", "CSV"], ["EXE"]),
+    ("Plan", ["Free", "Team"], ["Expired"]),
+    ("Device", ["Phone", "Laptop"], []),
+  ]
+  for (name, accepted, rejected) in options {
+    id = feature.add_input(name, :choice)
+    feature.add_options(id, accepted, :accepted)
+    feature.add_options(id, rejected, :rejected)
+  }
+
+  feature.add_rule(["EXE", "Phone"].map(label => part_id(feature, label)), "")
+  feature
+}
+
+// Each u8 picks a combination that was run, and the Bool says if the planner was told to keep it.
+type Picks = List<(u8, Bool)> where it.size <= 8
+
+// Another tab or another release may have had quite a different list when it saved these results.
+test "whatever was run is on the list and counts, for as long as the answers allow it" (
+  picks: Picks,
+) {
+  set_time_limit(2m)
+  var project = Project { feature: export_feature() }
+  model = project.feature.model()
+  rows = allowed_rows(model, [])
+  var run = Set<List<Text>>()
+  for (pick, is_kept) in picks {
+    row = rows[pick % rows.size]
+    if not run.add(row.map(value => value.text)) { continue }
+    project.record(Result { settings: settings_of(row, model), outcome: :passed })
+    if is_kept { project.kept.push(settings_of(row, model)) }
+  }
+
+  tab = open_tab("/")
+  tab.add_file("Export.json", "application/json", json.encode(project).bytes)
+  tab.type(css("input[type=file]"), "Export.json")
+  wait_for_plan(tab)
+
+  var possible = List<List<Text>>()
+  for texts in run {
+    if not (texts.has("EXE") and (texts.has("Phone") or texts.has("Expired"))) {
+      possible.push(texts)
+    }
+  }
+
+  ticked = tab.texts(css("[data-outcome=passed] dd")).chunks(3).map(texts => texts.join(" "))
+  expect ticked.sorted() == possible.map(texts => texts.join(" ")).sorted()
+  expect tab.count(css(".earlier li")) == run.size - possible.size
+
+  // The list has settled, so neither a tick nor a reload moves anything.
+  listed = cases(tab)
+  tab.click("Case {listed.size} failed")
+  tab.reload()
+  wait_for_plan(tab)
+  expect cases(tab) == listed
+}
