@@ -1,7 +1,7 @@
 // Keeps a plan up to date with the open project. Planning runs in a worker, since a large feature
 // can take seconds.
 import worker
-import ./checklist { Item, items_of }
+import ./checklist { Item, earlier_results, items_of }
 import ./planning/model { Model, Value }
 import ./planning/plan { Plan }
 import ./planning/recommend { recommend }
@@ -28,6 +28,19 @@ pub live items: List<Item> = if @plan is some(plan) and workspace.project is som
   items_of(plan, project)
 } else {
   []
+}
+
+// A result may have been recorded on another list, by a tab that was asleep or an earlier release.
+live has_strays = if not @is_busy and @plan is some(plan) and workspace.project is some(project) {
+  earlier_results(@items, project).any(result => result.fits(plan.model))
+} else {
+  false
+}
+
+task take_in_strays {
+  run while @has_strays
+
+  workspace.keep_all_results()
 }
 
 task replan {

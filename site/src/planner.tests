@@ -1,4 +1,5 @@
 import json
+import random
 import test_tabs { css, open_tab }
 import ./describing/example { part_id }
 import ./describing/feature { Feature }
@@ -26,23 +27,20 @@ fn export_feature() -> Feature {
   feature
 }
 
-// Each u8 picks a combination that was run, and the Bool says if the planner was told to keep it.
-type Picks = List<(u8, Bool)> where it.size <= 8
-
 // Another tab or another release may have had quite a different list when it saved these results.
-test "whatever was run is on the list and counts, for as long as the answers allow it" (
-  picks: Picks,
-) {
+test "whatever was run is on the list and counts, for as long as the answers allow it" {
   set_time_limit(2m)
+  seed = u64(each(1..=8))
+  var rng = random.new(seed)
   var project = Project { feature: export_feature() }
   model = project.feature.model()
   rows = allowed_rows(model, [])
   var run = Set<List<Text>>()
-  for (pick, is_kept) in picks {
-    row = rows[pick % rows.size]
+  for _ in 0..seed {
+    row = rows[rng.below(rows.size)]
     if not run.add(row.map(value => value.text)) { continue }
     project.record(Result { settings: settings_of(row, model), outcome: :passed })
-    if is_kept { project.kept.push(settings_of(row, model)) }
+    if rng.below(2) == 0 { project.kept.push(settings_of(row, model)) }
   }
 
   tab = open_tab("/")

@@ -2,6 +2,7 @@
 import json { Json }
 import ./describing/feature { Feature }
 import ./planning/model { Model, Value }
+import ./planning/plan { is_sound }
 
 pub table Outcome | label: Str {
   not_run         | "Not run"
@@ -62,11 +63,22 @@ pub fn Project.keep_results(edit self, before: Model) {
   claim @kept
     == if @feature.model() == before { old @kept } else { @results.map(it => it.settings) }
 
-  if @feature.model() != before { @kept = @results.map(result => result.settings) }
+  if @feature.model() != before { @keep_all_results() }
+}
+
+pub fn Project.keep_all_results(edit self) { @kept = @results.map(result => result.settings) }
+
+// Whether the model still allows the case that was run.
+pub fn Result.fits(self, model: Model) -> Bool {
+  row_of(@settings, model) is some(row) and is_sound(row, model)
 }
 
 // The kept cases whose values are all still in the model.
 pub fn Project.kept_rows(self) -> List<List<Value>> {
+  claim every settings in @kept {
+    if row_of(settings, @feature.model()) is some(row) { result.has(row) }
+  }
+
   model = @feature.model()
   @kept.filter_map(settings => row_of(settings, model))
 }

@@ -103,6 +103,14 @@ pub fn set_time(minutes: Minutes, minutes_per_case: Pace) {
   if @project is some(project) { save(Project { ..project, minutes, minutes_per_case }) }
 }
 
+// Has the planner build around every result. She didn't ask for this, so it isn't a step to undo.
+pub fn keep_all_results() {
+  @store.read_again()
+  var after = copy (@project else return)
+  after.keep_all_results()
+  save(after)
+}
+
 fn restore(version: Project) {
   now = copy (@project else return)
   save(Project { ..version, minutes: now.minutes, minutes_per_case: now.minutes_per_case })
