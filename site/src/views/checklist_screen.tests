@@ -131,3 +131,12 @@ test "a list that's out of date can't be ticked or exported" {
   wait_for_plan(tab)
   expect cases(tab)[0].size == 6 and tab.count(css("[inert] .cases")) == 0
 }
+
+test "a note outlasts a reload while she's still in its field" {
+  tab = open_example()
+  tab.click("Case 1 failed")
+  tab.type("Note on case 1", "Total is NaN")
+  tab.reload()
+  wait_for_plan(tab)
+  expect tab.value("Note on case 1") == "Total is NaN"
+}
