@@ -1,4 +1,4 @@
-import test_tabs { BrowserTab, css }
+import test_tabs { BrowserTab, css, open_tab }
 import ../steps {
   add_choice, add_input, add_range, asking_about_rules, cases, enter, go_to, open_example, question,
   rule_out, start, wait_for_plan,
@@ -139,4 +139,25 @@ test "a note outlasts a reload while she's still in its field" {
   tab.reload()
   wait_for_plan(tab)
   expect tab.value("Note on case 1") == "Total is NaN"
+}
+
+test "whatever is in a note's field is saved, however she leaves the page" {
+  set_time_limit(2m)
+  typed = each("Total is NaN ", "")
+  tab = start("Search")
+  add_choice(tab, "Browser", "Chrome, Safari")
+  go_to(tab, "Checklist")
+  address = tab.address()
+  tab.click("Case 1 failed")
+  enter(tab, "Note on case 1", "Slow")
+  tab.type("Note on case 1", typed)
+  match each("back", "close", "another address") {
+    "back" => tab.back()
+    "close" => tab.close()
+    else => tab.visit("/")
+  }
+
+  later = open_tab(address)
+  wait_for_plan(later)
+  expect later.value("Note on case 1") == typed
 }
