@@ -49,7 +49,8 @@ pub fn remove(id: Int) {
 }
 
 // Changes the open project, as one step to undo. If the change fails, nothing is saved.
-pub fn change<E>(make_change: fn(edit Project) fails E) fails E {
+// With `extends_step`, it's undone along with the change before it.
+pub fn change<E>(make_change: fn(edit Project) fails E, extends_step: Bool = false) fails E {
   // A tab that was asleep may not have heard of another's changes yet.
   @store.read_again()
   before = copy (@project else return)
@@ -59,7 +60,7 @@ pub fn change<E>(make_change: fn(edit Project) fails E) fails E {
 
   after.keep_results(before.feature.model())
   save(after)
-  @history.record(before)
+  if not (extends_step and @history.can_undo()) { @history.record(before) }
 }
 
 // An answer only makes sense beside those that were on the screen. If another tab has changed them,

@@ -39,15 +39,7 @@ pub view CaseCard(item: Item, model: Model, passed: [Case]) {
       <Mark item={item} outcome={:passed}><Icon name={icons.check}/>"Pass"</Mark>
       <Mark item={item} outcome={:failed}><Icon name={icons.x}/>"Fail"</Mark>
     </div>
-    if result.outcome == :failed or not result.note.is_empty() {
-      <input
-        class="note"
-        aria-label="Note on case {number}"
-        placeholder="What happened?"
-        value={result.note}
-        on.change={update(result, it => it.note = copy value)}
-      />
-    }
+    <Note item={item}/>
     if result.outcome == :failed and not is_error {
       <Suspects case={item.case} model={model} passed={passed}/>
     }
@@ -69,12 +61,33 @@ view Mark(item: Item, outcome: Outcome, children: view()) {
   </button>
 }
 
-fn update(drawn: Result, make_change: fn(edit Result)) {
+// Each key is saved as it's typed, since a field isn't told when the page is left.
+view Note(item: Item) {
+  var is_typing = false
+
+  fn write(note: Str) {
+    update(item.result, it => it.note = note, extends_step: @is_typing)
+    @is_typing = true
+  }
+
+  if item.result.outcome == :failed or not item.result.note.is_empty() or @is_typing {
+    <input
+      class="note"
+      aria-label="Note on case {item.number}"
+      placeholder="What happened?"
+      value={item.result.note}
+      on.input={write(value)}
+      on.blur={@is_typing = false}
+    />
+  }
+}
+
+fn update(drawn: Result, make_change: fn(edit Result), extends_step: Bool = false) {
   workspace.change(project => {
     var result = project.result_of(drawn.settings)
     make_change(edit result)
     project.record(result)
-  })
+  }, extends_step: extends_step)
 }
 
 fn gain_text(gain: Gain) -> Text {

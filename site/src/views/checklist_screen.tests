@@ -161,3 +161,18 @@ test "whatever is in a note's field is saved, however she leaves the page" {
   wait_for_plan(later)
   expect later.value("Note on case 1") == typed
 }
+
+test "each visit to a note is one step to undo, and its field stays while she clears it" {
+  tab = open_example()
+  tab.click("Case 1 failed")
+  tab.type("Note on case 1", "Slow")
+  tab.click("Case 1 passed")
+  tab.type("Note on case 1", "")
+  expect tab.is_focused("Note on case 1")
+  tab.type("Note on case 1", "Fine now")
+  tab.click("Undo")
+  expect tab.value("Note on case 1") == "Slow" and text_of(tab, "#tally").starts_with("1 passed")
+  tab.click("Undo")
+  tab.click("Undo")
+  expect tab.value("Note on case 1") == "" and text_of(tab, "#tally").contains("1 failed")
+}
