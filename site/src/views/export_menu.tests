@@ -33,3 +33,12 @@ test "a saved file opens in another browser, with its results" {
   wait_for_plan(other)
   expect cases(other) == cases(tab) and other.texts(css("[data-outcome=failed] .number")) == ["2"]
 }
+
+test "the printout has the whole of a long note" {
+  note = "The total is NaN. ".repeat(20).trim()
+  tab = open_example()
+  tab.click("Case 1 failed")
+  tab.type("Note on case 1", note)
+  tab.set_printing(true)
+  expect tab.has_text(css("[aria-label='Case 1']"), note)
+}
