@@ -1,6 +1,6 @@
 import csv
 import test_tabs { css, open_tab }
-import ../steps { cases, open_example, wait_for_plan }
+import ../steps { add_input, cases, go_to, open_example, start, wait_for_plan }
 
 with test_tabs
 
@@ -38,7 +38,26 @@ test "the printout has the whole of a long note" {
   note = "The total is NaN. ".repeat(20).trim()
   tab = open_example()
   tab.click("Case 1 failed")
-  tab.type("Note on case 1", note)
+  tab.paste("Note on case 1", note)
   tab.set_printing(true)
   expect tab.has_text(css("[aria-label='Case 1']"), note)
+}
+
+// Paper can't be scrolled, so a field or a box that scrolls would hide the rest of its text.
+test "the printout has all that the checklist's cards say, and nothing that scrolls" {
+  set_time_limit(2m)
+  long = each("word ", "x").repeat(150).trim()
+  tab = start("Search")
+  add_input(tab, "Browser", "A choice")
+  tab.paste("Options that work", "Chrome, {long},")
+  go_to(tab, "Checklist")
+  tab.click("Case 1 failed")
+  tab.paste("Note on case 1", "Note {long}")
+  expect tab.is_visible(css("input, textarea, select"))
+  tab.resize(700, 1000)
+  tab.set_printing(true)
+  expect not tab.is_visible(css("input, textarea, select"))
+  expect tab.texts(css(".case dd")) == ["Chrome", long]
+  expect tab.has_text(css(".cases"), "Note {long}")
+  expect not tab.overflows_horizontally(css("html"))
 }
