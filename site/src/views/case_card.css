@@ -45,3 +45,11 @@ dd { margin: 0; font-weight: 600; color: var(--foreground); }
 .mark[aria-pressed="true"] { background: var(--tone); color: var(--card); }
 .suspects { font-size: 0.9rem; color: var(--muted-foreground); }
 .suspects strong { color: var(--foreground); }
+
+/* A field shows only as much of its text as fits on one line. */
+.printed-note { display: none; }
+
+@media print {
+  .note { display: none; }
+  .printed-note { display: block; font-style: italic; }
+}

@@ -79,6 +79,7 @@ view Note(item: Item) {
       on.input={write(value)}
       on.blur={@is_typing = false}
     />
+    <p class="printed-note">{item.result.note}</p>
   }
 }
 
