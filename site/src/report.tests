@@ -1,6 +1,7 @@
 import ./checklist { forecast, items_of }
 import ./describing/example { part_id }
 import ./describing/feature { Feature }
+import ./describing/ranges { Span }
 import ./planning/model { Target, Value }
 import ./planning/recommend { recommend }
 import ./planning/samples {
@@ -129,4 +130,19 @@ test "the report and the forecast leave out just what no case that counts would 
   expect outlook.possible_pairs == possible.count(target => target.first != target.second)
   expect outlook.values_left(false) == alone.count(target => not target.first.is_valid)
   expect (outlook.percent == 100) == (left.is_empty() and not possible.is_empty())
+}
+
+test "a spreadsheet won't turn a value into another, but a short boundary is still a number" {
+  var feature = Feature("Import")
+  version = feature.add_input("Version", :choice)
+  feature.add_options(version, ["1.10", "007", "3-4", "12"], :accepted)
+  size = feature.add_input("Size", :number)
+  feature.put_range(size, none, Span { low: -1, high: 999_999_999_999 }, "", :accepted)
+  project = Project { feature }
+  plan = recommend(feature.model())
+  rows = csv.rows(spreadsheet(plan, items_of(plan, project)), ',')[1..]
+  expect rows.map(row => "{row[1]} {row[2]}").sorted() == [
+    "'007 '999999999999", "'007 -1", "'1.10 '999999999999", "'1.10 -1", "'3-4 '999999999999",
+    "'3-4 -1", "12 '999999999999", "12 -1",
+  ]
 }
