@@ -1,10 +1,15 @@
 // The checklist as text to hand to someone else.
 import csv
 import ./checklist { Item, earlier_results, expectation, value_text }
+import ./describing/feature { Feature }
 import ./describing/interview { loose_ends }
 import ./ledger { Line, Standing, lines_of }
+import ./planning/model { Value }
 import ./planning/plan { Plan }
 import ./project { Project }
+
+// Excel shows no more characters of a number than this.
+const widest_exact_number = 11
 
 // For a ticket or a pull request. Like the page, it says what isn't tested as well as what is.
 pub fn markdown(project: Project, plan: Plan, items: [Item]) -> Text {
@@ -60,20 +65,29 @@ fn case_line(item: Item, plan: Plan) -> Text {
   "{box} Case {item.number}. {values}. {expectation(item.case, plan.model)}{outcome} {item.result.note}"
 }
 
-pub fn spreadsheet(plan: Plan, items: [Item]) -> Text {
+pub fn spreadsheet(project: Project, plan: Plan, items: [Item]) -> Text {
   var writer = csv.Writer.for_people(',')
   names = plan.model.factors.map(factor => factor.name)
   writer.write_row(["Case"] + names + ["Expected", "Result", "Note"])
   for item in items {
-    writer.write_cell("{item.number}")
-    for value in item.case.values { writer.write_cell(value.text) }
-
-    writer.write_cell(expectation(item.case, plan.model))
-    writer.write_cell(item.result.outcome.label)
-    writer.write_cell(item.result.note)
-    writer.end_row()
+    (values, result) = (item.case.values, item.result)
+    cells = ["{item.number}"]
+      + values.map(value => value.text)
+      + [expectation(item.case, plan.model), result.outcome.label, result.note]
+    formats = [csv.ColumnFormat.general]
+      + values.map(value => format_of(value, project.feature))
+      + [:words, :words, :words]
+    writer.write_row_with_nulls(cells, [], kinds: formats)
   }
 
   // Excel only reads a file as UTF-8 if it starts with this mark.
   "\u{feff}{writer.take_text()}"
+}
+
+// Left to itself, a spreadsheet would show the option 1.10 as 1.1, and round a long boundary.
+fn format_of(value: Value, feature: Feature) -> csv.ColumnFormat {
+  is_boundary =
+    feature.inputs.any(input => { input.ranges.all.any(range => range.part.id == value.part) })
+
+  if is_boundary and value.text.size <= widest_exact_number { :general } else { :words }
 }

@@ -62,7 +62,7 @@ test "the feature's name is escaped as its values are" {
 test "the spreadsheet has a column for each input, and no cell that would run as a formula" {
   project = small_project()
   plan = recommend(project.feature.model())
-  text = spreadsheet(plan, items_of(plan, project))
+  text = spreadsheet(project, plan, items_of(plan, project))
   expect text.starts_with("\u{feff}")
   expect csv.rows(text, ',').map(row => row.join("|")) == [
     "Case|Query|Role|Expected|Result|Note",
@@ -140,7 +140,7 @@ test "a spreadsheet won't turn a value into another, but a short boundary is sti
   feature.put_range(size, none, Span { low: -1, high: 999_999_999_999 }, "", :accepted)
   project = Project { feature }
   plan = recommend(feature.model())
-  rows = csv.rows(spreadsheet(plan, items_of(plan, project)), ',')[1..]
+  rows = csv.rows(spreadsheet(project, plan, items_of(plan, project)), ',')[1..]
   expect rows.map(row => "{row[1]} {row[2]}").sorted() == [
     "'007 '999999999999", "'007 -1", "'1.10 '999999999999", "'1.10 -1", "'3-4 '999999999999",
     "'3-4 -1", "12 '999999999999", "12 -1",

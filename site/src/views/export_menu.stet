@@ -17,7 +17,9 @@ pub view ExportMenu(project: Project) {
   }
 
   fn download_csv() {
-    if planner.plan is some(plan) { download(report.spreadsheet(plan, planner.items), "csv") }
+    if planner.plan is some(plan) {
+      download(report.spreadsheet(project, plan, planner.items), "csv")
+    }
   }
 
   fn copy_markdown() {
