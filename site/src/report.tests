@@ -146,3 +146,18 @@ test "a spreadsheet won't turn a value into another, but a short boundary is sti
     "'3-4 -1", "12 '999999999999", "12 -1",
   ]
 }
+
+// The report on one input with one option, when there's no time for its case.
+fn report_on(name: Str, option: Str) -> List<Text> {
+  var feature = Feature(name)
+  id = feature.add_input(name, :choice)
+  feature.add_options(id, [option], :accepted)
+  project = Project { feature, minutes: 0 }
+  plan = recommend(feature.model())
+  markdown(project, plan, items_of(plan, project)).lines().map(line => Text(line))
+}
+
+test "an input's name doesn't turn its line into a heading, or into nothing" {
+  expect report_on("# of guests", "5").last() == `- \# of guests: 5`
+  expect report_on("[beta]", "On").last() == `- \[beta]: On`
+}
