@@ -161,3 +161,46 @@ test "an input's name doesn't turn its line into a heading, or into nothing" {
   expect report_on("# of guests", "5").last() == `- \# of guests: 5`
   expect report_on("[beta]", "On").last() == `- \[beta]: On`
 }
+
+// What Markdown shows for the text of a heading or a list's item. It's none if any of that could be
+// read as markup, or as the start of another block.
+fn shown(source: Str) -> Text? {
+  first = source.bytes.skip(0, ascii_set("0123456789"))
+  opens_block = if first == 0 { "#>+- " } else { ".)" }
+  if source.bytes.get(first) is some(byte) and opens_block.has(byte) { return none }
+
+  var text = "", is_escaped = false
+  for char in source.chars {
+    is_mark = "\\`*_<~$&[".contains("{char}")
+    if is_escaped and not (is_mark or "#>+-.)(".contains("{char}")) { return none }
+    if not is_escaped and is_mark and char != '\\' { return none }
+    is_escaped = char == '\\' and not is_escaped
+    if not is_escaped { text.push_char(char) }
+  }
+
+  text
+}
+
+const pieces: List<Text> = [
+  "a", "12", " ", "#", ">", "-", "+", ".", ")", "(", "[", "]", "!", "\\", "`", "*", "_", "<", "~",
+  "$", "&",
+]
+
+fn written(picks: (u8, List<u8>)) -> Text {
+  text = ([picks.0] + picks.1).map(pick => pieces[pick % pieces.size]).join("")
+  if text.is_blank() { "a" } else { text.trim() }
+}
+
+test "whatever the names are, the Markdown shows them as they were typed" (
+  name_picks: (u8, List<u8>),
+  option_picks: (u8, List<u8>),
+) {
+  (name, option) = (written(name_picks), written(option_picks))
+  [title, _, _, _, case, _, _, _, late] = report_on(name, option) else panic("it has two lists")
+  expect shown(title[2..]) == "Testing {name}"
+  expect shown(case.strip_prefix("- [ ] ") else "") == "Case 1. {name}: {option}. Should work."
+  expect shown(late[2..]) == "{name}: {option}"
+
+  // A heading drops any #s that stand alone at its end.
+  expect not (title.cut_last(' ').1 else "").bytes.all(byte => byte == '#')
+}
