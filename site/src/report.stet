@@ -11,6 +11,8 @@ import ./project { Project }
 // Excel shows no more characters of a number than this.
 const widest_exact_number = 11
 
+const digits = ascii_set("0123456789")
+
 // For a ticket or a pull request. Like the page, it says what isn't tested as well as what is.
 pub fn markdown(project: Project, plan: Plan, items: [Item]) -> Text {
   lines = lines_of(plan, items, project.case_budget(), project.feature)
@@ -18,7 +20,7 @@ pub fn markdown(project: Project, plan: Plan, items: [Item]) -> Text {
   earlier = earlier_results(items, project)
 
   "# Testing {escaped(project.feature.name)}\n"
-    + section("Cases", items.map(item => case_line(item, plan)))
+    + listing("Cases", items.map(item => case_line(item, plan)))
     + section("Untested if we stop after case {project.case_budget()}", late.map(line => line.what))
     + section("Uncovered", uncovered.map(line => line.what))
     + section("Impossible", impossible.map(line => "{line.what}. {line.reason}"))
@@ -45,24 +47,34 @@ fn riskiest_with(standing: Standing, lines: [Line]) -> List<Line> {
   lines.filter(line => line.standing == standing).sorted_by(line => -line.risk)
 }
 
-fn section(title: Str, lines: [Text]) -> Text {
+fn section(title: Str, lines: [Text]) -> Text { listing(title, lines.map(line => escaped(line))) }
+
+// These lines are Markdown already.
+fn listing(title: Str, lines: [Text]) -> Text {
   if lines.is_empty() { return "" }
-  "\n## {title}\n\n" + lines.map(line => "- {escaped(line.trim())}\n").join("")
+  "\n## {title}\n\n" + lines.map(line => "- {line}\n").join("")
 }
 
 // Testers list values such as "<script>" and "a*b", which have to show as they're written.
 fn escaped(line: Str) -> Text {
-  var text: Text = line
-  for mark in ["\\", "`", "*", "_", "<", "~", "$", "&"] { text = text.replace(mark, "\\{mark}") }
+  var text: Text = line.trim()
+  for mark in ["\\", "`", "*", "_", "<", "~", "$", "&", "[", "#"] {
+    text = text.replace(mark, "\\{mark}")
+  }
 
-  text.replace("](", "]\\(")
+  // These only mean something at the start, where they'd open a quotation or another list.
+  digit_count = text.bytes.skip(0, digits)
+  openers = if digit_count == 0 { ">+-" } else { ".)" }
+  if not (text.bytes.get(digit_count) is some(byte) and openers.has(byte)) { return text }
+  "{text[..digit_count]}\\{text[digit_count..]}"
 }
 
 fn case_line(item: Item, plan: Plan) -> Text {
   box = if item.is_run() { "[x]" } else { "[ ]" }
   values = item.case.values.map(value => value_text(value, plan.model)).join(", ")
   outcome = if item.is_run() { " {item.result.outcome.label}." } else { "" }
-  "{box} Case {item.number}. {values}. {expectation(item.case, plan.model)}{outcome} {item.result.note}"
+  expected = expectation(item.case, plan.model)
+  "{box} " + escaped("Case {item.number}. {values}. {expected}{outcome} {item.result.note}")
 }
 
 pub fn spreadsheet(project: Project, plan: Plan, items: [Item]) -> Text {
