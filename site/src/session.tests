@@ -120,7 +120,8 @@ fn give(answer: Answer, edit feature: Feature, edit record: Record) {
   }
 }
 
-// The input has the words that it could take, and still has its options of the other verdict.
+// The input has the words that it could take, and still has its options of the other verdict. If a
+// word was refused, it may have been meant for a correction, so no option is lost.
 fn expect_options(words: [Word], verdict: Verdict, before: Input, feature: Feature) {
   others = before.options.filter(option => option.verdict != verdict)
   taken = words.filter(word => {
@@ -135,8 +136,11 @@ fn expect_options(words: [Word], verdict: Verdict, before: Input, feature: Featu
 
   now = feature.input(before.id)?.options else panic("the input has gone")
   expect now.filter(option => option.verdict != verdict) == others
-  expect now.filter(option => option.verdict == verdict).map(option => option.name).sorted()
-    == Word.all.filter(word => taken.has(word)).map(word => Text(word.text)).sorted()
+  staying = before.options.filter(option => option.verdict == verdict and taken.size < words.size)
+  expect staying.all(option => now.has(option))
+  wanted = Set.of(taken.map(word => Text(word.text)) + staying.map(option => option.name))
+  listed = now.filter(option => option.verdict == verdict).map(option => option.name)
+  expect Set.of(listed) == wanted and listed.size == wanted.size
 }
 
 fn state_rule(chosen: [Int], edit feature: Feature, edit record: Record) {
