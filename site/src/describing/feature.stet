@@ -167,23 +167,29 @@ pub fn Feature.add_options(edit self, input_id: Int, names: [Text], verdict: Ver
   }
 
   for name in names {
-    id = @new_id()
     at = @position_of(input_id) else return
     if not @inputs[at].can_take_option(name) { continue }
+    id = @new_id()
     @inputs[at].options.push(Part { id, name, verdict })
     @reopen_rules_about(input_id)
   }
 }
 
 // Makes these the input's options with this verdict. If one name has taken the place of another,
-// that's a correction, so the option keeps its rules.
+// that's a correction, so the option keeps its rules. A name that can't be taken may have been
+// meant for one, so then nothing is removed.
 pub fn Feature.set_options(edit self, input_id: Int, names: [Text], verdict: Verdict) {
   at = @position_of(input_id) else return
   input = copy @inputs[at]
   listed = input.options.filter(option => option.verdict == verdict)
   gone = listed.filter(option => not names.has(option.name))
   added = names.filter(name => not listed.any(option => option.name == name))
-  if gone is [corrected] and added is [name] and input.can_take_option(name, except: corrected.id) {
+  rest = Input { ..input, options: input.options.filter(option => not gone.has(option)) }
+  if not added.all(name => rest.can_take_option(name)) {
+    return @add_options(input_id, added, verdict)
+  }
+
+  if gone is [corrected] and added is [name] {
     @inputs[at].rename_option(corrected.id, name)
     return
   }

@@ -108,15 +108,15 @@ pub spec fn Input.leaves_out(self, amount: Int) -> Bool {
     and every range in @ranges.all { amount < range.span.low or range.span.high < amount }
 }
 
-pub fn Input.has_option(self, name: Str, except: Int? = none) -> Bool {
+pub fn Input.has_option(self, name: Str) -> Bool {
   key = unicode.name_key(name)
-  @options.any(option => some(option.id) != except and unicode.name_key(option.name) == key)
+  @options.any(option => unicode.name_key(option.name) == key)
 }
 
 // A number belongs in a range. As an option too, it could be both valid and invalid, or have two
 // cases that share one result.
-pub fn Input.can_take_option(self, name: Str, except: Int? = none) -> Bool {
-  not @has_option(name, except: except) and not (@scale is some(scale) and scale.is_number(name))
+pub fn Input.can_take_option(self, name: Str) -> Bool {
+  not @has_option(name) and not (@scale is some(scale) and scale.is_number(name))
 }
 
 pub fn Input.rename_option(edit self, id: Int, name: Str) {

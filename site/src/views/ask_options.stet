@@ -57,8 +57,7 @@ view OptionsField(input: Input, verdict: Verdict, label: Str) {
   fn set_names(typed: [Text]) {
     names = typed.map(name => copy unicode.trim(name)).filter(name => not name.is_empty())
     @problem = names.filter_map(name => objection(input, name, verdict)).first()
-    allowed = names.filter(name => objection(input, name, verdict) is none)
-    workspace.revise(feature => feature.set_options(input.id, allowed, verdict))
+    workspace.revise(feature => feature.set_options(input.id, names, verdict))
   }
 
   <div class="stack options" data-verdict={verdict.name}>
@@ -81,7 +80,6 @@ fn objection(input: Input, name: Str, verdict: Verdict) -> Text? {
   opposite = Input { ..input, options: input.options.filter(option => option.verdict != verdict) }
   if opposite.has_option(name) { return "{name} can't be both accepted and rejected." }
 
-  // One that's listed already has to stay, or a new name would be taken for its correction.
   if input.has_option(name) or input.can_take_option(name) { return none }
   "{name} is a number, so it belongs in one of the ranges."
 }
