@@ -1,5 +1,6 @@
 import ../planning/recommend { recommend }
 import ./example { checkout, part_id }
+import ./interview { open_questions }
 
 fn rules_of(feature: Feature) -> List<Text> {
   feature.rules.map(rule => feature.describe(rule.conditions))
@@ -93,4 +94,16 @@ test "values of one input aren't a combination" {
   var feature = checkout()
   feature.add_rule([part_id(feature, "US"), part_id(feature, "Canada"), 999], "")
   expect feature == checkout()
+}
+
+test "the rules are asked about again when numbers move out from under one" {
+  var feature = checkout()
+  (total, small) = (feature.inputs[0].id, part_id(feature, "$0.01 to $49.99"))
+  large = part_id(feature, "$50.00 to $2000.00")
+  feature.add_rule([part_id(feature, "PayPal"), small], "")
+
+  // Shipping turns out to be free from $10, which says nothing about PayPal.
+  feature.put_range(total, small, Span { low: 1, high: 999 }, "", :accepted)
+  feature.put_range(total, large, Span { low: 1000, high: 200_000 }, "", :accepted)
+  expect open_questions(feature) == [:about(:rules)]
 }
