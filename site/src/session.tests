@@ -225,3 +225,54 @@ test "the checklist stays true to what was said and run, however the answers cha
     expect_true_to(record, project, plan_of(project))
   }
 }
+
+// Everything that's known to be accepted or rejected for the input, and the id of its part.
+fn entries_of(input: Input) -> List<(Text, Int)> {
+  var entries = input.options.map(option => ("option {option.name}", option.id))
+  for amount in -3..=60 {
+    if input.ranges.at(amount) is some(range) and range.part.is_testable() {
+      entries.push(("{amount}", range.part.id))
+    }
+  }
+
+  entries
+}
+
+fn mentions(rule: Rule, part: Int) -> Bool { rule.conditions.any(ids => ids.has(part)) }
+
+// Each rule is about the very numbers and names that it was, among those that are still tested.
+fn expect_same_meaning(confirmed: Feature, feature: Feature) {
+  for rule in feature.rules {
+    stated = confirmed.rules.first_where(it => it.id == rule.id) else panic("it wasn't stated")
+    for input in feature.inputs {
+      before = confirmed.input(input.id).map(it => entries_of(it)) else []
+      for (entry, part) in entries_of(input) {
+        expect mentions(rule, part) == before.any(it => it.0 == entry and mentions(stated, it.1))
+      }
+    }
+  }
+}
+
+test "a rule keeps its meaning, or else she's asked about the rules again" (
+  rules: ((u8, u8, u8), (u8, u8, u8)),
+  answers: List<Answer>,
+) {
+  var feature = first_feature(), record = Record {}
+  for rule in [rules.0, rules.1] {
+    give(:add_rule(rule.0, rule.1, rule.2), edit feature, edit record)
+  }
+
+  feature.settle(:rules)
+  var confirmed = copy feature
+  for answer in answers {
+    give(answer, edit feature, edit record) catch _ { continue }
+
+    // A change of step keeps the numbers, but counts them another way.
+    if answer is :add_rule(..) | :rescale(..) or not feature.settled.has(:rules) {
+      feature.settle(:rules)
+      confirmed = copy feature
+    }
+
+    expect_same_meaning(confirmed, feature)
+  }
+}
