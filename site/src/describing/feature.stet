@@ -152,7 +152,7 @@ pub fn Feature.rescale(edit self, input_id: Int, scale: Scale) {
   (@inputs[at].ranges, @inputs[at].scale) = (ranges, scale)
 }
 
-// A rule that lists some of an input's parts may need to list a new one too.
+// A rule that lists some of an input's parts may be wrong about one that's new, moved or renamed.
 fn Feature.reopen_rules_about(edit self, input_id: Int) {
   input = copy (@input(input_id) else return)
   mentioned = @rules.flat_map(rule => rule.conditions.flat_map(condition => condition))
@@ -191,7 +191,7 @@ pub fn Feature.set_options(edit self, input_id: Int, names: [Text], verdict: Ver
 
   if gone is [corrected] and added is [name] {
     @inputs[at].rename_option(corrected.id, name)
-    return
+    return @reopen_rules_about(input_id)
   }
 
   for option in gone {
@@ -231,16 +231,17 @@ pub fn Feature.put_range(
   }
 
   at = @position_of(input_id) else return
-  before = copy @inputs[at].ranges.all.first_where(range => id == range.part.id)?.part
+  before = copy @inputs[at].ranges.all.first_where(range => id == range.part.id)
   part = Part {
-    id: before?.id else @new_id(),
+    id: before?.part.id else @new_id(),
     name,
     verdict,
-    is_worry: before?.is_worry else false,
+    is_worry: before?.part.is_worry else false,
   }
 
   @inputs[at].ranges.put(Range { span, part })
-  if part.is_testable() and not (before?.is_testable() else false) { @reopen_rules_about(input_id) }
+  was_tested_there = before is some(range) and range.part.is_testable() and range.span == span
+  if part.is_testable() and not was_tested_there { @reopen_rules_about(input_id) }
   @trim_rules()
 }
 
