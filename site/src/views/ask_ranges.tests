@@ -186,3 +186,17 @@ test "a gap that's the same as a rejected range is rejected, up to its far end" 
   go_to(tab, "Checklist")
   expect cases(tab).sorted() == [["10"], ["9"]] and tab.texts(css(".case .invalid dd")) == ["9"]
 }
+
+test "a number that an earlier release saved as a value to reject is an open question" {
+  tab = asking_about_rejects("$")
+  enter(tab, "Values to reject", "first, second, blank")
+  saved = tab.stored(:local, "projects") else ""
+  tab.store(:local, "projects", saved.replace("first", "$9").replace("second", "$10"))
+  go_to(tab, "Checklist")
+  expect tab.texts(css(".case .invalid dd")).sorted() == ["$0", "$10", "blank"]
+
+  doubt =
+    "Quantity has $9 among its values to reject, but a number goes by its range. Which is right?"
+  tab.click("Answer: {doubt}")
+  expect question(tab) == "What else might someone enter for Quantity?"
+}
