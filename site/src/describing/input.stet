@@ -116,8 +116,10 @@ pub fn Input.has_option(self, name: Str) -> Bool {
 // A number belongs in a range. As an option too, it could be both valid and invalid, or have two
 // cases that share one result.
 pub fn Input.can_take_option(self, name: Str) -> Bool {
-  not @has_option(name) and not (@scale is some(scale) and scale.is_number(name))
+  not @has_option(name) and not @is_number(name)
 }
+
+pub fn Input.is_number(self, name: Str) -> Bool { @scale is some(scale) and scale.is_number(name) }
 
 pub fn Input.rename_option(edit self, id: Int, name: Str) {
   if edit @options.first_where(option => option.id == id) is some(option) { option.name = name }
@@ -188,9 +190,12 @@ spec fn Input.has_end(self, values: [Value], part: Part, end: Amount) -> Bool {
   any value in values { stands_for(value, part) and @writes(end, value.text) }
 }
 
-// Nothing is made up. The value is one of the options, or a number in one of the ranges.
+// Nothing is made up. The value is one of the options, or a number in one of the ranges. Only a
+// range says whether a number is valid.
 pub spec fn Input.accounts_for(self, value: Value) -> Bool {
-  (any option in @options { stands_for(value, option) and value.text == option.name })
+  (any option in @options {
+    stands_for(value, option) and value.text == option.name and not @is_number(option.name)
+  })
     or any range in @ranges.all {
       stands_for(value, range.part)
         and any amount in range.span.low..=range.span.high { @writes(amount, value.text) }
