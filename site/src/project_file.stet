@@ -1,6 +1,8 @@
 // Reads a project from a file that was saved earlier.
 import json
 import ./describing/feature { Feature }
+import ./describing/input { Input }
+import ./describing/part { Part }
 import ./project { Project }
 
 // A file may have been edited by hand, so it's held to what the interview would have produced.
@@ -20,12 +22,17 @@ fn is_well_formed(feature: Feature) -> Bool {
     and ids.all(id => id < feature.next_id)
     and Set.of(ids).size == ids.size
     and feature.inputs.all(input => input.scale is not none or input.ranges.all.is_empty())
-    and feature.inputs.all(input => input.options.all(option => option.is_testable()))
+    and feature.inputs.all(input => input.options.all(option => can_be_listed(option, input)))
     and feature.inputs.all(input => are_distinct(input.options.map(option => option.name)))
     and feature.rules.all(rule => {
       regrouped = feature.conditions_of(rule.conditions.flat_map(condition => condition))
       rule.conditions.size >= 2 and in_order(regrouped) == in_order(rule.conditions)
     })
+}
+
+// What works for a number is all in its ranges.
+fn can_be_listed(option: Part, input: Input) -> Bool {
+  option.verdict == :rejected or (option.verdict == :accepted and input.scale is none)
 }
 
 fn are_distinct(texts: [Text]) -> Bool { Set.of(texts).size == texts.size }

@@ -1,6 +1,5 @@
 import json { Json }
 import ./describing/example { checkout }
-import ./describing/input { Input }
 import ./planning/model { Rule }
 import ./project { Result, Setting }
 
@@ -23,7 +22,7 @@ expect read_project(file_of(loose_checkout()))?.feature.inputs == checkout().inp
 
 test "a file with a reused id, or anything that couldn't have been stated, is refused" {
   var feature = loose_checkout()
-  match each(0..9) {
+  match each(0..10) {
     0 => feature.inputs[1].options[0].id = feature.inputs[2].options[0].id
     1 => feature.next_id = 3
     2 => feature.rules[0].conditions = []
@@ -32,6 +31,7 @@ test "a file with a reused id, or anything that couldn't have been stated, is re
     5 => feature.inputs[0].scale = none
     6 => feature.inputs[3].options[1].verdict = :unknown
     7 => feature.inputs[3].options[1].name = "Card"
+    8 => feature.inputs[0].options.push(feature.inputs[3].options.remove(0))
     else => feature.rules[0].conditions[0].push(feature.inputs[5].options[0].id)
   }
 

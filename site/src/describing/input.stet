@@ -143,7 +143,8 @@ pub fn Input.toggle_worry(edit self, id: Int) {
   }
 }
 
-// Both ends of each range, and then each option.
+// Both ends of each range, and then each option. Work that was saved by the first release may have
+// a number among its options, which is left out here and listed as an open question.
 pub fn Input.values(self) -> List<Value> {
   claim @is_covered_by(result)
   claim every value in result { @accounts_for(value) }
@@ -158,7 +159,8 @@ pub fn Input.values(self) -> List<Value> {
   }
 
   for option in @options {
-    if option.is_testable() { values.push(@value_of(option, option.name, "")) }
+    if not option.is_testable() or @is_number(option.name) { continue }
+    values.push(@value_of(option, option.name, ""))
   }
 
   values
@@ -170,7 +172,7 @@ fn Input.value_of(self, part: Part, text: Str, behavior: Str) -> Value {
 }
 
 // Nothing that was said is missed. Whatever is accepted or rejected has a value, and if it's a
-// range, it has one for each of its ends.
+// range, it has one for each of its ends. An option that's a number goes by its range.
 pub spec fn Input.is_covered_by(self, values: [Value]) -> Bool {
   (every range in @ranges.all {
     if range.part.verdict is :accepted | :rejected {
@@ -180,7 +182,7 @@ pub spec fn Input.is_covered_by(self, values: [Value]) -> Bool {
     }
   })
     and every option in @options {
-      if option.verdict is :accepted | :rejected {
+      if option.verdict is :accepted | :rejected and not @is_number(option.name) {
         any value in values { stands_for(value, option) and value.text == option.name }
       }
     }

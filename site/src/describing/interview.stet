@@ -87,16 +87,24 @@ pub fn stretched(range: Range, gap: Span) -> Span {
   Span { low: min(range.span.low, gap.low), high: max(range.span.high, gap.high) }
 }
 
-// Something about an input that no case can test, because nobody has said what should happen.
-pub data LooseEnd { input: Int, text: Text }
+// Something about an input that no case can test, because it isn't known what should happen.
+// `topic` is where to answer it.
+pub data LooseEnd { topic: Topic, text: Text }
 
 pub fn loose_ends(feature: Feature) -> List<LooseEnd> {
   feature.inputs.flat_map(input => {
-    loose_ends_of(input).map(text => LooseEnd { input: input.id, text })
+    unknowns_of(input).map(text => LooseEnd { topic: :values(input.id), text })
+      + stray_numbers_of(input).map(text => LooseEnd { topic: :rejects(input.id), text })
   })
 }
 
-fn loose_ends_of(input: Input) -> List<Text> {
+fn stray_numbers_of(input: Input) -> List<Text> {
+  input.options.filter(option => input.is_number(option.name)).map(option => {
+    "{input.name} has {option.name} among its values to reject, but a number goes by its range. Which is right?"
+  })
+}
+
+fn unknowns_of(input: Input) -> List<Text> {
   if not input.is_ready() {
     return ["{input.name} has no accepted value yet, so no case sets it."]
   }

@@ -90,7 +90,7 @@ view LooseEnds(project: Project) {
             <button
               class="small"
               aria-label="Answer: {end.text}"
-              on.click={conversation.revisit(:about(:values(end.input)))}
+              on.click={conversation.revisit(:about(end.topic))}
             >
               "Answer"
             </button>
