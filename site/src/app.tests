@@ -183,3 +183,19 @@ test "a case that's ticked in a tab that was asleep still counts" {
   expect tab.texts(css(".case[data-outcome=failed] dd")) == ticked
   expect tab.count(css(".earlier")) == 0
 }
+
+test "a saved feature that can't be read doesn't take the others with it" {
+  tab = open_example()
+  tab.click("Case 1 passed")
+  tab.click("All features")
+  enter(tab, "What are you testing?", "Search")
+  add_input(tab, "Theme", "A choice")
+  tab.click("All features")
+
+  // This gives Search an id that's still to be handed out.
+  saved = tab.stored(:local, "projects") else ""
+  tab.store(:local, "projects", saved.replace(`"next_id":2}`, `"next_id":1}`), is_heard: false)
+  tab.reload()
+  expect tab.texts(css(".saved li small")) == ["6 inputs, 1 case run"]
+  expect tab.is_visible("Some saved work couldn't be read")
+}
