@@ -1,5 +1,5 @@
 // The saved projects, and the one that the address has open. Every change goes through here.
-import json { Json }
+import json { Json, RawJson }
 import router
 import storage
 import extra/undo
@@ -13,13 +13,35 @@ pub table Screen | label: Str {
   pairs          | "Pairs"
 }
 
-data Saved { projects: Map<Int, Project> = Map(), next_id: Int = 1 }
-Saved is Json
+// `unreadable` has the text of whatever was saved and couldn't be read, until she deletes it.
+data Saved { projects: Map<Int, Project> = Map(), next_id: Int = 1, unreadable: List<Text> = [] }
+Saved is Json { is_saved = true }
 
-live store = storage.slot("projects", Saved {}, on.outside_change: @history.clear())
+// The same, with each project still to be read, so that one can't spoil the rest.
+data Unread { projects: Map<Int, RawJson> = Map(), next_id: Int = 1, unreadable: List<Text> = [] }
+Unread is Json
+
+fn read_saved(text: Str) -> Saved? {
+  if json.try_decode<Saved>(text) is some(whole) { return whole }
+  unread = json.try_decode<Unread>(text) else return Saved { unreadable: [text] }
+  var saved = Saved { next_id: unread.next_id, unreadable: unread.unreadable }
+  for id, raw in unread.projects {
+    match json.try_decode<Project>(raw.text()) {
+      some(project) => saved.projects[id] = project
+      none => saved.unreadable.push(raw.text())
+    }
+  }
+
+  saved
+}
+
+live store =
+  storage.slot("projects", Saved {}, from_text: read_saved, on.outside_change: @history.clear())
+
 var history = undo.History<Project>.new(max_steps: 200)
 
 pub live projects = @store.value.projects
+pub live unreadable = @store.value.unreadable
 pub live open_id = router.query("feature")?.to_int() else 0
 pub live project: Project? = @projects.get(@open_id)
 pub live screen = Screen.from_name(router.query("show") else "") else :interview
@@ -46,6 +68,10 @@ pub fn add(project: Project, first_screen: Screen = :interview) {
 
 pub fn remove(id: Int) {
   @store.change(saved => saved.projects.retain((other, _) => other != id))
+}
+
+pub fn remove_unreadable(text: Str) {
+  @store.change(saved => saved.unreadable.retain(other => other != text))
 }
 
 // Changes the open project, as one step to undo. If the change fails, nothing is saved.

@@ -20,8 +20,8 @@ h1 em { display: block; color: var(--primary-text); }
 .start input, .start button { min-height: 2.9rem; font-size: 1.05rem; }
 .row { --gap: 1.5rem; }
 
-.saved { grid-column: 1 / -1; }
-.saved h2 { margin-bottom: 0.5rem; }
+.saved, .unreadable { grid-column: 1 / -1; }
+.saved h2, .unreadable h2 { margin-bottom: 0.5rem; }
 .saved a { font-weight: 600; overflow-wrap: anywhere; }
 
 @media (max-width: 860px) {

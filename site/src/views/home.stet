@@ -25,6 +25,7 @@ pub view Home() {
     </section>
     <Preview/>
     if not workspace.projects.is_empty() { <SavedProjects/> }
+    if not workspace.unreadable.is_empty() { <UnreadableWork/> }
   </main>
 }
 
@@ -99,16 +100,50 @@ fn summary(project: Project) -> Text {
   "{inputs}, {run.with_noun("case", "cases")} run"
 }
 
+view UnreadableWork() {
+  <section class="unreadable">
+    <h2>"Some saved work couldn't be read"</h2>
+    <ul class="list" tabindex="-1">
+      for at, text in workspace.unreadable key at {
+        name = "unreadable work {at + 1}"
+        <li>
+          <div>
+            <span>"Unreadable work {at + 1}"</span>
+            <small>"It's damaged, or was saved by another version of this page."</small>
+          </div>
+          <button
+            class="small"
+            aria-label="Download {name}"
+            on.click={Files.download(File([text], "{name}.json"))}
+          >
+            "Download"
+          </button>
+          <button
+            class="ghost icon"
+            aria-label="Delete {name}"
+            on.click={delete_unreadable(text, name)}
+          >
+            <Icon name={icons.trash_2}/>
+          </button>
+        </li>
+      }
+    </ul>
+  </section>
+}
+
 action delete(id: Int, name: Text) {
   skip if running
 
+  if await confirm_deleting("“{name}”") { workspace.remove(id) }
+}
+
+action delete_unreadable(text: Text, name: Text) {
+  skip if running
+
+  if await confirm_deleting(name) { workspace.remove_unreadable(text) }
+}
+
+fn confirm_deleting(what: Str) -> Bool {
   detail = "Its answers and results will be gone for good."
-  if await dialog.confirm(
-    "Delete “{name}”?",
-    detail: detail,
-    accept: "Delete",
-    is_destructive: true,
-  ) {
-    workspace.remove(id)
-  }
+  await dialog.confirm("Delete {what}?", detail: detail, accept: "Delete", is_destructive: true)
 }

@@ -23,7 +23,7 @@ test "however saved work is damaged, the rest opens, and that part can still be 
   )
 
   (first, third) = (saved_checkout("First"), saved_checkout("Third"))
-  saved = "\{\"projects\":\{\"1\":{first},\"2\":{damaged},\"3\":{third}},\"next_id\":4}"
+  saved = "\{\"projects\":[[1,{first}],[2,{damaged}],[3,{third}]],\"next_id\":4}"
   tab = open_blank_tab()
   tab.store(:local, "projects", saved)
   tab.visit("/")
