@@ -200,3 +200,18 @@ test "a number that an earlier release saved as a value to reject is an open que
   tab.click("Answer: {doubt}")
   expect question(tab) == "What else might someone enter for Quantity?"
 }
+
+test "the range beyond the longest number can be changed, and so can its unit" {
+  tab = asking_about_quantity()
+  add_range(tab, "", "99999999999999")
+  tab.click("That's all I know")
+  tab.click("I don't know")
+  tab.click("Change Quantity")
+  tab.click("Change its values")
+  enter(tab, "Unit", "kg")
+  expect problem(tab) == ""
+  tab.click("Change 100000000000000 kg or more")
+  tab.type("It's", "Rejected")
+  tab.click("Save")
+  expect tab.texts(css(".range .tag")) == ["Accepted", "Rejected"]
+}
