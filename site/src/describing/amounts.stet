@@ -7,6 +7,9 @@ import unicode
 pub const endless = 1_000_000_000_000_000
 pub const max_digits = 14
 
+// One step past the longest number, where the gap above that starts.
+pub const past_longest = 100_000_000_000_000
+
 pub type Amount = Int where -endless <= it <= endless
 pub type Places = Int where 0 <= it <= 3
 
@@ -47,6 +50,7 @@ pub fn Scale.is_number(self, typed: Str) -> Bool {
 }
 
 fn Scale.can_read(self, typed: Str) -> Bool {
+  if [past_longest, -past_longest].any(end => @digits(end) == typed.trim()) { return true }
   _ = @read(typed) catch _ { return false }
   true
 }

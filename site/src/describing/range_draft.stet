@@ -1,6 +1,6 @@
 // A range as it's being typed, and what to say when it can't be used.
 import unicode
-import ./amounts { Amount, Misread, Scale, endless, max_digits }
+import ./amounts { Amount, Misread, Scale, endless, max_digits, past_longest }
 import ./part { Verdict }
 import ./ranges { Range, Span }
 
@@ -34,8 +34,8 @@ pub fn RangeDraft.span(self, scale: Scale) -> Span {
     fail Objection { message: "Say where the range starts, or where it ends." }
   }
 
-  low = read_end(@from, scale, -endless)
-  high = read_end(@to, scale, endless)
+  low = read_end(@from, scale, if_blank: -endless, outermost: past_longest)
+  high = read_end(@to, scale, if_blank: endless, outermost: -past_longest)
   if low > high {
     fail Objection { message: "The range ends before it starts." }
   }
@@ -43,9 +43,11 @@ pub fn RangeDraft.span(self, scale: Scale) -> Span {
   Span { low, high }
 }
 
-fn read_end(typed: Str, scale: Scale, if_blank: Amount) -> Amount {
+// `outermost` is too long for `Scale.read`, but a range that was once a gap can end there.
+fn read_end(typed: Str, scale: Scale, if_blank: Amount, outermost: Amount) -> Amount {
   text = unicode.trim(typed)
   if text.is_empty() { return if_blank }
+  if text == scale.digits(outermost) { return outermost }
   scale.read(text) catch misread { fail Objection { message: explain(misread, text, scale) } }
 }
 

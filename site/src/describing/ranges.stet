@@ -139,5 +139,6 @@ pub fn Ranges.rescaled(self, from: Scale, to: Scale) -> Ranges {
 }
 
 fn converted(amount: Amount, from: Scale, to: Scale) -> Amount {
-  if amount.abs() == endless { amount } else { to.read(from.digits(amount)) }
+  if amount.abs() == endless or from.places == to.places { return amount }
+  to.read(from.digits(amount))
 }
