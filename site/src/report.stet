@@ -99,7 +99,7 @@ pub fn spreadsheet(project: Project, plan: Plan, items: [Item]) -> Text {
 // Left to itself, a spreadsheet would show the option 1.10 as 1.1, and round a long boundary.
 fn format_of(value: Value, feature: Feature) -> csv.ColumnFormat {
   is_boundary =
-    feature.inputs.any(input => { input.ranges.all.any(range => range.part.id == value.part) })
+    feature.inputs.any(input => input.ranges.all.any(range => range.part.id == value.part))
 
   if is_boundary and value.text.size <= widest_exact_number { :general } else { :words }
 }
