@@ -74,6 +74,42 @@ pub fn cases(tab: BrowserTab) -> List<List<Text>> {
   List.filled_by(tab.count(css(".case")), at => tab.texts(css("[aria-label='Case {at + 1}'] dd")))
 }
 
+pub fn tally(tab: BrowserTab) -> Text { tab.texts(css("#tally")).join("") }
+
+pub fn pass_first(tab: BrowserTab, count: Int) {
+  for number in 1..=count { tab.click("Case {number} passed") }
+}
+
+pub fn revisit_values(tab: BrowserTab, input: Str) {
+  go_to(tab, "Interview")
+  tab.click("Change {input}")
+  tab.click("Change its values")
+}
+
+// Changes what happens in one of the example's ranges, and goes back to the checklist.
+pub fn reword(tab: BrowserTab, range: Str, behavior: Str) {
+  revisit_values(tab, "Cart total")
+  tab.click("Change {range}")
+  tab.type("What happens there", behavior)
+  tab.click("Save")
+  go_to(tab, "Checklist")
+}
+
+pub fn copied_markdown(tab: BrowserTab) -> Text {
+  tab.click("Export")
+  tab.click("Copy as Markdown")
+  tab.copied() else panic("nothing was copied")
+}
+
+// Opens it in a browser that has no saved work.
+pub fn open_file(contents: [u8]) -> BrowserTab {
+  tab = open_tab("/", browser: "colleague")
+  tab.add_file("Saved.json", "application/json", contents)
+  tab.type(css("input[type=file]"), "Saved.json")
+  wait_for_plan(tab)
+  tab
+}
+
 // Takes the steps in another tab, as if this one were asleep and didn't hear of them.
 pub fn while_asleep(tab: BrowserTab, steps: fn(BrowserTab)) {
   other = open_blank_tab(browser: "elsewhere")
