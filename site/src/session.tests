@@ -1,6 +1,6 @@
 // Any series of answers and marks, beside a plain record of what the person said and did.
 import json
-import ./checklist { earlier_results, items_of }
+import ./checklist { Item, earlier_results, items_of }
 import ./describing/amounts { Scale, endless }
 import ./describing/feature { Feature, Kind }
 import ./describing/input { Input }
@@ -21,6 +21,12 @@ table Word | text: Str {
   half     | "0.5"
 }
 
+table Wording | text: Str {
+  unsaid      | ""
+  free        | "it's free"
+  doubled     | "it's doubled"
+}
+
 type End = Int where -1 <= it <= 5
 
 // Each u8 picks one of whatever there is at the time.
@@ -29,6 +35,7 @@ type Answer =
   | remove_input(u8)
   | set_options(input: u8, words: (Word, Word), are_accepted: Bool)
   | put_range(input: u8, range: u8, ends: (End, End), verdict: Verdict)
+  | reword(range: u8, Wording)
   | rescale(input: u8, has_tenths: Bool, has_unit: Bool)
   | remove_part(u8)
   | toggle_worry(u8)
@@ -42,10 +49,13 @@ type Rounds = List<Round> where it.size <= 12
 // What's entered for each input, by its id, and whether that's valid.
 type Entered = List<(Int, Text, Bool)>
 
+// A mark, and what the ranges said should happen when she made it.
+data Seen { outcome: Outcome, promised: List<Text> }
+
 data Record {
   // The rules as they were first stated, whatever has become of their values.
   rules: List<Rule> = [],
-  marks: Map<Entered, Outcome> = Map(),
+  marks: Map<Entered, Seen> = Map(),
 }
 
 fn pick<T>(items: [T], number: u8) -> read T? {
@@ -56,7 +66,7 @@ fn first_feature() -> Feature {
   var feature = Feature("Any")
   number = feature.add_input("Total", :number)
   feature.put_range(number, none, Span { low: -endless, high: 0 }, "", :rejected)
-  feature.put_range(number, none, Span { low: 1, high: 3 }, "", :accepted)
+  feature.put_range(number, none, Span { low: 1, high: 3 }, "it's free", :accepted)
   for name in ["Gift", "Member"] { _ = feature.add_input(name, :switch) }
   feature
 }
@@ -86,6 +96,11 @@ fn give(answer: Answer, edit feature: Feature, edit record: Record) {
       input = pick(numbers, at) else return
       id = input.ranges.all.get(range % 4)?.part.id
       feature.put_range(input.id, id, span_of(ends), "", verdict)
+    }
+    :reword(at, wording) => {
+      ranges = numbers.flat_map(input => input.ranges.all.map(range => (input.id, range)))
+      (id, range) = pick(ranges, at) else return
+      feature.put_range(id, range.part.id, range.span, wording.text, range.part.verdict)
     }
     :rescale(at, has_tenths, has_unit) => {
       scale = Scale {
@@ -158,6 +173,18 @@ fn entered(row: [Value], plan: Plan) -> Entered {
   List.filled_by(row.size, at => (plan.model.factors[at].id, row[at].text, row[at].is_valid))
 }
 
+// An error case is only about its invalid value.
+fn promised(row: [Value], feature: Feature) -> List<Text> {
+  invalid = row.filter(value => not value.is_valid)
+  parts = (if invalid.is_empty() { row } else { invalid }).map(value => value.part)
+  feature.inputs
+    .flat_map(input => input.ranges.all)
+    .filter(range => parts.has(range.part.id) and range.part.name != "")
+    .map(range => range.part.name)
+}
+
+fn counted(item: Item) -> Outcome { item.result.outcome }
+
 fn plan_of(project: Project) -> Plan { recommend(project.feature.model(), project.kept_rows()) }
 
 // As `workspace.change` does it.
@@ -172,14 +199,15 @@ fn mark(number: u8, outcome: Outcome, plan: Plan, edit project: Project, edit re
   var changed = copy project
   changed.record(Result { ..item.result, outcome })
   save(edit project, changed)
-  record.marks[entered(item.case.values, plan)] = outcome
-  record.marks.retain((_, it) => it != :not_run)
+  row = item.case.values
+  record.marks[entered(row, plan)] = Seen { outcome, promised: promised(row, project.feature) }
+  record.marks.retain((_, it) => it.outcome != :not_run)
 
   // No other case gets the mark, and the list stays as it was.
   after = items_of(plan_of(project), project)
   expect after.map(it => it.case) == items.map(it => it.case)
-  expect after.map(it => it.result.outcome)
-    == items.map(it => if it.number == item.number { outcome } else { it.result.outcome })
+  expect after.map(it => counted(it))
+    == items.map(it => if it.number == item.number { outcome } else { counted(it) })
 }
 
 fn expect_true_to(record: Record, project: Project, plan: Plan) {
@@ -196,13 +224,18 @@ fn expect_true_to(record: Record, project: Project, plan: Plan) {
 
   items = items_of(plan, project)
   for item in items {
-    expect item.result.outcome == (record.marks.get(entered(item.case.values, plan)) else :not_run)
+    seen = record.marks.get(entered(item.case.values, plan))
+    expect item.result.outcome == (seen?.outcome else :not_run)
+
+    // The mark counts exactly if she made it for what's promised now.
+    is_current = seen?.promised == promised(item.case.values, project.feature)
+    expect counted(item) == if is_current { item.result.outcome } else { :not_run }
   }
 
   // Each mark whose case is still possible is on the list, and each of the others is set aside.
   cases = allowed.filter(row => row.count(value => not value.is_valid) <= 1)
   still_possible = cases.count(row => record.marks.has(entered(row, plan)))
-  expect items.count(item => item.is_run()) == still_possible
+  expect items.count(item => item.result.outcome != :not_run) == still_possible
   expect earlier_results(items, project).size == record.marks.size - still_possible
   expect read_project(json.encode(project)) == project
 }
