@@ -2,11 +2,12 @@
 import ./planning/model { Model, Target, Value, tries }
 import ./planning/plan { Case, Entry, Plan }
 import ./planning/progress { Gain, gains, is_wanted, percent_tried, untested }
-import ./project { Project, Result, are_settings_of, settings_of }
+import ./project { Outcome, Project, Result, are_settings_of, behavior_of, settings_of }
 
-pub data Item { number: Int, case: Case, gain: Gain, result: Result }
+// `result` is what she recorded, and `outcome` is what that counts as now.
+pub data Item { number: Int, case: Case, gain: Gain, result: Result, outcome: Outcome }
 
-pub fn Item.is_run(self) -> Bool { @result.outcome != :not_run }
+pub fn Item.is_run(self) -> Bool { @outcome != :not_run }
 
 pub fn items_of(plan: Plan, project: Project) -> List<Item> {
   claim are_items_of(result, plan)
@@ -27,11 +28,23 @@ pub fn items_of(plan: Plan, project: Project) -> List<Item> {
     }
   }
 
+  // A case counts as passed or failed exactly if she marked it so, for what it now expects.
+  claim every item in result {
+    is_current = item.result.behavior == behavior_of(item.case.values)
+    item.outcome == if is_current { item.result.outcome } else { :not_run }
+  }
+
   gained = gains(plan)
   List.filled_by(plan.cases.size, at => {
     case = plan.cases[at]
     result = project.result_of(settings_of(case.values, plan.model))
-    Item { number: at + 1, case, gain: gained[at], result }
+    Item {
+      number: at + 1,
+      case,
+      gain: gained[at],
+      result,
+      outcome: result.outcome_for(case.values),
+    }
   })
 }
 
@@ -76,7 +89,7 @@ pub fn forecast(plan: Plan, items: [Item], budget: Int) -> Forecast {
 // A case that tries it has passed or failed. A note alone doesn't count.
 pub spec fn was_tried(target: Target, items: [Item]) -> Bool {
   any item in items {
-    item.result.outcome is :passed | :failed and tries(item.case.values, target)
+    item.outcome is :passed | :failed and tries(item.case.values, target)
   }
 }
 
@@ -87,8 +100,8 @@ pub spec fn is_in_time(target: Target, items: [Item], budget: Int) -> Bool {
 // The budget for "If I stop now", under which only the cases that were run count.
 pub fn budget_so_far(items: [Item]) -> Int {
   claim 0 <= result <= items.size
-  claim every at in 0..result { items[at].result.outcome is :passed | :failed }
-  claim result == items.size or items[result].result.outcome == :not_run
+  claim every at in 0..result { items[at].outcome is :passed | :failed }
+  claim result == items.size or items[result].outcome == :not_run
 
   items.find_where(item => not item.is_run()) else items.size
 }
@@ -110,13 +123,25 @@ pub fn target_text(target: Target, model: Model) -> Text {
 
 // What should happen, as far as the interview found out.
 pub fn expectation(case: Case, model: Model) -> Text {
+  expectation_with(behavior_of(case.values), case, model)
+}
+
+fn expectation_with(behavior: Str, case: Case, model: Model) -> Text {
   if case.fault() is some(fault) {
-    reason = if fault.behavior.is_empty() { "" } else { " ({fault.behavior})" }
+    reason = if behavior.is_empty() { "" } else { " ({behavior})" }
     return "Should be rejected because {model.factors[fault.input].name} is {fault.text}{reason}."
   }
 
-  behaviors = case.values.map(value => value.behavior).filter(text => not text.is_empty())
-  if behaviors.is_empty() { "Should work." } else { "Should work: {behaviors.join("; ")}." }
+  if behavior.is_empty() { "Should work." } else { "Should work: {behavior}." }
+}
+
+// What to say of a mark that was made when its case expected something else.
+pub fn check_again_text(item: Item, model: Model) -> Text? {
+  claim (result is none) == (item.outcome == item.result.outcome)
+
+  if item.outcome == item.result.outcome { return none }
+  behavior = item.result.behavior else panic("a mark is upgraded as it's read")
+  "Check again: it {item.result.outcome.name} under “{expectation_with(behavior, item.case, model)}”"
 }
 
 pub fn duration_text(minutes: Int) -> Text {

@@ -1,13 +1,20 @@
+import ./describing/amounts { Scale }
 import ./describing/example { checkout, part_id }
 import ./planning/recommend { recommend }
+import ./project { upgraded }
+
+// The case's result, once she has pressed Pass or Fail.
+pub fn marked(item: Item, outcome: Outcome) -> Result {
+  var result = item.result
+  result.mark(outcome, item.case.values)
+  result
+}
 
 fn plan_of(project: Project) -> Plan { recommend(project.feature.model(), project.kept_rows()) }
 
 fn texts_of(item: Item) -> List<Text> { item.case.values.map(value => value.text) }
 
-fn pass(edit project: Project, item: Item) {
-  project.record(Result { ..item.result, outcome: :passed })
-}
+fn pass(edit project: Project, item: Item) { project.record(marked(item, :passed)) }
 
 test "a tick doesn't change the list, and follows its case when the answers change" {
   var project = Project { feature: checkout() }
@@ -72,4 +79,21 @@ test "a value that has become invalid doesn't keep its case at the top" {
   project.feature.add_options(project.feature.inputs[1].id, [country], :rejected)
   project.keep_results(plan.model)
   expect project.kept.size == 1 and project.kept_rows().is_empty()
+}
+
+test "an older mark that was off the list comes back for the behavior that was saved with it" {
+  var project = Project { feature: checkout() }
+  first = items_of(plan_of(project), project)[0]
+  project.record(Result { ..first.result, outcome: :passed })
+  total = copy project.feature.inputs[0]
+  free = copy total.ranges.all[3]
+  project.feature.rescale(total.id, Scale { places: 2, unit: "€" })
+  project = upgraded(project)
+
+  behavior = each("shipping is free", "shipping is doubled")
+  project.feature.rescale(total.id, Scale { places: 2, unit: "$" })
+  project.feature.put_range(total.id, free.part.id, free.span, behavior, :accepted)
+  project.keep_all_results()
+  back = items_of(plan_of(project), project)[0]
+  expect back.result.outcome == :passed and back.is_run() == (behavior == "shipping is free")
 }

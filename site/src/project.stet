@@ -17,8 +17,35 @@ pub Outcome is Json
 pub data Setting { input: Int, text: Text, is_valid: Bool }
 pub Setting is Json
 
-pub data Result { settings: List<Setting>, outcome: Outcome = :not_run, note: Text = "" }
+pub data Result {
+  settings: List<Setting>,
+  outcome: Outcome = :not_run,
+  note: Text = "",
+  // What the case expected when it was marked. Older work lacks it until it's been `upgraded`.
+  behavior: Text? = none,
+}
+
 pub Result is Json
+
+// What a case expects besides working or being rejected, in her words. It has no input's name and
+// no value in it, so that only a rewording changes it.
+pub fn behavior_of(row: [Value]) -> Text {
+  if row.first_where(value => not value.is_valid) is some(fault) { return fault.behavior }
+  row.map(value => value.behavior).filter(text => not text.is_empty()).join("; ")
+}
+
+// `row` is the case as she saw it.
+pub fn Result.mark(edit self, outcome: Outcome, row: [Value]) {
+  claim @outcome == outcome and @outcome_for(row) == outcome
+  claim @settings == old @settings and @note == old @note
+
+  (@outcome, @behavior) = (outcome, if outcome == :not_run { none } else { behavior_of(row) })
+}
+
+// The mark only counts while its case expects what it did.
+pub fn Result.outcome_for(self, row: [Value]) -> Outcome {
+  if @behavior == behavior_of(row) { @outcome } else { :not_run }
+}
 
 pub fn Result.summary(self) -> Text {
   "{@outcome.label}: {@settings.map(setting => setting.text).join(", ")}"
@@ -57,6 +84,25 @@ pub fn settings_of(row: [Value], model: Model) -> List<Setting> {
   })
 }
 
+// Call this on whatever is read, since an earlier release may have saved it.
+pub fn upgraded(take project: Project) -> Project {
+  for edit result in project.results {
+    if result.outcome != :not_run and result.behavior is none {
+      result.behavior = behavior_under(project.feature, result.settings)
+    }
+  }
+
+  project
+}
+
+// What these answers expect of a case, even if it's not on their list.
+fn behavior_under(feature: Feature, settings: [Setting]) -> Text {
+  behavior_of(settings.map(setting => {
+    behavior = feature.input(setting.input)?.behavior_at(setting.text) else ""
+    Value { part: 0, text: setting.text, behavior, is_valid: setting.is_valid }
+  }))
+}
+
 // Call this after any change to the feature, with the model that it had before.
 pub fn Project.keep_results(edit self, before: Model) {
   claim identical(self, Project { ..old self, kept: @kept })
@@ -71,6 +117,18 @@ pub fn Project.keep_all_results(edit self) { @kept = @results.map(result => resu
 // Whether the model still allows the case that was run.
 pub fn Result.fits(self, model: Model) -> Bool {
   row_of(@settings, model) is some(row) and is_sound(row, model)
+}
+
+// The marks that she has made, less those on cases to check again.
+pub fn Project.run_count(self) -> Int {
+  model = @feature.model()
+  @results.count(result => {
+    if row_of(result.settings, model) is some(row) and is_sound(row, model) {
+      result.outcome_for(row) != :not_run
+    } else {
+      result.outcome != :not_run
+    }
+  })
 }
 
 // The kept cases whose values are all still in the model.

@@ -3,14 +3,14 @@ import json
 import ./describing/feature { Feature }
 import ./describing/input { Input }
 import ./describing/part { Part }
-import ./project { Project }
+import ./project { Project, upgraded }
 
 // A file may have been edited by hand, so it's held to what the interview would have produced.
 pub fn read_project(text: Str) -> Project? {
   project = try json.try_decode<Project>(text)
   are_distinct_results = are_distinct(project.results.map(result => json.encode(result.settings)))
     and are_distinct(project.kept.map(settings => json.encode(settings)))
-  if are_distinct_results and is_well_formed(project.feature) { project } else { none }
+  if are_distinct_results and is_well_formed(project.feature) { upgraded(project) } else { none }
 }
 
 fn is_well_formed(feature: Feature) -> Bool {

@@ -1,6 +1,6 @@
 // The checklist as text to hand to someone else.
 import csv
-import ./checklist { Item, earlier_results, expectation, value_text }
+import ./checklist { Item, check_again_text, earlier_results, expectation, value_text }
 import ./describing/feature { Feature }
 import ./describing/interview { loose_ends }
 import ./ledger { Line, Standing, lines_of }
@@ -72,7 +72,12 @@ fn escaped(line: Str) -> Text {
 fn case_line(item: Item, plan: Plan) -> Text {
   box = if item.is_run() { "[x]" } else { "[ ]" }
   values = item.case.values.map(value => value_text(value, plan.model)).join(", ")
-  outcome = if item.is_run() { " {item.result.outcome.label}." } else { "" }
+  outcome = if item.is_run() {
+    " {item.outcome.label}."
+  } else {
+    check_again_text(item, plan.model).map(text => " {text}") else ""
+  }
+
   expected = expectation(item.case, plan.model)
   "{box} " + escaped("Case {item.number}. {values}. {expected}{outcome} {item.result.note}")
 }
@@ -82,10 +87,11 @@ pub fn spreadsheet(project: Project, plan: Plan, items: [Item]) -> Text {
   names = plan.model.factors.map(factor => factor.name)
   writer.write_row(["Case"] + names + ["Expected", "Result", "Note"])
   for item in items {
-    (values, result) = (item.case.values, item.result)
+    values = item.case.values
+    outcome = check_again_text(item, plan.model) else item.outcome.label
     cells = ["{item.number}"]
       + values.map(value => value.text)
-      + [expectation(item.case, plan.model), result.outcome.label, result.note]
+      + [expectation(item.case, plan.model), outcome, item.result.note]
     formats = [csv.ColumnFormat.general]
       + values.map(value => format_of(value, project.feature))
       + [:words, :words, :words]

@@ -1,4 +1,4 @@
-import ./checklist { forecast, items_of }
+import ./checklist { forecast, items_of, marked }
 import ./describing/example { part_id }
 import ./describing/feature { Feature }
 import ./describing/ranges { Span }
@@ -27,7 +27,7 @@ fn small_project() -> Project {
 test "the report has the cases, the results and all that isn't tested" {
   var project = small_project()
   plan = recommend(project.feature.model())
-  project.record(Result { ..items_of(plan, project)[0].result, outcome: :failed, note: "Crashed" })
+  project.record(Result { ..marked(items_of(plan, project)[0], :failed), note: "Crashed" })
   expect markdown(project, plan, items_of(plan, project)).lines() == [
     "# Testing Search",
     "",
@@ -106,7 +106,7 @@ test "the report and the forecast leave out just what no case that counts would 
   for (pick, outcome) in marks {
     if rows.is_empty() { break }
     at = pick % rows.size
-    project.record(Result { ..items_of(plan, project)[at].result, outcome, note: "seen" })
+    project.record(Result { ..marked(items_of(plan, project)[at], outcome), note: "seen" })
     outcomes[rows[at]] = outcome
   }
 

@@ -1,6 +1,6 @@
 // Any series of answers and marks, beside a plain record of what the person said and did.
 import json
-import ./checklist { Item, earlier_results, items_of }
+import ./checklist { earlier_results, items_of, marked }
 import ./describing/amounts { Scale, endless }
 import ./describing/feature { Feature, Kind }
 import ./describing/input { Input }
@@ -183,8 +183,6 @@ fn promised(row: [Value], feature: Feature) -> List<Text> {
     .map(range => range.part.name)
 }
 
-fn counted(item: Item) -> Outcome { item.result.outcome }
-
 fn plan_of(project: Project) -> Plan { recommend(project.feature.model(), project.kept_rows()) }
 
 // As `workspace.change` does it.
@@ -197,7 +195,7 @@ fn mark(number: u8, outcome: Outcome, plan: Plan, edit project: Project, edit re
   items = items_of(plan, project)
   item = pick(items, number) else return
   var changed = copy project
-  changed.record(Result { ..item.result, outcome })
+  changed.record(marked(item, outcome))
   save(edit project, changed)
   row = item.case.values
   record.marks[entered(row, plan)] = Seen { outcome, promised: promised(row, project.feature) }
@@ -206,8 +204,8 @@ fn mark(number: u8, outcome: Outcome, plan: Plan, edit project: Project, edit re
   // No other case gets the mark, and the list stays as it was.
   after = items_of(plan_of(project), project)
   expect after.map(it => it.case) == items.map(it => it.case)
-  expect after.map(it => counted(it))
-    == items.map(it => if it.number == item.number { outcome } else { counted(it) })
+  expect after.map(it => it.outcome)
+    == items.map(it => if it.number == item.number { outcome } else { it.outcome })
 }
 
 fn expect_true_to(record: Record, project: Project, plan: Plan) {
@@ -229,7 +227,7 @@ fn expect_true_to(record: Record, project: Project, plan: Plan) {
 
     // The mark counts exactly if she made it for what's promised now.
     is_current = seen?.promised == promised(item.case.values, project.feature)
-    expect counted(item) == if is_current { item.result.outcome } else { :not_run }
+    expect item.outcome == if is_current { item.result.outcome } else { :not_run }
   }
 
   // Each mark whose case is still possible is on the list, and each of the others is set aside.

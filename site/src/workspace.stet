@@ -5,7 +5,7 @@ import storage
 import extra/undo
 import widgets/toasts
 import ./describing/feature { Feature }
-import ./project { Minutes, Pace, Project }
+import ./project { Minutes, Pace, Project, upgraded }
 
 pub table Screen | label: Str {
   interview      | "Interview"
@@ -22,6 +22,13 @@ data Unread { projects: Map<Int, RawJson> = Map(), next_id: Int = 1, unreadable:
 Unread is Json
 
 fn read_saved(text: Str) -> Saved? {
+  var saved = decoded(text)
+  for _, edit project in saved.projects { project = upgraded(project) }
+
+  saved
+}
+
+fn decoded(text: Str) -> Saved {
   if json.try_decode<Saved>(text) is some(whole) { return whole }
   unread = json.try_decode<Unread>(text) else return Saved { unreadable: [text] }
   var saved = Saved { next_id: unread.next_id, unreadable: unread.unreadable }

@@ -49,6 +49,15 @@ pub fn Scale.is_number(self, typed: Str) -> Bool {
   @can_read(bare) or @can_read(typed)
 }
 
+// The number in something that `show` wrote, whatever the step and the unit were then.
+pub fn Scale.amount_in(self, shown: Str) -> Amount? {
+  @read(digits_in(shown)) catch _ { return none }
+}
+
+fn digits_in(shown: Str) -> Text {
+  shown.cut(' ').0.bytes.filter(byte => byte is '0'..='9' | '.' | '-').utf8_lossy()
+}
+
 fn Scale.can_read(self, typed: Str) -> Bool {
   if [past_longest, -past_longest].any(end => @digits(end) == typed.trim()) { return true }
   _ = @read(typed) catch _ { return false }

@@ -27,6 +27,7 @@ test "a number reads back as it's written" (amount: Typable, places: Places) {
 test "a unit changes nothing about the number that's shown" (amount: Typable, places: Places) {
   scale = Scale { places, unit: each("", "$", "€", "%", "kg") }
   expect scale.read(scale.show(amount).replace(scale.unit, "")) == amount
+  expect Scale { places }.amount_in(scale.show(amount)) == amount
 }
 
 test "units go where people put them" {

@@ -166,6 +166,13 @@ pub fn Input.values(self) -> List<Value> {
   values
 }
 
+// What's said to happen for something that was entered, which may no longer be one of the values.
+pub fn Input.behavior_at(self, text: Str) -> Text {
+  if @values().first_where(value => value.text == text) is some(value) { return value.behavior }
+  amount = @scale?.amount_in(text) else return ""
+  @ranges.at(amount)?.part.name else ""
+}
+
 fn Input.value_of(self, part: Part, text: Str, behavior: Str) -> Value {
   risk = @stakes.risk * if part.is_worry { worry_factor } else { 1 }
   Value { part: part.id, text, behavior, is_valid: part.verdict == :accepted, risk }

@@ -43,6 +43,7 @@ dd { margin: 0; font-weight: 600; color: var(--foreground); }
 .gain { color: var(--muted-foreground); }
 .mark:hover { background: var(--tint); color: var(--tone); }
 .mark[aria-pressed="true"] { background: var(--tone); color: var(--card); }
+.check-again { padding: 0.35rem 0.6rem; border-radius: 5px; background: var(--tint); color: var(--tone); font-size: 0.9rem; font-weight: 600; }
 .suspects { font-size: 0.9rem; color: var(--muted-foreground); }
 .suspects strong { color: var(--foreground); }
 

@@ -1,6 +1,6 @@
 // One case of the checklist: what to enter, what to expect, and how it went.
 import icons { Icon }
-import ../checklist { Item, expectation, target_text }
+import ../checklist { Item, check_again_text, expectation, target_text }
 import ../planning/model { Model }
 import ../planning/plan { Case }
 import ../planning/progress { Gain, suspects }
@@ -10,12 +10,12 @@ import ../workspace
 const most_suspects = 4
 
 pub view CaseCard(item: Item, model: Model, passed: [Case]) {
-  (number, result) = (item.number, item.result)
+  number = item.number
   is_error = item.case.fault() is not none
 
   <li
     class="case"
-    data-outcome={result.outcome.name}
+    data-outcome={item.outcome.name}
     class.error={is_error}
     aria-label="Case {number}"
   >
@@ -39,8 +39,11 @@ pub view CaseCard(item: Item, model: Model, passed: [Case]) {
       <Mark item={item} outcome={:passed}><Icon name={icons.check}/>"Pass"</Mark>
       <Mark item={item} outcome={:failed}><Icon name={icons.x}/>"Fail"</Mark>
     </div>
+    if check_again_text(item, model) is some(text) {
+      <p class="check-again" data-verdict="unknown">{text}</p>
+    }
     <Note item={item}/>
-    if result.outcome == :failed and not is_error {
+    if item.outcome == :failed and not is_error {
       <Suspects case={item.case} model={model} passed={passed}/>
     }
   </li>
@@ -48,14 +51,15 @@ pub view CaseCard(item: Item, model: Model, passed: [Case]) {
 
 // Pressing the button again takes the mark off.
 view Mark(item: Item, outcome: Outcome, children: view()) {
-  is_marked = item.result.outcome == outcome
+  is_marked = item.outcome == outcome
+  next: Outcome = if is_marked { :not_run } else { outcome }
 
   <button
     class="small mark"
     data-verdict={if outcome == :passed { "accepted" } else { "rejected" }}
     aria-label="Case {item.number} {outcome.name}"
     aria-pressed={is_marked}
-    on.click={update(item.result, it => it.outcome = if is_marked { :not_run } else { outcome })}
+    on.click={update(item.result, it => it.mark(next, item.case.values))}
   >
     children()
   </button>

@@ -11,7 +11,7 @@ import ./consequences { UnusableValues }
 import ./stop_early { StopEarly }
 
 pub view ChecklistScreen(project: Project, plan: Plan) {
-  live passed = planner.items.filter(item => item.result.outcome == :passed).map(item => item.case)
+  live passed = planner.items.filter(item => item.outcome == :passed).map(item => item.case)
   var is_stopping_now = false
   live budget = if @is_stopping_now { budget_so_far(planner.items) } else { project.case_budget() }
   live outlook = forecast(plan, planner.items, @budget)
@@ -71,8 +71,8 @@ view Heading(project: Project, plan: Plan) {
 }
 
 fn tally(items: [Item]) -> Text {
-  passed = items.count(item => item.result.outcome == :passed)
-  failed = items.count(item => item.result.outcome == :failed)
+  passed = items.count(item => item.outcome == :passed)
+  failed = items.count(item => item.outcome == :failed)
   "{passed} passed · {failed} failed · {items.size - passed - failed} to go"
 }
 

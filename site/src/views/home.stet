@@ -96,8 +96,7 @@ view SavedProjects() {
 
 fn summary(project: Project) -> Text {
   inputs = project.feature.inputs.size.with_noun("input", "inputs")
-  run = project.results.count(result => result.outcome != :not_run)
-  "{inputs}, {run.with_noun("case", "cases")} run"
+  "{inputs}, {project.run_count().with_noun("case", "cases")} run"
 }
 
 view UnreadableWork() {

@@ -73,7 +73,7 @@ view Chart(items: [Item], stop_after: Int) {
       <div
         class="column"
         class.counted={item.number <= stop_after}
-        data-outcome={item.result.outcome.name}
+        data-outcome={item.outcome.name}
         title="Up to case {item.number}: {item.gain.percent_so_far}%"
         style.height="{item.gain.percent_so_far}%"
       ></div>
