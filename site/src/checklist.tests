@@ -97,3 +97,16 @@ test "an older mark that was off the list comes back for the behavior that was s
   back = items_of(plan_of(project), project)[0]
   expect back.result.outcome == :passed and back.is_run() == (behavior == "shipping is free")
 }
+
+test "older results for one case in two steps become one, and nothing that they said is lost" {
+  var project = Project { feature: checkout() }
+  first = items_of(plan_of(project), project)[0].result
+  var finer = Result { ..first, outcome: :failed, note: "Slow" }
+  finer.settings[0].text = "$50.000"
+  shown = Result { ..first, outcome: :passed }
+  project.results = if each(true, false) { [shown, finer] } else { [finer, shown] }
+  project = upgraded(project)
+  item = items_of(plan_of(project), project)[0]
+  expect project.results.size == 1 and item.outcome == :passed
+  expect item.result.note == "(In another step: Failed. Slow)"
+}

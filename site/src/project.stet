@@ -92,6 +92,7 @@ pub fn upgraded(take project: Project) -> Project {
     }
   }
 
+  project.follow_steps()
   project
 }
 
@@ -101,6 +102,38 @@ fn behavior_under(feature: Feature, settings: [Setting]) -> Text {
     behavior = feature.input(setting.input)?.behavior_at(setting.text) else ""
     Value { part: 0, text: setting.text, behavior, is_valid: setting.is_valid }
   }))
+}
+
+// The same settings, with each number written in the step that its input has now.
+pub fn in_steps_of(feature: Feature, settings: [Setting]) -> List<Setting> {
+  settings.map(setting => {
+    text = feature.input(setting.input)?.scale?.respelled(setting.text) else setting.text
+    Setting { ..setting, text }
+  })
+}
+
+// A new step changes no number, so each result is respelled to stay on its case.
+pub fn Project.follow_steps(edit self) {
+  claim identical(self, Project { ..old self, results: @results })
+
+  var by_case = Map<List<Setting>, Result>()
+  for result in @results {
+    moved = Result { ..result, settings: in_steps_of(@feature, result.settings) }
+    by_case[moved.settings] = match by_case.get(moved.settings) {
+      none => moved
+      some(other) => if moved == result { merged(moved, other) } else { merged(other, moved) }
+    }
+  }
+
+  @results = by_case.values()
+}
+
+// Older work can have two results for one case, in different steps. The one that its checklist
+// showed stands, and whatever else the other says goes into its note.
+fn merged(shown: Result, other: Result) -> Result {
+  if other.outcome == shown.outcome and other.note.is_blank() { return shown }
+  aside = "In another step: {other.outcome.label}. {other.note}".trim()
+  Result { ..shown, note: "{shown.note} ({aside})".trim() }
 }
 
 // Call this after any change to the feature, with the model that it had before.

@@ -170,7 +170,11 @@ fn state_rule(chosen: [Int], edit feature: Feature, edit record: Record) {
 }
 
 fn entered(row: [Value], plan: Plan) -> Entered {
-  List.filled_by(row.size, at => (plan.model.factors[at].id, row[at].text, row[at].is_valid))
+  List.filled_by(row.size, at => {
+    // A whole number is the same number when it's written in tenths.
+    text = row[at].text.replace(".0", "").replace("characters", "character")
+    (plan.model.factors[at].id, text, row[at].is_valid)
+  })
 }
 
 // An error case is only about its invalid value.
@@ -187,6 +191,7 @@ fn plan_of(project: Project) -> Plan { recommend(project.feature.model(), projec
 
 // As `workspace.change` does it.
 fn save(edit project: Project, take changed: Project) {
+  if changed.feature != project.feature { changed.follow_steps() }
   changed.keep_results(project.feature.model())
   project = changed
 }

@@ -91,6 +91,7 @@ pub fn change<E>(make_change: fn(edit Project) fails E, extends_step: Bool = fal
   make_change(edit after)
   if after == before { return }
 
+  if after.feature != before.feature { after.follow_steps() }
   after.keep_results(before.feature.model())
   save(after)
   if not (extends_step and @history.can_undo()) { @history.record(before) }

@@ -54,6 +54,13 @@ pub fn Scale.amount_in(self, shown: Str) -> Amount? {
   @read(digits_in(shown)) catch _ { return none }
 }
 
+// A number that was shown in this unit, as it's written in these steps. It's none for anything
+// else.
+pub fn Scale.respelled(self, shown: Str) -> Text? {
+  was = Scale { ..self, places: try Places.of(digits_in(shown).cut('.').1?.size else 0) }
+  if was.show(try was.amount_in(shown)) == shown { @show(try @amount_in(shown)) } else { none }
+}
+
 fn digits_in(shown: Str) -> Text {
   shown.cut(' ').0.bytes.filter(byte => byte is '0'..='9' | '.' | '-').utf8_lossy()
 }

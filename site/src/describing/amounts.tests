@@ -42,3 +42,18 @@ test "whatever is shown is known for a number" (amount: Typable, places: Places,
 }
 
 expect ["blank", "$", "$0.005", "5 kg"].all(typed => not cents.is_number(typed))
+
+test "a number is respelled for a new step, and never for a new unit" (
+  whole: i32,
+  from: Places,
+  to: Places,
+) {
+  unit = each("", "$", "%", "characters", "0.5 l")
+  shown = Scale { places: from, unit }.show(whole * 10.pow(from))
+  expect Scale { places: to, unit }.respelled(shown)
+    == Scale { places: to, unit }.show(whole * 10.pow(to))
+  expect Scale { places: to, unit: each("€", "kg") }.respelled(shown) is none
+}
+
+expect ["blank", "$", "$0.005", "5", "$05"].all(shown => cents.respelled(shown) is none)
+expect Scale { unit: "characters" }.respelled("1.0 characters") == "1 character"

@@ -4,7 +4,7 @@ import ../checklist { Item, check_again_text, expectation, target_text }
 import ../planning/model { Model }
 import ../planning/plan { Case }
 import ../planning/progress { Gain, suspects }
-import ../project { Outcome, Result }
+import ../project { Outcome, Result, in_steps_of }
 import ../workspace
 
 const most_suspects = 4
@@ -89,7 +89,8 @@ view Note(item: Item) {
 
 fn update(drawn: Result, make_change: fn(edit Result), extends_step: Bool = false) {
   workspace.change(project => {
-    var result = project.result_of(drawn.settings)
+    // Another tab may have changed a step since the case was drawn.
+    var result = project.result_of(in_steps_of(project.feature, drawn.settings))
     make_change(edit result)
     project.record(result)
   }, extends_step: extends_step)

@@ -1,8 +1,8 @@
 import csv
 import test_tabs { BrowserTab, css, open_blank_tab }
 import ../steps {
-  cases, copied_markdown, enter, go_to, open_example, open_file, pass_first, reword, tally,
-  wait_for_plan, while_asleep,
+  cases, copied_markdown, enter, go_to, open_example, open_file, pass_first, revisit_values, reword,
+  tally, wait_for_plan, while_asleep,
 }
 
 with test_tabs
@@ -131,4 +131,42 @@ test "a pass in a tab that was asleep is for the wording that it showed" {
   tab.click("Case 1 passed")
   wait_for_plan(tab)
   expect tally(tab) == "0 passed · 0 failed · 21 to go" and to_check_again(tab) == [passed_as_free]
+}
+
+fn set_step(tab: BrowserTab, step: Str) {
+  revisit_values(tab, "Cart total")
+  tab.type("Smallest step", step)
+  go_to(tab, "Checklist")
+}
+
+fn set_unit(tab: BrowserTab, unit: Str) {
+  revisit_values(tab, "Cart total")
+  enter(tab, "Unit", unit)
+  go_to(tab, "Checklist")
+}
+
+test "results follow a new step, but not a new unit" {
+  tab = open_example()
+  pass_first(tab, 6)
+  set_step(tab, "0.001")
+  expect tab.texts(css(".case[data-outcome=passed] dl div:first-child dd"))
+    == ["$50.000", "$0.010", "$49.990", "$2000.000", "$0.000", "$5000.000"]
+  expect tally(tab).starts_with("6 passed") and tab.count(css(".check-again, .earlier")) == 0
+
+  set_unit(tab, "€")
+  expect tally(tab).starts_with("0 passed") and tab.count(css(".earlier li")) == 6
+  set_step(tab, "0.01")
+  set_unit(tab, "$")
+  expect tally(tab).starts_with("6 passed") and tab.count(css(".earlier")) == 0
+}
+
+test "a mark in a tab that slept through a change of step lands on its case, beside its note" {
+  tab = open_example()
+  tab.click("Case 1 failed")
+  enter(tab, "Note on case 1", "Slow")
+  while_asleep(tab, other => set_step(other, "0.001"))
+  tab.click("Case 1 passed")
+  wait_for_plan(tab)
+  expect cases(tab)[0][0] == "$50.000" and tab.value("Note on case 1") == "Slow"
+  expect tally(tab).starts_with("1 passed · 0 failed") and tab.count(css(".earlier")) == 0
 }
