@@ -47,8 +47,13 @@ pub fn Result.outcome_for(self, row: [Value]) -> Outcome {
   if @behavior == behavior_of(row) { @outcome } else { :not_run }
 }
 
-pub fn Result.summary(self) -> Text {
-  "{@outcome.label}: {@settings.map(setting => setting.text).join(", ")}"
+// A value goes without a name if its input has been removed.
+pub fn Result.summary(self, feature: Feature) -> Text {
+  values = @settings.map(setting => {
+    feature.input(setting.input).map(input => "{input.name}: {setting.text}") else setting.text
+  })
+
+  "{@outcome.label}: {values.join(", ")}"
 }
 
 pub type Minutes = Int where 0 <= it <= 1_000_000, "Give a whole number of minutes."

@@ -25,7 +25,10 @@ pub fn markdown(project: Project, plan: Plan, items: [Item]) -> Text {
     + section("Uncovered", uncovered.map(line => line.what))
     + section("Impossible", impossible.map(line => "{line.what}. {line.reason}"))
     + section("Open questions", loose_ends(project.feature).map(end => end.text))
-    + section("Earlier results", earlier.map(result => "{result.summary()}. {result.note}"))
+    + section(
+      "Earlier results",
+      earlier.map(result => "{result.summary(project.feature)}. {result.note}"),
+    )
 }
 
 // What the report lists as not tested, with the riskiest first.

@@ -155,6 +155,8 @@ test "results follow a new step, but not a new unit" {
 
   set_unit(tab, "€")
   expect tally(tab).starts_with("0 passed") and tab.count(css(".earlier li")) == 6
+  expect tab.texts(css(".earlier li span"))[0]
+    .starts_with("Passed: Cart total: $50.000, Country: US, Delivery: Pickup,")
   set_step(tab, "0.01")
   set_unit(tab, "$")
   expect tally(tab).starts_with("6 passed") and tab.count(css(".earlier")) == 0

@@ -1,6 +1,7 @@
 // The cases to run, in order.
 import ../checklist { Item, budget_so_far, earlier_results, forecast }
 import ../conversation
+import ../describing/feature { Feature }
 import ../describing/interview { loose_ends, open_questions }
 import ../planner
 import ../planning/plan { Plan }
@@ -32,7 +33,9 @@ pub view ChecklistScreen(project: Project, plan: Plan) {
         }
       </ol>
       <LooseEnds project={project}/>
-      if not @earlier.is_empty() { <EarlierResults results={@earlier}/> }
+      if not @earlier.is_empty() {
+        <EarlierResults results={@earlier} feature={project.feature}/>
+      }
     </div>
     if not plan.cases.is_empty() {
       <StopEarly
@@ -101,7 +104,7 @@ view LooseEnds(project: Project) {
   }
 }
 
-view EarlierResults(results: [Result]) {
+view EarlierResults(results: [Result], feature: Feature) {
   <section class="earlier">
     <h2>"Earlier results"</h2>
     <p class="muted">
@@ -111,7 +114,7 @@ view EarlierResults(results: [Result]) {
       for result in results key result.settings {
         <li>
           <div>
-            <span>{result.summary()}</span>
+            <span>{result.summary(feature)}</span>
             <small>{result.note}</small>
           </div>
         </li>

@@ -1,7 +1,7 @@
 import test_tabs { BrowserTab, css, open_tab }
 import ../steps {
-  add_choice, add_input, add_range, asking_about_rules, cases, enter, go_to, open_example, question,
-  rule_out, start, wait_for_plan,
+  add_choice, add_input, add_range, asking_about_rules, cases, copied_markdown, enter, go_to,
+  open_example, question, revisit_values, rule_out, start, wait_for_plan,
 }
 
 with test_tabs
@@ -81,7 +81,8 @@ test "a case that was run stays ticked after a new rule, unless the rule forbids
   go_to(tab, "Checklist")
   expect cases(tab)[0] == allowed and not cases(tab).has(forbidden)
   expect tab.texts(css("[data-outcome=passed] dd")) == allowed
-  expect text_of(tab, ".earlier li span") == "Failed: {forbidden.join(", ")}"
+  expect text_of(tab, ".earlier li span")
+    == "Failed: Format: {forbidden[0]}, Plan: {forbidden[1]}, Device: {forbidden[2]}"
   expect tab.is_visible("No such button")
 }
 
@@ -175,4 +176,20 @@ test "each visit to a note is one step to undo, and its field stays while she cl
   tab.click("Undo")
   tab.click("Undo")
   expect tab.value("Note on case 1") == "" and text_of(tab, "#tally").contains("1 failed")
+}
+
+test "an earlier result names the inputs that still exist, as they're called now" {
+  tab = open_example()
+  tab.click("Case 1 passed")
+  revisit_values(tab, "Cart total")
+  enter(tab, "Unit", "€")
+  tab.click("Change Coupon")
+  tab.click("Remove")
+  tab.click("Change Customer")
+  tab.click("Rename")
+  enter(tab, "New name", "Buyer")
+  go_to(tab, "Checklist")
+  rest = "50.00, Country: US, Delivery: Pickup, Payment: Cash, 10% off, Buyer: Member"
+  expect text_of(tab, ".earlier li span") == "Passed: Cart total: ${rest}"
+  expect copied_markdown(tab).ends_with("## Earlier results\n\n- Passed: Cart total: \\${rest}.\n")
 }
