@@ -8,6 +8,7 @@ import ./planning/samples {
   InputSketch, RuleSketch, allowed_rows, has_cleanly, picked_rows, sketched,
 }
 import ./project { Outcome, Result }
+import ./steps { lines_under }
 
 // The rule leaves two cases, and the worry puts the one with "=1+1" first.
 fn small_project() -> Project {
@@ -73,8 +74,7 @@ test "the spreadsheet has a column for each input, and no cell that would run as
 
 // What's listed under the heading that starts like this, up to any reason.
 fn listed_under(heading: Str, text: Str) -> List<Text> {
-  part = text.split_text("\n## ").list().first_where(it => it.starts_with(heading)) else return []
-  part.lines()[2..].map(line => Text(line[2..].cut('.').0)).sorted()
+  lines_under(heading, text).map(line => Text(line.cut('.').0)).sorted()
 }
 
 fn names_of(targets: [Target]) -> List<Text> {

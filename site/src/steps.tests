@@ -101,6 +101,12 @@ pub fn copied_markdown(tab: BrowserTab) -> Text {
   tab.copied() else panic("nothing was copied")
 }
 
+// The lines of the Markdown under the heading that starts like this.
+pub fn lines_under(heading: Str, text: Str) -> List<Text> {
+  part = text.split_text("\n## ").list().first_where(it => it.starts_with(heading)) else return []
+  part.lines()[2..].map(line => Text(line[2..]))
+}
+
 // Opens it in a browser that has no saved work.
 pub fn open_file(contents: [u8]) -> BrowserTab {
   tab = open_tab("/", browser: "colleague")

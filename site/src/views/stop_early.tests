@@ -1,5 +1,8 @@
 import test_tabs { BrowserTab, css }
-import ../steps { add_choice, add_input, cases, enter, go_to, open_example, start }
+import ../steps {
+  add_choice, add_input, cases, copied_markdown, enter, go_to, lines_under, open_example,
+  pass_first, start, wait_for_plan,
+}
 
 with test_tabs
 
@@ -82,4 +85,61 @@ test "the example's untested pairs are the possible ones that aren't above the l
 
   // Inputs of 4, 3, 3, 3, 2 and 2 values make 119 pairs. The rules forbid five, and imply two more.
   expect tab.texts(css(".left dd"))[0] == "{112 - met.size} of 112"
+}
+
+fn stopping_after_three() -> BrowserTab {
+  tab = open_example()
+  pass_first(tab, 3)
+  tab.click("If I stop now")
+  tab
+}
+
+test "stopping now reaches the Markdown and Pairs" {
+  tab = stopping_after_three()
+  expect tab.is_visible("Stopping here leaves 73 values and pairs untested")
+  expect lines_under("Untested if we stop now\n", copied_markdown(tab)).size == 73
+  go_to(tab, "Pairs")
+  expect tab.texts(css(".key strong"))
+    == ["45 run", "0 planned", "67 out of time", "7 impossible", "0 uncovered"]
+  go_to(tab, "Checklist")
+  expect tab.is_checked("If I stop now")
+  tab.click("If I stop now")
+  expect lines_under("Untested if we stop after case 12\n", copied_markdown(tab)).size == 26
+}
+
+test "the printout goes by stopping now, and only says so while it's ticked" {
+  is_ticked = each(true, false)
+  tab = stopping_after_three()
+  if not is_ticked { tab.click("If I stop now") }
+  go_to(tab, "Pairs")
+  go_to(tab, "Checklist")
+  tab.set_printing(true)
+  expect tab.is_visible(
+    "Stopping here leaves {if is_ticked { 73 } else { 26 }} values and pairs untested"
+  )
+  expect tab.has_text(css(".panel"), "If I stop now") == is_ticked
+}
+
+test "stopping now lasts until she changes the time, leaves the feature or reloads" {
+  tab = stopping_after_three()
+  go_to(tab, "Interview")
+  tab.click("Change Customer")
+  tab.click("Remove")
+  tab.click("Undo")
+  go_to(tab, "Checklist")
+  tab.click("Case 4 failed")
+  expect tab.is_checked("If I stop now")
+  match each("minutes", "pace", "slider", "leave", "reload") {
+    "minutes" => enter(tab, "Minutes in all", "60")
+    "pace" => enter(tab, "Minutes per case", "5")
+    "slider" => tab.type("Stop after case", "12")
+    "leave" => {
+      tab.click("All features")
+      tab.back()
+    }
+    else => tab.reload()
+  }
+
+  wait_for_plan(tab)
+  expect not tab.is_checked("If I stop now")
 }
