@@ -1,7 +1,8 @@
+import random
 import test_tabs { BrowserTab, css }
 import ../steps {
   add_choice, add_input, cases, copied_markdown, enter, go_to, lines_under, open_example,
-  pass_first, start, wait_for_plan,
+  pass_first, reword, start, wait_for_plan,
 }
 
 with test_tabs
@@ -142,4 +143,40 @@ test "stopping now lasts until she changes the time, leaves the feature or reloa
 
   wait_for_plan(tab)
   expect not tab.is_checked("If I stop now")
+}
+
+fn leading_numbers(texts: [Text]) -> List<Int> {
+  texts.map(text => text.cut(' ').0.to_int() else panic("it starts with a number"))
+}
+
+// This ends on Pairs.
+fn expect_agreement(tab: BrowserTab) {
+  [pairs, values, errors] = leading_numbers(tab.texts(css(".left dd"))) else panic("all is tried")
+  riskiest = tab.texts(css(".untested span"))
+  go_to(tab, "Pairs")
+  [_, _, late, _, uncovered] = leading_numbers(tab.texts(css(".key strong"))) else panic("no key")
+  expect late + uncovered == pairs
+
+  text = copied_markdown(tab).replace("\\", "")
+  lines = lines_under("Untested", text) + lines_under("Uncovered", text)
+  expect lines.size == pairs + values + errors and lines.count(it => it.contains(" + ")) == pairs
+  expect riskiest.all(what => lines.has(what))
+}
+
+test "whatever she marks, ticks or times, the checklist, Pairs and the Markdown agree" {
+  set_time_limit(3m)
+  var rng = random.new(u64(each(1..=4)))
+  tab = open_example()
+  for _ in 0..8 {
+    match rng.below(7) {
+      0 | 1 => tab.click("Case {rng.below(8) + 1} passed")
+      2 => tab.click("Case {rng.below(21) + 1} failed")
+      3 | 4 => tab.click("If I stop now")
+      5 => tab.type("Stop after case", "{rng.below(12)}")
+      else => reword(tab, "$0.01 to $49.99", "shipping is {rng.below(2)}")
+    }
+
+    expect_agreement(tab)
+    go_to(tab, "Checklist")
+  }
 }
