@@ -97,8 +97,13 @@ pub spec fn is_in_time(target: Target, items: [Item], budget: Int) -> Bool {
   any item in items { item.number <= budget and tries(item.case.values, target) }
 }
 
+// How many cases from the top count as tried. The checklist, Pairs and the Markdown all go by this.
+pub fn budget_of(project: Project, items: [Item], is_stopping_now: Bool) -> Int {
+  if is_stopping_now { budget_so_far(items) } else { project.case_budget() }
+}
+
 // The budget for "If I stop now", under which only the cases that were run count.
-pub fn budget_so_far(items: [Item]) -> Int {
+fn budget_so_far(items: [Item]) -> Int {
   claim 0 <= result <= items.size
   claim every at in 0..result { items[at].outcome is :passed | :failed }
   claim result == items.size or items[result].outcome == :not_run

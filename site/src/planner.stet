@@ -1,7 +1,7 @@
 // Keeps a plan up to date with the open project. Planning runs in a worker, since a large feature
 // can take seconds.
 import worker
-import ./checklist { Item, earlier_results, items_of }
+import ./checklist { Item, budget_of, earlier_results, items_of }
 import ./planning/model { Model, Value }
 import ./planning/plan { Plan }
 import ./planning/recommend { recommend }
@@ -28,6 +28,12 @@ pub live items: List<Item> = if @plan is some(plan) and workspace.project is som
   items_of(plan, project)
 } else {
   []
+}
+
+pub live budget = if workspace.project is some(project) {
+  budget_of(project, @items, workspace.is_stopping_now)
+} else {
+  0
 }
 
 // A result may have been recorded on another list, by a tab that was asleep or an earlier release.

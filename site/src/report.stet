@@ -1,6 +1,6 @@
 // The checklist as text to hand to someone else.
 import csv
-import ./checklist { Item, check_again_text, earlier_results, expectation, value_text }
+import ./checklist { Item, budget_of, check_again_text, earlier_results, expectation, value_text }
 import ./describing/feature { Feature }
 import ./describing/interview { loose_ends }
 import ./ledger { Line, Standing, lines_of }
@@ -14,14 +14,16 @@ const widest_exact_number = 11
 const digits = ascii_set("0123456789")
 
 // For a ticket or a pull request. Like the page, it says what isn't tested as well as what is.
-pub fn markdown(project: Project, plan: Plan, items: [Item]) -> Text {
-  lines = lines_of(plan, items, project.case_budget(), project.feature)
+pub fn markdown(project: Project, plan: Plan, items: [Item], is_stopping_now: Bool) -> Text {
+  budget = budget_of(project, items, is_stopping_now)
+  when = if is_stopping_now { "now" } else { "after case {budget}" }
+  lines = lines_of(plan, items, budget, project.feature)
   Omissions { late, uncovered, impossible } = omissions(lines)
   earlier = earlier_results(items, project)
 
   "# Testing {escaped(project.feature.name)}\n"
     + listing("Cases", items.map(item => case_line(item, plan)))
-    + section("Untested if we stop after case {project.case_budget()}", late.map(line => line.what))
+    + section("Untested if we stop {when}", late.map(line => line.what))
     + section("Uncovered", uncovered.map(line => line.what))
     + section("Impossible", impossible.map(line => "{line.what}. {line.reason}"))
     + section("Open questions", loose_ends(project.feature).map(end => end.text))

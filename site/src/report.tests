@@ -1,4 +1,4 @@
-import ./checklist { forecast, items_of, marked }
+import ./checklist { budget_of, forecast, items_of, marked }
 import ./describing/example { part_id }
 import ./describing/feature { Feature }
 import ./describing/ranges { Span }
@@ -29,7 +29,7 @@ test "the report has the cases, the results and all that isn't tested" {
   var project = small_project()
   plan = recommend(project.feature.model())
   project.record(Result { ..marked(items_of(plan, project)[0], :failed), note: "Crashed" })
-  expect markdown(project, plan, items_of(plan, project)).lines() == [
+  expect markdown(project, plan, items_of(plan, project), false).lines() == [
     "# Testing Search",
     "",
     "## Cases",
@@ -56,7 +56,7 @@ test "the feature's name is escaped as its values are" {
   var project = small_project()
   project.feature.name = "The <select> and *.csv"
   plan = recommend(project.feature.model())
-  expect markdown(project, plan, items_of(plan, project)).lines()[0]
+  expect markdown(project, plan, items_of(plan, project), false).lines()[0]
     == `# Testing The \<select> and \*.csv`
 }
 
@@ -95,6 +95,7 @@ test "the report and the forecast leave out just what no case that counts would 
   picks: List<(u8, u8)>,
   marks: List<(u8, Outcome)>,
   time: u8,
+  is_stopping_now: Bool,
 ) {
   set_time_limit(2m)
   model = sketched(first, others, rules)
@@ -111,20 +112,22 @@ test "the report and the forecast leave out just what no case that counts would 
   }
 
   budget = time % 64 / 5
-  counted = rows[..min(budget, rows.size)]
+  counted = rows[..if is_stopping_now { 0 } else { min(budget, rows.size) }]
     + rows.filter(row => (outcomes.get(row) else :not_run) != :not_run)
   allowed = allowed_rows(model, model.rules)
   possible = model.targets().filter(target => allowed.any(row => has_cleanly(row, target)))
   left = possible.filter(target => not counted.any(row => has_cleanly(row, target)))
   late = left.filter(target => rows.any(row => has_cleanly(row, target)))
 
-  text = markdown(project, plan, items_of(plan, project))
-  expect listed_under("Untested if we stop after case {budget}\n", text) == names_of(late)
+  items = items_of(plan, project)
+  text = markdown(project, plan, items, is_stopping_now)
+  when = if is_stopping_now { "now" } else { "after case {budget}" }
+  expect listed_under("Untested if we stop {when}\n", text) == names_of(late)
   expect listed_under("Uncovered", text) == names_of(left.filter(target => not late.has(target)))
   expect listed_under("Impossible", text)
     == names_of(model.targets().filter(target => not possible.has(target)))
 
-  outlook = forecast(plan, items_of(plan, project), project.case_budget())
+  outlook = forecast(plan, items, budget_of(project, items, is_stopping_now))
   alone = left.filter(target => target.first == target.second)
   expect outlook.pairs_left() == left.size - alone.size
   expect outlook.possible_pairs == possible.count(target => target.first != target.second)
@@ -154,7 +157,7 @@ fn report_on(name: Str, option: Str) -> List<Text> {
   feature.add_options(id, [option], :accepted)
   project = Project { feature, minutes: 0 }
   plan = recommend(feature.model())
-  markdown(project, plan, items_of(plan, project)).lines().map(line => Text(line))
+  markdown(project, plan, items_of(plan, project), false).lines().map(line => Text(line))
 }
 
 test "an input's name doesn't turn its line into a heading, or into nothing" {

@@ -47,6 +47,9 @@ live store =
 
 var history = undo.History<Project>.new(max_steps: 200)
 
+// Whether "If I stop now" is ticked. It's about this moment, so it isn't saved.
+pub var is_stopping_now = false
+
 pub live projects = @store.value.projects
 pub live unreadable = @store.value.unreadable
 pub live open_id = router.query("feature")?.to_int() else 0
@@ -55,10 +58,11 @@ pub live screen = Screen.from_name(router.query("show") else "") else :interview
 pub live can_undo = @history.can_undo()
 pub live can_redo = @history.can_redo()
 
-task forget_history {
+task forget_last_project {
   restart on @open_id
 
   @history.clear()
+  @is_stopping_now = false
 }
 
 pub fn show(screen: Screen) { router.push("?feature={@open_id}&show={screen.name}") }
@@ -134,9 +138,12 @@ pub fn redo_step() {
 
 // The time is for trying out what-ifs, so a change to it isn't a step to undo.
 pub fn set_time(minutes: Minutes, minutes_per_case: Pace) {
+  @is_stopping_now = false
   @store.read_again()
   if @project is some(project) { save(Project { ..project, minutes, minutes_per_case }) }
 }
+
+pub fn set_stopping_now(is_ticked: Bool) { @is_stopping_now = is_ticked }
 
 // Has the planner build around every result. She didn't ask for this, so it isn't a step to undo.
 pub fn keep_all_results() {

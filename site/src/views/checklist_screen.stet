@@ -1,5 +1,5 @@
 // The cases to run, in order.
-import ../checklist { Item, budget_so_far, earlier_results, forecast }
+import ../checklist { Item, earlier_results, forecast }
 import ../conversation
 import ../describing/feature { Feature }
 import ../describing/interview { loose_ends, open_questions }
@@ -13,9 +13,7 @@ import ./stop_early { StopEarly }
 
 pub view ChecklistScreen(project: Project, plan: Plan) {
   live passed = planner.items.filter(item => item.outcome == :passed).map(item => item.case)
-  var is_stopping_now = false
-  live budget = if @is_stopping_now { budget_so_far(planner.items) } else { project.case_budget() }
-  live outlook = forecast(plan, planner.items, @budget)
+  live outlook = forecast(plan, planner.items, planner.budget)
   live earlier = earlier_results(planner.items, project)
 
   <div class="two-columns">
@@ -38,13 +36,7 @@ pub view ChecklistScreen(project: Project, plan: Plan) {
       }
     </div>
     if not plan.cases.is_empty() {
-      <StopEarly
-        project={project}
-        model={plan.model}
-        items={planner.items}
-        forecast={@outlook}
-        is_stopping_now={edit @is_stopping_now}
-      />
+      <StopEarly project={project} model={plan.model} items={planner.items} forecast={@outlook}/>
     }
   </div>
 }

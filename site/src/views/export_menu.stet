@@ -23,7 +23,9 @@ pub view ExportMenu(project: Project) {
   }
 
   fn copy_markdown() {
-    if planner.plan is some(plan) { copy_text(report.markdown(project, plan, planner.items)) }
+    if planner.plan is some(plan) {
+      copy_text(report.markdown(project, plan, planner.items, workspace.is_stopping_now))
+    }
   }
 
   <menus.Menu aria-label="Export">

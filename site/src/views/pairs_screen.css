@@ -3,6 +3,7 @@ h1 { margin-bottom: 0.35rem; font-size: 2rem; }
 h2 { font-size: 1.35rem; }
 .about-risk { max-width: 48rem; margin: 0.3rem 0 1rem; }
 header p { max-width: 48rem; }
+.stopping { margin-top: 0.5rem; color: var(--unknown); font-weight: 600; }
 .overview { display: grid; grid-template-columns: minmax(0, 1fr) 19rem; gap: 2rem; align-items: center; }
 
 .legend { display: grid; gap: 1rem; }

@@ -4,10 +4,11 @@ import ../ledger { Line, Standing, lines_of }
 import ../planner
 import ../planning/plan { Plan }
 import ../project { Project }
+import ../workspace
 import ./pair_map { PairMap }
 
 pub view PairsScreen(project: Project, plan: Plan) {
-  live lines = lines_of(plan, planner.items, project.case_budget(), project.feature)
+  live lines = lines_of(plan, planner.items, planner.budget, project.feature)
   live pairs = @lines.filter(line => line.is_pair())
 
   <div class="pairs">
@@ -16,6 +17,11 @@ pub view PairsScreen(project: Project, plan: Plan) {
       <p class="muted">
         "Any two valid values of different inputs meet in a case, are impossible under your rules, or are listed here as uncovered. Invalid values aren't paired, since an error case tries only one."
       </p>
+      if workspace.is_stopping_now {
+        <p class="stopping">
+          "“If I stop now” is ticked, so only the cases that you've run count."
+        </p>
+      }
     </header>
     if not @pairs.is_empty() {
       <section class="card overview">

@@ -34,6 +34,6 @@ input[type="range"] { display: block; width: 100%; margin: 0; }
 }
 
 @media print {
-  .time, input, input[type="range"], button { display: none; }
+  .time, input, input[type="range"], button, .under-slider .unticked { display: none; }
   .panel { break-inside: avoid; }
 }

@@ -2,24 +2,13 @@
 import ../checklist { Forecast, Item, duration_text, target_text }
 import ../planning/model { Model }
 import ../planning/plan { Entry }
-import ../project { Minutes, Pace, Project }
-import ../workspace
+import ../project { Minutes, Project }
+import ../workspace { set_time }
 
 const most_listed = 8
 
-pub view StopEarly(
-  project: Project,
-  model: Model,
-  items: [Item],
-  forecast: Forecast,
-  edit is_stopping_now: Bool,
-) {
+pub view StopEarly(project: Project, model: Model, items: [Item], forecast: Forecast) {
   pace = project.minutes_per_case
-
-  fn set_time(minutes: Minutes, minutes_per_case: Pace) {
-    @is_stopping_now = false
-    workspace.set_time(minutes, minutes_per_case)
-  }
 
   fn stop_after(count: Int) {
     set_time(Minutes.of(count * project.minutes_per_case) else return, project.minutes_per_case)
@@ -51,7 +40,14 @@ pub view StopEarly(
         <span id="stop-time">
           "{forecast.stop_after} of {items.size.with_noun("case", "cases")}, {duration_text(forecast.stop_after * pace)}"
         </span>
-        <label><input type="checkbox" checked={edit @is_stopping_now}/>"If I stop now"</label>
+        <label class.unticked={not workspace.is_stopping_now}>
+          <input
+            type="checkbox"
+            checked={workspace.is_stopping_now}
+            on.change={workspace.set_stopping_now(checked)}
+          />
+          "If I stop now"
+        </label>
       </div>
     </div>
     <p class="headline" role="status">

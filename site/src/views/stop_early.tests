@@ -102,6 +102,7 @@ test "stopping now reaches the Markdown and Pairs" {
   go_to(tab, "Pairs")
   expect tab.texts(css(".key strong"))
     == ["45 run", "0 planned", "67 out of time", "7 impossible", "0 uncovered"]
+  expect tab.count(css(".stopping")) == 1
   go_to(tab, "Checklist")
   expect tab.is_checked("If I stop now")
   tab.click("If I stop now")
