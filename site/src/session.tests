@@ -6,7 +6,8 @@ import ./describing/feature { Feature, Kind }
 import ./describing/input { Input }
 import ./describing/part { Verdict }
 import ./describing/ranges { Span }
-import ./planning/model { Rule, Value }
+import ./ledger { lines_of }
+import ./planning/model { Rule, Target, Value }
 import ./planning/plan { Plan }
 import ./planning/recommend { recommend }
 import ./planning/samples { allowed_rows, has_cleanly }
@@ -213,19 +214,62 @@ fn mark(number: u8, outcome: Outcome, plan: Plan, edit project: Project, edit re
     == items.map(it => if it.number == item.number { outcome } else { it.outcome })
 }
 
+// The rows that there would be if some unknown ranges and gaps turned out to be accepted.
+// `is_explained` picks those by name, as in "Total 4 or more".
+fn rows_if_explained(
+  feature: Feature,
+  record: Record,
+  is_explained: fn(Str) -> Bool,
+) -> List<List<Value>> {
+  var explained = copy feature
+  for input in feature.inputs {
+    unknown = input.ranges.all.filter(range => range.part.verdict == :unknown)
+    spans =
+      unknown.map(range => (some(range.part.id), range.span)) + input.gaps().map(gap => (none, gap))
+
+    // One is as good as several, since no rule is about any of them.
+    (id, span) =
+      spans.first_where(it => is_explained("{input.name} {input.describe(it.1)}")) else continue
+    explained.put_range(input.id, id, span, "", :accepted) catch _ { panic("it overlaps") }
+  }
+
+  allowed_rows(explained.model(), record.rules)
+}
+
+// The rows are of another model, which numbers the values differently.
+fn any_would_try(rows: [List<Value>], target: Target) -> Bool {
+  rows.any(row => {
+    [first, second] = [target.first, target.second].filter_map(wanted => {
+      row.first_where(value => value.part == wanted.part and value.text == wanted.text)
+    }) else return false
+
+    has_cleanly(row, Target { first, second })
+  })
+}
+
 fn expect_true_to(record: Record, project: Project, plan: Plan) {
   allowed = allowed_rows(plan.model, record.rules)
   expect plan.cases.all(case => allowed.has(case.values))
-  for entry in plan.entries {
-    is_possible = allowed.any(row => has_cleanly(row, entry.target))
-    expect if is_possible { entry.status is :covered(_) } else { entry.status is :impossible(_) }
+  items = items_of(plan, project)
+  lines = lines_of(plan, items, 0, project.feature)
+  if_explained = rows_if_explained(project.feature, record, _ => true)
+  for at, entry in plan.entries {
+    if allowed.any(row => has_cleanly(row, entry.target)) {
+      expect entry.status is :covered(_)
+    } else if any_would_try(if_explained, entry.target) {
+      // It's enough to explain the numbers that its reason names.
+      expect lines[at].standing == :uncovered
+      if_named = rows_if_explained(project.feature, record, name => lines[at].reason.contains(name))
+      expect any_would_try(if_named, entry.target)
+    } else {
+      expect entry.status is :impossible(_)
+    }
   }
 
   for factor in plan.model.factors {
     expect Set.of(factor.values.map(value => value.text)).size == factor.values.size
   }
 
-  items = items_of(plan, project)
   for item in items {
     seen = record.marks.get(entered(item.case.values, plan))
     expect item.result.outcome == (seen?.outcome else :not_run)
