@@ -110,3 +110,14 @@ test "older results for one case in two steps become one, and nothing that they 
   expect project.results.size == 1 and item.outcome == :passed
   expect item.result.note == "(In another step: Failed. Slow)"
 }
+
+test "saying that unknown numbers can't be entered doesn't reorder the list" {
+  var project = Project { feature: checkout() }
+  plan = plan_of(project)
+  pass(edit project, items_of(plan, project)[6])
+  total = copy project.feature.inputs[0]
+  unknown = total.ranges.all[4]
+  project.feature.put_range(total.id, unknown.part.id, unknown.span, "", :unreachable)
+  project.keep_results(plan.model)
+  expect project.feature.model() != plan.model and plan_of(project).cases == plan.cases
+}

@@ -2,7 +2,7 @@
 import fields
 import ./checklist { Item, are_items_of, forecast, is_in_time, target_text, was_tried }
 import ./describing/feature { Feature }
-import ./planning/model { tries }
+import ./planning/model { Model, tries }
 import ./planning/plan { Entry, Plan }
 import ./planning/risk { risk_of }
 
@@ -25,6 +25,7 @@ pub data Line {
   standing: Standing,
   case_number: Int?,
   reason: Text,
+  is_unexplained: Bool,
   risk: Int,
 }
 
@@ -51,7 +52,8 @@ pub fn lines_of(plan: Plan, items: [Item], budget: Int, feature: Feature) -> Lis
       what: target_text(entry.target, plan.model),
       standing,
       case_number,
-      reason: reason_for(entry, case_number, feature),
+      reason: reason_for(entry, case_number, plan.model, feature),
+      is_unexplained: entry.status is :unexplained(_),
       risk: risk_of(entry.target, plan.model),
     }
   })
@@ -72,14 +74,14 @@ spec fn is_true(
     :out_of_time => not named.is_empty()
       and not was_tried(entry.target, items)
       and not is_in_time(entry.target, items, budget)
-    :uncovered => number is none and entry.status is :uncovered
+    :uncovered => number is none and entry.status is :uncovered | :unexplained(_)
     :impossible => number is none and entry.status is :impossible(_)
   }
 }
 
 fn standing_of(entry: Entry, run: [Item], budget: Int) -> (Standing, Int?) {
   match entry.status {
-    :uncovered => (:uncovered, none)
+    :uncovered | :unexplained(_) => (:uncovered, none)
     :impossible(_) => (:impossible, none)
     :covered(at) => if run.first_where(item => tries(item.case.values, entry.target))
         is some(item) {
@@ -90,8 +92,17 @@ fn standing_of(entry: Entry, run: [Item], budget: Int) -> (Standing, Int?) {
   }
 }
 
-fn reason_for(entry: Entry, case_number: Int?, feature: Feature) -> Text {
+fn reason_for(entry: Entry, case_number: Int?, model: Model, feature: Feature) -> Text {
   if case_number is some(number) { return "Case {number}" }
+  if entry.status is :unexplained(inputs) {
+    numbers = inputs.map(input => {
+      factor = model.factors[input]
+      factor.unexplained.map(span => "{factor.name} {span}").join(" or ")
+    })
+
+    return "The rules would allow it with {numbers.join(", and ")}, which nobody has explained."
+  }
+
   :impossible(because) = entry.status
     else return "No case has this. The list is full, or the rules were too tangled to find one."
   rules = because.map(rule => "Never: {feature.describe(rule.conditions)}.").join(" ")

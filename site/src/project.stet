@@ -145,9 +145,13 @@ fn merged(shown: Result, other: Result) -> Result {
 pub fn Project.keep_results(edit self, before: Model) {
   claim identical(self, Project { ..old self, kept: @kept })
   claim @kept
-    == if @feature.model() == before { old @kept } else { @results.map(it => it.settings) }
+    == if @feature.model().has_same_cases(before) {
+      old @kept
+    } else {
+      @results.map(it => it.settings)
+    }
 
-  if @feature.model() != before { @keep_all_results() }
+  if not @feature.model().has_same_cases(before) { @keep_all_results() }
 }
 
 pub fn Project.keep_all_results(edit self) { @kept = @results.map(result => result.settings) }

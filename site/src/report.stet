@@ -24,14 +24,20 @@ pub fn markdown(project: Project, plan: Plan, items: [Item], is_stopping_now: Bo
   "# Testing {escaped(project.feature.name)}\n"
     + listing("Cases", items.map(item => case_line(item, plan)))
     + section("Untested if we stop {when}", late.map(line => line.what))
-    + section("Uncovered", uncovered.map(line => line.what))
-    + section("Impossible", impossible.map(line => "{line.what}. {line.reason}"))
+    + section("Uncovered", uncovered.map(line => if line.is_unexplained {
+      with_reason(line)
+    } else {
+      line.what
+    }))
+    + section("Impossible", impossible.map(with_reason))
     + section("Open questions", loose_ends(project.feature).map(end => end.text))
     + section(
       "Earlier results",
       earlier.map(result => "{result.summary(project.feature)}. {result.note}"),
     )
 }
+
+fn with_reason(line: Line) -> Text { "{line.what}. {line.reason}" }
 
 // What the report lists as not tested, with the riskiest first.
 data Omissions { late: List<Line>, uncovered: List<Line>, impossible: List<Line> }

@@ -351,7 +351,13 @@ pub fn Feature.model(self) -> Model {
   claim are_factors_of(result.factors, @inputs.filter(input => accepts_something(input)))
 
   ready = @inputs.filter(input => input.is_ready())
-  factors = ready.map(input => Factor { id: input.id, name: input.name, values: input.values() })
+  factors = ready.map(input => Factor {
+    id: input.id,
+    name: input.name,
+    values: input.values(),
+    unexplained: input.unexplained(),
+  })
+
   model = Model(factors, @rules)
   prove every at in 0..ready.size { is_factor_of(model.factors[at], ready[at]) } by {
     numbering_changes_nothing(ready[at], factors[at], model.factors[at])
@@ -372,6 +378,7 @@ spec fn are_factors_of(factors: [Factor], inputs: [Input]) -> Bool {
 pub spec fn is_factor_of(factor: Factor, input: Input) -> Bool {
   factor.id == input.id
     and factor.name == input.name
+    and factor.unexplained.is_empty() != input.has_unexplained()
     and input.is_covered_by(factor.values)
     and every value in factor.values { input.accounts_for(value) }
 }

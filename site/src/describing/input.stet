@@ -108,6 +108,19 @@ pub spec fn Input.leaves_out(self, amount: Int) -> Bool {
     and every range in @ranges.all { amount < range.span.low or range.span.high < amount }
 }
 
+// The unknown ranges and the gaps, from lowest to highest.
+pub fn Input.unexplained(self) -> List<Text> {
+  claim result.is_empty() != @has_unexplained()
+
+  unknown = @ranges.all.filter(range => range.part.verdict == :unknown).map(range => range.span)
+  (unknown + @gaps()).sorted_by(span => span.low).map(span => @describe(span))
+}
+
+pub spec fn Input.has_unexplained(self) -> Bool {
+  (any range in @ranges.all { range.part.verdict == :unknown })
+    or any amount in -endless..=endless { @leaves_out(amount) }
+}
+
 pub fn Input.has_option(self, name: Str) -> Bool {
   key = unicode.name_key(name)
   @options.any(option => unicode.name_key(option.name) == key)

@@ -109,9 +109,5 @@ fn unknowns_of(input: Input) -> List<Text> {
     return ["{input.name} has no accepted value yet, so no case sets it."]
   }
 
-  unknown =
-    input.ranges.all.filter(range => range.part.verdict == :unknown).map(range => range.span)
-  (unknown + input.gaps())
-    .sorted_by(span => span.low)
-    .map(span => { "What happens when {input.name} is {input.describe(span)}?" })
+  input.unexplained().map(numbers => "What happens when {input.name} is {numbers}?")
 }

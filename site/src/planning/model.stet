@@ -22,7 +22,8 @@ pub data Value {
 pub data Rule { key id: Int, conditions: List<List<Int>>, reason: Text = "" }
 pub Rule is Json
 
-pub data Factor { id: Int, name: Text, values: List<Value> }
+// `unexplained` names the input's unknown ranges and gaps, as in "10 or more". They have no values.
+pub data Factor { id: Int, name: Text, values: List<Value>, unexplained: List<Text> = [] }
 
 pub type Model { pub readonly factors: List<Factor>, pub readonly rules: List<Rule> }
   claim every at, factor in @factors {
@@ -50,6 +51,7 @@ pub fn Model.new(factors: [Factor], rules: [Rule]) -> Model {
 pub spec fn is_renumbered(numbered: Factor, given: Factor) -> Bool {
   numbered.id == given.id
     and numbered.name == given.name
+    and numbered.unexplained == given.unexplained
     and numbered.values.size == given.values.size
     and every at, value in numbered.values {
       value == Value { ..given.values[at], index: value.index, input: value.input }
@@ -81,6 +83,13 @@ pub fn Model.is_row(self, row: [Value]) -> Bool {
 }
 
 pub fn Model.values(self) -> List<Value> { @factors.flat_map(factor => factor.values) }
+
+// Unexplained numbers get no case, so they have no say in this.
+pub fn Model.has_same_cases(self, other: Model) -> Bool {
+  @rules == other.rules
+    and @factors.map(it => Factor { ..it, unexplained: [] })
+      == other.factors.map(it => Factor { ..it, unexplained: [] })
+}
 
 // Every value by itself, and every pair of valid values from different inputs.
 pub fn Model.targets(self) -> List<Target> {

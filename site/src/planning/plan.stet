@@ -2,6 +2,7 @@
 // Whatever proposes the cases needs no proof, since a row only gets in here if it's sound.
 import ./model { Model, Rule, Target, Value, is_complete, obeys, tries }
 import ./search { find_row, is_impossible }
+import ./unexplained { firm_rules, inputs_to_explain, is_firm, would_allow }
 
 // An ordinary case has no invalid value, and an error case has one.
 pub type Case { pub readonly values: List<Value> }
@@ -21,6 +22,8 @@ pub fn Case.fault(self) -> Value? {
 pub type Status =
   | covered(first_case: Size)
   | impossible(because: List<Rule>)
+  // No case can try it, but the rules would allow it with these inputs' unexplained numbers.
+  | unexplained(inputs: List<Size>)
   // No case tries it, and it wasn't shown to be impossible.
   | uncovered
 
@@ -46,22 +49,29 @@ spec fn is_true(status: Status, target: Target, model: Model, cases: [Case]) -> 
       and tries(cases[at].values, target)
       and every before in 0..at { not tries(cases[before].values, target) }
     :impossible(because) => are_enough(because, model, target)
+    :unexplained(inputs) =>
+      is_impossible(model, target, model.rules) and would_allow(inputs, model, target)
     :uncovered => every case in cases { not tries(case.values, target) }
   }
 }
 
-// These rules were all stated, and they're enough to rule the target out.
+// These rules were all stated, and they're enough to rule the target out, whatever is explained.
 spec fn are_enough(rules: [Rule], model: Model, target: Target) -> Bool {
-  (every rule in rules { model.rules.has(rule) }) and is_impossible(model, target, rules)
+  (every rule in rules { model.rules.has(rule) and is_firm(rule, model, target) })
+    and is_impossible(model, target, rules)
+}
+
+// One search didn't rule the target out, or the other couldn't tell what an explanation would do.
+pub spec fn is_in_doubt(target: Target, model: Model, patience: Int) -> Bool {
+  find_row(model, target, model.rules, patience) is not :impossible
+    or find_row(model, target, firm_rules(model, target), patience) is :gave_up
 }
 
 pub fn Plan.new(take model: Model, proposed: [List<Value>], patience: Int) -> Plan {
   claim result.model == old model
   claim result.cases.map(case => case.values) == proposed.filter(row => is_sound(row, old model))
   claim every entry in result.entries {
-    if entry.status is :uncovered {
-      find_row(result.model, entry.target, result.model.rules, patience) is not :impossible
-    }
+    if entry.status is :uncovered { is_in_doubt(entry.target, result.model, patience) }
   }
 
   var cases = List<Case>()
@@ -81,27 +91,31 @@ pub fn is_sound(row: [Value], model: Model) -> Bool {
 }
 
 fn status_of(target: Target, model: Model, cases: [Case], patience: Int) -> Status {
+  proved require model.has_target(target)
   claim is_true(result, target, model, cases)
-  claim if result is :uncovered {
-    find_row(model, target, model.rules, patience) is not :impossible
-  }
+  claim if result is :uncovered { is_in_doubt(target, model, patience) }
 
   if cases.find_where(case => tries(case.values, target)) is some(at) { return :covered(at) }
   if find_row(model, target, model.rules, patience) is not :impossible { return :uncovered }
-  :impossible(rules_to_blame(target, model, patience))
+  firm = firm_rules(model, target)
+  match find_row(model, target, firm, patience) {
+    :impossible => :impossible(rules_to_blame(target, model, firm, patience))
+    :found(_) => :unexplained(inputs_to_explain(target, model, patience))
+    :gave_up => :uncovered
+  }
 }
 
 // Narrows the rules down to a few that a person can check.
-fn rules_to_blame(target: Target, model: Model, patience: Int) -> List<Rule> {
-  proved require is_impossible(model, target, model.rules)
+fn rules_to_blame(target: Target, model: Model, rules: [Rule], patience: Int) -> List<Rule> {
+  proved require are_enough(rules, model, target)
   claim are_enough(result, model, target)
 
-  for rule in model.rules {
+  for rule in rules {
     if find_row(model, target, [rule], patience) is :impossible { return [rule] }
   }
 
-  var blamed = model.rules
-  for rule in model.rules {
+  var blamed: List<Rule> = rules
+  for rule in rules {
     fewer = blamed.filter(other => other.id != rule.id)
     if find_row(model, target, fewer, patience) is :impossible { blamed = fewer }
   }

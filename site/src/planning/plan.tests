@@ -1,3 +1,4 @@
+import ./model { Factor }
 import ./samples { model_of, target_of }
 import ./search { usual_patience }
 
@@ -43,4 +44,27 @@ test "an impossible pair names only the rules that it takes" {
 test "a pair that the search gives up on is listed as uncovered" {
   model = model_of([2, 2, 2], [[[0], [20]], [[10], [21]]])
   expect status_in(Plan(model, [], 1), 0, 10) == some(:uncovered)
+}
+
+fn with_unexplained(model: Model, inputs: [Int]) -> Model {
+  factors = model.factors.map(factor => {
+    Factor { ..factor, unexplained: if inputs.has(factor.id) { ["10 or more"] } else { [] } }
+  })
+
+  Model(factors, model.rules)
+}
+
+test "a value names just the inputs whose numbers would have to be explained" {
+  rules: List<List<List<Int>>> = [[[0], [10]], [[0], [20]], [[1], [10], [31]]]
+  plan = Plan(with_unexplained(model_of([2, 1, 1, 2], rules), [1, 2, 3]), [], usual_patience)
+  expect status_in(plan, 0, 0) == some(:unexplained([1, 2]))
+  expect status_in(plan, 1, 31) == some(:unexplained([1]))
+
+  // An explanation doesn't change a value that's in the pair.
+  expect status_in(plan, 0, 20) == some(:impossible([plan.model.rules[1]]))
+}
+
+test "an impossible value isn't laid to a rule that an explanation could get around" {
+  model = with_unexplained(model_of([2, 1, 1], [[[0], [10]], [[0], [20]]]), [1])
+  expect status_in(Plan(model, [], usual_patience), 0, 0) == some(:impossible([model.rules[1]]))
 }

@@ -1,10 +1,11 @@
 // Puts the planner's parts together, and makes up for anything that they miss.
 import ./model { Model, Target, Value, tries }
 import ./packing { error_rows, ordinary_rows }
-import ./plan { Plan, is_sound }
+import ./plan { Plan, is_in_doubt, is_sound }
 import ./risk { is_ordinary, riskiest_first }
 import ./search { are_few, find_row, usual_patience }
 import ./shrinking { shrunk }
+import ./unexplained { firm_rules }
 
 // Nobody runs more than this by hand. Whatever doesn't fit is listed as uncovered.
 const most_rows = 300
@@ -15,8 +16,8 @@ pub fn recommend(model: Model, already_run: [List<Value>] = []) -> Plan {
   claim result.model == model
   claim already_run.filter(row => is_sound(row, model)).is_prefix_of(rows_of(result))
 
-  // Nothing is left uncovered unless the list is full, or the rules are too many to search. An
-  // invalid value doesn't wait for room.
+  // Apart from what waits for an explanation, nothing is left uncovered unless the list is full, or
+  // the rules are too many to search. An invalid value doesn't wait for room.
   claim every entry in result.entries {
     if entry.status is :uncovered {
       (entry.target.first.is_valid and is_full(result, already_run))
@@ -55,6 +56,7 @@ spec fn ordinary_count(rows: [List<Value>]) -> Int {
 
 spec fn gives_up_on(target: Target, model: Model) -> Bool {
   find_row(model, target, model.rules, usual_patience) is :gave_up
+    or find_row(model, target, firm_rules(model, target), usual_patience) is :gave_up
 }
 
 // A short list to follow the `kept` rows, in order of risk. Nothing is proved of it.
@@ -116,6 +118,6 @@ spec fn is_excused(target: Target, rows: [List<Value>], model: Model, limit: Int
 proof fn untried_is_excused(target: Target, rows: [List<Value>], model: Model, limit: Int) {
   require is_dealt_with(target, rows, model, limit)
   require every row in rows { not tries(row, target) }
-  require find_row(model, target, model.rules, usual_patience) is not :impossible
+  require is_in_doubt(target, model, usual_patience)
   claim is_excused(target, rows, model, limit)
 }

@@ -35,7 +35,7 @@ pub view ChecklistScreen(project: Project, plan: Plan) {
         <EarlierResults results={@earlier} feature={project.feature}/>
       }
     </div>
-    if not plan.cases.is_empty() {
+    if not plan.cases.is_empty() or not @outlook.left.is_empty() {
       <StopEarly project={project} model={plan.model} items={planner.items} forecast={@outlook}/>
     }
   </div>
