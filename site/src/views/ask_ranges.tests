@@ -215,3 +215,46 @@ test "the range beyond the longest number can be changed, and so can its unit" {
   tab.click("Save")
   expect tab.texts(css(".range .tag")) == ["Accepted", "Rejected"]
 }
+
+fn asking_about_password() -> BrowserTab {
+  tab = start("Sign-up")
+  add_input(tab, "Password", "A length of text")
+  tab
+}
+
+test "a length's blank start is 0" {
+  tab = asking_about_password()
+  expect not tab.screen().contains("-1")
+  add_range(tab, "", "8")
+  expect problem(tab) == "" and bands(tab) == ["0 to 8 characters", "9 characters or more"]
+  expect not tab.screen().contains("-1")
+  tab.click("That's all I know")
+  expect question(tab) == "What happens when Password is 9 characters or more?"
+  tab.click("I don't know")
+  expect question(tab) == "What else might someone enter for Password?"
+  go_to(tab, "Checklist")
+  expect cases(tab).sorted() == [["0 characters"], ["8 characters"]]
+}
+
+test "a negative length is refused plainly" {
+  tab = asking_about_password()
+  (from, to) = each(("-3", "-2"), ("-1", "8"), ("", "-1"), ("-1", ""))
+  add_range(tab, from, to)
+  expect problem(tab) == "A length can't be negative." and tab.count(css(".range")) == 0
+}
+
+test "a negative length to reject isn't sent to the ranges" {
+  tab = asking_about_password()
+  tab.click("Change Password")
+  tab.click("Change what it rejects")
+  enter(tab, "Values to reject", each("-1", "-1 characters"))
+  expect problem(tab) == "A length can't be negative." and tab.count(css(".chip")) == 0
+}
+
+test "the gap below a length's first range isn't said to be between two" {
+  tab = asking_about_password()
+  add_range(tab, "8", "")
+  tab.click("That's all I know")
+  expect question(tab) == "What happens when Password is 0 to 7 characters?"
+  expect tab.is_visible("Your ranges start above this. Someone will try going lower.")
+}
