@@ -356,3 +356,18 @@ test "a rule keeps its meaning, or else she's asked about the rules again" (
     expect_same_meaning(confirmed, feature)
   }
 }
+
+test "a length is never negative, and all the others are described or asked about" (
+  answers: List<Answer>,
+) {
+  var feature = Feature("Any"), record = Record {}
+  id = feature.add_input("Password", :length)
+  for answer in answers {
+    give(answer, edit feature, edit record) catch _ { continue }
+    expect read_project(json.encode(Project { feature }))?.feature == feature
+    input = feature.input(id) else return
+    spans = (input.ranges.all.map(range => range.span) + input.gaps()).sorted_by(span => span.low)
+    expect spans.map(span => Int(span.low)) + [endless + 1]
+      == [0] + spans.map(span => span.high + 1)
+  }
+}
