@@ -1,6 +1,6 @@
 // A feature, together with how its testing is going. This is what gets saved.
 import json { Json }
-import ./describing/feature { Feature }
+import ./describing/feature { Feature, tell_lengths_apart }
 import ./planning/model { Model, Value }
 import ./planning/plan { is_sound }
 
@@ -98,6 +98,7 @@ pub fn upgraded(take project: Project) -> Project {
   }
 
   project.follow_steps()
+  tell_lengths_apart(edit project.feature)
   project
 }
 

@@ -22,6 +22,7 @@ fn is_well_formed(feature: Feature) -> Bool {
     and ids.all(id => id < feature.next_id)
     and Set.of(ids).size == ids.size
     and feature.inputs.all(input => input.scale is not none or input.ranges.all.is_empty())
+    and feature.inputs.all(input => input.ranges.all.all(range => range.span.low >= input.lowest()))
     and feature.inputs.all(input => input.options.all(option => can_be_listed(option, input)))
     and feature.inputs.all(input => are_distinct(input.options.map(option => option.name)))
     and feature.rules.all(rule => {

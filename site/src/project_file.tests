@@ -1,5 +1,8 @@
 import json { Json }
+import ./describing/amounts { Amount, Scale, endless }
 import ./describing/example { checkout }
+import ./describing/part { Verdict }
+import ./describing/ranges { Span }
 import ./planning/model { Rule }
 import ./project { Result, Setting }
 
@@ -22,7 +25,7 @@ expect read_project(file_of(loose_checkout()))?.feature.inputs == checkout().inp
 
 test "a file with a reused id, or anything that couldn't have been stated, is refused" {
   var feature = loose_checkout()
-  match each(0..10) {
+  match each(0..11) {
     0 => feature.inputs[1].options[0].id = feature.inputs[2].options[0].id
     1 => feature.next_id = 3
     2 => feature.rules[0].conditions = []
@@ -32,6 +35,7 @@ test "a file with a reused id, or anything that couldn't have been stated, is re
     6 => feature.inputs[3].options[1].verdict = :unknown
     7 => feature.inputs[3].options[1].name = "Card"
     8 => feature.inputs[0].options.push(feature.inputs[3].options.remove(0))
+    9 => feature.inputs[0].is_length = true
     else => feature.rules[0].conditions[0].push(feature.inputs[5].options[0].id)
   }
 
@@ -49,4 +53,37 @@ test "a file that has one case twice is refused" {
     is not none
   expect read_project(json.encode(Project { feature, results })) is none
   expect read_project(json.encode(Project { feature, kept: [settings, settings] })) is none
+}
+
+// A file with one number, as it was saved before an input said whether it's a length.
+fn older_file(unit: Str, ranges: [(Amount, Amount, Verdict)]) -> Text {
+  var feature = Feature("Sign-up")
+  id = feature.add_input("Password", :number)
+  feature.rescale(id, Scale { unit }) catch _ { panic("it has no ranges yet") }
+  for (low, high, verdict) in ranges {
+    feature.put_range(id, none, Span { low, high }, "", verdict) catch _ { panic("they overlap") }
+  }
+
+  json.encode(Project { feature }).replace(`,"is_length":false`, "")
+}
+
+fn ranges_and_gaps(file: Str) -> Text {
+  input = copy (read_project(file)?.feature.inputs[0] else panic("it isn't read"))
+  (input.parts().map(it => it.label) + input.gaps().map(gap => "{input.describe(gap)}?")).join(", ")
+}
+
+test "a length in older work loses its negative numbers" {
+  expect ranges_and_gaps(older_file("characters", [
+    (-endless, -1, :unreachable),
+    (8, endless, :accepted),
+  ])) == "8 characters or more, 0 to 7 characters?"
+  expect ranges_and_gaps(older_file("characters", [(-endless, 8, :accepted)]))
+    == "0 to 8 characters, 9 characters or more?"
+}
+
+test "no other number is taken for a length" {
+  expect ranges_and_gaps(older_file("kg", [(-endless, -1, :unreachable)]))
+    == "-1 kg or less, 0 kg or more?"
+  expect ranges_and_gaps(older_file("characters", [(-5, endless, :accepted)]))
+    == "-5 characters or more, -6 characters or less?"
 }

@@ -2,7 +2,7 @@
 import json { Json }
 import unicode
 import ../planning/model { Factor, Model, Rule, Value, breaks, is_renumbered, meets, obeys }
-import ./amounts { Scale, endless }
+import ./amounts { Scale }
 import ./input { Input, Stakes }
 import ./part { Part, Verdict }
 import ./ranges { Range, Span }
@@ -110,18 +110,46 @@ pub fn Feature.add_input(edit self, name: Str, kind: Kind) -> Int {
     :length => Scale { unit: "characters" }
   }
 
-  @inputs.push(Input { id, name, scale })
+  @inputs.push(Input { id, name, scale, is_length: kind == :length })
   @settled.retain(topic => topic is :values(_) | :rejects(_))
   if kind == :switch {
     @add_options(id, ["Yes", "No"], :accepted)
     @settled.extend([:values(id), :rejects(id)])
-  } else if kind == :length {
-    @put_range(id, none, Span { low: -endless, high: -1 }, "", :unreachable) catch _ {
-      panic("it's the only range")
-    }
   }
 
   id
+}
+
+// Older work saved a length as a plain number in characters, which could have ranges below 0. One
+// that accepts a negative boundary isn't a length.
+pub fn tell_lengths_apart(edit feature: Feature) {
+  settled = copy feature.settled
+  for input in feature.inputs.filter(input => input.is_length is none) {
+    accepted = input.ranges.all.filter(range => range.part.verdict == :accepted)
+    is_length = input.scale?.unit == "characters"
+      and accepted.all(range => range.span.boundaries().all(end => end >= 0))
+
+    feature.set_is_length(input.id, is_length)
+    for range in input.ranges.all {
+      if is_length and range.span.low < 0 { start_at_zero(edit feature, input.id, range) }
+    }
+  }
+
+  // No rule has changed for any length that could be entered, so there's nothing to ask again.
+  feature.settled = settled
+}
+
+fn Feature.set_is_length(edit self, input_id: Int, is_length: Bool) {
+  at = @position_of(input_id) else return
+  @inputs[at].is_length = is_length
+}
+
+fn start_at_zero(edit feature: Feature, input_id: Int, range: Range) {
+  if range.span.high < 0 { return feature.remove_part(range.part.id) }
+  span = Span { ..range.span, low: 0 }
+  feature.put_range(input_id, range.part.id, span, range.part.name, range.part.verdict) catch _ {
+    panic("it has only shrunk")
+  }
 }
 
 pub fn Feature.rename_input(edit self, input_id: Int, name: Str) {
@@ -205,6 +233,8 @@ pub fn Feature.set_options(edit self, input_id: Int, names: [Text], verdict: Ver
   @add_options(input_id, added, verdict)
 }
 
+pub data NegativeLength {}
+
 // Changes the range that has this id, or adds one if there's none. The id of a range that's gone
 // isn't reused, since an undo may have handed it back to `next_id`.
 pub fn Feature.put_range(
@@ -221,6 +251,7 @@ pub fn Feature.put_range(
       @inputs[at] == was
     } else if succeeds {
       @inputs[at].options == was.options
+        and (span.low >= 0 or was.is_length != true)
         and (any range in @inputs[at].ranges.all {
           range.span == span and range.part.verdict == verdict
         })
@@ -231,6 +262,7 @@ pub fn Feature.put_range(
   }
 
   at = @position_of(input_id) else return
+  if span.low < @inputs[at].lowest() { fail NegativeLength {} }
   before = copy @inputs[at].ranges.all.first_where(range => id == range.part.id)
   part = Part {
     id: before?.part.id else @new_id(),

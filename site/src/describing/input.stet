@@ -25,12 +25,19 @@ pub data Input {
   scale: Scale? = none,
   ranges: Ranges = Ranges(),
   options: List<Part> = [],
+  // Older work doesn't say, until it's been through `tell_lengths_apart`.
+  is_length: Bool? = none,
 }
 
 pub Input is Json
 
 // A part as it's offered in a list, where a range goes by its numbers.
 pub data Labeled { part: Part, label: Text }
+
+// Where its numbers start, whatever its step and its unit.
+pub fn Input.lowest(self) -> Amount {
+  if @is_length == true { 0 } else { -endless }
+}
 
 pub fn Input.describe(self, span: Span) -> Text { span.describe(@scale else Scale {}) }
 
@@ -99,12 +106,17 @@ pub fn Input.gaps(self) -> List<Span> {
     (any gap in result { gap.low <= amount <= gap.high }) == @leaves_out(amount)
   }
 
-  if @scale is none { [] } else { @ranges.gaps() }
+  if @scale is none { return [] }
+  lowest = @lowest()
+  @ranges.gaps()
+    .filter(gap => gap.high >= lowest)
+    .map(gap => Span { ..gap, low: max(gap.low, lowest) })
 }
 
-// The input is a number, and this amount is in none of its ranges.
+// The input is a number that could be this amount, which is in none of its ranges.
 pub spec fn Input.leaves_out(self, amount: Int) -> Bool {
   @scale is not none
+    and (amount >= 0 or @is_length != true)
     and every range in @ranges.all { amount < range.span.low or range.span.high < amount }
 }
 

@@ -4,7 +4,8 @@ import ./amounts { Amount, Misread, Scale, endless, max_digits, past_longest }
 import ./part { Verdict }
 import ./ranges { Range, Span }
 
-// `id` is that of the range that's being changed, if any. An end that's blank means no end.
+// `id` is that of the range that's being changed, if any. An end that's blank means no end,
+// except that a length starts at 0.
 pub data RangeDraft {
   id: Int? = none,
   from: Text = "",
@@ -14,6 +15,8 @@ pub data RangeDraft {
 }
 
 pub data Objection { message: Text }
+
+pub const negative_length = "A length can't be negative."
 
 pub fn draft_of(range: Range, scale: Scale) -> RangeDraft {
   RangeDraft {
@@ -29,13 +32,17 @@ pub fn RangeDraft.is_blank(self) -> Bool {
   @id is none and @from.is_blank() and @to.is_blank() and @name.is_blank()
 }
 
-pub fn RangeDraft.span(self, scale: Scale) -> Span {
+pub fn RangeDraft.span(self, scale: Scale, lowest: Amount) -> Span {
+  claim if succeeds { result.low >= lowest }
+
   if @is_blank() {
     fail Objection { message: "Say where the range starts, or where it ends." }
   }
 
-  low = read_end(@from, scale, if_blank: -endless, outermost: past_longest)
+  low = read_end(@from, scale, if_blank: lowest, outermost: past_longest)
   high = read_end(@to, scale, if_blank: endless, outermost: -past_longest)
+  if min(low, high) < lowest { fail Objection { message: negative_length } }
+
   if low > high {
     fail Objection { message: "The range ends before it starts." }
   }

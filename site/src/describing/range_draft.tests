@@ -13,20 +13,20 @@ test "any gap that's asked about becomes a range like those that she types" (
   part = Part { id: 1, name: "", verdict: :accepted }
   typed = RangeDraft { from: scale.digits(amount), to: scale.digits(amount) }
   var ranges = Ranges()
-  ranges.put(Range { span: typed.span(scale), part })
+  ranges.put(Range { span: typed.span(scale, -endless), part })
   for at, span in copy ranges.gaps() {
     ranges.put(Range { span, part: Part { ..part, id: at + 2 } })
   }
 
   expect ranges.all.size == 3 and ranges.rescaled(scale, with_unit) == ranges
   for range in ranges.all {
-    expect draft_of(range, scale).span(scale) == range.span
+    expect draft_of(range, scale).span(scale, -endless) == range.span
     expect range.span.boundaries().all(end => with_unit.is_number(with_unit.show(end)))
   }
 }
 
 // Otherwise the gap beyond it would be longer again.
 test "a range can't reach out to a number that's too long" {
-  expect RangeDraft { to: "100000000000000" }.span(Scale {}) fails Objection { .. }
-  expect RangeDraft { from: "-100000000000000" }.span(Scale {}) fails Objection { .. }
+  expect RangeDraft { to: "100000000000000" }.span(Scale {}, -endless) fails Objection { .. }
+  expect RangeDraft { from: "-100000000000000" }.span(Scale {}, -endless) fails Objection { .. }
 }

@@ -28,7 +28,7 @@ pub view AskGap(input: Input, gap: Span) {
   <QuestionCard
     eyebrow="{input.name} · a gap"
     title="What happens when {input.name} is {input.describe(gap)}?"
-    hint={why_ask(gap)}
+    hint={why_ask(gap, input)}
   >
     <NumberLine input={input} asked={gap}/>
     <label>
@@ -79,8 +79,8 @@ pub view AskGap(input: Input, gap: Span) {
   </QuestionCard>
 }
 
-fn why_ask(gap: Span) -> Text {
-  if not gap.has_floor() {
+fn why_ask(gap: Span, input: Input) -> Text {
+  if gap.low == input.lowest() {
     return "Your ranges start above this. Someone will try going lower."
   }
 

@@ -5,6 +5,7 @@ import widgets/combobox
 import ../conversation
 import ../describing/input { Input }
 import ../describing/part { Verdict }
+import ../describing/range_draft { negative_length }
 import ../workspace
 import ./question_card { MoveOn, Problem, QuestionCard }
 
@@ -81,6 +82,10 @@ fn objection(input: Input, name: Str, verdict: Verdict) -> Text? {
   if opposite.has_option(name) { return "{name} can't be both accepted and rejected." }
 
   if input.has_option(name) or input.can_take_option(name) { return none }
+  if input.scale?.amount_in(name) is some(amount) and amount < input.lowest() {
+    return negative_length
+  }
+
   "{name} is a number, so it belongs in one of the ranges."
 }
 

@@ -3,11 +3,11 @@ import icons { Icon }
 import unicode
 import ../conversation
 import ../describing/amounts { Misread, Places, Scale }
-import ../describing/feature { NumberAmongOptions }
+import ../describing/feature { NegativeLength, NumberAmongOptions }
 import ../describing/input { Input }
 import ../describing/part { Verdict }
-import ../describing/range_draft { RangeDraft, draft_of, overlap_message }
-import ../describing/ranges { Range }
+import ../describing/range_draft { RangeDraft, draft_of, negative_length, overlap_message }
+import ../describing/ranges { Overlap, Range }
 import ../workspace
 import ./number_line { NumberLine }
 import ./question_card { MoveOn, Problem, QuestionCard }
@@ -23,7 +23,7 @@ pub view AskRanges(input: Input, scale: Scale) {
 
   fn save_draft() {
     if workspace.was_out_of_date() { return }
-    @problem = put_range(input.id, @draft, scale)
+    @problem = put_range(input, @draft, scale)
     if @problem is none { start_on(RangeDraft {}) }
   }
 
@@ -31,7 +31,7 @@ pub view AskRanges(input: Input, scale: Scale) {
   fn finish() {
     if workspace.was_out_of_date() { return }
     if not @draft.is_blank() {
-      @problem = put_range(input.id, @draft, scale)
+      @problem = put_range(input, @draft, scale)
       if @problem is not none { return }
       @draft = RangeDraft {}
     }
@@ -57,19 +57,27 @@ pub view AskRanges(input: Input, scale: Scale) {
         }
       </ul>
     }
-    <RangeForm draft={edit @draft} on.save={save_draft()} on.cancel={start_on(RangeDraft {})}/>
+    <RangeForm
+      draft={edit @draft}
+      is_length={input.is_length == true}
+      on.save={save_draft()}
+      on.cancel={start_on(RangeDraft {})}
+    />
     <Problem message={@problem}/>
     <MoveOn label="That's all I know" on.click={finish()}/>
   </QuestionCard>
 }
 
 // Returns what's wrong with the draft, if it couldn't be saved.
-fn put_range(input_id: Int, draft: RangeDraft, scale: Scale) -> Text? {
-  span = draft.span(scale) catch objection { return objection.message }
+fn put_range(input: Input, draft: RangeDraft, scale: Scale) -> Text? {
+  span = draft.span(scale, input.lowest()) catch objection { return objection.message }
   workspace.revise(feature => {
-    feature.put_range(input_id, draft.id, span, unicode.trim(draft.name), draft.verdict)
-  }) catch overlap {
-    return overlap_message(span, overlap.other, scale)
+    feature.put_range(input.id, draft.id, span, unicode.trim(draft.name), draft.verdict)
+  }) catch refusal {
+    return match refusal {
+      Overlap(overlap) => overlap_message(span, overlap.other, scale)
+      NegativeLength(_) => negative_length
+    }
   }
 
   none
@@ -131,10 +139,16 @@ view RangeRow(range: Range, scale: Scale, on.revise) {
   </li>
 }
 
-view RangeForm(edit draft: RangeDraft, on.save, on.cancel) {
+view RangeForm(edit draft: RangeDraft, is_length: Bool, on.save, on.cancel) {
   <form class="range-form" on.submit={on.save()}>
     <label>
-      "From" <input id="from" autofocus placeholder="no start" value={edit @draft.from}/>
+      "From"
+      <input
+        id="from"
+        autofocus
+        placeholder={if is_length { "0" } else { "no start" }}
+        value={edit @draft.from}
+      />
     </label>
     <label>"Up to and including" <input placeholder="no end" value={edit @draft.to}/></label>
     <label>
