@@ -122,8 +122,23 @@ pub fn in_steps_of(feature: Feature, settings: [Setting]) -> List<Setting> {
 pub fn Project.follow_steps(edit self) {
   claim identical(self, Project { ..old self, results: @results })
 
+  // No result is lost, and no case gets a mark that was made on other numbers or for other
+  // behavior.
+  claim every was in old @results {
+    any now in @results { now.settings == in_steps_of(@feature, was.settings) }
+  }
+
+  claim every now in @results {
+    any was in old @results { has_mark_of(now, was, @feature) }
+  }
+
   var by_case = Map<List<Setting>, Result>()
-  for result in @results {
+  for at, result in @results {
+    invariant every was in @results[..at] { by_case.has(in_steps_of(@feature, was.settings)) }
+    invariant every settings, now in by_case {
+      now.settings == settings and any was in @results { has_mark_of(now, was, @feature) }
+    }
+
     moved = Result { ..result, settings: in_steps_of(@feature, result.settings) }
     by_case[moved.settings] = match by_case.get(moved.settings) {
       none => moved
@@ -132,6 +147,12 @@ pub fn Project.follow_steps(edit self) {
   }
 
   @results = by_case.values()
+}
+
+spec fn has_mark_of(now: Result, was: Result, feature: Feature) -> Bool {
+  now.settings == in_steps_of(feature, was.settings)
+    and now.outcome == was.outcome
+    and now.behavior == was.behavior
 }
 
 // Older work can have two results for one case, in different steps. The one that its checklist

@@ -125,7 +125,9 @@ pub fn Input.unexplained(self) -> List<Text> {
   claim result.is_empty() != @has_unexplained()
 
   unknown = @ranges.all.filter(range => range.part.verdict == :unknown).map(range => range.span)
-  (unknown + @gaps()).sorted_by(span => span.low).map(span => @describe(span))
+  gaps = @gaps()
+  prove gaps.is_empty() or @leaves_out(gaps[0].low)
+  (unknown + gaps).sorted_by(span => span.low).map(span => @describe(span))
 }
 
 pub spec fn Input.has_unexplained(self) -> Bool {

@@ -1,6 +1,6 @@
 // A list of cases, and an account of every pair. The rules of SPEC.md are claims on these types.
 // Whatever proposes the cases needs no proof, since a row only gets in here if it's sound.
-import ./model { Model, Rule, Target, Value, is_complete, obeys, tries }
+import ./model { Factor, Model, Rule, Target, Value, is_complete, meets, obeys, tries }
 import ./search { find_row, is_impossible }
 import ./unexplained { firm_rules, inputs_to_explain, is_firm, would_allow }
 
@@ -151,6 +151,40 @@ pub proof fn every_pair_is_accounted_for(plan: Plan, first: Value, second: Value
 
 spec fn is_ordinary_with(row: [Value], first: Value, second: Value) -> Bool {
   row.has(first) and row.has(second) and every value in row { value.is_valid }
+}
+
+// Its harm: nothing is called impossible that an explanation could make possible. The row has any
+// value at all for an input that has unexplained numbers, and it still breaks a rule.
+pub proof fn no_explanation_allows_the_impossible(plan: Plan, entry: Entry, row: List<Value>) {
+  require plan.entries.has(entry) and entry.status is :impossible(_)
+  require row.size == plan.model.factors.size and tries(row, entry.target)
+  require every at, factor in plan.model.factors {
+    factor.values.has(row[at])
+      or (not factor.unexplained.is_empty() and any value in factor.values { value.is_valid })
+  }
+
+  claim not obeys(row, plan.model.rules)
+
+  // With known values in their place, it breaks a rule that doesn't mention those inputs.
+  known = List.filled_by(row.size, at => known_value(row[at], plan.model.factors[at]))
+  prove plan.model.is_row(known)
+  prove tries(known, entry.target)
+  if entry.status is :impossible(because) {
+    prove not obeys(known, because)
+    prove every rule in because {
+      every condition in rule.conditions {
+        if meets(known, condition) { meets(row, condition) }
+      }
+    }
+  }
+}
+
+spec fn known_value(value: Value, factor: Factor) -> Value {
+  if factor.values.has(value) {
+    value
+  } else {
+    factor.values.first_where(it => it.is_valid) else value
+  }
 }
 
 // The second rule, without the planner's own words: for every case and every rule, there's a

@@ -70,6 +70,7 @@ pub fn search(choices: Choices, rules: [Rule], edit steps_left: Int) -> Outcome 
   }
 
   claim if result is :gave_up { steps_left <= 0 }
+  decreases in_play(choices, rules)
 
   if choices.any(values => values.is_empty()) { return :impossible }
   row = choices.map(values => values[0])

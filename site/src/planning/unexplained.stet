@@ -1,7 +1,7 @@
 // What numbers that nobody has explained could make possible. No rule is about such a number, so a
 // row that had one for some input would break none of the rules that mention that input.
 import ./model { Factor, Model, Rule, Target, meets }
-import ./search { find_row, is_impossible }
+import ./search { are_few, find_row, is_impossible }
 
 // A row could have an unexplained number for this input, and still try the target.
 pub fn is_open(input: Size, model: Model, target: Target) -> Bool {
@@ -40,6 +40,7 @@ pub spec fn is_firm(rule: Rule, model: Model, target: Target) -> Bool {
 
 pub fn firm_rules(model: Model, target: Target) -> List<Rule> {
   claim every rule in result { model.rules.has(rule) and is_firm(rule, model, target) }
+  claim if are_few(model.rules) { are_few(result) }
 
   rules_despite(open_inputs(model, target), model)
 }
