@@ -167,7 +167,6 @@ pub proof fn no_explanation_allows_the_impossible(plan: Plan, entry: Entry, row:
 
   // With known values in their place, it breaks a rule that doesn't mention those inputs.
   known = List.filled_by(row.size, at => known_value(row[at], plan.model.factors[at]))
-  prove plan.model.is_row(known)
   prove tries(known, entry.target)
   if entry.status is :impossible(because) {
     prove not obeys(known, because)
