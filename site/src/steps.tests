@@ -116,6 +116,15 @@ pub fn open_file(contents: [u8]) -> BrowserTab {
   tab
 }
 
+// Opens it as the only work that the browser has saved.
+pub fn open_stored(project: [u8]) -> BrowserTab {
+  tab = open_blank_tab()
+  tab.store(:local, "projects", "\{\"projects\":[[1,{project.utf8_lossy()}]],\"next_id\":2}")
+  tab.visit("/?feature=1&show=checklist")
+  wait_for_plan(tab)
+  tab
+}
+
 // Takes the steps in another tab, as if this one were asleep and didn't hear of them.
 pub fn while_asleep(tab: BrowserTab, steps: fn(BrowserTab)) {
   other = open_blank_tab(browser: "elsewhere")

@@ -1,8 +1,8 @@
 import csv
-import test_tabs { BrowserTab, css, open_blank_tab }
+import test_tabs { BrowserTab, css }
 import ../steps {
-  cases, copied_markdown, enter, go_to, open_example, open_file, pass_first, revisit_values, reword,
-  tally, wait_for_plan, while_asleep,
+  cases, copied_markdown, enter, go_to, open_example, open_file, open_stored, pass_first,
+  revisit_values, reword, tally, wait_for_plan, while_asleep,
 }
 
 with test_tabs
@@ -105,14 +105,6 @@ test "a failure keeps its note, and comes back with the wording" {
   enter(tab, "New name", "Total")
   go_to(tab, "Checklist")
   expect tally(tab) == "4 passed · 1 failed · 16 to go"
-}
-
-fn open_stored(project: [u8]) -> BrowserTab {
-  tab = open_blank_tab()
-  tab.store(:local, "projects", "\{\"projects\":[[1,{project.utf8_lossy()}]],\"next_id\":2}")
-  tab.visit("/?feature=1&show=checklist")
-  wait_for_plan(tab)
-  tab
 }
 
 test "a mark in older work was made under the answers that were saved with it" {

@@ -9,6 +9,11 @@ const most_listed = 8
 
 pub view StopEarly(project: Project, model: Model, items: [Item], forecast: Forecast) {
   pace = project.minutes_per_case
+  counted = if workspace.is_stopping_now {
+    items.count(item => item.is_run())
+  } else {
+    forecast.stop_after
+  }
 
   fn stop_after(count: Int) {
     set_time(Minutes.of(count * project.minutes_per_case) else return, project.minutes_per_case)
@@ -38,7 +43,7 @@ pub view StopEarly(project: Project, model: Model, items: [Item], forecast: Fore
       />
       <div class="under-slider">
         <span id="stop-time">
-          "{forecast.stop_after} of {items.size.with_noun("case", "cases")}, {duration_text(forecast.stop_after * pace)}"
+          "{counted} of {items.size.with_noun("case", "cases")}, {duration_text(counted * pace)}"
         </span>
         <label class.unticked={not workspace.is_stopping_now}>
           <input

@@ -1,8 +1,8 @@
 import random
 import test_tabs { BrowserTab, css }
 import ../steps {
-  add_choice, add_input, cases, copied_markdown, enter, go_to, lines_under, open_example,
-  pass_first, reword, start, wait_for_plan,
+  add_choice, add_input, cases, copied_markdown, enter, go_to, lines_under, open_example, open_file,
+  open_stored, pass_first, question, reword, start, tally, wait_for_plan,
 }
 
 with test_tabs
@@ -180,4 +180,44 @@ test "whatever she marks, ticks or times, the checklist, Pairs and the Markdown 
     expect_agreement(tab)
     go_to(tab, "Checklist")
   }
+}
+
+// The example with cases 2, 3 and 4 passed, as it was saved before there were conditions.
+const three_passed: [u8] = embed "../older_work/three_passed.json"
+
+const cases_then: List<Text> = [
+  "$50.00, US, Pickup, Cash, 10% off, Member",
+  "$0.01, Canada, Standard, Card, None, Guest",
+  "$49.99, Germany, Express, PayPal, None, Member",
+  "$2000.00, Canada, Express, Card, 10% off, Member",
+  "$0.00, US, Standard, Card, None, Guest",
+  "$5000.00, US, Standard, Card, None, Guest",
+  "$0.01, US, Standard, Expired card, None, Guest",
+  "$0.01, Germany, Standard, PayPal, 10% off, Member",
+  "$2000.00, US, Pickup, Cash, None, Guest",
+  "$50.00, Canada, Express, PayPal, None, Guest",
+  "$0.01, Antarctica, Standard, Card, None, Guest",
+  "$0.01, US, Standard, Card, Already used, Member",
+  "$49.99, Canada, Standard, Card, 10% off, Member",
+  "$50.00, Germany, Standard, Card, None, Guest",
+  "$49.99, US, Pickup, Cash, None, Guest",
+  "$2000.00, US, Standard, PayPal, None, Guest",
+  "$0.01, US, Pickup, Card, None, Guest",
+  "$0.01, US, Express, Card, None, Guest",
+  "$0.01, US, Pickup, Cash, None, Guest",
+  "$2000.00, Germany, Standard, Card, None, Guest",
+  "$0.01, US, Pickup, PayPal, None, Guest",
+]
+
+test "older work opens as it was, and stopping now counts its cases below one that wasn't run" {
+  tab = if each(true, false) { open_file(three_passed) } else { open_stored(three_passed) }
+  expect cases(tab).map(case => case.join(", ")) == cases_then
+  expect tally(tab) == "3 passed · 0 failed · 18 to go"
+  expect tab.texts(css("#stop-time")) == ["12 of 21 cases, 2 h"]
+  tab.click("If I stop now")
+  expect tab.texts(css("#stop-time")) == ["3 of 21 cases, 30 min"] and percent(tab) == ["49%"]
+  tab.click("Case 21 failed")
+  expect tab.texts(css("#stop-time")) == ["4 of 21 cases, 40 min"]
+  go_to(tab, "Interview")
+  expect question(tab) == "That's enough to test Checkout."
 }
