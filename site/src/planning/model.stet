@@ -2,6 +2,10 @@
 // combinations that can't occur. The words that the claims are written in are defined here.
 import json { Json }
 
+// A case only has known values. The search also tries a number that nobody has explained, to see
+// what an explanation could allow.
+pub type Presence = known | unexplained
+
 // One concrete thing to enter, such as "Express" or "49.99".
 pub data Value {
   // Its position among all of the model's values.
@@ -15,7 +19,14 @@ pub data Value {
   behavior: Text = "",
   is_valid: Bool = true,
   risk: Int = 1,
+  presence: Presence = :known,
 }
+
+pub fn unexplained_at(input: Size) -> Value {
+  Value { input, part: 0, text: "", risk: 0, presence: :unexplained }
+}
+
+pub fn Value.is_in(self, parts: [Int]) -> Bool { @presence == :known and parts.has(@part) }
 
 // A combination that can't occur. Each condition lists some parts of one input, and a case breaks
 // the rule if it has a value from every condition.
@@ -27,7 +38,7 @@ pub data Factor { id: Int, name: Text, values: List<Value>, unexplained: List<Te
 
 pub type Model { pub readonly factors: List<Factor>, pub readonly rules: List<Rule> }
   claim every at, factor in @factors {
-    every value in factor.values { value.input == at }
+    every value in factor.values { value.input == at and value.presence == :known }
   }
 
 // Fills in each value's `index` and `input`.
@@ -38,7 +49,7 @@ pub fn Model.new(factors: [Factor], rules: [Rule]) -> Model {
   var numbered = List<Factor>(), start = 0
   for input, factor in factors {
     values = List.filled_by(factor.values.size, at => {
-      Value { ..factor.values[at], index: start + at, input }
+      Value { ..factor.values[at], index: start + at, input, presence: :known }
     })
 
     start += values.size
@@ -54,14 +65,14 @@ pub spec fn is_renumbered(numbered: Factor, given: Factor) -> Bool {
     and numbered.unexplained == given.unexplained
     and numbered.values.size == given.values.size
     and every at, value in numbered.values {
-      value == Value { ..given.values[at], index: value.index, input: value.input }
+      value == Value { ..given.values[at], index: value.index, input: value.input, presence: :known }
     }
 }
 
 // Something that a case ought to try. It's a pair of values, or one value if both are the same.
 pub data Target { first: Value, second: Value }
 
-pub fn meets(row: [Value], condition: [Int]) -> Bool { row.any(value => condition.has(value.part)) }
+pub fn meets(row: [Value], condition: [Int]) -> Bool { row.any(value => value.is_in(condition)) }
 
 pub fn breaks(row: [Value], rule: Rule) -> Bool {
   rule.conditions.all(condition => meets(row, condition))
@@ -80,6 +91,13 @@ pub fn Model.is_row(self, row: [Value]) -> Bool {
   }
 
   true
+}
+
+// The same, except that the `open` inputs may have unexplained numbers.
+pub spec fn Model.could_be_row(self, row: [Value], open: [Size]) -> Bool {
+  row.size == @factors.size and every at, value in row {
+    @factors[at].values.has(value) or (open.has(at) and value == unexplained_at(at))
+  }
 }
 
 pub fn Model.values(self) -> List<Value> { @factors.flat_map(factor => factor.values) }

@@ -80,7 +80,7 @@ pub fn error_rows(model: Model, kept: [List<Value>]) -> List<List<Value>> {
   var rows = List<List<Value>>()
   for fault in model.values() {
     if fault.is_valid or kept.any(row => row.has(fault)) { continue }
-    choices = choices_for(model, Target { first: fault, second: fault })
+    choices = choices_for(model, Target { first: fault, second: fault }, [])
     plain_first = choices.map(values => values.sorted_by(value => value.risk))
     var steps_left = usual_patience
     if search(plain_first, model.rules, edit steps_left) is :found(row) { rows.push(row) }

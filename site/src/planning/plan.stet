@@ -2,7 +2,7 @@
 // Whatever proposes the cases needs no proof, since a row only gets in here if it's sound.
 import ./model { Factor, Model, Rule, Target, Value, is_complete, meets, obeys, tries }
 import ./search { find_row, is_impossible }
-import ./unexplained { firm_rules, inputs_to_explain, is_firm, would_allow }
+import ./unexplained { inputs_to_explain, open_inputs, would_allow }
 
 // An ordinary case has no invalid value, and an error case has one.
 pub type Case { pub readonly values: List<Value> }
@@ -50,21 +50,21 @@ spec fn is_true(status: Status, target: Target, model: Model, cases: [Case]) -> 
       and every before in 0..at { not tries(cases[before].values, target) }
     :impossible(because) => are_enough(because, model, target)
     :unexplained(inputs) =>
-      is_impossible(model, target, model.rules) and would_allow(inputs, model, target)
+      is_impossible(model, target, model.rules, []) and would_allow(inputs, model, target)
     :uncovered => every case in cases { not tries(case.values, target) }
   }
 }
 
 // These rules were all stated, and they're enough to rule the target out, whatever is explained.
 spec fn are_enough(rules: [Rule], model: Model, target: Target) -> Bool {
-  (every rule in rules { model.rules.has(rule) and is_firm(rule, model, target) })
-    and is_impossible(model, target, rules)
+  (every rule in rules { model.rules.has(rule) })
+    and is_impossible(model, target, rules, open_inputs(model, target))
 }
 
 // One search didn't rule the target out, or the other couldn't tell what an explanation would do.
 pub spec fn is_in_doubt(target: Target, model: Model, patience: Int) -> Bool {
   find_row(model, target, model.rules, patience) is not :impossible
-    or find_row(model, target, firm_rules(model, target), patience) is :gave_up
+    or find_row(model, target, model.rules, patience, open: open_inputs(model, target)) is :gave_up
 }
 
 pub fn Plan.new(take model: Model, proposed: [List<Value>], patience: Int) -> Plan {
@@ -97,9 +97,8 @@ fn status_of(target: Target, model: Model, cases: [Case], patience: Int) -> Stat
 
   if cases.find_where(case => tries(case.values, target)) is some(at) { return :covered(at) }
   if find_row(model, target, model.rules, patience) is not :impossible { return :uncovered }
-  firm = firm_rules(model, target)
-  match find_row(model, target, firm, patience) {
-    :impossible => :impossible(rules_to_blame(target, model, firm, patience))
+  match find_row(model, target, model.rules, patience, open: open_inputs(model, target)) {
+    :impossible => :impossible(rules_to_blame(target, model, model.rules, patience))
     :found(_) => :unexplained(inputs_to_explain(target, model, patience))
     :gave_up => :uncovered
   }
@@ -110,14 +109,15 @@ fn rules_to_blame(target: Target, model: Model, rules: [Rule], patience: Int) ->
   proved require are_enough(rules, model, target)
   claim are_enough(result, model, target)
 
+  open = open_inputs(model, target)
   for rule in rules {
-    if find_row(model, target, [rule], patience) is :impossible { return [rule] }
+    if find_row(model, target, [rule], patience, open: open) is :impossible { return [rule] }
   }
 
   var blamed: List<Rule> = rules
   for rule in rules {
     fewer = blamed.filter(other => other.id != rule.id)
-    if find_row(model, target, fewer, patience) is :impossible { blamed = fewer }
+    if find_row(model, target, fewer, patience, open: open) is :impossible { blamed = fewer }
   }
 
   blamed

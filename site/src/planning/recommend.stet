@@ -5,7 +5,7 @@ import ./plan { Plan, is_in_doubt, is_sound }
 import ./risk { is_ordinary, riskiest_first }
 import ./search { are_few, find_row, usual_patience }
 import ./shrinking { shrunk }
-import ./unexplained { firm_rules }
+import ./unexplained { open_inputs }
 
 // Nobody runs more than this by hand. Whatever doesn't fit is listed as uncovered.
 const most_rows = 300
@@ -56,7 +56,8 @@ spec fn ordinary_count(rows: [List<Value>]) -> Int {
 
 spec fn gives_up_on(target: Target, model: Model) -> Bool {
   find_row(model, target, model.rules, usual_patience) is :gave_up
-    or find_row(model, target, firm_rules(model, target), usual_patience) is :gave_up
+    or find_row(model, target, model.rules, usual_patience, open: open_inputs(model, target))
+      is :gave_up
 }
 
 // A short list to follow the `kept` rows, in order of risk. Nothing is proved of it.

@@ -3,7 +3,7 @@
 // The search takes the first choice for each input. If that row breaks a rule, any good row has to
 // miss one of the rule's conditions, so it strikes out each condition in turn and looks again.
 // Inputs that no rule mentions therefore cost nothing.
-import ./model { Model, Rule, Target, Value, breaks, meets, obeys, tries }
+import ./model { Model, Rule, Target, Value, breaks, meets, obeys, tries, unexplained_at }
 
 // The problem is as hard as SAT, so a search gives up after this many steps.
 pub const usual_patience = 2000
@@ -17,10 +17,11 @@ pub spec fn is_among(row: [Value], choices: Choices) -> Bool {
   row.size == choices.size and every at in 0..row.size { choices[at].has(row[at]) }
 }
 
-// No row of the model tries the target without breaking one of these rules.
-pub spec fn is_impossible(model: Model, target: Target, rules: [Rule]) -> Bool {
+// No row tries the target without breaking one of these rules, even with unexplained numbers for
+// the `open` inputs.
+pub spec fn is_impossible(model: Model, target: Target, rules: [Rule], open: [Size]) -> Bool {
   every row: List<Value> {
-    not (model.is_row(row) and tries(row, target) and obeys(row, rules))
+    not (model.could_be_row(row, open) and tries(row, target) and obeys(row, rules))
   }
 }
 
@@ -31,21 +32,34 @@ spec fn are_narrow(rules: [Rule]) -> Bool {
   every rule in rules { rule.conditions.size <= 3 }
 }
 
-pub fn find_row(model: Model, target: Target, rules: [Rule], patience: Int) -> Outcome {
-  claim if result is :impossible { is_impossible(model, target, rules) }
-  claim if result is :found(row) { model.is_row(row) and obeys(row, rules) }
+pub fn find_row(
+  model: Model,
+  target: Target,
+  rules: [Rule],
+  patience: Int,
+  open: [Size] = [],
+) -> Outcome {
+  claim if result is :impossible { is_impossible(model, target, rules, open) }
+  claim if result is :found(row) { model.could_be_row(row, open) and obeys(row, rules) }
   claim if result is :found(row) and model.has_target(target) { tries(row, target) }
   claim if are_few(rules) and patience >= 2000 { result is not :gave_up }
 
-  proof few_rules_take_few_steps(in_play(choices_for(model, target), rules))
+  proof few_rules_take_few_steps(in_play(choices_for(model, target, open), rules))
   var steps_left = patience
-  search(choices_for(model, target), rules, edit steps_left)
+  search(choices_for(model, target, open), rules, edit steps_left)
 }
 
-pub fn choices_for(model: Model, target: Target) -> Choices {
+pub fn choices_for(model: Model, target: Target, open: [Size]) -> Choices {
   var choices = Choices()
   for at, factor in model.factors {
-    choices.push(factor.values.filter(value => suits(value, at, target)))
+    var values = factor.values.filter(value => suits(value, at, target))
+
+    // No rule is about an unexplained number, so it's the likeliest to do.
+    if open.has(at) and suits(unexplained_at(at), at, target) {
+      values.insert(0, unexplained_at(at))
+    }
+
+    choices.push(values)
   }
 
   choices
@@ -112,13 +126,13 @@ fn without(choices: Choices, condition: [Int]) -> Choices {
 
   claim is_struck_out(result, choices, condition)
 
-  choices.map(values => values.filter(value => not condition.has(value.part)))
+  choices.map(values => values.filter(value => not value.is_in(condition)))
 }
 
 // Counts the rule's conditions that can be struck out without leaving an input with no value.
 fn ways_out(choices: Choices, rule: Rule) -> Int {
   rule.conditions.count(condition => {
-    choices.all(values => values.any(value => not condition.has(value.part)))
+    choices.all(values => values.any(value => not value.is_in(condition)))
   })
 }
 
@@ -138,7 +152,7 @@ spec fn can_break(choices: Choices, rule: Rule) -> Bool {
 
 spec fn is_struck_out(fewer: Choices, choices: Choices, condition: [Int]) -> Bool {
   fewer.size == choices.size and every at, values in fewer {
-    every value in values { choices[at].has(value) and not condition.has(value.part) }
+    every value in values { choices[at].has(value) and not value.is_in(condition) }
   }
 }
 
