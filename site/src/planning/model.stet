@@ -1,10 +1,11 @@
 // What the planner knows about a feature: the concrete values that each input can take, and the
 // combinations that can't occur. The words that the claims are written in are defined here.
 import json { Json }
+import ./bans { Ban, bans_of }
 
-// A case only has known values. The search also tries a number that nobody has explained, to see
-// what an explanation could allow.
-pub type Presence = known | unexplained
+// A case has a known value for each input that applies, and any other is absent. The search also
+// tries a number that nobody has explained, to see what an explanation could allow.
+pub type Presence = known | absent | unexplained
 
 // One concrete thing to enter, such as "Express" or "49.99".
 pub data Value {
@@ -22,10 +23,16 @@ pub data Value {
   presence: Presence = :known,
 }
 
+// This only holds an input's place in a row. It's not one of the model's values.
+pub fn absent_at(input: Size) -> Value {
+  Value { input, part: 0, text: "doesn't apply", risk: 0, presence: :absent }
+}
+
 pub fn unexplained_at(input: Size) -> Value {
   Value { input, part: 0, text: "", risk: 0, presence: :unexplained }
 }
 
+pub fn Value.is_set(self) -> Bool { @presence != :absent }
 pub fn Value.is_in(self, parts: [Int]) -> Bool { @presence == :known and parts.has(@part) }
 
 // A combination that can't occur. Each condition lists some parts of one input, and a case breaks
@@ -34,9 +41,24 @@ pub data Rule { key id: Int, conditions: List<List<Int>>, reason: Text = "" }
 pub Rule is Json
 
 // `unexplained` names the input's unknown ranges and gaps, as in "10 or more". They have no values.
-pub data Factor { id: Int, name: Text, values: List<Value>, unexplained: List<Text> = [] }
+pub data Factor {
+  id: Int,
+  name: Text,
+  values: List<Value>,
+  unexplained: List<Text> = [],
+  only_when: Condition = [],
+}
 
-pub type Model { pub readonly factors: List<Factor>, pub readonly rules: List<Rule> }
+// When an input applies. Each clause lists some parts of another input, and the condition holds if a
+// case has a value from every clause. So an input that has no clauses always applies.
+pub type Condition = List<List<Int>>
+
+pub type Model {
+  pub readonly factors: List<Factor>,
+  pub readonly rules: List<Rule>,
+  pub readonly bans: List<Ban>,
+}
+  claim @bans == bans_of(@factors, @rules)
   claim every at, factor in @factors {
     every value in factor.values { value.input == at and value.presence == :known }
   }
@@ -56,13 +78,14 @@ pub fn Model.new(factors: [Factor], rules: [Rule]) -> Model {
     numbered.push(Factor { ..factor, values })
   }
 
-  Model { factors: numbered, rules }
+  Model { bans: bans_of(numbered, rules), factors: numbered, rules }
 }
 
 pub spec fn is_renumbered(numbered: Factor, given: Factor) -> Bool {
   numbered.id == given.id
     and numbered.name == given.name
     and numbered.unexplained == given.unexplained
+    and numbered.only_when == given.only_when
     and numbered.values.size == given.values.size
     and every at, value in numbered.values {
       value == Value { ..given.values[at], index: value.index, input: value.input, presence: :known }
@@ -80,14 +103,42 @@ pub fn breaks(row: [Value], rule: Rule) -> Bool {
 
 pub fn obeys(row: [Value], rules: [Rule]) -> Bool { rules.all(rule => not breaks(row, rule)) }
 
-// Whether the row has exactly one of the model's values for each input, in order.
+pub fn holds(condition: [List<Int>], row: [Value]) -> Bool {
+  condition.all(clause => meets(row, clause))
+}
+
+// The row breaks no rule, and sets each input exactly when its condition holds.
+pub fn Model.allows(self, row: [Value]) -> Bool {
+  obeys(row, @rules) and row.all(value => value.is_set() == holds(@factors[value.input].only_when, row))
+}
+
+// The same for one input, in a row that may have unexplained numbers. Nobody knows whether one of
+// those meets a clause about its input, so it may count either way.
+pub spec fn could_follow(row: [Value], input: Size, factors: [Factor]) -> Bool {
+  if row[input].is_set() {
+    every clause in factors[input].only_when {
+      meets(row, clause) or any at, factor in factors {
+        row[at].presence == :unexplained and meets(factor.values, clause)
+      }
+    }
+  } else {
+    not holds(factors[input].only_when, row)
+  }
+}
+
+// Whether it's one of that input's values, or its absence if it has a condition.
+pub fn Model.offers(self, input: Size, value: Value) -> Bool {
+  @factors[input].values.has(value)
+    or (not @factors[input].only_when.is_empty() and value == absent_at(input))
+}
+
+// Whether the row has exactly one thing for each input, in order.
 pub fn Model.is_row(self, row: [Value]) -> Bool {
-  claim result
-    == (row.size == @factors.size and every at in 0..row.size { @factors[at].values.has(row[at]) })
+  claim result == (row.size == @factors.size and every at in 0..row.size { @offers(at, row[at]) })
 
   if row.size != @factors.size { return false }
   for at, value in row {
-    if not @factors[at].values.has(value) { return false }
+    if not @offers(at, value) { return false }
   }
 
   true
@@ -96,9 +147,11 @@ pub fn Model.is_row(self, row: [Value]) -> Bool {
 // The same, except that the `open` inputs may have unexplained numbers.
 pub spec fn Model.could_be_row(self, row: [Value], open: [Size]) -> Bool {
   row.size == @factors.size and every at, value in row {
-    @factors[at].values.has(value) or (open.has(at) and value == unexplained_at(at))
+    @offers(at, value) or (open.has(at) and value == unexplained_at(at))
   }
 }
+
+pub fn Model.has_conditions(self) -> Bool { @factors.any(factor => not factor.only_when.is_empty()) }
 
 pub fn Model.values(self) -> List<Value> { @factors.flat_map(factor => factor.values) }
 

@@ -1,6 +1,9 @@
 // A list of cases, and an account of every pair. The rules of SPEC.md are claims on these types.
 // Whatever proposes the cases needs no proof, since a row only gets in here if it's sound.
-import ./model { Factor, Model, Rule, Target, Value, is_complete, meets, obeys, tries }
+import ./bans { Ban, Grounds, grounds_of }
+import ./model {
+  Factor, Model, Target, Value, could_follow, holds, is_complete, meets, obeys, tries,
+}
 import ./search { find_row, is_impossible }
 import ./unexplained { inputs_to_explain, open_inputs, would_allow }
 
@@ -21,7 +24,7 @@ pub fn Case.fault(self) -> Value? {
 
 pub type Status =
   | covered(first_case: Size)
-  | impossible(because: List<Rule>)
+  | impossible(because: Grounds)
   // No case can try it, but the rules would allow it with these inputs' unexplained numbers.
   | unexplained(inputs: List<Size>)
   // No case tries it, and it wasn't shown to be impossible.
@@ -34,10 +37,8 @@ pub type Plan {
   pub readonly cases: List<Case>,
   pub readonly entries: List<Entry>,
 }
-  // No case breaks a rule. That goes for the error cases too.
-  claim every case in @cases {
-    @model.is_row(case.values) and obeys(case.values, @model.rules)
-  }
+  // No case breaks a rule or a condition. That goes for the error cases too.
+  claim every case in @cases { @model.is_row(case.values) and @model.allows(case.values) }
   // Every value and every pair has an entry, and what the entry says is true.
   claim is_complete(@entries.map(entry => entry.target), @model)
   claim every entry in @entries { @model.has_target(entry.target) }
@@ -50,21 +51,30 @@ spec fn is_true(status: Status, target: Target, model: Model, cases: [Case]) -> 
       and every before in 0..at { not tries(cases[before].values, target) }
     :impossible(because) => are_enough(because, model, target)
     :unexplained(inputs) =>
-      is_impossible(model, target, model.rules, []) and would_allow(inputs, model, target)
+      is_impossible(model, target, model.bans, []) and would_allow(inputs, model, target)
     :uncovered => every case in cases { not tries(case.values, target) }
   }
 }
 
-// These rules were all stated, and they're enough to rule the target out, whatever is explained.
-spec fn are_enough(rules: [Rule], model: Model, target: Target) -> Bool {
-  (every rule in rules { model.rules.has(rule) })
-    and is_impossible(model, target, rules, open_inputs(model, target))
+// These rules and conditions were all stated, and they're enough to rule the target out, whatever
+// is explained.
+spec fn are_enough(grounds: Grounds, model: Model, target: Target) -> Bool {
+  (every rule in grounds.rules { model.rules.has(rule) })
+    and (every input in grounds.conditions {
+      input < model.factors.size and not model.factors[input].only_when.is_empty()
+    })
+    and every row: List<Value> {
+      if model.could_be_row(row, open_inputs(model, target)) and tries(row, target) {
+        not obeys(row, grounds.rules)
+          or any input in grounds.conditions { not could_follow(row, input, model.factors) }
+      }
+    }
 }
 
 // One search didn't rule the target out, or the other couldn't tell what an explanation would do.
 pub spec fn is_in_doubt(target: Target, model: Model, patience: Int) -> Bool {
-  find_row(model, target, model.rules, patience) is not :impossible
-    or find_row(model, target, model.rules, patience, open: open_inputs(model, target)) is :gave_up
+  find_row(model, target, model.bans, patience) is not :impossible
+    or find_row(model, target, model.bans, patience, open: open_inputs(model, target)) is :gave_up
 }
 
 pub fn Plan.new(take model: Model, proposed: [List<Value>], patience: Int) -> Plan {
@@ -87,7 +97,7 @@ pub fn Plan.new(take model: Model, proposed: [List<Value>], patience: Int) -> Pl
 }
 
 pub fn is_sound(row: [Value], model: Model) -> Bool {
-  model.is_row(row) and obeys(row, model.rules) and row.count(value => not value.is_valid) <= 1
+  model.is_row(row) and model.allows(row) and row.count(value => not value.is_valid) <= 1
 }
 
 fn status_of(target: Target, model: Model, cases: [Case], patience: Int) -> Status {
@@ -96,27 +106,28 @@ fn status_of(target: Target, model: Model, cases: [Case], patience: Int) -> Stat
   claim if result is :uncovered { is_in_doubt(target, model, patience) }
 
   if cases.find_where(case => tries(case.values, target)) is some(at) { return :covered(at) }
-  if find_row(model, target, model.rules, patience) is not :impossible { return :uncovered }
-  match find_row(model, target, model.rules, patience, open: open_inputs(model, target)) {
-    :impossible => :impossible(rules_to_blame(target, model, model.rules, patience))
+  if find_row(model, target, model.bans, patience) is not :impossible { return :uncovered }
+  match find_row(model, target, model.bans, patience, open: open_inputs(model, target)) {
+    :impossible => :impossible(grounds_of(bans_to_blame(target, model, patience)))
     :found(_) => :unexplained(inputs_to_explain(target, model, patience))
     :gave_up => :uncovered
   }
 }
 
-// Narrows the rules down to a few that a person can check.
-fn rules_to_blame(target: Target, model: Model, rules: [Rule], patience: Int) -> List<Rule> {
-  proved require are_enough(rules, model, target)
-  claim are_enough(result, model, target)
+// Narrows the bans down to a few that a person can check.
+fn bans_to_blame(target: Target, model: Model, patience: Int) -> List<Ban> {
+  proved require is_impossible(model, target, model.bans, open_inputs(model, target))
+  claim every ban in result { model.bans.has(ban) }
+  claim is_impossible(model, target, result, open_inputs(model, target))
 
   open = open_inputs(model, target)
-  for rule in rules {
-    if find_row(model, target, [rule], patience, open: open) is :impossible { return [rule] }
+  for ban in model.bans {
+    if find_row(model, target, [ban], patience, open: open) is :impossible { return [ban] }
   }
 
-  var blamed: List<Rule> = rules
-  for rule in rules {
-    fewer = blamed.filter(other => other.id != rule.id)
+  var blamed = model.bans
+  for ban in model.bans {
+    fewer = blamed.filter(other => other != ban)
     if find_row(model, target, fewer, patience, open: open) is :impossible { blamed = fewer }
   }
 
@@ -124,7 +135,7 @@ fn rules_to_blame(target: Target, model: Model, rules: [Rule], patience: Int) ->
 }
 
 // The first rule of SPEC.md, in its own words: any two valid values of different inputs meet in an
-// ordinary case, or meet in no row that obeys the rules, or are listed as uncovered.
+// ordinary case, or meet in no row that the model allows, or are listed as uncovered.
 pub proof fn every_pair_is_accounted_for(plan: Plan, first: Value, second: Value) {
   require first.is_valid and second.is_valid
   require first.input < second.input < plan.model.factors.size
@@ -133,7 +144,7 @@ pub proof fn every_pair_is_accounted_for(plan: Plan, first: Value, second: Value
   claim (any case in plan.cases { is_ordinary_with(case.values, first, second) })
     or (every row: List<Value> {
       if plan.model.is_row(row) and is_ordinary_with(row, first, second) {
-        not obeys(row, plan.model.rules)
+        not plan.model.allows(row)
       }
     })
     or plan.entries.has(Entry { target: Target { first, second }, status: :uncovered })
@@ -169,8 +180,8 @@ pub proof fn no_explanation_allows_the_impossible(plan: Plan, entry: Entry, row:
   known = List.filled_by(row.size, at => known_value(row[at], plan.model.factors[at]))
   prove tries(known, entry.target)
   if entry.status is :impossible(because) {
-    prove not obeys(known, because)
-    prove every rule in because {
+    prove not obeys(known, because.rules)
+    prove every rule in because.rules {
       every condition in rule.conditions {
         if meets(known, condition) { meets(row, condition) }
       }

@@ -68,6 +68,7 @@ pub fn suspects(failed: Case, passed: [Case]) -> List<Target> {
   for at, second in failed.values {
     for first in failed.values[..at + 1] {
       target = Target { first, second }
+      if not (first.is_set() and second.is_set()) { continue }
       if not passed.any(case => tries(case.values, target)) { found.push(target) }
     }
   }
@@ -76,18 +77,23 @@ pub fn suspects(failed: Case, passed: [Case]) -> List<Target> {
   if alone.is_empty() { found } else { alone }
 }
 
-// The values that the rules leave no way to try.
+// The values that the rules and conditions leave no way to try.
 pub fn unusable_values(plan: Plan) -> List<Value> {
   plan.entries
     .filter(entry => not entry.target.is_pair() and not is_wanted(entry))
     .map(entry => entry.target.first)
 }
 
-// The pairs of usable values that it takes more than one rule to forbid.
+// The pairs of usable values that it takes a rule and something more to forbid. Conditions alone
+// are meant to keep inputs apart, so what follows from just those is no surprise.
 pub fn implied_pairs(plan: Plan) -> List<Target> {
   unusable = unusable_values(plan)
   plan.entries
-    .filter(entry => entry.status is :impossible(because) and because.size > 1)
+    .filter(
+      entry => entry.status is :impossible(because)
+        and because.count() > 1
+        and not because.rules.is_empty()
+    )
     .map(entry => entry.target)
     .filter(target => not unusable.has(target.first) and not unusable.has(target.second))
 }

@@ -1,4 +1,5 @@
-import ./samples { model_of, target_of }
+import ./model { absent_at }
+import ./samples { model_of, only_when, target_of }
 import ./search { usual_patience }
 
 // With two inputs whose values all have a risk of 1, a value weighs 6 and a pair weighs 2.
@@ -35,4 +36,10 @@ test "a failure is laid to a value that has never passed, or else to a pair" {
   cases = plan_of([], [[0, 10], [0, 11], [1, 10]]).cases
   expect suspects(cases[0], cases[1..2]).map(parts_of) == [(10, 10)]
   expect suspects(cases[0], cases[1..]).map(parts_of) == [(0, 10)]
+}
+
+test "an input that doesn't apply isn't suspected" {
+  model = only_when(model_of([2, 1]), 1, [[1]])
+  row = [target_of(model, 0, 0).first, absent_at(1)]
+  expect suspects(Plan(model, [row], usual_patience).cases[0], []).map(parts_of) == [(0, 0)]
 }

@@ -17,11 +17,11 @@ pub fn recommend(model: Model, already_run: [List<Value>] = []) -> Plan {
   claim already_run.filter(row => is_sound(row, model)).is_prefix_of(rows_of(result))
 
   // Apart from what waits for an explanation, nothing is left uncovered unless the list is full, or
-  // the rules are too many to search. An invalid value doesn't wait for room.
+  // the rules and conditions are too many to search. An invalid value doesn't wait for room.
   claim every entry in result.entries {
     if entry.status is :uncovered {
       (entry.target.first.is_valid and is_full(result, already_run))
-        or (not are_few(model.rules) and gives_up_on(entry.target, model))
+        or (not are_few(model.bans) and gives_up_on(entry.target, model))
     }
   }
 
@@ -55,8 +55,8 @@ spec fn ordinary_count(rows: [List<Value>]) -> Int {
 }
 
 spec fn gives_up_on(target: Target, model: Model) -> Bool {
-  find_row(model, target, model.rules, usual_patience) is :gave_up
-    or find_row(model, target, model.rules, usual_patience, open: open_inputs(model, target))
+  find_row(model, target, model.bans, usual_patience) is :gave_up
+    or find_row(model, target, model.bans, usual_patience, open: open_inputs(model, target))
       is :gave_up
 }
 
@@ -93,7 +93,7 @@ fn completed(given: [List<Value>], model: Model, limit: Int) -> List<List<Value>
 
     if target.first.is_valid and ordinary >= limit { continue }
     if rows.any(row => tries(row, target)) { continue }
-    :found(row) = find_row(model, target, model.rules, usual_patience) else continue
+    :found(row) = find_row(model, target, model.bans, usual_patience) else continue
     if is_ordinary(row) { ordinary += 1 }
     rows.push(row)
   }
@@ -108,12 +108,12 @@ fn completed(given: [List<Value>], model: Model, limit: Int) -> List<List<Value>
 spec fn is_dealt_with(target: Target, rows: [List<Value>], model: Model, limit: Int) -> Bool {
   (any row in rows { tries(row, target) })
     or (target.first.is_valid and ordinary_count(rows) >= limit)
-    or find_row(model, target, model.rules, usual_patience) is not :found(_)
+    or find_row(model, target, model.bans, usual_patience) is not :found(_)
 }
 
 spec fn is_excused(target: Target, rows: [List<Value>], model: Model, limit: Int) -> Bool {
   (target.first.is_valid and ordinary_count(rows) >= limit)
-    or (not are_few(model.rules) and gives_up_on(target, model))
+    or (not are_few(model.bans) and gives_up_on(target, model))
 }
 
 proof fn untried_is_excused(target: Target, rows: [List<Value>], model: Model, limit: Int) {

@@ -1,6 +1,7 @@
 import ./risk { risk_of }
 import ./samples {
-  InputSketch, RuleSketch, allowed_rows, has_cleanly, model_of, picked_rows, sketched,
+  InputSketch, RuleSketch, allowed_rows, has_cleanly, model_of, only_when, picked_rows, sketched,
+  with_conditions,
 }
 
 fn text_of(row: List<Value>) -> Text { row.map(value => value.text).join("+") }
@@ -15,9 +16,12 @@ test "whatever can be tried is, and the rest is called impossible" (
   others: List<InputSketch>,
   rules: List<RuleSketch>,
   picks: List<(u8, u8)>,
+  clauses: List<(u8, u8, u8)>,
+  ranks: u8,
 ) {
   set_time_limit(2m)
-  model = sketched(first, others, rules)
+  plain = sketched(first, others, rules)
+  model = if each(false, true) { with_conditions(plain, clauses, ranks) } else { plain }
   rows = allowed_rows(model, model.rules)
   run = if each(false, true) { picked_rows(model, picks) } else { [] }
   plan = recommend(model, run)
@@ -37,9 +41,12 @@ test "after the cases that were run, each tries something new, and no less risk 
   others: List<InputSketch>,
   rules: List<RuleSketch>,
   picks: List<(u8, u8)>,
+  clauses: List<(u8, u8, u8)>,
+  ranks: u8,
 ) {
   set_time_limit(2m)
-  model = sketched(first, others, rules)
+  plain = sketched(first, others, rules)
+  model = if each(false, true) { with_conditions(plain, clauses, ranks) } else { plain }
   run = if each(false, true) { picked_rows(model, picks) } else { [] }
   kept = still_fitting(run, allowed_rows(model, model.rules))
   rows = recommend(model, run).cases.map(case => case.values)
@@ -127,4 +134,24 @@ test "what the packer misses is added, while there's room" {
   model = model_of([2, 2], [[[1], [11]]], invalid: 1)
   expect completed([], model, 3).map(text_of) == ["0+10", "1+10", "2+10", "0+11", "0+12"]
   expect completed([], model, 2).map(text_of) == ["0+10", "1+10", "2+10", "0+12"]
+}
+
+test "a value with which no other input applies keeps its case" {
+  model = only_when(only_when(model_of([2, 2, 2]), 1, [[1]]), 2, [[1]])
+  expect proposed_rows(model, []).map(text_of).sorted()
+    == ["0+doesn't apply+doesn't apply", "1+10+20", "1+10+21", "1+11+20", "1+11+21"]
+}
+
+test "an input that only applies with an invalid value is only set in that error case" {
+  plan = recommend(only_when(model_of([1, 1], invalid: 1), 1, [[1]]))
+  expect plan.cases.map(case => text_of(case.values)) == ["0+doesn't apply", "1+10"]
+}
+
+test "a long chain of conditions has nothing uncovered" {
+  set_time_limit(2m)
+  var model = model_of(List.filled(12, 2))
+  for input in 0..11 { model = only_when(model, input, [[10 * input + 11]]) }
+
+  plan = recommend(model)
+  expect plan.cases.size == 13 and not plan.entries.any(entry => entry.status is :uncovered)
 }

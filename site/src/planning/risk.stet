@@ -44,9 +44,10 @@ fn untried_risk(row: [Value], tally: Tally, model: Model) -> Int {
 
   var total = 0
   for at, one in row {
+    if not one.is_set() { continue }
     if tally.count(one, one) == 0 { total += solo_risk(one, model) }
     for other in row[..at] {
-      if tally.count(one, other) == 0 { total += pair_risk(one, other) }
+      if other.is_set() and tally.count(one, other) == 0 { total += pair_risk(one, other) }
     }
   }
 

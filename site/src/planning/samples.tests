@@ -1,5 +1,5 @@
 // Small models for the planner's tests, and a way to list all of their rows.
-import ./model { Factor, Model, Rule, Target, Value }
+import ./model { Factor, Model, Rule, Target, Value, absent_at }
 
 type Few = Int where 0 <= it <= 3
 
@@ -39,6 +39,29 @@ pub fn sketched(first: InputSketch, others: [InputSketch], rules: [RuleSketch]) 
   }))
 }
 
+// The same model with conditions. Each clause is drawn as its input, another input and a mask of
+// that one's parts. An input only names those of a lower rank, which keeps out loops in any order.
+pub fn with_conditions(model: Model, clauses: [(u8, u8, u8)], ranks: u8) -> Model {
+  var factors = model.factors
+  for (one, other, mask) in clauses[..min(clauses.size, 6)] {
+    ranked = [one % factors.size, other % factors.size].sorted_by(at => (has_bit(ranks, at), at))
+    own = factors[ranked[0]].values.map(value => value.part)
+    is_named = factors[ranked[1]].only_when.any(clause => own.has(clause[0]))
+    if ranked[0] == ranked[1] or is_named { continue }
+    parts = own.filter(part => has_bit(mask, part % 10))
+    factors[ranked[1]].only_when.push(if parts.is_empty() { own[..1] } else { parts })
+  }
+
+  Model(factors, model.rules)
+}
+
+// The model, in which this input only applies when a row has one of the parts in each clause.
+pub fn only_when(model: Model, input: Size, clauses: [List<Int>]) -> Model {
+  var factors = model.factors
+  factors[input].only_when = clauses
+  Model(factors, model.rules)
+}
+
 // The two ends of a range have the low end's part, and so they share its rules and its risk.
 fn sketched_factor(input: Int, sketch: InputSketch) -> Factor {
   var factor = factor_of(input, sketch.extra_valid + 1, max(sketch.invalid - 1, 0))
@@ -75,17 +98,30 @@ pub fn target_of(model: Model, first: Int, second: Int) -> Target {
   }
 }
 
-// Every row that no rule forbids. This shares no code with the planner.
+// Every row that no rule forbids, and that sets just the inputs which apply. This shares no code
+// with the planner.
 pub fn allowed_rows(model: Model, rules: [Rule]) -> List<List<Value>> {
   var rows: List<List<Value>> = [[]]
-  for factor in model.factors {
-    rows = rows.flat_map(row => factor.values.map(value => row + [value]))
+  for at, factor in model.factors {
+    values = if factor.only_when.is_empty() {
+      factor.values
+    } else {
+      factor.values + [absent_at(at)]
+    }
+
+    rows = rows.flat_map(row => values.map(value => row + [value]))
   }
 
   rows.filter(row => {
-    parts = row.map(value => value.part)
-    rules.all(rule => rule.conditions.any(condition => condition.all(part => not parts.has(part))))
+    parts = row.filter(value => value.presence == :known).map(value => value.part)
+    rules.all(rule => not has_some_of_each(parts, rule.conditions)) and row.all(value => {
+      (value.presence == :known) == has_some_of_each(parts, model.factors[value.input].only_when)
+    })
   })
+}
+
+fn has_some_of_each(parts: [Int], lists: [List<Int>]) -> Bool {
+  lists.all(list => list.any(part => parts.has(part)))
 }
 
 // Whether the row has both values, and no invalid value besides them.

@@ -1,9 +1,10 @@
-// Finds a row that obeys the rules, or shows that there's none.
+// Finds a row that avoids the bans, or shows that there's none.
 //
-// The search takes the first choice for each input. If that row breaks a rule, any good row has to
-// miss one of the rule's conditions, so it strikes out each condition in turn and looks again.
-// Inputs that no rule mentions therefore cost nothing.
-import ./model { Model, Rule, Target, Value, breaks, meets, obeys, tries, unexplained_at }
+// The search takes the first choice for each input. If that row hits a ban, any good row has to
+// miss one of the ban's clauses, so it strikes out each clause in turn and looks again. Inputs that
+// no ban mentions therefore cost nothing.
+import ./bans { Ban, Clause, avoids, hits, matches }
+import ./model { Model, Target, Value, absent_at, tries, unexplained_at }
 
 // The problem is as hard as SAT, so a search gives up after this many steps.
 pub const usual_patience = 2000
@@ -17,48 +18,49 @@ pub spec fn is_among(row: [Value], choices: Choices) -> Bool {
   row.size == choices.size and every at in 0..row.size { choices[at].has(row[at]) }
 }
 
-// No row tries the target without breaking one of these rules, even with unexplained numbers for
+// No row tries the target without hitting one of these bans, even with unexplained numbers for
 // the `open` inputs.
-pub spec fn is_impossible(model: Model, target: Target, rules: [Rule], open: [Size]) -> Bool {
+pub spec fn is_impossible(model: Model, target: Target, bans: [Ban], open: [Size]) -> Bool {
   every row: List<Value> {
-    not (model.could_be_row(row, open) and tries(row, target) and obeys(row, rules))
+    not (model.could_be_row(row, open) and tries(row, target) and avoids(row, bans))
   }
 }
 
-// No more than seven rules, of no more than three inputs each.
-pub spec fn are_few(rules: [Rule]) -> Bool { rules.size <= 7 and are_narrow(rules) }
+// No more than seven bans, of no more than three clauses each.
+pub spec fn are_few(bans: [Ban]) -> Bool { bans.size <= 7 and are_narrow(bans) }
 
-spec fn are_narrow(rules: [Rule]) -> Bool {
-  every rule in rules { rule.conditions.size <= 3 }
+spec fn are_narrow(bans: [Ban]) -> Bool {
+  every ban in bans { ban.clauses.size <= 3 }
 }
 
 pub fn find_row(
   model: Model,
   target: Target,
-  rules: [Rule],
+  bans: [Ban],
   patience: Int,
   open: [Size] = [],
 ) -> Outcome {
-  claim if result is :impossible { is_impossible(model, target, rules, open) }
-  claim if result is :found(row) { model.could_be_row(row, open) and obeys(row, rules) }
+  claim if result is :impossible { is_impossible(model, target, bans, open) }
+  claim if result is :found(row) { model.could_be_row(row, open) and avoids(row, bans) }
   claim if result is :found(row) and model.has_target(target) { tries(row, target) }
-  claim if are_few(rules) and patience >= 2000 { result is not :gave_up }
+  claim if are_few(bans) and patience >= 2000 { result is not :gave_up }
 
-  proof few_rules_take_few_steps(in_play(choices_for(model, target, open), rules))
+  proof few_bans_take_few_steps(in_play(choices_for(model, target, open), bans))
   var steps_left = patience
-  search(choices_for(model, target, open), rules, edit steps_left)
+  search(choices_for(model, target, open), bans, edit steps_left)
 }
 
+// No rule is about an unexplained number or an absent input, so those are the likeliest to do.
 pub fn choices_for(model: Model, target: Target, open: [Size]) -> Choices {
   var choices = Choices()
   for at, factor in model.factors {
-    var values = factor.values.filter(value => suits(value, at, target))
-
-    // No rule is about an unexplained number, so it's the likeliest to do.
-    if open.has(at) and suits(unexplained_at(at), at, target) {
-      values.insert(0, unexplained_at(at))
+    var values = List<Value>()
+    if at != target.first.input and at != target.second.input {
+      if open.has(at) { values.push(unexplained_at(at)) }
+      if not factor.only_when.is_empty() { values.push(absent_at(at)) }
     }
 
+    values.append(factor.values.filter(value => suits(value, at, target)))
     choices.push(values)
   }
 
@@ -71,122 +73,120 @@ fn suits(value: Value, input: Size, target: Target) -> Bool {
   value.is_valid or value == target.first
 }
 
-pub fn search(choices: Choices, rules: [Rule], edit steps_left: Int) -> Outcome {
-  claim if result is :found(row) { is_among(row, choices) and obeys(row, rules) }
+pub fn search(choices: Choices, bans: [Ban], edit steps_left: Int) -> Outcome {
+  claim if result is :found(row) { is_among(row, choices) and avoids(row, bans) }
   claim if result is :impossible {
-    every row: List<Value> { not (is_among(row, choices) and obeys(row, rules)) }
+    every row: List<Value> { not (is_among(row, choices) and avoids(row, bans)) }
   }
 
-  // It only gives up when its steps are spent, and each rule at most triples those that it needs.
-  claim if are_narrow(rules) {
+  // It only gives up when its steps are spent, and each ban at most triples those that it needs.
+  claim if are_narrow(bans) {
     spent = old steps_left - steps_left
-    spent + Int(result is :gave_up) <= most_steps(in_play(choices, rules))
+    spent + Int(result is :gave_up) <= most_steps(in_play(choices, bans))
   }
 
   claim if result is :gave_up { steps_left <= 0 }
-  decreases in_play(choices, rules)
+  decreases in_play(choices, bans)
 
   if choices.any(values => values.is_empty()) { return :impossible }
   row = choices.map(values => values[0])
-  broken = rules.filter(rule => breaks(row, rule))
+  hit = bans.filter(ban => hits(row, ban))
 
-  // Taking the rule with the fewest ways out first finds a dead end before the search branches.
-  rule = broken.min_by(rule => ways_out(choices, rule)) else return :found(row)
-  prove can_break(choices, rule) and rules.has(rule)
-  spec each_way = most_steps(in_play(choices, rules) - 1)
+  // Taking the ban with the fewest ways out first finds a dead end before the search branches.
+  ban = hit.min_by(ban => ways_out(choices, ban)) else return :found(row)
+  prove can_hit(choices, ban) and bans.has(ban)
+  spec each_way = most_steps(in_play(choices, bans) - 1)
   if steps_left <= 0 { return :gave_up }
   steps_left -= 1
 
-  for at, condition in rule.conditions {
-    // Every good row meets all the conditions that have been tried so far.
+  for at, clause in ban.clauses {
+    // Every good row meets all the clauses that have been tried so far.
     invariant every good: List<Value> {
-      if is_among(good, choices) and obeys(good, rules) {
-        every tried in 0..at { meets(good, rule.conditions[tried]) }
+      if is_among(good, choices) and avoids(good, bans) {
+        every tried in 0..at { matches(good, ban.clauses[tried]) }
       }
     }
 
-    invariant if are_narrow(rules) { old steps_left - steps_left <= 1 + at * each_way }
+    invariant if are_narrow(bans) { old steps_left - steps_left <= 1 + at * each_way }
 
-    proof striking_out_settles(choices, without(choices, condition), condition, rule, rules)
-    proof fewer_rules_take_fewer_steps(
-      in_play(without(choices, condition), rules),
-      in_play(choices, rules) - 1,
+    proof striking_out_settles(choices, without(choices, clause), clause, ban, bans)
+    proof fewer_bans_take_fewer_steps(
+      in_play(without(choices, clause), bans),
+      in_play(choices, bans) - 1,
     )
-    outcome = search(without(choices, condition), rules, edit steps_left)
+    outcome = search(without(choices, clause), bans, edit steps_left)
     if outcome is not :impossible { return outcome }
   }
 
   :impossible
 }
 
-fn without(choices: Choices, condition: [Int]) -> Choices {
+fn without(choices: Choices, clause: Clause) -> Choices {
   claim every row: List<Value> {
-    is_among(row, result) == (is_among(row, choices) and not meets(row, condition))
+    is_among(row, result) == (is_among(row, choices) and not matches(row, clause))
   }
 
-  claim is_struck_out(result, choices, condition)
+  claim is_struck_out(result, choices, clause)
 
-  choices.map(values => values.filter(value => not value.is_in(condition)))
+  choices.map(values => values.filter(value => not clause.has(value)))
 }
 
-// Counts the rule's conditions that can be struck out without leaving an input with no value.
-fn ways_out(choices: Choices, rule: Rule) -> Int {
-  rule.conditions.count(condition => {
-    choices.all(values => values.any(value => not value.is_in(condition)))
+// Counts the ban's clauses that can be struck out without leaving an input with no value.
+fn ways_out(choices: Choices, ban: Ban) -> Int {
+  ban.clauses.count(clause => {
+    choices.all(values => values.any(value => not clause.has(value)))
   })
 }
 
-// The rest of this file bounds the search. Striking out one of a rule's conditions takes that rule
-// out of play, so the search goes no deeper than there are rules.
+// The rest of this file bounds the search. Striking out one of a ban's clauses takes that ban
+// out of play, so the search goes no deeper than there are bans.
 
-// The number of rules that some row of these choices might still break.
-spec fn in_play(choices: Choices, rules: [Rule]) -> Int {
-  rules.count(rule => can_break(choices, rule))
-}
+// The number of bans that some row of these choices might still hit.
+spec fn in_play(choices: Choices, bans: [Ban]) -> Int { bans.count(ban => can_hit(choices, ban)) }
 
-spec fn can_break(choices: Choices, rule: Rule) -> Bool {
-  every condition in rule.conditions {
-    any values in choices { meets(values, condition) }
+spec fn can_hit(choices: Choices, ban: Ban) -> Bool {
+  every clause in ban.clauses {
+    any values in choices { matches(values, clause) }
   }
 }
 
-spec fn is_struck_out(fewer: Choices, choices: Choices, condition: [Int]) -> Bool {
+spec fn is_struck_out(fewer: Choices, choices: Choices, clause: Clause) -> Bool {
   fewer.size == choices.size and every at, values in fewer {
-    every value in values { choices[at].has(value) and not value.is_in(condition) }
+    every value in values { choices[at].has(value) and not clause.has(value) }
   }
 }
 
-spec fn most_steps(rule_count: Int) -> Int {
+spec fn most_steps(ban_count: Int) -> Int {
   claim result >= 0
 
-  if rule_count <= 0 { 0 } else { 1 + 3 * most_steps(rule_count - 1) }
+  if ban_count <= 0 { 0 } else { 1 + 3 * most_steps(ban_count - 1) }
 }
 
 proof fn striking_out_settles(
   choices: Choices,
   fewer: Choices,
-  condition: List<Int>,
-  rule: Rule,
-  rules: [Rule],
+  clause: Clause,
+  ban: Ban,
+  bans: [Ban],
 ) {
-  require is_struck_out(fewer, choices, condition)
-  require rules.has(rule) and rule.conditions.has(condition) and can_break(choices, rule)
-  claim in_play(fewer, rules) < in_play(choices, rules)
+  require is_struck_out(fewer, choices, clause)
+  require bans.has(ban) and ban.clauses.has(clause) and can_hit(choices, ban)
+  claim in_play(fewer, bans) < in_play(choices, bans)
 
-  // This rule leaves play, and no other comes back into it.
-  prove not can_break(fewer, rule)
-  prove every other in rules {
-    if can_break(fewer, other) { can_break(choices, other) }
+  // This ban leaves play, and no other comes back into it.
+  prove not can_hit(fewer, ban)
+  prove every other in bans {
+    if can_hit(fewer, other) { can_hit(choices, other) }
   }
 }
 
-proof fn fewer_rules_take_fewer_steps(fewer: Int, more: Int) {
+proof fn fewer_bans_take_fewer_steps(fewer: Int, more: Int) {
   require fewer <= more
   claim most_steps(fewer) <= most_steps(more)
 
-  if fewer > 0 { fewer_rules_take_fewer_steps(fewer - 1, more - 1) }
+  if fewer > 0 { fewer_bans_take_fewer_steps(fewer - 1, more - 1) }
 }
 
-proof fn few_rules_take_few_steps(rule_count: Int) {
-  claim if rule_count <= 7 { most_steps(rule_count) <= 1093 }
+proof fn few_bans_take_few_steps(ban_count: Int) {
+  claim if ban_count <= 7 { most_steps(ban_count) <= 1093 }
 }

@@ -1,7 +1,7 @@
 // Makes a list of rows shorter. It takes out the row that matters least, and then changes one value
 // at a time in the others until they hold the pairs that were lost, or until its effort is spent.
 import random
-import ./model { Model, Target, Value, obeys }
+import ./model { Model, Target, Value }
 import ./tally { Tally }
 
 const moves_per_row = 600
@@ -25,9 +25,11 @@ fn Draft.new(rows: [List<Value>], kept: [List<Value>], model: Model) -> Draft {
 
 // Returns no more rows than it's given. Together with `kept`, they hold every pair that those did.
 pub fn shrunk(rows: [List<Value>], kept: [List<Value>], model: Model) -> List<List<Value>> {
-  var best: List<List<Value>> = rows
-  if model.factors.size < 3 { return best }
+  if model.factors.size < 3 { return rows }
 
+  // A row in which just one input applies holds no pair, but no other row can have its value.
+  lone = rows.filter(row => row.count(value => value.is_set()) == 1)
+  var best = rows.filter(row => not lone.has(row))
   var rng = random.new(1), effort_left = total_effort, failures = 0
 
   // The rules can make a row that looks weak hard to replace, so a failure moves on to the next.
@@ -43,7 +45,7 @@ pub fn shrunk(rows: [List<Value>], kept: [List<Value>], model: Model) -> List<Li
     }
   }
 
-  best
+  best + lone
 }
 
 // Rank 0 is the row that has the fewest pairs which no other row has.
@@ -78,13 +80,14 @@ fn Draft.regain(edit self, model: Model, edit rng: random.Rng, edit effort_left:
   @lost.is_empty()
 }
 
-// The changes of one value that would give some row this pair without breaking a rule.
+// The changes of one value that would give some row this pair without breaking a rule or a
+// condition.
 fn Draft.moves_toward(self, pair: Target, model: Model) -> List<Move> {
   var moves = List<Move>()
   for at, row in @rows {
-    value = if row[pair.first.input].index == pair.first.index {
+    value = if has(row, pair.first) {
       pair.second
-    } else if row[pair.second.input].index == pair.second.index {
+    } else if has(row, pair.second) {
       pair.first
     } else {
       continue
@@ -92,10 +95,14 @@ fn Draft.moves_toward(self, pair: Target, model: Model) -> List<Move> {
 
     var changed = copy row
     changed[value.input] = value
-    if obeys(changed, model.rules) { moves.push(Move { row: at, value }) }
+    if model.allows(changed) { moves.push(Move { row: at, value }) }
   }
 
   moves
+}
+
+fn has(row: [Value], value: Value) -> Bool {
+  row[value.input].index == value.index and row[value.input].is_set()
 }
 
 // The pairs that the move would lose, less those that it would gain.
@@ -113,8 +120,9 @@ fn Draft.make(edit self, move: Move) {
 }
 
 fn Draft.note_losses(edit self, row: [Value], gone: Value) {
+  if not gone.is_set() { return }
   for other in row {
-    if other.input != gone.input and @tally.count(gone, other) == 0 {
+    if other.input != gone.input and other.is_set() and @tally.count(gone, other) == 0 {
       @lost.push(Target { first: gone, second: other })
     }
   }

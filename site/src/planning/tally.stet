@@ -1,4 +1,5 @@
 // Counts how many rows hold each pair of values. A value paired with itself stands for that value.
+// An input that doesn't apply is in no pair.
 import ./model { Model, Target, Value }
 
 pub type Tally { width: Int, counts: List<Int> }
@@ -26,7 +27,8 @@ pub fn Tally.add(edit self, row: [Value], amount: Int) {
 
 // Counts the pairs that `value` makes with the row's other inputs, and that just `times` rows hold.
 pub fn Tally.pairs_held(self, row: [Value], value: Value, times: Int) -> Int {
-  row.count(other => other.input != value.input and @count(value, other) == times)
+  if not value.is_set() { return 0 }
+  row.count(other => other.input != value.input and other.is_set() and @count(value, other) == times)
 }
 
 // Counts `row` as having had one of its values changed to `value`.
@@ -43,6 +45,7 @@ pub fn Tally.replace(edit self, row: [Value], value: Value) {
 }
 
 fn Tally.add_pair(edit self, one: Value, other: Value, amount: Int) {
+  if not (one.is_set() and other.is_set()) { return }
   @counts[one.index * @width + other.index] += amount
   if one.index != other.index { @counts[other.index * @width + one.index] += amount }
 }

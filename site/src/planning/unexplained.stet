@@ -24,20 +24,20 @@ pub fn open_inputs(model: Model, target: Target) -> List<Size> {
 // The rules would allow the target if these inputs had numbers that nobody has explained.
 pub spec fn would_allow(inputs: [Size], model: Model, target: Target) -> Bool {
   (every input in inputs { is_open(input, model, target) })
-    and not is_impossible(model, target, model.rules, inputs)
+    and not is_impossible(model, target, model.bans, inputs)
 }
 
 // Narrows the inputs down to those that it takes.
 pub fn inputs_to_explain(target: Target, model: Model, patience: Int) -> List<Size> {
   proved require model.has_target(target)
-  proved require not is_impossible(model, target, model.rules, open_inputs(model, target))
+  proved require not is_impossible(model, target, model.bans, open_inputs(model, target))
   claim would_allow(result, model, target)
 
   open = open_inputs(model, target)
   var needed = open
   for input in open {
     fewer = needed.filter(other => other != input)
-    if find_row(model, target, model.rules, patience, open: fewer) is :found(_) {
+    if find_row(model, target, model.bans, patience, open: fewer) is :found(_) {
       needed = fewer
     }
   }
