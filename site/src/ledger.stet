@@ -106,7 +106,11 @@ fn reason_for(entry: Entry, case_number: Int?, model: Model, feature: Feature) -
   :impossible(because) = entry.status
     else return "No case has this. The list is full, or the rules were too tangled to find one."
   reasons = because.rules.map(rule => "Never: {feature.describe(rule.conditions)}.")
-  if reasons.size == 1 { reasons[0] } else { "It follows from {reasons.size} rules. {reasons.join(" ")}" }
+  if reasons.size == 1 {
+    reasons[0]
+  } else {
+    "It follows from {reasons.size} rules. {reasons.join(" ")}"
+  }
 }
 
 proof fn standing_is_true(

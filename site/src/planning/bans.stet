@@ -1,5 +1,5 @@
 // The rules and the conditions in one form, so that one search can deal with both.
-import ./model { Factor, Rule, Value, meets }
+import ./model { Factor, Model, Rule, Value, meets }
 
 // Something that one of a row's values can be.
 pub type Clause =
@@ -12,7 +12,8 @@ pub type Clause =
 pub fn Clause.has(self, value: Value) -> Bool {
   match self {
     :one_of(parts) => value.is_in(parts)
-    :none_of(input, parts) => value.input == input and value.presence != :unexplained and not value.is_in(parts)
+    :none_of(input, parts) =>
+      value.input == input and value.presence != :unexplained and not value.is_in(parts)
     :set(input) => value.input == input and value.is_set()
     :absent(input) => value.input == input and not value.is_set()
   }
@@ -55,7 +56,29 @@ fn unwanted(input: Size, parts: [Int], factors: [Factor]) -> Ban {
 }
 
 fn missing(input: Size, condition: [List<Int>]) -> Ban {
-  Ban { source: :condition(input), clauses: [Clause.absent(input)] + condition.map(parts => Clause.one_of(parts)) }
+  Ban {
+    source: :condition(input),
+    clauses: [Clause.absent(input)] + condition.map(parts => Clause.one_of(parts)),
+  }
+}
+
+// The bans that come of these inputs' conditions, and of those further up their chains.
+pub fn bans_behind(inputs: [Size], model: Model) -> List<Ban> {
+  claim every ban in result { model.bans.has(ban) }
+
+  var behind: List<Size> = inputs
+  var done = 0
+  while done < behind.size {
+    for clause in model.factors[behind[done]].only_when {
+      for at, factor in model.factors {
+        if not behind.has(at) and meets(factor.values, clause) { behind.push(at) }
+      }
+    }
+
+    done += 1
+  }
+
+  model.bans.filter(ban => ban.source is :condition(input) and behind.has(input))
 }
 
 // Some of the rules, and the conditions of some of the inputs.

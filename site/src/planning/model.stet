@@ -49,8 +49,8 @@ pub data Factor {
   only_when: Condition = [],
 }
 
-// When an input applies. Each clause lists some parts of another input, and the condition holds if a
-// case has a value from every clause. So an input that has no clauses always applies.
+// When an input applies. Each clause lists some parts of another input, and the condition holds if
+// a case has a value from every clause. So an input that has no clauses always applies.
 pub type Condition = List<List<Int>>
 
 pub type Model {
@@ -88,7 +88,8 @@ pub spec fn is_renumbered(numbered: Factor, given: Factor) -> Bool {
     and numbered.only_when == given.only_when
     and numbered.values.size == given.values.size
     and every at, value in numbered.values {
-      value == Value { ..given.values[at], index: value.index, input: value.input, presence: :known }
+      value
+        == Value { ..given.values[at], index: value.index, input: value.input, presence: :known }
     }
 }
 
@@ -109,7 +110,8 @@ pub fn holds(condition: [List<Int>], row: [Value]) -> Bool {
 
 // The row breaks no rule, and sets each input exactly when its condition holds.
 pub fn Model.allows(self, row: [Value]) -> Bool {
-  obeys(row, @rules) and row.all(value => value.is_set() == holds(@factors[value.input].only_when, row))
+  obeys(row, @rules)
+    and row.all(value => value.is_set() == holds(@factors[value.input].only_when, row))
 }
 
 // The same for one input, in a row that may have unexplained numbers. Nobody knows whether one of
@@ -151,7 +153,9 @@ pub spec fn Model.could_be_row(self, row: [Value], open: [Size]) -> Bool {
   }
 }
 
-pub fn Model.has_conditions(self) -> Bool { @factors.any(factor => not factor.only_when.is_empty()) }
+pub fn Model.has_conditions(self) -> Bool {
+  @factors.any(factor => not factor.only_when.is_empty())
+}
 
 pub fn Model.values(self) -> List<Value> { @factors.flat_map(factor => factor.values) }
 

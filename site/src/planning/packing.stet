@@ -80,14 +80,23 @@ fn improved(
   row
 }
 
-// These values decide which other inputs apply, so each is judged by the whole row that it leads to.
-fn best_with(values: [Value], row: [Value], target: Target, model: Model, tally: Tally) -> List<Value> {
+// These values decide which other inputs apply, so each is judged by the whole row that it leads
+// to.
+fn best_with(
+  values: [Value],
+  row: [Value],
+  target: Target,
+  model: Model,
+  tally: Tally,
+) -> List<Value> {
   var best: List<Value> = row
   var most = new_pairs(row, tally)
   for value in values {
     changed = refitted(row, value, model, tally)
     gain = new_pairs(changed, tally)
-    if gain > most and tries(changed, target) and model.allows(changed) { (best, most) = (changed, gain) }
+    if gain > most and tries(changed, target) and model.allows(changed) {
+      (best, most) = (changed, gain)
+    }
   }
 
   best
@@ -103,7 +112,12 @@ fn refitted(before: [Value], value: Value, model: Model, tally: Tally) -> List<V
     var has_changed = false
     for input, factor in model.factors {
       if row[input].is_set() == holds(factor.only_when, row) { continue }
-      row[input] = if row[input].is_set() { absent_at(input) } else { newcomer(input, row, model, tally) }
+      row[input] = if row[input].is_set() {
+        absent_at(input)
+      } else {
+        newcomer(input, row, model, tally)
+      }
+
       has_changed = true
     }
 

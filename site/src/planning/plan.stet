@@ -1,10 +1,10 @@
 // A list of cases, and an account of every pair. The rules of SPEC.md are claims on these types.
 // Whatever proposes the cases needs no proof, since a row only gets in here if it's sound.
-import ./bans { Ban, Grounds, grounds_of }
+import ./bans { Ban, Grounds, bans_behind, grounds_of }
 import ./model {
   Factor, Model, Target, Value, could_follow, holds, is_complete, meets, obeys, tries,
 }
-import ./search { find_row, is_impossible }
+import ./search { choices_for, find_row, is_impossible, rules_out }
 import ./unexplained { inputs_to_explain, open_inputs, would_allow }
 
 // An ordinary case has no invalid value, and an error case has one.
@@ -120,15 +120,18 @@ fn bans_to_blame(target: Target, model: Model, patience: Int) -> List<Ban> {
   claim every ban in result { model.bans.has(ban) }
   claim is_impossible(model, target, result, open_inputs(model, target))
 
-  open = open_inputs(model, target)
+  choices = choices_for(model, target, open_inputs(model, target))
   for ban in model.bans {
-    if find_row(model, target, [ban], patience, open: open) is :impossible { return [ban] }
+    if rules_out(choices, [ban], patience) { return [ban] }
   }
 
-  var blamed = model.bans
-  for ban in model.bans {
+  // Conditions make a great many pairs impossible, and few of the bans have to do with any one.
+  near = bans_behind([target.first.input, target.second.input], model)
+  suspected = if rules_out(choices, near, patience) { near } else { model.bans }
+  var blamed = suspected
+  for ban in suspected {
     fewer = blamed.filter(other => other != ban)
-    if find_row(model, target, fewer, patience, open: open) is :impossible { blamed = fewer }
+    if rules_out(choices, fewer, patience) { blamed = fewer }
   }
 
   blamed

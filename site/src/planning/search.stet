@@ -50,6 +50,16 @@ pub fn find_row(
   search(choices_for(model, target, open), bans, edit steps_left)
 }
 
+// Whether the search shows that no row of these choices avoids the bans.
+pub fn rules_out(choices: Choices, bans: [Ban], patience: Int) -> Bool {
+  claim if result {
+    every row: List<Value> { not (is_among(row, choices) and avoids(row, bans)) }
+  }
+
+  var steps_left = patience
+  search(choices, bans, edit steps_left) is :impossible
+}
+
 // No rule is about an unexplained number or an absent input, so those are the likeliest to do.
 pub fn choices_for(model: Model, target: Target, open: [Size]) -> Choices {
   var choices = Choices()

@@ -28,7 +28,9 @@ pub fn Tally.add(edit self, row: [Value], amount: Int) {
 // Counts the pairs that `value` makes with the row's other inputs, and that just `times` rows hold.
 pub fn Tally.pairs_held(self, row: [Value], value: Value, times: Int) -> Int {
   if not value.is_set() { return 0 }
-  row.count(other => other.input != value.input and other.is_set() and @count(value, other) == times)
+  row.count(
+    other => other.input != value.input and other.is_set() and @count(value, other) == times
+  )
 }
 
 // Counts `row` as having had one of its values changed to `value`.

@@ -37,9 +37,7 @@ pub fn inputs_to_explain(target: Target, model: Model, patience: Int) -> List<Si
   var needed = open
   for input in open {
     fewer = needed.filter(other => other != input)
-    if find_row(model, target, model.bans, patience, open: fewer) is :found(_) {
-      needed = fewer
-    }
+    if find_row(model, target, model.bans, patience, open: fewer) is :found(_) { needed = fewer }
   }
 
   needed
