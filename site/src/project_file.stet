@@ -1,5 +1,6 @@
 // Reads a project from a file that was saved earlier.
 import json
+import ./describing/conditions { loop_from }
 import ./describing/feature { Feature }
 import ./describing/input { Input }
 import ./describing/part { Part }
@@ -25,10 +26,18 @@ fn is_well_formed(feature: Feature) -> Bool {
     and feature.inputs.all(input => input.ranges.all.all(range => range.span.low >= input.lowest()))
     and feature.inputs.all(input => input.options.all(option => can_be_listed(option, input)))
     and feature.inputs.all(input => are_distinct(input.options.map(option => option.name)))
-    and feature.rules.all(rule => {
-      regrouped = feature.conditions_of(rule.conditions.flat_map(condition => condition))
-      rule.conditions.size >= 2 and in_order(regrouped) == in_order(rule.conditions)
+    and feature.rules.all(
+      rule => rule.conditions.size >= 2 and could_be_picked(rule.conditions, feature)
+    )
+    and feature.conditions.all((id, condition) => {
+      feature.input(id) is some(input)
+        and could_be_picked(condition.filter(clause => not clause.is_empty()), feature)
+        and loop_from(input, feature.inputs, feature.conditions) is none
     })
+}
+
+fn could_be_picked(clauses: [List<Int>], feature: Feature) -> Bool {
+  in_order(feature.conditions_of(clauses.flat_map(clause => clause))) == in_order(clauses)
 }
 
 // What works for a number is all in its ranges.

@@ -1,6 +1,7 @@
 import json { Json }
 import ./describing/amounts { Amount, Scale, endless }
-import ./describing/example { checkout }
+import ./describing/conditions { Conditions, id_of, pay_with_code }
+import ./describing/example { checkout, part_id }
 import ./describing/part { Verdict }
 import ./describing/ranges { Span }
 import ./planning/model { Rule }
@@ -12,7 +13,14 @@ test "a saved project reads back" {
 }
 
 // A feature's fields, free to be changed as they could be in a text editor.
-data Loose { name: Text, inputs: List<Input>, rules: List<Rule>, next_id: Int }
+data Loose {
+  name: Text,
+  inputs: List<Input>,
+  rules: List<Rule>,
+  conditions: Conditions,
+  next_id: Int,
+}
+
 Loose is Json
 
 fn loose_checkout() -> Loose {
@@ -37,6 +45,30 @@ test "a file with a reused id, or anything that couldn't have been stated, is re
     8 => feature.inputs[0].options.push(feature.inputs[3].options.remove(0))
     9 => feature.inputs[0].is_length = true
     else => feature.rules[0].conditions[0].push(feature.inputs[5].options[0].id)
+  }
+
+  expect read_project(file_of(feature)) is none
+}
+
+test "conditions read back, even one that's lost" {
+  var feature = pay_with_code()
+  if each(false, true) { feature.remove_part(part_id(feature, "Amex")) }
+  expect read_project(json.encode(Project { feature }))?.feature == feature
+}
+
+test "a file with a loop, or a condition on something that doesn't exist, is refused" {
+  stated = pay_with_code()
+  (method, device) = (id_of(stated, "Method"), id_of(stated, "Device"))
+  var feature = json.decode<Loose>(json.encode(stated))
+  feature.conditions[device] = [[part_id(stated, "Bank")]]
+  expect read_project(file_of(feature)) is not none
+  match each(0..6) {
+    0 => feature.conditions[method] = [[part_id(stated, "Yes")]]
+    1 => feature.conditions[method] = [[part_id(stated, "Bank")]]
+    2 => feature.conditions[device] = [[999]]
+    3 => feature.conditions[device] = [[method]]
+    4 => feature.conditions[999] = [[part_id(stated, "Bank")]]
+    else => feature.conditions[device] = [[part_id(stated, "Bank"), part_id(stated, "Visa")]]
   }
 
   expect read_project(file_of(feature)) is none

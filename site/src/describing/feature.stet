@@ -1,8 +1,11 @@
 // All that has been said about one feature.
 import json { Json }
 import unicode
-import ../planning/model { Factor, Model, Rule, Value, breaks, is_renumbered, meets, obeys }
+import ../planning/model {
+  Condition, Factor, Model, Rule, Value, breaks, holds, is_renumbered, meets, obeys,
+}
 import ./amounts { Scale }
+import ./conditions { Conditions, condition_in, is_about, loop_from, plannable }
 import ./input { Input, Stakes }
 import ./part { Part, Verdict }
 import ./ranges { Range, Span }
@@ -23,6 +26,7 @@ pub type Feature {
   pub name: Text,
   pub readonly inputs: List<Input> = [],
   pub readonly rules: List<Rule> = [],
+  pub readonly conditions: Conditions = Map(),
   pub settled: List<Topic> = [],
   pub readonly next_id: Int = 1,
 }
@@ -61,6 +65,17 @@ pub type Feature {
       }
     }
   }
+  // Only she changes when an input applies, for as long as the values in question are tested.
+  claim every method except [set_condition] {
+    every input in @inputs {
+      every row: List<Value> {
+        if is_tested(row, old @inputs) and is_tested(row, @inputs) {
+          holds(condition_in(@conditions, input.id), row)
+            == holds(condition_in(old @conditions, input.id), row)
+        }
+      }
+    }
+  }
 
 pub Feature is Json
 
@@ -71,7 +86,7 @@ spec fn is_used(id: Int, inputs: [Input], rules: [Rule]) -> Bool {
 }
 
 spec fn is_tested(row: [Value], inputs: [Input]) -> Bool {
-  every value in row { has_tested(inputs, value.part) }
+  every value in row { not value.is_set() or has_tested(inputs, value.part) }
 }
 
 spec fn has_tested(inputs: [Input], id: Int) -> Bool {
@@ -274,7 +289,7 @@ pub fn Feature.put_range(
   @inputs[at].ranges.put(Range { span, part })
   was_tested_there = before is some(range) and range.part.is_testable() and range.span == span
   if part.is_testable() and not was_tested_there { @reopen_rules_about(input_id) }
-  @trim_rules()
+  @trim_untested()
 }
 
 pub fn Feature.remove_part(edit self, id: Int) {
@@ -284,23 +299,27 @@ pub fn Feature.remove_part(edit self, id: Int) {
 
   at = @inputs.find_where(input => input.has_part(id)) else return
   @inputs[at].remove_part(id)
-  @trim_rules()
+  @trim_untested()
 }
 
 pub fn Feature.remove_input(edit self, id: Int) {
   @inputs.retain(input => input.id != id)
   @settled.retain(topic => topic != :values(id) and topic != :rejects(id))
-  @trim_rules()
+  @conditions.retain((input_id, _) => input_id != id)
+  @trim_untested()
 }
 
-// Takes out of the rules the parts that are no longer tested. A rule that loses a whole condition
-// goes too, since without that condition it would forbid more than was ever said.
-fn Feature.trim_rules(edit self) {
-  claim identical(self, Feature { ..old self, rules: @rules })
+// Takes out of the rules and the conditions the parts that are no longer tested. A rule that loses
+// a whole clause goes too, since without it the rule would forbid more than was ever said. A
+// condition keeps the empty clause, until she says when its input applies.
+fn Feature.trim_untested(edit self) {
+  claim identical(self, Feature { ..old self, rules: @rules, conditions: @conditions })
 
   @rules = @rules
     .map(rule => narrowed(rule, @inputs))
     .filter(rule => rule.conditions.all(condition => not condition.is_empty()))
+
+  for _, edit condition in @conditions { condition = still_tested(condition, @inputs) }
 }
 
 fn narrowed(rule: Rule, inputs: [Input]) -> Rule {
@@ -313,11 +332,11 @@ fn narrowed(rule: Rule, inputs: [Input]) -> Rule {
     if is_tested(row, inputs) and breaks(row, rule) { breaks(row, result) }
   }
 
-  conditions = rule.conditions.map(condition => {
-    condition.filter(id => inputs.any(input => input.tests(id)))
-  })
+  Rule { ..rule, conditions: still_tested(rule.conditions, inputs) }
+}
 
-  Rule { ..rule, conditions }
+fn still_tested(clauses: [List<Int>], inputs: [Input]) -> List<List<Int>> {
+  clauses.map(clause => clause.filter(id => inputs.any(input => input.tests(id))))
 }
 
 // Groups the chosen parts by their input, as a rule's conditions are.
@@ -340,7 +359,7 @@ spec fn is_picked_from(input: Input, chosen: [Int]) -> Bool {
 spec fn has_combination(row: [Value], chosen: [Int], inputs: [Input]) -> Bool {
   every input in inputs {
     if is_picked_from(input, chosen) {
-      any value in row { chosen.has(value.part) and input.tests(value.part) }
+      any value in row { value.is_in(chosen) and input.tests(value.part) }
     }
   }
 }
@@ -366,6 +385,42 @@ pub fn Feature.remove_rule(edit self, id: Int) {
   @rules.retain(rule => rule.id != id)
 }
 
+pub fn Feature.only_when(self, input_id: Int) -> Condition { condition_in(@conditions, input_id) }
+
+pub fn Feature.has_lost_condition(self, input_id: Int) -> Bool {
+  @only_when(input_id).any(clause => clause.is_empty())
+}
+
+// Each of these inputs would depend on the next, and the last on the first.
+pub data Loop { names: List<Text> }
+
+// The input then applies exactly with the chosen combination, or always if nothing is chosen.
+pub fn Feature.set_condition(edit self, input_id: Int, chosen: [Int]) {
+  claim identical(self, Feature { ..old self, conditions: @conditions })
+  claim if fails { identical(self, old self) }
+  claim every id: Int { id == input_id or @only_when(id) == (old self).only_when(id) }
+  claim if succeeds and @input(input_id) is not none {
+    not @has_lost_condition(input_id) and every row: List<Value> {
+      holds(@only_when(input_id), row) == has_combination(row, chosen, @inputs)
+    }
+  }
+
+  input = @input(input_id) else return
+  condition = @conditions_of(chosen)
+  var changed = @conditions
+  if condition.is_empty() {
+    changed.retain((id, _) => id != input_id)
+  } else {
+    changed[input_id] = condition
+  }
+
+  if loop_from(input, @inputs, changed) is some(path) {
+    fail Loop { names: path.map(it => it.name) }
+  }
+
+  @conditions = changed
+}
+
 // As in "Country is Canada or Germany, and Delivery is Pickup".
 pub fn Feature.describe(self, conditions: [List<Int>]) -> Text {
   clauses = conditions.filter_map(condition => {
@@ -377,17 +432,30 @@ pub fn Feature.describe(self, conditions: [List<Int>]) -> Text {
   clauses.join(if conditions.any(condition => condition.size > 1) { ", and " } else { " and " })
 }
 
-// The planner gets each input that has an accepted value, and all of the rules.
+// The inputs that aren't left out of the cases.
+pub fn Feature.planned_inputs(self) -> List<Input> {
+  claim result == @inputs.filter(input => {
+    accepts_something(input) and every clause in @only_when(input.id) {
+      any other in result { is_about(clause, other) }
+    }
+  })
+
+  plannable(@inputs, @conditions)
+}
+
+// The planner gets those inputs with their conditions, and all of the rules.
 pub fn Feature.model(self) -> Model {
   claim result.rules == @rules
-  claim are_factors_of(result.factors, @inputs.filter(input => accepts_something(input)))
+  claim are_factors_of(result.factors, @planned_inputs())
+  claim every factor in result.factors { factor.only_when == @only_when(factor.id) }
 
-  ready = @inputs.filter(input => input.is_ready())
+  ready = @planned_inputs()
   factors = ready.map(input => Factor {
     id: input.id,
     name: input.name,
     values: input.values(),
     unexplained: input.unexplained(),
+    only_when: @only_when(input.id),
   })
 
   model = Model(factors, @rules)
