@@ -1,4 +1,5 @@
 import ./describing/amounts { Scale }
+import ./describing/conditions { pay }
 import ./describing/example { checkout, part_id }
 import ./planning/recommend { recommend }
 import ./project { upgraded }
@@ -120,4 +121,22 @@ test "saying that unknown numbers can't be entered doesn't reorder the list" {
   project.feature.put_range(total.id, unknown.part.id, unknown.span, "", :unreachable)
   project.keep_results(plan.model)
   expect project.feature.model() != plan.model and plan_of(project).cases == plan.cases
+}
+
+test "a result stays on the case that sets the same inputs, whichever others don't apply or are left out" {
+  var project = Project { feature: pay() }
+  for item in items_of(plan_of(project), project) { pass(edit project, item) }
+
+  before = project.feature.model()
+  if each(true, false) {
+    project.feature.remove_part(part_id(project.feature, "Card"))
+  } else {
+    project.feature.remove_input(project.feature.inputs[2].id)
+  }
+
+  project.keep_results(before)
+  items = items_of(plan_of(project), project)
+  expect items.filter(item => item.is_run()).map(item => texts_of(item).join(" ")).sorted()
+    == ["Bank Web", "Bank iOS", "Wallet Web", "Wallet iOS"]
+  expect earlier_results(items, project).size == 5
 }

@@ -2,6 +2,7 @@
 import fields
 import ./checklist { Item, are_items_of, forecast, is_in_time, target_text, was_tried }
 import ./describing/feature { Feature }
+import ./planning/bans { Grounds }
 import ./planning/model { Model, tries }
 import ./planning/plan { Entry, Plan }
 import ./planning/risk { risk_of }
@@ -105,12 +106,24 @@ fn reason_for(entry: Entry, case_number: Int?, model: Model, feature: Feature) -
 
   :impossible(because) = entry.status
     else return "No case has this. The list is full, or the rules were too tangled to find one."
-  reasons = because.rules.map(rule => "Never: {feature.describe(rule.conditions)}.")
-  if reasons.size == 1 {
-    reasons[0]
-  } else {
-    "It follows from {reasons.size} rules. {reasons.join(" ")}"
+  grounds_text(because, model, feature)
+}
+
+fn grounds_text(grounds: Grounds, model: Model, feature: Feature) -> Text {
+  rules = grounds.rules.map(rule => "Never: {feature.describe(rule.conditions)}.")
+  conditions = grounds.conditions.map(input => {
+    "{model.factors[input].name}: {feature.read_back(model.factors[input].only_when)}."
+  })
+
+  stated = (rules + conditions).join(" ")
+  if grounds.count() == 1 { return stated }
+  var counts = List<Text>()
+  if not rules.is_empty() { counts.push(rules.size.with_noun("rule", "rules")) }
+  if not conditions.is_empty() {
+    counts.push(conditions.size.with_noun("condition", "conditions"))
   }
+
+  "It follows from {counts.join(" and ")}. {stated}"
 }
 
 proof fn standing_is_true(

@@ -1,7 +1,7 @@
 // A feature, together with how its testing is going. This is what gets saved.
 import json { Json }
 import ./describing/feature { Feature, tell_lengths_apart }
-import ./planning/model { Model, Value }
+import ./planning/model { Model, Value, absent_at }
 import ./planning/plan { is_sound }
 
 pub table Outcome | label: Str {
@@ -13,7 +13,8 @@ pub table Outcome | label: Str {
 pub Outcome is Json
 
 // A result belongs to the values that were entered, and not to a place in the list. So however the
-// list changes, a tick never moves to a case that wasn't run.
+// list changes, a tick never moves to a case that wasn't run. An input that doesn't apply has no
+// setting.
 pub data Setting { input: Int, text: Text, is_valid: Bool }
 pub Setting is Json
 
@@ -71,20 +72,21 @@ pub data Project {
 
 pub Project is Json
 
-// The settings are of just this row: the same inputs, with the same thing entered for each, and
-// the same word on whether that's valid.
+// The settings are of just this row: the inputs that it sets, with the same thing entered for each,
+// and the same word on whether that's valid.
 pub spec fn are_settings_of(settings: [Setting], row: [Value], model: Model) -> Bool {
-  settings.size == row.size == model.factors.size and every at, setting in settings {
-    setting.input == model.factors[at].id
-      and setting.text == row[at].text
-      and setting.is_valid == row[at].is_valid
+  entered = row.filter(value => value.is_set())
+  settings.size == entered.size and every at, setting in settings {
+    setting.input == model.factors[entered[at].input].id
+      and setting.text == entered[at].text
+      and setting.is_valid == entered[at].is_valid
   }
 }
 
 pub fn settings_of(row: [Value], model: Model) -> List<Setting> {
   claim if model.is_row(row) { are_settings_of(result, row, model) }
 
-  row.map(value => {
+  row.filter(value => value.is_set()).map(value => {
     Setting { input: model.factors[value.input].id, text: value.text, is_valid: value.is_valid }
   })
 }
@@ -213,17 +215,22 @@ fn row_of(settings: [Setting], model: Model) -> List<Value>? {
     }
   }
 
-  if settings.size != model.factors.size { return none }
-  var row = List<Value>()
-  for at, setting in settings {
-    factor = model.factors[at]
-    if factor.id != setting.input { return none }
-    row.push(try factor.values.first_where(value => {
-      value.text == setting.text and value.is_valid == setting.is_valid
-    }))
+  var row = List<Value>(), used = 0
+  for at, factor in model.factors {
+    if settings.get(used) is some(setting) and setting.input == factor.id {
+      row.push(try factor.values.first_where(value => {
+        value.text == setting.text and value.is_valid == setting.is_valid
+      }))
+
+      used += 1
+    } else if factor.only_when.is_empty() {
+      return none
+    } else {
+      row.push(absent_at(at))
+    }
   }
 
-  row
+  if used == settings.size { row } else { none }
 }
 
 pub fn Project.result_of(self, settings: [Setting]) -> Result {

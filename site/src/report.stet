@@ -23,6 +23,7 @@ pub fn markdown(project: Project, plan: Plan, items: [Item], is_stopping_now: Bo
 
   "# Testing {escaped(project.feature.name)}\n"
     + listing("Cases", items.map(item => case_line(item, plan)))
+    + section("What only applies sometimes", condition_lines(project.feature))
     + section("Untested if we stop {when}", late.map(line => line.what))
     + section("Uncovered", uncovered.map(line => if line.is_unexplained {
       with_reason(line)
@@ -35,6 +36,16 @@ pub fn markdown(project: Project, plan: Plan, items: [Item], is_stopping_now: Bo
       "Earlier results",
       earlier.map(result => "{result.summary(project.feature)}. {result.note}"),
     )
+}
+
+// A condition that's lost is among the open questions.
+fn condition_lines(feature: Feature) -> List<Text> {
+  feature.inputs
+    .filter(
+      input => not feature.only_when(input.id).is_empty()
+        and not feature.has_lost_condition(input.id)
+    )
+    .map(input => "{input.name}: {feature.read_back(feature.only_when(input.id))}")
 }
 
 fn with_reason(line: Line) -> Text { "{line.what}. {line.reason}" }

@@ -432,6 +432,10 @@ pub fn Feature.describe(self, conditions: [List<Int>]) -> Text {
   clauses.join(if conditions.any(condition => condition.size > 1) { ", and " } else { " and " })
 }
 
+pub fn Feature.read_back(self, condition: [List<Int>]) -> Text {
+  "Only when {@describe(condition)}"
+}
+
 // The inputs that aren't left out of the cases.
 pub fn Feature.planned_inputs(self) -> List<Input> {
   claim result == @inputs.filter(input => {

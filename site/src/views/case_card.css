@@ -36,6 +36,7 @@ dl { display: grid; grid-template-columns: repeat(auto-fill, minmax(6.4rem, 1fr)
 dl div { display: block; }
 dt { margin: 0; font-size: 0.8rem; font-weight: 400; color: var(--muted-foreground); }
 dd { margin: 0; font-weight: 600; color: var(--foreground); }
+.absent dd { font-weight: 400; font-style: italic; color: var(--muted-foreground); }
 .invalid dt, .invalid dd { color: var(--rejected); }
 
 .verdict { display: flex; flex-wrap: wrap; align-items: center; gap: 0.4rem; }

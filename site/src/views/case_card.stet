@@ -22,7 +22,7 @@ pub view CaseCard(item: Item, model: Model, passed: [Case]) {
     <span class="number">{number}</span>
     <dl>
       for value in item.case.values key value.input {
-        <div class.invalid={not value.is_valid}>
+        <div class.invalid={not value.is_valid} class.absent={not value.is_set()}>
           <dt>{model.factors[value.input].name}</dt>
           <dd>{value.text}</dd>
         </div>

@@ -1,4 +1,5 @@
-// What the rules forbid that none of them says outright, which is how a wrong rule shows.
+// What the rules and conditions forbid that none of them says outright, which is how a wrong one
+// shows.
 import ../checklist { target_text, value_text }
 import ../planning/plan { Plan }
 import ../planning/progress { implied_pairs, unusable_values }
@@ -8,7 +9,7 @@ const most_shown = 6
 pub view UnusableValues(plan: Plan) {
   <Warning
     class="unusable"
-    lead="Is this right? Your rules leave no way at all to test:"
+    lead="Is this right? Your {limits_of(plan)} leave no way at all to test:"
     texts={unusable_values(plan).map(value => value_text(value, plan.model))}
   />
 }
@@ -16,9 +17,13 @@ pub view UnusableValues(plan: Plan) {
 pub view ImpliedPairs(plan: Plan) {
   <Warning
     class="implied"
-    lead="Is this right? Taken together, your rules also rule out:"
+    lead="Is this right? Taken together, your {limits_of(plan)} also rule out:"
     texts={implied_pairs(plan).map(pair => target_text(pair, plan.model))}
   />
+}
+
+fn limits_of(plan: Plan) -> Text {
+  if plan.model.has_conditions() { "rules and conditions" } else { "rules" }
 }
 
 view Warning(lead: Str, texts: [Text], ...aside) {

@@ -15,7 +15,7 @@ pub view PairsScreen(project: Project, plan: Plan) {
     <header>
       <h1>"{@pairs.size.with_noun("pair", "pairs")}, all accounted for"</h1>
       <p class="muted">
-        "Any two valid values of different inputs meet in a case, are impossible under your rules, or are listed here as uncovered. Invalid values aren't paired, since an error case tries only one."
+        "Any two valid values of different inputs meet in a case, are impossible under your rules and conditions, or are listed here as uncovered. Invalid values aren't paired, since an error case tries only one."
       </p>
       if workspace.is_stopping_now {
         <p class="stopping">
@@ -44,7 +44,7 @@ table meaning(standing: Standing) -> Str {
   :out_of_time => "Its first case comes after your time runs out."
   :planned     => "It's in a case that you have time for."
   :run         => "It's in a case that you've run."
-  :impossible  => "Any case with it would break a rule."
+  :impossible  => "Any case with it would break a rule or a condition."
 }
 
 view Legend(pairs: [Line]) {

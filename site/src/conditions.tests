@@ -1,0 +1,171 @@
+// What the checklist, Pairs and the exports say of inputs that only apply sometimes.
+import csv
+import json
+import test_tabs { BrowserTab, css }
+import ./describing/amounts { Amount, endless }
+import ./describing/conditions { apply_only, pay, pay_with_code }
+import ./describing/example { part_id }
+import ./describing/feature { Feature }
+import ./describing/part { Verdict }
+import ./describing/ranges { Span }
+import ./project { Project }
+import ./steps { cases, copied_markdown, go_to, lines_under, open_file, revisit_values }
+
+with test_tabs
+
+fn open(feature: Feature) -> BrowserTab { open_file(json.encode(Project { feature }).bytes) }
+
+fn listed(tab: BrowserTab) -> List<Text> { cases(tab).map(case => case.join(", ")).sorted() }
+
+fn reported(tab: BrowserTab, heading: Str) -> List<Text> {
+  lines_under(heading, copied_markdown(tab)).sorted()
+}
+
+// This ends on Pairs.
+fn pair_counts(tab: BrowserTab) -> Text {
+  go_to(tab, "Pairs")
+  (tab.texts(css("h1")) + tab.texts(css(".key strong"))[3..]).join("; ")
+}
+
+test "a card brand is only asked for with a card" {
+  tab = open(pay())
+  expect listed(tab) == [
+    "Bank, Web, doesn't apply", "Bank, iOS, doesn't apply", "Card, Web, Amex", "Card, Web, Visa",
+    "Card, iOS, Amex", "Card, iOS, Expired", "Card, iOS, Visa", "Wallet, Web, doesn't apply",
+    "Wallet, iOS, doesn't apply",
+  ]
+  expect tab.texts(css(".absent dd")) == List.filled(4, Text("doesn't apply"))
+  expect tab.count(css(".unusable")) == 0
+
+  expect reported(tab, "Cases")
+      .count(line => line.contains(", Card brand: doesn't apply. Should work."))
+    == 4
+  expect reported(tab, "What only applies") == ["Card brand: Only when Method is Card"]
+  expect reported(tab, "Impossible")
+    == ["Bank", "Wallet"].flat_map(method => ["Amex", "Visa"].map(brand => {
+      "Method: {method} + Card brand: {brand}. Card brand: Only when Method is Card."
+    }))
+
+  tab.click("Export")
+  tab.click("Download the cases as CSV")
+  expect csv.rows(tab.downloads()[0].body.utf8_lossy(), ',')[1..]
+      .map(row => row[1..4].join(", "))
+      .sorted()
+    == listed(tab)
+  expect pair_counts(tab) == "16 pairs, all accounted for; 4 impossible; 0 uncovered"
+}
+
+test "the printout says what doesn't apply" {
+  tab = open(pay())
+  tab.set_printing(true)
+  expect tab.texts(css(".case dd")).count(text => text == "doesn't apply") == 4
+}
+
+test "conditions form a chain" {
+  tab = open(pay_with_code())
+  expect tab.has_text(css("#makeup"), "9 ordinary cases and 1 error case.")
+  expect listed(tab).filter(case => not case.ends_with("doesn't apply"))
+    == ["Card, Web, Amex, No", "Card, Web, Amex, Yes"]
+  expect reported(tab, "Impossible").has(
+    "Method: Bank + Code: Yes. It follows from 2 conditions. Card brand: Only when Method is Card. Code: Only when Device is Web and Card brand is Amex."
+  )
+  expect pair_counts(tab) == "30 pairs, all accounted for; 12 impossible; 0 uncovered"
+}
+
+test "a rule doesn't match an input that doesn't apply" {
+  var feature = pay()
+  feature.add_rule(["Web", "Visa", "Amex"].map(label => part_id(feature, label)), "")
+  tab = open(feature)
+  expect tab.has_text(css("#makeup"), "6 ordinary cases")
+  expect listed(tab).filter(case => case.contains("Web"))
+    == ["Bank, Web, doesn't apply", "Wallet, Web, doesn't apply"]
+  expect reported(tab, "Impossible").has(
+    "Method: Card + Device: Web. It follows from 1 rule and 1 condition. Never: Device is Web, and Card brand is Visa or Amex. Card brand: Only when Method is Card."
+  )
+  expect pair_counts(tab) == "16 pairs, all accounted for; 7 impossible; 0 uncovered"
+}
+
+test "she's warned of a value that a condition leaves untestable" {
+  var feature = pay_with_code()
+  apply_only(edit feature, "Code", ["Amex", "Bank"])
+  expect open(feature).texts(css(".unusable li")) == ["Code: Yes", "Code: No"]
+}
+
+fn add_number(edit feature: Feature, name: Str, ranges: [(Amount, Amount, Text, Verdict)]) {
+  id = feature.add_input(name, :number)
+  for (low, high, behavior, verdict) in ranges {
+    feature.put_range(id, none, Span { low, high }, behavior, verdict)
+  }
+}
+
+fn add_options(edit feature: Feature, name: Str, options: [Text]) {
+  id = feature.add_input(name, :choice)
+  feature.add_options(id, options, :accepted)
+}
+
+test "what only an unexplained number could make apply is uncovered" {
+  var feature = Feature("Transfer")
+  add_number(edit feature, "Amount", [
+    (-endless, 0, "", :unreachable),
+    (1, 999, "", :accepted),
+    (1000, 5000, "", :accepted),
+    (5001, endless, "", :unreachable),
+  ])
+  add_options(edit feature, "Method", ["Bank", "Wallet"])
+  add_options(edit feature, "ID", ["Passport", "License"])
+  feature.add_rule(["Wallet", "1000 to 5000"].map(label => part_id(feature, label)), "")
+  apply_only(edit feature, "ID", ["1000 to 5000"])
+  tab = open(feature)
+  expect cases(tab).size == 8
+  expect pair_counts(tab) == "20 pairs, all accounted for; 8 impossible; 0 uncovered"
+
+  revisit_values(tab, "Amount")
+  tab.click("Change 5001 or more")
+  tab.type("It's", "Nobody knows")
+  tab.click("Save")
+  expect pair_counts(tab) == "20 pairs, all accounted for; 6 impossible; 2 uncovered"
+  expect reported(tab, "Uncovered") == ["License", "Passport"].map(id => {
+    "Method: Wallet + ID: {id}. The rules would allow it with Amount 5001 or more, which nobody has explained."
+  })
+}
+
+test "a number that doesn't apply adds nothing to what's expected, and can't be unexplained" {
+  var feature = Feature("Plan")
+  add_options(edit feature, "Method", ["Bank", "Card"])
+  add_number(edit feature, "Months", [
+    (-endless, 1, "", :unreachable),
+    (2, 12, "paid monthly", :accepted),
+    (13, endless, "", :unknown),
+  ])
+  _ = feature.add_input("Reminder", :switch)
+  apply_only(edit feature, "Months", ["Card"])
+  apply_only(edit feature, "Reminder", ["2 to 12"])
+  tab = open(feature)
+  expect cases(tab).size == 5
+  expect tab.texts(css(".expected")) == cases(tab).map(case => {
+    Text(if case[0] == "Bank" { "Should work." } else { "Should work: paid monthly." })
+  })
+
+  expect reported(tab, "Impossible").map(line => Text(line.cut('.').0)) == [
+    "Method: Bank + Months: 12",
+    "Method: Bank + Months: 2",
+    "Method: Bank + Reminder: No",
+    "Method: Bank + Reminder: Yes",
+  ]
+  expect reported(tab, "Uncovered").is_empty()
+}
+
+test "an option that's named “doesn't apply” is an ordinary option" {
+  var feature = Feature("Form")
+  add_options(edit feature, "Method", ["Bank", "Card"])
+  add_options(edit feature, "Brand", ["doesn't apply"])
+  apply_only(edit feature, "Brand", ["Card"])
+  tab = open(feature)
+  expect cases(tab) == [["Card", "doesn't apply"], ["Bank", "doesn't apply"]]
+  expect tab.count(css(".absent")) == 1 and tab.count(css("[aria-label='Case 2'] .absent")) == 1
+  tab.click("Case 1 failed")
+  tab.click("Case 2 failed")
+  expect tab.texts(css(".suspects strong"))
+    == ["Method: Card; Brand: doesn't apply", "Method: Bank"]
+  expect pair_counts(tab) == "2 pairs, all accounted for; 1 impossible; 0 uncovered"
+}
