@@ -98,7 +98,8 @@ test "every screen fits a phone" {
   }
 
   for step in [
-    "Change the rules", "Change the risks", "Change Cart total", "Change its values",
+    "Change the rules", "Change the risks", "Change Coupon", "Change when it applies",
+    "Customer: Member", "That's when it applies", "Change Cart total", "Change its values",
     "All features",
   ] {
     tab.click(step)

@@ -1,6 +1,7 @@
 // A feature, together with how its testing is going. This is what gets saved.
 import json { Json }
 import ./describing/feature { Feature, tell_lengths_apart }
+import ./describing/interview { excuse_older_work }
 import ./planning/model { Model, Value, absent_at }
 import ./planning/plan { is_sound }
 
@@ -101,6 +102,7 @@ pub fn upgraded(take project: Project) -> Project {
 
   project.follow_steps()
   tell_lengths_apart(edit project.feature)
+  excuse_older_work(edit project.feature)
   project
 }
 

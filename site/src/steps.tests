@@ -48,6 +48,7 @@ pub fn asking_about_rules() -> BrowserTab {
   add_choice(tab, "Plan", "Free, Team")
   add_choice(tab, "Device", "Phone, Laptop")
   tab.click("Nothing else varies")
+  tab.click("They all always apply")
   tab
 }
 

@@ -5,6 +5,7 @@ import storage
 import extra/undo
 import widgets/toasts
 import ./describing/feature { Feature }
+import ./describing/input { Input }
 import ./project { Minutes, Pace, Project, upgraded }
 
 pub table Screen | label: Str {
@@ -111,18 +112,31 @@ pub fn was_out_of_date() -> Bool {
   true
 }
 
-// Changes an answer, and says so if that took a rule with it.
+// Changes an answer, and says so if that took a rule or a condition with it.
 pub fn revise<E>(make_change: fn(edit Feature) fails E) fails E {
   if was_out_of_date() { return }
   rules_before = rule_count()
+  lost_before = without_their_conditions()
   change(project => make_change(edit project.feature))
   if rule_count() < rules_before {
     lost = (rules_before - rule_count()).with_noun("rule", "rules")
     toasts.show("Removed {lost} that depended on it. Undo brings everything back.", kind: :warning)
   }
+
+  for input in without_their_conditions() {
+    if lost_before.any(it => it.id == input.id) { continue }
+    toasts.show(
+      "{input.name} has lost its condition, so no case sets it until you say when it applies.",
+      kind: :warning,
+    )
+  }
 }
 
 fn rule_count() -> Int { @project?.feature.rules.size else 0 }
+
+fn without_their_conditions() -> List<Input> {
+  @project?.feature.inputs_with_lost_conditions() else []
+}
 
 pub fn undo_step() {
   @store.read_again()

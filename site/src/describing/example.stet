@@ -19,7 +19,7 @@ pub fn checkout() -> Feature {
   forbid(edit feature, ["10% off", "Already used", "Guest"], "Guests don't see the coupon field.")
 
   feature.toggle_worry(part_id(feature, "10% off"))
-  feature.settled.extend([:inputs, :rules, :risks])
+  feature.settled.extend([:inputs, :conditions, :rules, :risks])
   feature
 }
 

@@ -18,7 +18,7 @@ pub table Kind | label: Str         | hint: Str {
 }
 
 // A question that stays open until the person says that there's nothing more to add.
-pub type Topic = values(input: Int) | rejects(input: Int) | inputs | rules | risks
+pub type Topic = values(input: Int) | rejects(input: Int) | inputs | conditions | rules | risks
 pub Topic is Json
 
 // Inputs, parts and rules all take their ids from `next_id`, so an id is never used twice.
@@ -28,6 +28,8 @@ pub type Feature {
   pub readonly rules: List<Rule> = [],
   pub readonly conditions: Conditions = Map(),
   pub settled: List<Topic> = [],
+  // This is only true of older work, until it's been `upgraded`.
+  pub predates_conditions: Bool = true,
   pub readonly next_id: Int = 1,
 }
   claim every input in @inputs { input.has_distinct_ids() and input.has_ids_below(@next_id) }
@@ -79,7 +81,7 @@ pub type Feature {
 
 pub Feature is Json
 
-pub fn Feature.new(name: Str) -> Feature { Feature { name } }
+pub fn Feature.new(name: Str) -> Feature { Feature { name, predates_conditions: false } }
 
 spec fn is_used(id: Int, inputs: [Input], rules: [Rule]) -> Bool {
   (any input in inputs { input.uses_id(id) }) or any rule in rules { rule.id == id }
@@ -116,7 +118,7 @@ pub fn Feature.settle(edit self, topic: Topic) {
   if not @settled.has(topic) { @settled.push(topic) }
 }
 
-// A new input may bring new rules and risks, so those questions are asked again.
+// A new input may bring new conditions, rules and risks, so those questions are asked again.
 pub fn Feature.add_input(edit self, name: Str, kind: Kind) -> Int {
   id = @new_id()
   scale: Scale? = match kind {
@@ -195,11 +197,15 @@ pub fn Feature.rescale(edit self, input_id: Int, scale: Scale) {
   (@inputs[at].ranges, @inputs[at].scale) = (ranges, scale)
 }
 
-// A rule that lists some of an input's parts may be wrong about one that's new, moved or renamed.
-fn Feature.reopen_rules_about(edit self, input_id: Int) {
+// A rule or a condition that lists some of an input's parts may be wrong about one that's new,
+// moved or renamed.
+fn Feature.reopen_questions_about(edit self, input_id: Int) {
   input = copy (@input(input_id) else return)
   mentioned = @rules.flat_map(rule => rule.conditions.flat_map(condition => condition))
   if mentioned.any(id => input.has_part(id)) { @settled.retain(topic => topic != :rules) }
+  if @conditions.any((_, condition) => condition.any(clause => is_about(clause, input))) {
+    @settled.retain(topic => topic != :conditions)
+  }
 }
 
 // Names that the input already has are skipped, and so are numbers that its ranges could hold.
@@ -214,7 +220,7 @@ pub fn Feature.add_options(edit self, input_id: Int, names: [Text], verdict: Ver
     if not @inputs[at].can_take_option(name) { continue }
     id = @new_id()
     @inputs[at].options.push(Part { id, name, verdict })
-    @reopen_rules_about(input_id)
+    @reopen_questions_about(input_id)
   }
 }
 
@@ -234,7 +240,7 @@ pub fn Feature.set_options(edit self, input_id: Int, names: [Text], verdict: Ver
 
   if gone is [corrected] and added is [name] {
     @inputs[at].rename_option(corrected.id, name)
-    return @reopen_rules_about(input_id)
+    return @reopen_questions_about(input_id)
   }
 
   for option in gone {
@@ -288,7 +294,7 @@ pub fn Feature.put_range(
 
   @inputs[at].ranges.put(Range { span, part })
   was_tested_there = before is some(range) and range.part.is_testable() and range.span == span
-  if part.is_testable() and not was_tested_there { @reopen_rules_about(input_id) }
+  if part.is_testable() and not was_tested_there { @reopen_questions_about(input_id) }
   @trim_untested()
 }
 
@@ -389,6 +395,10 @@ pub fn Feature.only_when(self, input_id: Int) -> Condition { condition_in(@condi
 
 pub fn Feature.has_lost_condition(self, input_id: Int) -> Bool {
   @only_when(input_id).any(clause => clause.is_empty())
+}
+
+pub fn Feature.inputs_with_lost_conditions(self) -> List<Input> {
+  @inputs.filter(input => @has_lost_condition(input.id))
 }
 
 // Each of these inputs would depend on the next, and the last on the first.

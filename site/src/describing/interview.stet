@@ -1,11 +1,12 @@
 // Decides what to ask next. The questions follow from the answers, so a range that's changed or
 // removed at any time brings up the gap that it leaves.
 import ./amounts { endless }
+import ./conditions { is_about }
 import ./feature { Feature, Topic }
 import ./input { Input }
 import ./ranges { Range, Span }
 
-pub type Question = about(Topic) | gap(input: Int, span: Span)
+pub type Question = about(Topic) | gap(input: Int, span: Span) | condition(input: Int)
 
 // Each input is gone into before the next, and the questions about all of them come last.
 pub fn open_questions(feature: Feature) -> List<Question> {
@@ -46,12 +47,28 @@ fn questions_about(input: Input, settled: [Topic]) -> List<Question> {
 fn closing_questions(feature: Feature) -> List<Question> {
   if feature.inputs.is_empty() { return [:about(:inputs)] }
   topics: List<Topic> = if feature.inputs.size == 1 {
-    [:inputs, :risks]
+    [:risks]
   } else {
-    [:inputs, :rules, :risks]
+    [:conditions, :rules, :risks]
   }
 
+  lost = feature.inputs_with_lost_conditions()
+  unsettled([:inputs], feature)
+    + lost.map(input => Question.condition(input.id))
+    + unsettled(topics, feature)
+}
+
+fn unsettled(topics: [Topic], feature: Feature) -> List<Question> {
   topics.filter(topic => not feature.settled.has(topic)).map(topic => Question.about(topic))
+}
+
+// Older work was never asked about conditions. If it was finished, it stays so.
+pub fn excuse_older_work(edit feature: Feature) {
+  if feature.predates_conditions and open_questions(feature) == [:about(:conditions)] {
+    feature.settle(:conditions)
+  }
+
+  feature.predates_conditions = false
 }
 
 // A question that the person went back to comes first, for as long as it still makes sense.
@@ -72,7 +89,9 @@ fn can_ask(question: Question, feature: Feature) -> Bool {
     :gap(id, span) => feature.input(id) is some(input) and input.gaps().has(span)
     :about(:values(id)) | :about(:rejects(id)) => feature.input(id) is not none
     :about(:inputs) => true
-    :about(:rules) => feature.inputs.size >= 2
+    :condition(id) =>
+      feature.input(id) is not none and (feature.inputs.size >= 2 or feature.has_lost_condition(id))
+    :about(:conditions) | :about(:rules) => feature.inputs.size >= 2
     :about(:risks) => feature.inputs.size >= 1
   }
 }
@@ -88,14 +107,38 @@ pub fn stretched(range: Range, gap: Span) -> Span {
 }
 
 // Something about an input that no case can test, because it isn't known what should happen.
-// `topic` is where to answer it.
-pub data LooseEnd { topic: Topic, text: Text }
+// `question` is where to answer it.
+pub data LooseEnd { input: Int, question: Question, text: Text }
 
 pub fn loose_ends(feature: Feature) -> List<LooseEnd> {
+  // No input is left out of the cases without being listed.
+  claim every input in feature.inputs {
+    feature.planned_inputs().has(input) or any end in result { end.input == input.id }
+  }
+
+  planned = feature.planned_inputs()
   feature.inputs.flat_map(input => {
-    unknowns_of(input).map(text => LooseEnd { topic: :values(input.id), text })
-      + stray_numbers_of(input).map(text => LooseEnd { topic: :rejects(input.id), text })
+    ends_of(input, :condition(input.id), doubts_about_applying(input, planned, feature))
+      + ends_of(input, :about(:values(input.id)), unknowns_of(input))
+      + ends_of(input, :about(:rejects(input.id)), stray_numbers_of(input))
   })
+}
+
+fn ends_of(input: Input, question: Question, texts: [Text]) -> List<LooseEnd> {
+  texts.map(text => LooseEnd { input: input.id, question, text })
+}
+
+pub fn when_question(input: Input) -> Text { "When does {input.name} apply?" }
+
+fn doubts_about_applying(input: Input, planned: [Input], feature: Feature) -> List<Text> {
+  if feature.has_lost_condition(input.id) { return [when_question(input)] }
+  unmet =
+    feature.only_when(input.id).filter(clause => not planned.any(other => is_about(clause, other)))
+  if unmet.is_empty() { return [] }
+  names = feature.inputs
+    .filter(other => unmet.any(clause => is_about(clause, other)))
+    .map(other => other.name)
+  ["{input.name} depends on {names.join(" and ")}, which no case sets, so it's left out too."]
 }
 
 fn stray_numbers_of(input: Input) -> List<Text> {

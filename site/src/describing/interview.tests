@@ -1,3 +1,4 @@
+import ./conditions { apply_only, id_of, pay_with_code }
 import ./example { checkout, part_id }
 
 test "an input is gone into before the next is asked for" {
@@ -23,7 +24,8 @@ test "a finished interview reopens when a range is removed, or an input is added
   gap = Question.gap(feature.inputs[0].id, Span { low: 1, high: 4999 })
   expect open_questions(feature) == [gap]
   _ = feature.add_input("Gift wrap", :switch)
-  expect open_questions(feature) == [gap, :about(:inputs), :about(:rules), :about(:risks)]
+  expect open_questions(feature)
+    == [gap, :about(:inputs), :about(:conditions), :about(:rules), :about(:risks)]
 }
 
 test "a question about an input that's gone isn't asked" {
@@ -51,4 +53,48 @@ test "a new option reopens the rules if one of them is about its input" {
   expect open_questions(feature).is_empty()
   feature.add_options(feature.inputs[1].id, ["Japan"], :accepted)
   expect open_questions(feature) == [:about(:rules)]
+}
+
+fn finished(take feature: Feature) -> Feature {
+  feature.settled.extend([:inputs, :conditions, :rules, :risks])
+  feature
+}
+
+test "conditions are asked about again after a new or corrected value of an input that one names" {
+  var feature = finished(pay_with_code())
+  feature.add_options(id_of(feature, "Code"), ["Maybe"], :accepted)
+  feature.remove_part(part_id(feature, "Wallet"))
+  expect open_questions(feature).is_empty()
+  names = each("Bank,Debit", "Bank,Card,Cash").split(',').list().map(name => Text(name))
+  feature.set_options(id_of(feature, "Method"), names, :accepted)
+  expect open_questions(feature) == [:about(:conditions)]
+}
+
+test "conditions are asked about again when a range moves, but not when it's reworded" {
+  var feature = checkout()
+  (total, small) = (feature.inputs[0].id, part_id(feature, "$0.01 to $49.99"))
+  apply_only(edit feature, "Coupon", ["$0.01 to $49.99"])
+  feature.put_range(total, small, Span { low: 1, high: 4999 }, "it's slow", :accepted)
+  expect open_questions(feature).is_empty()
+  feature.put_range(total, small, Span { low: 1, high: 999 }, "", :accepted)
+  expect open_questions(feature).has(:about(:conditions))
+}
+
+test "a lost condition is asked about, and what depends on its input is a loose end too" {
+  var feature = finished(pay_with_code())
+  feature.remove_part(part_id(feature, "Card"))
+  expect open_questions(feature) == [:condition(id_of(feature, "Card brand"))]
+  expect loose_ends(feature).map(end => end.text) == [
+    "When does Card brand apply?",
+    "Code depends on Card brand, which no case sets, so it's left out too.",
+  ]
+}
+
+test "older work is asked about conditions, unless it was finished" {
+  var feature = checkout()
+  (is_older, is_finished) = (each(true, false), each(true, false))
+  feature.settled.retain(topic => topic != :conditions and (is_finished or topic != :risks))
+  feature.predates_conditions = is_older
+  excuse_older_work(edit feature)
+  expect open_questions(feature).has(:about(:conditions)) != (is_older and is_finished)
 }

@@ -6,7 +6,7 @@ import ../describing/feature { Feature }
 import ../planner
 import ../workspace
 import ./consequences { ImpliedPairs, UnusableValues }
-import ./part_toggles { PartToggles }
+import ./picker { Picker }
 import ./question_card { MoveOn, Problem, QuestionCard }
 
 pub view AskRules(feature: Feature) {
@@ -14,11 +14,6 @@ pub view AskRules(feature: Feature) {
   var reason = ""
   var problem: Text? = none
   live conditions = feature.conditions_of(@chosen)
-
-  fn toggle(id: Int) {
-    if @chosen.has(id) { @chosen.retain(other => other != id) } else { @chosen.push(id) }
-    @problem = none
-  }
 
   fn add() {
     if workspace.was_out_of_date() { return }
@@ -41,16 +36,10 @@ pub view AskRules(feature: Feature) {
     eyebrow="Impossible combinations"
     takes_focus={true}
     title="Which combinations can't occur?"
-    hint="Pick values that can never be used together, such as a field that's hidden for some people. No case will ask you to try them."
+    hint="Pick values that can never be used together, such as a way to pay that some country doesn't offer. No case will ask you to try them."
   >
     <form class="builder" on.submit={add()}>
-      for input in feature.inputs {
-        <div class="input-row">
-          <strong>{input.name}</strong>
-          <PartToggles input={input} pressed={@chosen} on.toggle={toggle(value)}/>
-        </div>
-      }
-      <p class="sentence" role="status">
+      <Picker inputs={feature.inputs} chosen={edit @chosen} on.change={@problem = none}>
         "It never happens that "
         if not @conditions.is_empty() { <strong>{feature.describe(@conditions)}</strong> }
         {match @conditions.size {
@@ -58,7 +47,7 @@ pub view AskRules(feature: Feature) {
           1 => " and …"
           else => "."
         }}
-      </p>
+      </Picker>
       <div class="reason">
         <label>"Why not, if you know" <input value={edit @reason}/></label>
         <button><Icon name={icons.ban}/>"Rule it out"</button>

@@ -85,7 +85,7 @@ view LooseEnds(project: Project) {
             <button
               class="small"
               aria-label="Answer: {end.text}"
-              on.click={conversation.revisit(:about(end.topic))}
+              on.click={conversation.revisit(end.question)}
             >
               "Answer"
             </button>

@@ -19,6 +19,7 @@ test "a whole interview ends in a checklist with each boundary and each pair" {
   tab.click("Nothing to reject")
   add_input(tab, "Invited", "Yes or no")
   tab.click("Nothing else varies")
+  tab.click("They all always apply")
   rule_out(tab, ["Password: 0 to 7 characters", "Invited: Yes"])
   tab.click("Everything else can occur")
   tab.click("That's about right")
@@ -51,7 +52,7 @@ test "a worry moves its value to the top" {
   tab.click("Browser: Safari")
   go_to(tab, "Checklist")
   expect cases(tab)[0][0] == "Safari"
-  expect text_of(tab, ".unfinished").starts_with("The interview has 3 questions left")
+  expect text_of(tab, ".unfinished").starts_with("The interview has 4 questions left")
 }
 
 test "marks and notes are counted, can be taken off, and outlast a reload" {

@@ -18,6 +18,7 @@ fn order_of(shipping: Str, is_gap: Bool) -> BrowserTab {
   add_choice(tab, "Shipping", shipping)
   add_input(tab, "Gift", "Yes or no")
   tab.click("Nothing else varies")
+  tab.click("They all always apply")
   rule_out(tab, ["Quantity: 1 to 9", "Shipping: Bulk"])
   if is_gap {
     revisit_values(tab, "Quantity")

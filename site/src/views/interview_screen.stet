@@ -2,6 +2,7 @@
 import ../conversation
 import ../describing/feature { Feature }
 import ../describing/interview { Question }
+import ./ask_conditions { AskCondition, AskConditions }
 import ./ask_gap { AskGap }
 import ./ask_ranges { AskRanges }
 import ./ask_risks { AskRisks }
@@ -36,6 +37,11 @@ view Ask(feature: Feature, question: Question) {
     }
     :gap(id, span) => if feature.input(id) is some(input) { <AskGap input={input} gap={span}/> }
     :about(:rejects(id)) => if feature.input(id) is some(input) { <AskRejects input={input}/> }
+    :about(:conditions) => <AskConditions feature={feature}/>
+    :condition(id) => if feature.input(id) is some(input) {
+      // The picks start over if Undo or another tab changes the condition.
+      <AskCondition key={feature.only_when(id)} feature={feature} input={input}/>
+    }
     :about(:rules) => <AskRules feature={feature}/>
     :about(:risks) => <AskRisks feature={feature}/>
   }

@@ -5,6 +5,8 @@ h2 { font-size: 1.3rem; }
 h3 { font: 600 0.97rem var(--font-sans); overflow-wrap: anywhere; }
 h3 small { font-weight: 400; color: var(--muted-foreground); }
 .link { font-size: 0.9rem; }
+.condition { display: block; margin-bottom: 0.4rem; text-align: start; white-space: normal; overflow-wrap: anywhere; }
+.lost { color: var(--unknown); }
 
 .tags { display: flex; flex-wrap: wrap; gap: 0.3rem; margin: 0; padding: 0; list-style: none; }
 .tags li { display: flex; align-items: center; gap: 0.25rem; margin: 0; }

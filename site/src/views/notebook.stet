@@ -7,6 +7,7 @@ import ../conversation
 import ../describing/feature { Feature }
 import ../describing/input { Input }
 import ../workspace
+import ./ask_conditions { when_it_applies }
 import ./question_card { Problem }
 
 pub view Notebook(feature: Feature) {
@@ -50,12 +51,26 @@ view InputNote(feature: Feature, input: Input) {
         <menus.MenuItem on.click={conversation.revisit(:about(:rejects(input.id)))}>
           "Change what it rejects"
         </menus.MenuItem>
+        if feature.inputs.size >= 2 {
+          <menus.MenuItem on.click={conversation.revisit(:condition(input.id))}>
+            "Change when it applies"
+          </menus.MenuItem>
+        }
         <menus.MenuItem on.click={@is_renaming = true}>"Rename"</menus.MenuItem>
         <menus.MenuItem on.click={workspace.revise(it => it.remove_input(input.id))}>
           "Remove"
         </menus.MenuItem>
       </menus.Menu>
     </header>
+    if not feature.only_when(input.id).is_empty() {
+      <button
+        class="link condition"
+        class.lost={feature.has_lost_condition(input.id)}
+        on.click={conversation.revisit(:condition(input.id))}
+      >
+        {when_it_applies(input, feature)}
+      </button>
+    }
     <Tags input={input}/>
     if @is_renaming {
       <RenameDialog feature={feature} input={input} on.close={@is_renaming = false}/>
