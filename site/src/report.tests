@@ -5,7 +5,7 @@ import ./describing/ranges { Span }
 import ./planning/model { Target, Value }
 import ./planning/recommend { recommend }
 import ./planning/samples {
-  InputSketch, RuleSketch, allowed_rows, has_cleanly, picked_rows, sketched,
+  InputSketch, RuleSketch, allowed_rows, has_cleanly, picked_rows, sketched, with_conditions,
 }
 import ./project { Outcome, Result }
 import ./steps { lines_under }
@@ -96,9 +96,11 @@ test "the report and the forecast leave out just what no case that counts would 
   marks: List<(u8, Outcome)>,
   time: u8,
   is_stopping_now: Bool,
+  clauses: List<(u8, u8, u8)>,
 ) {
   set_time_limit(2m)
-  model = sketched(first, others, rules)
+  plain = sketched(first, others, rules)
+  model = if each(false, true) { with_conditions(plain, clauses, 0) } else { plain }
   plan = Plan(model, picked_rows(model, picks), 2000)
   rows = plan.cases.map(case => case.values)
   var project = Project { feature: Feature("Any"), minutes: time % 64, minutes_per_case: 5 }

@@ -4,6 +4,7 @@ import ./checklist { earlier_results, items_of, marked }
 import ./describing/amounts { Scale, endless }
 import ./describing/feature { Feature, Kind }
 import ./describing/input { Input }
+import ./describing/interview { loose_ends, open_questions }
 import ./describing/part { Verdict }
 import ./describing/ranges { Span }
 import ./ledger { lines_of }
@@ -42,6 +43,8 @@ type Answer =
   | toggle_worry(u8)
   | add_rule(u8, u8, u8)
   | remove_rule(u8)
+  | set_condition(input: u8, parts: (u8, u8))
+  | remove_condition(u8)
 
 // The marks come first in each round, so that every answer has some results to disturb.
 data Round { marks: (u8, u8), outcome: Outcome, answer: Answer }
@@ -56,6 +59,8 @@ data Seen { outcome: Outcome, promised: List<Text> }
 data Record {
   // The rules as they were first stated, whatever has become of their values.
   rules: List<Rule> = [],
+  // By their inputs' ids, less the values that have dropped out.
+  conditions: Map<Int, List<List<Int>>> = Map(),
   marks: Map<Entered, Seen> = Map(),
 }
 
@@ -123,6 +128,18 @@ fn give(answer: Answer, edit feature: Feature, edit record: Record) {
       feature.remove_rule(id)
       record.rules.retain(rule => rule.id != id)
     }
+    :set_condition(at, (a, b)) => {
+      id = pick(inputs, at)?.id else return
+      tested = inputs.filter(input => input.id != id).flat_map(input => input.testable_parts())
+      state_condition(
+        id,
+        [a, b].filter_map(it => pick(tested, it)?.part.id),
+        edit feature,
+        edit record,
+      )
+    }
+    :remove_condition(at) =>
+      state_condition(pick(inputs, at)?.id else return, [], edit feature, edit record)
   }
 
   // A range that stops being tested leaves its rules, and isn't put back in them if it returns.
@@ -133,6 +150,11 @@ fn give(answer: Answer, edit feature: Feature, edit record: Record) {
     for edit condition in rule.conditions {
       condition.retain(id => not untested.any(part => part.id == id))
     }
+  }
+
+  remaining = feature.inputs.flat_map(input => input.testable_parts()).map(it => it.part.id)
+  for _, edit clauses in record.conditions {
+    for edit clause in clauses { clause.retain(id => remaining.has(id)) }
   }
 }
 
@@ -159,22 +181,77 @@ fn expect_options(words: [Word], verdict: Verdict, before: Input, feature: Featu
   expect Set.of(listed) == wanted and listed.size == wanted.size
 }
 
-fn state_rule(chosen: [Int], edit feature: Feature, edit record: Record) {
+fn grouped(chosen: [Int], feature: Feature) -> List<List<Int>> {
   by_input = feature.inputs.map(input => {
     input.parts().map(it => it.part.id).filter(id => chosen.has(id))
   })
 
-  conditions = by_input.filter(ids => not ids.is_empty())
+  by_input.filter(ids => not ids.is_empty())
+}
+
+fn state_rule(chosen: [Int], edit feature: Feature, edit record: Record) {
+  conditions = grouped(chosen, feature)
   is_new = not feature.rules.any(rule => rule.conditions == conditions)
   if conditions.size >= 2 and is_new { record.rules.push(Rule { id: feature.next_id, conditions }) }
   feature.add_rule(chosen, "")
 }
 
+// Takes up each input once those that it depends on have been, so none that's in a loop is reached.
+fn reached(inputs: [Input], conditions: Map<Int, List<List<Int>>>) -> List<Int> {
+  var ids = List<Int>(), parts = List<Int>()
+  for _ in 0..inputs.size {
+    for input in inputs {
+      needed = (conditions.get(input.id) else []).flat_map(clause => clause)
+      if ids.has(input.id) or not needed.all(part => parts.has(part)) { continue }
+      ids.push(input.id)
+      parts.append(input.parts().map(it => it.part.id))
+    }
+  }
+
+  ids.sorted()
+}
+
+fn state_condition(id: Int, chosen: [Int], edit feature: Feature, edit record: Record) {
+  var stated = record.conditions
+  stated[id] = grouped(chosen, feature)
+  if reached(feature.inputs, stated).size < feature.inputs.size {
+    expect feature.set_condition(id, chosen) fails _
+  } else {
+    expect feature.set_condition(id, chosen) succeeds
+    record.conditions = stated
+  }
+}
+
+// The cases have the inputs that they can, with the conditions that she gave. The rest are listed.
+fn expect_right_inputs(record: Record, feature: Feature, plan: Plan) {
+  usable = feature.inputs.filter(input => {
+    input.parts().any(it => it.part.verdict == :accepted)
+      and not (record.conditions.get(input.id) else []).has([])
+  })
+
+  ids = reached(usable, record.conditions)
+  expect plan.model.factors.map(factor => factor.id) == ids
+  for factor in plan.model.factors {
+    expect factor.only_when == (record.conditions.get(factor.id) else [])
+  }
+
+  for input in feature.inputs {
+    is_listed = loose_ends(feature).any(end => {
+      end.text == "When does {input.name} apply?"
+        or ["has no accepted value", "depends on"].any(
+          why => end.text.starts_with("{input.name} {why}")
+        )
+    })
+
+    expect is_listed != ids.has(input.id)
+  }
+}
+
 fn entered(row: [Value], plan: Plan) -> Entered {
-  List.filled_by(row.size, at => {
+  row.filter(value => value.presence == :known).map(value => {
     // A whole number is the same number when it's written in tenths.
-    text = row[at].text.replace(".0", "").replace("characters", "character")
-    (plan.model.factors[at].id, text, row[at].is_valid)
+    text = value.text.replace(".0", "").replace("characters", "character")
+    (plan.model.factors[value.input].id, text, value.is_valid)
   })
 }
 
@@ -221,8 +298,8 @@ fn rows_if_explained(
   record: Record,
   is_explained: fn(Str) -> Bool,
 ) -> List<List<Value>> {
-  var explained = copy feature
-  for input in feature.inputs {
+  var explained = copy feature, unsure = List<Int>()
+  for input in feature.planned_inputs() {
     unknown = input.ranges.all.filter(range => range.part.verdict == :unknown)
     spans =
       unknown.map(range => (some(range.part.id), range.span)) + input.gaps().map(gap => (none, gap))
@@ -230,10 +307,11 @@ fn rows_if_explained(
     // One is as good as several, since no rule is about any of them.
     (id, span) =
       spans.first_where(it => is_explained("{input.name} {input.describe(it.1)}")) else continue
+    unsure.push(id else explained.next_id)
     explained.put_range(input.id, id, span, "", :accepted) catch _ { panic("it overlaps") }
   }
 
-  allowed_rows(explained.model(), record.rules)
+  allowed_rows(explained.model(), record.rules, unsure: unsure)
 }
 
 // The rows are of another model, which numbers the values differently.
@@ -248,6 +326,7 @@ fn any_would_try(rows: [List<Value>], target: Target) -> Bool {
 }
 
 fn expect_true_to(record: Record, project: Project, plan: Plan) {
+  expect_right_inputs(record, project.feature, plan)
   allowed = allowed_rows(plan.model, record.rules)
   expect plan.cases.all(case => allowed.has(case.values))
   items = items_of(plan, project)
@@ -289,11 +368,16 @@ fn expect_true_to(record: Record, project: Project, plan: Plan) {
 
 test "the checklist stays true to what was said and run, however the answers change" (
   rule: (u8, u8, u8),
+  conditions: ((u8, (u8, u8)), (u8, (u8, u8))),
   rounds: Rounds,
 ) {
   set_time_limit(3m)
   var project = Project { feature: first_feature() }, record = Record {}
   give(:add_rule(rule.0, rule.1, rule.2), edit project.feature, edit record)
+  for (input, parts) in [conditions.0, conditions.1][..each(0, 2)] {
+    give(:set_condition(input, parts), edit project.feature, edit record)
+  }
+
   for round in rounds {
     plan = plan_of(project)
     mark(round.marks.0, :passed, plan, edit project, edit record)
@@ -318,17 +402,20 @@ fn entries_of(input: Input) -> List<(Text, Int)> {
   entries
 }
 
-fn mentions(rule: Rule, part: Int) -> Bool { rule.conditions.any(ids => ids.has(part)) }
+fn mentions(clauses: [List<Int>], part: Int) -> Bool { clauses.any(ids => ids.has(part)) }
 
-// Each rule is about the very numbers and names that it was, among those that are still tested.
-fn expect_same_meaning(confirmed: Feature, feature: Feature) {
-  for rule in feature.rules {
-    stated = confirmed.rules.first_where(it => it.id == rule.id) else panic("it wasn't stated")
-    for input in feature.inputs {
-      before = confirmed.input(input.id).map(it => entries_of(it)) else []
-      for (entry, part) in entries_of(input) {
-        expect mentions(rule, part) == before.any(it => it.0 == entry and mentions(stated, it.1))
-      }
+// The clauses are about the very numbers and names that they were, among those still tested.
+fn expect_same_meaning(
+  stated: [List<Int>],
+  confirmed: Feature,
+  clauses: [List<Int>],
+  feature: Feature,
+) {
+  expect clauses.size == stated.size
+  for input in feature.inputs {
+    before = confirmed.input(input.id).map(it => entries_of(it)) else []
+    for (entry, part) in entries_of(input) {
+      expect mentions(clauses, part) == before.any(it => it.0 == entry and mentions(stated, it.1))
     }
   }
 }
@@ -353,7 +440,42 @@ test "a rule keeps its meaning, or else she's asked about the rules again" (
       confirmed = copy feature
     }
 
-    expect_same_meaning(confirmed, feature)
+    for rule in feature.rules {
+      stated = confirmed.rules.first_where(it => it.id == rule.id) else panic("it wasn't stated")
+      expect_same_meaning(stated.conditions, confirmed, rule.conditions, feature)
+    }
+  }
+}
+
+test "a condition keeps its meaning, or else she's asked about it again" (
+  first: (u8, (u8, u8)),
+  answers: List<Answer>,
+) {
+  var feature = first_feature(), record = Record {}
+  give(:set_condition(first.0, first.1), edit feature, edit record)
+  feature.settle(:conditions)
+  var confirmed = copy feature
+  for answer in answers {
+    give(answer, edit feature, edit record) catch _ { continue }
+    if answer is :set_condition(..) | :remove_condition(_) | :rescale(..)
+        or not feature.settled.has(:conditions) {
+      feature.settle(:conditions)
+      confirmed = copy feature
+    }
+
+    for input in feature.inputs {
+      if feature.only_when(input.id).has([]) {
+        expect open_questions(feature).has(:condition(input.id))
+        continue
+      }
+
+      expect_same_meaning(
+        confirmed.only_when(input.id),
+        confirmed,
+        feature.only_when(input.id),
+        feature,
+      )
+    }
   }
 }
 

@@ -100,7 +100,8 @@ pub fn target_of(model: Model, first: Int, second: Int) -> Target {
 
 // Every row that no rule forbids, and that sets just the inputs which apply. This shares no code
 // with the planner.
-pub fn allowed_rows(model: Model, rules: [Rule]) -> List<List<Value>> {
+// A value of one of the `unsure` parts may or may not meet a clause about its input.
+pub fn allowed_rows(model: Model, rules: [Rule], unsure: [Int] = []) -> List<List<Value>> {
   var rows: List<List<Value>> = [[]]
   for at, factor in model.factors {
     values = if factor.only_when.is_empty() {
@@ -114,8 +115,18 @@ pub fn allowed_rows(model: Model, rules: [Rule]) -> List<List<Value>> {
 
   rows.filter(row => {
     parts = row.filter(value => value.presence == :known).map(value => value.part)
+    unsure_inputs = row
+      .filter(value => value.presence == :known and unsure.has(value.part))
+      .map(value => value.input)
+    at_most =
+      parts + unsure_inputs.flat_map(at => model.factors[at].values.map(value => value.part))
     rules.all(rule => not has_some_of_each(parts, rule.conditions)) and row.all(value => {
-      (value.presence == :known) == has_some_of_each(parts, model.factors[value.input].only_when)
+      clauses = model.factors[value.input].only_when
+      if value.presence == :known {
+        has_some_of_each(at_most, clauses)
+      } else {
+        not has_some_of_each(parts, clauses)
+      }
     })
   })
 }
