@@ -211,7 +211,7 @@ pub fn Project.kept_rows(self) -> List<List<Value>> {
 
 fn row_of(settings: [Setting], model: Model) -> List<Value>? {
   claim if result is some(row) { model.is_row(row) and are_settings_of(settings, row, model) }
-  claim if result is none {
+  claim if result is none and model.has_distinct_ids() {
     every row: List<Value> {
       not (model.is_row(row) and are_settings_of(settings, row, model))
     }
@@ -219,6 +219,28 @@ fn row_of(settings: [Setting], model: Model) -> List<Value>? {
 
   var row = List<Value>(), used = 0
   for at, factor in model.factors {
+    invariant row.size == at and used <= settings.size
+    invariant every done in 0..at { model.offers(done, row[done]) }
+    invariant are_settings_of(settings[..used], row, model)
+    invariant every other: List<Value> {
+      if model.has_distinct_ids()
+          and model.is_row(other)
+          and are_settings_of(settings, other, model) {
+        used == other[..at].count(value => value.is_set())
+      }
+    }
+
+    prove every other: List<Value> {
+      if model.has_distinct_ids()
+          and model.is_row(other)
+          and are_settings_of(settings, other, model)
+          and used == other[..at].count(value => value.is_set()) {
+        is_next(settings.get(used), other[at], factor.id)
+      }
+    } by {
+      next_setting(settings, other, model, at)
+    }
+
     if settings.get(used) is some(setting) and setting.input == factor.id {
       row.push(try factor.values.first_where(value => {
         value.text == setting.text and value.is_valid == setting.is_valid
@@ -233,6 +255,32 @@ fn row_of(settings: [Setting], model: Model) -> List<Value>? {
   }
 
   if used == settings.size { row } else { none }
+}
+
+// The setting is for the input with this id exactly if the value is set, and then it's that value.
+spec fn is_next(setting: Setting?, value: Value, id: Int) -> Bool {
+  if value.is_set() {
+    setting == Setting { input: id, text: value.text, is_valid: value.is_valid }
+  } else {
+    setting?.input != id
+  }
+}
+
+proof fn next_setting(settings: [Setting], row: [Value], model: Model, at: Size) {
+  require model.has_distinct_ids() and model.is_row(row) and are_settings_of(settings, row, model)
+  require at < row.size
+  claim is_next(
+    settings.get(row[..at].count(value => value.is_set())),
+    row[at],
+    model.factors[at].id,
+  )
+
+  before = row[..at].filter(value => value.is_set())
+  after = row[at + 1..].filter(value => value.is_set())
+  prove row == row[..at] + [row[at]] + row[at + 1..]
+  prove row.filter(value => value.is_set())
+    == if row[at].is_set() { before + [row[at]] + after } else { before + after }
+  prove every value in after { at < value.input < row.size }
 }
 
 pub fn Project.result_of(self, settings: [Setting]) -> Result {

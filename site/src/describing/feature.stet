@@ -459,7 +459,7 @@ pub fn Feature.planned_inputs(self) -> List<Input> {
 
 // The planner gets those inputs with their conditions, and all of the rules.
 pub fn Feature.model(self) -> Model {
-  claim result.rules == @rules
+  claim result.rules == @rules and result.has_distinct_ids()
   claim are_factors_of(result.factors, @planned_inputs())
   claim every factor in result.factors { factor.only_when == @only_when(factor.id) }
 

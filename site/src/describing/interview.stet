@@ -2,7 +2,7 @@
 // removed at any time brings up the gap that it leaves.
 import ./amounts { endless }
 import ./conditions { is_about }
-import ./feature { Feature, Topic }
+import ./feature { Feature, Topic, accepts_something }
 import ./input { Input }
 import ./ranges { Range, Span }
 
@@ -21,6 +21,10 @@ pub fn open_questions(feature: Feature) -> List<Question> {
         any question in result { asks_about(question, input, amount) }
       }
     }
+  }
+
+  claim every input in feature.inputs {
+    if feature.has_lost_condition(input.id) { result.has(:condition(input.id)) }
   }
 
   feature.inputs.flat_map(input => questions_about(input, feature.settled))
@@ -108,29 +112,45 @@ pub fn stretched(range: Range, gap: Span) -> Span {
 
 // Something about an input that no case can test, because it isn't known what should happen.
 // `question` is where to answer it.
-pub data LooseEnd { input: Int, question: Question, text: Text }
+pub data LooseEnd { question: Question, text: Text }
 
 pub fn loose_ends(feature: Feature) -> List<LooseEnd> {
   // No input is left out of the cases without being listed.
   claim every input in feature.inputs {
-    feature.planned_inputs().has(input) or any end in result { end.input == input.id }
+    feature.planned_inputs().has(input) or any end in result {
+      end.question
+        == if accepts_something(input) { :condition(input.id) } else { :about(:values(input.id)) }
+    }
   }
 
   planned = feature.planned_inputs()
-  feature.inputs.flat_map(input => {
-    ends_of(input, :condition(input.id), doubts_about_applying(input, planned, feature))
-      + ends_of(input, :about(:values(input.id)), unknowns_of(input))
-      + ends_of(input, :about(:rejects(input.id)), stray_numbers_of(input))
-  })
+  feature.inputs.flat_map(input => loose_ends_of(input, planned, feature))
 }
 
-fn ends_of(input: Input, question: Question, texts: [Text]) -> List<LooseEnd> {
-  texts.map(text => LooseEnd { input: input.id, question, text })
+fn loose_ends_of(input: Input, planned: [Input], feature: Feature) -> List<LooseEnd> {
+  claim accepts_something(input) or any end in result { end.question == :about(:values(input.id)) }
+  claim (every clause in feature.only_when(input.id) {
+    any other in planned { is_about(clause, other) }
+  }) or any end in result { end.question == :condition(input.id) }
+
+  ends_of(:condition(input.id), doubts_about_applying(input, planned, feature))
+    + ends_of(:about(:values(input.id)), unknowns_of(input))
+    + ends_of(:about(:rejects(input.id)), stray_numbers_of(input))
+}
+
+fn ends_of(question: Question, texts: [Text]) -> List<LooseEnd> {
+  claim texts.is_empty() or any end in result { end.question == question }
+
+  texts.map(text => LooseEnd { question, text })
 }
 
 pub fn when_question(input: Input) -> Text { "When does {input.name} apply?" }
 
 fn doubts_about_applying(input: Input, planned: [Input], feature: Feature) -> List<Text> {
+  claim result.is_empty() == every clause in feature.only_when(input.id) {
+    any other in planned { is_about(clause, other) }
+  }
+
   if feature.has_lost_condition(input.id) { return [when_question(input)] }
   unmet =
     feature.only_when(input.id).filter(clause => not planned.any(other => is_about(clause, other)))
@@ -148,6 +168,8 @@ fn stray_numbers_of(input: Input) -> List<Text> {
 }
 
 fn unknowns_of(input: Input) -> List<Text> {
+  claim accepts_something(input) or not result.is_empty()
+
   if not input.is_ready() {
     return ["{input.name} has no accepted value yet, so no case sets it."]
   }

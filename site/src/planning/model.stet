@@ -1,7 +1,7 @@
 // What the planner knows about a feature: the concrete values that each input can take, and the
 // combinations that can't occur. The words that the claims are written in are defined here.
 import json { Json }
-import ./bans { Ban, bans_of }
+import ./bans { Ban, are_bans_of, are_few, are_simple, bans_of }
 
 // A case has a known value for each input that applies, and any other is absent. The search also
 // tries a number that nobody has explained, to see what an explanation could allow.
@@ -58,7 +58,8 @@ pub type Model {
   pub readonly rules: List<Rule>,
   pub readonly bans: List<Ban>,
 }
-  claim @bans == bans_of(@factors, @rules)
+  claim are_bans_of(@bans, @factors, @rules)
+  claim if are_simple(@factors, @rules) { are_few(@bans) }
   claim every at, factor in @factors {
     every value in factor.values { value.input == at and value.presence == :known }
   }
@@ -110,21 +111,24 @@ pub fn holds(condition: [List<Int>], row: [Value]) -> Bool {
 
 // The row breaks no rule, and sets each input exactly when its condition holds.
 pub fn Model.allows(self, row: [Value]) -> Bool {
-  obeys(row, @rules)
-    and row.all(value => value.is_set() == holds(@factors[value.input].only_when, row))
+  row.size == @factors.size
+    and obeys(row, @rules)
+    and every at, factor in @factors { row[at].is_set() == holds(factor.only_when, row) }
 }
 
-// The same for one input, in a row that may have unexplained numbers. Nobody knows whether one of
-// those meets a clause about its input, so it may count either way.
+// The row sets this input exactly when its condition holds, for all that anyone knows.
 pub spec fn could_follow(row: [Value], input: Size, factors: [Factor]) -> Bool {
   if row[input].is_set() {
-    every clause in factors[input].only_when {
-      meets(row, clause) or any at, factor in factors {
-        row[at].presence == :unexplained and meets(factor.values, clause)
-      }
-    }
+    every clause in factors[input].only_when { could_meet(row, clause, factors) }
   } else {
     not holds(factors[input].only_when, row)
+  }
+}
+
+// Nobody knows whether an unexplained number meets a clause about its input.
+pub spec fn could_meet(row: [Value], clause: [Int], factors: [Factor]) -> Bool {
+  meets(row, clause) or any at, factor in factors {
+    row[at].presence == :unexplained and meets(factor.values, clause)
   }
 }
 
@@ -150,6 +154,12 @@ pub fn Model.is_row(self, row: [Value]) -> Bool {
 pub spec fn Model.could_be_row(self, row: [Value], open: [Size]) -> Bool {
   row.size == @factors.size and every at, value in row {
     @offers(at, value) or (open.has(at) and value == unexplained_at(at))
+  }
+}
+
+pub spec fn Model.has_distinct_ids(self) -> Bool {
+  every later in 0..@factors.size {
+    every earlier in 0..later { @factors[earlier].id != @factors[later].id }
   }
 }
 

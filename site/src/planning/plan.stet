@@ -1,8 +1,9 @@
 // A list of cases, and an account of every pair. The rules of SPEC.md are claims on these types.
 // Whatever proposes the cases needs no proof, since a row only gets in here if it's sound.
-import ./bans { Ban, Grounds, bans_behind, grounds_of }
+import ./bans { Ban, Grounds, allowed_is_avoiding, are_few, bans_behind, grounds_of }
 import ./model {
   Factor, Model, Target, Value, could_follow, holds, is_complete, meets, obeys, tries,
+  unexplained_at,
 }
 import ./search { choices_for, find_row, is_impossible, rules_out }
 import ./unexplained { inputs_to_explain, open_inputs, would_allow }
@@ -50,9 +51,14 @@ spec fn is_true(status: Status, target: Target, model: Model, cases: [Case]) -> 
       and tries(cases[at].values, target)
       and every before in 0..at { not tries(cases[before].values, target) }
     :impossible(because) => are_enough(because, model, target)
-    :unexplained(inputs) =>
-      is_impossible(model, target, model.bans, []) and would_allow(inputs, model, target)
+    :unexplained(inputs) => no_case_could_try(target, model) and would_allow(inputs, model, target)
     :uncovered => every case in cases { not tries(case.values, target) }
+  }
+}
+
+spec fn no_case_could_try(target: Target, model: Model) -> Bool {
+  every row: List<Value> {
+    not (model.is_row(row) and model.allows(row) and tries(row, target))
   }
 }
 
@@ -74,7 +80,9 @@ spec fn are_enough(grounds: Grounds, model: Model, target: Target) -> Bool {
 // One search didn't rule the target out, or the other couldn't tell what an explanation would do.
 pub spec fn is_in_doubt(target: Target, model: Model, patience: Int) -> Bool {
   find_row(model, target, model.bans, patience) is not :impossible
-    or find_row(model, target, model.bans, patience, open: open_inputs(model, target)) is :gave_up
+    or ((patience < 2000 or not are_few(model.bans))
+      and find_row(model, target, model.bans, patience, open: open_inputs(model, target))
+        is :gave_up)
 }
 
 pub fn Plan.new(take model: Model, proposed: [List<Value>], patience: Int) -> Plan {
@@ -107,11 +115,24 @@ fn status_of(target: Target, model: Model, cases: [Case], patience: Int) -> Stat
 
   if cases.find_where(case => tries(case.values, target)) is some(at) { return :covered(at) }
   if find_row(model, target, model.bans, patience) is not :impossible { return :uncovered }
+  prove every row: List<Value> {
+    not (model.is_row(row) and model.allows(row) and tries(row, target))
+  } by {
+    allowed_is_avoiding(row, model)
+  }
+
   match find_row(model, target, model.bans, patience, open: open_inputs(model, target)) {
-    :impossible => :impossible(grounds_of(bans_to_blame(target, model, patience)))
+    :impossible => :impossible(grounds_for(target, model, patience))
     :found(_) => :unexplained(inputs_to_explain(target, model, patience))
     :gave_up => :uncovered
   }
+}
+
+fn grounds_for(target: Target, model: Model, patience: Int) -> Grounds {
+  proved require is_impossible(model, target, model.bans, open_inputs(model, target))
+  claim are_enough(result, model, target)
+
+  grounds_of(bans_to_blame(target, model, patience))
 }
 
 // Narrows the bans down to a few that a person can check.
@@ -130,6 +151,9 @@ fn bans_to_blame(target: Target, model: Model, patience: Int) -> List<Ban> {
   suspected = if rules_out(choices, near, patience) { near } else { model.bans }
   var blamed = suspected
   for ban in suspected {
+    invariant every it in blamed { model.bans.has(it) }
+    invariant is_impossible(model, target, blamed, open_inputs(model, target))
+
     fewer = blamed.filter(other => other != ban)
     if rules_out(choices, fewer, patience) { blamed = fewer }
   }
@@ -168,47 +192,86 @@ spec fn is_ordinary_with(row: [Value], first: Value, second: Value) -> Bool {
 }
 
 // Its harm: nothing is called impossible that an explanation could make possible. The row has any
-// value at all for an input that has unexplained numbers, and it still breaks a rule.
+// number at all for an input that has unexplained ones, and it still can't occur.
 pub proof fn no_explanation_allows_the_impossible(plan: Plan, entry: Entry, row: List<Value>) {
   require plan.entries.has(entry) and entry.status is :impossible(_)
   require row.size == plan.model.factors.size and tries(row, entry.target)
   require every at, factor in plan.model.factors {
-    factor.values.has(row[at])
-      or (not factor.unexplained.is_empty() and any value in factor.values { value.is_valid })
+    plan.model.offers(at, row[at])
+      or (not factor.unexplained.is_empty() and is_number_for(at, row[at], plan.model))
   }
 
-  claim not obeys(row, plan.model.rules)
+  claim not plan.model.allows(row)
 
-  // With known values in their place, it breaks a rule that doesn't mention those inputs.
-  known = List.filled_by(row.size, at => known_value(row[at], plan.model.factors[at]))
-  prove tries(known, entry.target)
-  if entry.status is :impossible(because) {
-    prove not obeys(known, because.rules)
-    prove every rule in because.rules {
-      every condition in rule.conditions {
-        if meets(known, condition) { meets(row, condition) }
+  // With those numbers left unexplained, it breaks one of the rules or conditions that are named.
+  vague = List.filled_by(row.size, at => if plan.model.offers(at, row[at]) {
+    row[at]
+  } else {
+    unexplained_at(at)
+  })
+
+  prove tries(vague, entry.target)
+  prove plan.model.could_be_row(vague, open_inputs(plan.model, entry.target))
+  prove every parts: List<Int> {
+    if meets(vague, parts) { meets(row, parts) }
+  }
+
+  if entry.status is :impossible(because) and plan.model.allows(row) {
+    prove obeys(vague, because.rules)
+    prove every factor in plan.model.factors {
+      every clause in factor.only_when {
+        every at in 0..row.size {
+          if row[at].is_in(clause) {
+            vague[at].is_in(clause)
+              or (vague[at].presence == :unexplained
+                and meets(plan.model.factors[at].values, clause))
+          }
+        }
       }
     }
+
+    prove every at in 0..row.size {
+      vague[at].is_set() == holds(plan.model.factors[at].only_when, row)
+    }
+
+    prove every input in because.conditions { could_follow(vague, input, plan.model.factors) }
   }
 }
 
-spec fn known_value(value: Value, factor: Factor) -> Value {
-  if factor.values.has(value) {
-    value
-  } else {
-    factor.values.first_where(it => it.is_valid) else value
+// It may turn out to meet any clause about its own input, and no other.
+spec fn is_number_for(input: Size, value: Value, model: Model) -> Bool {
+  value.input == input and value.presence == :known and every factor in model.factors {
+    every clause in factor.only_when {
+      if clause.has(value.part) { meets(model.factors[input].values, clause) }
+    }
   }
 }
 
 // The second rule, without the planner's own words: for every case and every rule, there's a
-// condition of the rule that none of the case's values is in.
+// condition of the rule that nothing entered in the case is in.
 pub proof fn no_case_asks_for_the_impossible(plan: Plan) {
   claim every case in plan.cases {
     every rule in plan.model.rules {
       any condition in rule.conditions {
-        every value in case.values { not condition.has(value.part) }
+        every value in case.values { value.presence == :absent or not condition.has(value.part) }
       }
     }
+  }
+}
+
+// No case asks for a field that isn't shown, or leaves out one that is. So an error case's invalid
+// value is in a field that she can get to.
+pub proof fn every_case_sets_just_what_applies(plan: Plan, case: Case, input: Size) {
+  require plan.cases.has(case) and input < plan.model.factors.size
+
+  spec applies = every clause in plan.model.factors[input].only_when {
+    any value in case.values { value.presence != :absent and clause.has(value.part) }
+  }
+
+  claim if applies {
+    plan.model.factors[input].values.has(case.values[input])
+  } else {
+    case.values[input].presence == :absent and case.values[input].is_valid
   }
 }
 

@@ -1,9 +1,10 @@
 // Puts the planner's parts together, and makes up for anything that they miss.
+import ./bans { are_few, are_simple, avoiding_is_allowed }
 import ./model { Model, Target, Value, tries }
 import ./packing { error_rows, ordinary_rows }
 import ./plan { Plan, is_in_doubt, is_sound }
 import ./risk { is_ordinary, riskiest_first }
-import ./search { are_few, find_row, usual_patience }
+import ./search { find_row, usual_patience }
 import ./shrinking { shrunk }
 import ./unexplained { open_inputs }
 
@@ -21,13 +22,14 @@ pub fn recommend(model: Model, already_run: [List<Value>] = []) -> Plan {
   claim every entry in result.entries {
     if entry.status is :uncovered {
       (entry.target.first.is_valid and is_full(result, already_run))
-        or (not are_few(model.bans) and gives_up_on(entry.target, model))
+        or (not are_simple(model.factors, model.rules) and gives_up_on(entry.target, model))
     }
   }
 
   kept = already_run.filter(row => is_sound(row, model))
   fresh = proposed_rows(model, kept).filter(row => is_sound(row, model))
   limit = kept.count(row => is_ordinary(row)) + most_rows
+  prove limit == ordinary_count(kept) + 300
   rows = completed(kept + fresh, model, limit)
   plan = Plan(model, rows, usual_patience)
   prove rows_of(plan) == rows
@@ -38,6 +40,7 @@ pub fn recommend(model: Model, already_run: [List<Value>] = []) -> Plan {
     untried_is_excused(entry.target, rows, model, limit)
   }
 
+  prove limit == ordinary_count(already_run.filter(row => is_sound(row, plan.model))) + 300
   prove (ordinary_count(rows) >= limit) == is_full(plan, already_run)
   plan
 }
@@ -94,6 +97,7 @@ fn completed(given: [List<Value>], model: Model, limit: Int) -> List<List<Value>
     if target.first.is_valid and ordinary >= limit { continue }
     if rows.any(row => tries(row, target)) { continue }
     :found(row) = find_row(model, target, model.bans, usual_patience) else continue
+    proof avoiding_is_allowed(row, model)
     if is_ordinary(row) { ordinary += 1 }
     rows.push(row)
   }
@@ -108,7 +112,8 @@ fn completed(given: [List<Value>], model: Model, limit: Int) -> List<List<Value>
 spec fn is_dealt_with(target: Target, rows: [List<Value>], model: Model, limit: Int) -> Bool {
   (any row in rows { tries(row, target) })
     or (target.first.is_valid and ordinary_count(rows) >= limit)
-    or find_row(model, target, model.bans, usual_patience) is not :found(_)
+    or find_row(model, target, model.bans, usual_patience) is :impossible
+    or (not are_few(model.bans) and find_row(model, target, model.bans, usual_patience) is :gave_up)
 }
 
 spec fn is_excused(target: Target, rows: [List<Value>], model: Model, limit: Int) -> Bool {

@@ -3,7 +3,7 @@
 // The search takes the first choice for each input. If that row hits a ban, any good row has to
 // miss one of the ban's clauses, so it strikes out each clause in turn and looks again. Inputs that
 // no ban mentions therefore cost nothing.
-import ./bans { Ban, Clause, avoids, hits, matches }
+import ./bans { Ban, Clause, are_few, are_narrow, avoids, hits, matches }
 import ./model { Model, Target, Value, absent_at, tries, unexplained_at }
 
 // The problem is as hard as SAT, so a search gives up after this many steps.
@@ -24,13 +24,6 @@ pub spec fn is_impossible(model: Model, target: Target, bans: [Ban], open: [Size
   every row: List<Value> {
     not (model.could_be_row(row, open) and tries(row, target) and avoids(row, bans))
   }
-}
-
-// No more than seven bans, of no more than three clauses each.
-pub spec fn are_few(bans: [Ban]) -> Bool { bans.size <= 7 and are_narrow(bans) }
-
-spec fn are_narrow(bans: [Ban]) -> Bool {
-  every ban in bans { ban.clauses.size <= 3 }
 }
 
 pub fn find_row(
@@ -60,21 +53,36 @@ pub fn rules_out(choices: Choices, bans: [Ban], patience: Int) -> Bool {
   search(choices, bans, edit steps_left) is :impossible
 }
 
-// No rule is about an unexplained number or an absent input, so those are the likeliest to do.
 pub fn choices_for(model: Model, target: Target, open: [Size]) -> Choices {
-  var choices = Choices()
-  for at, factor in model.factors {
-    var values = List<Value>()
-    if at != target.first.input and at != target.second.input {
-      if open.has(at) { values.push(unexplained_at(at)) }
-      if not factor.only_when.is_empty() { values.push(absent_at(at)) }
-    }
-
-    values.append(factor.values.filter(value => suits(value, at, target)))
-    choices.push(values)
+  claim every row: List<Value> {
+    if model.could_be_row(row, open) and tries(row, target) { is_among(row, result) }
   }
 
-  choices
+  claim every row: List<Value> {
+    if is_among(row, result) {
+      model.could_be_row(row, open) and (not model.has_target(target) or tries(row, target))
+    }
+  }
+
+  List.filled_by(model.factors.size, input => choices_at(input, model, target, open))
+}
+
+// No rule is about an unexplained number or an absent input, so those are the likeliest to do.
+fn choices_at(input: Size, model: Model, target: Target, open: [Size]) -> List<Value> {
+  proved require input < model.factors.size
+  claim every value: Value {
+    result.has(value)
+      == (suits(value, input, target)
+        and (model.offers(input, value) or (open.has(input) and value == unexplained_at(input))))
+  }
+
+  factor = model.factors[input]
+  var values = List<Value>()
+  if open.has(input) { values.push(unexplained_at(input)) }
+  if not factor.only_when.is_empty() { values.push(absent_at(input)) }
+  values.retain(value => suits(value, input, target))
+  values.append(factor.values.filter(value => suits(value, input, target)))
+  values
 }
 
 fn suits(value: Value, input: Size, target: Target) -> Bool {

@@ -1,5 +1,5 @@
 // What numbers that nobody has explained could make possible. No rule is about such a number.
-import ./model { Model, Target }
+import ./model { Model, Target, Value, could_follow, obeys, tries }
 import ./search { find_row, is_impossible }
 
 // A row could have an unexplained number for this input, and still try the target.
@@ -21,10 +21,15 @@ pub fn open_inputs(model: Model, target: Target) -> List<Size> {
   open
 }
 
-// The rules would allow the target if these inputs had numbers that nobody has explained.
+// The rules and conditions could allow the target if these inputs had numbers that nobody has
+// explained.
 pub spec fn would_allow(inputs: [Size], model: Model, target: Target) -> Bool {
-  (every input in inputs { is_open(input, model, target) })
-    and not is_impossible(model, target, model.bans, inputs)
+  (every input in inputs { is_open(input, model, target) }) and any row: List<Value> {
+    model.could_be_row(row, inputs)
+      and tries(row, target)
+      and obeys(row, model.rules)
+      and every input in 0..row.size { could_follow(row, input, model.factors) }
+  }
 }
 
 // Narrows the inputs down to those that it takes.
