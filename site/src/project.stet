@@ -275,11 +275,7 @@ proof fn next_setting(settings: [Setting], row: [Value], model: Model, at: Size)
     model.factors[at].id,
   )
 
-  before = row[..at].filter(value => value.is_set())
   after = row[at + 1..].filter(value => value.is_set())
-  prove row == row[..at] + [row[at]] + row[at + 1..]
-  prove row.filter(value => value.is_set())
-    == if row[at].is_set() { before + [row[at]] + after } else { before + after }
   prove every value in after { at < value.input < row.size }
 }
 

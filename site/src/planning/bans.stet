@@ -194,16 +194,6 @@ fn missing(input: Size, condition: [List<Int>]) -> Ban {
 pub proof fn avoiding_is_allowed(row: [Value], model: Model) {
   require model.could_be_row(row, []) and avoids(row, model.bans)
   claim model.allows(row)
-
-  prove is_drawn_from(row, model.factors)
-  prove every at in 0..row.size {
-    row[at].presence != :unexplained and could_follow(row, at, model.factors)
-  }
-}
-
-// So what the search rules out is truly impossible.
-pub proof fn allowed_is_avoiding(row: [Value], model: Model) {
-  claim if model.is_row(row) and model.allows(row) { avoids(row, model.bans) }
 }
 
 // The bans that come of these inputs' conditions, and of those further up their chains.

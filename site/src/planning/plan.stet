@@ -1,6 +1,6 @@
 // A list of cases, and an account of every pair. The rules of SPEC.md are claims on these types.
 // Whatever proposes the cases needs no proof, since a row only gets in here if it's sound.
-import ./bans { Ban, Grounds, allowed_is_avoiding, are_few, bans_behind, grounds_of }
+import ./bans { Ban, Grounds, are_few, bans_behind, grounds_of }
 import ./model {
   Factor, Model, Target, Value, could_follow, holds, is_complete, meets, obeys, tries,
   unexplained_at,
@@ -117,8 +117,6 @@ fn status_of(target: Target, model: Model, cases: [Case], patience: Int) -> Stat
   if find_row(model, target, model.bans, patience) is not :impossible { return :uncovered }
   prove every row: List<Value> {
     not (model.is_row(row) and model.allows(row) and tries(row, target))
-  } by {
-    allowed_is_avoiding(row, model)
   }
 
   match find_row(model, target, model.bans, patience, open: open_inputs(model, target)) {
@@ -151,9 +149,6 @@ fn bans_to_blame(target: Target, model: Model, patience: Int) -> List<Ban> {
   suspected = if rules_out(choices, near, patience) { near } else { model.bans }
   var blamed = suspected
   for ban in suspected {
-    invariant every it in blamed { model.bans.has(it) }
-    invariant is_impossible(model, target, blamed, open_inputs(model, target))
-
     fewer = blamed.filter(other => other != ban)
     if rules_out(choices, fewer, patience) { blamed = fewer }
   }

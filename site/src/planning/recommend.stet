@@ -98,6 +98,8 @@ fn completed(given: [List<Value>], model: Model, limit: Int) -> List<List<Value>
     if rows.any(row => tries(row, target)) { continue }
     :found(row) = find_row(model, target, model.bans, usual_patience) else continue
     proof avoiding_is_allowed(row, model)
+    prove model.is_row(row)
+    prove row.count(value => not value.is_valid) <= 1
     if is_ordinary(row) { ordinary += 1 }
     rows.push(row)
   }
