@@ -1,7 +1,7 @@
 // Makes a list of rows shorter. It takes out the row that matters least, and then changes one value
 // at a time in the others until they hold the pairs that were lost, or until its effort is spent.
 import random
-import ./model { Model, Target, Value }
+import ./model { Model, Target, Value, obeys }
 import ./tally { Tally }
 
 const moves_per_row = 600
@@ -83,6 +83,7 @@ fn Draft.regain(edit self, model: Model, edit rng: random.Rng, edit effort_left:
 // The changes of one value that would give some row this pair without breaking a rule or a
 // condition.
 fn Draft.moves_toward(self, pair: Target, model: Model) -> List<Move> {
+  has_conditions = model.has_conditions()
   var moves = List<Move>()
   for at, row in @rows {
     value = if has(row, pair.first) {
@@ -95,7 +96,8 @@ fn Draft.moves_toward(self, pair: Target, model: Model) -> List<Move> {
 
     var changed = copy row
     changed[value.input] = value
-    if model.allows(changed) { moves.push(Move { row: at, value }) }
+    is_allowed = if has_conditions { model.allows(changed) } else { obeys(changed, model.rules) }
+    if is_allowed { moves.push(Move { row: at, value }) }
   }
 
   moves
