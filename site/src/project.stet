@@ -136,6 +136,8 @@ pub fn Project.follow_steps(edit self) {
     any was in old @results { has_mark_of(now, was, @feature) }
   }
 
+  // Older work can have two results for one case, in different steps. The one that its checklist
+  // showed stands.
   var by_case = Map<List<Setting>, Result>()
   for at, result in @results {
     invariant every was in @results[..at] { by_case.has(in_steps_of(@feature, was.settings)) }
@@ -146,7 +148,11 @@ pub fn Project.follow_steps(edit self) {
     moved = Result { ..result, settings: in_steps_of(@feature, result.settings) }
     by_case[moved.settings] = match by_case.get(moved.settings) {
       none => moved
-      some(other) => if moved == result { merged(moved, other) } else { merged(other, moved) }
+      some(other) => if moved == result {
+        merged(moved, other, "In another step")
+      } else {
+        merged(other, moved, "In another step")
+      }
     }
   }
 
@@ -159,11 +165,10 @@ spec fn has_mark_of(now: Result, was: Result, feature: Feature) -> Bool {
     and now.behavior == was.behavior
 }
 
-// Older work can have two results for one case, in different steps. The one that its checklist
-// showed stands, and whatever else the other says goes into its note.
-fn merged(shown: Result, other: Result) -> Result {
+// Makes one result of two for the same case. Whatever else `other` says goes into the note.
+pub fn merged(shown: Result, other: Result, heading: Str) -> Result {
   if other.outcome == shown.outcome and other.note.is_blank() { return shown }
-  aside = "In another step: {other.outcome.label}. {other.note}".trim()
+  aside = "{heading}: {other.outcome.label}. {other.note}".trim()
   Result { ..shown, note: "{shown.note} ({aside})".trim() }
 }
 

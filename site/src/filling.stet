@@ -1,0 +1,68 @@
+// Says what an input was in the results that were recorded without it.
+import ./checklist { Item }
+import ./describing/feature { Feature }
+import ./planning/model { Factor, Model, holds }
+import ./project { Project, Result, Setting, merged }
+
+// An input that the cases set, and how many earlier results are missing it.
+pub data Blank { factor: Factor, count: Int }
+
+pub fn blanks_in(earlier: [Result], items: [Item], model: Model) -> List<Blank> {
+  model.factors
+    .filter(factor => items.any(item => sets(item.result, factor.id)))
+    .map(factor => Blank { factor, count: earlier.count(it => is_missing(it, factor.id, model)) })
+    .filter(blank => blank.count > 0)
+}
+
+fn sets(run: Result, input: Int) -> Bool { run.settings.any(setting => setting.input == input) }
+
+// The run has no value for the input, though that applies with the values that it does have.
+pub fn is_missing(run: Result, input: Int, model: Model) -> Bool {
+  if sets(run, input) { return false }
+  factor = model.factors.first_where(it => it.id == input) else return false
+  entered = run.settings.filter_map(setting => {
+    own = try model.factors.first_where(it => it.id == setting.input)
+    own.values.first_where(it => it.text == setting.text and it.is_valid == setting.is_valid)
+  })
+
+  holds(factor.only_when, entered)
+}
+
+// Gives the picked value to each result that's missing its input, and says how many that brings
+// back to the checklist.
+pub fn fill_in(edit project: Project, picked: Setting) -> Int {
+  model = project.feature.model()
+  var by_case = Map<List<Setting>, Result>(), back = 0
+  for was in project.results {
+    is_filled = is_missing(was, picked.input, model)
+    now = if is_filled { filled(was, picked, project.feature) } else { was }
+    if is_filled and now.fits(model) { back += 1 }
+    by_case[now.settings] = match by_case.get(now.settings) {
+      none => now
+      some(other) => if is_filled { joined(other, now) } else { joined(now, other) }
+    }
+  }
+
+  project.results = by_case.values()
+  if back > 0 { project.keep_all_results() }
+  back
+}
+
+// Settings are in the inputs' order, as a case's values are.
+fn filled(run: Result, picked: Setting, feature: Feature) -> Result {
+  ids = feature.inputs.map(input => input.id)
+  later = ids[(ids.find(picked.input) else panic("only an input that exists can be missing"))..]
+  at = run.settings.find_where(setting => later.has(setting.input)) else run.settings.size
+  var settings = run.settings
+  settings.insert(at, picked)
+  Result { ..run, settings }
+}
+
+// She has run the case again since the input was added, or has begun a note on it.
+fn joined(newer: Result, earlier: Result) -> Result {
+  if newer.outcome != :not_run { return merged(newer, earlier, "Earlier result") }
+  Result {
+    ..earlier,
+    note: [earlier.note, newer.note].filter(note => not note.is_blank()).join("; "),
+  }
+}

@@ -1,0 +1,132 @@
+import json
+import ./checklist { earlier_results, items_of, marked }
+import ./describing/conditions { apply_only, id_of }
+import ./describing/example { part_id }
+import ./planning/recommend { recommend }
+import ./project { Outcome }
+import ./project_file { read_project }
+
+// Method and Device, which make six cases.
+pub fn plain_pay() -> Feature {
+  var feature = Feature("Pay")
+  add_choice(edit feature, "Method", ["Bank", "Card", "Wallet"])
+  add_choice(edit feature, "Device", ["iOS", "Web"])
+  feature
+}
+
+fn add_choice(edit feature: Feature, name: Str, options: [Text]) {
+  id = feature.add_input(name, :choice)
+  feature.add_options(id, options, :accepted)
+}
+
+fn items(project: Project) -> List<Item> {
+  items_of(recommend(project.feature.model(), project.kept_rows()), project)
+}
+
+fn texts_of(result: Result) -> Text { result.settings.map(setting => setting.text).join(" ") }
+
+fn all_passed(feature: Feature) -> Project {
+  var project = Project { feature }
+  for item in items(project) { project.record(marked(item, :passed)) }
+
+  project
+}
+
+fn earlier(project: Project) -> List<Text> {
+  earlier_results(items(project), project).map(texts_of).sorted()
+}
+
+fn asked(project: Project) -> List<Text> {
+  listed = items(project)
+  blanks_in(earlier_results(listed, project), listed, project.feature.model())
+    .map(blank => "{blank.factor.name} in {blank.count}")
+}
+
+fn pick(edit project: Project, name: Str, text: Str, is_valid: Bool = true) -> Int {
+  picked = Setting { input: id_of(project.feature, name), text, is_valid }
+  fill_in(edit project, picked)
+}
+
+test "results come back whichever new input is answered first, and nothing moves until then" {
+  var project = all_passed(plain_pay())
+  run = project.results.map(texts_of)
+  _ = project.feature.add_input("Verified", :switch)
+  add_choice(edit project.feature, "Language", ["English", "French"])
+  expect asked(project) == ["Verified in 6", "Language in 6"]
+
+  var answers: List<(Text, Text)> = [("Verified", "No"), ("Language", "French")]
+  if each(false, true) { answers.reverse() }
+  before = items(project)
+  expect pick(edit project, answers[0].0, answers[0].1) == 0
+  expect items(project) == before and asked(project) == ["{answers[1].0} in 6"]
+  expect pick(edit project, answers[1].0, answers[1].1) == 6
+  expect items(project)[..6].map(item => (texts_of(item.result), item.outcome))
+    == run.map(texts => ("{texts} No French", Outcome.passed))
+  expect asked(project).is_empty()
+}
+
+test "an input is only filled in where it applies, so a chain is asked about a link at a time" {
+  var project = all_passed(plain_pay())
+  add_choice(edit project.feature, "Card brand", ["Visa", "Amex"])
+  _ = project.feature.add_input("Code", :switch)
+  apply_only(edit project.feature, "Card brand", ["Card"])
+  apply_only(edit project.feature, "Code", ["Amex", "Web"])
+  project.keep_all_results()
+  expect asked(project) == ["Card brand in 2"]
+  expect pick(edit project, "Card brand", "Amex") == 1
+  expect asked(project) == ["Code in 1"] and earlier(project) == ["Card Web Amex"]
+  expect pick(edit project, "Code", "No") == 1
+  expect items(project)[..6].map(item => texts_of(item.result)).sorted()
+    == ["Bank Web", "Bank iOS", "Card Web Amex No", "Card iOS Amex", "Wallet Web", "Wallet iOS"]
+}
+
+test "an input that no case sets isn't asked about" {
+  var project = all_passed(plain_pay())
+  _ = project.feature.add_input("Unfinished", :choice)
+  _ = project.feature.add_input("Verified", :switch)
+  apply_only(edit project.feature, "Verified", ["Card"])
+  expect asked(project) == ["Verified in 2"]
+  project.feature.add_rule(["Card", "Yes", "No"].map(label => part_id(project.feature, label)), "")
+  expect asked(project).is_empty() and earlier(project) == ["Card Web", "Card iOS"]
+}
+
+test "a result that would break a rule stays behind" {
+  var project = all_passed(plain_pay())
+  _ = project.feature.add_input("Verified", :switch)
+  project.feature.add_rule(["Wallet", "No"].map(label => part_id(project.feature, label)), "")
+  expect pick(edit project, "Verified", "No") == 4
+  expect earlier(project) == ["Wallet Web No", "Wallet iOS No"] and asked(project).is_empty()
+}
+
+test "a value that a result already has is left alone, even one that's since been removed" {
+  var project = all_passed(plain_pay())
+  add_choice(edit project.feature, "Language", ["English", "French"])
+  english = items(project).first_where(it => texts_of(it.result).ends_with("English"))
+    else panic("it's listed")
+  project.record(marked(english, :failed))
+  project.feature.remove_part(part_id(project.feature, "English"))
+  expect asked(project) == ["Language in 6"]
+  expect pick(edit project, "Language", "French") == 6
+  expect earlier(project) == [texts_of(english.result)]
+}
+
+test "a case that has had a result since keeps all that both say" {
+  cases: List<(Outcome, Text, Outcome, Text)> = [
+    (:passed, "", :passed, "(Earlier result: Failed. Slow)"),
+    (:failed, "Again", :failed, "Again (Earlier result: Failed. Slow)"),
+    (:not_run, "Ask Ana", :failed, "Slow; Ask Ana"),
+  ]
+  (newer_mark, newer_note, outcome, note) = cases[each(0..3)]
+  var project = Project { feature: plain_pay() }
+  project.record(Result { ..marked(items(project)[0], :failed), note: "Slow" })
+  add_choice(edit project.feature, "Language", ["French"])
+  again = items(project).first_where(it => it.result.settings[..2] == project.results[0].settings)
+    else panic("it's listed")
+  project.record(Result { ..marked(again, newer_mark), note: newer_note })
+  if each(false, true) { project.results.reverse() }
+
+  expect pick(edit project, "Language", "French") == 1
+  first = items(project)[0]
+  expect (first.case, first.outcome, first.result.note) == (again.case, outcome, note)
+  expect project.results.size == 1 and read_project(json.encode(project)) is not none
+}
