@@ -30,7 +30,8 @@ pub fn items_of(plan: Plan, project: Project) -> List<Item> {
 
   // A case counts as passed or failed exactly if she marked it so, for what it now expects.
   claim every item in result {
-    is_current = item.result.behavior == behavior_of(item.case.values)
+    is_current =
+      item.result.behavior == behavior_of(item.case.values) and not item.result.was_ordinary
     item.outcome == if is_current { item.result.outcome } else { :not_run }
   }
 
@@ -137,6 +138,10 @@ fn expectation_with(behavior: Str, case: Case, model: Model) -> Text {
     return "Should be rejected because {model.factors[fault.input].name} is {fault.text}{reason}."
   }
 
+  should_work(behavior)
+}
+
+fn should_work(behavior: Str) -> Text {
   if behavior.is_empty() { "Should work." } else { "Should work: {behavior}." }
 }
 
@@ -146,7 +151,13 @@ pub fn check_again_text(item: Item, model: Model) -> Text? {
 
   if item.outcome == item.result.outcome { return none }
   behavior = item.result.behavior else panic("a mark is upgraded as it's read")
-  "Check again: it {item.result.outcome.name} under “{expectation_with(behavior, item.case, model)}”"
+  expected = if item.result.was_ordinary {
+    should_work(behavior)
+  } else {
+    expectation_with(behavior, item.case, model)
+  }
+
+  "Check again: it {item.result.outcome.name} under “{expected}”"
 }
 
 pub fn duration_text(minutes: Int) -> Text {

@@ -55,7 +55,7 @@ fn filled(run: Result, picked: Setting, feature: Feature) -> Result {
   at = run.settings.find_where(setting => later.has(setting.input)) else run.settings.size
   var settings = run.settings
   settings.insert(at, picked)
-  Result { ..run, settings }
+  Result { ..run, settings, was_ordinary: run.was_ordinary or not picked.is_valid }
 }
 
 // She has run the case again since the input was added, or has begun a note on it.

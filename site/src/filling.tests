@@ -1,7 +1,8 @@
 import json
-import ./checklist { earlier_results, items_of, marked }
+import ./checklist { check_again_text, earlier_results, items_of, marked }
 import ./describing/conditions { apply_only, id_of }
-import ./describing/example { part_id }
+import ./describing/example { checkout, part_id }
+import ./describing/ranges { Span }
 import ./planning/recommend { recommend }
 import ./project { Outcome }
 import ./project_file { read_project }
@@ -129,4 +130,52 @@ test "a case that has had a result since keeps all that both say" {
   first = items(project)[0]
   expect (first.case, first.outcome, first.result.note) == (again.case, outcome, note)
   expect project.results.size == 1 and read_project(json.encode(project)) is not none
+}
+
+fn to_check_again(project: Project) -> List<Text> {
+  items(project).filter_map(item => check_again_text(item, project.feature.model()))
+}
+
+fn six_of_the_example() -> Project {
+  var project = Project { feature: checkout() }
+  for item in items(project)[..6] { project.record(marked(item, :passed)) }
+
+  project
+}
+
+test "a pass for a case that should work doesn't stand for one that should be rejected" {
+  var project = all_passed(plain_pay())
+  id = project.feature.add_input("Verified", :switch)
+  project.feature.add_options(id, ["Frozen"], :rejected)
+  expect pick(edit project, "Verified", "Frozen", is_valid: false) == 6
+  project = read_project(json.encode(project)) else panic("it isn't read")
+  expect to_check_again(project)
+    == List.filled(6, Text("Check again: it passed under “Should work.”"))
+  expect project.run_count() == 0
+
+  project.record(marked(items(project)[0], :passed))
+  expect project.run_count() == 1 and to_check_again(project).size == 5
+}
+
+test "an error case doesn't come back with a second invalid value" {
+  var project = six_of_the_example()
+  id = project.feature.add_input("Gift wrap", :switch)
+  project.feature.add_options(id, ["Sold out"], :rejected)
+  expect pick(edit project, "Gift wrap", "Sold out", is_valid: false) == 4
+  expect earlier(project).map(texts => Text(texts.cut(' ').0)) == ["$0.00", "$5000.00"]
+  expect to_check_again(project)[0]
+    == "Check again: it passed under “Should work: shipping is free.”"
+}
+
+test "a pass doesn't stand for what the new input's range is said to do" {
+  var project = six_of_the_example()
+  id = project.feature.add_input("Quantity", :number)
+  project.feature.put_range(id, none, Span { low: 1, high: 9 }, "one parcel", :accepted)
+  expect pick(edit project, "Quantity", "9") == 6
+
+  // An error case only expects to be rejected, which hasn't changed.
+  expect items(project).filter(item => item.is_run()).map(item => item.number) == [5, 6]
+  expect to_check_again(project).size == 4
+  expect to_check_again(project)[0]
+    == "Check again: it passed under “Should work: shipping is free.”"
 }

@@ -25,6 +25,9 @@ pub data Result {
   note: Text = "",
   // What the case expected when it was marked. Older work lacks it until it's been `upgraded`.
   behavior: Text? = none,
+  // Its invalid value was filled in after it was marked, so the mark is for a case that should
+  // work.
+  was_ordinary: Bool = false,
 }
 
 pub Result is Json
@@ -42,11 +45,12 @@ pub fn Result.mark(edit self, outcome: Outcome, row: [Value]) {
   claim @settings == old @settings and @note == old @note
 
   (@outcome, @behavior) = (outcome, if outcome == :not_run { none } else { behavior_of(row) })
+  @was_ordinary = false
 }
 
 // The mark only counts while its case expects what it did.
 pub fn Result.outcome_for(self, row: [Value]) -> Outcome {
-  if @behavior == behavior_of(row) { @outcome } else { :not_run }
+  if @behavior == behavior_of(row) and not @was_ordinary { @outcome } else { :not_run }
 }
 
 // A value goes without a name if its input has been removed.
@@ -163,6 +167,7 @@ spec fn has_mark_of(now: Result, was: Result, feature: Feature) -> Bool {
   now.settings == in_steps_of(feature, was.settings)
     and now.outcome == was.outcome
     and now.behavior == was.behavior
+    and now.was_ordinary == was.was_ordinary
 }
 
 // Makes one result of two for the same case. Whatever else `other` says goes into the note.
