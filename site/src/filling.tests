@@ -8,7 +8,7 @@ import ./project { Outcome }
 import ./project_file { read_project }
 
 // Method and Device, which make six cases.
-pub fn plain_pay() -> Feature {
+fn plain_pay() -> Feature {
   var feature = Feature("Pay")
   add_choice(edit feature, "Method", ["Bank", "Card", "Wallet"])
   add_choice(edit feature, "Device", ["iOS", "Web"])

@@ -6,7 +6,8 @@ import extra/undo
 import widgets/toasts
 import ./describing/feature { Feature }
 import ./describing/input { Input }
-import ./project { Minutes, Pace, Project, upgraded }
+import ./filling
+import ./project { Minutes, Pace, Project, Setting, upgraded }
 
 pub table Screen | label: Str {
   interview      | "Interview"
@@ -136,6 +137,33 @@ fn rule_count() -> Int { @project?.feature.rules.size else 0 }
 
 fn without_their_conditions() -> List<Input> {
   @project?.feature.inputs_with_lost_conditions() else []
+}
+
+// Says what an input was in the earlier results that she was asked about, and in no others.
+pub fn fill_in(picked: Setting) {
+  asked_about = runs_missing(picked.input)
+  if was_out_of_date() { return }
+  if runs_missing(picked.input) != asked_about {
+    toasts.show("Another tab had changed these results. Check them, and try again.", kind: :warning)
+    return
+  }
+
+  var back = 0
+  change(project => back = filling.fill_in(edit project, picked))
+  if back == 0 {
+    toasts.show("That's filled in, but no result has come back.")
+  } else {
+    toasts.show(
+      "{back.with_noun("result is", "results are")} back on the checklist.",
+      kind: :success,
+    )
+  }
+}
+
+fn runs_missing(input: Int) -> List<List<Setting>> {
+  open = @project else return []
+  model = open.feature.model()
+  open.results.filter(it => filling.is_missing(it, input, model)).map(it => it.settings)
 }
 
 pub fn undo_step() {

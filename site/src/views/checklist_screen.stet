@@ -3,11 +3,13 @@ import ../checklist { Item, earlier_results, forecast }
 import ../conversation
 import ../describing/feature { Feature }
 import ../describing/interview { loose_ends, open_questions }
+import ../filling { Blank, blanks_in }
 import ../planner
 import ../planning/plan { Plan }
 import ../project { Project, Result }
 import ../workspace
 import ./case_card { CaseCard }
+import ./ask_blanks { AskBlank, BlanksNotice }
 import ./consequences { UnusableValues }
 import ./stop_early { StopEarly }
 
@@ -15,10 +17,14 @@ pub view ChecklistScreen(project: Project, plan: Plan) {
   live passed = planner.items.filter(item => item.outcome == :passed).map(item => item.case)
   live outlook = forecast(plan, planner.items, planner.budget)
   live earlier = earlier_results(planner.items, project)
+  live blanks = blanks_in(@earlier, planner.items, plan.model)
 
   <div class="two-columns">
     <div class="main-column">
       <Heading project={project} plan={plan}/>
+      if not @blanks.is_empty() {
+        <BlanksNotice blanks={@blanks} on.click={go_to_earlier_results()}/>
+      }
       <UnusableValues plan={plan}/>
       <ol class="cases">
         for item in planner.items key item.case.values {
@@ -32,7 +38,7 @@ pub view ChecklistScreen(project: Project, plan: Plan) {
       </ol>
       <LooseEnds project={project}/>
       if not @earlier.is_empty() {
-        <EarlierResults results={@earlier} feature={project.feature}/>
+        <EarlierResults results={@earlier} blanks={@blanks} feature={project.feature}/>
       }
     </div>
     if not plan.cases.is_empty() or not @outlook.left.is_empty() {
@@ -96,12 +102,18 @@ view LooseEnds(project: Project) {
   }
 }
 
-view EarlierResults(results: [Result], feature: Feature) {
-  <section class="earlier">
-    <h2>"Earlier results"</h2>
+fn go_to_earlier_results() {
+  Window.focus("earlier-results")
+  Window.scroll_to("earlier-results")
+}
+
+view EarlierResults(results: [Result], blanks: [Blank], feature: Feature) {
+  <section class="earlier" id="earlier-results" tabindex="-1" aria-labelledby="earlier-title">
+    <h2 id="earlier-title">"Earlier results"</h2>
     <p class="muted">
       "Your answers have changed since these, so they no longer count toward coverage."
     </p>
+    for blank in blanks key blank.factor.id { <AskBlank blank={blank}/> }
     <ul class="list">
       for result in results key result.settings {
         <li>
