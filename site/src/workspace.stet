@@ -151,7 +151,7 @@ pub fn fill_in(picked: Setting) {
   var back = 0
   change(project => back = filling.fill_in(edit project, picked))
   if back == 0 {
-    toasts.show("That's filled in, but no result has come back.")
+    toasts.show("That's filled in, but it doesn't bring any result back.")
   } else {
     toasts.show(
       "{back.with_noun("result is", "results are")} back on the checklist.",

@@ -133,7 +133,7 @@ test "with two new inputs, a result comes back once it has both" {
     == ["What was Verified in 6 earlier results?", "What was Language in 6 earlier results?"]
 
   pick(tab, "Language: French")
-  expect tab.is_visible("That's filled in, but no result has come back.")
+  expect tab.is_visible("That's filled in, but it doesn't bring any result back.")
   expect earlier(tab) == without.map(text => "{text}, Language: French")
   expect asked(tab) == ["What was Verified in 6 earlier results?"]
     and tally(tab).starts_with("0 passed")
