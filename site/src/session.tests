@@ -7,12 +7,13 @@ import ./describing/input { Input }
 import ./describing/interview { loose_ends, open_questions }
 import ./describing/part { Verdict }
 import ./describing/ranges { Span }
+import ./filling { blanks_in, fill_in }
 import ./ledger { lines_of }
 import ./planning/model { Rule, Target, Value }
 import ./planning/plan { Plan }
 import ./planning/recommend { recommend }
 import ./planning/samples { allowed_rows, has_cleanly }
-import ./project { Outcome, Project, Result }
+import ./project { Outcome, Project, Result, Setting }
 import ./project_file { read_project }
 
 // With so few of each, one step often meets what another made. Two of the words can be numbers.
@@ -53,8 +54,8 @@ type Rounds = List<Round> where it.size <= 12
 // What's entered for each input, by its id, and whether that's valid.
 type Entered = List<(Int, Text, Bool)>
 
-// A mark, and what the ranges said should happen when she made it.
-data Seen { outcome: Outcome, promised: List<Text> }
+// A mark, and what the card said should happen when she made it.
+data Seen { outcome: Outcome, promised: List<Text>, is_error: Bool }
 
 data Record {
   // The rules as they were first stated, whatever has become of their values.
@@ -281,7 +282,12 @@ fn mark(number: u8, outcome: Outcome, plan: Plan, edit project: Project, edit re
   changed.record(marked(item, outcome))
   save(edit project, changed)
   row = item.case.values
-  record.marks[entered(row, plan)] = Seen { outcome, promised: promised(row, project.feature) }
+  record.marks[entered(row, plan)] = Seen {
+    outcome,
+    promised: promised(row, project.feature),
+    is_error: row.any(value => not value.is_valid),
+  }
+
   record.marks.retain((_, it) => it.outcome != :not_run)
 
   // No other case gets the mark, and the list stays as it was.
@@ -355,6 +361,7 @@ fn expect_true_to(record: Record, project: Project, plan: Plan) {
 
     // The mark counts exactly if she made it for what's promised now.
     is_current = seen?.promised == promised(item.case.values, project.feature)
+      and seen?.is_error == item.case.values.any(value => not value.is_valid)
     expect item.outcome == if is_current { item.result.outcome } else { :not_run }
   }
 
@@ -387,6 +394,93 @@ test "the checklist stays true to what was said and run, however the answers cha
     give(round.answer, edit changed.feature, edit record) catch _ { continue }
     save(edit project, changed)
     expect_true_to(record, project, plan_of(project))
+  }
+}
+
+fn lacks(run: Entered, id: Int, record: Record, plan: Plan) -> Bool {
+  parts =
+    plan.model.values().filter(value => run.has(entered([value], plan)[0])).map(value => value.part)
+  clauses = record.conditions.get(id) else []
+  run.all(it => it.0 != id) and clauses.all(clause => parts.any(part => clause.has(part)))
+}
+
+// Checks the questions under "Earlier results", and answers one if there is one.
+fn say_what_it_was(question: u8, answer: u8, edit project: Project, edit record: Record) {
+  plan = plan_of(project)
+  items = items_of(plan, project)
+  blanks = blanks_in(earlier_results(items, project), items, plan.model)
+  set_ids = plan.cases.flat_map(case => entered(case.values, plan)).map(it => it.0)
+  expect blanks.map(blank => (blank.factor.id, blank.count))
+    == project.feature.inputs
+      .map(
+        input => (input.id, Int(record.marks.count((run, _) => lacks(run, input.id, record, plan))))
+      )
+      .filter(it => set_ids.has(it.0) and it.1 > 0)
+
+  factor = pick(blanks, question)?.factor else return
+  value = pick(factor.values, answer) else panic("it offers nothing")
+  var changed = copy project
+  back =
+    fill_in(edit changed, Setting { input: factor.id, text: value.text, is_valid: value.is_valid })
+  save(edit project, changed)
+
+  // A mark that she made with the value on the card stands.
+  runs = record.marks.keys().filter(run => lacks(run, factor.id, record, plan))
+  var filled = List<Entered>()
+  for run in runs {
+    seen = record.marks.swap_remove(run) else panic("it was just there")
+    whole = (run + entered([value], plan)).sorted_by(it => it.0)
+    if not record.marks.has(whole) { record.marks[whole] = seen }
+    filled.push(whole)
+  }
+
+  after = plan_of(project)
+  expect_true_to(record, project, after)
+  listed = after.cases.map(case => entered(case.values, after))
+  expect back == filled.count(run => listed.has(run))
+  marked_count = listed.count(run => record.marks.has(run))
+  expect if back == 0 {
+    after.cases == plan.cases
+  } else {
+    listed[..marked_count].all(run => record.marks.has(run))
+  }
+}
+
+test "what's filled in stays true to what was said and run" (
+  first_marks: (u8, u8, u8),
+  is_number: Bool,
+  conditions: ((u8, (u8, u8))?, (u8, (u8, u8))?),
+  rounds: List<(Round, (u8, u8)?)>,
+) {
+  set_time_limit(3m)
+  var project = Project { feature: first_feature() }, record = Record {}
+  first_plan = plan_of(project)
+  for number in [first_marks.0, first_marks.1, first_marks.2] {
+    mark(number, :passed, first_plan, edit project, edit record)
+  }
+
+  var added = copy project
+  id = added.feature.add_input("Late", if is_number { :number } else { :switch })
+  if is_number {
+    added.feature.put_range(id, none, Span { low: 0, high: 0 }, "", :rejected)
+    added.feature.put_range(id, none, Span { low: 1, high: 1 }, "", :accepted)
+    added.feature.put_range(id, none, Span { low: 2, high: 2 }, "it's doubled", :accepted)
+  }
+
+  for (input, parts) in [conditions.0, conditions.1].filter_map(it => it) {
+    give(:set_condition(input, parts), edit added.feature, edit record)
+  }
+
+  save(edit project, added)
+  for (round, picks) in rounds[..min(rounds.size, 6)] {
+    mark(round.marks.0, round.outcome, plan_of(project), edit project, edit record)
+    if picks is some((question, answer)) {
+      say_what_it_was(question, answer, edit project, edit record)
+    }
+
+    var changed = copy project
+    give(round.answer, edit changed.feature, edit record) catch _ { continue }
+    save(edit project, changed)
   }
 }
 
