@@ -462,7 +462,8 @@ test "what's filled in stays true to what was said and run" (
   var added = copy project
   id = added.feature.add_input("Late", if is_number { :number } else { :switch })
   if is_number {
-    added.feature.put_range(id, none, Span { low: 0, high: 0 }, "", :rejected)
+    // Total's accepted range has these words too, so they alone don't tell an error case apart.
+    added.feature.put_range(id, none, Span { low: 0, high: 0 }, "it's free", :rejected)
     added.feature.put_range(id, none, Span { low: 1, high: 1 }, "", :accepted)
     added.feature.put_range(id, none, Span { low: 2, high: 2 }, "it's doubled", :accepted)
   }
