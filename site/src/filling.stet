@@ -18,6 +18,13 @@ fn sets(run: Result, input: Int) -> Bool { run.settings.any(setting => setting.i
 
 // The run has no value for the input, though that applies with the values that it does have.
 pub fn is_missing(run: Result, input: Int, model: Model) -> Bool {
+  claim not result or every setting in run.settings { setting.input != input }
+  claim every factor in model.factors {
+    if model.has_distinct_ids() and factor.id == input and factor.only_when.is_empty() {
+      result == every setting in run.settings { setting.input != input }
+    }
+  }
+
   if sets(run, input) { return false }
   factor = model.factors.first_where(it => it.id == input) else return false
   entered = run.settings.filter_map(setting => {
@@ -31,9 +38,43 @@ pub fn is_missing(run: Result, input: Int, model: Model) -> Bool {
 // Gives the picked value to each result that's missing its input, and says how many that brings
 // back to the checklist.
 pub fn fill_in(edit project: Project, picked: Setting) -> Int {
+  claim identical(project, Project { ..old project, results: project.results, kept: project.kept })
+  claim project.kept
+    == if result == 0 { old project.kept } else { project.results.map(it => it.settings) }
+
+  // No result is lost, and each has the values that it had, with at most the picked one added.
+  claim every was in old project.results {
+    any now in project.results { has_values_of(now.settings, was, picked, project.feature) }
+  }
+
+  // No case gets a mark that was made on other values or for other behavior.
+  claim every now in project.results {
+    any was in old project.results {
+      has_values_of(now.settings, was, picked, project.feature) and has_mark_of(now, was)
+    }
+  }
+
+  // No case has two results, which would hide one and spoil the saved file.
+  claim every later in 0..project.results.size {
+    every earlier in 0..later {
+      project.results[earlier].settings != project.results[later].settings
+    }
+  }
+
   model = project.feature.model()
   var by_case = Map<List<Setting>, Result>(), back = 0
-  for was in project.results {
+  for at, was in project.results {
+    invariant back >= 0
+    invariant every done in project.results[..at] {
+      any settings, _ in by_case { has_values_of(settings, done, picked, project.feature) }
+    }
+
+    invariant every settings, kept in by_case {
+      kept.settings == settings and any done in project.results {
+        has_values_of(settings, done, picked, project.feature) and has_mark_of(kept, done)
+      }
+    }
+
     is_filled = is_missing(was, picked.input, model)
     now = if is_filled { filled(was, picked, project.feature) } else { was }
     if is_filled and now.fits(model) { back += 1 }
@@ -46,6 +87,27 @@ pub fn fill_in(edit project: Project, picked: Setting) -> Int {
   project.results = by_case.values()
   if back > 0 { project.keep_all_results() }
   back
+}
+
+spec fn has_values_of(settings: [Setting], was: Result, picked: Setting, feature: Feature) -> Bool {
+  if is_missing(was, picked.input, feature.model()) {
+    is_one_more(settings, was.settings, picked)
+  } else {
+    settings == was.settings
+  }
+}
+
+spec fn is_one_more(settings: [Setting], before: [Setting], picked: Setting) -> Bool {
+  any at in 0..=before.size { settings == before[..at] + [picked] + before[at..] }
+}
+
+// If it has gained an invalid value, its mark doesn't count for the error case.
+spec fn has_mark_of(now: Result, was: Result) -> Bool {
+  now.outcome == was.outcome
+    and now.behavior == was.behavior
+    and now.was_ordinary
+      == (was.was_ordinary
+        or any setting in now.settings { not setting.is_valid and not was.settings.has(setting) })
 }
 
 // Settings are in the inputs' order, as a case's values are.
