@@ -62,3 +62,64 @@ no open question about it. The same happens to `save10` where `SAVE10` is an acc
 - **Undo is the only way back from a wrong pick or a removed input, and it's easily lost.** A reload
   clears it, and so does a mark in another tab, even on a different feature. Results that had a
   removed input don't come back if she adds it again and fills it in.
+
+## 2027-01-09, at 9d1da65
+
+A second look at the same code, in Chromium, where the review above didn't look. Its bugs are still
+open. I tried:
+
+- What the forms read: separators and quotes in options, decimal commas, 64-bit numbers, refused
+  steps and times, removing a range while changing it, and double clicks in the interview.
+- About 4,900 random clicks and entries, with no error in the console. The 38 features that they left
+  gave the same checklist after a reload, and from a saved file.
+- Full storage (the page says so, and can still save a file), one damaged feature among good ones,
+  and files from older releases.
+- The printout in gray, a phone's width, the search under Pairs, and the browser's Back button.
+- 30 generated features with 10 to 16 inputs and 20 to 44 rules, none of which left a pair uncovered.
+  With 183 results on 20 inputs, a note could still be typed, and filling in took under 2 s.
+
+### Bugs
+
+**1. A value with a semicolon is cut up, and the cases test the pieces.**
+
+1. Add a choice, Comment, with the option `hello`.
+2. Under "Values to reject", type `<script>alert(1);</script>` and press Enter.
+
+There should be one error case, with that value. The field says "Press Enter after each one, or paste
+a list with commas", and neither it nor README.md mentions semicolons.
+
+There are two: "Should be rejected because Comment is `<script>alert(1)`" and "… is `</script>`". No
+case has the value that she gave, and there's no warning. `Robert'); DROP TABLE users;--` becomes
+three values, of which one is `--`. Double quotes keep a value whole, but then they're part of it on
+the card.
+
+**2. `0,250` is read as 250.** This one is minor.
+
+1. Add a number, Weight, and set its smallest step to 0.001.
+2. Add a range from `0,250` to `0,750`.
+
+It should be refused with "Use digits, with a point before any decimals", as `0,25` is. Nobody writes
+250 as 0,250, so that comma isn't between thousands.
+
+It's taken with no message, as 250.000 to 750.000, and the cases test boundaries that are 1,000 times
+too large. Someone who writes decimal commas can easily read those as the numbers that she meant.
+
+### For the owner to decide
+
+- **A comma splits an option even when it's typed.** `$1,000`, `$5,000` and `$10,000`, each followed
+  by Enter, give the options $1, 000, $5 and $10. The hint only speaks of commas in a pasted list.
+- **The forecast can count more cases than there's time for.** In the example, give 60 minutes in all
+  and pass cases 7 to 12, which takes the hour. It says "6 of 21 cases, 1 h" and 91%, which is what 12
+  cases try. "If I stop now" gives 61%. README.md gives the rule, but the page doesn't.
+- **A failed case counts as trying all its pairs,** though one fault can hide the others. Fail every
+  case in the example, and it says "Every possible value and pair is tried".
+- **Giving a number its first unit takes its results off the list.** Mark Weight 1 and 9, and then
+  type the unit kg. Both become earlier results, and no question offers to bring them back. The CSV
+  has no earlier results, so it shows the failed case as "Not run", with no trace of the failure.
+- **The CSV has no ' before `DEC25`, `MAR12` or `Jan 5`.** README.md promises one before any value that
+  a spreadsheet would change, and `stet doc csv.Writer.for_people` says that MAR12 is read as a date.
+  I had no spreadsheet to try it in.
+- **A full list leaves out pairs with a worry,** as README.md says. With 20 by 20 options and four
+  worries, such pairs head the 100 that are uncovered, while pairs with no worry get cases.
+- **The printout names only eight of the things that are untested,** and doesn't say that the list
+  goes on. The totals are printed above it.
