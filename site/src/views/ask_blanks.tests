@@ -262,3 +262,66 @@ test "an answer is refused if another tab has changed what it's about" {
   expect tab.stored(:local, "projects") == saved
     and asked(tab).size == if is_answered { 0 } else { 2 }
 }
+
+fn revisit_condition(tab: BrowserTab, input: Str) {
+  go_to(tab, "Interview")
+  tab.click("Change {input}")
+  tab.click("Change when it applies")
+}
+
+// Bank passes with Verified: Yes, and then fails while Verified doesn't apply to it.
+fn failed_after_a_pass() -> BrowserTab {
+  tab = start("Pay")
+  add_choice(tab, "Method", "Bank, Card")
+  add_switch(tab, "Verified")
+  tab.click("Case {number_of(tab, ["Bank", "Yes"])} passed")
+  revisit_condition(tab, "Verified")
+  tab.click("Method: Card")
+  tab.click("That's when it applies")
+  go_to(tab, "Checklist")
+  bank = number_of(tab, ["Bank", "doesn't apply"])
+  tab.click("Case {bank} failed")
+  enter(tab, "Note on case {bank}", "money sent twice")
+  revisit_condition(tab, "Verified")
+  tab.click("It always applies")
+  go_to(tab, "Checklist")
+  tab
+}
+
+// The same, as it was saved before marks had an order.
+const saved_without_order: [u8] = embed "../older_work/failed_after_a_pass.json"
+
+test "filling in doesn't put an older Pass over a newer Fail" {
+  tab = match each("reloaded", "older file", "older storage") {
+    "reloaded" => failed_after_a_pass()
+    "older file" => open_file(saved_without_order)
+    else => open_stored(saved_without_order)
+  }
+
+  tab.reload()
+  wait_for_plan(tab)
+  pick(tab, "Verified: Yes")
+  expect tally(tab) == "0 passed · 1 failed · 3 to go"
+  expect tab.value("Note on case {number_of(tab, ["Bank", "Yes"])}")
+    == "money sent twice (Earlier result: Passed.)"
+}
+
+test "a newer Pass stands over an older Fail, also in a saved file" {
+  var tab = start("Pay")
+  add_choice(tab, "Method", "Bank, Card")
+  go_to(tab, "Checklist")
+  tab.click("Case {number_of(tab, ["Bank"])} failed")
+  enter(tab, "Note on case {number_of(tab, ["Bank"])}", "crashed")
+  add_switch(tab, "Verified")
+  tab.click("Case {number_of(tab, ["Bank", "Yes"])} passed")
+  if each(false, true) {
+    tab.click("Export")
+    tab.click("Save a file to open later")
+    tab = open_file(tab.downloads()[0].body)
+  }
+
+  pick(tab, "Verified: Yes")
+  expect tally(tab) == "1 passed · 0 failed · 3 to go"
+  expect tab.value("Note on case {number_of(tab, ["Bank", "Yes"])}")
+    == "(Earlier result: Failed. crashed)"
+}
