@@ -179,3 +179,57 @@ test "a pass doesn't stand for what the new input's range is said to do" {
   expect to_check_again(project)[0]
     == "Check again: it passed under “Should work: shipping is free.”"
 }
+
+type Applies = always | with_bank | with_card
+
+// She says when Verified applies, may fill it in, and then marks two cases and writes on one.
+data Sitting {
+  applies: Applies,
+  was_verified: Bool?,
+  marks: ((u8, Outcome), (u8, Outcome)),
+  noted: u8,
+}
+
+test "a case shows the last mark that was pressed on it, whatever has been filled in" (
+  sittings: List<Sitting>,
+) {
+  set_time_limit(2m)
+  var project = Project { feature: Feature("Pay") }
+  add_choice(edit project.feature, "Method", ["Bank", "Card"])
+  _ = project.feature.add_input("Verified", :switch)
+
+  // Each mark with its case's values, in the order that they were pressed.
+  var presses = List<(Text, Outcome)>()
+  for sitting in sittings[..min(sittings.size, 8)] {
+    methods: List<Text> = match sitting.applies {
+      :always => ["Bank", "Card"]
+      :with_bank => ["Bank"]
+      :with_card => ["Card"]
+    }
+
+    apply_only(edit project.feature, "Verified", if methods is [only] { [only] } else { [] })
+    project = read_project(json.encode(project)) else panic("it isn't read")
+    if sitting.was_verified is some(was_verified) {
+      answer = if was_verified { "Yes" } else { "No" }
+      _ = pick(edit project, "Verified", answer)
+      for edit press in presses {
+        if methods.has(press.0) { press.0 += " {answer}" }
+      }
+    }
+
+    listed = items(project)
+    for item in listed {
+      last = presses.last_where(press => press.0 == texts_of(item.result))
+      expect item.outcome == (last?.1 else :not_run)
+    }
+
+    for (at, outcome) in [sitting.marks.0, sitting.marks.1] {
+      item = items(project)[at % listed.size]
+      project.record(marked(item, outcome))
+      presses.retain(press => press.0 != texts_of(item.result))
+      if outcome != :not_run { presses.push((texts_of(item.result), outcome)) }
+    }
+
+    project.record(Result { ..items(project)[sitting.noted % listed.size].result, note: "Seen" })
+  }
+}

@@ -54,8 +54,8 @@ type Rounds = List<Round> where it.size <= 12
 // What's entered for each input, by its id, and whether that's valid.
 type Entered = List<(Int, Text, Bool)>
 
-// A mark, and what the card said should happen when she made it.
-data Seen { outcome: Outcome, promised: List<Text>, is_error: Bool }
+// A mark, what the card said should happen when she made it, and how many she had made before.
+data Seen { outcome: Outcome, promised: List<Text>, is_error: Bool, turn: Int }
 
 data Record {
   // The rules as they were first stated, whatever has become of their values.
@@ -63,6 +63,7 @@ data Record {
   // By their inputs' ids, less the values that have dropped out.
   conditions: Map<Int, List<List<Int>>> = Map(),
   marks: Map<Entered, Seen> = Map(),
+  turns: Int = 0,
 }
 
 fn pick<T>(items: [T], number: u8) -> read T? {
@@ -286,8 +287,10 @@ fn mark(number: u8, outcome: Outcome, plan: Plan, edit project: Project, edit re
     outcome,
     promised: promised(row, project.feature),
     is_error: row.any(value => not value.is_valid),
+    turn: record.turns,
   }
 
+  record.turns += 1
   record.marks.retain((_, it) => it.outcome != :not_run)
 
   // No other case gets the mark, and the list stays as it was.
@@ -424,13 +427,13 @@ fn say_what_it_was(question: u8, answer: u8, edit project: Project, edit record:
     fill_in(edit changed, Setting { input: factor.id, text: value.text, is_valid: value.is_valid })
   save(edit project, changed)
 
-  // A mark that she made with the value on the card stands.
+  // Of two marks for one case, the one that she made last stands.
   runs = record.marks.keys().filter(run => lacks(run, factor.id, record, plan))
   var filled = List<Entered>()
   for run in runs {
     seen = record.marks.swap_remove(run) else panic("it was just there")
     whole = (run + entered([value], plan)).sorted_by(it => it.0)
-    if not record.marks.has(whole) { record.marks[whole] = seen }
+    if (record.marks.get(whole)?.turn else -1) < seen.turn { record.marks[whole] = seen }
     filled.push(whole)
   }
 
