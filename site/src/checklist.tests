@@ -5,9 +5,9 @@ import ./planning/recommend { recommend }
 import ./project { upgraded }
 
 // The case's result, once she has pressed Pass or Fail.
-pub fn marked(item: Item, outcome: Outcome) -> Result {
+pub fn marked(item: Item, outcome: Outcome, project: Project) -> Result {
   var result = item.result
-  result.mark(outcome, item.case.values)
+  result.mark(outcome, item.case.values, project.results)
   result
 }
 
@@ -15,7 +15,7 @@ fn plan_of(project: Project) -> Plan { recommend(project.feature.model(), projec
 
 fn texts_of(item: Item) -> List<Text> { item.case.values.map(value => value.text) }
 
-fn pass(edit project: Project, item: Item) { project.record(marked(item, :passed)) }
+fn pass(edit project: Project, item: Item) { project.record(marked(item, :passed, project)) }
 
 test "a tick doesn't change the list, and follows its case when the answers change" {
   var project = Project { feature: checkout() }
@@ -99,17 +99,25 @@ test "an older mark that was off the list comes back for the behavior that was s
   expect back.result.outcome == :passed and back.is_run() == (behavior == "shipping is free")
 }
 
-test "older results for one case in two steps become one, and nothing that they said is lost" {
+test "results for one case in two steps become one, with the last mark or else the Fail" {
   var project = Project { feature: checkout() }
   first = items_of(plan_of(project), project)[0].result
   var finer = Result { ..first, outcome: :failed, note: "Slow" }
   finer.settings[0].text = "$50.000"
-  shown = Result { ..first, outcome: :passed }
+  var shown = Result { ..first, outcome: :passed }
+
+  // In older work, both have turn 0.
+  (shown.turn, finer.turn) = each((0, 0), (1, 0), (2, 1), (1, 2))
   project.results = if each(true, false) { [shown, finer] } else { [finer, shown] }
   project = upgraded(project)
   item = items_of(plan_of(project), project)[0]
-  expect project.results.size == 1 and item.outcome == :passed
-  expect item.result.note == "(In another step: Failed. Slow)"
+  expect project.results.size == 1
+  expect (item.outcome, item.result.note)
+    == if shown.turn > finer.turn {
+      (:passed, "(In another step: Failed. Slow)")
+    } else {
+      (:failed, "Slow (In another step: Passed.)")
+    }
 }
 
 test "saying that unknown numbers can't be entered doesn't reorder the list" {

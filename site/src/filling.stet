@@ -2,7 +2,7 @@
 import ./checklist { Item }
 import ./describing/feature { Feature }
 import ./planning/model { Factor, Model, holds }
-import ./project { Project, Result, Setting, merged }
+import ./project { Project, Result, Setting, may_stand_for, merged }
 
 // An input that the cases set, and how many earlier results are missing it.
 pub data Blank { factor: Factor, count: Int }
@@ -42,9 +42,12 @@ pub fn fill_in(edit project: Project, picked: Setting) -> Int {
   claim project.kept
     == if result == 0 { old project.kept } else { project.results.map(it => it.settings) }
 
-  // No result is lost, and each has the values that it had, with at most the picked one added.
+  // No result is lost or hidden by an older mark, and each has the values that it had, with at
+  // most the picked one added.
   claim every was in old project.results {
-    any now in project.results { has_values_of(now.settings, was, picked, project.feature) }
+    any now in project.results {
+      has_values_of(now.settings, was, picked, project.feature) and may_stand_for(now, was)
+    }
   }
 
   // No case gets a mark that was made on other values or for other behavior.
@@ -66,7 +69,9 @@ pub fn fill_in(edit project: Project, picked: Setting) -> Int {
   for at, was in project.results {
     invariant back >= 0
     invariant every done in project.results[..at] {
-      any settings, _ in by_case { has_values_of(settings, done, picked, project.feature) }
+      any settings, kept in by_case {
+        has_values_of(settings, done, picked, project.feature) and may_stand_for(kept, done)
+      }
     }
 
     invariant every settings, kept in by_case {
@@ -105,6 +110,7 @@ spec fn is_one_more(settings: [Setting], before: [Setting], picked: Setting) -> 
 spec fn has_mark_of(now: Result, was: Result) -> Bool {
   now.outcome == was.outcome
     and now.behavior == was.behavior
+    and now.turn == was.turn
     and now.was_ordinary
       == (was.was_ordinary
         or any setting in now.settings { not setting.is_valid and not was.settings.has(setting) })
@@ -120,11 +126,11 @@ fn filled(run: Result, picked: Setting, feature: Feature) -> Result {
   Result { ..run, settings, was_ordinary: run.was_ordinary or not picked.is_valid }
 }
 
-// She has run the case again since the input was added, or has begun a note on it.
-fn joined(newer: Result, earlier: Result) -> Result {
-  if newer.outcome != :not_run { return merged(newer, earlier, "Earlier result") }
+// The case that a result is filled in to has a mark or a note of its own.
+fn joined(own: Result, filled_in: Result) -> Result {
+  if own.outcome != :not_run { return merged(own, filled_in, "Earlier result") }
   Result {
-    ..earlier,
-    note: [earlier.note, newer.note].filter(note => not note.is_blank()).join("; "),
+    ..filled_in,
+    note: [filled_in.note, own.note].filter(note => not note.is_blank()).join("; "),
   }
 }

@@ -28,7 +28,7 @@ fn texts_of(result: Result) -> Text { result.settings.map(setting => setting.tex
 
 fn all_passed(feature: Feature) -> Project {
   var project = Project { feature }
-  for item in items(project) { project.record(marked(item, :passed)) }
+  for item in items(project) { project.record(marked(item, :passed, project)) }
 
   project
 }
@@ -104,7 +104,7 @@ test "a value that a result already has is left alone, even one that's since bee
   add_choice(edit project.feature, "Language", ["English", "French"])
   english = items(project).first_where(it => texts_of(it.result).ends_with("English"))
     else panic("it's listed")
-  project.record(marked(english, :failed))
+  project.record(marked(english, :failed, project))
   project.feature.remove_part(part_id(project.feature, "English"))
   expect asked(project) == ["Language in 6"]
   expect pick(edit project, "Language", "French") == 6
@@ -119,11 +119,11 @@ test "a case that has had a result since keeps all that both say" {
   ]
   (newer_mark, newer_note, outcome, note) = cases[each(0..3)]
   var project = Project { feature: plain_pay() }
-  project.record(Result { ..marked(items(project)[0], :failed), note: "Slow" })
+  project.record(Result { ..marked(items(project)[0], :failed, project), note: "Slow" })
   add_choice(edit project.feature, "Language", ["French"])
   again = items(project).first_where(it => it.result.settings[..2] == project.results[0].settings)
     else panic("it's listed")
-  project.record(Result { ..marked(again, newer_mark), note: newer_note })
+  project.record(Result { ..marked(again, newer_mark, project), note: newer_note })
   if each(false, true) { project.results.reverse() }
 
   expect pick(edit project, "Language", "French") == 1
@@ -138,7 +138,7 @@ fn to_check_again(project: Project) -> List<Text> {
 
 fn six_of_the_example() -> Project {
   var project = Project { feature: checkout() }
-  for item in items(project)[..6] { project.record(marked(item, :passed)) }
+  for item in items(project)[..6] { project.record(marked(item, :passed, project)) }
 
   project
 }
@@ -153,7 +153,7 @@ test "a pass for a case that should work doesn't stand for one that should be re
     == List.filled(6, Text("Check again: it passed under “Should work.”"))
   expect project.run_count() == 0
 
-  project.record(marked(items(project)[0], :passed))
+  project.record(marked(items(project)[0], :passed, project))
   expect project.run_count() == 1 and to_check_again(project).size == 5
 }
 
@@ -225,7 +225,7 @@ test "a case shows the last mark that was pressed on it, whatever has been fille
 
     for (at, outcome) in [sitting.marks.0, sitting.marks.1] {
       item = items(project)[at % listed.size]
-      project.record(marked(item, outcome))
+      project.record(marked(item, outcome, project))
       presses.retain(press => press.0 != texts_of(item.result))
       if outcome != :not_run { presses.push((texts_of(item.result), outcome)) }
     }

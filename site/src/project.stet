@@ -28,6 +28,8 @@ pub data Result {
   // Its invalid value was filled in after it was marked, so the mark is for a case that should
   // work.
   was_ordinary: Bool = false,
+  // A mark that was pressed later has a higher turn. Older work didn't say, so its marks share 0.
+  turn: Size = 0,
 }
 
 pub Result is Json
@@ -39,13 +41,15 @@ pub fn behavior_of(row: [Value]) -> Text {
   row.map(value => value.behavior).filter(text => not text.is_empty()).join("; ")
 }
 
-// `row` is the case as she saw it.
-pub fn Result.mark(edit self, outcome: Outcome, row: [Value]) {
+// `row` is the case as she saw it, and `recorded` is all the results so far.
+pub fn Result.mark(edit self, outcome: Outcome, row: [Value], recorded: [Result]) {
   claim @outcome == outcome and @outcome_for(row) == outcome
   claim @settings == old @settings and @note == old @note
+  claim outcome == :not_run or every other in recorded { @turn > other.turn }
 
   (@outcome, @behavior) = (outcome, if outcome == :not_run { none } else { behavior_of(row) })
   @was_ordinary = false
+  @turn = if outcome == :not_run { 0 } else { (recorded.map(it => it.turn).max() else 0) + 1 }
 }
 
 // The mark only counts while its case expects what it did.
@@ -130,21 +134,25 @@ pub fn in_steps_of(feature: Feature, settings: [Setting]) -> List<Setting> {
 pub fn Project.follow_steps(edit self) {
   claim identical(self, Project { ..old self, results: @results })
 
-  // No result is lost, and no case gets a mark that was made on other numbers or for other
-  // behavior.
+  // No result is lost or hidden by an older mark, and no case gets a mark that was made on other
+  // numbers or for other behavior.
   claim every was in old @results {
-    any now in @results { now.settings == in_steps_of(@feature, was.settings) }
+    any now in @results {
+      now.settings == in_steps_of(@feature, was.settings) and may_stand_for(now, was)
+    }
   }
 
   claim every now in @results {
     any was in old @results { has_mark_of(now, was, @feature) }
   }
 
-  // Older work can have two results for one case, in different steps. The one that its checklist
-  // showed stands.
+  // Older work, or a tab that was asleep, can leave two results for one case in different steps.
   var by_case = Map<List<Setting>, Result>()
   for at, result in @results {
-    invariant every was in @results[..at] { by_case.has(in_steps_of(@feature, was.settings)) }
+    invariant every was in @results[..at] {
+      by_case.get(in_steps_of(@feature, was.settings)) is some(now) and may_stand_for(now, was)
+    }
+
     invariant every settings, now in by_case {
       now.settings == settings and any was in @results { has_mark_of(now, was, @feature) }
     }
@@ -168,13 +176,36 @@ spec fn has_mark_of(now: Result, was: Result, feature: Feature) -> Bool {
     and now.outcome == was.outcome
     and now.behavior == was.behavior
     and now.was_ordinary == was.was_ordinary
+    and now.turn == was.turn
 }
 
-// Makes one result of two for the same case. Whatever else `other` says goes into the note.
-pub fn merged(shown: Result, other: Result, heading: Str) -> Result {
+// A mark only gives way to one that was pressed later. If that isn't known, a Fail never does.
+pub spec fn may_stand_for(now: Result, was: Result) -> Bool {
+  match was.outcome {
+    :not_run => true
+    :passed => now.outcome != :not_run and now.turn >= was.turn
+    :failed => (now.outcome == :failed and now.turn >= was.turn)
+      or (now.outcome == :passed and now.turn > was.turn)
+  }
+}
+
+// Makes one result of two for the same case. The last mark stands, and whatever else the other
+// result says goes into the note.
+pub fn merged(first: Result, second: Result, heading: Str) -> Result {
+  claim may_stand_for(result, first) and may_stand_for(result, second)
+
+  if precedence(second) > precedence(first) { return with_aside(second, first, heading) }
+  with_aside(first, second, heading)
+}
+
+fn with_aside(shown: Result, other: Result, heading: Str) -> Result {
   if other.outcome == shown.outcome and other.note.is_blank() { return shown }
   aside = "{heading}: {other.outcome.label}. {other.note}".trim()
   Result { ..shown, note: "{shown.note} ({aside})".trim() }
+}
+
+fn precedence(run: Result) -> (Bool, Int, Bool) {
+  (run.outcome != :not_run, run.turn, run.outcome == :failed)
 }
 
 // Call this after any change to the feature, with the model that it had before.

@@ -6,12 +6,16 @@ import ./describing/input { Input }
 import ./describing/part { Part }
 import ./project { Project, upgraded }
 
+// Nobody gets this far by hand, and it leaves room to count on.
+const most_counted = 1_000_000_000
+
 // A file may have been edited by hand, so it's held to what the interview would have produced.
 pub fn read_project(text: Str) -> Project? {
   project = try json.try_decode<Project>(text)
   are_distinct_results = are_distinct(project.results.map(result => json.encode(result.settings)))
     and are_distinct(project.kept.map(settings => json.encode(settings)))
-  if are_distinct_results and is_well_formed(project.feature) { upgraded(project) } else { none }
+  if not are_distinct_results or project.results.any(it => it.turn >= most_counted) { return none }
+  if is_well_formed(project.feature) { upgraded(project) } else { none }
 }
 
 fn is_well_formed(feature: Feature) -> Bool {
@@ -19,7 +23,7 @@ fn is_well_formed(feature: Feature) -> Bool {
     + feature.rules.map(rule => rule.id)
 
   not feature.name.is_blank()
-    and feature.next_id < 1_000_000_000
+    and feature.next_id < most_counted
     and ids.all(id => id < feature.next_id)
     and Set.of(ids).size == ids.size
     and feature.inputs.all(input => input.scale is not none or input.ranges.all.is_empty())

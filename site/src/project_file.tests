@@ -87,6 +87,11 @@ test "a file that has one case twice is refused" {
   expect read_project(json.encode(Project { feature, kept: [settings, settings] })) is none
 }
 
+test "a file is refused if no mark could come after one of its own" {
+  results: List<Result> = [Result { settings: [], outcome: :passed, turn: 1 << 56 }]
+  expect read_project(json.encode(Project { feature: checkout(), results })) is none
+}
+
 // A file with one number, as it was saved before an input said whether it's a length.
 fn older_file(unit: Str, ranges: [(Amount, Amount, Verdict)]) -> Text {
   var feature = Feature("Sign-up")

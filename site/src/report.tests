@@ -28,7 +28,7 @@ fn small_project() -> Project {
 test "the report has the cases, the results and all that isn't tested" {
   var project = small_project()
   plan = recommend(project.feature.model())
-  project.record(Result { ..marked(items_of(plan, project)[0], :failed), note: "Crashed" })
+  project.record(Result { ..marked(items_of(plan, project)[0], :failed, project), note: "Crashed" })
   expect markdown(project, plan, items_of(plan, project), false).lines() == [
     "# Testing Search",
     "",
@@ -109,7 +109,7 @@ test "the report and the forecast leave out just what no case that counts would 
   for (pick, outcome) in marks {
     if rows.is_empty() { break }
     at = pick % rows.size
-    project.record(Result { ..marked(items_of(plan, project)[at], outcome), note: "seen" })
+    project.record(Result { ..marked(items_of(plan, project)[at], outcome, project), note: "seen" })
     outcomes[rows[at]] = outcome
   }
 

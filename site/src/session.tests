@@ -280,7 +280,7 @@ fn mark(number: u8, outcome: Outcome, plan: Plan, edit project: Project, edit re
   items = items_of(plan, project)
   item = pick(items, number) else return
   var changed = copy project
-  changed.record(marked(item, outcome))
+  changed.record(marked(item, outcome, project))
   save(edit project, changed)
   row = item.case.values
   record.marks[entered(row, plan)] = Seen {

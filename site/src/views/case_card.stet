@@ -59,7 +59,7 @@ view Mark(item: Item, outcome: Outcome, children: view()) {
     data-verdict={if outcome == :passed { "accepted" } else { "rejected" }}
     aria-label="Case {item.number} {outcome.name}"
     aria-pressed={is_marked}
-    on.click={update(item.result, it => it.mark(next, item.case.values))}
+    on.click={update(item.result, (it, recorded) => it.mark(next, item.case.values, recorded))}
   >
     children()
   </button>
@@ -70,7 +70,7 @@ view Note(item: Item) {
   var is_typing = false
 
   fn write(note: Str) {
-    update(item.result, it => it.note = note, extends_step: @is_typing)
+    update(item.result, (it, _) => it.note = note, extends_step: @is_typing)
     @is_typing = true
   }
 
@@ -87,11 +87,11 @@ view Note(item: Item) {
   }
 }
 
-fn update(drawn: Result, make_change: fn(edit Result), extends_step: Bool = false) {
+fn update(drawn: Result, make_change: fn(edit Result, [Result]), extends_step: Bool = false) {
   workspace.change(project => {
     // Another tab may have changed a step since the case was drawn.
     var result = project.result_of(in_steps_of(project.feature, drawn.settings))
-    make_change(edit result)
+    make_change(edit result, project.results)
     project.record(result)
   }, extends_step: extends_step)
 }
