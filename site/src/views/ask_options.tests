@@ -1,5 +1,7 @@
 import test_tabs { BrowserTab, css }
-import ../steps { enter, go_to, open_example }
+import ../steps {
+  add_choice, add_input, cases, enter, go_to, open_example, revisit_values, rule_out, start, tally,
+}
 
 with test_tabs
 
@@ -20,4 +22,67 @@ test "a correction that's refused leaves the option and its rule as they were" {
   expect tab.is_visible("Expired card can't be both accepted and rejected.")
   expect tab.texts(css(".chip")) == ["Card ×", "PayPal ×", "Cash ×"]
   expect tab.count(css(".rule")) == 3 and tab.is_disabled("Undo")
+}
+
+fn asking_for_options(input: Str) -> BrowserTab {
+  tab = start("Form")
+  add_input(tab, input, "A choice")
+  tab
+}
+
+fn noted(tab: BrowserTab) -> List<Text> { tab.texts(css(".note:nth-of-type(1) .tag")) }
+
+test "a value to reject keeps its semicolons" {
+  tab = asking_for_options("Comment")
+  enter(tab, "Options that work", "hello")
+  tab.click("That's all of them")
+  attacks: List<Text> = ["<script>alert(1);</script>", "Robert'); DROP TABLE users;--"]
+  for attack in attacks { enter(tab, "Values to reject", attack) }
+
+  go_to(tab, "Checklist")
+  expect cases(tab).size == 3 and tab.texts(css(".case.error dd")).sorted() == attacks
+}
+
+test "only a comma with a space after it separates what's typed or pasted on one line" {
+  lists: List<(Text, List<Text>)> = [
+    ("$1,000, $5,000, $10,000", ["$1,000", "$5,000", "$10,000"]),
+    (`5" screen, 7" screen`, [`5" screen`, `7" screen`]),
+    ("Bank,Card", ["Bank,Card"]),
+    ("a; b", ["a; b"]),
+    (`"Portland, OR", Paris`, ["Portland, OR", "Paris"]),
+  ]
+  (text, options) = lists[each(0..5)]
+  tab = asking_for_options("Any")
+  if each(true, false) {
+    tab.type("Options that work", text)
+  } else {
+    tab.paste("Options that work", text)
+  }
+
+  tab.press("enter")
+  expect noted(tab) == options
+}
+
+test "each line that's pasted is a value" {
+  tab = asking_for_options("Any")
+  tab.paste("Options that work", "a;1\nb,2\nc")
+  expect noted(tab) == ["a;1", "b,2", "c"]
+}
+
+test "an option that's opened to be corrected stays whole, with its rules and results" {
+  tab = start("Delivery")
+  add_choice(tab, "City", `"Portland, OR", Paris`)
+  add_choice(tab, "Speed", "Slow, Fast")
+  tab.click("Change the rules")
+  rule_out(tab, ["City: Portland, OR", "Speed: Fast"])
+  go_to(tab, "Checklist")
+  for number in 1..=3 { tab.click("Case {number} passed") }
+
+  revisit_values(tab, "City")
+  tab.click(css(".chip:nth-of-type(1) > :first-child"))
+  tab.press("enter")
+  expect noted(tab) == ["Portland, OR", "Paris"]
+  expect tab.texts(css(".rule")) == ["City is Portland, OR and Speed is Fast"]
+  go_to(tab, "Checklist")
+  expect tally(tab) == "3 passed · 0 failed · 0 to go"
 }
