@@ -86,3 +86,49 @@ test "an option that's opened to be corrected stays whole, with its rules and re
   go_to(tab, "Checklist")
   expect tally(tab) == "3 passed · 0 failed · 0 to go"
 }
+
+table Piece | text: Str {
+  digits    | "000"
+  word      | " b"
+  comma     | ",c"
+  pause     | ", d"
+  semicolon | ";"
+  quote     | `"`
+  tick      | "'"
+  slash     | `\`
+}
+
+type Way = typed | pasted_with_commas | pasted_with_tabs | pasted_as_lines
+
+test "whatever the values are, they're kept as they're written, and so is a correction" (
+  drawn: (List<Piece>, List<Piece>, List<Piece>),
+  way: Way,
+  are_rejected: Bool,
+) {
+  set_time_limit(3m)
+  var values = List<Text>(), written = List<Text>()
+  for at, pieces in [drawn.0, drawn.1, drawn.2] {
+    needs_quotes = pieces.has(:pause)
+    kept = pieces.filter(piece => not (needs_quotes and piece == :quote))
+    value = "v{at}" + kept[..min(kept.size, 6)].map(piece => piece.text).join("")
+    written.push(if needs_quotes { "\"{value}\"" } else { value })
+    values.push(value)
+  }
+
+  tab = asking_for_options("Any")
+  enter(tab, "Options that work", "first")
+  if are_rejected { tab.click("That's all of them") }
+  field = if are_rejected { "Values to reject" } else { "Options that work" }
+  match way {
+    :typed => tab.type(field, written.join(", "))
+    :pasted_with_commas => tab.paste(field, written.join(", "))
+    :pasted_with_tabs => tab.paste(field, written.join("\t"))
+    :pasted_as_lines => tab.paste(field, written.join("\r\n"))
+  }
+
+  tab.press("enter")
+  expect noted(tab)[1..] == values
+  for key in ["backspace", "z", "enter"] { tab.press(key) }
+
+  expect noted(tab)[1..] == values[..2] + ["{values[2]}z"]
+}
