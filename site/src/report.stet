@@ -84,6 +84,9 @@ fn escaped(line: Str) -> Text {
     text = text.replace(mark, "\\{mark}")
   }
 
+  // A value in quotes can have a line break, which would end the list's item.
+  for line_break in ["\r\n", "\r", "\n"] { text = text.replace(line_break, "<br>") }
+
   // These only mean something at the start, where they'd open a quotation or another list.
   digit_count = text.bytes.skip(0, digits)
   openers = if digit_count == 0 { ">+-" } else { ".)" }

@@ -167,6 +167,8 @@ test "an input's name doesn't turn its line into a heading, or into nothing" {
   expect report_on("[beta]", "On").last() == `- \[beta]: On`
 }
 
+expect report_on("Address", "1 Main St\r\n# 4").last() == `- Address: 1 Main St<br>\# 4`
+
 // What Markdown shows for the text of a heading or a list's item. It's none if any of that could be
 // read as markup, or as the start of another block.
 fn shown(source: Str) -> Text? {

@@ -3,7 +3,7 @@ import json { Json }
 import unicode
 import ../planning/model { Value }
 import ./amounts { Amount, Scale, endless }
-import ./part { Part }
+import ./part { Part, Verdict }
 import ./ranges { Range, Ranges, Span }
 
 pub table Stakes | label: Str | risk: Int {
@@ -133,6 +133,10 @@ pub fn Input.unexplained(self) -> List<Text> {
 pub spec fn Input.has_unexplained(self) -> Bool {
   (any range in @ranges.all { range.part.verdict == :unknown })
     or any amount in -endless..=endless { @leaves_out(amount) }
+}
+
+pub fn Input.names_with(self, verdict: Verdict) -> List<Text> {
+  @options.filter(option => option.verdict == verdict).map(option => option.name)
 }
 
 pub fn Input.has_option(self, name: Str) -> Bool {

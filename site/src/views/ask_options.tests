@@ -1,3 +1,4 @@
+import random
 import test_tabs { BrowserTab, css }
 import ../steps {
   add_choice, add_input, cases, enter, go_to, open_example, revisit_values, rule_out, start, tally,
@@ -100,17 +101,17 @@ table Piece | text: Str {
 
 type Way = typed | pasted_with_commas | pasted_with_tabs | pasted_as_lines
 
-test "whatever the values are, they're kept as they're written, and so is a correction" (
-  drawn: (List<Piece>, List<Piece>, List<Piece>),
-  way: Way,
-  are_rejected: Bool,
-) {
-  set_time_limit(3m)
+test "whatever the values are, they're kept as they're written, and so is a correction" {
+  set_time_limit(2m)
+  seed = each(0..8)
+  (way, are_rejected) = (Way.all[seed % 4], seed >= 4)
+  var rng = random.new(u64(seed))
   var values = List<Text>(), written = List<Text>()
-  for at, pieces in [drawn.0, drawn.1, drawn.2] {
+  for at in 0..20 {
+    pieces = List.filled_by(rng.below(7), _ => Piece.all[rng.below(Piece.all.size)])
     needs_quotes = pieces.has(:pause)
     kept = pieces.filter(piece => not (needs_quotes and piece == :quote))
-    value = "v{at}" + kept[..min(kept.size, 6)].map(piece => piece.text).join("")
+    value = "v{at}" + kept.map(piece => piece.text).join("")
     written.push(if needs_quotes { "\"{value}\"" } else { value })
     values.push(value)
   }
@@ -130,5 +131,5 @@ test "whatever the values are, they're kept as they're written, and so is a corr
   expect noted(tab)[1..] == values
   for key in ["backspace", "z", "enter"] { tab.press(key) }
 
-  expect noted(tab)[1..] == values[..2] + ["{values[2]}z"]
+  expect noted(tab)[1..] == values[..19] + ["{values[19]}z"]
 }

@@ -35,7 +35,7 @@
 dl { display: grid; grid-template-columns: repeat(auto-fill, minmax(6.4rem, 1fr)); gap: 0.4rem 0.75rem; margin: 0; }
 dl div { display: block; }
 dt { margin: 0; font-size: 0.8rem; font-weight: 400; color: var(--muted-foreground); }
-dd { margin: 0; font-weight: 600; color: var(--foreground); }
+dd { margin: 0; font-weight: 600; color: var(--foreground); white-space: pre-wrap; }
 .absent dd { font-weight: 400; font-style: italic; color: var(--muted-foreground); }
 .invalid dt, .invalid dd { color: var(--rejected); }
 

@@ -49,7 +49,7 @@ test "the printout has all that the checklist's cards say, and nothing that scro
   long = each("word ", "x").repeat(150).trim()
   tab = start("Search")
   add_input(tab, "Browser", "A choice")
-  tab.paste("Options that work", "Chrome, {long},")
+  tab.paste("Options that work", "Chrome, {long}")
   go_to(tab, "Checklist")
   tab.click("Case 1 failed")
   tab.paste("Note on case 1", "Note {long}")

@@ -46,7 +46,7 @@ test "an impossible pair is shown with the rules that make it so" {
 test "pairs that the list has no room for are at the top of the table, as uncovered" {
   set_time_limit(2m)
   tab = start("Convert")
-  names = List.filled_by(18, at => "F{at}").join(",")
+  names = List.filled_by(18, at => "F{at}").join(", ")
   add_choice(tab, "Source", names)
   add_choice(tab, "Target", names)
   go_to(tab, "Pairs")

@@ -20,9 +20,9 @@ pub view QuestionCard(
 }
 
 // The button that says there's nothing more to add.
-pub view MoveOn(label: Str, on.click) {
+pub view MoveOn(label: Str, ...button) {
   <footer>
-    <button type="button" class="primary" on.click={on.click()}>
+    <button type="button" class="primary" ...>
       {label}
       <Icon name={icons.arrow_right}/>
     </button>

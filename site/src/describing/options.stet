@@ -1,0 +1,44 @@
+// Takes what's in the field into an input's options, and says why it refuses any.
+import unicode
+import ./feature { Feature }
+import ./input { Input }
+import ./part { Verdict }
+import ./range_draft { negative_length }
+import ./typed_values { ValuesDraft }
+
+// Gives the reasons for the values that it refused.
+pub fn enter_options(
+  edit feature: Feature,
+  input_id: Int,
+  verdict: Verdict,
+  draft: ValuesDraft,
+) -> List<Text> {
+  input = copy (feature.input(input_id) else return [])
+  values = draft.values()
+  taken = values.filter(value => objection(input, value, verdict) is none)
+
+  // The first value takes the corrected option's place, and with it its rules.
+  if draft.correcting is some(name) and not values.has(name) and taken.first() == values.first() {
+    others = input.names_with(verdict).filter(other => other != name)
+    feature.set_options(input.id, others + taken[..min(taken.size, 1)], verdict)
+  }
+
+  feature.add_options(input.id, taken, verdict)
+  Set.of(values.filter_map(value => objection(input, value, verdict))).keys()
+}
+
+fn objection(input: Input, name: Str, verdict: Verdict) -> Text? {
+  if unicode.trim(name).is_empty() {
+    return "“{name}” wouldn't show on the checklist. Say it in words, such as blank or only spaces."
+  }
+
+  opposite = Input { ..input, options: input.options.filter(option => option.verdict != verdict) }
+  if opposite.has_option(name) { return "{name} can't be both accepted and rejected." }
+
+  if input.has_option(name) or input.can_take_option(name) { return none }
+  if input.scale?.amount_in(name) is some(amount) and amount < input.lowest() {
+    return negative_length
+  }
+
+  "{name} is a number, so it belongs in one of the ranges."
+}
