@@ -1,7 +1,8 @@
 import random
 import test_tabs { BrowserTab, css }
 import ../steps {
-  add_choice, add_input, cases, enter, go_to, open_example, revisit_values, rule_out, start, tally,
+  add_choice, add_input, add_range, cases, enter, go_to, open_example, open_file, question,
+  revisit_values, rule_out, start, tally,
 }
 
 with test_tabs
@@ -132,4 +133,49 @@ test "whatever the values are, they're kept as they're written, and so is a corr
   for key in ["backspace", "z", "enter"] { tab.press(key) }
 
   expect noted(tab)[1..] == values[..19] + ["{values[19]}z"]
+}
+
+test "values that differ in capitals each have their own case and result" {
+  var tab = asking_for_options("Unit")
+  enter(tab, "Options that work", "Mb, MB, kB, MB")
+  tab.click("That's all of them")
+  enter(tab, "Values to reject", "mb")
+  enter(tab, "Values to reject", "MB")
+  expect tab.is_visible("MB can't be both accepted and rejected.")
+  go_to(tab, "Checklist")
+  expect cases(tab).sorted() == [["MB"], ["Mb"], ["kB"], ["mb"]]
+  tab.click(
+    "Case {(cases(tab).find_where(case => case == ["Mb"]) else panic("it's listed")) + 1} passed"
+  )
+  if each(false, true) {
+    tab.click("Export")
+    tab.click("Save a file to open later")
+    tab = open_file(tab.downloads()[0].body)
+  }
+
+  expect cases(tab).size == 4 and tab.texts(css(".case.error dd")) == ["mb"]
+  expect tab.texts(css(".case[data-outcome=passed] dd")) == ["Mb"]
+}
+
+// Quantity is accepted from 1 up, and rejects "blank".
+fn asking_what_quantity_rejects() -> BrowserTab {
+  tab = start("Order")
+  add_input(tab, "Quantity", "A number")
+  add_range(tab, "1", "")
+  tab.click("That's all I know")
+  tab.click("It can't be entered")
+  enter(tab, "Values to reject", "blank")
+  tab
+}
+
+test "a refused value that's left in the field stops the first click, and says why" {
+  number = each("1000000", "1,000")
+  tab = asking_what_quantity_rejects()
+  tab.type("Values to reject", number)
+  tab.click("That's all of them")
+  expect question(tab) == "What else might someone enter for Quantity?"
+  expect tab.is_visible("{number} is a number, so it belongs in one of the ranges.")
+  tab.click("That's all of them")
+  expect question(tab) == "What else can vary?" and tab.count(css(".toast")) == 0
+  expect noted(tab) == ["0 or less", "1 or more", "blank"]
 }
