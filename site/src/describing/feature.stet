@@ -215,6 +215,11 @@ pub fn Feature.add_options(edit self, input_id: Int, names: [Text], verdict: Ver
     if id < old @next_id and has_tested(@inputs, id) { has_tested(old @inputs, id) }
   }
 
+  // No other name is dropped, or stored in another spelling.
+  claim every input in @inputs {
+    input.id != input_id or every name in names { accounts_for_name(input, name) }
+  }
+
   for name in names {
     at = @position_of(input_id) else return
     if not @inputs[at].can_take_option(name) { continue }
@@ -222,6 +227,10 @@ pub fn Feature.add_options(edit self, input_id: Int, names: [Text], verdict: Ver
     @inputs[at].options.push(Part { id, name, verdict })
     @reopen_questions_about(input_id)
   }
+}
+
+spec fn accounts_for_name(input: Input, name: Str) -> Bool {
+  input.is_number(name) or any option in input.options { option.name == name }
 }
 
 // Makes these the input's options with this verdict. If one name has taken the place of another,

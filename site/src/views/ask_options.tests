@@ -179,3 +179,41 @@ test "a refused value that's left in the field stops the first click, and says w
   expect question(tab) == "What else can vary?" and tab.count(css(".toast")) == 0
   expect noted(tab) == ["0 or less", "1 or more", "blank"]
 }
+
+type Exit = button | keys | screen | notes | home | back
+
+fn leave(tab: BrowserTab, exit: Exit) {
+  match exit {
+    :button => tab.click("That's all of them")
+    :keys => tab.press_in("That's all of them", "enter")
+    :screen => go_to(tab, "Checklist")
+    :notes => tab.click("Add an input")
+    :home => tab.click("All features")
+    :back => tab.back()
+  }
+}
+
+test "however she leaves, what's in the field is kept or she's told why not" {
+  set_time_limit(2m)
+  exit = Exit.all[each(0..6)]
+  is_refused = each(true, false)
+  tab = asking_for_options("Coupon")
+  enter(tab, "Options that work", "SAVE10")
+  tab.click("That's all of them")
+  enter(tab, "Values to reject", "OLD")
+  var field = "Values to reject", typed = "SAVE10"
+  if each(false, true) {
+    revisit_values(tab, "Coupon")
+    (field, typed) = ("Options that work", "OLD")
+  }
+
+  tab.type(field, if is_refused { typed } else { "NEW" })
+  leave(tab, exit)
+  told = tab.texts(css(".toast, .question .alert")).join(" ")
+  if is_refused {
+    expect told.contains("{typed} can't be both accepted and rejected.")
+    expect (tab.count(css(".values")) == 1) == (exit is :button | :keys)
+  } else {
+    expect (tab.stored(:local, "projects") else "").contains(`"NEW"`) != told.contains("NEW")
+  }
+}
