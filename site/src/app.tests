@@ -11,12 +11,12 @@ test "the interview goes into each choice, and then asks for the next" {
   expect question(tab) == "What can vary in Sign-up?"
   add_input(tab, "Plan", "A choice")
   expect question(tab) == "What can Plan be?"
-  enter(tab, "Options that work", "Free, Team, free")
+  enter(tab, "Options that work", "Free, Team, Free")
   expect tab.count(css(".chip")) == 2
   tab.click("That's all of them")
   expect question(tab) == "Is there any Plan that should be rejected?"
-  enter(tab, "Values to reject", "team")
-  expect tab.texts(role(:alert)).has("team can't be both accepted and rejected.")
+  enter(tab, "Values to reject", "Team")
+  expect tab.texts(role(:alert)).has("Team can't be both accepted and rejected.")
   tab.click("nothing chosen")
   expect tab.count(css(".chip")) == 1
   tab.click("That's all of them")

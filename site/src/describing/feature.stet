@@ -220,7 +220,11 @@ pub fn Feature.add_options(edit self, input_id: Int, names: [Text], verdict: Ver
     input.id != input_id or every name in names { accounts_for_name(input, name) }
   }
 
-  for name in names {
+  for done, name in names {
+    invariant every input in @inputs {
+      input.id != input_id or every earlier in names[..done] { accounts_for_name(input, earlier) }
+    }
+
     at = @position_of(input_id) else return
     if not @inputs[at].can_take_option(name) { continue }
     id = @new_id()

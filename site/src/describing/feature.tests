@@ -52,9 +52,9 @@ test "a range that's changed keeps its rules" {
 test "an option isn't added twice, and an input with nothing accepted is left out" {
   var feature = Feature("Sign in")
   id = feature.add_input("Role", :choice)
-  feature.add_options(id, ["Banned", "banned"], :rejected)
+  feature.add_options(id, ["Banned", "Banned"], :rejected)
   expect feature.model().factors.is_empty()
-  feature.add_options(id, ["Admin", "BANNED"], :accepted)
+  feature.add_options(id, ["Admin", "Banned"], :accepted)
   expect feature.model().values().map(value => value.text) == ["Banned", "Admin"]
 }
 

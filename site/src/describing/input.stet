@@ -1,6 +1,5 @@
 // One thing that can vary, and the values that are worth trying for it.
 import json { Json }
-import unicode
 import ../planning/model { Value }
 import ./amounts { Amount, Scale, endless }
 import ./part { Part, Verdict }
@@ -139,10 +138,8 @@ pub fn Input.names_with(self, verdict: Verdict) -> List<Text> {
   @options.filter(option => option.verdict == verdict).map(option => option.name)
 }
 
-pub fn Input.has_option(self, name: Str) -> Bool {
-  key = unicode.name_key(name)
-  @options.any(option => unicode.name_key(option.name) == key)
-}
+// Values that are spelled differently in any way may behave differently, as MB and Mb do.
+pub fn Input.has_option(self, name: Str) -> Bool { @options.any(option => option.name == name) }
 
 // A number belongs in a range. As an option too, it could be both valid and invalid, or have two
 // cases that share one result.

@@ -1,5 +1,6 @@
 // "What can it be?" and "What should it reject?"
 import icons { Icon }
+import unicode
 import ../conversation
 import ../describing/input { Input }
 import ../describing/options { enter_options }
@@ -100,7 +101,10 @@ view OptionsForm(input: Input, verdict: Verdict, label: Str) {
 }
 
 view Suggestions(input: Input, on.pick: Text) {
-  live offered = usual_mistakes(input).filter(name => not input.has_option(name))
+  // She needs no reminder of "blank" if she has listed "Blank".
+  live offered = usual_mistakes(input).filter(name => {
+    not input.options.any(option => unicode.equals_no_case(option.name, name))
+  })
 
   if not @offered.is_empty() {
     <div class="row" tabindex="-1">
