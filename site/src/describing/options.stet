@@ -24,6 +24,10 @@ pub fn enter_options(
   }
 
   feature.add_options(input.id, taken, verdict)
+  objections(input, values, verdict)
+}
+
+pub fn objections(input: Input, values: [Text], verdict: Verdict) -> List<Text> {
   Set.of(values.filter_map(value => objection(input, value, verdict))).keys()
 }
 

@@ -1,9 +1,10 @@
 // "What can it be?" and "What should it reject?"
 import icons { Icon }
 import unicode
+import widgets/toasts
 import ../conversation
 import ../describing/input { Input }
-import ../describing/options { enter_options }
+import ../describing/options { enter_options, objections }
 import ../describing/part { Verdict }
 import ../describing/typed_values { ValuesDraft }
 import ../workspace
@@ -16,7 +17,7 @@ pub view AskOptions(input: Input) {
     title="What can {input.name} be?"
     hint="List the options that should work. Where several are handled by the same code, one can stand for them all."
   >
-    <OptionsForm input={input} verdict={:accepted} label="Options that work"/>
+    <OptionsForm key={input.id} input={input} verdict={:accepted} label="Options that work"/>
   </QuestionCard>
 }
 
@@ -32,7 +33,7 @@ pub view AskRejects(input: Input) {
     title={title}
     hint="Each invalid value gets a case of its own in which everything else is valid, so that one failure can't hide another."
   >
-    <OptionsForm input={input} verdict={:rejected} label="Values to reject"/>
+    <OptionsForm key={input.id} input={input} verdict={:rejected} label="Values to reject"/>
   </QuestionCard>
 }
 
@@ -42,30 +43,63 @@ view OptionsForm(input: Input, verdict: Verdict, label: Str) {
   var draft = ValuesDraft {}
   var problem: Text? = none
   var was_stopped = false
+
+  // The problem came up as she left the field, or as the question went.
+  var is_unread = false
   live names = input.names_with(verdict)
 
-  fn enter() {
+  // Returns false if any of the draft was refused.
+  fn enter() -> Bool {
+    if @draft == ValuesDraft {} { return true }
+    if workspace.was_out_of_date() { return false }
     typed = replace(edit @draft, ValuesDraft {})
-    if typed == ValuesDraft {} { return }
+    asked = copy conversation.question
     var reasons = List<Text>()
     workspace.revise(feature => reasons = enter_options(edit feature, input.id, verdict, typed))
     @problem = if reasons.is_empty() { none } else { reasons.join(" ") }
+    @is_unread = @problem is not none and conversation.question != asked
+    reasons.is_empty()
+  }
+
+  fn leave_field() {
+    if not enter() { @is_unread = @problem is not none }
+  }
+
+  // The browser's Back button takes the question away without leaving the field.
+  fn tell_what_was_lost() {
+    var notices = List<Text>()
+    if @is_unread and @problem is some(text) { notices.push(text) }
+    if not @draft.text.is_blank() and @draft.correcting != @draft.text {
+      notices.push("“{@draft.text}” was still in the field, so it wasn't added.")
+      notices.append(objections(input, @draft.values(), verdict))
+    }
+
+    if not notices.is_empty() {
+      toasts.show(notices.join(" "), kind: :warning, duration: 15s)
+    }
+  }
+
+  task watch_for_leaving {
+    on_exit(() => tell_what_was_lost())
+    await until false
   }
 
   fn remove(name: Str) {
     id = input.options.first_where(option => option.name == name)?.id else return
-    @problem = none
-    enter()
+    (@problem, @is_unread) = (none, false)
+    _ = enter()
     workspace.revise(feature => feature.remove_part(id))
   }
 
   fn add_suggested(name: Text) {
-    enter()
+    _ = enter()
     workspace.revise(feature => feature.add_options(input.id, [name], :rejected))
   }
 
   fn finish() {
-    enter()
+    is_clear = enter() and not @is_unread
+    @is_unread = false
+    if not is_clear { return }
     if verdict == :rejected { return conversation.settle(:rejects(input.id)) }
     @was_stopped = workspace.project?.feature.input(input.id)?.is_ready() != true
     if not @was_stopped { conversation.settle(:values(input.id)) }
@@ -76,7 +110,8 @@ view OptionsForm(input: Input, verdict: Verdict, label: Str) {
       label={label}
       names={@names}
       draft={edit @draft}
-      on.enter={enter()}
+      on.enter={_ = enter()}
+      on.leave={leave_field()}
       on.remove={remove(value)}
     />
     <Problem message={@problem}/>

@@ -1,5 +1,5 @@
 import random
-import test_tabs { BrowserTab, css }
+import test_tabs { BrowserTab, css, wait }
 import ../steps {
   add_choice, add_input, add_range, cases, enter, go_to, open_example, open_file, question,
   revisit_values, rule_out, start, tally,
@@ -216,4 +216,18 @@ test "however she leaves, what's in the field is kept or she's told why not" {
   } else {
     expect (tab.stored(:local, "projects") else "").contains(`"NEW"`) != told.contains("NEW")
   }
+}
+
+test "she's told of a refused value even if the one beside it ends the question" {
+  tab = open_example()
+  revisit_values(tab, "Payment")
+  for name in ["Card", "PayPal", "Cash"] {
+    tab.click("Remove: {name}")
+    wait(1s)
+  }
+
+  tab.reload()
+  enter(tab, "Options that work", "Coins, Expired card")
+  expect question(tab) != "What can Payment be?"
+  expect tab.has_text(css(".toast"), "Expired card can't be both accepted and rejected.")
 }

@@ -5,13 +5,14 @@ import ../describing/typed_values { ValuesDraft, values_in }
 
 const stops = ".values .chip-remove, .values input"
 
-// `on.enter` asks for the draft to be taken in and cleared. A click on a chip leaves the focus
-// where it is, so that the chip stays put until the click is over.
+// `on.enter` and `on.leave` ask for the draft to be taken in and cleared. A click on a chip leaves
+// the focus where it is, so that the chip stays put until the click is over.
 pub view ValuesField(
   label: Str,
   names: [Text],
   edit draft: ValuesDraft,
   on.enter,
+  on.leave,
   on.remove: Text,
 ) {
   live shown = names.filter(name => @draft.correcting != name)
@@ -108,7 +109,7 @@ pub view ValuesField(
       on.keydown={press_in_field(event)}
       on.paste={insert(event)}
       on.drop={insert(event)}
-      on.blur={on.enter()}
+      on.blur={on.leave()}
     />
     <span class="sr-only" role="status">
       if @draft.correcting is some(name) { "Editing: {name}" }
