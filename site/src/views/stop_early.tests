@@ -221,3 +221,48 @@ test "older work opens as it was, and stopping now counts its cases below one th
   go_to(tab, "Interview")
   expect question(tab) == "That's enough to test Checkout."
 }
+
+// The caption, the share of the risk, and how much the Markdown lists as untested.
+fn outlook(tab: BrowserTab) -> (Text, Text, Int) {
+  untested = lines_under("Untested", copied_markdown(tab)).size
+  expect tab.is_visible("Stopping here leaves {untested} values and pairs untested")
+  (tab.texts(css("#stop-time")).join(""), percent(tab).join(""), untested)
+}
+
+fn first_below_line(tab: BrowserTab) -> List<Text> { tab.texts(css(".stop-line + .case .number")) }
+
+fn passed_7_to_12(minutes: Str) -> BrowserTab {
+  tab = open_example()
+  enter(tab, "Minutes in all", minutes)
+  for number in 7..=12 { tab.click("Case {number} passed") }
+
+  tab
+}
+
+test "cases that were run use up the time first, and count even past it" {
+  tab = passed_7_to_12(each("60", "30"))
+  expect outlook(tab) == ("6 of 21 cases, 1 h", "61%", 72) and first_below_line(tab) == ["1"]
+  expect_agreement(tab)
+  expect tab.texts(css(".key strong"))[1] == "0 planned"
+}
+
+test "the time that's left goes to the first cases that haven't been run" {
+  tab = passed_7_to_12("60")
+  tab.type("Stop after case", "8")
+  expect tab.value("Minutes in all") == "80" and tab.value("Stop after case") == "8"
+  expect outlook(tab) == ("8 of 21 cases, 1 h 20 min", "72%", 49) and first_below_line(tab) == ["3"]
+  expect tab.count(css(".column.counted")) == 2
+  expect_agreement(tab)
+}
+
+test "a case that was skipped only counts while there's time for it" {
+  tab = open_example()
+  listed = cases(tab)
+  pass_first(tab, 6)
+  expect outlook(tab) == ("12 of 21 cases, 2 h", "91%", 26)
+  for number in 7..=13 { tab.click("Case {number} passed") }
+
+  tab.click("Case 3 passed")
+  expect outlook(tab) == ("12 of 21 cases, 2 h", "90%", 29) and first_below_line(tab) == ["3"]
+  expect cases(tab) == listed
+}
