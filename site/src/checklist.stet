@@ -100,7 +100,26 @@ pub spec fn is_in_time(target: Target, items: [Item], budget: Int) -> Bool {
 
 // How many cases from the top count as tried. The checklist, Pairs and the Markdown all go by this.
 pub fn budget_of(project: Project, items: [Item], is_stopping_now: Bool) -> Int {
+  spec run = items.count(item => item.is_run())
+  spec pace = project.minutes_per_case
+
+  // No case that's still to run counts unless there's time for it, besides all that were run.
+  claim if are_numbered(items) and to_run(items, result) > 0 {
+    not is_stopping_now and (run + to_run(items, result)) * pace <= project.minutes
+  }
+
+  // Nor is one left out that there's time for.
+  claim if are_numbered(items) and result < items.size and not is_stopping_now {
+    (run + to_run(items, result) + 1) * pace > project.minutes
+  }
+
   if is_stopping_now { budget_so_far(items) } else { project.case_budget() }
+}
+
+spec fn are_numbered(items: [Item]) -> Bool { every at, item in items { item.number == at + 1 } }
+
+spec fn to_run(items: [Item], budget: Int) -> Int {
+  items.count(item => item.number <= budget and not item.is_run())
 }
 
 // The budget for "If I stop now", under which only the cases that were run count.

@@ -113,9 +113,12 @@ test "the report and the forecast leave out just what no case that counts would 
     outcomes[rows[at]] = outcome
   }
 
-  budget = time % 64 / 5
-  counted = rows[..if is_stopping_now { 0 } else { min(budget, rows.size) }]
-    + rows.filter(row => (outcomes.get(row) else :not_run) != :not_run)
+  // Those that were run have taken their time, and the others follow while any is left.
+  var counted = rows.filter(row => (outcomes.get(row) else :not_run) != :not_run)
+  for row in rows.filter(row => (outcomes.get(row) else :not_run) == :not_run) {
+    if not is_stopping_now and (counted.size + 1) * 5 <= time % 64 { counted.push(row) }
+  }
+
   allowed = allowed_rows(model, model.rules)
   possible = model.targets().filter(target => allowed.any(row => has_cleanly(row, target)))
   left = possible.filter(target => not counted.any(row => has_cleanly(row, target)))
@@ -123,8 +126,8 @@ test "the report and the forecast leave out just what no case that counts would 
 
   items = items_of(plan, project)
   text = markdown(project, plan, items, is_stopping_now)
-  when = if is_stopping_now { "now" } else { "after case {budget}" }
-  expect listed_under("Untested if we stop {when}\n", text) == names_of(late)
+  heading = if is_stopping_now { "Untested if we stop now\n" } else { "Untested if we stop " }
+  expect listed_under(heading, text) == names_of(late)
   expect listed_under("Uncovered", text) == names_of(left.filter(target => not late.has(target)))
   expect listed_under("Impossible", text)
     == names_of(model.targets().filter(target => not possible.has(target)))
