@@ -65,7 +65,13 @@ pub fn earlier_results(items: [Item], project: Project) -> List<Result> {
 }
 
 // Where things stand if she stops after a given case. One further down counts if it's been run.
-pub data Forecast { stop_after: Int, left: List<Entry>, percent: Int, possible_pairs: Int }
+pub data Forecast {
+  stop_after: Int,
+  counted: Int,
+  left: List<Entry>,
+  percent: Int,
+  possible_pairs: Int,
+}
 
 pub fn forecast(plan: Plan, items: [Item], budget: Int) -> Forecast {
   claim every entry in plan.entries {
@@ -76,11 +82,13 @@ pub fn forecast(plan: Plan, items: [Item], budget: Int) -> Forecast {
   }
 
   claim every entry in result.left { plan.entries.has(entry) }
+  claim result.counted == items.count(item => item.is_run()) + to_run(items, budget)
 
   counted = items.filter(item => item.number <= budget or item.is_run())
   left = untested(plan, counted.map(item => item.case))
   Forecast {
     stop_after: min(budget, items.size),
+    counted: counted.size,
     percent: percent_tried(plan, left),
     possible_pairs: plan.entries.count(entry => entry.target.is_pair() and is_wanted(entry)),
     left,
@@ -98,7 +106,8 @@ pub spec fn is_in_time(target: Target, items: [Item], budget: Int) -> Bool {
   any item in items { item.number <= budget and tries(item.case.values, target) }
 }
 
-// How many cases from the top count as tried. The checklist, Pairs and the Markdown all go by this.
+// How many cases from the top count as tried, once those that were run have taken their time. The
+// checklist, Pairs and the Markdown all go by this.
 pub fn budget_of(project: Project, items: [Item], is_stopping_now: Bool) -> Int {
   spec run = items.count(item => item.is_run())
   spec pace = project.minutes_per_case
@@ -113,10 +122,33 @@ pub fn budget_of(project: Project, items: [Item], is_stopping_now: Bool) -> Int 
     (run + to_run(items, result) + 1) * pace > project.minutes
   }
 
-  if is_stopping_now { budget_so_far(items) } else { project.case_budget() }
+  if is_stopping_now { return budget_so_far(items) }
+  budget_for(items, max(project.case_budget() - items.count(item => item.is_run()), 0))
 }
 
-spec fn are_numbered(items: [Item]) -> Bool { every at, item in items { item.number == at + 1 } }
+// Goes down the list until it comes to a case to run that's one more than `spare`.
+fn budget_for(items: [Item], spare: Int) -> Int {
+  require spare >= 0
+  claim if are_numbered(items) {
+    to_run(items, result) <= spare and (result == items.size or to_run(items, result) == spare)
+  }
+
+  var left = spare
+  for at, item in items {
+    invariant left >= 0
+    invariant if are_numbered(items) { left == spare - to_run(items, at) }
+
+    if item.is_run() { continue }
+    if left == 0 { return at }
+    left -= 1
+  }
+
+  items.size
+}
+
+spec fn are_numbered(items: [Item]) -> Bool {
+  every at, item in items { item.number == at + 1 }
+}
 
 spec fn to_run(items: [Item], budget: Int) -> Int {
   items.count(item => item.number <= budget and not item.is_run())

@@ -16,7 +16,7 @@ const digits = ascii_set("0123456789")
 // For a ticket or a pull request. Like the page, it says what isn't tested as well as what is.
 pub fn markdown(project: Project, plan: Plan, items: [Item], is_stopping_now: Bool) -> Text {
   budget = budget_of(project, items, is_stopping_now)
-  when = if is_stopping_now { "now" } else { "after case {budget}" }
+  when = if is_stopping_now { "now" } else { stopping_point(items, budget) }
   lines = lines_of(plan, items, budget, project.feature)
   Omissions { late, uncovered, impossible } = omissions(lines)
   earlier = earlier_results(items, project)
@@ -36,6 +36,14 @@ pub fn markdown(project: Project, plan: Plan, items: [Item], is_stopping_now: Bo
       "Earlier results",
       earlier.map(result => "{result.summary(project.feature)}. {result.note}"),
     )
+}
+
+// Cases further down count too if they've been run, which "after case 2" alone would deny.
+fn stopping_point(items: [Item], budget: Int) -> Text {
+  later = items[budget..].count(item => item.is_run())
+  if later == 0 { return "after case {budget}" }
+  if items[..budget].all(item => item.is_run()) { return "now" }
+  "after case {budget}, counting {later.with_noun("later case", "later cases")} already run"
 }
 
 // A condition that's lost is among the open questions.

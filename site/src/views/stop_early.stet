@@ -9,10 +9,13 @@ const most_listed = 8
 
 pub view StopEarly(project: Project, model: Model, items: [Item], forecast: Forecast) {
   pace = project.minutes_per_case
-  counted = if workspace.is_stopping_now {
-    items.count(item => item.is_run())
-  } else {
+  counted = forecast.counted
+
+  // The slider gives the time as a number of cases, wherever those are on the list.
+  allowed = if workspace.is_stopping_now {
     forecast.stop_after
+  } else {
+    min(project.case_budget(), items.size)
   }
 
   fn stop_after(count: Int) {
@@ -38,7 +41,7 @@ pub view StopEarly(project: Project, model: Model, items: [Item], forecast: Fore
         aria-label="Stop after case"
         min="0"
         max={items.size}
-        value={forecast.stop_after}
+        value={allowed}
         on.input={stop_after(value)}
       />
       <div class="under-slider">

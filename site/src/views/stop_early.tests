@@ -222,9 +222,9 @@ test "older work opens as it was, and stopping now counts its cases below one th
   expect question(tab) == "That's enough to test Checkout."
 }
 
-// The caption, the share of the risk, and how much the Markdown lists as untested.
-fn outlook(tab: BrowserTab) -> (Text, Text, Int) {
-  untested = lines_under("Untested", copied_markdown(tab)).size
+// The caption, the share of the risk, and how much the Markdown lists as untested if we stop then.
+fn outlook(tab: BrowserTab, when: Str) -> (Text, Text, Int) {
+  untested = lines_under("Untested if we stop {when}\n", copied_markdown(tab)).size
   expect tab.is_visible("Stopping here leaves {untested} values and pairs untested")
   (tab.texts(css("#stop-time")).join(""), percent(tab).join(""), untested)
 }
@@ -241,7 +241,7 @@ fn passed_7_to_12(minutes: Str) -> BrowserTab {
 
 test "cases that were run use up the time first, and count even past it" {
   tab = passed_7_to_12(each("60", "30"))
-  expect outlook(tab) == ("6 of 21 cases, 1 h", "61%", 72) and first_below_line(tab) == ["1"]
+  expect outlook(tab, "now") == ("6 of 21 cases, 1 h", "61%", 72) and first_below_line(tab) == ["1"]
   expect_agreement(tab)
   expect tab.texts(css(".key strong"))[1] == "0 planned"
 }
@@ -250,19 +250,29 @@ test "the time that's left goes to the first cases that haven't been run" {
   tab = passed_7_to_12("60")
   tab.type("Stop after case", "8")
   expect tab.value("Minutes in all") == "80" and tab.value("Stop after case") == "8"
-  expect outlook(tab) == ("8 of 21 cases, 1 h 20 min", "72%", 49) and first_below_line(tab) == ["3"]
+  expect outlook(tab, "after case 2, counting 6 later cases already run")
+      == ("8 of 21 cases, 1 h 20 min", "72%", 49)
+    and first_below_line(tab) == ["3"]
   expect tab.count(css(".column.counted")) == 2
   expect_agreement(tab)
+}
+
+test "the printout goes by the cases that count" {
+  tab = passed_7_to_12("60")
+  tab.set_printing(true)
+  expect tab.texts(css("#stop-time")) == ["6 of 21 cases, 1 h"] and percent(tab) == ["61%"]
+  expect tab.is_visible("Stopping here leaves 72 values and pairs untested")
 }
 
 test "a case that was skipped only counts while there's time for it" {
   tab = open_example()
   listed = cases(tab)
   pass_first(tab, 6)
-  expect outlook(tab) == ("12 of 21 cases, 2 h", "91%", 26)
+  expect outlook(tab, "after case 12") == ("12 of 21 cases, 2 h", "91%", 26)
   for number in 7..=13 { tab.click("Case {number} passed") }
 
   tab.click("Case 3 passed")
-  expect outlook(tab) == ("12 of 21 cases, 2 h", "90%", 29) and first_below_line(tab) == ["3"]
+  expect outlook(tab, "now") == ("12 of 21 cases, 2 h", "90%", 29)
+    and first_below_line(tab) == ["3"]
   expect cases(tab) == listed
 }
