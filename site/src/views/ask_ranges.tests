@@ -258,3 +258,16 @@ test "the gap below a length's first range isn't said to be between two" {
   expect question(tab) == "What happens when Password is 0 to 7 characters?"
   expect tab.is_visible("Your ranges start above this. Someone will try going lower.")
 }
+
+test "a decimal comma after a 0 isn't taken for one between thousands" {
+  tab = start("Parcel")
+  add_input(tab, "Weight", "A number")
+  tab.type("Smallest step", "0.001")
+  for from in ["0,250", "-0,250", "00,250"] {
+    add_range(tab, from, "0,750")
+    expect problem(tab) == "“{from}” isn't a number. Use digits, with a point before any decimals."
+  }
+
+  add_range(tab, "0.250", "1,250")
+  expect tab.texts(css(".range strong")) == ["0.250 to 1250.000"]
+}
