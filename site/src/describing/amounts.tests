@@ -57,3 +57,19 @@ test "a number is respelled for a new step, and never for a new unit" (
 
 expect ["blank", "$", "$0.005", "5", "$05"].all(shown => cents.respelled(shown) is none)
 expect Scale { unit: "characters" }.respelled("1.0 characters") == "1 character"
+
+test "a comma is only taken where the number would be written with one" (
+  first: u16,
+  others: List<u16>,
+  places: Places,
+) {
+  head = Int(first % 1000).zero_pad(each(1, 2, 3))
+  groups = others[..min(others.size, 2)].map(group => Int(group % 1000).zero_pad(each(2, 3)))
+  typed = each("", "-") + ([head] + groups).join(",")
+  number = typed.replace(",", "").to_int() else panic("it's all digits")
+  if groups.is_empty() or typed == number.with_commas() {
+    expect Scale { places }.read(typed) == number * 10.pow(places)
+  } else {
+    expect Scale { places }.read(typed) fails Misread.not_a_number
+  }
+}
