@@ -18,7 +18,7 @@ pub Scale is Json
 
 pub type Misread = not_a_number | too_fine | too_long
 
-// Commas are only taken between thousands, so that "1,5" is refused and not read as 15.
+// Commas are only taken between thousands, so that "1,5" and "0,250" aren't read as 15 and 250.
 pub fn Scale.read(self, typed: Str) -> Amount {
   text = unicode.trim(typed).replace("−", "-")
   (whole, fraction) = (text.strip_prefix("-") else text).cut('.')
@@ -73,7 +73,9 @@ fn Scale.can_read(self, typed: Str) -> Bool {
 
 fn without_commas(whole: Str) -> Text? {
   groups = whole.split(',').list()
-  is_grouped = 1 <= groups[0].size <= 3 and groups[1..].all(group => group.size == 3)
+  is_grouped = 1 <= groups[0].size <= 3
+    and not whole.starts_with("0")
+    and groups[1..].all(group => group.size == 3)
   if groups.size > 1 and not is_grouped { return none }
   whole.replace(",", "")
 }
