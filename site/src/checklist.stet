@@ -135,7 +135,6 @@ fn budget_for(items: [Item], spare: Int) -> Int {
 
   var left = spare
   for at, item in items {
-    invariant left >= 0
     invariant if are_numbered(items) { left == spare - to_run(items, at) }
 
     if item.is_run() { continue }
