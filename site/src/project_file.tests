@@ -124,3 +124,22 @@ test "no other number is taken for a length" {
   expect ranges_and_gaps(older_file("characters", [(-5, endless, :accepted)]))
     == "-5 characters or more, -6 characters or less?"
 }
+
+test "a note in one step is set apart from a mark in another" {
+  var feature = Feature("Parcel")
+  id = feature.add_input("Weight", :number)
+  feature.put_range(id, none, Span { low: 1, high: 9 }, "", :accepted)
+  whole = Setting { input: id, text: "1", is_valid: true }
+  results: List<Result> = [
+    Result { settings: [whole], note: "ask first" },
+    Result { settings: [Setting { ..whole, text: "1.0" }], outcome: :failed, note: "slow" },
+  ]
+  expect read_project(json.encode(Project { feature, results }))?.results == [
+    Result {
+      settings: [whole],
+      outcome: :failed,
+      note: "slow (In another step: Not run. ask first)",
+      behavior: "",
+    },
+  ]
+}

@@ -325,3 +325,30 @@ test "a newer Pass stands over an older Fail, also in a saved file" {
   expect tab.value("Note on case {number_of(tab, ["Bank", "Yes"])}")
     == "(Earlier result: Failed. crashed)"
 }
+
+test "a filled-in note is set apart from a mark on its case, and put beside a note alone" {
+  is_passed = each(true, false)
+  tab = start("Pay")
+  add_choice(tab, "Method", "Bank, Card")
+  go_to(tab, "Checklist")
+  leave_note(tab, number_of(tab, ["Bank"]), "ask first")
+  add_switch(tab, "Verified")
+  number = number_of(tab, ["Bank", "Yes"])
+  if is_passed { tab.click("Case {number} passed") } else { leave_note(tab, number, "mine") }
+
+  pick(tab, "Verified: Yes")
+  expect cases(tab)[0] == ["Bank", "Yes"]
+  expect (tally(tab), tab.value("Note on case 1"))
+    == if is_passed {
+      ("1 passed · 0 failed · 3 to go", "(Earlier result: Not run. ask first)")
+    } else {
+      ("0 passed · 0 failed · 4 to go", "ask first; mine")
+    }
+}
+
+// A case only has a field for a note once it has failed, so this takes that mark off again.
+fn leave_note(tab: BrowserTab, number: Int, note: Str) {
+  tab.click("Case {number} failed")
+  enter(tab, "Note on case {number}", note)
+  tab.click("Case {number} failed")
+}

@@ -26,6 +26,27 @@ test "a correction that's refused leaves the option and its rule as they were" {
   expect tab.count(css(".rule")) == 3 and tab.is_disabled("Undo")
 }
 
+fn options(tab: BrowserTab) -> List<Text> { tab.texts(css(".chip > :first-child")) }
+
+test "an option that's corrected to another of the list is removed, as one step to undo" {
+  tab = correcting_cash()
+  enter(tab, "Options that work", "Card")
+  expect options(tab) == ["Card", "PayPal"] and tab.count(css(".rule")) == 2
+  expect tab.is_visible("Removed 1 rule that depended on it. Undo brings everything back.")
+  tab.click("Undo")
+  expect options(tab) == ["Card", "PayPal", "Cash"] and tab.is_disabled("Undo")
+  expect tab.texts(css(".rule"))[1].contains("Payment is Cash")
+}
+
+test "an option stays if its correction still has it, or starts with a value that's refused" {
+  is_refused = each(false, true)
+  tab = correcting_cash()
+  enter(tab, "Options that work", if is_refused { "Expired card, Coins" } else { "Coins, Cash" })
+  expect options(tab) == ["Card", "PayPal", "Cash", "Coins"]
+  expect tab.texts(css(".rule"))[1].contains("Payment is Cash")
+  expect tab.is_visible("Expired card can't be both accepted and rejected.") == is_refused
+}
+
 fn asking_for_options(input: Str) -> BrowserTab {
   tab = start("Form")
   add_input(tab, input, "A choice")
@@ -53,7 +74,7 @@ test "only a comma with a space after it separates what's typed or pasted on one
     ("a; b", ["a; b"]),
     (`"Portland, OR", Paris`, ["Portland, OR", "Paris"]),
   ]
-  (text, options) = lists[each(0..5)]
+  (text, values) = lists[each(0..5)]
   tab = asking_for_options("Any")
   if each(true, false) {
     tab.type("Options that work", text)
@@ -62,7 +83,7 @@ test "only a comma with a space after it separates what's typed or pasted on one
   }
 
   tab.press("enter")
-  expect noted(tab) == options
+  expect noted(tab) == values
 }
 
 test "each line that's pasted is a value" {
@@ -230,4 +251,49 @@ test "she's told of a refused value even if the one beside it ends the question"
   enter(tab, "Options that work", "Coins, Expired card")
   expect question(tab) != "What can Payment be?"
   expect tab.has_text(css(".toast"), "Expired card can't be both accepted and rejected.")
+}
+
+fn asking_what_else(kind: Str, step: Str) -> BrowserTab {
+  tab = start("Form")
+  add_input(tab, "Field", kind)
+  tab.type("Smallest step", step)
+  tab.click("Change Field")
+  tab.click("Change what it rejects")
+  tab
+}
+
+fn often_forgotten(tab: BrowserTab) -> List<Text> { tab.texts(css(".question .row button")) }
+
+test "what's often forgotten suits the input, and isn't offered once it's listed" {
+  tab = asking_what_else("A number", "0.01")
+  expect often_forgotten(tab) == ["blank", "not a number", "too many decimals"]
+  enter(tab, "Values to reject", "Blank")
+  expect often_forgotten(tab) == ["not a number", "too many decimals"]
+  expect often_forgotten(asking_what_else("A length of text", "1"))
+    == ["only spaces", "control characters"]
+}
+
+test "a value that's all spaces is refused, since it wouldn't show" {
+  tab = asking_what_else("A number", "0.01")
+  enter(tab, "Values to reject", `"  "`)
+  expect options(tab).is_empty()
+  expect tab.has_text(css(".question .alert"), "wouldn't show on the checklist.")
+}
+
+test "a refusal only stops her, or follows her, if it came up as she left the field" {
+  (has_left_field, has_removed_one) = each((false, false), (true, false), (true, true))
+  tab = asking_what_quantity_rejects()
+  tab.type("Values to reject", "5")
+  tab.press(if has_left_field { "tab" } else { "enter" })
+  if has_removed_one { tab.click("Remove: blank") }
+  expect tab.is_visible("5 is a number, so it belongs in one of the ranges.") != has_removed_one
+
+  is_unread = has_left_field and not has_removed_one
+  if each(true, false) {
+    tab.click(css(".question footer button"))
+    expect (question(tab) == "What else might someone enter for Quantity?") == is_unread
+  } else {
+    go_to(tab, "Checklist")
+    expect (tab.count(css(".toast")) == 1) == is_unread
+  }
 }

@@ -94,3 +94,15 @@ test "a checklist with no cases still says what's untested" {
   expect cases(tab).is_empty()
   expect tab.texts(css(".untested span")).sorted() == ["Gift: No", "Gift: Yes"] + with_bulk
 }
+
+test "a warning names six values, and counts the rest" {
+  tab = start("Letters")
+  add_choice(tab, "A", "a, b, c, d, e, f, g, h, i")
+  add_choice(tab, "B", "x")
+  tab.click("Change the rules")
+  rule_out(tab, ["B: x", "A: b", "A: c", "A: d", "A: e", "A: f", "A: g", "A: h", "A: i"])
+  go_to(tab, "Checklist")
+  expect cases(tab) == [["a", "x"]]
+  expect tab.texts(css(".unusable li"))
+    == ["A: b", "A: c", "A: d", "A: e", "A: f", "A: g", "and 2 more"]
+}

@@ -61,3 +61,15 @@ test "one input has no pairs, but its values are listed" {
   expect tab.count(css(".square")) == 0
     and tab.texts(css("tbody .standing")) == ["Planned", "Planned"]
 }
+
+test "the map is drawn for 80 values, and not for 81" {
+  set_time_limit(2m)
+  count = each(78, 79)
+  tab = start("Convert")
+  add_choice(tab, "Source", List.filled_by(count, at => "F{at}").join(", "))
+  add_choice(tab, "Target", "PDF, CSV")
+  go_to(tab, "Pairs")
+  expect tab.count(css(".square")) == if count == 78 { 156 } else { 0 }
+  expect tab.is_visible("81 values are too many to draw. The table below has every pair.")
+    == (count == 79)
+}

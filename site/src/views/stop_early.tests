@@ -276,3 +276,17 @@ test "a case that was skipped only counts while there's time for it" {
     and first_below_line(tab) == ["3"]
   expect cases(tab) == listed
 }
+
+test "a case to check again takes its time as one that's still to run" {
+  tab = open_example()
+  pass_first(tab, 6)
+  reword(tab, "$50.00 to $2000.00", "shipping is doubled")
+  enter(tab, "Minutes in all", "50")
+  expect outlook(tab, "after case 3, counting 2 later cases already run")
+    == ("5 of 21 cases, 50 min", "66%", 71)
+  expect tab.value("Stop after case") == "5" and first_below_line(tab) == ["4"]
+
+  tab.click("If I stop now")
+  expect outlook(tab, "now") == ("4 of 21 cases, 40 min", "43%", 91)
+  expect tab.value("Stop after case") == "0" and first_below_line(tab) == ["1"]
+}
