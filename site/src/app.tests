@@ -1,6 +1,6 @@
 import test_tabs { css, open_tab, role, wait }
-import ./steps {
-  add_choice, add_input, cases, enter, go_to, open_example, wait_for_plan, question, start,
+import ./helpers/steps {
+  add_choice, add_input, cases, enter, go_to, open_example, question, start, wait_for_plan,
   while_asleep,
 }
 

@@ -1,6 +1,4 @@
 // What the checklist, Pairs and the exports say of inputs that only apply sometimes.
-import csv
-import json
 import test_tabs { BrowserTab, css }
 import ./describing/amounts { Amount, endless }
 import ./describing/conditions { apply_only, pay, pay_with_code }
@@ -8,18 +6,16 @@ import ./describing/example { part_id }
 import ./describing/feature { Feature }
 import ./describing/part { Verdict }
 import ./describing/ranges { Span }
+import ./helpers/steps {
+  cases, csv_rows, go_to, open_project, reported, revisit_values, subjects_of,
+}
 import ./project { Project }
-import ./steps { cases, copied_markdown, go_to, lines_under, open_file, revisit_values }
 
 with test_tabs
 
-fn open(feature: Feature) -> BrowserTab { open_file(json.encode(Project { feature }).bytes) }
+fn open(feature: Feature) -> BrowserTab { open_project(Project { feature }) }
 
 fn listed(tab: BrowserTab) -> List<Text> { cases(tab).map(case => case.join(", ")).sorted() }
-
-fn reported(tab: BrowserTab, heading: Str) -> List<Text> {
-  lines_under(heading, copied_markdown(tab)).sorted()
-}
 
 // This ends on Pairs.
 fn pair_counts(tab: BrowserTab) -> Text {
@@ -41,17 +37,12 @@ test "a card brand is only asked for with a card" {
       .count(line => line.contains(", Card brand: doesn't apply. Should work."))
     == 4
   expect reported(tab, "What only applies") == ["Card brand: Only when Method is Card"]
-  expect reported(tab, "Impossible")
+  expect reported(tab, "Impossible").sorted()
     == ["Bank", "Wallet"].flat_map(method => ["Amex", "Visa"].map(brand => {
       "Method: {method} + Card brand: {brand}. Card brand: Only when Method is Card."
     }))
 
-  tab.click("Export")
-  tab.click("Download the cases as CSV")
-  expect csv.rows(tab.downloads()[0].body.utf8_lossy(), ',')[1..]
-      .map(row => row[1..4].join(", "))
-      .sorted()
-    == listed(tab)
+  expect csv_rows(tab)[1..].map(row => row[1..4].join(", ")).sorted() == listed(tab)
   expect pair_counts(tab) == "16 pairs, all accounted for; 4 impossible; 0 uncovered"
 }
 
@@ -124,7 +115,7 @@ test "what only an unexplained number could make apply is uncovered" {
   tab.type("It's", "Nobody knows")
   tab.click("Save")
   expect pair_counts(tab) == "20 pairs, all accounted for; 6 impossible; 2 uncovered"
-  expect reported(tab, "Uncovered") == ["License", "Passport"].map(id => {
+  expect reported(tab, "Uncovered").sorted() == ["License", "Passport"].map(id => {
     "Method: Wallet + ID: {id}. The rules would allow it with Amount 5001 or more, which nobody has explained."
   })
 }
@@ -146,7 +137,7 @@ test "a number that doesn't apply adds nothing to what's expected, and can't be 
     Text(if case[0] == "Bank" { "Should work." } else { "Should work: paid monthly." })
   })
 
-  expect reported(tab, "Impossible").map(line => Text(line.cut('.').0)) == [
+  expect subjects_of(reported(tab, "Impossible")) == [
     "Method: Bank + Months: 12",
     "Method: Bank + Months: 2",
     "Method: Bank + Reminder: No",

@@ -1,11 +1,10 @@
-import json
 import random
-import test_tabs { css, open_tab }
+import test_tabs { css }
 import ./describing/example { part_id }
 import ./describing/feature { Feature }
+import ./helpers/steps { cases, open_project, wait_for_plan }
 import ./planning/samples { allowed_rows }
 import ./project { Project, Result, settings_of }
-import ./steps { cases, wait_for_plan }
 
 with test_tabs
 
@@ -43,11 +42,7 @@ test "whatever was run is on the list and counts, for as long as the answers all
     if rng.below(2) == 0 { project.kept.push(settings_of(row, model)) }
   }
 
-  tab = open_tab("/")
-  tab.add_file("Export.json", "application/json", json.encode(project).bytes)
-  tab.type(css("input[type=file]"), "Export.json")
-  wait_for_plan(tab)
-
+  tab = open_project(project)
   var possible = List<List<Text>>()
   for texts in run {
     if not (texts.has("EXE") and (texts.has("Phone") or texts.has("Expired"))) {

@@ -2,13 +2,13 @@ import ./checklist { budget_of, forecast, items_of, marked }
 import ./describing/example { part_id }
 import ./describing/feature { Feature }
 import ./describing/ranges { Span }
+import ./helpers/steps { lines_under, subjects_of }
 import ./planning/model { Target, Value }
 import ./planning/recommend { recommend }
 import ./planning/samples {
   InputSketch, RuleSketch, allowed_rows, has_cleanly, picked_rows, sketched, with_conditions,
 }
 import ./project { Outcome, Result }
-import ./steps { lines_under }
 
 // The rule leaves two cases, and the worry puts the one with "=1+1" first.
 fn small_project() -> Project {
@@ -72,11 +72,6 @@ test "the spreadsheet has a column for each input, and no cell that would run as
   ]
 }
 
-// What's listed under the heading that starts like this, up to any reason.
-fn listed_under(heading: Str, text: Str) -> List<Text> {
-  lines_under(heading, text).map(line => Text(line.cut('.').0)).sorted()
-}
-
 fn names_of(targets: [Target]) -> List<Text> {
   names = targets.map(target => {
     (first, second) = (target.first, target.second)
@@ -127,9 +122,10 @@ test "the report and the forecast leave out just what no case that counts would 
   items = items_of(plan, project)
   text = markdown(project, plan, items, is_stopping_now)
   heading = if is_stopping_now { "Untested if we stop now\n" } else { "Untested if we stop " }
-  expect listed_under(heading, text) == names_of(late)
-  expect listed_under("Uncovered", text) == names_of(left.filter(target => not late.has(target)))
-  expect listed_under("Impossible", text)
+  expect subjects_of(lines_under(heading, text)) == names_of(late)
+  expect subjects_of(lines_under("Uncovered", text))
+    == names_of(left.filter(target => not late.has(target)))
+  expect subjects_of(lines_under("Impossible", text))
     == names_of(model.targets().filter(target => not possible.has(target)))
 
   outlook = forecast(plan, items, budget_of(project, items, is_stopping_now))

@@ -1,9 +1,8 @@
-import csv
 import test_tabs { BrowserTab, css, wait }
-import ../steps {
-  add_choice, add_input, add_range, cases, copied_markdown, enter, go_to, lines_under, open_example,
-  open_file, open_stored, pass_first, question, revisit_values, start, tally, wait_for_plan,
-  while_asleep,
+import ../helpers/steps {
+  add_choice, add_input, add_range, cases, come_back, copied_markdown, csv_rows, enter, go_to,
+  open_example, open_file, open_stored, pass_first, question, reported, revisit_values, start,
+  tally, wait_for_plan, while_asleep,
 }
 
 with test_tabs
@@ -83,14 +82,12 @@ test "results that are back count in the forecast, Pairs and the exports" {
   tab.click("If I stop now")
   expect tab.texts(css("#stop-time")) == ["6 of 9 cases, 1 h"]
   expect tab.texts(css(".headline")) == ["80% of the risk gets tried"]
-  expect lines_under("Untested", copied_markdown(tab)).sorted() == [
+  expect reported(tab, "Untested").sorted() == [
     "Device: Web + Verified: No", "Device: iOS + Verified: No", "Method: Bank + Verified: No",
     "Method: Card + Verified: No", "Method: Wallet + Verified: No", "Verified: No",
   ]
 
-  tab.click("Export")
-  tab.click("Download the cases as CSV")
-  expect csv.rows(tab.downloads()[0].body.utf8_lossy(), ',')[6][1..]
+  expect csv_rows(tab)[6][1..]
     == ["Wallet", "Web", "Yes", "Should work.", "Failed", "spinner never stops"]
   go_to(tab, "Pairs")
   expect tab.texts(css(".key strong"))[0] == "11 run"
@@ -108,17 +105,7 @@ test "an answer is one step to undo, and is saved" {
   expect earlier(tab).size == 6 and not earlier(tab).any(text => text.contains("Verified"))
 
   pick(tab, "Redo")
-  match each("at once", "reloaded", "reopened") {
-    "reloaded" => tab.reload()
-    "reopened" => {
-      tab.click("Export")
-      tab.click("Save a file to open later")
-      tab = open_file(tab.downloads()[0].body)
-    }
-    else => {}
-  }
-
-  wait_for_plan(tab)
+  tab = come_back(tab, each(:at_once, :reloaded, :from_a_file))
   expect cases(tab) == after and tally(tab) == "5 passed · 1 failed · 3 to go"
   expect tab.value("Note on case 6") == "spinner never stops" and earlier(tab).is_empty()
 }
@@ -314,12 +301,7 @@ test "a newer Pass stands over an older Fail, also in a saved file" {
   enter(tab, "Note on case {number_of(tab, ["Bank"])}", "crashed")
   add_switch(tab, "Verified")
   tab.click("Case {number_of(tab, ["Bank", "Yes"])} passed")
-  if each(false, true) {
-    tab.click("Export")
-    tab.click("Save a file to open later")
-    tab = open_file(tab.downloads()[0].body)
-  }
-
+  tab = come_back(tab, each(:at_once, :from_a_file))
   pick(tab, "Verified: Yes")
   expect tally(tab) == "1 passed · 0 failed · 3 to go"
   expect tab.value("Note on case {number_of(tab, ["Bank", "Yes"])}")

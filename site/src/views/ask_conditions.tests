@@ -1,7 +1,7 @@
 import test_tabs { BrowserTab, css, role }
-import ../steps {
-  add_choice, add_input, cases, copied_markdown, enter, go_to, lines_under, open_file, pass_first,
-  question, revisit_values, start, tally, wait_for_plan, while_asleep,
+import ../helpers/steps {
+  add_choice, add_input, cases, come_back, enter, go_to, pass_first, question, reported,
+  revisit_values, start, tally, wait_for_plan, while_asleep,
 }
 
 with test_tabs
@@ -121,17 +121,7 @@ test "results stay on the cases that a new input doesn't apply to" {
   tab.click("It always applies")
   expect standing(tab).starts_with("0 passed") and standing(tab).ends_with(" 6 earlier")
   tab.click("Undo")
-  match each("at once", "reloaded", "reopened") {
-    "reloaded" => tab.reload()
-    "reopened" => {
-      wait_for_plan(tab)
-      tab.click("Export")
-      tab.click("Save a file to open later")
-      tab = open_file(tab.downloads()[0].body)
-    }
-    else => {}
-  }
-
+  tab = come_back(tab, each(:at_once, :reloaded, :from_a_file))
   expect standing(tab) == "4 passed · 0 failed · 5 to go · 2 earlier"
 }
 
@@ -148,8 +138,8 @@ test "a condition that loses its value is an open question, and one that's corre
   expect standing(tab) == "4 passed · 0 failed · 0 to go · 5 earlier"
   expect cases(tab).all(case => case.size == 2)
   expect tab.texts(css(".loose-ends span")) == ["When does Card brand apply?"]
-  expect lines_under("Open questions", copied_markdown(tab)) == ["When does Card brand apply?"]
-  expect lines_under("What only applies", copied_markdown(tab)).is_empty()
+  expect reported(tab, "Open questions") == ["When does Card brand apply?"]
+  expect reported(tab, "What only applies").is_empty()
 
   tab.click("Undo")
   expect standing(tab) == "9 passed · 0 failed · 0 to go · 0 earlier"

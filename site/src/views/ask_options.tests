@@ -1,7 +1,7 @@
 import random
 import test_tabs { BrowserTab, css, wait }
-import ../steps {
-  add_choice, add_input, add_range, cases, enter, go_to, open_example, open_file, question,
+import ../helpers/steps {
+  add_choice, add_input, add_range, cases, come_back, enter, go_to, open_example, question,
   revisit_values, rule_out, start, tally,
 }
 
@@ -168,12 +168,7 @@ test "values that differ in capitals each have their own case and result" {
   tab.click(
     "Case {(cases(tab).find_where(case => case == ["Mb"]) else panic("it's listed")) + 1} passed"
   )
-  if each(false, true) {
-    tab.click("Export")
-    tab.click("Save a file to open later")
-    tab = open_file(tab.downloads()[0].body)
-  }
-
+  tab = come_back(tab, each(:at_once, :from_a_file))
   expect cases(tab).size == 4 and tab.texts(css(".case.error dd")) == ["mb"]
   expect tab.texts(css(".case[data-outcome=passed] dd")) == ["Mb"]
 }

@@ -1,5 +1,5 @@
 import test_tabs { BrowserTab, css, wait }
-import ../steps { add_input, add_range, cases, enter, go_to, question, start, while_asleep }
+import ../helpers/steps { add_input, add_range, cases, enter, go_to, question, start, while_asleep }
 
 with test_tabs
 

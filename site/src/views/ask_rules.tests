@@ -1,5 +1,5 @@
 import test_tabs { css }
-import ../steps { asking_about_rules, question, rule_out, wait_for_plan, while_asleep }
+import ../helpers/steps { asking_about_rules, question, rule_out, wait_for_plan, while_asleep }
 
 with test_tabs
 

@@ -1,8 +1,7 @@
-import csv
 import test_tabs { BrowserTab, css }
-import ../steps {
-  cases, copied_markdown, enter, go_to, open_example, open_file, open_stored, pass_first,
-  revisit_values, reword, tally, wait_for_plan, while_asleep,
+import ../helpers/steps {
+  cases, come_back, copied_markdown, csv_rows, enter, go_to, open_example, open_file, open_stored,
+  pass_first, revisit_values, reword, tally, wait_for_plan, while_asleep,
 }
 
 with test_tabs
@@ -24,17 +23,7 @@ fn doubled_after_six_passed() -> BrowserTab {
 
 test "a pass doesn't stand for an expectation that she never checked" {
   var tab = doubled_after_six_passed()
-  match each("at once", "reloaded", "reopened") {
-    "reloaded" => tab.reload()
-    "reopened" => {
-      tab.click("Export")
-      tab.click("Save a file to open later")
-      tab = open_file(tab.downloads()[0].body)
-    }
-    else => {}
-  }
-
-  wait_for_plan(tab)
+  tab = come_back(tab, each(:at_once, :reloaded, :from_a_file))
   expect tally(tab) == "4 passed · 0 failed · 17 to go"
   expect to_check_again(tab) == [passed_as_free, passed_as_free]
   for (number, total) in [(1, "$50.00"), (4, "$2000.00")] {
@@ -46,9 +35,7 @@ test "a pass doesn't stand for an expectation that she never checked" {
   expect lines.map(line => line.starts_with("- [x]")) == [false, true, true, false, true, true]
   expect lines[0].ends_with("Member. Should work: shipping is doubled. {passed_as_free}")
 
-  tab.click("Export")
-  tab.click("Download the cases as CSV")
-  rows = csv.rows(tab.downloads().last()?.body.utf8_lossy() else "", ',')
+  rows = csv_rows(tab)
   expect rows[1..8].map(row => row[8])
     == [passed_as_free, "Passed", "Passed", passed_as_free, "Passed", "Passed", "Not run"]
 

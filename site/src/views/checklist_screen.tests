@@ -1,5 +1,5 @@
 import test_tabs { BrowserTab, css, open_tab }
-import ../steps {
+import ../helpers/steps {
   add_choice, add_input, add_range, asking_about_rules, cases, copied_markdown, enter, go_to,
   open_example, question, revisit_values, rule_out, start, wait_for_plan,
 }

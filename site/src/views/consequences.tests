@@ -1,7 +1,7 @@
 import test_tabs { BrowserTab, css }
-import ../steps {
-  add_choice, add_input, add_range, cases, copied_markdown, enter, go_to, lines_under,
-  revisit_values, rule_out, start,
+import ../helpers/steps {
+  add_choice, add_input, add_range, cases, enter, go_to, reported, revisit_values, rule_out, start,
+  subjects_of,
 }
 
 with test_tabs
@@ -28,10 +28,6 @@ fn order_of(shipping: Str, is_gap: Bool) -> BrowserTab {
   tab
 }
 
-fn listed(tab: BrowserTab, heading: Str) -> List<Text> {
-  lines_under(heading, copied_markdown(tab)).map(line => Text(line.cut('.').0)).sorted()
-}
-
 const with_bulk: List<Text> = [
   "Shipping: Bulk",
   "Shipping: Bulk + Gift: No",
@@ -44,8 +40,9 @@ const reason = "The rules would allow it with Quantity 10 or more, which nobody 
 test "what only unexplained numbers could allow is uncovered, and not impossible" {
   tab = order_of("Parcel, Bulk", each(false, true))
   go_to(tab, "Checklist")
-  expect listed(tab, "Uncovered") == with_bulk and listed(tab, "Impossible") == small_bulk
-  expect lines_under("Uncovered", copied_markdown(tab)).all(line => line.ends_with(". {reason}"))
+  expect subjects_of(reported(tab, "Uncovered")) == with_bulk
+  expect subjects_of(reported(tab, "Impossible")) == small_bulk
+  expect reported(tab, "Uncovered").all(line => line.ends_with(". {reason}"))
   expect tab.texts(css(".untested span")).sorted() == with_bulk
   expect tab.count(css(".unusable")) == 0 and cases(tab).all(case => case[0] is "1" | "9")
 
@@ -66,13 +63,15 @@ fn explained_as(verdict: Str) -> BrowserTab {
 
 test "once the numbers are accepted, it gets its cases" {
   tab = explained_as("Accepted")
-  expect listed(tab, "Uncovered").is_empty() and listed(tab, "Impossible") == small_bulk
+  expect reported(tab, "Uncovered").is_empty()
+  expect subjects_of(reported(tab, "Impossible")) == small_bulk
   expect cases(tab).has(["10", "Bulk", "Yes"]) and cases(tab).has(["10", "Bulk", "No"])
 }
 
 test "once they can't be entered, it's impossible" {
   tab = explained_as("Can't be entered")
-  expect listed(tab, "Uncovered").is_empty() and listed(tab, "Impossible") == small_bulk + with_bulk
+  expect reported(tab, "Uncovered").is_empty()
+  expect subjects_of(reported(tab, "Impossible")) == small_bulk + with_bulk
   expect tab.texts(css(".unusable li")) == ["Shipping: Bulk"]
 }
 
@@ -84,7 +83,7 @@ test "an invalid value can be uncovered for the same reason" {
   tab.click("Change the rules")
   rule_out(tab, ["Quantity: 1 to 9", "Gift: Maybe"])
   go_to(tab, "Checklist")
-  expect lines_under("Uncovered", copied_markdown(tab)).has("Gift: Maybe. {reason}")
+  expect reported(tab, "Uncovered").has("Gift: Maybe. {reason}")
   expect tab.texts(css(".left dd"))[2] == "1"
 }
 

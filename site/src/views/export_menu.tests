@@ -1,34 +1,30 @@
-import csv
 import test_tabs { css, open_tab }
-import ../steps { add_input, cases, go_to, open_example, start, wait_for_plan }
+import ../helpers/steps {
+  add_input, cases, copied_markdown, csv_rows, go_to, open_example, saved_file, start,
+  wait_for_plan,
+}
 
 with test_tabs
 
 test "the copy and the CSV have the cases that the page shows" {
   tab = open_example()
   listed = cases(tab)
-  tab.click("Export")
-  tab.click("Copy as Markdown")
-  expect (tab.copied() else "").contains(
-    "- [ ] Case {listed.size}. Cart total: \\{listed[listed.size - 1][0]},"
-  )
-  tab.click("Export")
-  tab.click("Download the cases as CSV")
-  rows = csv.rows(tab.downloads()[0].body.utf8_lossy(), ',')
+  expect copied_markdown(tab)
+    .contains("- [ ] Case {listed.size}. Cart total: \\{listed[listed.size - 1][0]},")
+  rows = csv_rows(tab)
   expect rows.size == listed.size + 1 and rows[1][1..7] == listed[0]
 }
 
 test "a saved file opens in another browser, with its results" {
   tab = open_example()
   tab.click("Case 2 failed")
-  tab.click("Export")
-  tab.click("Save a file to open later")
+  file = saved_file(tab)
 
   other = open_tab("/", browser: "colleague")
   other.add_file("notes.json", "application/json", "[1, 2]".bytes)
   other.type(css("input[type=file]"), "notes.json")
   expect other.is_visible("That isn't a file that this page saved, or it's been damaged.")
-  other.add_file("Checkout.json", "application/json", tab.downloads()[0].body)
+  other.add_file("Checkout.json", "application/json", file)
   other.type(css("input[type=file]"), "Checkout.json")
   wait_for_plan(other)
   expect cases(other) == cases(tab) and other.texts(css("[data-outcome=failed] .number")) == ["2"]

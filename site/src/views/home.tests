@@ -1,8 +1,8 @@
 import json
 import test_tabs { css, open_blank_tab }
 import ../describing/example { checkout }
+import ../helpers/steps { enter }
 import ../project { Project }
-import ../steps { enter }
 
 with test_tabs
 

@@ -1,5 +1,5 @@
 import test_tabs { css }
-import ../steps {
+import ../helpers/steps {
   add_input, add_range, asking_about_rules, enter, question, rule_out, start, while_asleep,
 }
 

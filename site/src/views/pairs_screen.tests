@@ -1,5 +1,5 @@
 import test_tabs { BrowserTab, css, wait }
-import ../steps { add_choice, cases, go_to, open_example, start }
+import ../helpers/steps { add_choice, cases, go_to, open_example, start }
 
 with test_tabs
 

@@ -1,8 +1,8 @@
 import random
 import test_tabs { BrowserTab, css }
-import ../steps {
+import ../helpers/steps {
   add_choice, add_input, cases, copied_markdown, enter, go_to, lines_under, open_example, open_file,
-  open_stored, pass_first, question, reword, start, tally, wait_for_plan,
+  open_stored, pass_first, question, reported, reword, start, tally, wait_for_plan,
 }
 
 with test_tabs
@@ -98,7 +98,7 @@ fn stopping_after_three() -> BrowserTab {
 test "stopping now reaches the Markdown and Pairs" {
   tab = stopping_after_three()
   expect tab.is_visible("Stopping here leaves 73 values and pairs untested")
-  expect lines_under("Untested if we stop now\n", copied_markdown(tab)).size == 73
+  expect reported(tab, "Untested if we stop now\n").size == 73
   go_to(tab, "Pairs")
   expect tab.texts(css(".key strong"))
     == ["45 run", "0 planned", "67 out of time", "7 impossible", "0 uncovered"]
@@ -106,7 +106,7 @@ test "stopping now reaches the Markdown and Pairs" {
   go_to(tab, "Checklist")
   expect tab.is_checked("If I stop now")
   tab.click("If I stop now")
-  expect lines_under("Untested if we stop after case 12\n", copied_markdown(tab)).size == 26
+  expect reported(tab, "Untested if we stop after case 12\n").size == 26
 }
 
 test "the printout goes by stopping now, and only says so while it's ticked" {
@@ -224,7 +224,7 @@ test "older work opens as it was, and stopping now counts its cases below one th
 
 // The caption, the share of the risk, and how much the Markdown lists as untested if we stop then.
 fn outlook(tab: BrowserTab, when: Str) -> (Text, Text, Int) {
-  untested = lines_under("Untested if we stop {when}\n", copied_markdown(tab)).size
+  untested = reported(tab, "Untested if we stop {when}\n").size
   expect tab.is_visible("Stopping here leaves {untested} values and pairs untested")
   (tab.texts(css("#stop-time")).join(""), percent(tab).join(""), untested)
 }

@@ -1,5 +1,5 @@
 import test_tabs { BrowserTab, css }
-import ../steps { enter, open_example, revisit_values }
+import ../helpers/steps { enter, open_example, revisit_values }
 
 with test_tabs
 

@@ -1,5 +1,8 @@
 // Steps that the page tests share.
+import csv
+import json
 import test_tabs { BrowserTab, becomes_true, css, open_blank_tab, open_tab, wait }
+import ../project { Project }
 
 pub fn start(name: Str) -> BrowserTab {
   tab = open_tab("/")
@@ -107,6 +110,38 @@ pub fn lines_under(heading: Str, text: Str) -> List<Text> {
   part = text.split_text("\n## ").list().first_where(it => it.starts_with(heading)) else return []
   part.lines()[2..].map(line => Text(line[2..]))
 }
+
+pub fn reported(tab: BrowserTab, heading: Str) -> List<Text> {
+  lines_under(heading, copied_markdown(tab))
+}
+
+// The values and pairs that these lines are about, sorted and without any reasons.
+pub fn subjects_of(lines: [Text]) -> List<Text> {
+  lines.map(line => Text(line.cut('.').0)).sorted()
+}
+
+fn download(tab: BrowserTab, menu_item: Str) -> List<u8> {
+  tab.click("Export")
+  tab.click(menu_item)
+  tab.downloads().last()?.body else panic("nothing was downloaded")
+}
+
+pub fn csv_rows(tab: BrowserTab) -> List<List<Text>> {
+  csv.rows(download(tab, "Download the cases as CSV").utf8_lossy(), ',')
+}
+
+pub fn saved_file(tab: BrowserTab) -> List<u8> { download(tab, "Save a file to open later") }
+
+// How she comes back to her work.
+pub type Comeback = at_once | reloaded | from_a_file
+
+pub fn come_back(take tab: BrowserTab, how: Comeback) -> BrowserTab {
+  if how == :reloaded { tab.reload() }
+  wait_for_plan(tab)
+  if how == :from_a_file { open_file(saved_file(tab)) } else { tab }
+}
+
+pub fn open_project(project: Project) -> BrowserTab { open_file(json.encode(project).bytes) }
 
 // Opens it in a browser that has no saved work.
 pub fn open_file(contents: [u8]) -> BrowserTab {
