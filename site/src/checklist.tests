@@ -1,17 +1,8 @@
 import ./describing/amounts { Scale }
-import ./describing/conditions { pay }
 import ./describing/example { checkout, part_id }
-import ./planning/recommend { recommend }
+import ./helpers/features { pay }
+import ./helpers/projects { checklist_of, marked, plan_of }
 import ./project { upgraded }
-
-// The case's result, once she has pressed Pass or Fail.
-pub fn marked(item: Item, outcome: Outcome, project: Project) -> Result {
-  var result = item.result
-  result.mark(outcome, item.case.values, project.results)
-  result
-}
-
-fn plan_of(project: Project) -> Plan { recommend(project.feature.model(), project.kept_rows()) }
 
 fn texts_of(item: Item) -> List<Text> { item.case.values.map(value => value.text) }
 
@@ -27,7 +18,7 @@ test "a tick doesn't change the list, and follows its case when the answers chan
 
   project.feature.add_options(project.feature.inputs[1].id, ["Japan"], :accepted)
   project.keep_results(plan.model)
-  items = items_of(plan_of(project), project)
+  items = checklist_of(project)
   expect items.filter(item => item.is_run()).map(item => (item.number, texts_of(item)))
     == [(1, texts_of(ticked))]
 }
@@ -39,7 +30,7 @@ test "a result whose case is gone is kept aside, and ticks nothing" {
   pass(edit project, first)
   project.feature.remove_part(part_id(project.feature, texts_of(first)[3]))
   project.keep_results(plan.model)
-  items = items_of(plan_of(project), project)
+  items = checklist_of(project)
   expect not items.any(item => item.is_run())
   expect earlier_results(items, project).map(result => result.settings) == [first.result.settings]
 }
@@ -60,7 +51,7 @@ test "a forecast counts the cases above the line, and any below it that were run
 
 test "clearing a tick leaves nothing behind, unless there's a note" {
   var project = Project { feature: checkout() }
-  result = items_of(plan_of(project), project)[0].result
+  result = checklist_of(project)[0].result
   project.record(Result { ..result, outcome: :failed })
   project.record(Result { ..result, note: "flaky" })
   expect project.results == [Result { ..result, note: "flaky" }]
@@ -84,7 +75,7 @@ test "a value that has become invalid doesn't keep its case at the top" {
 
 test "an older mark that was off the list comes back for the behavior that was saved with it" {
   var project = Project { feature: checkout() }
-  first = items_of(plan_of(project), project)[0]
+  first = checklist_of(project)[0]
   project.record(Result { ..first.result, outcome: :passed })
   total = copy project.feature.inputs[0]
   free = copy total.ranges.all[3]
@@ -95,13 +86,13 @@ test "an older mark that was off the list comes back for the behavior that was s
   project.feature.rescale(total.id, Scale { places: 2, unit: "$" })
   project.feature.put_range(total.id, free.part.id, free.span, behavior, :accepted)
   project.keep_all_results()
-  back = items_of(plan_of(project), project)[0]
+  back = checklist_of(project)[0]
   expect back.result.outcome == :passed and back.is_run() == (behavior == "shipping is free")
 }
 
 test "results for one case in two steps become one, with the last mark or else the Fail" {
   var project = Project { feature: checkout() }
-  first = items_of(plan_of(project), project)[0].result
+  first = checklist_of(project)[0].result
   var finer = Result { ..first, outcome: :failed, note: "Slow" }
   finer.settings[0].text = "$50.000"
   var shown = Result { ..first, outcome: :passed }
@@ -110,7 +101,7 @@ test "results for one case in two steps become one, with the last mark or else t
   (shown.turn, finer.turn) = each((0, 0), (1, 0), (2, 1), (1, 2))
   project.results = if each(true, false) { [shown, finer] } else { [finer, shown] }
   project = upgraded(project)
-  item = items_of(plan_of(project), project)[0]
+  item = checklist_of(project)[0]
   expect project.results.size == 1
   expect (item.outcome, item.result.note)
     == if shown.turn > finer.turn {
@@ -133,7 +124,7 @@ test "saying that unknown numbers can't be entered doesn't reorder the list" {
 
 test "a result stays on the case that sets the same inputs, whichever others don't apply or are left out" {
   var project = Project { feature: pay() }
-  for item in items_of(plan_of(project), project) { pass(edit project, item) }
+  for item in checklist_of(project) { pass(edit project, item) }
 
   before = project.feature.model()
   if each(true, false) {
@@ -143,7 +134,7 @@ test "a result stays on the case that sets the same inputs, whichever others don
   }
 
   project.keep_results(before)
-  items = items_of(plan_of(project), project)
+  items = checklist_of(project)
   expect items.filter(item => item.is_run()).map(item => texts_of(item).join(" ")).sorted()
     == ["Bank Web", "Bank iOS", "Wallet Web", "Wallet iOS"]
   expect earlier_results(items, project).size == 5

@@ -1,11 +1,9 @@
 // What the checklist, Pairs and the exports say of inputs that only apply sometimes.
 import test_tabs { BrowserTab, css }
 import ./describing/amounts { Amount, endless }
-import ./describing/conditions { apply_only, pay, pay_with_code }
 import ./describing/example { part_id }
 import ./describing/feature { Feature }
-import ./describing/part { Verdict }
-import ./describing/ranges { Span }
+import ./helpers/features { add_choice, add_number, apply_only, pay, pay_with_code }
 import ./helpers/steps {
   cases, csv_rows, go_to, open_project, reported, revisit_values, subjects_of,
 }
@@ -82,18 +80,6 @@ test "she's warned of a value that a condition leaves untestable" {
   expect open(feature).texts(css(".unusable li")) == ["Code: Yes", "Code: No"]
 }
 
-fn add_number(edit feature: Feature, name: Str, ranges: [(Amount, Amount, Text, Verdict)]) {
-  id = feature.add_input(name, :number)
-  for (low, high, behavior, verdict) in ranges {
-    feature.put_range(id, none, Span { low, high }, behavior, verdict)
-  }
-}
-
-fn add_options(edit feature: Feature, name: Str, options: [Text]) {
-  id = feature.add_input(name, :choice)
-  feature.add_options(id, options, :accepted)
-}
-
 test "what only an unexplained number could make apply is uncovered" {
   var feature = Feature("Transfer")
   add_number(edit feature, "Amount", [
@@ -102,8 +88,8 @@ test "what only an unexplained number could make apply is uncovered" {
     (1000, 5000, "", :accepted),
     (5001, endless, "", :unreachable),
   ])
-  add_options(edit feature, "Method", ["Bank", "Wallet"])
-  add_options(edit feature, "ID", ["Passport", "License"])
+  add_choice(edit feature, "Method", ["Bank", "Wallet"])
+  add_choice(edit feature, "ID", ["Passport", "License"])
   feature.add_rule(["Wallet", "1000 to 5000"].map(label => part_id(feature, label)), "")
   apply_only(edit feature, "ID", ["1000 to 5000"])
   tab = open(feature)
@@ -122,7 +108,7 @@ test "what only an unexplained number could make apply is uncovered" {
 
 test "a number that doesn't apply adds nothing to what's expected, and can't be unexplained" {
   var feature = Feature("Plan")
-  add_options(edit feature, "Method", ["Bank", "Card"])
+  add_choice(edit feature, "Method", ["Bank", "Card"])
   add_number(edit feature, "Months", [
     (-endless, 1, "", :unreachable),
     (2, 12, "paid monthly", :accepted),
@@ -148,8 +134,8 @@ test "a number that doesn't apply adds nothing to what's expected, and can't be 
 
 test "an option that's named “doesn't apply” is an ordinary option" {
   var feature = Feature("Form")
-  add_options(edit feature, "Method", ["Bank", "Card"])
-  add_options(edit feature, "Brand", ["doesn't apply"])
+  add_choice(edit feature, "Method", ["Bank", "Card"])
+  add_choice(edit feature, "Brand", ["doesn't apply"])
   apply_only(edit feature, "Brand", ["Card"])
   tab = open(feature)
   expect cases(tab) == [["Card", "doesn't apply"], ["Bank", "doesn't apply"]]

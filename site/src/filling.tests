@@ -1,44 +1,27 @@
 import json
-import ./checklist { check_again_text, earlier_results, items_of, marked }
-import ./describing/conditions { apply_only, id_of }
+import ./checklist { check_again_text, earlier_results }
 import ./describing/example { checkout, part_id }
 import ./describing/ranges { Span }
-import ./planning/recommend { recommend }
+import ./helpers/features { add_choice, apply_only, id_of, plain_pay }
+import ./helpers/projects { checklist_of, marked }
 import ./project { Outcome }
 import ./project_file { read_project }
-
-// Method and Device, which make six cases.
-fn plain_pay() -> Feature {
-  var feature = Feature("Pay")
-  add_choice(edit feature, "Method", ["Bank", "Card", "Wallet"])
-  add_choice(edit feature, "Device", ["iOS", "Web"])
-  feature
-}
-
-fn add_choice(edit feature: Feature, name: Str, options: [Text]) {
-  id = feature.add_input(name, :choice)
-  feature.add_options(id, options, :accepted)
-}
-
-fn items(project: Project) -> List<Item> {
-  items_of(recommend(project.feature.model(), project.kept_rows()), project)
-}
 
 fn texts_of(result: Result) -> Text { result.settings.map(setting => setting.text).join(" ") }
 
 fn all_passed(feature: Feature) -> Project {
   var project = Project { feature }
-  for item in items(project) { project.record(marked(item, :passed, project)) }
+  for item in checklist_of(project) { project.record(marked(item, :passed, project)) }
 
   project
 }
 
 fn earlier(project: Project) -> List<Text> {
-  earlier_results(items(project), project).map(texts_of).sorted()
+  earlier_results(checklist_of(project), project).map(texts_of).sorted()
 }
 
 fn asked(project: Project) -> List<Text> {
-  listed = items(project)
+  listed = checklist_of(project)
   blanks_in(earlier_results(listed, project), listed, project.feature.model())
     .map(blank => "{blank.factor.name} in {blank.count}")
 }
@@ -57,11 +40,11 @@ test "results come back whichever new input is answered first, and nothing moves
 
   var answers: List<(Text, Text)> = [("Verified", "No"), ("Language", "French")]
   if each(false, true) { answers.reverse() }
-  before = items(project)
+  before = checklist_of(project)
   expect pick(edit project, answers[0].0, answers[0].1) == 0
-  expect items(project) == before and asked(project) == ["{answers[1].0} in 6"]
+  expect checklist_of(project) == before and asked(project) == ["{answers[1].0} in 6"]
   expect pick(edit project, answers[1].0, answers[1].1) == 6
-  expect items(project)[..6].map(item => (texts_of(item.result), item.outcome))
+  expect checklist_of(project)[..6].map(item => (texts_of(item.result), item.outcome))
     == run.map(texts => ("{texts} No French", Outcome.passed))
   expect asked(project).is_empty()
 }
@@ -77,7 +60,7 @@ test "an input is only filled in where it applies, so a chain is asked about a l
   expect pick(edit project, "Card brand", "Amex") == 1
   expect asked(project) == ["Code in 1"] and earlier(project) == ["Card Web Amex"]
   expect pick(edit project, "Code", "No") == 1
-  expect items(project)[..6].map(item => texts_of(item.result)).sorted()
+  expect checklist_of(project)[..6].map(item => texts_of(item.result)).sorted()
     == ["Bank Web", "Bank iOS", "Card Web Amex No", "Card iOS Amex", "Wallet Web", "Wallet iOS"]
 }
 
@@ -102,7 +85,7 @@ test "a result that would break a rule stays behind" {
 test "a value that a result already has is left alone, even one that's since been removed" {
   var project = all_passed(plain_pay())
   add_choice(edit project.feature, "Language", ["English", "French"])
-  english = items(project).first_where(it => texts_of(it.result).ends_with("English"))
+  english = checklist_of(project).first_where(it => texts_of(it.result).ends_with("English"))
     else panic("it's listed")
   project.record(marked(english, :failed, project))
   project.feature.remove_part(part_id(project.feature, "English"))
@@ -119,26 +102,27 @@ test "a case that has had a result since keeps all that both say" {
   ]
   (newer_mark, newer_note, outcome, note) = cases[each(0..3)]
   var project = Project { feature: plain_pay() }
-  project.record(Result { ..marked(items(project)[0], :failed, project), note: "Slow" })
+  project.record(Result { ..marked(checklist_of(project)[0], :failed, project), note: "Slow" })
   add_choice(edit project.feature, "Language", ["French"])
-  again = items(project).first_where(it => it.result.settings[..2] == project.results[0].settings)
+  again = checklist_of(project)
+      .first_where(it => it.result.settings[..2] == project.results[0].settings)
     else panic("it's listed")
   project.record(Result { ..marked(again, newer_mark, project), note: newer_note })
   if each(false, true) { project.results.reverse() }
 
   expect pick(edit project, "Language", "French") == 1
-  first = items(project)[0]
+  first = checklist_of(project)[0]
   expect (first.case, first.outcome, first.result.note) == (again.case, outcome, note)
   expect project.results.size == 1 and read_project(json.encode(project)) is not none
 }
 
 fn to_check_again(project: Project) -> List<Text> {
-  items(project).filter_map(item => check_again_text(item, project.feature.model()))
+  checklist_of(project).filter_map(item => check_again_text(item, project.feature.model()))
 }
 
 fn six_of_the_example() -> Project {
   var project = Project { feature: checkout() }
-  for item in items(project)[..6] { project.record(marked(item, :passed, project)) }
+  for item in checklist_of(project)[..6] { project.record(marked(item, :passed, project)) }
 
   project
 }
@@ -153,7 +137,7 @@ test "a pass for a case that should work doesn't stand for one that should be re
     == List.filled(6, Text("Check again: it passed under “Should work.”"))
   expect project.run_count() == 0
 
-  project.record(marked(items(project)[0], :passed, project))
+  project.record(marked(checklist_of(project)[0], :passed, project))
   expect project.run_count() == 1 and to_check_again(project).size == 5
 }
 
@@ -174,7 +158,7 @@ test "a pass doesn't stand for what the new input's range is said to do" {
   expect pick(edit project, "Quantity", "9") == 6
 
   // An error case only expects to be rejected, which hasn't changed.
-  expect items(project).filter(item => item.is_run()).map(item => item.number) == [5, 6]
+  expect checklist_of(project).filter(item => item.is_run()).map(item => item.number) == [5, 6]
   expect to_check_again(project).size == 4
   expect to_check_again(project)[0]
     == "Check again: it passed under “Should work: shipping is free.”"
@@ -217,19 +201,22 @@ test "a case shows the last mark that was pressed on it, whatever has been fille
       }
     }
 
-    listed = items(project)
+    listed = checklist_of(project)
     for item in listed {
       last = presses.last_where(press => press.0 == texts_of(item.result))
       expect item.outcome == (last?.1 else :not_run)
     }
 
     for (at, outcome) in [sitting.marks.0, sitting.marks.1] {
-      item = items(project)[at % listed.size]
+      item = checklist_of(project)[at % listed.size]
       project.record(marked(item, outcome, project))
       presses.retain(press => press.0 != texts_of(item.result))
       if outcome != :not_run { presses.push((texts_of(item.result), outcome)) }
     }
 
-    project.record(Result { ..items(project)[sitting.noted % listed.size].result, note: "Seen" })
+    project.record(Result {
+      ..checklist_of(project)[sitting.noted % listed.size].result,
+      note: "Seen",
+    })
   }
 }

@@ -2,6 +2,7 @@ import random
 import test_tabs { css }
 import ./describing/example { part_id }
 import ./describing/feature { Feature }
+import ./helpers/features { add_choice }
 import ./helpers/steps { cases, open_project, wait_for_plan }
 import ./planning/samples { allowed_rows }
 import ./project { Project, Result, settings_of }
@@ -11,17 +12,9 @@ with test_tabs
 // Its 18 combinations are far more than its list needs, and some can't be cases.
 fn export_feature() -> Feature {
   var feature = Feature("Export")
-  options: List<(Text, List<Text>, List<Text>)> = [
-    ("Format", ["PDF", "CSV"], ["EXE"]),
-    ("Plan", ["Free", "Team"], ["Expired"]),
-    ("Device", ["Phone", "Laptop"], []),
-  ]
-  for (name, accepted, rejected) in options {
-    id = feature.add_input(name, :choice)
-    feature.add_options(id, accepted, :accepted)
-    feature.add_options(id, rejected, :rejected)
-  }
-
+  add_choice(edit feature, "Format", ["PDF", "CSV"], rejected: ["EXE"])
+  add_choice(edit feature, "Plan", ["Free", "Team"], rejected: ["Expired"])
+  add_choice(edit feature, "Device", ["Phone", "Laptop"])
   feature.add_rule(["EXE", "Phone"].map(label => part_id(feature, label)), "")
   feature
 }

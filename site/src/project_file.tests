@@ -1,9 +1,10 @@
 import json { Json }
 import ./describing/amounts { Amount, Scale, endless }
-import ./describing/conditions { Conditions, id_of, pay_with_code }
+import ./describing/conditions { Conditions }
 import ./describing/example { checkout, part_id }
 import ./describing/part { Verdict }
 import ./describing/ranges { Span }
+import ./helpers/features { id_of, pay_with_code }
 import ./planning/model { Rule }
 import ./project { Result, Setting }
 

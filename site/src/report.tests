@@ -1,10 +1,10 @@
-import ./checklist { budget_of, forecast, items_of, marked }
+import ./checklist { budget_of, forecast, items_of }
 import ./describing/example { part_id }
 import ./describing/feature { Feature }
-import ./describing/ranges { Span }
+import ./helpers/features { add_choice, add_number }
+import ./helpers/projects { marked, plan_of }
 import ./helpers/steps { lines_under, subjects_of }
 import ./planning/model { Target, Value }
-import ./planning/recommend { recommend }
 import ./planning/samples {
   InputSketch, RuleSketch, allowed_rows, has_cleanly, picked_rows, sketched, with_conditions,
 }
@@ -13,11 +13,8 @@ import ./project { Outcome, Result }
 // The rule leaves two cases, and the worry puts the one with "=1+1" first.
 fn small_project() -> Project {
   var feature = Feature("Search")
-  query = feature.add_input("Query", :choice)
-  feature.add_options(query, ["=1+1", "<b>"], :accepted)
-  role = feature.add_input("Role", :choice)
-  feature.add_options(role, ["Guest"], :accepted)
-  feature.add_options(role, ["Banned"], :rejected)
+  add_choice(edit feature, "Query", ["=1+1", "<b>"])
+  add_choice(edit feature, "Role", ["Guest"], rejected: ["Banned"])
   feature.add_rule(["=1+1", "<b>", "Banned"].map(label => part_id(feature, label)), "")
   worry = part_id(feature, "=1+1")
   feature.toggle_worry(worry)
@@ -27,7 +24,7 @@ fn small_project() -> Project {
 
 test "the report has the cases, the results and all that isn't tested" {
   var project = small_project()
-  plan = recommend(project.feature.model())
+  plan = plan_of(project)
   project.record(Result { ..marked(items_of(plan, project)[0], :failed, project), note: "Crashed" })
   expect markdown(project, plan, items_of(plan, project), false).lines() == [
     "# Testing Search",
@@ -55,14 +52,14 @@ test "the report has the cases, the results and all that isn't tested" {
 test "the feature's name is escaped as its values are" {
   var project = small_project()
   project.feature.name = "The <select> and *.csv"
-  plan = recommend(project.feature.model())
+  plan = plan_of(project)
   expect markdown(project, plan, items_of(plan, project), false).lines()[0]
     == `# Testing The \<select> and \*.csv`
 }
 
 test "the spreadsheet has a column for each input, and no cell that would run as a formula" {
   project = small_project()
-  plan = recommend(project.feature.model())
+  plan = plan_of(project)
   text = spreadsheet(project, plan, items_of(plan, project))
   expect text.starts_with("\u{feff}")
   expect csv.rows(text, ',').map(row => row.join("|")) == [
@@ -138,12 +135,10 @@ test "the report and the forecast leave out just what no case that counts would 
 
 test "a spreadsheet won't turn a value into another, but a short boundary is still a number" {
   var feature = Feature("Import")
-  version = feature.add_input("Version", :choice)
-  feature.add_options(version, ["1.10", "007", "3-4", "12"], :accepted)
-  size = feature.add_input("Size", :number)
-  feature.put_range(size, none, Span { low: -1, high: 999_999_999_999 }, "", :accepted)
+  add_choice(edit feature, "Version", ["1.10", "007", "3-4", "12"])
+  add_number(edit feature, "Size", [(-1, 999_999_999_999, "", :accepted)])
   project = Project { feature }
-  plan = recommend(feature.model())
+  plan = plan_of(project)
   rows = csv.rows(spreadsheet(project, plan, items_of(plan, project)), ',')[1..]
   expect rows.map(row => "{row[1]} {row[2]}").sorted() == [
     "'007 '999999999999", "'007 -1", "'1.10 '999999999999", "'1.10 -1", "'3-4 '999999999999",
@@ -154,10 +149,9 @@ test "a spreadsheet won't turn a value into another, but a short boundary is sti
 // The report on one input with one option, when there's no time for its case.
 fn report_on(name: Str, option: Str) -> List<Text> {
   var feature = Feature(name)
-  id = feature.add_input(name, :choice)
-  feature.add_options(id, [option], :accepted)
+  add_choice(edit feature, name, [option])
   project = Project { feature, minutes: 0 }
-  plan = recommend(feature.model())
+  plan = plan_of(project)
   markdown(project, plan, items_of(plan, project), false).lines().map(line => Text(line))
 }
 

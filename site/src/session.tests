@@ -1,6 +1,6 @@
 // Any series of answers and marks, beside a plain record of what the person said and did.
 import json
-import ./checklist { earlier_results, items_of, marked }
+import ./checklist { earlier_results, items_of }
 import ./describing/amounts { Scale, endless }
 import ./describing/feature { Feature, Kind }
 import ./describing/input { Input }
@@ -8,12 +8,12 @@ import ./describing/interview { loose_ends, open_questions }
 import ./describing/part { Verdict }
 import ./describing/ranges { Span }
 import ./filling { blanks_in, fill_in }
+import ./helpers/projects { checklist_of, marked, plan_of }
 import ./ledger { lines_of }
 import ./planning/model { Rule, Target, Value }
 import ./planning/plan { Plan }
-import ./planning/recommend { recommend }
 import ./planning/samples { allowed_rows, has_cleanly }
-import ./project { Outcome, Project, Result, Setting }
+import ./project { Outcome, Project, Setting }
 import ./project_file { read_project }
 
 // With so few of each, one step often meets what another made. Two of the words can be numbers.
@@ -267,8 +267,6 @@ fn promised(row: [Value], feature: Feature) -> List<Text> {
     .map(range => range.part.name)
 }
 
-fn plan_of(project: Project) -> Plan { recommend(project.feature.model(), project.kept_rows()) }
-
 // As `workspace.change` does it.
 fn save(edit project: Project, take changed: Project) {
   if changed.feature != project.feature { changed.follow_steps() }
@@ -294,7 +292,7 @@ fn mark(number: u8, outcome: Outcome, plan: Plan, edit project: Project, edit re
   record.marks.retain((_, it) => it.outcome != :not_run)
 
   // No other case gets the mark, and the list stays as it was.
-  after = items_of(plan_of(project), project)
+  after = checklist_of(project)
   expect after.map(it => it.case) == items.map(it => it.case)
   expect after.map(it => it.outcome)
     == items.map(it => if it.number == item.number { outcome } else { it.outcome })

@@ -1,41 +1,7 @@
+import ../helpers/features { apply_only, id_of, pay, pay_with_code }
 import ./example { part_id }
 import ./feature { Feature, Loop }
 import ./ranges { Span }
-
-pub fn id_of(feature: Feature, name: Str) -> Int {
-  feature.inputs.first_where(input => input.name == name)?.id else panic("no input has this name")
-}
-
-pub fn apply_only(edit feature: Feature, name: Str, labels: [Text]) {
-  feature.set_condition(id_of(feature, name), labels.map(label => part_id(feature, label)))
-}
-
-// Card brand applies only when Method is Card.
-pub fn pay() -> Feature {
-  var feature = Feature("Pay")
-  options: List<(Text, List<Text>, List<Text>)> = [
-    ("Method", ["Bank", "Card", "Wallet"], []),
-    ("Device", ["iOS", "Web"], []),
-    ("Card brand", ["Visa", "Amex"], ["Expired"]),
-  ]
-  for (name, accepted, rejected) in options {
-    id = feature.add_input(name, :choice)
-    feature.add_options(id, accepted, :accepted)
-    feature.add_options(id, rejected, :rejected)
-    feature.settled.extend([:values(id), :rejects(id)])
-  }
-
-  apply_only(edit feature, "Card brand", ["Card"]) catch _ { panic("there's no loop") }
-  feature
-}
-
-// Code applies only when Card brand is Amex and Device is Web.
-pub fn pay_with_code() -> Feature {
-  var feature = pay()
-  _ = feature.add_input("Code", :switch)
-  apply_only(edit feature, "Code", ["Amex", "Web"]) catch _ { panic("there's no loop") }
-  feature
-}
 
 fn planned(feature: Feature) -> List<Text> { feature.model().factors.map(factor => factor.name) }
 

@@ -1,4 +1,4 @@
-import ./conditions { apply_only, id_of, pay_with_code }
+import ../helpers/features { apply_only, id_of, pay_with_code }
 import ./example { checkout, part_id }
 
 test "an input is gone into before the next is asked for" {

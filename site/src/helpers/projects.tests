@@ -1,0 +1,16 @@
+// What the page's state does with a project, for the tests that have no page.
+import ../checklist { Item, items_of }
+import ../planning/plan { Plan }
+import ../planning/recommend { recommend }
+import ../project { Outcome, Project, Result }
+
+pub fn plan_of(project: Project) -> Plan { recommend(project.feature.model(), project.kept_rows()) }
+
+pub fn checklist_of(project: Project) -> List<Item> { items_of(plan_of(project), project) }
+
+// The case's result, once she has pressed Pass or Fail.
+pub fn marked(item: Item, outcome: Outcome, project: Project) -> Result {
+  var result = item.result
+  result.mark(outcome, item.case.values, project.results)
+  result
+}
