@@ -110,7 +110,7 @@ fn reason_for(entry: Entry, case_number: Int?, model: Model, feature: Feature) -
 }
 
 fn grounds_text(grounds: Grounds, model: Model, feature: Feature) -> Text {
-  rules = grounds.rules.map(rule => "Never: {feature.describe(rule.conditions)}.")
+  rules = grounds.rules.map(rule => "Never: {feature.describe(rule.clauses)}.")
   conditions = grounds.conditions.map(input => {
     "{model.factors[input].name}: {feature.read_back(model.factors[input].only_when)}."
   })

@@ -4,6 +4,7 @@ import ./describing/conditions { loop_from }
 import ./describing/feature { Feature }
 import ./describing/input { Input }
 import ./describing/part { Part }
+import ./planning/model { Clause }
 import ./project { Project, upgraded }
 
 // Nobody gets this far by hand, and it leaves room to count on.
@@ -30,9 +31,7 @@ fn is_well_formed(feature: Feature) -> Bool {
     and feature.inputs.all(input => input.ranges.all.all(range => range.span.low >= input.lowest()))
     and feature.inputs.all(input => input.options.all(option => can_be_listed(option, input)))
     and feature.inputs.all(input => are_distinct(input.options.map(option => option.name)))
-    and feature.rules.all(
-      rule => rule.conditions.size >= 2 and could_be_picked(rule.conditions, feature)
-    )
+    and feature.rules.all(rule => rule.clauses.size >= 2 and could_be_picked(rule.clauses, feature))
     and feature.conditions.all((id, condition) => {
       feature.input(id) is some(input)
         and could_be_picked(condition.filter(clause => not clause.is_empty()), feature)
@@ -40,8 +39,8 @@ fn is_well_formed(feature: Feature) -> Bool {
     })
 }
 
-fn could_be_picked(clauses: [List<Int>], feature: Feature) -> Bool {
-  in_order(feature.conditions_of(clauses.flat_map(clause => clause))) == in_order(clauses)
+fn could_be_picked(clauses: [Clause], feature: Feature) -> Bool {
+  in_order(feature.clauses_of(clauses.flat_map(clause => clause))) == in_order(clauses)
 }
 
 // What works for a number is all in its ranges.
@@ -51,6 +50,4 @@ fn can_be_listed(option: Part, input: Input) -> Bool {
 
 fn are_distinct(texts: [Text]) -> Bool { Set.of(texts).size == texts.size }
 
-fn in_order(conditions: [List<Int>]) -> List<List<Int>> {
-  conditions.map(condition => condition.sorted()).sorted()
-}
+fn in_order(clauses: [Clause]) -> List<Clause> { clauses.map(clause => clause.sorted()).sorted() }

@@ -37,15 +37,15 @@ test "a file with a reused id, or anything that couldn't have been stated, is re
   match each(0..11) {
     0 => feature.inputs[1].options[0].id = feature.inputs[2].options[0].id
     1 => feature.next_id = 3
-    2 => feature.rules[0].conditions = []
-    3 => feature.rules[0].conditions[0].push(999)
-    4 => feature.rules[0].conditions.truncate(1)
+    2 => feature.rules[0].clauses = []
+    3 => feature.rules[0].clauses[0].push(999)
+    4 => feature.rules[0].clauses.truncate(1)
     5 => feature.inputs[0].scale = none
     6 => feature.inputs[3].options[1].verdict = :unknown
     7 => feature.inputs[3].options[1].name = "Card"
     8 => feature.inputs[0].options.push(feature.inputs[3].options.remove(0))
     9 => feature.inputs[0].is_length = true
-    else => feature.rules[0].conditions[0].push(feature.inputs[5].options[0].id)
+    else => feature.rules[0].clauses[0].push(feature.inputs[5].options[0].id)
   }
 
   expect read_project(file_of(feature)) is none

@@ -2,6 +2,7 @@
 import json
 import ./checklist { earlier_results, items_of }
 import ./describing/amounts { Scale, endless }
+import ./describing/conditions { Conditions }
 import ./describing/feature { Feature, Kind }
 import ./describing/input { Input }
 import ./describing/interview { loose_ends, open_questions }
@@ -10,7 +11,7 @@ import ./describing/ranges { Span }
 import ./filling { blanks_in, fill_in }
 import ./helpers/projects { checklist_of, marked, plan_of }
 import ./ledger { lines_of }
-import ./planning/model { Rule, Target, Value }
+import ./planning/model { Clause, Rule, Target, Value }
 import ./planning/plan { Plan }
 import ./planning/samples { allowed_rows, has_cleanly }
 import ./project { Outcome, Project, Setting }
@@ -61,7 +62,7 @@ data Record {
   // The rules as they were first stated, whatever has become of their values.
   rules: List<Rule> = [],
   // By their inputs' ids, less the values that have dropped out.
-  conditions: Map<Int, List<List<Int>>> = Map(),
+  conditions: Conditions = Map(),
   marks: Map<Entered, Seen> = Map(),
   turns: Int = 0,
 }
@@ -149,9 +150,7 @@ fn give(answer: Answer, edit feature: Feature, edit record: Record) {
     .flat_map(input => input.ranges.all.map(range => range.part))
     .filter(part => part.verdict is :unknown | :unreachable)
   for edit rule in record.rules {
-    for edit condition in rule.conditions {
-      condition.retain(id => not untested.any(part => part.id == id))
-    }
+    for edit clause in rule.clauses { clause.retain(id => not untested.any(part => part.id == id)) }
   }
 
   remaining = feature.inputs.flat_map(input => input.testable_parts()).map(it => it.part.id)
@@ -183,7 +182,7 @@ fn expect_options(words: [Word], verdict: Verdict, before: Input, feature: Featu
   expect Set.of(listed) == wanted and listed.size == wanted.size
 }
 
-fn grouped(chosen: [Int], feature: Feature) -> List<List<Int>> {
+fn grouped(chosen: [Int], feature: Feature) -> List<Clause> {
   by_input = feature.inputs.map(input => {
     input.parts().map(it => it.part.id).filter(id => chosen.has(id))
   })
@@ -192,14 +191,14 @@ fn grouped(chosen: [Int], feature: Feature) -> List<List<Int>> {
 }
 
 fn state_rule(chosen: [Int], edit feature: Feature, edit record: Record) {
-  conditions = grouped(chosen, feature)
-  is_new = not feature.rules.any(rule => rule.conditions == conditions)
-  if conditions.size >= 2 and is_new { record.rules.push(Rule { id: feature.next_id, conditions }) }
+  clauses = grouped(chosen, feature)
+  is_new = not feature.rules.any(rule => rule.clauses == clauses)
+  if clauses.size >= 2 and is_new { record.rules.push(Rule { id: feature.next_id, clauses }) }
   feature.add_rule(chosen, "")
 }
 
 // Takes up each input once those that it depends on have been, so none that's in a loop is reached.
-fn reached(inputs: [Input], conditions: Map<Int, List<List<Int>>>) -> List<Int> {
+fn reached(inputs: [Input], conditions: Conditions) -> List<Int> {
   var ids = List<Int>(), parts = List<Int>()
   for _ in 0..inputs.size {
     for input in inputs {
@@ -498,15 +497,10 @@ fn entries_of(input: Input) -> List<(Text, Int)> {
   entries
 }
 
-fn mentions(clauses: [List<Int>], part: Int) -> Bool { clauses.any(ids => ids.has(part)) }
+fn mentions(clauses: [Clause], part: Int) -> Bool { clauses.any(ids => ids.has(part)) }
 
 // The clauses are about the very numbers and names that they were, among those still tested.
-fn expect_same_meaning(
-  stated: [List<Int>],
-  confirmed: Feature,
-  clauses: [List<Int>],
-  feature: Feature,
-) {
+fn expect_same_meaning(stated: [Clause], confirmed: Feature, clauses: [Clause], feature: Feature) {
   expect clauses.size == stated.size
   for input in feature.inputs {
     before = confirmed.input(input.id).map(it => entries_of(it)) else []
@@ -538,7 +532,7 @@ test "a rule keeps its meaning, or else she's asked about the rules again" (
 
     for rule in feature.rules {
       stated = confirmed.rules.first_where(it => it.id == rule.id) else panic("it wasn't stated")
-      expect_same_meaning(stated.conditions, confirmed, rule.conditions, feature)
+      expect_same_meaning(stated.clauses, confirmed, rule.clauses, feature)
     }
   }
 }

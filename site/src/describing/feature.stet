@@ -2,7 +2,7 @@
 import json { Json }
 import unicode
 import ../planning/model {
-  Condition, Factor, Model, Rule, Value, breaks, holds, is_renumbered, meets, obeys,
+  Clause, Condition, Factor, Model, Rule, Value, breaks, holds, is_renumbered, meets, obeys,
 }
 import ./amounts { Scale }
 import ./conditions { Conditions, condition_in, is_about, loop_from, plannable }
@@ -201,7 +201,7 @@ pub fn Feature.rescale(edit self, input_id: Int, scale: Scale) {
 // moved or renamed.
 fn Feature.reopen_questions_about(edit self, input_id: Int) {
   input = copy (@input(input_id) else return)
-  mentioned = @rules.flat_map(rule => rule.conditions.flat_map(condition => condition))
+  mentioned = @rules.flat_map(rule => rule.clauses.flat_map(clause => clause))
   if mentioned.any(id => input.has_part(id)) { @settled.retain(topic => topic != :rules) }
   if @conditions.any((_, condition) => condition.any(clause => is_about(clause, input))) {
     @settled.retain(topic => topic != :conditions)
@@ -336,7 +336,7 @@ fn Feature.trim_untested(edit self) {
 
   @rules = @rules
     .map(rule => narrowed(rule, @inputs))
-    .filter(rule => rule.conditions.all(condition => not condition.is_empty()))
+    .filter(rule => rule.clauses.all(clause => not clause.is_empty()))
 
   for _, edit condition in @conditions { condition = still_tested(condition, @inputs) }
 }
@@ -351,18 +351,18 @@ fn narrowed(rule: Rule, inputs: [Input]) -> Rule {
     if is_tested(row, inputs) and breaks(row, rule) { breaks(row, result) }
   }
 
-  Rule { ..rule, conditions: still_tested(rule.conditions, inputs) }
+  Rule { ..rule, clauses: still_tested(rule.clauses, inputs) }
 }
 
-fn still_tested(clauses: [List<Int>], inputs: [Input]) -> List<List<Int>> {
+fn still_tested(clauses: [Clause], inputs: [Input]) -> List<Clause> {
   clauses.map(clause => clause.filter(id => inputs.any(input => input.tests(id))))
 }
 
-// Groups the chosen parts by their input, as a rule's conditions are.
-pub fn Feature.conditions_of(self, chosen: [Int]) -> List<List<Int>> {
+// Groups the chosen parts by their input, for a rule or a condition.
+pub fn Feature.clauses_of(self, chosen: [Int]) -> List<Clause> {
   claim result.size == @inputs.count(input => is_picked_from(input, chosen))
   claim every row: List<Value> {
-    (every condition in result { meets(row, condition) }) == has_combination(row, chosen, @inputs)
+    (every clause in result { meets(row, clause) }) == has_combination(row, chosen, @inputs)
   }
 
   @inputs
@@ -392,10 +392,10 @@ pub fn Feature.add_rule(edit self, chosen: [Int], reason: Str) {
       == (obeys(row, old @rules) and not (is_combination and has_combination(row, chosen, @inputs)))
   }
 
-  conditions = @conditions_of(chosen)
-  if conditions.size < 2 or @rules.any(rule => rule.conditions == conditions) { return }
+  clauses = @clauses_of(chosen)
+  if clauses.size < 2 or @rules.any(rule => rule.clauses == clauses) { return }
   id = @new_id()
-  @rules.push(Rule { id, conditions, reason })
+  @rules.push(Rule { id, clauses, reason })
 }
 
 pub fn Feature.remove_rule(edit self, id: Int) {
@@ -429,12 +429,12 @@ pub fn Feature.set_condition(edit self, input_id: Int, chosen: [Int]) {
   }
 
   input = @input(input_id) else return
-  condition = @conditions_of(chosen)
+  clauses = @clauses_of(chosen)
   var changed = @conditions
-  if condition.is_empty() {
+  if clauses.is_empty() {
     changed.retain((id, _) => id != input_id)
   } else {
-    changed[input_id] = condition
+    changed[input_id] = clauses
   }
 
   if loop_from(input, @inputs, changed) is some(path) {
@@ -445,19 +445,17 @@ pub fn Feature.set_condition(edit self, input_id: Int, chosen: [Int]) {
 }
 
 // As in "Country is Canada or Germany, and Delivery is Pickup".
-pub fn Feature.describe(self, conditions: [List<Int>]) -> Text {
-  clauses = conditions.filter_map(condition => {
-    input = try @inputs.first_where(input => condition.any(id => input.has_part(id)))
-    labels = input.parts().filter(it => condition.has(it.part.id)).map(it => it.label)
+pub fn Feature.describe(self, clauses: [Clause]) -> Text {
+  phrases = clauses.filter_map(clause => {
+    input = try @inputs.first_where(input => clause.any(id => input.has_part(id)))
+    labels = input.parts().filter(it => clause.has(it.part.id)).map(it => it.label)
     some("{input.name} is {labels.join(" or ")}")
   })
 
-  clauses.join(if conditions.any(condition => condition.size > 1) { ", and " } else { " and " })
+  phrases.join(if clauses.any(clause => clause.size > 1) { ", and " } else { " and " })
 }
 
-pub fn Feature.read_back(self, condition: [List<Int>]) -> Text {
-  "Only when {@describe(condition)}"
-}
+pub fn Feature.read_back(self, condition: [Clause]) -> Text { "Only when {@describe(condition)}" }
 
 // The inputs that aren't left out of the cases.
 pub fn Feature.planned_inputs(self) -> List<Input> {

@@ -3,7 +3,7 @@ import ./example { checkout, part_id }
 import ./interview { open_questions }
 
 fn rules_of(feature: Feature) -> List<Text> {
-  feature.rules.map(rule => feature.describe(rule.conditions))
+  feature.rules.map(rule => feature.describe(rule.clauses))
 }
 
 test "a number is tested at both ends of each range that has a known outcome" {

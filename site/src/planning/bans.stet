@@ -1,15 +1,17 @@
 // The rules and the conditions in one form, so that one search can deal with both.
-import ./model { Factor, Model, Rule, Value, breaks, could_follow, could_meet, holds, meets, obeys }
+import ./model {
+  Clause, Factor, Model, Rule, Value, breaks, could_follow, could_meet, holds, meets, obeys,
+}
 
 // Something that one of a row's values can be.
-pub type Clause =
+pub type Term =
   | one_of(parts: List<Int>)
   // An unexplained number is neither one of some parts nor none of them.
   | none_of(input: Size, parts: List<Int>)
   | set(input: Size)
   | absent(input: Size)
 
-pub fn Clause.has(self, value: Value) -> Bool {
+pub fn Term.has(self, value: Value) -> Bool {
   match self {
     :one_of(parts) => value.is_in(parts)
     :none_of(input, parts) =>
@@ -21,11 +23,11 @@ pub fn Clause.has(self, value: Value) -> Bool {
 
 pub type Source = rule(Rule) | condition(input: Size)
 
-// No case may have a value for every one of the clauses.
-pub data Ban { source: Source, clauses: List<Clause> }
+// No case may have a value for every one of the terms.
+pub data Ban { source: Source, terms: List<Term> }
 
-pub fn matches(row: [Value], clause: Clause) -> Bool { row.any(value => clause.has(value)) }
-pub fn hits(row: [Value], ban: Ban) -> Bool { ban.clauses.all(clause => matches(row, clause)) }
+pub fn matches(row: [Value], term: Term) -> Bool { row.any(value => term.has(value)) }
+pub fn hits(row: [Value], ban: Ban) -> Bool { ban.terms.all(term => matches(row, term)) }
 pub fn avoids(row: [Value], bans: [Ban]) -> Bool { bans.all(ban => not hits(row, ban)) }
 
 // The bans forbid just what the rules and the conditions do, and each names its true source.
@@ -72,14 +74,14 @@ pub spec fn is_drawn_from(row: [Value], factors: [Factor]) -> Bool {
 pub spec fn are_few(bans: [Ban]) -> Bool { bans.size <= 7 and are_narrow(bans) }
 
 pub spec fn are_narrow(bans: [Ban]) -> Bool {
-  every ban in bans { ban.clauses.size <= 3 }
+  every ban in bans { ban.terms.size <= 3 }
 }
 
 // No more than seven rules, of no more than three inputs each. A condition counts as two rules if
 // it names one input, and as three if it names two.
 pub spec fn are_simple(factors: [Factor], rules: [Rule]) -> Bool {
   rules.size + factors.sum(factor => ban_count(factor)) <= 7
-    and (every rule in rules { rule.conditions.size <= 3 })
+    and (every rule in rules { rule.clauses.size <= 3 })
     and every factor in factors { is_narrow(factor.only_when, factors) }
 }
 
@@ -87,7 +89,7 @@ spec fn ban_count(factor: Factor) -> Int {
   if factor.only_when.is_empty() { 0 } else { factor.only_when.size + 1 }
 }
 
-spec fn is_narrow(condition: [List<Int>], factors: [Factor]) -> Bool {
+spec fn is_narrow(condition: [Clause], factors: [Factor]) -> Bool {
   condition.size <= 2
     and every clause in condition { factors.count(factor => meets(factor.values, clause)) <= 1 }
 }
@@ -108,10 +110,10 @@ pub fn bans_of(factors: [Factor], rules: [Rule]) -> List<Ban> {
 }
 
 fn ban_of(rule: Rule) -> Ban {
-  claim result.source == :rule(rule) and result.clauses.size == rule.conditions.size
+  claim result.source == :rule(rule) and result.terms.size == rule.clauses.size
   claim every row: List<Value> { hits(row, result) == breaks(row, rule) }
 
-  Ban { source: :rule(rule), clauses: rule.conditions.map(parts => Clause.one_of(parts)) }
+  Ban { source: :rule(rule), terms: rule.clauses.map(clause => Term.one_of(clause)) }
 }
 
 // The input can't be set while one of its clauses is unmet, or be absent while all are met.
@@ -129,36 +131,36 @@ fn condition_bans(input: Size, factors: [Factor]) -> List<Ban> {
 
   condition = factors[input].only_when
   if condition.is_empty() { return [] }
-  condition.map(parts => unwanted(input, parts, factors)) + [missing(input, condition)]
+  condition.map(clause => unwanted(input, clause, factors)) + [missing(input, condition)]
 }
 
-fn unwanted(input: Size, parts: [Int], factors: [Factor]) -> Ban {
+fn unwanted(input: Size, clause: [Int], factors: [Factor]) -> Ban {
   proved require input < factors.size
   claim result.source == :condition(input)
-  claim result.clauses.size == 1 + factors.count(factor => meets(factor.values, parts))
+  claim result.terms.size == 1 + factors.count(factor => meets(factor.values, clause))
   claim every row: List<Value> {
     if is_drawn_from(row, factors) {
-      hits(row, result) == (row[input].is_set() and not could_meet(row, parts, factors))
+      hits(row, result) == (row[input].is_set() and not could_meet(row, clause, factors))
     }
   }
 
-  var clauses: List<Clause> = [:set(input)]
+  var terms: List<Term> = [:set(input)]
   for at, factor in factors {
-    invariant every clause: Clause {
-      clauses.has(clause)
-        == (clause == :set(input) or any other in 0..at {
-          meets(factors[other].values, parts) and clause == :none_of(other, parts)
+    invariant every term: Term {
+      terms.has(term)
+        == (term == :set(input) or any other in 0..at {
+          meets(factors[other].values, clause) and term == :none_of(other, clause)
         })
     }
 
-    if meets(factor.values, parts) { clauses.push(:none_of(at, parts)) }
+    if meets(factor.values, clause) { terms.push(:none_of(at, clause)) }
   }
 
   prove every row: List<Value> {
     if is_drawn_from(row, factors) {
       matches(row, :set(input)) == row[input].is_set() and every at in 0..factors.size {
-        matches(row, :none_of(at, parts))
-          == (row[at].presence != :unexplained and not row[at].is_in(parts))
+        matches(row, :none_of(at, clause))
+          == (row[at].presence != :unexplained and not row[at].is_in(clause))
       }
     }
   }
@@ -166,27 +168,27 @@ fn unwanted(input: Size, parts: [Int], factors: [Factor]) -> Ban {
   prove every row: List<Value> {
     if is_drawn_from(row, factors) {
       every at in 0..factors.size {
-        if row[at].is_in(parts) { meets(factors[at].values, parts) }
+        if row[at].is_in(clause) { meets(factors[at].values, clause) }
       }
     }
   }
 
   prove every at in 0..factors.size {
-    if meets(factors[at].values, parts) { clauses.has(:none_of(at, parts)) }
+    if meets(factors[at].values, clause) { terms.has(:none_of(at, clause)) }
   }
 
-  Ban { source: :condition(input), clauses }
+  Ban { source: :condition(input), terms }
 }
 
-fn missing(input: Size, condition: [List<Int>]) -> Ban {
-  claim result.source == :condition(input) and result.clauses.size == 1 + condition.size
+fn missing(input: Size, condition: [Clause]) -> Ban {
+  claim result.source == :condition(input) and result.terms.size == 1 + condition.size
   claim every row: List<Value> {
     hits(row, result) == (matches(row, :absent(input)) and holds(condition, row))
   }
 
   Ban {
     source: :condition(input),
-    clauses: [Clause.absent(input)] + condition.map(parts => Clause.one_of(parts)),
+    terms: [Term.absent(input)] + condition.map(clause => Term.one_of(clause)),
   }
 }
 

@@ -35,10 +35,19 @@ pub fn unexplained_at(input: Size) -> Value {
 pub fn Value.is_set(self) -> Bool { @presence != :absent }
 pub fn Value.is_in(self, parts: [Int]) -> Bool { @presence == :known and parts.has(@part) }
 
-// A combination that can't occur. Each condition lists some parts of one input, and a case breaks
-// the rule if it has a value from every condition.
-pub data Rule { key id: Int, conditions: List<List<Int>>, reason: Text = "" }
-pub Rule is Json
+// The ids of some parts of one input, as in "Country is Canada or Germany". A case meets the clause
+// if it has a value from any of them. Rules and conditions are both made of clauses.
+pub type Clause = List<Int>
+
+// A combination that can't occur. A case breaks the rule if it meets every clause.
+pub data Rule { key id: Int, clauses: List<Clause>, reason: Text = "" }
+
+// Saved work keeps the name that the field had before there were conditions.
+pub Rule is Json { clauses as "conditions" }
+
+// When an input applies. The clauses are about other inputs, and the condition holds if a case
+// meets every one. So an input that has no clauses always applies.
+pub type Condition = List<Clause>
 
 // `unexplained` names the input's unknown ranges and gaps, as in "10 or more". They have no values.
 pub data Factor {
@@ -48,10 +57,6 @@ pub data Factor {
   unexplained: List<Text> = [],
   only_when: Condition = [],
 }
-
-// When an input applies. Each clause lists some parts of another input, and the condition holds if
-// a case has a value from every clause. So an input that has no clauses always applies.
-pub type Condition = List<List<Int>>
 
 pub type Model {
   pub readonly factors: List<Factor>,
@@ -97,15 +102,13 @@ pub spec fn is_renumbered(numbered: Factor, given: Factor) -> Bool {
 // Something that a case ought to try. It's a pair of values, or one value if both are the same.
 pub data Target { first: Value, second: Value }
 
-pub fn meets(row: [Value], condition: [Int]) -> Bool { row.any(value => value.is_in(condition)) }
+pub fn meets(row: [Value], clause: [Int]) -> Bool { row.any(value => value.is_in(clause)) }
 
-pub fn breaks(row: [Value], rule: Rule) -> Bool {
-  rule.conditions.all(condition => meets(row, condition))
-}
+pub fn breaks(row: [Value], rule: Rule) -> Bool { rule.clauses.all(clause => meets(row, clause)) }
 
 pub fn obeys(row: [Value], rules: [Rule]) -> Bool { rules.all(rule => not breaks(row, rule)) }
 
-pub fn holds(condition: [List<Int>], row: [Value]) -> Bool {
+pub fn holds(condition: [Clause], row: [Value]) -> Bool {
   condition.all(clause => meets(row, clause))
 }
 

@@ -2,7 +2,7 @@
 // Whatever proposes the cases needs no proof, since a row only gets in here if it's sound.
 import ./bans { Ban, Grounds, are_few, bans_behind, grounds_of }
 import ./model {
-  Factor, Model, Target, Value, could_follow, holds, is_complete, meets, obeys, tries,
+  Clause, Model, Target, Value, could_follow, holds, is_complete, meets, obeys, tries,
   unexplained_at,
 }
 import ./search { choices_for, find_row, is_impossible, rules_out }
@@ -207,8 +207,8 @@ pub proof fn no_explanation_allows_the_impossible(plan: Plan, entry: Entry, row:
 
   prove tries(vague, entry.target)
   prove plan.model.could_be_row(vague, open_inputs(plan.model, entry.target))
-  prove every parts: List<Int> {
-    if meets(vague, parts) { meets(row, parts) }
+  prove every clause: Clause {
+    if meets(vague, clause) { meets(row, clause) }
   }
 
   if entry.status is :impossible(because) and plan.model.allows(row) {
@@ -243,12 +243,12 @@ spec fn is_number_for(input: Size, value: Value, model: Model) -> Bool {
 }
 
 // The second rule, without the planner's own words: for every case and every rule, there's a
-// condition of the rule that nothing entered in the case is in.
+// clause of the rule that nothing entered in the case is in.
 pub proof fn no_case_asks_for_the_impossible(plan: Plan) {
   claim every case in plan.cases {
     every rule in plan.model.rules {
-      any condition in rule.conditions {
-        every value in case.values { value.presence == :absent or not condition.has(value.part) }
+      any clause in rule.clauses {
+        every value in case.values { value.presence == :absent or not clause.has(value.part) }
       }
     }
   }

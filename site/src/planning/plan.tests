@@ -1,4 +1,4 @@
-import ./model { Factor, Rule, absent_at }
+import ./model { Clause, Factor, Rule, absent_at }
 import ./samples { model_of, only_when, target_of }
 import ./search { usual_patience }
 
@@ -57,7 +57,7 @@ fn with_unexplained(model: Model, inputs: [Int]) -> Model {
 }
 
 test "a value names just the inputs whose numbers would have to be explained" {
-  rules: List<List<List<Int>>> = [[[0], [10]], [[0], [20]], [[1], [10], [31]]]
+  rules: List<List<Clause>> = [[[0], [10]], [[0], [20]], [[1], [10], [31]]]
   plan = Plan(with_unexplained(model_of([2, 1, 1, 2], rules), [1, 2, 3]), [], usual_patience)
   expect status_in(plan, 0, 0) == some(:unexplained([1, 2]))
   expect status_in(plan, 1, 31) == some(:unexplained([1]))

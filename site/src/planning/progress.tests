@@ -1,9 +1,9 @@
-import ./model { absent_at }
+import ./model { Clause, absent_at }
 import ./samples { model_of, only_when, target_of }
 import ./search { usual_patience }
 
 // With two inputs whose values all have a risk of 1, a value weighs 6 and a pair weighs 2.
-fn plan_of(rules: [List<List<Int>>], rows: [List<Int>]) -> Plan {
+fn plan_of(rules: [List<Clause>], rows: [List<Int>]) -> Plan {
   model = model_of([2, 2], rules)
   proposed = rows.map(row => row.map(part => target_of(model, part, part).first))
   Plan(model, proposed, usual_patience)

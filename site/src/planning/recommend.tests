@@ -65,7 +65,7 @@ test "after the cases that were run, each tries something new, and no less risk 
 
 test "a rule about a range holds at both of its ends" {
   sketch = InputSketch { extra_valid: 2, invalid: 3, risk: 0, joined: 0b1001, worries: 0 }
-  model = sketched(sketch, [sketch], [RuleSketch { conditions: [(0, 0b1001), (1, 0b1)] }])
+  model = sketched(sketch, [sketch], [RuleSketch { clauses: [(0, 0b1001), (1, 0b1)] }])
   expect model.factors[0].values.map(value => value.part) == [0, 0, 2, 3, 3]
   cases = recommend(model).cases.map(case => text_of(case.values))
   expect cases.sorted() == ["0+12", "0+13", "0+14", "1+12", "2+10", "2+11", "2+12", "3+12", "4+12"]

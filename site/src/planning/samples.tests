@@ -1,17 +1,17 @@
 // Small models for the planner's tests, and a way to list all of their rows.
-import ./model { Factor, Model, Rule, Target, Value, absent_at }
+import ./model { Clause, Factor, Model, Rule, Target, Value, absent_at }
 
 type Few = Int where 0 <= it <= 3
 
 // Bit `n` of `joined` makes value `n + 1` the other end of value `n`'s range, where it can be.
 pub data InputSketch { extra_valid: Few, invalid: Few, risk: Few, joined: u8, worries: u8 }
-pub data RuleSketch { conditions: List<(u8, u8)> }
+pub data RuleSketch { clauses: List<(u8, u8)> }
 
 // Value number `n` of input `i` belongs to the part `10 * i + n`.
-pub fn model_of(valid_counts: [Int], rules: [List<List<Int>>] = [], invalid: Int = 0) -> Model {
+pub fn model_of(valid_counts: [Int], rules: [List<Clause>] = [], invalid: Int = 0) -> Model {
   Model(
     List.filled_by(valid_counts.size, input => factor_of(input, valid_counts[input], invalid)),
-    List.filled_by(rules.size, id => Rule { id, conditions: rules[id] }),
+    List.filled_by(rules.size, id => Rule { id, clauses: rules[id] }),
   )
 }
 
@@ -28,14 +28,14 @@ pub fn sketched(first: InputSketch, others: [InputSketch], rules: [RuleSketch]) 
   inputs = [first] + others[..min(others.size, 4)]
   factors = List.filled_by(inputs.size, input => sketched_factor(input, inputs[input]))
   Model(factors, List.filled_by(min(rules.size, 8), id => {
-    drawn = rules[id].conditions
-    conditions = drawn[..min(drawn.size, 3)].map(((input, mask)) => {
+    drawn = rules[id].clauses
+    clauses = drawn[..min(drawn.size, 3)].map(((input, mask)) => {
       values = factors[input % factors.size].values
       low_ends = values.filter(value => value.text == "{value.part}")
       low_ends.map(value => value.part).filter(part => has_bit(mask, part % 10))
     })
 
-    Rule { id, conditions: if conditions.is_empty() { [[0], [10]] } else { conditions } }
+    Rule { id, clauses: if clauses.is_empty() { [[0], [10]] } else { clauses } }
   }))
 }
 
@@ -56,7 +56,7 @@ pub fn with_conditions(model: Model, clauses: [(u8, u8, u8)], ranks: u8) -> Mode
 }
 
 // The model, in which this input only applies when a row has one of the parts in each clause.
-pub fn only_when(model: Model, input: Size, clauses: [List<Int>]) -> Model {
+pub fn only_when(model: Model, input: Size, clauses: [Clause]) -> Model {
   var factors = model.factors
   factors[input].only_when = clauses
   Model(factors, model.rules)
@@ -120,7 +120,7 @@ pub fn allowed_rows(model: Model, rules: [Rule], unsure: [Int] = []) -> List<Lis
       .map(value => value.input)
     at_most =
       parts + unsure_inputs.flat_map(at => model.factors[at].values.map(value => value.part))
-    rules.all(rule => not has_some_of_each(parts, rule.conditions)) and row.all(value => {
+    rules.all(rule => not has_some_of_each(parts, rule.clauses)) and row.all(value => {
       clauses = model.factors[value.input].only_when
       if value.presence == :known {
         has_some_of_each(at_most, clauses)
@@ -131,8 +131,8 @@ pub fn allowed_rows(model: Model, rules: [Rule], unsure: [Int] = []) -> List<Lis
   })
 }
 
-fn has_some_of_each(parts: [Int], lists: [List<Int>]) -> Bool {
-  lists.all(list => list.any(part => parts.has(part)))
+fn has_some_of_each(parts: [Int], clauses: [Clause]) -> Bool {
+  clauses.all(clause => clause.any(part => parts.has(part)))
 }
 
 // Whether the row has both values, and no invalid value besides them.

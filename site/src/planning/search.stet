@@ -1,15 +1,15 @@
 // Finds a row that avoids the bans, or shows that there's none.
 //
 // The search takes the first choice for each input. If that row hits a ban, any good row has to
-// miss one of the ban's clauses, so it strikes out each clause in turn and looks again. Inputs that
+// miss one of the ban's terms, so it strikes out each term in turn and looks again. Inputs that
 // no ban mentions therefore cost nothing.
-import ./bans { Ban, Clause, are_few, are_narrow, avoids, hits, matches }
+import ./bans { Ban, Term, are_few, are_narrow, avoids, hits, matches }
 import ./model { Model, Target, Value, absent_at, tries, unexplained_at }
 
 // The problem is as hard as SAT, so a search gives up after this many steps.
 pub const usual_patience = 2000
 
-pub type Outcome = found(List<Value>) | impossible | gave_up
+pub type Finding = found(List<Value>) | impossible | gave_up
 
 // The values that are still open for each input, with the preferred one first.
 pub type Choices = List<List<Value>>
@@ -32,7 +32,7 @@ pub fn find_row(
   bans: [Ban],
   patience: Int,
   open: [Size] = [],
-) -> Outcome {
+) -> Finding {
   claim if result is :impossible { is_impossible(model, target, bans, open) }
   claim if result is :found(row) { model.could_be_row(row, open) and avoids(row, bans) }
   claim if result is :found(row) and model.has_target(target) { tries(row, target) }
@@ -92,7 +92,7 @@ fn suits(value: Value, input: Size, target: Target) -> Bool {
   value.is_valid or value == target.first
 }
 
-pub fn search(choices: Choices, bans: [Ban], edit steps_left: Int) -> Outcome {
+pub fn search(choices: Choices, bans: [Ban], edit steps_left: Int) -> Finding {
   claim if result is :found(row) { is_among(row, choices) and avoids(row, bans) }
   claim if result is :impossible {
     every row: List<Value> { not (is_among(row, choices) and avoids(row, bans)) }
@@ -118,60 +118,60 @@ pub fn search(choices: Choices, bans: [Ban], edit steps_left: Int) -> Outcome {
   if steps_left <= 0 { return :gave_up }
   steps_left -= 1
 
-  for at, clause in ban.clauses {
-    // Every good row meets all the clauses that have been tried so far.
+  for at, term in ban.terms {
+    // Every good row meets all the terms that have been tried so far.
     invariant every good: List<Value> {
       if is_among(good, choices) and avoids(good, bans) {
-        every tried in 0..at { matches(good, ban.clauses[tried]) }
+        every tried in 0..at { matches(good, ban.terms[tried]) }
       }
     }
 
     invariant if are_narrow(bans) { old steps_left - steps_left <= 1 + at * each_way }
 
-    proof striking_out_settles(choices, without(choices, clause), clause, ban, bans)
+    proof striking_out_settles(choices, without(choices, term), term, ban, bans)
     proof fewer_bans_take_fewer_steps(
-      in_play(without(choices, clause), bans),
+      in_play(without(choices, term), bans),
       in_play(choices, bans) - 1,
     )
-    outcome = search(without(choices, clause), bans, edit steps_left)
-    if outcome is not :impossible { return outcome }
+    finding = search(without(choices, term), bans, edit steps_left)
+    if finding is not :impossible { return finding }
   }
 
   :impossible
 }
 
-fn without(choices: Choices, clause: Clause) -> Choices {
+fn without(choices: Choices, term: Term) -> Choices {
   claim every row: List<Value> {
-    is_among(row, result) == (is_among(row, choices) and not matches(row, clause))
+    is_among(row, result) == (is_among(row, choices) and not matches(row, term))
   }
 
-  claim is_struck_out(result, choices, clause)
+  claim is_struck_out(result, choices, term)
 
-  choices.map(values => values.filter(value => not clause.has(value)))
+  choices.map(values => values.filter(value => not term.has(value)))
 }
 
-// Counts the ban's clauses that can be struck out without leaving an input with no value.
+// Counts the ban's terms that can be struck out without leaving an input with no value.
 fn ways_out(choices: Choices, ban: Ban) -> Int {
-  ban.clauses.count(clause => {
-    choices.all(values => values.any(value => not clause.has(value)))
+  ban.terms.count(term => {
+    choices.all(values => values.any(value => not term.has(value)))
   })
 }
 
-// The rest of this file bounds the search. Striking out one of a ban's clauses takes that ban
+// The rest of this file bounds the search. Striking out one of a ban's terms takes that ban
 // out of play, so the search goes no deeper than there are bans.
 
 // The number of bans that some row of these choices might still hit.
 spec fn in_play(choices: Choices, bans: [Ban]) -> Int { bans.count(ban => can_hit(choices, ban)) }
 
 spec fn can_hit(choices: Choices, ban: Ban) -> Bool {
-  every clause in ban.clauses {
-    any values in choices { matches(values, clause) }
+  every term in ban.terms {
+    any values in choices { matches(values, term) }
   }
 }
 
-spec fn is_struck_out(fewer: Choices, choices: Choices, clause: Clause) -> Bool {
+spec fn is_struck_out(fewer: Choices, choices: Choices, term: Term) -> Bool {
   fewer.size == choices.size and every at, values in fewer {
-    every value in values { choices[at].has(value) and not clause.has(value) }
+    every value in values { choices[at].has(value) and not term.has(value) }
   }
 }
 
@@ -181,15 +181,9 @@ spec fn most_steps(ban_count: Int) -> Int {
   if ban_count <= 0 { 0 } else { 1 + 3 * most_steps(ban_count - 1) }
 }
 
-proof fn striking_out_settles(
-  choices: Choices,
-  fewer: Choices,
-  clause: Clause,
-  ban: Ban,
-  bans: [Ban],
-) {
-  require is_struck_out(fewer, choices, clause)
-  require bans.has(ban) and ban.clauses.has(clause) and can_hit(choices, ban)
+proof fn striking_out_settles(choices: Choices, fewer: Choices, term: Term, ban: Ban, bans: [Ban]) {
+  require is_struck_out(fewer, choices, term)
+  require bans.has(ban) and ban.terms.has(term) and can_hit(choices, ban)
   claim in_play(fewer, bans) < in_play(choices, bans)
 
   // This ban leaves play, and no other comes back into it.

@@ -58,7 +58,7 @@ pub fn when_it_applies(input: Input, feature: Feature) -> Text {
 pub view AskCondition(feature: Feature, input: Input) {
   var chosen = feature.only_when(input.id).flat_map(clause => clause)
   var problem: Text? = none
-  live condition = feature.conditions_of(@chosen)
+  live clauses = feature.clauses_of(@chosen)
 
   fn save(parts: List<Int>) {
     if workspace.was_out_of_date() { return }
@@ -72,7 +72,7 @@ pub view AskCondition(feature: Feature, input: Input) {
   }
 
   fn save_picked() {
-    if @condition.is_empty() {
+    if @clauses.is_empty() {
       @problem = "Pick a value of another input, or say that it always applies."
     } else {
       save(copy @chosen)
@@ -92,10 +92,10 @@ pub view AskCondition(feature: Feature, input: Input) {
       chosen={edit @chosen}
       on.change={@problem = none}
     >
-      if @condition.is_empty() {
+      if @clauses.is_empty() {
         "Only when …"
       } else {
-        <strong>{feature.read_back(@condition)}</strong>
+        <strong>{feature.read_back(@clauses)}</strong>
       }
     </Picker>
     <Problem message={@problem}/>

@@ -13,11 +13,11 @@ pub view AskRules(feature: Feature) {
   var chosen = List<Int>()
   var reason = ""
   var problem: Text? = none
-  live conditions = feature.conditions_of(@chosen)
+  live clauses = feature.clauses_of(@chosen)
 
   fn add() {
     if workspace.was_out_of_date() { return }
-    if @conditions.size < 2 {
+    if @clauses.size < 2 {
       @problem = "A combination needs values from at least two inputs."
       return
     }
@@ -29,7 +29,7 @@ pub view AskRules(feature: Feature) {
 
   // A combination that's been picked and not added yet is added, and then she can see what follows.
   fn finish() {
-    if @conditions.is_empty() { conversation.settle(:rules) } else { add() }
+    if @clauses.is_empty() { conversation.settle(:rules) } else { add() }
   }
 
   <QuestionCard
@@ -41,8 +41,8 @@ pub view AskRules(feature: Feature) {
     <form class="builder" on.submit={add()}>
       <Picker inputs={feature.inputs} chosen={edit @chosen} on.change={@problem = none}>
         "It never happens that "
-        if not @conditions.is_empty() { <strong>{feature.describe(@conditions)}</strong> }
-        {match @conditions.size {
+        if not @clauses.is_empty() { <strong>{feature.describe(@clauses)}</strong> }
+        {match @clauses.size {
           0 => "…"
           1 => " and …"
           else => "."
@@ -66,7 +66,7 @@ pub view AskRules(feature: Feature) {
 view RuleList(feature: Feature) {
   <ul class="list rules" tabindex="-1">
     for rule in feature.rules {
-      sentence = feature.describe(rule.conditions)
+      sentence = feature.describe(rule.clauses)
       <li>
         <div><span>"Never: {sentence}"</span> <small>{rule.reason}</small></div>
         <button

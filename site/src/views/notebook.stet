@@ -138,6 +138,6 @@ view RuleNotes(feature: Feature) {
   </header>
   if feature.rules.is_empty() { <p class="muted">"Nothing is ruled out."</p> }
   for rule in feature.rules {
-    <p class="rule">{feature.describe(rule.conditions)} <small>{rule.reason}</small></p>
+    <p class="rule">{feature.describe(rule.clauses)} <small>{rule.reason}</small></p>
   }
 }
