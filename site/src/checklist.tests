@@ -35,20 +35,6 @@ test "a result whose case is gone is kept aside, and ticks nothing" {
   expect earlier_results(items, project).map(result => result.settings) == [first.result.settings]
 }
 
-test "a forecast counts the cases above the line, and any below it that were run" {
-  var project = Project { feature: checkout() }
-  plan = plan_of(project)
-  expect forecast(plan, items_of(plan, project), 0).percent == 0
-  expect forecast(plan, items_of(plan, project), 1000).left.is_empty()
-
-  // Six inputs make fifteen pairs.
-  last = items_of(plan, project).last_where(item => item.case.fault() is none) else panic("no case")
-  pass(edit project, last)
-  now = forecast(plan, items_of(plan, project), 0)
-  expect now.possible_pairs - now.pairs_left() == 15
-  expect now.values_left(true) == 17 - 6 and now.values_left(false) == 5
-}
-
 test "clearing a tick leaves nothing behind, unless there's a note" {
   var project = Project { feature: checkout() }
   result = checklist_of(project)[0].result
@@ -58,8 +44,6 @@ test "clearing a tick leaves nothing behind, unless there's a note" {
   project.record(result)
   expect project.results.is_empty()
 }
-
-expect [0, 59, 60, 135].map(duration_text) == ["0 min", "59 min", "1 h", "2 h 15 min"]
 
 test "a value that has become invalid doesn't keep its case at the top" {
   var project = Project { feature: checkout() }

@@ -1,7 +1,8 @@
 // Where each value and each pair stands, in words, given the results and the time that's left.
 import fields
-import ./checklist { Item, are_items_of, forecast, is_in_time, target_text, was_tried }
+import ./checklist { Item, are_items_of, target_text }
 import ./describing/feature { Feature }
+import ./forecast { forecast, is_in_time, was_tried }
 import ./planning/bans { Grounds }
 import ./planning/model { Model, tries }
 import ./planning/plan { Entry, Plan }
@@ -34,19 +35,19 @@ pub Line is fields.Fields
 
 pub fn Line.is_pair(self) -> Bool { @first != @second }
 
-pub fn lines_of(plan: Plan, items: [Item], budget: Int, feature: Feature) -> List<Line> {
+pub fn lines_of(plan: Plan, items: [Item], stop_after: Int, feature: Feature) -> List<Line> {
   claim result.size == plan.entries.size
   claim every at, entry in plan.entries { result[at].what == target_text(entry.target, plan.model) }
   claim if are_items_of(items, plan) {
     every at, entry in plan.entries {
-      is_true(result[at].standing, result[at].case_number, entry, items, budget)
+      is_true(result[at].standing, result[at].case_number, entry, items, stop_after)
     }
   }
 
   run = items.filter(item => item.is_run())
   plan.entries.map(entry => {
-    (standing, case_number) = standing_of(entry, run, budget)
-    proof standing_is_true(plan, items, budget, entry, standing, case_number)
+    (standing, case_number) = standing_of(entry, run, stop_after)
+    proof standing_is_true(plan, items, stop_after, entry, standing, case_number)
     Line {
       first: entry.target.first.index,
       second: entry.target.second.index,
@@ -66,21 +67,21 @@ spec fn is_true(
   number: Int?,
   entry: Entry,
   items: [Item],
-  budget: Int,
+  stop_after: Int,
 ) -> Bool {
   named = items.filter(item => number == item.number and tries(item.case.values, entry.target))
   match standing {
     :run => was_tried(entry.target, named)
-    :planned => is_in_time(entry.target, named, budget) and not was_tried(entry.target, items)
+    :planned => is_in_time(entry.target, named, stop_after) and not was_tried(entry.target, items)
     :out_of_time => not named.is_empty()
       and not was_tried(entry.target, items)
-      and not is_in_time(entry.target, items, budget)
+      and not is_in_time(entry.target, items, stop_after)
     :uncovered => number is none and entry.status is :uncovered | :unexplained(_)
     :impossible => number is none and entry.status is :impossible(_)
   }
 }
 
-fn standing_of(entry: Entry, run: [Item], budget: Int) -> (Standing, Int?) {
+fn standing_of(entry: Entry, run: [Item], stop_after: Int) -> (Standing, Int?) {
   match entry.status {
     :uncovered | :unexplained(_) => (:uncovered, none)
     :impossible(_) => (:impossible, none)
@@ -88,7 +89,7 @@ fn standing_of(entry: Entry, run: [Item], budget: Int) -> (Standing, Int?) {
         is some(item) {
       (:run, item.number)
     } else {
-      (if at < budget { :planned } else { :out_of_time }, at + 1)
+      (if at < stop_after { :planned } else { :out_of_time }, at + 1)
     }
   }
 }
@@ -129,21 +130,26 @@ fn grounds_text(grounds: Grounds, model: Model, feature: Feature) -> Text {
 proof fn standing_is_true(
   plan: Plan,
   items: [Item],
-  budget: Int,
+  stop_after: Int,
   entry: Entry,
   standing: Standing,
   number: Int?,
 ) {
   require plan.entries.has(entry)
-  require standing_of(entry, items.filter(item => item.is_run()), budget) == (standing, number)
-  claim if are_items_of(items, plan) { is_true(standing, number, entry, items, budget) }
+  require standing_of(entry, items.filter(item => item.is_run()), stop_after) == (standing, number)
+  claim if are_items_of(items, plan) { is_true(standing, number, entry, items, stop_after) }
 }
 
 // Pairs and the checklist agree: a line is out of time or uncovered exactly if the forecast has it.
-pub proof fn lines_agree_with_forecast(plan: Plan, items: [Item], budget: Int, feature: Feature) {
+pub proof fn lines_agree_with_forecast(
+  plan: Plan,
+  items: [Item],
+  stop_after: Int,
+  feature: Feature,
+) {
   require are_items_of(items, plan)
-  claim if lines_of(plan, items, budget, feature) returns lines {
-    if forecast(plan, items, budget) returns outlook {
+  claim if lines_of(plan, items, stop_after, feature) returns lines {
+    if forecast(plan, items, stop_after) returns outlook {
       every at, entry in plan.entries {
         (lines[at].standing is :out_of_time | :uncovered) == outlook.left.has(entry)
       }

@@ -1,7 +1,8 @@
 // Keeps a plan up to date with the open project. Planning runs in a worker, since a large feature
 // can take seconds.
 import worker
-import ./checklist { Item, budget_of, earlier_results, items_of }
+import ./checklist { Item, earlier_results, items_of }
+import ./forecast { stop_after_of }
 import ./planning/model { Model, Value }
 import ./planning/plan { Plan }
 import ./planning/recommend { recommend }
@@ -30,8 +31,8 @@ pub live items: List<Item> = if @plan is some(plan) and workspace.project is som
   []
 }
 
-pub live budget = if workspace.project is some(project) {
-  budget_of(project, @items, workspace.is_stopping_now)
+pub live stop_after = if workspace.project is some(project) {
+  stop_after_of(project, @items, workspace.is_stopping_now)
 } else {
   0
 }

@@ -4,6 +4,7 @@ import ./describing/feature { Feature, tell_lengths_apart }
 import ./describing/interview { excuse_older_work }
 import ./planning/model { Model, Value, absent_at }
 import ./planning/plan { is_sound }
+import ./timing { Minutes, Pace }
 
 pub table Outcome | label: Str {
   not_run         | "Not run"
@@ -65,9 +66,6 @@ pub fn Result.summary(self, feature: Feature) -> Text {
 
   "{@outcome.label}: {values.join(", ")}"
 }
-
-pub type Minutes = Int where 0 <= it <= 1_000_000, "Give a whole number of minutes."
-pub type Pace = Int where 1 <= it <= 1000, "Give a whole number of minutes, from 1 to 1000."
 
 pub data Project {
   feature: Feature,
@@ -342,11 +340,4 @@ pub fn Project.record(edit self, latest: Result) {
   at = @results.find_where(it => it.settings == latest.settings) else @results.size
   @results.retain(it => it.settings != latest.settings)
   if latest.outcome != :not_run or not latest.note.is_blank() { @results.insert(at, latest) }
-}
-
-// How many cases there's time for.
-pub fn Project.case_budget(self) -> Int {
-  claim result * @minutes_per_case <= @minutes < (result + 1) * @minutes_per_case
-
-  @minutes / @minutes_per_case
 }

@@ -1,8 +1,9 @@
 // The checklist as text to hand to someone else.
 import csv
-import ./checklist { Item, budget_of, check_again_text, earlier_results, expectation, value_text }
+import ./checklist { Item, check_again_text, earlier_results, expectation, value_text }
 import ./describing/feature { Feature }
 import ./describing/interview { loose_ends }
+import ./forecast { stop_after_of }
 import ./ledger { Line, Standing, lines_of }
 import ./planning/model { Value }
 import ./planning/plan { Plan }
@@ -15,9 +16,9 @@ const digits = ascii_set("0123456789")
 
 // For a ticket or a pull request. Like the page, it says what isn't tested as well as what is.
 pub fn markdown(project: Project, plan: Plan, items: [Item], is_stopping_now: Bool) -> Text {
-  budget = budget_of(project, items, is_stopping_now)
-  when = if is_stopping_now { "now" } else { stopping_point(items, budget) }
-  lines = lines_of(plan, items, budget, project.feature)
+  stop_after = stop_after_of(project, items, is_stopping_now)
+  when = if is_stopping_now { "now" } else { when_we_stop(items, stop_after) }
+  lines = lines_of(plan, items, stop_after, project.feature)
   Omissions { late, uncovered, impossible } = omissions(lines)
   earlier = earlier_results(items, project)
 
@@ -39,11 +40,11 @@ pub fn markdown(project: Project, plan: Plan, items: [Item], is_stopping_now: Bo
 }
 
 // Cases further down count too if they've been run, which "after case 2" alone would deny.
-fn stopping_point(items: [Item], budget: Int) -> Text {
-  later = items[budget..].count(item => item.is_run())
-  if later == 0 { return "after case {budget}" }
-  if items[..budget].all(item => item.is_run()) { return "now" }
-  "after case {budget}, counting {later.with_noun("later case", "later cases")} already run"
+fn when_we_stop(items: [Item], stop_after: Int) -> Text {
+  later = items[stop_after..].count(item => item.is_run())
+  if later == 0 { return "after case {stop_after}" }
+  if items[..stop_after].all(item => item.is_run()) { return "now" }
+  "after case {stop_after}, counting {later.with_noun("later case", "later cases")} already run"
 }
 
 // A condition that's lost is among the open questions.

@@ -1,6 +1,7 @@
-import ./checklist { budget_of, forecast, items_of }
+import ./checklist { items_of }
 import ./describing/example { part_id }
 import ./describing/feature { Feature }
+import ./forecast { forecast, stop_after_of }
 import ./helpers/features { add_choice, add_number }
 import ./helpers/projects { marked, plan_of }
 import ./helpers/steps { lines_under, subjects_of }
@@ -125,7 +126,7 @@ test "the report and the forecast leave out just what no case that counts would 
   expect subjects_of(lines_under("Impossible", text))
     == names_of(model.targets().filter(target => not possible.has(target)))
 
-  outlook = forecast(plan, items, budget_of(project, items, is_stopping_now))
+  outlook = forecast(plan, items, stop_after_of(project, items, is_stopping_now))
   alone = left.filter(target => target.first == target.second)
   expect outlook.pairs_left() == left.size - alone.size
   expect outlook.possible_pairs == possible.count(target => target.first != target.second)

@@ -7,7 +7,8 @@ import widgets/toasts
 import ./describing/feature { Feature }
 import ./describing/input { Input }
 import ./filling
-import ./project { Minutes, Pace, Project, Setting, upgraded }
+import ./project { Project, Setting, upgraded }
+import ./timing { Minutes, Pace }
 
 pub table Screen | label: Str {
   interview      | "Interview"

@@ -1,21 +1,22 @@
 // The cases to run, in order.
-import ../checklist { Item, earlier_results, forecast }
+import ../checklist { Item, earlier_results }
 import ../conversation
 import ../describing/feature { Feature }
 import ../describing/interview { loose_ends, open_questions }
 import ../filling { Blank, blanks_in }
+import ../forecast { forecast }
 import ../planner
 import ../planning/plan { Plan }
 import ../project { Project, Result }
 import ../workspace
-import ./case_card { CaseCard }
 import ./ask_blanks { AskBlank, BlanksNotice }
+import ./case_card { CaseCard }
 import ./consequences { UnusableValues }
 import ./stop_early { StopEarly }
 
 pub view ChecklistScreen(project: Project, plan: Plan) {
   live passed = planner.items.filter(item => item.outcome == :passed).map(item => item.case)
-  live outlook = forecast(plan, planner.items, planner.budget)
+  live outlook = forecast(plan, planner.items, planner.stop_after)
   live earlier = earlier_results(planner.items, project)
   live blanks = blanks_in(@earlier, planner.items, plan.model)
 

@@ -8,7 +8,7 @@ import ../workspace
 import ./pair_map { PairMap }
 
 pub view PairsScreen(project: Project, plan: Plan) {
-  live lines = lines_of(plan, planner.items, planner.budget, project.feature)
+  live lines = lines_of(plan, planner.items, planner.stop_after, project.feature)
   live pairs = @lines.filter(line => line.is_pair())
 
   <div class="pairs">

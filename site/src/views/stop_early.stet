@@ -1,24 +1,25 @@
 // What stays untested if the time runs out, or if she stops now.
-import ../checklist { Forecast, Item, duration_text, target_text }
+import ../checklist { Item, target_text }
+import ../forecast { Forecast }
 import ../planning/model { Model }
 import ../planning/plan { Entry }
-import ../project { Minutes, Project }
+import ../project { Project }
+import ../timing { Minutes, cases_that_fit, duration_text }
 import ../workspace { set_time }
 
 const most_listed = 8
 
 pub view StopEarly(project: Project, model: Model, items: [Item], forecast: Forecast) {
   pace = project.minutes_per_case
-  counted = forecast.counted
 
   // The slider gives the time as a number of cases, wherever those are on the list.
-  allowed = if workspace.is_stopping_now {
+  slider_position = if workspace.is_stopping_now {
     forecast.stop_after
   } else {
-    min(project.case_budget(), items.size)
+    min(cases_that_fit(project.minutes, pace), items.size)
   }
 
-  fn stop_after(count: Int) {
+  fn make_time_for(count: Int) {
     set_time(Minutes.of(count * project.minutes_per_case) else return, project.minutes_per_case)
   }
 
@@ -41,12 +42,12 @@ pub view StopEarly(project: Project, model: Model, items: [Item], forecast: Fore
         aria-label="Stop after case"
         min="0"
         max={items.size}
-        value={allowed}
-        on.input={stop_after(value)}
+        value={slider_position}
+        on.input={make_time_for(value)}
       />
       <div class="under-slider">
         <span id="stop-time">
-          "{counted} of {items.size.with_noun("case", "cases")}, {duration_text(counted * pace)}"
+          "{forecast.counted} of {items.size.with_noun("case", "cases")}, {duration_text(forecast.counted * pace)}"
         </span>
         <label class.unticked={not workspace.is_stopping_now}>
           <input
