@@ -2,7 +2,9 @@
 import ./planning/model { Model, Target, Value }
 import ./planning/plan { Case, Plan }
 import ./planning/progress { Gain, gains }
-import ./project { Outcome, Project, Result, are_settings_of, behavior_of, settings_of }
+import ./project { Project }
+import ./recording/results { Outcome, Result, behavior_of }
+import ./recording/settings { are_settings_of, settings_of }
 
 // `result` is what she recorded, and `outcome` is what that counts as now.
 pub data Item { number: Int, case: Case, gain: Gain, result: Result, outcome: Outcome }

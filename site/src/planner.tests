@@ -5,7 +5,9 @@ import ./describing/feature { Feature }
 import ./helpers/features { add_choice }
 import ./helpers/steps { cases, open_project, wait_for_plan }
 import ./planning/samples { allowed_rows }
-import ./project { Project, Result, settings_of }
+import ./project { Project }
+import ./recording/results { Result }
+import ./recording/settings { settings_of }
 
 with test_tabs
 

@@ -2,70 +2,11 @@
 import json { Json }
 import ./describing/feature { Feature, tell_lengths_apart }
 import ./describing/interview { excuse_older_work }
-import ./planning/model { Model, Value, absent_at }
-import ./planning/plan { is_sound }
+import ./planning/model { Model, Value }
+import ./recording/merging { may_stand_for, merged }
+import ./recording/results { Result, behavior_of }
+import ./recording/settings { Setting, in_steps_of, row_of }
 import ./timing { Minutes, Pace }
-
-pub table Outcome | label: Str {
-  not_run         | "Not run"
-  passed          | "Passed"
-  failed          | "Failed"
-}
-
-pub Outcome is Json
-
-// A result belongs to the values that were entered, and not to a place in the list. So however the
-// list changes, a tick never moves to a case that wasn't run. An input that doesn't apply has no
-// setting.
-pub data Setting { input: Int, text: Text, is_valid: Bool }
-pub Setting is Json
-
-pub data Result {
-  settings: List<Setting>,
-  outcome: Outcome = :not_run,
-  note: Text = "",
-  // What the case expected when it was marked. Older work lacks it until it's been `upgraded`.
-  behavior: Text? = none,
-  // Its invalid value was filled in after it was marked, so the mark is for a case that should
-  // work.
-  was_ordinary: Bool = false,
-  // A mark that was pressed later has a higher turn. Older work didn't say, so its marks share 0.
-  turn: Size = 0,
-}
-
-pub Result is Json
-
-// What a case expects besides working or being rejected, in her words. It has no input's name and
-// no value in it, so that only a rewording changes it.
-pub fn behavior_of(row: [Value]) -> Text {
-  if row.first_where(value => not value.is_valid) is some(fault) { return fault.behavior }
-  row.map(value => value.behavior).filter(text => not text.is_empty()).join("; ")
-}
-
-// `row` is the case as she saw it, and `recorded` is all the results so far.
-pub fn Result.mark(edit self, outcome: Outcome, row: [Value], recorded: [Result]) {
-  claim @outcome == outcome and @outcome_for(row) == outcome
-  claim @settings == old @settings and @note == old @note
-  claim outcome == :not_run or every other in recorded { @turn > other.turn }
-
-  (@outcome, @behavior) = (outcome, if outcome == :not_run { none } else { behavior_of(row) })
-  @was_ordinary = false
-  @turn = if outcome == :not_run { 0 } else { (recorded.map(it => it.turn).max() else 0) + 1 }
-}
-
-// The mark only counts while its case expects what it did.
-pub fn Result.outcome_for(self, row: [Value]) -> Outcome {
-  if @behavior == behavior_of(row) and not @was_ordinary { @outcome } else { :not_run }
-}
-
-// A value goes without a name if its input has been removed.
-pub fn Result.summary(self, feature: Feature) -> Text {
-  values = @settings.map(setting => {
-    feature.input(setting.input).map(input => "{input.name}: {setting.text}") else setting.text
-  })
-
-  "{@outcome.label}: {values.join(", ")}"
-}
 
 pub data Project {
   feature: Feature,
@@ -78,25 +19,6 @@ pub data Project {
 }
 
 pub Project is Json
-
-// The settings are of just this row: the inputs that it sets, with the same thing entered for each,
-// and the same word on whether that's valid.
-pub spec fn are_settings_of(settings: [Setting], row: [Value], model: Model) -> Bool {
-  entered = row.filter(value => value.is_set())
-  settings.size == entered.size and every at, setting in settings {
-    setting.input == model.factors[entered[at].input].id
-      and setting.text == entered[at].text
-      and setting.is_valid == entered[at].is_valid
-  }
-}
-
-pub fn settings_of(row: [Value], model: Model) -> List<Setting> {
-  claim if model.is_row(row) { are_settings_of(result, row, model) }
-
-  row.filter(value => value.is_set()).map(value => {
-    Setting { input: model.factors[value.input].id, text: value.text, is_valid: value.is_valid }
-  })
-}
 
 // Call this on whatever is read, since an earlier release may have saved it.
 pub fn upgraded(take project: Project) -> Project {
@@ -118,14 +40,6 @@ fn behavior_under(feature: Feature, settings: [Setting]) -> Text {
     behavior = feature.input(setting.input)?.behavior_at(setting.text) else ""
     Value { part: 0, text: setting.text, behavior, is_valid: setting.is_valid }
   }))
-}
-
-// The same settings, with each number written in the step that its input has now.
-pub fn in_steps_of(feature: Feature, settings: [Setting]) -> List<Setting> {
-  settings.map(setting => {
-    text = feature.input(setting.input)?.scale?.respelled(setting.text) else setting.text
-    Setting { ..setting, text }
-  })
 }
 
 // A new step changes no number, so each result is respelled to stay on its case.
@@ -177,35 +91,6 @@ spec fn has_mark_of(now: Result, was: Result, feature: Feature) -> Bool {
     and now.turn == was.turn
 }
 
-// A mark only gives way to one that was pressed later. If that isn't known, a Fail never does.
-pub spec fn may_stand_for(now: Result, was: Result) -> Bool {
-  match was.outcome {
-    :not_run => true
-    :passed => now.outcome != :not_run and now.turn >= was.turn
-    :failed => (now.outcome == :failed and now.turn >= was.turn)
-      or (now.outcome == :passed and now.turn > was.turn)
-  }
-}
-
-// Makes one result of two for the same case. The last mark stands, and whatever else the other
-// result says goes into the note.
-pub fn merged(first: Result, second: Result, heading: Str) -> Result {
-  claim may_stand_for(result, first) and may_stand_for(result, second)
-
-  if precedence(second) > precedence(first) { return with_aside(second, first, heading) }
-  with_aside(first, second, heading)
-}
-
-fn with_aside(shown: Result, other: Result, heading: Str) -> Result {
-  if other.outcome == shown.outcome and other.note.is_blank() { return shown }
-  aside = "{heading}: {other.outcome.label}. {other.note}".trim()
-  Result { ..shown, note: "{shown.note} ({aside})".trim() }
-}
-
-fn precedence(run: Result) -> (Bool, Int, Bool) {
-  (run.outcome != :not_run, run.turn, run.outcome == :failed)
-}
-
 // Call this after any change to the feature, with the model that it had before.
 pub fn Project.keep_results(edit self, before: Model) {
   claim identical(self, Project { ..old self, kept: @kept })
@@ -221,20 +106,12 @@ pub fn Project.keep_results(edit self, before: Model) {
 
 pub fn Project.keep_all_results(edit self) { @kept = @results.map(result => result.settings) }
 
-// Whether the model still allows the case that was run.
-pub fn Result.fits(self, model: Model) -> Bool {
-  row_of(@settings, model) is some(row) and is_sound(row, model)
-}
-
 // The marks that she has made, less those on cases to check again.
 pub fn Project.run_count(self) -> Int {
   model = @feature.model()
   @results.count(result => {
-    if row_of(result.settings, model) is some(row) and is_sound(row, model) {
-      result.outcome_for(row) != :not_run
-    } else {
-      result.outcome != :not_run
-    }
+    outcome = result.row_in(model).map(row => result.outcome_for(row)) else result.outcome
+    outcome != :not_run
   })
 }
 
@@ -246,76 +123,6 @@ pub fn Project.kept_rows(self) -> List<List<Value>> {
 
   model = @feature.model()
   @kept.filter_map(settings => row_of(settings, model))
-}
-
-fn row_of(settings: [Setting], model: Model) -> List<Value>? {
-  claim if result is some(row) { model.is_row(row) and are_settings_of(settings, row, model) }
-  claim if result is none and model.has_distinct_ids() {
-    every row: List<Value> {
-      not (model.is_row(row) and are_settings_of(settings, row, model))
-    }
-  }
-
-  var row = List<Value>(), used = 0
-  for at, factor in model.factors {
-    invariant row.size == at and used <= settings.size
-    invariant every done in 0..at { model.offers(done, row[done]) }
-    invariant are_settings_of(settings[..used], row, model)
-    invariant every other: List<Value> {
-      if model.has_distinct_ids()
-          and model.is_row(other)
-          and are_settings_of(settings, other, model) {
-        used == other[..at].count(value => value.is_set())
-      }
-    }
-
-    prove every other: List<Value> {
-      if model.has_distinct_ids()
-          and model.is_row(other)
-          and are_settings_of(settings, other, model)
-          and used == other[..at].count(value => value.is_set()) {
-        is_next(settings.get(used), other[at], factor.id)
-      }
-    } by {
-      next_setting(settings, other, model, at)
-    }
-
-    if settings.get(used) is some(setting) and setting.input == factor.id {
-      row.push(try factor.values.first_where(value => {
-        value.text == setting.text and value.is_valid == setting.is_valid
-      }))
-
-      used += 1
-    } else if factor.only_when.is_empty() {
-      return none
-    } else {
-      row.push(absent_at(at))
-    }
-  }
-
-  if used == settings.size { row } else { none }
-}
-
-// The setting is for the input with this id exactly if the value is set, and then it's that value.
-spec fn is_next(setting: Setting?, value: Value, id: Int) -> Bool {
-  if value.is_set() {
-    setting == Setting { input: id, text: value.text, is_valid: value.is_valid }
-  } else {
-    setting?.input != id
-  }
-}
-
-proof fn next_setting(settings: [Setting], row: [Value], model: Model, at: Size) {
-  require model.has_distinct_ids() and model.is_row(row) and are_settings_of(settings, row, model)
-  require at < row.size
-  claim is_next(
-    settings.get(row[..at].count(value => value.is_set())),
-    row[at],
-    model.factors[at].id,
-  )
-
-  after = row[at + 1..].filter(value => value.is_set())
-  prove every value in after { at < value.input < row.size }
 }
 
 pub fn Project.result_of(self, settings: [Setting]) -> Result {

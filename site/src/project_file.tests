@@ -6,7 +6,8 @@ import ./describing/part { Verdict }
 import ./describing/ranges { Span }
 import ./helpers/features { id_of, pay_with_code }
 import ./planning/model { Rule }
-import ./project { Result, Setting }
+import ./recording/results { Result }
+import ./recording/settings { Setting }
 
 test "a saved project reads back" {
   project = Project { feature: checkout(), minutes: 45 }

@@ -9,7 +9,7 @@ import ./planning/model { Target, Value }
 import ./planning/samples {
   InputSketch, RuleSketch, allowed_rows, has_cleanly, picked_rows, sketched, with_conditions,
 }
-import ./project { Outcome, Result }
+import ./recording/results { Outcome, Result }
 
 // The rule leaves two cases, and the worry puts the one with "=1+1" first.
 fn small_project() -> Project {

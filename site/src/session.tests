@@ -8,14 +8,16 @@ import ./describing/input { Input }
 import ./describing/interview { loose_ends, open_questions }
 import ./describing/part { Verdict }
 import ./describing/ranges { Span }
-import ./filling { blanks_in, fill_in }
 import ./helpers/projects { checklist_of, marked, plan_of }
 import ./ledger { lines_of }
 import ./planning/model { Clause, Rule, Target, Value }
 import ./planning/plan { Plan }
 import ./planning/samples { allowed_rows, has_cleanly }
-import ./project { Outcome, Project, Setting }
+import ./project { Project }
 import ./project_file { read_project }
+import ./recording/filling { blanks_in, fill_in }
+import ./recording/results { Outcome }
+import ./recording/settings { Setting }
 
 // With so few of each, one step often meets what another made. Two of the words can be numbers.
 table Word | text: Str {

@@ -6,8 +6,9 @@ import extra/undo
 import widgets/toasts
 import ./describing/feature { Feature }
 import ./describing/input { Input }
-import ./filling
-import ./project { Project, Setting, upgraded }
+import ./project { Project, upgraded }
+import ./recording/filling
+import ./recording/settings { Setting }
 import ./timing { Minutes, Pace }
 
 pub table Screen | label: Str {

@@ -2,7 +2,8 @@
 import ../checklist { Item, items_of }
 import ../planning/plan { Plan }
 import ../planning/recommend { recommend }
-import ../project { Outcome, Project, Result }
+import ../project { Project }
+import ../recording/results { Outcome, Result }
 
 pub fn plan_of(project: Project) -> Plan { recommend(project.feature.model(), project.kept_rows()) }
 

@@ -1,6 +1,6 @@
 // The checklist's questions about what an input was in the earlier results that are missing it.
-import ../filling { Blank }
-import ../project { Setting }
+import ../recording/filling { Blank }
+import ../recording/settings { Setting }
 import ../workspace
 
 pub view BlanksNotice(blanks: [Blank], on.click) {

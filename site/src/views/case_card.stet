@@ -4,7 +4,8 @@ import ../checklist { Item, check_again_text, expectation, target_text }
 import ../planning/model { Model }
 import ../planning/plan { Case }
 import ../planning/progress { Gain, suspects }
-import ../project { Outcome, Result, in_steps_of }
+import ../recording/results { Outcome, Result }
+import ../recording/settings { in_steps_of }
 import ../workspace
 
 const most_suspects = 4

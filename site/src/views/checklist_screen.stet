@@ -3,11 +3,12 @@ import ../checklist { Item, earlier_results }
 import ../conversation
 import ../describing/feature { Feature }
 import ../describing/interview { loose_ends, open_questions }
-import ../filling { Blank, blanks_in }
 import ../forecast { forecast }
 import ../planner
 import ../planning/plan { Plan }
-import ../project { Project, Result }
+import ../project { Project }
+import ../recording/filling { Blank, blanks_in }
+import ../recording/results { Result }
 import ../workspace
 import ./ask_blanks { AskBlank, BlanksNotice }
 import ./case_card { CaseCard }

@@ -1,11 +1,11 @@
 import json
-import ./checklist { check_again_text, earlier_results }
-import ./describing/example { checkout, part_id }
-import ./describing/ranges { Span }
-import ./helpers/features { add_choice, apply_only, id_of, plain_pay }
-import ./helpers/projects { checklist_of, marked }
-import ./project { Outcome }
-import ./project_file { read_project }
+import ../checklist { check_again_text, earlier_results }
+import ../describing/example { checkout, part_id }
+import ../describing/ranges { Span }
+import ../helpers/features { add_choice, apply_only, id_of, plain_pay }
+import ../helpers/projects { checklist_of, marked }
+import ../project_file { read_project }
+import ./results { Outcome }
 
 fn texts_of(result: Result) -> Text { result.settings.map(setting => setting.text).join(" ") }
 

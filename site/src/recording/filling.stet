@@ -1,8 +1,11 @@
 // Says what an input was in the results that were recorded without it.
-import ./checklist { Item }
-import ./describing/feature { Feature }
-import ./planning/model { Factor, Model, holds }
-import ./project { Project, Result, Setting, may_stand_for, merged }
+import ../checklist { Item }
+import ../describing/feature { Feature }
+import ../planning/model { Factor, Model, holds }
+import ../project { Project }
+import ./merging { may_stand_for, merged }
+import ./results { Result }
+import ./settings { Setting }
 
 // An input that the cases set, and how many earlier results are missing it.
 pub data Blank { factor: Factor, count: Int }
