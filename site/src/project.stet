@@ -3,7 +3,7 @@ import json { Json }
 import ./describing/feature { Feature, tell_lengths_apart }
 import ./describing/interview { excuse_older_work }
 import ./planning/model { Model, Value }
-import ./recording/merging { may_stand_for, merged }
+import ./recording/merging { Rewritten, has_mark_of, may_stand_for, one_per_case }
 import ./recording/results { Result, behavior_of }
 import ./recording/settings { Setting, in_steps_of, row_of }
 import ./timing { Minutes, Pace }
@@ -55,40 +55,20 @@ pub fn Project.follow_steps(edit self) {
   }
 
   claim every now in @results {
-    any was in old @results { has_mark_of(now, was, @feature) }
+    any was in old @results {
+      now.settings == in_steps_of(@feature, was.settings)
+        and has_mark_of(now, was)
+        and now.was_ordinary == was.was_ordinary
+    }
   }
+
+  respelled = @results.map(was => {
+    settings = in_steps_of(@feature, was.settings)
+    Rewritten { has_moved: settings != was.settings, result: Result { ..was, settings } }
+  })
 
   // Older work, or a tab that was asleep, can leave two results for one case in different steps.
-  var by_case = Map<List<Setting>, Result>()
-  for at, result in @results {
-    invariant every was in @results[..at] {
-      by_case.get(in_steps_of(@feature, was.settings)) is some(now) and may_stand_for(now, was)
-    }
-
-    invariant every settings, now in by_case {
-      now.settings == settings and any was in @results { has_mark_of(now, was, @feature) }
-    }
-
-    moved = Result { ..result, settings: in_steps_of(@feature, result.settings) }
-    by_case[moved.settings] = match by_case.get(moved.settings) {
-      none => moved
-      some(other) => if moved == result {
-        merged(moved, other, "In another step")
-      } else {
-        merged(other, moved, "In another step")
-      }
-    }
-  }
-
-  @results = by_case.values()
-}
-
-spec fn has_mark_of(now: Result, was: Result, feature: Feature) -> Bool {
-  now.settings == in_steps_of(feature, was.settings)
-    and now.outcome == was.outcome
-    and now.behavior == was.behavior
-    and now.was_ordinary == was.was_ordinary
-    and now.turn == was.turn
+  @results = one_per_case(respelled, :new_step)
 }
 
 // Call this after any change to the feature, with the model that it had before.

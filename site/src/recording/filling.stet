@@ -3,7 +3,7 @@ import ../checklist { Item }
 import ../describing/feature { Feature }
 import ../planning/model { Factor, Model, holds }
 import ../project { Project }
-import ./merging { may_stand_for, merged }
+import ./merging { Rewritten, has_mark_of, may_stand_for, one_per_case }
 import ./results { Result }
 import ./settings { Setting }
 
@@ -53,10 +53,13 @@ pub fn fill_in(edit project: Project, picked: Setting) -> Int {
     }
   }
 
-  // No case gets a mark that was made on other values or for other behavior.
+  // No case gets a mark that was made on other values or for other behavior. Nor does a mark count
+  // for an error case that this has made.
   claim every now in project.results {
     any was in old project.results {
-      has_values_of(now.settings, was, picked, project.feature) and has_mark_of(now, was)
+      has_values_of(now.settings, was, picked, project.feature)
+        and has_mark_of(now, was)
+        and now.was_ordinary == (was.was_ordinary or has_gained_a_fault(now, was))
     }
   }
 
@@ -68,31 +71,23 @@ pub fn fill_in(edit project: Project, picked: Setting) -> Int {
   }
 
   model = project.feature.model()
-  var by_case = Map<List<Setting>, Result>(), back = 0
-  for at, was in project.results {
-    invariant back >= 0
-    invariant every done in project.results[..at] {
-      any settings, kept in by_case {
-        has_values_of(settings, done, picked, project.feature) and may_stand_for(kept, done)
-      }
+  rewritten = project.results.map(was => {
+    has_moved = is_missing(was, picked.input, model)
+    Rewritten {
+      result: if has_moved { filled(was, picked, project.feature) } else { was },
+      has_moved,
     }
+  })
 
-    invariant every settings, kept in by_case {
-      kept.settings == settings and any done in project.results {
-        has_values_of(settings, done, picked, project.feature) and has_mark_of(kept, done)
-      }
-    }
-
-    is_filled = is_missing(was, picked.input, model)
-    now = if is_filled { filled(was, picked, project.feature) } else { was }
-    if is_filled and now.fits(model) { back += 1 }
-    by_case[now.settings] = match by_case.get(now.settings) {
-      none => now
-      some(other) => if is_filled { joined(other, now) } else { joined(now, other) }
-    }
+  prove every at, was in project.results {
+    now = rewritten[at].result
+    has_values_of(now.settings, was, picked, project.feature)
+      and has_mark_of(now, was)
+      and now.was_ordinary == (was.was_ordinary or has_gained_a_fault(now, was))
   }
 
-  project.results = by_case.values()
+  back = rewritten.count(it => it.has_moved and it.result.fits(model))
+  project.results = one_per_case(rewritten, :filling_in)
   if back > 0 { project.keep_all_results() }
   back
 }
@@ -109,14 +104,8 @@ spec fn is_one_more(settings: [Setting], before: [Setting], picked: Setting) -> 
   any at in 0..=before.size { settings == before[..at] + [picked] + before[at..] }
 }
 
-// If it has gained an invalid value, its mark doesn't count for the error case.
-spec fn has_mark_of(now: Result, was: Result) -> Bool {
-  now.outcome == was.outcome
-    and now.behavior == was.behavior
-    and now.turn == was.turn
-    and now.was_ordinary
-      == (was.was_ordinary
-        or any setting in now.settings { not setting.is_valid and not was.settings.has(setting) })
+spec fn has_gained_a_fault(now: Result, was: Result) -> Bool {
+  any setting in now.settings { not setting.is_valid and not was.settings.has(setting) }
 }
 
 // Settings are in the inputs' order, as a case's values are.
@@ -127,13 +116,4 @@ fn filled(run: Result, picked: Setting, feature: Feature) -> Result {
   var settings = run.settings
   settings.insert(at, picked)
   Result { ..run, settings, was_ordinary: run.was_ordinary or not picked.is_valid }
-}
-
-// The case that a result is filled in to has a mark or a note of its own.
-fn joined(own: Result, filled_in: Result) -> Result {
-  if own.outcome != :not_run { return merged(own, filled_in, "Earlier result") }
-  Result {
-    ..filled_in,
-    note: [filled_in.note, own.note].filter(note => not note.is_blank()).join("; "),
-  }
 }
