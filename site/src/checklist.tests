@@ -1,8 +1,6 @@
-import ./describing/amounts { Scale }
 import ./describing/example { checkout, part_id }
 import ./helpers/features { pay }
 import ./helpers/projects { checklist_of, marked, plan_of }
-import ./project { upgraded }
 
 fn texts_of(item: Item) -> List<Text> { item.case.values.map(value => value.text) }
 
@@ -55,44 +53,6 @@ test "a value that has become invalid doesn't keep its case at the top" {
   project.feature.add_options(project.feature.inputs[1].id, [country], :rejected)
   project.keep_results(plan.model)
   expect project.kept.size == 1 and project.kept_rows().is_empty()
-}
-
-test "an older mark that was off the list comes back for the behavior that was saved with it" {
-  var project = Project { feature: checkout() }
-  first = checklist_of(project)[0]
-  project.record(Result { ..first.result, outcome: :passed })
-  total = copy project.feature.inputs[0]
-  free = copy total.ranges.all[3]
-  project.feature.rescale(total.id, Scale { places: 2, unit: "€" })
-  project = upgraded(project)
-
-  behavior = each("shipping is free", "shipping is doubled")
-  project.feature.rescale(total.id, Scale { places: 2, unit: "$" })
-  project.feature.put_range(total.id, free.part.id, free.span, behavior, :accepted)
-  project.keep_all_results()
-  back = checklist_of(project)[0]
-  expect back.result.outcome == :passed and back.is_run() == (behavior == "shipping is free")
-}
-
-test "results for one case in two steps become one, with the last mark or else the Fail" {
-  var project = Project { feature: checkout() }
-  first = checklist_of(project)[0].result
-  var finer = Result { ..first, outcome: :failed, note: "Slow" }
-  finer.settings[0].text = "$50.000"
-  var shown = Result { ..first, outcome: :passed }
-
-  // In older work, both have turn 0.
-  (shown.turn, finer.turn) = each((0, 0), (1, 0), (2, 1), (1, 2))
-  project.results = if each(true, false) { [shown, finer] } else { [finer, shown] }
-  project = upgraded(project)
-  item = checklist_of(project)[0]
-  expect project.results.size == 1
-  expect (item.outcome, item.result.note)
-    == if shown.turn > finer.turn {
-      (:passed, "(In another step: Failed. Slow)")
-    } else {
-      (:failed, "Slow (In another step: Passed.)")
-    }
 }
 
 test "saying that unknown numbers can't be entered doesn't reorder the list" {

@@ -1,10 +1,9 @@
 // A feature, together with how its testing is going. This is what gets saved.
 import json { Json }
-import ./describing/feature { Feature, tell_lengths_apart }
-import ./describing/interview { excuse_older_work }
+import ./describing/feature { Feature }
 import ./planning/model { Model, Value }
 import ./recording/merging { Rewritten, has_mark_of, may_stand_for, one_per_case }
-import ./recording/results { Result, behavior_of }
+import ./recording/results { Result }
 import ./recording/settings { Setting, in_steps_of, row_of }
 import ./timing { Minutes, Pace }
 
@@ -19,28 +18,6 @@ pub data Project {
 }
 
 pub Project is Json
-
-// Call this on whatever is read, since an earlier release may have saved it.
-pub fn upgraded(take project: Project) -> Project {
-  for edit result in project.results {
-    if result.outcome != :not_run and result.behavior is none {
-      result.behavior = behavior_under(project.feature, result.settings)
-    }
-  }
-
-  project.follow_steps()
-  tell_lengths_apart(edit project.feature)
-  excuse_older_work(edit project.feature)
-  project
-}
-
-// What these answers expect of a case, even if it's not on their list.
-fn behavior_under(feature: Feature, settings: [Setting]) -> Text {
-  behavior_of(settings.map(setting => {
-    behavior = feature.input(setting.input)?.behavior_at(setting.text) else ""
-    Value { part: 0, text: setting.text, behavior, is_valid: setting.is_valid }
-  }))
-}
 
 // A new step changes no number, so each result is respelled to stay on its case.
 pub fn Project.follow_steps(edit self) {

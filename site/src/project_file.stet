@@ -4,8 +4,9 @@ import ./describing/conditions { loop_from }
 import ./describing/feature { Feature }
 import ./describing/input { Input }
 import ./describing/part { Part }
+import ./older_work { upgraded }
 import ./planning/model { Clause }
-import ./project { Project, upgraded }
+import ./project { Project }
 
 // Nobody gets this far by hand, and it leaves room to count on.
 const most_counted = 1_000_000_000

@@ -1,9 +1,6 @@
 import json { Json }
-import ./describing/amounts { Amount, Scale, endless }
 import ./describing/conditions { Conditions }
 import ./describing/example { checkout, part_id }
-import ./describing/part { Verdict }
-import ./describing/ranges { Span }
 import ./helpers/features { id_of, pay_with_code }
 import ./planning/model { Rule }
 import ./recording/results { Result }
@@ -92,56 +89,4 @@ test "a file that has one case twice is refused" {
 test "a file is refused if no mark could come after one of its own" {
   results: List<Result> = [Result { settings: [], outcome: :passed, turn: 1 << 56 }]
   expect read_project(json.encode(Project { feature: checkout(), results })) is none
-}
-
-// A file with one number, as it was saved before an input said whether it's a length.
-fn older_file(unit: Str, ranges: [(Amount, Amount, Verdict)]) -> Text {
-  var feature = Feature("Sign-up")
-  id = feature.add_input("Password", :number)
-  feature.rescale(id, Scale { unit }) catch _ { panic("it has no ranges yet") }
-  for (low, high, verdict) in ranges {
-    feature.put_range(id, none, Span { low, high }, "", verdict) catch _ { panic("they overlap") }
-  }
-
-  json.encode(Project { feature }).replace(`,"is_length":false`, "")
-}
-
-fn ranges_and_gaps(file: Str) -> Text {
-  input = copy (read_project(file)?.feature.inputs[0] else panic("it isn't read"))
-  (input.parts().map(it => it.label) + input.gaps().map(gap => "{input.describe(gap)}?")).join(", ")
-}
-
-test "a length in older work loses its negative numbers" {
-  expect ranges_and_gaps(older_file("characters", [
-    (-endless, -1, :unreachable),
-    (8, endless, :accepted),
-  ])) == "8 characters or more, 0 to 7 characters?"
-  expect ranges_and_gaps(older_file("characters", [(-endless, 8, :accepted)]))
-    == "0 to 8 characters, 9 characters or more?"
-}
-
-test "no other number is taken for a length" {
-  expect ranges_and_gaps(older_file("kg", [(-endless, -1, :unreachable)]))
-    == "-1 kg or less, 0 kg or more?"
-  expect ranges_and_gaps(older_file("characters", [(-5, endless, :accepted)]))
-    == "-5 characters or more, -6 characters or less?"
-}
-
-test "a note in one step is set apart from a mark in another" {
-  var feature = Feature("Parcel")
-  id = feature.add_input("Weight", :number)
-  feature.put_range(id, none, Span { low: 1, high: 9 }, "", :accepted)
-  whole = Setting { input: id, text: "1", is_valid: true }
-  results: List<Result> = [
-    Result { settings: [whole], note: "ask first" },
-    Result { settings: [Setting { ..whole, text: "1.0" }], outcome: :failed, note: "slow" },
-  ]
-  expect read_project(json.encode(Project { feature, results }))?.results == [
-    Result {
-      settings: [whole],
-      outcome: :failed,
-      note: "slow (In another step: Not run. ask first)",
-      behavior: "",
-    },
-  ]
 }

@@ -6,7 +6,8 @@ import extra/undo
 import widgets/toasts
 import ./describing/feature { Feature }
 import ./describing/input { Input }
-import ./project { Project, upgraded }
+import ./older_work { upgraded }
+import ./project { Project }
 import ./recording/filling
 import ./recording/settings { Setting }
 import ./timing { Minutes, Pace }

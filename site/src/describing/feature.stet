@@ -137,36 +137,9 @@ pub fn Feature.add_input(edit self, name: Str, kind: Kind) -> Int {
   id
 }
 
-// Older work saved a length as a plain number in characters, which could have ranges below 0. One
-// that accepts a negative boundary isn't a length.
-pub fn tell_lengths_apart(edit feature: Feature) {
-  settled = copy feature.settled
-  for input in feature.inputs.filter(input => input.is_length is none) {
-    accepted = input.ranges.all.filter(range => range.part.verdict == :accepted)
-    is_length = input.scale?.unit == "characters"
-      and accepted.all(range => range.span.boundaries().all(end => end >= 0))
-
-    feature.set_is_length(input.id, is_length)
-    for range in input.ranges.all {
-      if is_length and range.span.low < 0 { start_at_zero(edit feature, input.id, range) }
-    }
-  }
-
-  // No rule has changed for any length that could be entered, so there's nothing to ask again.
-  feature.settled = settled
-}
-
-fn Feature.set_is_length(edit self, input_id: Int, is_length: Bool) {
+pub fn Feature.set_is_length(edit self, input_id: Int, is_length: Bool) {
   at = @position_of(input_id) else return
   @inputs[at].is_length = is_length
-}
-
-fn start_at_zero(edit feature: Feature, input_id: Int, range: Range) {
-  if range.span.high < 0 { return feature.remove_part(range.part.id) }
-  span = Span { ..range.span, low: 0 }
-  feature.put_range(input_id, range.part.id, span, range.part.name, range.part.verdict) catch _ {
-    panic("it has only shrunk")
-  }
 }
 
 pub fn Feature.rename_input(edit self, input_id: Int, name: Str) {

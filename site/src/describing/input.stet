@@ -3,7 +3,7 @@ import json { Json }
 import ../planning/model { Value }
 import ./amounts { Amount, Scale, endless }
 import ./part { Part, Verdict }
-import ./ranges { Range, Ranges, Span }
+import ./ranges { Ranges, Span }
 
 pub table Stakes | label: Str | risk: Int {
   low            | "Low"      | 1
@@ -24,7 +24,7 @@ pub data Input {
   scale: Scale? = none,
   ranges: Ranges = Ranges(),
   options: List<Part> = [],
-  // Older work doesn't say, until it's been through `tell_lengths_apart`.
+  // Older work doesn't say, until it's been `upgraded`.
   is_length: Bool? = none,
 }
 

@@ -66,15 +66,6 @@ fn unsettled(topics: [Topic], feature: Feature) -> List<Question> {
   topics.filter(topic => not feature.settled.has(topic)).map(topic => Question.about(topic))
 }
 
-// Older work was never asked about conditions. If it was finished, it stays so.
-pub fn excuse_older_work(edit feature: Feature) {
-  if feature.predates_conditions and open_questions(feature) == [:about(:conditions)] {
-    feature.settle(:conditions)
-  }
-
-  feature.predates_conditions = false
-}
-
 // A question that the person went back to comes first, for as long as it still makes sense.
 pub fn next_question(feature: Feature, revisited: Question?) -> Question? {
   // The interview never ends while some number hasn't been described.

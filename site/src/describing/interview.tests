@@ -89,12 +89,3 @@ test "a lost condition is asked about, and what depends on its input is a loose 
     "Code depends on Card brand, which no case sets, so it's left out too.",
   ]
 }
-
-test "older work is asked about conditions, unless it was finished" {
-  var feature = checkout()
-  (is_older, is_finished) = (each(true, false), each(true, false))
-  feature.settled.retain(topic => topic != :conditions and (is_finished or topic != :risks))
-  feature.predates_conditions = is_older
-  excuse_older_work(edit feature)
-  expect open_questions(feature).has(:about(:conditions)) != (is_older and is_finished)
-}
