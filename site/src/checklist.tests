@@ -1,4 +1,5 @@
 import ./describing/example { checkout, part_id }
+import ./describing/modeling { model_for }
 import ./helpers/features { pay }
 import ./helpers/projects { checklist_of, marked, plan_of }
 
@@ -63,14 +64,14 @@ test "saying that unknown numbers can't be entered doesn't reorder the list" {
   unknown = total.ranges.all[4]
   project.feature.put_range(total.id, unknown.part.id, unknown.span, "", :unreachable)
   project.keep_results(plan.model)
-  expect project.feature.model() != plan.model and plan_of(project).cases == plan.cases
+  expect model_for(project.feature) != plan.model and plan_of(project).cases == plan.cases
 }
 
 test "a result stays on the case that sets the same inputs, whichever others don't apply or are left out" {
   var project = Project { feature: pay() }
   for item in checklist_of(project) { pass(edit project, item) }
 
-  before = project.feature.model()
+  before = model_for(project.feature)
   if each(true, false) {
     project.feature.remove_part(part_id(project.feature, "Card"))
   } else {

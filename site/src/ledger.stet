@@ -2,6 +2,7 @@
 import fields
 import ./checklist { Item, are_items_of, target_text }
 import ./describing/feature { Feature }
+import ./describing/sentences { describe, read_back }
 import ./forecast { forecast, is_in_time, was_tried }
 import ./planning/bans { Grounds }
 import ./planning/model { Model, tries }
@@ -111,9 +112,9 @@ fn reason_for(entry: Entry, case_number: Int?, model: Model, feature: Feature) -
 }
 
 fn grounds_text(grounds: Grounds, model: Model, feature: Feature) -> Text {
-  rules = grounds.rules.map(rule => "Never: {feature.describe(rule.clauses)}.")
+  rules = grounds.rules.map(rule => "Never: {describe(rule.clauses, feature)}.")
   conditions = grounds.conditions.map(input => {
-    "{model.factors[input].name}: {feature.read_back(model.factors[input].only_when)}."
+    "{model.factors[input].name}: {read_back(model.factors[input].only_when, feature)}."
   })
 
   stated = (rules + conditions).join(" ")

@@ -2,6 +2,7 @@
 // can take seconds.
 import worker
 import ./checklist { Item, earlier_results, items_of }
+import ./describing/modeling { model_for }
 import ./forecast { stop_after_of }
 import ./planning/model { Model, Value }
 import ./planning/plan { Plan }
@@ -16,7 +17,7 @@ var latest: Plan? = none
 live request: Request? = workspace.project.map(project => {
   Request {
     project_id: workspace.open_id,
-    model: project.feature.model(),
+    model: model_for(project.feature),
     kept: project.kept_rows(),
   }
 })

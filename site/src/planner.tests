@@ -2,6 +2,7 @@ import random
 import test_tabs { css }
 import ./describing/example { part_id }
 import ./describing/feature { Feature }
+import ./describing/modeling { model_for }
 import ./helpers/features { add_choice }
 import ./helpers/steps { cases, open_project, wait_for_plan }
 import ./planning/samples { allowed_rows }
@@ -27,7 +28,7 @@ test "whatever was run is on the list and counts, for as long as the answers all
   seed = u64(each(1..=8))
   var rng = random.new(seed)
   var project = Project { feature: export_feature() }
-  model = project.feature.model()
+  model = model_for(project.feature)
   rows = allowed_rows(model, [])
   var run = Set<List<Text>>()
   for _ in 0..seed {

@@ -1,6 +1,7 @@
 // A feature, together with how its testing is going. This is what gets saved.
 import json { Json }
 import ./describing/feature { Feature }
+import ./describing/modeling { model_for }
 import ./planning/model { Model, Value }
 import ./recording/merging { Rewritten, has_mark_of, may_stand_for, one_per_case }
 import ./recording/results { Result }
@@ -52,20 +53,20 @@ pub fn Project.follow_steps(edit self) {
 pub fn Project.keep_results(edit self, before: Model) {
   claim identical(self, Project { ..old self, kept: @kept })
   claim @kept
-    == if @feature.model().has_same_cases(before) {
+    == if model_for(@feature).has_same_cases(before) {
       old @kept
     } else {
       @results.map(it => it.settings)
     }
 
-  if not @feature.model().has_same_cases(before) { @keep_all_results() }
+  if not model_for(@feature).has_same_cases(before) { @keep_all_results() }
 }
 
 pub fn Project.keep_all_results(edit self) { @kept = @results.map(result => result.settings) }
 
 // The marks that she has made, less those on cases to check again.
 pub fn Project.run_count(self) -> Int {
-  model = @feature.model()
+  model = model_for(@feature)
   @results.count(result => {
     outcome = result.row_in(model).map(row => result.outcome_for(row)) else result.outcome
     outcome != :not_run
@@ -75,10 +76,10 @@ pub fn Project.run_count(self) -> Int {
 // The kept cases whose values are all still in the model.
 pub fn Project.kept_rows(self) -> List<List<Value>> {
   claim every settings in @kept {
-    if row_of(settings, @feature.model()) is some(row) { result.has(row) }
+    if row_of(settings, model_for(@feature)) is some(row) { result.has(row) }
   }
 
-  model = @feature.model()
+  model = model_for(@feature)
   @kept.filter_map(settings => row_of(settings, model))
 }
 

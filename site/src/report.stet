@@ -3,6 +3,7 @@ import csv
 import ./checklist { Item, check_again_text, earlier_results, expectation, value_text }
 import ./describing/feature { Feature }
 import ./describing/interview { loose_ends }
+import ./describing/sentences { read_back }
 import ./forecast { stop_after_of }
 import ./ledger { Line, Standing, lines_of }
 import ./planning/model { Value }
@@ -54,7 +55,7 @@ fn condition_lines(feature: Feature) -> List<Text> {
       input => not feature.only_when(input.id).is_empty()
         and not feature.has_lost_condition(input.id)
     )
-    .map(input => "{input.name}: {feature.read_back(feature.only_when(input.id))}")
+    .map(input => "{input.name}: {read_back(feature.only_when(input.id), feature)}")
 }
 
 fn with_reason(line: Line) -> Text { "{line.what}. {line.reason}" }

@@ -6,6 +6,7 @@ import ./describing/conditions { Conditions }
 import ./describing/feature { Feature, Kind }
 import ./describing/input { Input }
 import ./describing/interview { loose_ends, open_questions }
+import ./describing/modeling { model_for, planned_inputs }
 import ./describing/part { Verdict }
 import ./describing/ranges { Span }
 import ./helpers/projects { checklist_of, marked, plan_of }
@@ -271,7 +272,7 @@ fn promised(row: [Value], feature: Feature) -> List<Text> {
 // As `workspace.change` does it.
 fn save(edit project: Project, take changed: Project) {
   if changed.feature != project.feature { changed.follow_steps() }
-  changed.keep_results(project.feature.model())
+  changed.keep_results(model_for(project.feature))
   project = changed
 }
 
@@ -307,7 +308,7 @@ fn rows_if_explained(
   is_explained: fn(Str) -> Bool,
 ) -> List<List<Value>> {
   var explained = copy feature, unsure = List<Int>()
-  for input in feature.planned_inputs() {
+  for input in planned_inputs(feature) {
     unknown = input.ranges.all.filter(range => range.part.verdict == :unknown)
     spans =
       unknown.map(range => (some(range.part.id), range.span)) + input.gaps().map(gap => (none, gap))
@@ -319,7 +320,7 @@ fn rows_if_explained(
     explained.put_range(input.id, id, span, "", :accepted) catch _ { panic("it overlaps") }
   }
 
-  allowed_rows(explained.model(), record.rules, unsure: unsure)
+  allowed_rows(model_for(explained), record.rules, unsure: unsure)
 }
 
 // The rows are of another model, which numbers the values differently.

@@ -6,6 +6,7 @@ import extra/undo
 import widgets/toasts
 import ./describing/feature { Feature }
 import ./describing/input { Input }
+import ./describing/modeling { model_for }
 import ./older_work { upgraded }
 import ./project { Project }
 import ./recording/filling
@@ -101,7 +102,7 @@ pub fn change<E>(make_change: fn(edit Project) fails E, extends_step: Bool = fal
   if after == before { return }
 
   if after.feature != before.feature { after.follow_steps() }
-  after.keep_results(before.feature.model())
+  after.keep_results(model_for(before.feature))
   save(after)
   if not (extends_step and @history.can_undo()) { @history.record(before) }
 }
@@ -165,7 +166,7 @@ pub fn fill_in(picked: Setting) {
 
 fn runs_missing(input: Int) -> List<List<Setting>> {
   open = @project else return []
-  model = open.feature.model()
+  model = model_for(open.feature)
   open.results.filter(it => filling.is_missing(it, input, model)).map(it => it.settings)
 }
 

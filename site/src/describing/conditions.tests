@@ -1,12 +1,14 @@
 import ../helpers/features { apply_only, id_of, pay, pay_with_code }
 import ./example { part_id }
 import ./feature { Feature, Loop }
+import ./modeling { model_for }
 import ./ranges { Span }
+import ./sentences { describe }
 
-fn planned(feature: Feature) -> List<Text> { feature.model().factors.map(factor => factor.name) }
+fn planned(feature: Feature) -> List<Text> { model_for(feature).factors.map(factor => factor.name) }
 
 fn when(feature: Feature, name: Str) -> Text {
-  feature.describe(feature.only_when(id_of(feature, name)))
+  describe(feature.only_when(id_of(feature, name)), feature)
 }
 
 test "a loop is refused, and names just the inputs that are in it" {

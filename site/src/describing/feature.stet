@@ -1,11 +1,9 @@
 // All that has been said about one feature.
 import json { Json }
 import unicode
-import ../planning/model {
-  Clause, Condition, Factor, Model, Rule, Value, breaks, holds, is_renumbered, meets, obeys,
-}
+import ../planning/model { Clause, Condition, Rule, Value, breaks, holds, meets, obeys }
 import ./amounts { Scale }
-import ./conditions { Conditions, condition_in, is_about, loop_from, plannable }
+import ./conditions { Conditions, condition_in, is_about, loop_from }
 import ./input { Input, Stakes }
 import ./part { Part, Verdict }
 import ./ranges { Range, Span }
@@ -415,73 +413,4 @@ pub fn Feature.set_condition(edit self, input_id: Int, chosen: [Int]) {
   }
 
   @conditions = changed
-}
-
-// As in "Country is Canada or Germany, and Delivery is Pickup".
-pub fn Feature.describe(self, clauses: [Clause]) -> Text {
-  phrases = clauses.filter_map(clause => {
-    input = try @inputs.first_where(input => clause.any(id => input.has_part(id)))
-    labels = input.parts().filter(it => clause.has(it.part.id)).map(it => it.label)
-    some("{input.name} is {labels.join(" or ")}")
-  })
-
-  phrases.join(if clauses.any(clause => clause.size > 1) { ", and " } else { " and " })
-}
-
-pub fn Feature.read_back(self, condition: [Clause]) -> Text { "Only when {@describe(condition)}" }
-
-// The inputs that aren't left out of the cases.
-pub fn Feature.planned_inputs(self) -> List<Input> {
-  claim result == @inputs.filter(input => {
-    accepts_something(input) and every clause in @only_when(input.id) {
-      any other in result { is_about(clause, other) }
-    }
-  })
-
-  plannable(@inputs, @conditions)
-}
-
-// The planner gets those inputs with their conditions, and all of the rules.
-pub fn Feature.model(self) -> Model {
-  claim result.rules == @rules and result.has_distinct_ids()
-  claim are_factors_of(result.factors, @planned_inputs())
-  claim every factor in result.factors { factor.only_when == @only_when(factor.id) }
-
-  ready = @planned_inputs()
-  factors = ready.map(input => Factor {
-    id: input.id,
-    name: input.name,
-    values: input.values(),
-    unexplained: input.unexplained(),
-    only_when: @only_when(input.id),
-  })
-
-  model = Model(factors, @rules)
-  prove every at in 0..ready.size { is_factor_of(model.factors[at], ready[at]) } by {
-    numbering_changes_nothing(ready[at], factors[at], model.factors[at])
-  }
-
-  model
-}
-
-pub spec fn accepts_something(input: Input) -> Bool {
-  (any range in input.ranges.all { range.part.verdict == :accepted })
-    or any option in input.options { option.verdict == :accepted }
-}
-
-spec fn are_factors_of(factors: [Factor], inputs: [Input]) -> Bool {
-  factors.size == inputs.size and every at, input in inputs { is_factor_of(factors[at], input) }
-}
-
-pub spec fn is_factor_of(factor: Factor, input: Input) -> Bool {
-  factor.id == input.id
-    and factor.name == input.name
-    and factor.unexplained.is_empty() != input.has_unexplained()
-    and input.is_covered_by(factor.values)
-    and every value in factor.values { input.accounts_for(value) }
-}
-
-proof fn numbering_changes_nothing(input: Input, given: Factor, numbered: Factor) {
-  require is_factor_of(given, input) and is_renumbered(numbered, given)
-  claim is_factor_of(numbered, input)
 }

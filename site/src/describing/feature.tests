@@ -1,25 +1,27 @@
 import ../planning/recommend { recommend }
 import ./example { checkout, part_id }
 import ./interview { open_questions }
+import ./modeling { model_for }
+import ./sentences { describe }
 
 fn rules_of(feature: Feature) -> List<Text> {
-  feature.rules.map(rule => feature.describe(rule.clauses))
+  feature.rules.map(rule => describe(rule.clauses, feature))
 }
 
 test "a number is tested at both ends of each range that has a known outcome" {
-  values = checkout().model().factors[0].values
+  values = model_for(checkout()).factors[0].values
   expect values.map(value => "{value.text}{if value.is_valid { "" } else { "!" }}")
     == ["$0.00!", "$0.01", "$49.99", "$50.00", "$2000.00", "$5000.00!"]
 }
 
 test "risk comes from the input's stakes, and is tripled for a worry" {
-  factors = checkout().model().factors
+  factors = model_for(checkout()).factors
   expect factors[3..].map(factor => factor.values.map(value => value.risk))
     == [[4, 4, 4, 4], [2, 6, 2], [1, 1]]
 }
 
 test "no case in the example does what its rules forbid" {
-  for case in recommend(checkout().model()).cases {
+  for case in recommend(model_for(checkout())).cases {
     [_, country, delivery, payment, coupon, customer] =
       case.values.map(value => value.text) else panic("there are six inputs")
     expect delivery != "Pickup" or country == "US"
@@ -53,9 +55,9 @@ test "an option isn't added twice, and an input with nothing accepted is left ou
   var feature = Feature("Sign in")
   id = feature.add_input("Role", :choice)
   feature.add_options(id, ["Banned", "Banned"], :rejected)
-  expect feature.model().factors.is_empty()
+  expect model_for(feature).factors.is_empty()
   feature.add_options(id, ["Admin", "Banned"], :accepted)
-  expect feature.model().values().map(value => value.text) == ["Banned", "Admin"]
+  expect model_for(feature).values().map(value => value.text) == ["Banned", "Admin"]
 }
 
 test "an option whose name is corrected keeps its rules" {
@@ -71,14 +73,14 @@ test "a range that's changed is still a worry" {
   small = part_id(feature, "$0.01 to $49.99")
   feature.toggle_worry(small)
   feature.put_range(feature.inputs[0].id, small, Span { low: 1, high: 999 }, "", :accepted)
-  expect feature.model().factors[0].values.map(value => value.risk) == [4, 12, 12, 4, 4, 4]
+  expect model_for(feature).factors[0].values.map(value => value.risk) == [4, 12, 12, 4, 4, 4]
 }
 
 test "an error case keeps clear of the values that are a worry" {
   var feature = checkout()
   card = part_id(feature, "Card")
   feature.toggle_worry(card)
-  errors = recommend(feature.model()).cases.filter(case => case.fault() is not none)
+  errors = recommend(model_for(feature)).cases.filter(case => case.fault() is not none)
   expect errors.size == 5 and errors.all(case => case.values[4].text != "10% off")
   expect errors.all(case => case.values[3].text != "Card")
 }
@@ -87,7 +89,7 @@ test "an option that has no known outcome gets no value, as a range doesn't" {
   var feature = Feature("Sign in")
   id = feature.add_input("Role", :switch)
   feature.add_options(id, ["Maybe"], each(:unknown, :unreachable))
-  expect feature.model().values().map(value => value.text) == ["Yes", "No"]
+  expect model_for(feature).values().map(value => value.text) == ["Yes", "No"]
 }
 
 test "values of one input aren't a combination" {

@@ -2,8 +2,9 @@
 // removed at any time brings up the gap that it leaves.
 import ./amounts { endless }
 import ./conditions { is_about }
-import ./feature { Feature, Topic, accepts_something }
+import ./feature { Feature, Topic }
 import ./input { Input }
+import ./modeling { accepts_something, planned_inputs }
 import ./ranges { Range, Span }
 
 pub type Question = about(Topic) | gap(input: Int, span: Span) | condition(input: Int)
@@ -108,13 +109,13 @@ pub data LooseEnd { question: Question, text: Text }
 pub fn loose_ends(feature: Feature) -> List<LooseEnd> {
   // No input is left out of the cases without being listed.
   claim every input in feature.inputs {
-    feature.planned_inputs().has(input) or any end in result {
+    planned_inputs(feature).has(input) or any end in result {
       end.question
         == if accepts_something(input) { :condition(input.id) } else { :about(:values(input.id)) }
     }
   }
 
-  planned = feature.planned_inputs()
+  planned = planned_inputs(feature)
   feature.inputs.flat_map(input => loose_ends_of(input, planned, feature))
 }
 

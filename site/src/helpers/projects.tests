@@ -1,11 +1,14 @@
 // What the page's state does with a project, for the tests that have no page.
 import ../checklist { Item, items_of }
+import ../describing/modeling { model_for }
 import ../planning/plan { Plan }
 import ../planning/recommend { recommend }
 import ../project { Project }
 import ../recording/results { Outcome, Result }
 
-pub fn plan_of(project: Project) -> Plan { recommend(project.feature.model(), project.kept_rows()) }
+pub fn plan_of(project: Project) -> Plan {
+  recommend(model_for(project.feature), project.kept_rows())
+}
 
 pub fn checklist_of(project: Project) -> List<Item> { items_of(plan_of(project), project) }
 

@@ -1,6 +1,7 @@
 // Says what an input was in the results that were recorded without it.
 import ../checklist { Item }
 import ../describing/feature { Feature }
+import ../describing/modeling { model_for }
 import ../planning/model { Factor, Model, holds }
 import ../project { Project }
 import ./merging { Rewritten, has_mark_of, may_stand_for, one_per_case }
@@ -70,7 +71,7 @@ pub fn fill_in(edit project: Project, picked: Setting) -> Int {
     }
   }
 
-  model = project.feature.model()
+  model = model_for(project.feature)
   rewritten = project.results.map(was => {
     has_moved = is_missing(was, picked.input, model)
     Rewritten {
@@ -93,7 +94,7 @@ pub fn fill_in(edit project: Project, picked: Setting) -> Int {
 }
 
 spec fn has_values_of(settings: [Setting], was: Result, picked: Setting, feature: Feature) -> Bool {
-  if is_missing(was, picked.input, feature.model()) {
+  if is_missing(was, picked.input, model_for(feature)) {
     is_one_more(settings, was.settings, picked)
   } else {
     settings == was.settings

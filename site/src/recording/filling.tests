@@ -1,6 +1,7 @@
 import json
 import ../checklist { check_again_text, earlier_results }
 import ../describing/example { checkout, part_id }
+import ../describing/modeling { model_for }
 import ../describing/ranges { Span }
 import ../helpers/features { add_choice, apply_only, id_of, plain_pay }
 import ../helpers/projects { checklist_of, marked }
@@ -22,7 +23,7 @@ fn earlier(project: Project) -> List<Text> {
 
 fn asked(project: Project) -> List<Text> {
   listed = checklist_of(project)
-  blanks_in(earlier_results(listed, project), listed, project.feature.model())
+  blanks_in(earlier_results(listed, project), listed, model_for(project.feature))
     .map(blank => "{blank.factor.name} in {blank.count}")
 }
 
@@ -117,7 +118,7 @@ test "a case that has had a result since keeps all that both say" {
 }
 
 fn to_check_again(project: Project) -> List<Text> {
-  checklist_of(project).filter_map(item => check_again_text(item, project.feature.model()))
+  checklist_of(project).filter_map(item => check_again_text(item, model_for(project.feature)))
 }
 
 fn six_of_the_example() -> Project {

@@ -3,6 +3,7 @@ import ../conversation
 import ../describing/feature { Feature }
 import ../describing/input { Input }
 import ../describing/interview { when_question }
+import ../describing/sentences { read_back, when_it_applies }
 import ../planner
 import ../workspace
 import ./consequences { UnusableValues }
@@ -46,15 +47,6 @@ pub view AskConditions(feature: Feature) {
   </QuestionCard>
 }
 
-pub fn when_it_applies(input: Input, feature: Feature) -> Text {
-  condition = feature.only_when(input.id)
-  if feature.has_lost_condition(input.id) {
-    return "It has lost its condition. When does it apply?"
-  }
-
-  if condition.is_empty() { "Always" } else { feature.read_back(condition) }
-}
-
 pub view AskCondition(feature: Feature, input: Input) {
   var chosen = feature.only_when(input.id).flat_map(clause => clause)
   var problem: Text? = none
@@ -95,7 +87,7 @@ pub view AskCondition(feature: Feature, input: Input) {
       if @clauses.is_empty() {
         "Only when …"
       } else {
-        <strong>{feature.read_back(@clauses)}</strong>
+        <strong>{read_back(@clauses, feature)}</strong>
       }
     </Picker>
     <Problem message={@problem}/>

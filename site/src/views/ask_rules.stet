@@ -3,6 +3,7 @@ import icons { Icon }
 import unicode
 import ../conversation
 import ../describing/feature { Feature }
+import ../describing/sentences { describe }
 import ../planner
 import ../workspace
 import ./consequences { ImpliedPairs, UnusableValues }
@@ -41,7 +42,7 @@ pub view AskRules(feature: Feature) {
     <form class="builder" on.submit={add()}>
       <Picker inputs={feature.inputs} chosen={edit @chosen} on.change={@problem = none}>
         "It never happens that "
-        if not @clauses.is_empty() { <strong>{feature.describe(@clauses)}</strong> }
+        if not @clauses.is_empty() { <strong>{describe(@clauses, feature)}</strong> }
         {match @clauses.size {
           0 => "…"
           1 => " and …"
@@ -66,7 +67,7 @@ pub view AskRules(feature: Feature) {
 view RuleList(feature: Feature) {
   <ul class="list rules" tabindex="-1">
     for rule in feature.rules {
-      sentence = feature.describe(rule.clauses)
+      sentence = describe(rule.clauses, feature)
       <li>
         <div><span>"Never: {sentence}"</span> <small>{rule.reason}</small></div>
         <button

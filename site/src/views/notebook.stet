@@ -6,8 +6,8 @@ import widgets/menus
 import ../conversation
 import ../describing/feature { Feature }
 import ../describing/input { Input }
+import ../describing/sentences { describe, when_it_applies }
 import ../workspace
-import ./ask_conditions { when_it_applies }
 import ./question_card { Problem }
 
 pub view Notebook(feature: Feature) {
@@ -138,6 +138,6 @@ view RuleNotes(feature: Feature) {
   </header>
   if feature.rules.is_empty() { <p class="muted">"Nothing is ruled out."</p> }
   for rule in feature.rules {
-    <p class="rule">{feature.describe(rule.clauses)} <small>{rule.reason}</small></p>
+    <p class="rule">{describe(rule.clauses, feature)} <small>{rule.reason}</small></p>
   }
 }
