@@ -117,9 +117,10 @@ pub fn was_out_of_date() -> Bool {
   true
 }
 
-// Changes an answer, and says so if that took a rule or a condition with it.
-pub fn revise<E>(make_change: fn(edit Feature) fails E) fails E {
-  if was_out_of_date() { return }
+// Changes an answer, and says so if that took a rule or a condition with it. It returns false, and
+// changes nothing, if the screen was out of date. A form then keeps what she entered.
+pub fn revise<E>(make_change: fn(edit Feature) fails E) -> ignorable Bool fails E {
+  if was_out_of_date() { return false }
   rules_before = rule_count()
   lost_before = without_their_conditions()
   change(project => make_change(edit project.feature))
@@ -135,6 +136,13 @@ pub fn revise<E>(make_change: fn(edit Feature) fails E) fails E {
       kind: :warning,
     )
   }
+
+  true
+}
+
+// She asked for this rule to go, so she isn't warned of it as she would be by `revise`.
+pub fn remove_rule(id: Int) {
+  if not was_out_of_date() { change(project => project.feature.remove_rule(id)) }
 }
 
 fn rule_count() -> Int { @project?.feature.rules.size else 0 }

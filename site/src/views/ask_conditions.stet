@@ -53,14 +53,13 @@ pub view AskCondition(feature: Feature, input: Input) {
   live clauses = feature.clauses_of(@chosen)
 
   fn save(parts: List<Int>) {
-    if workspace.was_out_of_date() { return }
-    workspace.revise(it => it.set_condition(input.id, parts)) catch refusal {
+    is_saved = workspace.revise(it => it.set_condition(input.id, parts)) catch refusal {
       chain = (refusal.names[1..] + [input.name]).join(", which depends on ")
       @problem = "That would make a loop: {input.name} would depend on {chain}."
       return
     }
 
-    conversation.revisit(:about(:conditions))
+    if is_saved { conversation.revisit(:about(:conditions)) }
   }
 
   fn save_picked() {

@@ -51,11 +51,11 @@ view OptionsForm(input: Input, verdict: Verdict, label: Str) {
   // Returns false if any of the draft was refused.
   fn enter() -> Bool {
     if @draft == ValuesDraft {} { return true }
-    if workspace.was_out_of_date() { return false }
-    typed = replace(edit @draft, ValuesDraft {})
-    asked = copy conversation.question
+    (typed, asked) = (copy @draft, copy conversation.question)
     var reasons = List<Text>()
-    workspace.revise(feature => reasons = enter_options(edit feature, input.id, verdict, typed))
+    is_saved = workspace.revise(it => reasons = enter_options(edit it, input.id, verdict, typed))
+    if not is_saved { return false }
+    @draft = ValuesDraft {}
     @problem = if reasons.is_empty() { none } else { reasons.join(" ") }
     @is_unread = @problem is not none and conversation.question != asked
     reasons.is_empty()

@@ -3,10 +3,12 @@ import icons { Icon }
 import unicode
 import ../conversation
 import ../describing/amounts { Misread, Places, Scale }
-import ../describing/feature { NegativeLength, NumberAmongOptions }
+import ../describing/feature { Feature, NegativeLength, NumberAmongOptions }
 import ../describing/input { Input }
 import ../describing/part { Verdict }
-import ../describing/range_draft { RangeDraft, draft_of, negative_length, overlap_message }
+import ../describing/range_draft {
+  Objection, RangeDraft, draft_of, negative_length, overlap_message,
+}
 import ../describing/ranges { Overlap, Range }
 import ../workspace
 import ./number_line { NumberLine }
@@ -21,21 +23,23 @@ pub view AskRanges(input: Input, scale: Scale) {
     Window.focus("from")
   }
 
-  fn save_draft() {
-    if workspace.was_out_of_date() { return }
-    @problem = put_range(input, @draft, scale)
-    if @problem is none { start_on(RangeDraft {}) }
-  }
-
-  // A range that's been typed and not added yet still counts.
-  fn finish() {
-    if workspace.was_out_of_date() { return }
-    if not @draft.is_blank() {
-      @problem = put_range(input, @draft, scale)
-      if @problem is not none { return }
-      @draft = RangeDraft {}
+  // Returns false if the draft is still in the form.
+  fn save_draft() -> Bool {
+    typed = copy @draft
+    is_saved = workspace.revise(it => put_draft(edit it, input, typed, scale)) catch objection {
+      @problem = objection.message
+      return false
     }
 
+    if is_saved { (@draft, @problem) = (RangeDraft {}, none) }
+    is_saved
+  }
+
+  // A range that's been typed and not added yet still counts. With none to save, she still stays
+  // if another tab has changed the answers unseen.
+  fn finish() {
+    can_go_on = if @draft.is_blank() { not workspace.was_out_of_date() } else { save_draft() }
+    if not can_go_on { return }
     if workspace.project?.feature.input(input.id)?.is_ready() else false {
       conversation.settle(:values(input.id))
     } else {
@@ -60,7 +64,7 @@ pub view AskRanges(input: Input, scale: Scale) {
     <RangeForm
       draft={edit @draft}
       is_length={input.is_length == true}
-      on.save={save_draft()}
+      on.save={if save_draft() { Window.focus("from") }}
       on.cancel={start_on(RangeDraft {})}
     />
     <Problem message={@problem}/>
@@ -68,19 +72,23 @@ pub view AskRanges(input: Input, scale: Scale) {
   </QuestionCard>
 }
 
-// Returns what's wrong with the draft, if it couldn't be saved.
-fn put_range(input: Input, draft: RangeDraft, scale: Scale) -> Text? {
-  span = draft.span(scale, input.lowest()) catch objection { return objection.message }
-  workspace.revise(feature => {
-    feature.put_range(input.id, draft.id, span, unicode.trim(draft.name), draft.verdict)
-  }) catch refusal {
-    return match refusal {
+// Fails with an Objection, which says what's wrong with the draft.
+fn put_draft(edit feature: Feature, input: Input, draft: RangeDraft, scale: Scale) {
+  span = draft.span(scale, input.lowest())
+  feature.put_range(
+    input.id,
+    draft.id,
+    span,
+    unicode.trim(draft.name),
+    draft.verdict,
+  ) catch refusal {
+    message = match refusal {
       Overlap(overlap) => overlap_message(span, overlap.other, scale)
       NegativeLength(_) => negative_length
     }
-  }
 
-  none
+    fail Objection { message }
+  }
 }
 
 view ScaleFields(input: Input, scale: Scale) {

@@ -271,3 +271,13 @@ test "a decimal comma after a 0 isn't taken for one between thousands" {
   add_range(tab, "0.250", "1,250")
   expect tab.texts(css(".range strong")) == ["0.250 to 1250.000"]
 }
+
+test "she stays on a question that she went back to, if another tab has changed the answers" {
+  tab = asking_about_rejects("")
+  tab.click("Change Quantity")
+  tab.click("Change its values")
+  while_asleep(tab, other => enter(other, "Values to reject", "blank"))
+  tab.click("That's all I know")
+  expect tab.is_visible("Another tab had changed the answers. Check them, and try again.")
+  expect question(tab) == "Where does the behavior change with Quantity?"
+}

@@ -17,15 +17,15 @@ pub view AskRules(feature: Feature) {
   live clauses = feature.clauses_of(@chosen)
 
   fn add() {
-    if workspace.was_out_of_date() { return }
-    if @clauses.size < 2 {
-      @problem = "A combination needs values from at least two inputs."
-      return
-    }
-
     (parts, why) = (copy @chosen, copy unicode.trim(@reason))
-    workspace.revise(it => it.add_rule(parts, why))
-    (@chosen, @reason, @problem) = ([], "", none)
+    if not workspace.revise(it => it.add_rule(parts, why)) { return }
+
+    // With fewer clauses, `add_rule` has added nothing.
+    if @clauses.size >= 2 {
+      (@chosen, @reason, @problem) = ([], "", none)
+    } else {
+      @problem = "A combination needs values from at least two inputs."
+    }
   }
 
   // A combination that's been picked and not added yet is added, and then she can see what follows.
@@ -73,16 +73,11 @@ view RuleList(feature: Feature) {
         <button
           class="ghost icon small"
           aria-label="Allow: {sentence}"
-          on.click={remove_rule(rule.id)}
+          on.click={workspace.remove_rule(rule.id)}
         >
           <Icon name={icons.x}/>
         </button>
       </li>
     }
   </ul>
-}
-
-fn remove_rule(id: Int) {
-  if workspace.was_out_of_date() { return }
-  workspace.change(project => project.feature.remove_rule(id))
 }

@@ -15,7 +15,7 @@ test "a rule is read back as it's picked, and needs two inputs" {
   rule_out(tab, ["Format: PDF", "Device: Phone"])
   expect tab.texts(css(".rules span")) == ["Never: Format is PDF and Device is Phone"]
   tab.click("Allow: Format is PDF and Device is Phone")
-  expect tab.count(css(".rules")) == 0
+  expect tab.count(css(".rules, .toast")) == 0
 }
 
 test "the page points out what the rules forbid between them" {
