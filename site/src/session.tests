@@ -7,8 +7,10 @@ import ./describing/feature { Feature, Kind }
 import ./describing/input { Input }
 import ./describing/interview { loose_ends, open_questions }
 import ./describing/modeling { model_for, planned_inputs }
-import ./describing/part { Verdict }
+import ./describing/options { enter_options }
+import ./describing/part { Part, Verdict }
 import ./describing/ranges { Span }
+import ./describing/typed_values { ValuesDraft }
 import ./helpers/projects { checklist_of, marked, plan_of }
 import ./ledger { lines_of }
 import ./planning/model { Clause, Rule, Target, Value }
@@ -40,7 +42,8 @@ type End = Int where -1 <= it <= 5
 type Answer =
   | add_input(Kind)
   | remove_input(u8)
-  | set_options(input: u8, words: (Word, Word), are_accepted: Bool)
+  | enter_options(input: u8, words: (Word?, Word), are_accepted: Bool)
+  | correct_option(option: u8, words: (Word?, Word?))
   | put_range(input: u8, range: u8, ends: (End, End), verdict: Verdict)
   | reword(range: u8, Wording)
   | rescale(input: u8, has_tenths: Bool, has_unit: Bool)
@@ -98,11 +101,15 @@ fn give(answer: Answer, edit feature: Feature, edit record: Record) {
   match answer {
     :add_input(kind) => if inputs.size < 4 { _ = feature.add_input("In {feature.next_id}", kind) }
     :remove_input(at) => feature.remove_input(pick(inputs, at)?.id else return)
-    :set_options(at, (one, other), are_accepted) => {
+    :enter_options(at, (one, other), are_accepted) => {
       input = pick(inputs, at) else return
       verdict: Verdict = if are_accepted and input.scale is none { :accepted } else { :rejected }
-      feature.set_options(input.id, [one.text, other.text], verdict)
-      expect_options([one, other], verdict, input, feature)
+      enter_words([one, some(other)].filter_map(it => it), verdict, none, input, edit feature)
+    }
+    :correct_option(at, (one, other)) => {
+      options = inputs.flat_map(input => input.options.map(option => (input, option)))
+      (input, option) = pick(options, at) else return
+      enter_words([one, other].filter_map(it => it), option.verdict, option, input, edit feature)
     }
     :put_range(at, range, ends, verdict) => {
       input = pick(numbers, at) else return
@@ -162,9 +169,16 @@ fn give(answer: Answer, edit feature: Feature, edit record: Record) {
   }
 }
 
-// The input has the words that it could take, and still has its options of the other verdict. If a
-// word was refused, it may have been meant for a correction, so no option is lost.
-fn expect_options(words: [Word], verdict: Verdict, before: Input, feature: Feature) {
+// The input gains the words that it can take, and loses no option but the one that's corrected.
+fn enter_words(
+  words: [Word],
+  verdict: Verdict,
+  corrected: Part?,
+  before: Input,
+  edit feature: Feature,
+) {
+  draft = ValuesDraft { text: words.map(word => word.text).join(", "), correcting: corrected?.name }
+  reasons = enter_options(edit feature, before.id, verdict, draft)
   others = before.options.filter(option => option.verdict != verdict)
   taken = words.filter(word => {
     is_number = match word {
@@ -176,13 +190,26 @@ fn expect_options(words: [Word], verdict: Verdict, before: Input, feature: Featu
     not is_number and not others.any(option => option.name == word.text)
   })
 
+  expect reasons.is_empty() == (taken.size == words.size)
+
+  // A corrected option stays if she entered it again, or if the word in its place was refused.
+  is_replaced = not words.any(word => corrected?.name == word.text)
+    and (words.is_empty() or taken.has(words[0]))
+  gone = if is_replaced { corrected } else { none }
   now = feature.input(before.id)?.options else panic("the input has gone")
   expect now.filter(option => option.verdict != verdict) == others
-  staying = before.options.filter(option => option.verdict == verdict and taken.size < words.size)
+  staying = before.options.filter(option => option.verdict == verdict and gone != option)
   expect staying.all(option => now.has(option))
   wanted = Set.of(taken.map(word => Text(word.text)) + staying.map(option => option.name))
   listed = now.filter(option => option.verdict == verdict).map(option => option.name)
   expect Set.of(listed) == wanted and listed.size == wanted.size
+
+  // Its id, which its rules go by, passes to the first word if that's new, and to nothing else.
+  if gone is some(option) {
+    heir = words.first().map(word => Text(word.text))
+    is_new = not before.options.any(it => heir == it.name)
+    expect now.first_where(it => it.id == option.id)?.name == if is_new { heir } else { none }
+  }
 }
 
 fn grouped(chosen: [Int], feature: Feature) -> List<Clause> {

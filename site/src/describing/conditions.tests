@@ -1,4 +1,4 @@
-import ../helpers/features { apply_only, id_of, pay, pay_with_code }
+import ../helpers/features { apply_only, correct, id_of, pay, pay_with_code }
 import ./example { part_id }
 import ./feature { Feature, Loop }
 import ./modeling { model_for }
@@ -36,7 +36,7 @@ test "a new condition takes the place of the old, and none at all means always" 
 test "a condition follows a corrected option, and drops one that's removed" {
   var feature = pay()
   apply_only(edit feature, "Card brand", ["Card", "Wallet"])
-  feature.set_options(id_of(feature, "Method"), ["Bank", "Wallet", "Credit card"], :accepted)
+  correct(edit feature, "Method", "Card", "Credit card")
   expect when(feature, "Card brand") == "Method is Credit card or Wallet"
   feature.remove_part(part_id(feature, "Wallet"))
   expect when(feature, "Card brand") == "Method is Credit card" and planned(feature).size == 3
@@ -77,6 +77,7 @@ test "an input that loses its condition is left out, and so is whatever depends 
 test "an input that depends on one with no accepted value is left out" {
   var feature = pay_with_code()
   apply_only(edit feature, "Code", ["Expired"])
-  feature.set_options(id_of(feature, "Card brand"), [], :accepted)
+  for brand in ["Visa", "Amex"] { correct(edit feature, "Card brand", brand, "") }
+
   expect planned(feature) == ["Method", "Device"]
 }

@@ -208,34 +208,11 @@ spec fn accounts_for_name(input: Input, name: Str) -> Bool {
   input.is_number(name) or any option in input.options { option.name == name }
 }
 
-// Makes these the input's options with this verdict. If one name has taken the place of another,
-// that's a correction, so the option keeps its rules. A name that can't be taken may have been
-// meant for one, so then nothing is removed.
-pub fn Feature.set_options(edit self, input_id: Int, names: [Text], verdict: Verdict) {
-  at = @position_of(input_id) else return
-  input = copy @inputs[at]
-  listed = input.options.filter(option => option.verdict == verdict)
-  gone = listed.filter(option => not names.has(option.name))
-  added = names.filter(name => not listed.any(option => option.name == name))
-  rest = Input { ..input, options: input.options.filter(option => not gone.has(option)) }
-  if not added.all(name => rest.can_take_option(name)) {
-    return @add_options(input_id, added, verdict)
-  }
-
-  if gone is [corrected] and added is [name] {
-    @inputs[at].rename_option(corrected.id, name)
-    return @reopen_questions_about(input_id)
-  }
-
-  for option in gone {
-    invariant every row: List<Value> {
-      if is_tested(row, @inputs) and obeys(row, @rules) { obeys(row, old @rules) }
-    }
-
-    @remove_part(option.id)
-  }
-
-  @add_options(input_id, added, verdict)
+// The option keeps its id, and with it its rules. The input has to be able to take the name.
+pub fn Feature.rename_option(edit self, option_id: Int, name: Str) {
+  at = @inputs.find_where(input => input.has_part(option_id)) else return
+  @inputs[at].rename_option(option_id, name)
+  @reopen_questions_about(@inputs[at].id)
 }
 
 pub data NegativeLength {}

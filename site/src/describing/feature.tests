@@ -1,3 +1,4 @@
+import ../helpers/features { correct }
 import ../planning/recommend { recommend }
 import ./example { checkout, part_id }
 import ./interview { open_questions }
@@ -62,9 +63,9 @@ test "an option isn't added twice, and an input with nothing accepted is left ou
 
 test "an option whose name is corrected keeps its rules" {
   var feature = checkout()
-  feature.set_options(feature.inputs[3].id, ["Card", "PayPal", "Coins"], :accepted)
+  correct(edit feature, "Payment", "Cash", "Coins")
   expect rules_of(feature)[1] == "Delivery is Standard or Express, and Payment is Coins"
-  feature.set_options(feature.inputs[3].id, ["Card", "PayPal"], :accepted)
+  correct(edit feature, "Payment", "Coins", "")
   expect feature.rules.size == 2 and feature.inputs[3].options.size == 3
 }
 

@@ -1,4 +1,4 @@
-import ../helpers/features { apply_only, id_of, pay_with_code }
+import ../helpers/features { apply_only, correct, id_of, pay_with_code }
 import ./example { checkout, part_id }
 
 test "an input is gone into before the next is asked for" {
@@ -65,8 +65,7 @@ test "conditions are asked about again after a new or corrected value of an inpu
   feature.add_options(id_of(feature, "Code"), ["Maybe"], :accepted)
   feature.remove_part(part_id(feature, "Wallet"))
   expect open_questions(feature).is_empty()
-  names = each("Bank,Debit", "Bank,Card,Cash").split(',').list().map(name => Text(name))
-  feature.set_options(id_of(feature, "Method"), names, :accepted)
+  correct(edit feature, "Method", "Card", each("Debit", "Card, Cash"))
   expect open_questions(feature) == [:about(:conditions)]
 }
 

@@ -16,11 +16,16 @@ pub fn enter_options(
   input = copy (feature.input(input_id) else return [])
   values = draft.values()
   taken = values.filter(value => objection(input, value, verdict) is none)
-
-  // The first value takes the corrected option's place, and with it its rules.
-  if draft.correcting is some(name) and not values.has(name) and taken.first() == values.first() {
-    others = input.names_with(verdict).filter(other => other != name)
-    feature.set_options(input.id, others + taken[..min(taken.size, 1)], verdict)
+  corrected = input.options.first_where(it => draft.correcting == it.name and it.verdict == verdict)
+  if corrected is some(option) and not values.has(option.name) {
+    // The first value takes the option's place, and with it its rules.
+    match values.first() {
+      // It was meant for the option, which stays as it was.
+      some(name) if not taken.has(name) => {}
+      some(name) if not input.has_option(name) => feature.rename_option(option.id, name)
+      // She has cleared it, or made it the same as another.
+      else => feature.remove_part(option.id)
+    }
   }
 
   feature.add_options(input.id, taken, verdict)

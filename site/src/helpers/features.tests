@@ -2,8 +2,10 @@
 import ../describing/amounts { Amount }
 import ../describing/example { part_id }
 import ../describing/feature { Feature }
+import ../describing/options { enter_options }
 import ../describing/part { Verdict }
 import ../describing/ranges { Span }
+import ../describing/typed_values { ValuesDraft }
 
 pub fn id_of(feature: Feature, name: Str) -> Int {
   feature.inputs.first_where(input => input.name == name)?.id else panic("no input has this name")
@@ -13,6 +15,13 @@ pub fn add_choice(edit feature: Feature, name: Str, accepted: [Text], rejected: 
   id = feature.add_input(name, :choice)
   feature.add_options(id, accepted, :accepted)
   feature.add_options(id, rejected, :rejected)
+}
+
+// As if she had opened an accepted option, and entered this text in its place.
+pub fn correct(edit feature: Feature, input: Str, option: Str, text: Str) {
+  id = id_of(feature, input)
+  expect enter_options(edit feature, id, :accepted, ValuesDraft { text, correcting: option })
+    .is_empty()
 }
 
 pub fn add_number(edit feature: Feature, name: Str, ranges: [(Amount, Amount, Text, Verdict)]) {
