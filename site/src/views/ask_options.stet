@@ -37,38 +37,45 @@ pub view AskRejects(input: Input) {
   </QuestionCard>
 }
 
+// Why values were last refused. It shows under the field until she enters or removes another.
+// It's unseen if it came up as she left the field, or as the question went. Then it also stops
+// "That's all of them" once, or else a notice repeats it when the question goes.
+type Refusal = nothing | seen(Text) | unseen(Text)
+
+fn Refusal.message(self) -> Text? {
+  match self {
+    :nothing => none
+    :seen(text) | :unseen(text) => text
+  }
+}
+
 // Its buttons leave the focus in the field and take in the draft themselves. If leaving the field
 // did that, a new chip or a message could move a button away halfway through a click.
 view OptionsForm(input: Input, verdict: Verdict, label: Str) {
   var draft = ValuesDraft {}
-  var problem: Text? = none
+  var refusal = Refusal.nothing
   var was_stopped = false
-
-  // The problem came up as she left the field, or as the question went.
-  var is_unread = false
   live names = input.names_with(verdict)
 
-  // Returns false if any of the draft was refused.
-  fn enter() -> Bool {
-    if @draft == ValuesDraft {} { return true }
+  // Takes in the draft. That stays in the field only if the screen was out of date.
+  fn enter(is_leaving: Bool = false) {
+    if @draft == ValuesDraft {} { return }
     (typed, asked) = (copy @draft, copy conversation.question)
     var reasons = List<Text>()
     is_saved = workspace.revise(it => reasons = enter_options(edit it, input.id, verdict, typed))
-    if not is_saved { return false }
-    @draft = ValuesDraft {}
-    @problem = if reasons.is_empty() { none } else { reasons.join(" ") }
-    @is_unread = @problem is not none and conversation.question != asked
-    reasons.is_empty()
-  }
+    if is_saved {
+      @draft = ValuesDraft {}
+      @refusal = if reasons.is_empty() { :nothing } else { :seen(reasons.join(" ")) }
+    }
 
-  fn leave_field() {
-    if not enter() { @is_unread = @problem is not none }
+    may_miss_it = is_leaving or (is_saved and conversation.question != asked)
+    if may_miss_it and @refusal is :seen(text) { @refusal = :unseen(text) }
   }
 
   // The browser's Back button takes the question away without leaving the field.
   fn tell_what_was_lost() {
     var notices = List<Text>()
-    if @is_unread and @problem is some(text) { notices.push(text) }
+    if @refusal is :unseen(text) { notices.push(text) }
     if not @draft.text.is_blank() and @draft.correcting != @draft.text {
       notices.push("“{@draft.text}” was still in the field, so it wasn't added.")
       notices.append(objections(input, @draft.values(), verdict))
@@ -86,20 +93,24 @@ view OptionsForm(input: Input, verdict: Verdict, label: Str) {
 
   fn remove(name: Str) {
     id = input.options.first_where(option => option.name == name)?.id else return
-    (@problem, @is_unread) = (none, false)
-    _ = enter()
+    @refusal = :nothing
+    enter()
     workspace.revise(feature => feature.remove_part(id))
   }
 
   fn add_suggested(name: Text) {
-    _ = enter()
+    enter()
     workspace.revise(feature => feature.add_options(input.id, [name], :rejected))
   }
 
   fn finish() {
-    is_clear = enter() and not @is_unread
-    @is_unread = false
-    if not is_clear { return }
+    enter(is_leaving: true)
+    if @refusal is :unseen(text) {
+      @refusal = :seen(text)
+      return
+    }
+
+    if @draft != ValuesDraft {} { return }
     if verdict == :rejected { return conversation.settle(:rejects(input.id)) }
     @was_stopped = workspace.project?.feature.input(input.id)?.is_ready() != true
     if not @was_stopped { conversation.settle(:values(input.id)) }
@@ -110,11 +121,11 @@ view OptionsForm(input: Input, verdict: Verdict, label: Str) {
       label={label}
       names={@names}
       draft={edit @draft}
-      on.enter={_ = enter()}
-      on.leave={leave_field()}
+      on.enter={enter()}
+      on.leave={enter(is_leaving: true)}
       on.remove={remove(value)}
     />
-    <Problem message={@problem}/>
+    <Problem message={@refusal.message()}/>
   </div>
   if verdict == :rejected {
     <Suggestions input={input} on.pick={add_suggested(value)}/>

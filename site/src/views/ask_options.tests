@@ -283,12 +283,12 @@ test "a refusal only stops her, or follows her, if it came up as she left the fi
   if has_removed_one { tab.click("Remove: blank") }
   expect tab.is_visible("5 is a number, so it belongs in one of the ranges.") != has_removed_one
 
-  is_unread = has_left_field and not has_removed_one
+  is_unseen = has_left_field and not has_removed_one
   if each(true, false) {
     tab.click(css(".question footer button"))
-    expect (question(tab) == "What else might someone enter for Quantity?") == is_unread
+    expect (question(tab) == "What else might someone enter for Quantity?") == is_unseen
   } else {
     go_to(tab, "Checklist")
-    expect (tab.count(css(".toast")) == 1) == is_unread
+    expect (tab.count(css(".toast")) == 1) == is_unseen
   }
 }
