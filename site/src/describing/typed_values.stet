@@ -30,31 +30,50 @@ fn ends_value(typed: [u8], at: Int) -> Bool {
   typed[at..] is [] | ['\n' | '\r' | '\t', ..] | [',', ' ', ..]
 }
 
-// It's none unless a whole value in quotes starts there. A quotation inside the value doesn't end
-// it, so that a piece of JSON can be kept whole.
+// Where the value in quotes that starts here ends. It's none unless a whole one does start here.
 fn closing_quote(typed: [u8], start: Int) -> Int? {
   if not typed[start..].starts_with(`"`) { return none }
-  var quotes = List<Int>(), is_in_quotation = false
-  for at in start + 1..typed.size {
-    if typed[at] != '"' { continue }
-    if not is_in_quotation and can_close(typed, at) { return at }
-    can_start = if is_in_quotation { typed[at - 1] == ' ' } else { can_open(typed, at) }
-    is_in_quotation = can_start and not can_close(typed, at) and typed[at + 1] != ' '
-    quotes.push(at)
-  }
-
-  // In "a "b" the second quote has no partner, while in "a" or "b" it's the first one's.
-  if can_open(typed, try quotes.first()) {
-    quotes.first_where(at => can_close(typed, at))
-  } else {
-    none
-  }
+  end_outside_quotations(typed, start) else end_after_lone_quote(typed, start)
 }
 
-fn can_close(typed: [u8], quote: Int) -> Bool { ends_value(typed, typed.skip(quote + 1, spaces)) }
+// It ends at the first quote that comes before a separator, unless that closes a quotation inside
+// it, as in JSON.
+fn end_outside_quotations(typed: [u8], start: Int) -> Int? {
+  var is_in_quotation = false
+  for at in start + 1..typed.size {
+    if typed[at] != '"' { continue }
+    if is_before_separator(typed, at) and not is_in_quotation { return at }
+    is_in_quotation = opens_quotation(typed, at, is_in_quotation)
+  }
 
-// The quote in 5" follows a digit, so it opens nothing.
-fn can_open(typed: [u8], quote: Int) -> Bool {
+  none
+}
+
+// If no quote is left to end it, the first one inside may have had no partner, as in "a "b". Then
+// quotations are ignored. But in "a" or "b" that one is the opening quote's partner.
+fn end_after_lone_quote(typed: [u8], start: Int) -> Int? {
+  first = start + 1 + try typed[start + 1..].find('"')
+  if not is_at_word_start(typed, first) { return none }
+  for at in first..typed.size {
+    if typed[at] == '"' and is_before_separator(typed, at) { return at }
+  }
+
+  none
+}
+
+// A quotation opens at the start of a word. The next quote closes it, unless that comes between a
+// space and a word, and so opens one afresh.
+fn opens_quotation(typed: [u8], quote: Int, is_in_quotation: Bool) -> Bool {
+  if is_before_separator(typed, quote) or typed[quote + 1] == ' ' { return false }
+  if is_in_quotation { typed[quote - 1] == ' ' } else { is_at_word_start(typed, quote) }
+}
+
+fn is_before_separator(typed: [u8], quote: Int) -> Bool {
+  ends_value(typed, typed.skip(quote + 1, spaces))
+}
+
+// The quote in 5" follows a digit, so it isn't.
+fn is_at_word_start(typed: [u8], quote: Int) -> Bool {
   typed[quote - 1] is ' ' | '"' | '(' | '[' | '{' | ',' | ':' | '='
 }
 

@@ -32,6 +32,17 @@ test "a value in quotes can have quotes of its own" {
   expect values_in("\"{value}\", \"{value}\"") == [value, value]
 }
 
+// Each text starts with the value's opening quote.
+test closing_quote {
+  `"a", "b"`, 0         => 2
+  `"a "b", c", d`, 0    => 9
+  `"a "b "c", d", e`, 0 => 12
+  `"a "b", c`, 0        => 5
+  `"5" wide", a`, 0     => 8
+  `"a" or "b"`, 0       => none
+  `"a, b`, 0            => none
+}
+
 test "any values come back from a list in which each is in quotes" (drawn: List<Text>) {
   values = drawn.map(value => value.replace(`"`, ""))
   expect values_in(values.map(value => "\"{value}\"").join(each(", ", "\t", "\n"))) == values
