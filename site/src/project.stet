@@ -20,6 +20,17 @@ pub data Project {
 
 pub Project is Json
 
+// The project after a change, with its results kept on their cases. It's none if nothing changed.
+pub fn Project.changed<E>(self, make_change: fn(edit Project) fails E) -> Project? fails E {
+  var after = copy self
+  make_change(edit after)
+  if after == self { return none }
+
+  if after.feature != @feature { after.follow_steps() }
+  after.keep_results(model_for(@feature))
+  after
+}
+
 // A new step changes no number, so each result is respelled to stay on its case.
 pub fn Project.follow_steps(edit self) {
   claim identical(self, Project { ..old self, results: @results })

@@ -11,7 +11,8 @@ import ./describing/options { enter_options }
 import ./describing/part { Part, Verdict }
 import ./describing/ranges { Span }
 import ./describing/typed_values { ValuesDraft }
-import ./helpers/projects { checklist_of, marked, plan_of }
+import ./helpers/features { add_number }
+import ./helpers/projects { change, checklist_of, marked, plan_of }
 import ./ledger { lines_of }
 import ./planning/model { Clause, Rule, Target, Value }
 import ./planning/plan { Plan }
@@ -296,19 +297,10 @@ fn promised(row: [Value], feature: Feature) -> List<Text> {
     .map(range => range.part.name)
 }
 
-// As `workspace.change` does it.
-fn save(edit project: Project, take changed: Project) {
-  if changed.feature != project.feature { changed.follow_steps() }
-  changed.keep_results(model_for(project.feature))
-  project = changed
-}
-
 fn mark(number: u8, outcome: Outcome, plan: Plan, edit project: Project, edit record: Record) {
   items = items_of(plan, project)
   item = pick(items, number) else return
-  var changed = copy project
-  changed.record(marked(item, outcome, project))
-  save(edit project, changed)
+  change(edit project, it => it.record(marked(item, outcome, it)))
   row = item.case.values
   record.marks[entered(row, plan)] = Seen {
     outcome,
@@ -420,9 +412,10 @@ test "the checklist stays true to what was said and run, however the answers cha
     mark(round.marks.0, :passed, plan, edit project, edit record)
     mark(round.marks.1, round.outcome, plan, edit project, edit record)
 
-    var changed = copy project
-    give(round.answer, edit changed.feature, edit record) catch _ { continue }
-    save(edit project, changed)
+    change(edit project, it => give(round.answer, edit it.feature, edit record)) catch _ {
+      continue
+    }
+
     expect_true_to(record, project, plan_of(project))
   }
 }
@@ -449,10 +442,9 @@ fn say_what_it_was(question: u8, answer: u8, edit project: Project, edit record:
 
   factor = pick(blanks, question)?.factor else return
   value = pick(factor.values, answer) else panic("it offers nothing")
-  var changed = copy project
-  back =
-    fill_in(edit changed, Setting { input: factor.id, text: value.text, is_valid: value.is_valid })
-  save(edit project, changed)
+  picked = Setting { input: factor.id, text: value.text, is_valid: value.is_valid }
+  var back = 0
+  change(edit project, it => back = fill_in(edit it, picked))
 
   // Of two marks for one case, the one that she made last stands.
   runs = record.marks.keys().filter(run => lacks(run, factor.id, record, plan))
@@ -476,6 +468,20 @@ fn say_what_it_was(question: u8, answer: u8, edit project: Project, edit record:
   }
 }
 
+fn add_late_input(edit feature: Feature, is_number: Bool) {
+  if not is_number {
+    _ = feature.add_input("Late", :switch)
+    return
+  }
+
+  // Total's accepted range has these words too, so they alone don't tell an error case apart.
+  add_number(edit feature, "Late", [
+    (0, 0, "it's free", :rejected),
+    (1, 1, "", :accepted),
+    (2, 2, "it's doubled", :accepted),
+  ])
+}
+
 test "what's filled in stays true to what was said and run" (
   first_marks: (u8, u8, u8),
   is_number: Bool,
@@ -489,29 +495,22 @@ test "what's filled in stays true to what was said and run" (
     mark(number, :passed, first_plan, edit project, edit record)
   }
 
-  var added = copy project
-  id = added.feature.add_input("Late", if is_number { :number } else { :switch })
-  if is_number {
-    // Total's accepted range has these words too, so they alone don't tell an error case apart.
-    added.feature.put_range(id, none, Span { low: 0, high: 0 }, "it's free", :rejected)
-    added.feature.put_range(id, none, Span { low: 1, high: 1 }, "", :accepted)
-    added.feature.put_range(id, none, Span { low: 2, high: 2 }, "it's doubled", :accepted)
-  }
+  change(edit project, it => {
+    add_late_input(edit it.feature, is_number)
+    for (input, parts) in [conditions.0, conditions.1].filter_map(drawn => drawn) {
+      give(:set_condition(input, parts), edit it.feature, edit record)
+    }
+  })
 
-  for (input, parts) in [conditions.0, conditions.1].filter_map(it => it) {
-    give(:set_condition(input, parts), edit added.feature, edit record)
-  }
-
-  save(edit project, added)
   for (round, picks) in rounds[..min(rounds.size, 6)] {
     mark(round.marks.0, round.outcome, plan_of(project), edit project, edit record)
     if picks is some((question, answer)) {
       say_what_it_was(question, answer, edit project, edit record)
     }
 
-    var changed = copy project
-    give(round.answer, edit changed.feature, edit record) catch _ { continue }
-    save(edit project, changed)
+    change(edit project, it => give(round.answer, edit it.feature, edit record)) catch _ {
+      continue
+    }
   }
 }
 

@@ -97,12 +97,7 @@ pub fn change<E>(make_change: fn(edit Project) fails E, extends_step: Bool = fal
   // A tab that was asleep may not have heard of another's changes yet.
   @store.read_again()
   before = copy (@project else return)
-  var after = copy before
-  make_change(edit after)
-  if after == before { return }
-
-  if after.feature != before.feature { after.follow_steps() }
-  after.keep_results(model_for(before.feature))
+  after = before.changed(make_change) else return
   save(after)
   if not (extends_step and @history.can_undo()) { @history.record(before) }
 }

@@ -18,3 +18,7 @@ pub fn marked(item: Item, outcome: Outcome, project: Project) -> Result {
   result.mark(outcome, item.case.values, project.results)
   result
 }
+
+pub fn change<E>(edit project: Project, make_change: fn(edit Project) fails E) fails E {
+  if project.changed(make_change) is some(after) { project = after }
+}
